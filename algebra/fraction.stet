@@ -1,0 +1,110 @@
+// Exact fractions of any size, which are the package's coordinates.
+
+import big { Integer }
+import system
+import type_parts { Nothing }
+import ./integers { common_factor, divide_exactly }
+
+// A fraction in lowest terms, whose denominator is positive. Where one is expected, you can write
+// a string such as "-3/4", "0.25" or "7", which is checked when your program is built.
+pub type Fraction { pub readonly numerator: Integer, pub readonly denominator: Integer }
+
+Fraction is Equal
+
+pub Fraction is Shown {
+  fn text(self) -> Text {
+    if @denominator.to_int() == 1 { "{@numerator}" } else { "{@numerator}/{@denominator}" }
+  }
+}
+
+pub Fraction is FromLiteral<()> {
+  fn plan(pieces: [Str], _known: [Nothing?]) -> Str fails Refused {
+    if Fraction.parse(pieces[0]) is none {
+      fail Refused { message: "write a fraction as -3/4, 0.25 or 7" }
+    }
+
+    pieces[0]
+  }
+
+  fn fill(plan: Str, .._holes: ()) -> Fraction {
+    Fraction.parse(plan) else panic("the plan has parsed it")
+  }
+}
+
+// Returns numerator/denominator. The denominator mustn't be zero. If it may be, use `of`.
+pub fn Fraction.new(numerator: Int, denominator: Int = 1) -> Fraction {
+  require denominator != 0
+
+  in_lowest_terms(Integer.from_int(numerator), Integer.from_int(denominator))
+}
+
+// Returns numerator/denominator, or none if the denominator is zero.
+pub fn Fraction.of(numerator: Integer, denominator: Integer) -> Fraction? {
+  if denominator.is_zero() { none } else { in_lowest_terms(numerator, denominator) }
+}
+
+// The same as `of`, for a denominator that's known not to be zero.
+pub fn in_lowest_terms(numerator: Integer, denominator: Integer) -> Fraction {
+  require not denominator.is_zero()
+
+  factor = common_factor([denominator, numerator]).mul_int(denominator.sign())
+  Fraction {
+    numerator: divide_exactly(numerator, factor),
+    denominator: divide_exactly(denominator, factor),
+  }
+}
+
+// Reads "7", "-3/4" or "0.25", with any number of digits. Returns none for anything else.
+pub fn Fraction.parse(text: Str) -> Fraction? {
+  if text.cut('/') is (above, some(below)) {
+    denominator = try big.Nat.parse_decimal(below, system.no_limit)
+    return Fraction.of(try Integer.parse_decimal(above, system.no_limit), denominator.to_integer())
+  }
+
+  (whole, after_point) = text.cut('.')
+  places = after_point else ""
+  if not places.bytes.all(byte => byte.is_digit()) { return none }
+  digits = try Integer.parse_decimal("{whole}{places}", system.no_limit)
+  Fraction.of(digits, Integer.from_int(10).pow(places.size))
+}
+
+// Returns a float's exact value, so 0.1 isn't quite 1/10. Returns none for an infinity or NaN.
+pub fn Fraction.from_float(number: F64) -> Fraction? {
+  if not number.is_finite() { return none }
+
+  // A float has 53 significant bits, so this much scaling leaves a whole number.
+  (significand, exponent) = number.frexp()
+  whole = try Integer.from_float(significand * F64(1 << 53))
+  Fraction.of(whole.shl(max(exponent, 0)), Integer.from_int(1 << 53).shl(max(-exponent, 0)))
+}
+
+// Returns the nearest float, or none if the fraction is too large for one.
+pub fn Fraction.to_float(self) -> F64? { @numerator.divide_to_float(@denominator) }
+
+// Returns -1, 0 or 1, as the fraction is negative, zero or positive.
+pub fn Fraction.sign(self) -> Int { @numerator.sign() }
+
+// Returns -1, 0 or 1, as this fraction is less than, equal to or greater than the other.
+pub fn Fraction.compare(self, other: Fraction) -> Int {
+  @numerator.mul(other.denominator).compare(other.numerator.mul(@denominator))
+}
+
+pub fn Fraction.neg(self) -> Fraction {
+  Fraction { numerator: @numerator.neg(), denominator: @denominator }
+}
+
+pub fn Fraction.add(self, other: Fraction) -> Fraction {
+  sum = @numerator.mul(other.denominator).add(other.numerator.mul(@denominator))
+  in_lowest_terms(sum, @denominator.mul(other.denominator))
+}
+
+pub fn Fraction.sub(self, other: Fraction) -> Fraction { @add(other.neg()) }
+
+pub fn Fraction.mul(self, other: Fraction) -> Fraction {
+  in_lowest_terms(@numerator.mul(other.numerator), @denominator.mul(other.denominator))
+}
+
+// Returns the quotient, or none if the divisor is zero.
+pub fn Fraction.div(self, divisor: Fraction) -> Fraction? {
+  Fraction.of(@numerator.mul(divisor.denominator), @denominator.mul(divisor.numerator))
+}
