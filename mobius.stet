@@ -2,6 +2,10 @@
 
 pub module
 
+import ./algebra/complex
 import ./algebra/fraction
+import ./plane/point
 
 pub type Fraction = fraction.Fraction
+pub type Complex = complex.Complex
+pub type Point = point.Point

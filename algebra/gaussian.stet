@@ -1,0 +1,54 @@
+// Complex numbers whose parts are whole. Points, circles and maps all keep their value when they're
+// scaled, so they can be held in these, with no fraction to reduce at each step.
+
+import big { Integer }
+import ./integers { divide_exactly }
+
+pub data Gaussian { re: Integer, im: Integer }
+
+pub fn Gaussian.new(re: Int, im: Int = 0) -> Gaussian {
+  Gaussian { re: Integer.from_int(re), im: Integer.from_int(im) }
+}
+
+pub fn Gaussian.real(take re: Integer) -> Gaussian { Gaussian { re, im: Integer.from_int(0) } }
+
+pub fn Gaussian.is_zero(self) -> Bool { @re.is_zero() and @im.is_zero() }
+
+pub fn Gaussian.neg(self) -> Gaussian { Gaussian { re: @re.neg(), im: @im.neg() } }
+
+pub fn Gaussian.conjugate(self) -> Gaussian { Gaussian { re: @re, im: @im.neg() } }
+
+pub fn Gaussian.add(self, other: Gaussian) -> Gaussian {
+  Gaussian { re: @re.add(other.re), im: @im.add(other.im) }
+}
+
+pub fn Gaussian.sub(self, other: Gaussian) -> Gaussian {
+  Gaussian { re: @re.sub(other.re), im: @im.sub(other.im) }
+}
+
+pub fn Gaussian.mul(self, other: Gaussian) -> Gaussian {
+  Gaussian {
+    re: @re.mul(other.re).sub(@im.mul(other.im)),
+    im: @re.mul(other.im).add(@im.mul(other.re)),
+  }
+}
+
+pub fn Gaussian.scale(self, factor: Integer) -> Gaussian {
+  Gaussian { re: @re.mul(factor), im: @im.mul(factor) }
+}
+
+// Divides both parts by a factor that they share.
+pub fn Gaussian.shrink(self, factor: Integer) -> Gaussian {
+  Gaussian { re: divide_exactly(@re, factor), im: divide_exactly(@im, factor) }
+}
+
+// The dot product of the two numbers, taken as arrows in the plane.
+pub fn Gaussian.dot(self, other: Gaussian) -> Integer { @re.mul(other.re).add(@im.mul(other.im)) }
+
+// The square of the distance from zero.
+pub fn Gaussian.norm(self) -> Integer { @dot(self) }
+
+// Returns a number whose product with this one is real and positive, unless this one is zero.
+pub fn Gaussian.straightener(self) -> Gaussian {
+  if @im.is_zero() { Gaussian(@re.sign()) } else { @conjugate() }
+}

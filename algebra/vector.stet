@@ -1,0 +1,21 @@
+// A point as a pair of numbers, so that infinity needs no case of its own.
+
+import ./gaussian { Gaussian }
+import ./integers { common_factor }
+
+// Stands for the point top/bottom, which is infinity if bottom is zero.
+pub data Vector { top: Gaussian, bottom: Gaussian }
+
+// This is zero exactly when the two stand for the same point.
+pub fn Vector.cross(self, other: Vector) -> Gaussian {
+  @top.mul(other.bottom).sub(@bottom.mul(other.top))
+}
+
+// Of all the vectors for this point, returns the one with no common factor whose last number that
+// isn't zero is real and positive.
+pub fn Vector.reduced(self) -> Vector {
+  turn = if @bottom.is_zero() { @top.straightener() } else { @bottom.straightener() }
+  (top, bottom) = (@top.mul(turn), @bottom.mul(turn))
+  factor = common_factor([bottom.re, top.re, top.im])
+  Vector { top: top.shrink(factor), bottom: bottom.shrink(factor) }
+}

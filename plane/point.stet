@@ -1,0 +1,42 @@
+// The points of the plane, and infinity.
+
+import ../algebra/complex { Complex, over_one_denominator, quotient }
+import ../algebra/fraction { Fraction }
+import ../algebra/gaussian { Gaussian }
+import ../algebra/vector { Vector }
+
+// A point with fractional coordinates, or the one point at infinity, which is on every line.
+pub type Point { internal readonly vector: Vector }
+
+Point is Equal
+
+pub Point is Shown {
+  fn text(self) -> Text {
+    if @coordinates() is some(place) { "{place}" } else { "infinity" }
+  }
+}
+
+// Every Point is made here, and reduced, so that `==` compares points and not ways to write them.
+internal fn Point.of_vector(vector: Vector) -> Point { Point { vector: vector.reduced() } }
+
+pub fn Point.new(x: Fraction, y: Fraction) -> Point { Point.at(Complex { x, y }) }
+
+pub fn Point.at(place: Complex) -> Point {
+  (top, bottom) = over_one_denominator(place)
+  Point.of_vector(Vector { top, bottom: Gaussian.real(bottom) })
+}
+
+pub fn Point.origin() -> Point {
+  Point.of_vector(Vector { top: Gaussian(0), bottom: Gaussian(1) })
+}
+
+pub fn Point.infinity() -> Point {
+  Point.of_vector(Vector { top: Gaussian(1), bottom: Gaussian(0) })
+}
+
+pub fn Point.is_infinity(self) -> Bool { @vector.bottom.is_zero() }
+
+// Returns none for infinity.
+pub fn Point.coordinates(self) -> Complex? {
+  if @is_infinity() { none } else { quotient(@vector.top, @vector.bottom.re) }
+}

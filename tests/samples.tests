@@ -1,0 +1,33 @@
+// Plain values that tests can generate, and the geometry that they stand for.
+
+import mobius { Complex, Fraction, Point }
+
+// The ranges are small so that points often coincide, line up or land on a circle.
+type Numerator = Int where -3 <= it <= 3
+type Denominator = Int where 1 <= it <= 3
+type Positive = Int where it > 0
+
+pub type AnyFraction = whole(Numerator) | small(Numerator, Denominator) | large(Int, Positive)
+
+pub fn AnyFraction.fraction(self) -> Fraction {
+  match self {
+    :whole(numerator) => Fraction(numerator)
+    :small(numerator, denominator) => Fraction(numerator, denominator)
+    :large(numerator, denominator) => Fraction(numerator, denominator)
+  }
+}
+
+pub data AnyComplex { x: AnyFraction, y: AnyFraction }
+
+pub fn AnyComplex.complex(self) -> Complex { Complex { x: @x.fraction(), y: @y.fraction() } }
+
+pub type AnyPoint = infinity | on_grid(Numerator, Numerator) | on_axis(AnyFraction) | at(AnyComplex)
+
+pub fn AnyPoint.point(self) -> Point {
+  match self {
+    :infinity => Point.infinity()
+    :on_grid(x, y) => Point(Fraction(x), Fraction(y))
+    :on_axis(x) => Point(x.fraction(), "0")
+    :at(place) => Point.at(place.complex())
+  }
+}
