@@ -5,7 +5,11 @@ pub module
 import ./algebra/complex
 import ./algebra/fraction
 import ./plane/point
+import ./plane/refusal
+import ./plane/transform
 
 pub type Fraction = fraction.Fraction
 pub type Complex = complex.Complex
 pub type Point = point.Point
+pub type Transform = transform.Transform
+pub type Refusal = refusal.Refusal

@@ -1,6 +1,6 @@
 // Plain values that tests can generate, and the geometry that they stand for.
 
-import mobius { Complex, Fraction, Point }
+import mobius { Complex, Fraction, Point, Transform }
 
 // The ranges are small so that points often coincide, line up or land on a circle.
 type Numerator = Int where -3 <= it <= 3
@@ -30,4 +30,25 @@ pub fn AnyPoint.point(self) -> Point {
     :on_axis(x) => Point(x.fraction(), "0")
     :at(place) => Point.at(place.complex())
   }
+}
+
+pub fn at(x: Int, y: Int) -> Point { Point(Fraction(x), Fraction(y)) }
+
+pub data AnyTriple { first: AnyPoint, second: AnyPoint, third: AnyPoint }
+
+// These may have repeats.
+pub fn AnyTriple.points(self) -> [Point; 3] { [@first.point(), @second.point(), @third.point()] }
+
+// Repeats are replaced, so that no generated case is wasted.
+pub fn AnyTriple.different_points(self) -> [Point; 3] {
+  var points = Set.of(@points())
+  points.extend([at(0, 0), Point.infinity(), at(1, 0)])
+  keys = points.keys()
+  [keys[0], keys[1], keys[2]]
+}
+
+pub data AnyTransform { sources: AnyTriple, images: AnyTriple }
+
+pub fn AnyTransform.transform(self) -> Transform {
+  Transform.from_points(@sources.different_points(), @images.different_points())
 }

@@ -1,0 +1,55 @@
+// A map as four numbers.
+
+import ./gaussian { Gaussian }
+import ./integers { common_factor }
+import ./vector { Vector }
+
+// Stands for the map from z to (az + b)/(cz + d).
+pub data Matrix { a: Gaussian, b: Gaussian, c: Gaussian, d: Gaussian }
+
+pub fn Matrix.identity() -> Matrix {
+  Matrix { a: Gaussian(1), b: Gaussian(0), c: Gaussian(0), d: Gaussian(1) }
+}
+
+// Returns the matrix that sends 0, 1 and infinity to three points, which have to be different.
+pub fn Matrix.sending_basis_to(zero: Vector, one: Vector, infinity: Vector) -> Matrix {
+  // The columns are the images of infinity and 0, weighted so that their sum is the image of 1.
+  (left, right) = (one.cross(zero), infinity.cross(one))
+  Matrix {
+    a: infinity.top.mul(left),
+    b: zero.top.mul(right),
+    c: infinity.bottom.mul(left),
+    d: zero.bottom.mul(right),
+  }
+}
+
+pub fn Matrix.determinant(self) -> Gaussian { @a.mul(@d).sub(@b.mul(@c)) }
+
+// The inverse times the determinant, which stands for the inverse map and needs no division.
+pub fn Matrix.adjugate(self) -> Matrix { Matrix { a: @d, b: @b.neg(), c: @c.neg(), d: @a } }
+
+pub fn Matrix.apply(self, vector: Vector) -> Vector {
+  Vector {
+    top: @a.mul(vector.top).add(@b.mul(vector.bottom)),
+    bottom: @c.mul(vector.top).add(@d.mul(vector.bottom)),
+  }
+}
+
+// The product applies `other` first.
+pub fn Matrix.mul(self, other: Matrix) -> Matrix {
+  Matrix {
+    a: @a.mul(other.a).add(@b.mul(other.c)),
+    b: @a.mul(other.b).add(@b.mul(other.d)),
+    c: @c.mul(other.a).add(@d.mul(other.c)),
+    d: @c.mul(other.b).add(@d.mul(other.d)),
+  }
+}
+
+// Of all the matrices for this map, returns the one with no common factor in which c is real and
+// positive, or d is if c is zero.
+pub fn Matrix.reduced(self) -> Matrix {
+  turn = if @c.is_zero() { @d.straightener() } else { @c.straightener() }
+  (a, b, c, d) = (@a.mul(turn), @b.mul(turn), @c.mul(turn), @d.mul(turn))
+  factor = common_factor([c.re, d.re, d.im, a.re, a.im, b.re, b.im])
+  Matrix { a: a.shrink(factor), b: b.shrink(factor), c: c.shrink(factor), d: d.shrink(factor) }
+}

@@ -1,0 +1,18 @@
+// Why a definition was refused.
+
+import ./point { Point }
+
+pub type Refusal = repeated_point(Point)
+
+pub Refusal is Shown {
+  fn text(self) -> Text {
+    match self {
+      :repeated_point(point) => "the point {point} is repeated"
+    }
+  }
+}
+
+internal fn refuse_repeats(first: Point, second: Point, third: Point) fails Refusal {
+  if first == second or first == third { fail :repeated_point(first) }
+  if second == third { fail :repeated_point(second) }
+}

@@ -1,0 +1,63 @@
+// The maps that keep circles round.
+
+import ../algebra/matrix { Matrix }
+import ./point { Point }
+import ./refusal { Refusal, refuse_repeats }
+
+// A Möbius transformation. Two are equal exactly when they act alike, and one can be a key.
+pub type Transform { internal readonly matrix: Matrix }
+
+Transform is Equal
+
+// Every Transform is made here, and reduced, so that `==` compares maps and not ways to write them.
+internal fn Transform.of_matrix(matrix: Matrix) -> Transform {
+  Transform { matrix: matrix.reduced() }
+}
+
+// The map that moves nothing.
+pub fn Transform.identity() -> Transform { Transform.of_matrix(Matrix.identity()) }
+
+// Returns the one Möbius transformation that sends each source to the image in the same position.
+// It fails if two sources are the same, or two images are.
+pub fn Transform.from_points(sources: [Point; 3], images: [Point; 3]) -> Transform fails Refusal {
+  to_sources = basis_to(sources[0], sources[1], sources[2])
+  to_images = basis_to(images[0], images[1], images[2])
+  Transform.of_matrix(to_images.mul(to_sources.adjugate()))
+}
+
+fn basis_to(zero: Point, one: Point, infinity: Point) -> Matrix fails Refusal {
+  refuse_repeats(zero, one, infinity)
+  Matrix.sending_basis_to(zero.vector, one.vector, infinity.vector)
+}
+
+// Returns the map that applies this one, and then `next`.
+pub fn Transform.then(self, next: Transform) -> Transform {
+  Transform.of_matrix(next.matrix.mul(@matrix))
+}
+
+// Returns the map that undoes this one.
+pub fn Transform.inverse(self) -> Transform { Transform.of_matrix(@matrix.adjugate()) }
+
+// Returns the map that applies this one `exponent` times, or its inverse if that's negative. For
+// most maps the result's digits grow in step with the exponent, so limit one that's from outside.
+pub fn Transform.power(self, exponent: Int) -> Transform {
+  var result = Transform.identity(), left = exponent
+  var square = if exponent < 0 { @inverse() } else { self }
+
+  // The exponent keeps its sign as it's halved, since the lowest Int can't be negated.
+  while left != 0 {
+    decreases left.abs()
+
+    if left % 2 != 0 { result = result.then(square) }
+    left /= 2
+    if left != 0 { square = square.then(square) }
+  }
+
+  result
+}
+
+// Returns a point's image.
+pub fn Transform.apply(self, point: Point) -> Point { Point.of_vector(@matrix.apply(point.vector)) }
+
+// Returns the point that's sent to infinity, which may be infinity itself.
+pub fn Transform.pole(self) -> Point { @inverse().apply(Point.infinity()) }

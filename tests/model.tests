@@ -1,0 +1,36 @@
+// The textbook's formulas, on fractions and with a special case for infinity. They share nothing
+// with the package's matrices.
+
+import mobius { Complex, Fraction, Point }
+
+pub fn plus(a: Complex, b: Complex) -> Complex { Complex { x: a.x.add(b.x), y: a.y.add(b.y) } }
+
+pub fn minus(a: Complex, b: Complex) -> Complex { Complex { x: a.x.sub(b.x), y: a.y.sub(b.y) } }
+
+pub fn times(a: Complex, b: Complex) -> Complex {
+  Complex { x: a.x.mul(b.x).sub(a.y.mul(b.y)), y: a.x.mul(b.y).add(a.y.mul(b.x)) }
+}
+
+pub fn conjugate(a: Complex) -> Complex { Complex { x: a.x, y: a.y.neg() } }
+
+pub fn length_squared(a: Complex) -> Fraction { a.x.mul(a.x).add(a.y.mul(a.y)) }
+
+// Dividing by zero gives infinity.
+pub fn over(a: Complex, b: Complex) -> Point {
+  scale = Fraction(1).div(length_squared(b)) else return Point.infinity()
+  Point.at(times(times(a, conjugate(b)), Complex { x: scale }))
+}
+
+// The cross ratio that's 0, 1 and infinity at the three given points.
+pub fn cross_ratio(z: Point, points: [Point; 3]) -> Point {
+  [p, q, r] = points
+  if z == p { return Point.origin() }
+  if z == r { return Point.infinity() }
+  over(times(gap(z, p), gap(q, r)), times(gap(z, r), gap(q, p)))
+}
+
+// The two differences that involve infinity cancel each other.
+fn gap(a: Point, b: Point) -> Complex {
+  if (a.coordinates(), b.coordinates()) is (some(from), some(to)) { return minus(from, to) }
+  Complex { x: "1" }
+}
