@@ -4,6 +4,7 @@ pub module
 
 import ./algebra/complex
 import ./algebra/fraction
+import ./plane/circle
 import ./plane/point
 import ./plane/refusal
 import ./plane/transform
@@ -11,5 +12,9 @@ import ./plane/transform
 pub type Fraction = fraction.Fraction
 pub type Complex = complex.Complex
 pub type Point = point.Point
+pub type Circle = circle.Circle
+pub type Shape = circle.Shape
+pub type RoundCircle = circle.RoundCircle
+pub type Line = circle.Line
 pub type Transform = transform.Transform
 pub type Refusal = refusal.Refusal

@@ -1,5 +1,6 @@
 // A point as a pair of numbers, so that infinity needs no case of its own.
 
+import big { Integer }
 import ./gaussian { Gaussian }
 import ./integers { common_factor }
 
@@ -9,6 +10,10 @@ pub data Vector { top: Gaussian, bottom: Gaussian }
 // This is zero exactly when the two stand for the same point.
 pub fn Vector.cross(self, other: Vector) -> Gaussian {
   @top.mul(other.bottom).sub(@bottom.mul(other.top))
+}
+
+pub fn Vector.dot(self, other: Vector) -> Integer {
+  @top.dot(other.top).add(@bottom.dot(other.bottom))
 }
 
 // Of all the vectors for this point, returns the one with no common factor whose last number that

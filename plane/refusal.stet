@@ -2,12 +2,14 @@
 
 import ./point { Point }
 
-pub type Refusal = repeated_point(Point)
+pub type Refusal = repeated_point(Point) | radius_not_positive | center_at_infinity
 
 pub Refusal is Shown {
   fn text(self) -> Text {
     match self {
       :repeated_point(point) => "the point {point} is repeated"
+      :radius_not_positive => "a radius has to be positive"
+      :center_at_infinity => "a center can't be at infinity"
     }
   }
 }

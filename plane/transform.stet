@@ -1,6 +1,7 @@
 // The maps that keep circles round.
 
 import ../algebra/matrix { Matrix }
+import ./circle { Circle }
 import ./point { Point }
 import ./refusal { Refusal, refuse_repeats }
 
@@ -58,6 +59,12 @@ pub fn Transform.power(self, exponent: Int) -> Transform {
 
 // Returns a point's image.
 pub fn Transform.apply(self, point: Point) -> Point { Point.of_vector(@matrix.apply(point.vector)) }
+
+// Returns the image of a circle or a line. It's a line exactly when the circle passes through
+// `pole`.
+pub fn Transform.apply_circle(self, circle: Circle) -> Circle {
+  Circle.of_form(circle.form.after(@matrix.adjugate()))
+}
 
 // Returns the point that's sent to infinity, which may be infinity itself.
 pub fn Transform.pole(self) -> Point { @inverse().apply(Point.infinity()) }

@@ -1,7 +1,7 @@
 // The textbook's formulas, on fractions and with a special case for infinity. They share nothing
 // with the package's matrices.
 
-import mobius { Complex, Fraction, Point }
+import mobius { Complex, Fraction, Point, Shape }
 
 pub fn plus(a: Complex, b: Complex) -> Complex { Complex { x: a.x.add(b.x), y: a.y.add(b.y) } }
 
@@ -33,4 +33,14 @@ pub fn cross_ratio(z: Point, points: [Point; 3]) -> Point {
 fn gap(a: Point, b: Point) -> Complex {
   if (a.coordinates(), b.coordinates()) is (some(from), some(to)) { return minus(from, to) }
   Complex { x: "1" }
+}
+
+// Returns 0 for a point on the shape. Otherwise its sign tells the two sides apart, and is -1
+// inside a round circle.
+pub fn side(shape: Shape, point: Point) -> Int {
+  z = point.coordinates() else return if shape is :line(_) { 0 } else { 1 }
+  match shape {
+    :round(round) => length_squared(minus(z, round.center)).compare(round.radius_squared)
+    :line(line) => times(minus(z, line.nearest), conjugate(line.direction)).y.sign()
+  }
 }

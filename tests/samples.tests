@@ -1,6 +1,6 @@
 // Plain values that tests can generate, and the geometry that they stand for.
 
-import mobius { Complex, Fraction, Point, Transform }
+import mobius { Circle, Complex, Fraction, Point, Transform }
 
 // The ranges are small so that points often coincide, line up or land on a circle.
 type Numerator = Int where -3 <= it <= 3
@@ -51,4 +51,21 @@ pub data AnyTransform { sources: AnyTriple, images: AnyTriple }
 
 pub fn AnyTransform.transform(self) -> Transform {
   Transform.from_points(@sources.different_points(), @images.different_points())
+}
+
+pub type AnyCircle =
+  | through(AnyTriple)
+  | on_grid(Numerator, Numerator, Denominator)
+  | around(AnyComplex, Positive, Positive)
+
+pub fn AnyCircle.circle(self) -> Circle {
+  match self {
+    :through(triple) => {
+      [first, second, third] = triple.different_points()
+      Circle.through(first, second, third)
+    }
+    :on_grid(x, y, radius) => Circle(at(x, y), Fraction(radius))
+    :around(center, above, below) =>
+      Circle.with_radius_squared(Point.at(center.complex()), Fraction(above, below))
+  }
 }

@@ -1,0 +1,89 @@
+// Circles and lines, which are one type since a map can turn either into the other.
+
+import ../algebra/complex { Complex, quotient }
+import ../algebra/form { Form }
+import ../algebra/fraction { Fraction, in_lowest_terms }
+import ../algebra/gaussian { Gaussian }
+import ./point { Point }
+import ./refusal { Refusal, refuse_repeats }
+
+// A circle, or a line, which is a circle that passes through infinity. Two are equal exactly when
+// they have the same points, and one can be a key.
+pub type Circle { internal readonly form: Form }
+
+Circle is Equal
+
+// What a Circle looks like, for drawing it.
+pub type Shape = round(RoundCircle) | line(Line)
+
+// The radius is given by its square, since it may not be a fraction itself.
+pub data RoundCircle { center: Complex, radius_squared: Fraction }
+
+// `nearest` is the line's closest point to the origin. `direction` is (1, slope), or (0, 1) if the
+// line is vertical.
+pub data Line { nearest: Complex, direction: Complex }
+
+pub Circle is Shown {
+  fn text(self) -> Text {
+    match @shape() {
+      :round(round) => "circle around {round.center} with squared radius {round.radius_squared}"
+      :line(line) => "line through {line.nearest} along {line.direction}"
+    }
+  }
+}
+
+// Every Circle is made here, and reduced, so that `==` compares circles and not their equations.
+internal fn Circle.of_form(form: Form) -> Circle {
+  reduced = form.reduced()
+  Circle { form: if reduced.is_reversed() { reduced.neg() } else { reduced } }
+}
+
+// Fails if the center is infinity or the radius isn't positive.
+pub fn Circle.new(center: Point, radius: Fraction) -> Circle fails Refusal {
+  if radius.sign() <= 0 { fail :radius_not_positive }
+  Circle.with_radius_squared(center, radius.mul(radius))
+}
+
+// The same as `new`, for a radius such as the square root of 2.
+pub fn Circle.with_radius_squared(center: Point, radius_squared: Fraction) -> Circle fails Refusal {
+  if radius_squared.sign() <= 0 { fail :radius_not_positive }
+  if center.is_infinity() { fail :center_at_infinity }
+  Circle.of_form(Form.around(center.vector, radius_squared))
+}
+
+// The circle of radius 1 around the origin.
+pub fn Circle.unit() -> Circle {
+  Circle.of_form(Form.around(Point.origin().vector, Fraction(1)))
+}
+
+// Returns the circle or line through three points. It fails if two are the same.
+pub fn Circle.through(first: Point, second: Point, third: Point) -> Circle fails Refusal {
+  refuse_repeats(first, second, third)
+  Circle.of_form(Form.through(first.vector, second.vector, third.vector))
+}
+
+// Returns the line through two points. Infinity is its third, so it counts as repeated here.
+pub fn Circle.line(first: Point, second: Point) -> Circle fails Refusal {
+  Circle.through(first, second, Point.infinity())
+}
+
+pub fn Circle.is_line(self) -> Bool { @form.a.is_zero() }
+
+pub fn Circle.passes_through(self, point: Point) -> Bool { @form.at(point.vector).is_zero() }
+
+pub fn Circle.shape(self) -> Shape {
+  Form { a, b, c } = @form
+  if @is_line() {
+    nearest = quotient(b.scale(c), b.norm().mul_int(-2))
+    direction = if b.im.is_zero() {
+      Complex { x: "0", y: "1" }
+    } else {
+      quotient(Gaussian { re: b.im, im: b.re.neg() }, b.im)
+    }
+
+    return :line(Line { nearest, direction })
+  }
+
+  radius_squared = in_lowest_terms(@form.discriminant(), a.mul(a))
+  :round(RoundCircle { center: quotient(b.neg(), a), radius_squared })
+}
