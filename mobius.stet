@@ -16,5 +16,6 @@ pub type Circle = circle.Circle
 pub type Shape = circle.Shape
 pub type RoundCircle = circle.RoundCircle
 pub type Line = circle.Line
+pub type Contact = circle.Contact
 pub type Transform = transform.Transform
 pub type Refusal = refusal.Refusal

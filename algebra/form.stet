@@ -55,6 +55,27 @@ pub fn Form.after(self, matrix: Matrix) -> Form {
 // This is positive if the form is zero on a circle, zero if at one point, and negative if nowhere.
 pub fn Form.discriminant(self) -> Integer { @b.norm().sub(@a.mul(@c)) }
 
+// Returns this form less its part along another, times a positive number. The result is zero
+// wherever both are, so its discriminant tells how many points the two circles share. It's all
+// zeros if they're the same circle.
+pub fn Form.without(self, other: Form) -> Form {
+  keep = other.discriminant().mul_int(2)
+  drop = @b.dot(other.b).mul_int(2).sub(@a.mul(other.c)).sub(@c.mul(other.a))
+  Form {
+    a: @a.mul(keep).sub(other.a.mul(drop)),
+    b: @b.scale(keep).sub(other.b.scale(drop)),
+    c: @c.mul(keep).sub(other.c.mul(drop)),
+  }
+}
+
+pub fn Form.is_zero(self) -> Bool { @a.is_zero() and @b.is_zero() and @c.is_zero() }
+
+// The center of a form whose discriminant is zero, which is the only point where it's zero.
+pub fn Form.only_zero(self) -> Vector {
+  if @a.is_zero() { return Vector { top: Gaussian(1), bottom: Gaussian(0) } }
+  Vector { top: @b.neg(), bottom: Gaussian.real(@a) }
+}
+
 // The same circle, with its sides swapped.
 pub fn Form.neg(self) -> Form { Form { a: @a.neg(), b: @b.neg(), c: @c.neg() } }
 

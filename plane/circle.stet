@@ -23,6 +23,10 @@ pub data RoundCircle { center: Complex, radius_squared: Fraction }
 // line is vertical.
 pub data Line { nearest: Complex, direction: Complex }
 
+// How two circles meet. Those that are `crossing` share two points, and those that are `touching`
+// share just the one that's given. So parallel lines touch at infinity.
+pub type Contact = apart | touching(Point) | crossing | same
+
 pub Circle is Shown {
   fn text(self) -> Text {
     match @shape() {
@@ -70,6 +74,19 @@ pub fn Circle.line(first: Point, second: Point) -> Circle fails Refusal {
 pub fn Circle.is_line(self) -> Bool { @form.a.is_zero() }
 
 pub fn Circle.passes_through(self, point: Point) -> Bool { @form.at(point.vector).is_zero() }
+
+pub fn Circle.contact(self, other: Circle) -> Contact {
+  difference = @form.without(other.form)
+  if difference.is_zero() { return :same }
+  match difference.discriminant().sign() {
+    -1 => :apart
+    0 => :touching(Point.of_vector(difference.only_zero()))
+    else => :crossing
+  }
+}
+
+// Whether the two have exactly one point in common.
+pub fn Circle.touches(self, other: Circle) -> Bool { @contact(other) is :touching(_) }
 
 pub fn Circle.shape(self) -> Shape {
   Form { a, b, c } = @form

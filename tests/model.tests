@@ -44,3 +44,23 @@ pub fn side(shape: Shape, point: Point) -> Int {
     :line(line) => times(minus(z, line.nearest), conjugate(line.direction)).y.sign()
   }
 }
+
+// Counts the points that two different circles share, by comparing distances with radii.
+pub fn shared_points(first: Shape, second: Shape) -> Int {
+  match (first, second) {
+    (:line(a), :line(b)) => if times(a.direction, conjugate(b.direction)).y.sign() == 0 {
+      1
+    } else {
+      2
+    }
+    (:round(round), :line(line)) | (:line(line), :round(round)) => {
+      height = times(minus(round.center, line.nearest), conjugate(line.direction)).y
+      1 + round.radius_squared.mul(length_squared(line.direction)).compare(height.mul(height))
+    }
+    // They meet if |r - s| <= d <= r + s, which is to say that (d² - r² - s²)² <= 4r²s².
+    (:round(a), :round(b)) => {
+      excess = length_squared(minus(a.center, b.center)).sub(a.radius_squared).sub(b.radius_squared)
+      1 + a.radius_squared.mul(b.radius_squared).mul("4").compare(excess.mul(excess))
+    }
+  }
+}
