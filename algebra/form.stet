@@ -76,6 +76,14 @@ pub fn Form.only_zero(self) -> Vector {
   Vector { top: @b.neg(), bottom: Gaussian.real(@a) }
 }
 
+// The circle's mirror image in the x axis.
+pub fn Form.conjugate(self) -> Form { Form { a: @a, b: @b.conjugate(), c: @c } }
+
+// Returns the matrix that takes a point's conjugate to the point's reflection in the circle.
+pub fn Form.reflector(self) -> Matrix {
+  Matrix { a: @b.neg(), b: Gaussian.real(@c.neg()), c: Gaussian.real(@a), d: @b.conjugate() }
+}
+
 // The same circle, with its sides swapped.
 pub fn Form.neg(self) -> Form { Form { a: @a.neg(), b: @b.neg(), c: @c.neg() } }
 

@@ -28,6 +28,11 @@ pub fn Matrix.determinant(self) -> Gaussian { @a.mul(@d).sub(@b.mul(@c)) }
 // The inverse times the determinant, which stands for the inverse map and needs no division.
 pub fn Matrix.adjugate(self) -> Matrix { Matrix { a: @d, b: @b.neg(), c: @c.neg(), d: @a } }
 
+// The map as it looks in a mirror on the x axis.
+pub fn Matrix.conjugate(self) -> Matrix {
+  Matrix { a: @a.conjugate(), b: @b.conjugate(), c: @c.conjugate(), d: @d.conjugate() }
+}
+
 pub fn Matrix.apply(self, vector: Vector) -> Vector {
   Vector {
     top: @a.mul(vector.top).add(@b.mul(vector.bottom)),

@@ -7,6 +7,11 @@ import ./integers { common_factor }
 // Stands for the point top/bottom, which is infinity if bottom is zero.
 pub data Vector { top: Gaussian, bottom: Gaussian }
 
+// The point's mirror image in the x axis.
+pub fn Vector.conjugate(self) -> Vector {
+  Vector { top: @top.conjugate(), bottom: @bottom.conjugate() }
+}
+
 // This is zero exactly when the two stand for the same point.
 pub fn Vector.cross(self, other: Vector) -> Gaussian {
   @top.mul(other.bottom).sub(@bottom.mul(other.top))

@@ -1,25 +1,32 @@
 // The maps that keep circles round.
 
+import ../algebra/form { Form }
 import ../algebra/matrix { Matrix }
 import ./circle { Circle }
 import ./point { Point }
 import ./refusal { Refusal, refuse_repeats }
 
-// A Möbius transformation. Two are equal exactly when they act alike, and one can be a key.
-pub type Transform { internal readonly matrix: Matrix }
+// A Möbius transformation, or its mirrored kin. Two are equal exactly when they act alike, and one
+// can be a key.
+pub type Transform {
+  internal readonly matrix: Matrix,
+  // Whether it swaps clockwise and counterclockwise, as an odd number of reflections does. If so,
+  // it reflects in the x axis before it applies the matrix.
+  pub readonly is_mirrored: Bool,
+}
 
 Transform is Equal
 
 // Every Transform is made here, and reduced, so that `==` compares maps and not ways to write them.
-internal fn Transform.of_matrix(matrix: Matrix) -> Transform {
-  Transform { matrix: matrix.reduced() }
+internal fn Transform.of_matrix(matrix: Matrix, is_mirrored: Bool = false) -> Transform {
+  Transform { matrix: matrix.reduced(), is_mirrored }
 }
 
 // The map that moves nothing.
 pub fn Transform.identity() -> Transform { Transform.of_matrix(Matrix.identity()) }
 
 // Returns the one Möbius transformation that sends each source to the image in the same position.
-// It fails if two sources are the same, or two images are.
+// It isn't mirrored. This fails if two sources are the same, or two images are.
 pub fn Transform.from_points(sources: [Point; 3], images: [Point; 3]) -> Transform fails Refusal {
   to_sources = basis_to(sources[0], sources[1], sources[2])
   to_images = basis_to(images[0], images[1], images[2])
@@ -31,13 +38,29 @@ fn basis_to(zero: Point, one: Point, infinity: Point) -> Matrix fails Refusal {
   Matrix.sending_basis_to(zero.vector, one.vector, infinity.vector)
 }
 
+// Returns the reflection in a line, or the inversion in a circle.
+pub fn Transform.reflection(mirror: Circle) -> Transform {
+  Transform.of_matrix(mirror.form.reflector(), is_mirrored: true)
+}
+
+// Returns the map that reflects in each circle in turn, from the first to the last.
+pub fn Transform.from_reflections(mirrors: [Circle]) -> Transform {
+  var result = Transform.identity()
+  for mirror in mirrors { result = result.then(Transform.reflection(mirror)) }
+  result
+}
+
 // Returns the map that applies this one, and then `next`.
 pub fn Transform.then(self, next: Transform) -> Transform {
-  Transform.of_matrix(next.matrix.mul(@matrix))
+  first = if next.is_mirrored { @matrix.conjugate() } else { @matrix }
+  Transform.of_matrix(next.matrix.mul(first), @is_mirrored != next.is_mirrored)
 }
 
 // Returns the map that undoes this one.
-pub fn Transform.inverse(self) -> Transform { Transform.of_matrix(@matrix.adjugate()) }
+pub fn Transform.inverse(self) -> Transform {
+  undo = @matrix.adjugate()
+  Transform.of_matrix(if @is_mirrored { undo.conjugate() } else { undo }, @is_mirrored)
+}
 
 // Returns the map that applies this one `exponent` times, or its inverse if that's negative. For
 // most maps the result's digits grow in step with the exponent, so limit one that's from outside.
@@ -58,12 +81,19 @@ pub fn Transform.power(self, exponent: Int) -> Transform {
 }
 
 // Returns a point's image.
-pub fn Transform.apply(self, point: Point) -> Point { Point.of_vector(@matrix.apply(point.vector)) }
+pub fn Transform.apply(self, point: Point) -> Point {
+  vector = if @is_mirrored { point.vector.conjugate() } else { point.vector }
+  Point.of_vector(@matrix.apply(vector))
+}
 
 // Returns the image of a circle or a line. It's a line exactly when the circle passes through
 // `pole`.
 pub fn Transform.apply_circle(self, circle: Circle) -> Circle {
-  Circle.of_form(circle.form.after(@matrix.adjugate()))
+  Circle.of_form(@apply_form(circle.form))
+}
+
+fn Transform.apply_form(self, form: Form) -> Form {
+  (if @is_mirrored { form.conjugate() } else { form }).after(@matrix.adjugate())
 }
 
 // Returns the point that's sent to infinity, which may be infinity itself.

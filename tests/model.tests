@@ -64,3 +64,19 @@ pub fn shared_points(first: Shape, second: Shape) -> Int {
     }
   }
 }
+
+pub fn reflect(mirror: Shape, point: Point) -> Point {
+  match mirror {
+    :round(round) => {
+      z = point.coordinates() else return Point.at(round.center)
+      offset = over(Complex { x: round.radius_squared }, conjugate(minus(z, round.center)))
+      Point.at(plus(round.center, offset.coordinates() else return Point.infinity()))
+    }
+    :line(line) => {
+      z = point.coordinates() else return point
+      offset =
+        over(times(conjugate(minus(z, line.nearest)), line.direction), conjugate(line.direction))
+      Point.at(plus(line.nearest, offset.coordinates() else panic("a direction isn't zero")))
+    }
+  }
+}

@@ -47,10 +47,11 @@ pub fn AnyTriple.different_points(self) -> [Point; 3] {
   [keys[0], keys[1], keys[2]]
 }
 
-pub data AnyTransform { sources: AnyTriple, images: AnyTriple }
+pub data AnyTransform { sources: AnyTriple, images: AnyTriple, is_mirrored: Bool }
 
 pub fn AnyTransform.transform(self) -> Transform {
-  Transform.from_points(@sources.different_points(), @images.different_points())
+  direct = Transform.from_points(@sources.different_points(), @images.different_points())
+  if @is_mirrored { direct.then(Transform.reflection(Circle.unit())) } else { direct }
 }
 
 pub type AnyCircle =

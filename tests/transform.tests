@@ -1,5 +1,5 @@
 import arrays
-import mobius { Fraction, Point, Transform }
+import mobius { Circle, Fraction, Point, Transform }
 import ./model
 import ./samples { AnyPoint, AnyTransform, AnyTriple, at }
 
@@ -57,7 +57,12 @@ test "an inverse undoes its map" (a: AnyTransform, z: AnyPoint) {
 test "a map is the same whichever points define it" (a: AnyTransform, from: AnyTriple) {
   (transform, sources) = (a.transform(), from.different_points())
   images = arrays.map(sources, point => transform.apply(point))
-  expect Set.of([transform, Transform.from_points(sources, images)]).size == 1
+  direct = Transform.from_points(sources, images)
+
+  // Just one other map does the same to those three points.
+  mirrored = direct.then(Transform.reflection(Circle.through(images[0], images[1], images[2])))
+  expect direct != mirrored
+  expect Set.of([transform, if a.is_mirrored { mirrored } else { direct }]).size == 1
 }
 
 test "maps are equal exactly when they act alike" (a: AnyTransform, b: AnyTransform) {
