@@ -5,6 +5,7 @@ pub module
 import ./algebra/complex
 import ./algebra/fraction
 import ./plane/circle
+import ./plane/disk
 import ./plane/point
 import ./plane/refusal
 import ./plane/transform
@@ -17,5 +18,7 @@ pub type Shape = circle.Shape
 pub type RoundCircle = circle.RoundCircle
 pub type Line = circle.Line
 pub type Contact = circle.Contact
+pub type Disk = disk.Disk
+pub type Side = disk.Side
 pub type Transform = transform.Transform
 pub type Refusal = refusal.Refusal

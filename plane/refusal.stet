@@ -2,7 +2,11 @@
 
 import ./point { Point }
 
-pub type Refusal = repeated_point(Point) | radius_not_positive | center_at_infinity
+pub type Refusal =
+  | repeated_point(Point)
+  | radius_not_positive
+  | center_at_infinity
+  | point_on_edge(Point)
 
 pub Refusal is Shown {
   fn text(self) -> Text {
@@ -10,6 +14,7 @@ pub Refusal is Shown {
       :repeated_point(point) => "the point {point} is repeated"
       :radius_not_positive => "a radius has to be positive"
       :center_at_infinity => "a center can't be at infinity"
+      :point_on_edge(point) => "the point {point} is on the edge, so it doesn't choose a side"
     }
   }
 }

@@ -3,6 +3,7 @@
 import ../algebra/form { Form }
 import ../algebra/matrix { Matrix }
 import ./circle { Circle }
+import ./disk { Disk }
 import ./point { Point }
 import ./refusal { Refusal, refuse_repeats }
 
@@ -91,6 +92,12 @@ pub fn Transform.apply(self, point: Point) -> Point {
 pub fn Transform.apply_circle(self, circle: Circle) -> Circle {
   Circle.of_form(@apply_form(circle.form))
 }
+
+// Returns a disk's image, which is the outside of a circle if `pole` is inside the disk.
+pub fn Transform.apply_disk(self, disk: Disk) -> Disk { Disk.of_form(@apply_form(disk.form)) }
+
+// Whether the disk's image is the whole of that same disk, and not a part of it or its opposite.
+pub fn Transform.preserves(self, disk: Disk) -> Bool { @apply_disk(disk) == disk }
 
 fn Transform.apply_form(self, form: Form) -> Form {
   (if @is_mirrored { form.conjugate() } else { form }).after(@matrix.adjugate())

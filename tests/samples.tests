@@ -1,6 +1,6 @@
 // Plain values that tests can generate, and the geometry that they stand for.
 
-import mobius { Circle, Complex, Fraction, Point, Transform }
+import mobius { Circle, Complex, Disk, Fraction, Point, Transform }
 
 // The ranges are small so that points often coincide, line up or land on a circle.
 type Numerator = Int where -3 <= it <= 3
@@ -69,4 +69,16 @@ pub fn AnyCircle.circle(self) -> Circle {
     :around(center, above, below) =>
       Circle.with_radius_squared(Point.at(center.complex()), Fraction(above, below))
   }
+}
+
+pub data AnyDisk { edge: AnyCircle, is_opposite: Bool }
+
+pub fn AnyDisk.disk(self) -> Disk {
+  edge = @edge.circle()
+
+  // No circle passes through all of these.
+  corners = [at(0, 0), at(1, 0), at(0, 1), Point.infinity()]
+  inner = corners.first_where(point => not edge.passes_through(point)) else panic("one is off it")
+  disk = Disk.bounded_by(edge, inner)
+  if @is_opposite { disk.opposite() } else { disk }
 }

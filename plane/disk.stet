@@ -1,0 +1,70 @@
+// The two sides of a circle or a line.
+
+import ../algebra/form { Form }
+import ../algebra/fraction { Fraction }
+import ./circle { Circle }
+import ./point { Point }
+import ./refusal { Refusal }
+
+// One side of a circle, along with that circle. It may be the outside, or a half-plane, since a map
+// can turn any of these into another. Two are equal exactly when they have the same points, and
+// one can be a key.
+pub type Disk { internal readonly form: Form }
+
+Disk is Equal
+
+// Where a point is, in relation to a disk.
+pub type Side = inside | on_edge | outside
+
+pub Disk is Shown {
+  fn text(self) -> Text {
+    side = match @side_of(Point.infinity()) {
+      :outside => "inside"
+      :inside => "outside"
+      :on_edge => if @is_left_of_line() { "left" } else { "right" }
+    }
+
+    "{side} of the {@edge()}"
+  }
+}
+
+// Whether a half-plane is on the left as you go along its edge's `direction`.
+fn Disk.is_left_of_line(self) -> Bool { (@form.b.im.sign(), -@form.b.re.sign()) < (0, 0) }
+
+// Every Disk is made here, and reduced, so that `==` compares disks and not their equations.
+internal fn Disk.of_form(form: Form) -> Disk { Disk { form: form.reduced() } }
+
+// Returns the points within `radius` of a center. It fails if the center is infinity or the radius
+// isn't positive.
+pub fn Disk.new(center: Point, radius: Fraction) -> Disk fails Refusal {
+  Disk.bounded_by(Circle(center, radius), center)
+}
+
+// The disk of radius 1 around the origin.
+pub fn Disk.unit() -> Disk {
+  Disk.of_form(Form.around(Point.origin().vector, Fraction(1)))
+}
+
+// Returns the side of a circle or a line that has the given point. It fails if the point is on the
+// edge, and so on both sides.
+pub fn Disk.bounded_by(edge: Circle, containing: Point) -> Disk fails Refusal {
+  sign = edge.form.at(containing.vector).sign()
+  if sign == 0 { fail :point_on_edge(containing) }
+  Disk.of_form(if sign < 0 { edge.form } else { edge.form.neg() })
+}
+
+pub fn Disk.edge(self) -> Circle { Circle.of_form(@form) }
+
+// Returns the other side of the same edge.
+pub fn Disk.opposite(self) -> Disk { Disk.of_form(@form.neg()) }
+
+pub fn Disk.side_of(self, point: Point) -> Side {
+  match @form.at(point.vector).sign() {
+    -1 => :inside
+    0 => :on_edge
+    else => :outside
+  }
+}
+
+// Whether a point is inside the disk or on its edge.
+pub fn Disk.has(self, point: Point) -> Bool { @side_of(point) != :outside }

@@ -1,0 +1,75 @@
+import mobius { Circle, Disk, Point, Transform }
+import ./model
+import ./samples { AnyCircle, AnyDisk, AnyPoint, AnyTransform, at }
+
+fn half_plane(from: Point, to: Point, inner: Point) -> Disk {
+  Disk.bounded_by(Circle.line(from, to), inner)
+}
+
+fn basis_to(images: [Point; 3]) -> Transform {
+  Transform.from_points([at(0, 0), at(1, 0), Point.infinity()], images)
+}
+
+expect Disk(at(0, 0), "1") == Disk.unit() and Disk.unit() != Disk.unit().opposite()
+expect Disk(at(0, 0), "0") fails :radius_not_positive
+expect Disk.unit().has(at(0, 0)) and Disk.unit().has(at(1, 0)) and not Disk.unit().has(at(1, 1))
+
+expect "{Disk.unit()}" == "inside of the circle around (0, 0) with squared radius 1"
+expect "{Disk.unit().opposite()}" == "outside of the circle around (0, 0) with squared radius 1"
+
+expect "{half_plane(at(0, 0), at(1, 0), at(0, 1))}"
+  == "left of the line through (0, 0) along (1, 0)"
+
+expect "{half_plane(at(0, 0), at(1, 1), at(1, 0))}"
+  == "right of the line through (0, 0) along (1, 1)"
+
+expect "{half_plane(at(0, 0), at(0, 1), at(-1, 0))}"
+  == "left of the line through (0, 0) along (0, 1)"
+
+test "a disk is the side that has the chosen point" (c: AnyCircle, a: AnyPoint, z: AnyPoint) {
+  (edge, chosen, point) = (c.circle(), a.point(), z.point())
+  if model.side(edge.shape(), chosen) == 0 {
+    expect Disk.bounded_by(edge, chosen) fails :point_on_edge(_)
+    return
+  }
+
+  disk = Disk.bounded_by(edge, chosen)
+  agreement = model.side(edge.shape(), chosen) * model.side(edge.shape(), point)
+  expect (disk.side_of(point) == :inside) == (agreement > 0)
+  expect (disk.side_of(point) == :outside) == (agreement < 0)
+  expect disk.opposite().has(point) == (agreement <= 0)
+  expect disk.edge() == edge and disk.opposite().edge() == edge
+}
+
+test "a map keeps a point on its side of a disk" (a: AnyTransform, d: AnyDisk, z: AnyPoint) {
+  (transform, disk, point) = (a.transform(), d.disk(), z.point())
+  expect transform.apply_disk(disk).side_of(transform.apply(point)) == disk.side_of(point)
+  expect transform.apply_disk(disk).edge() == transform.apply_circle(disk.edge())
+  expect transform.inverse().apply_disk(transform.apply_disk(disk)) == disk
+}
+
+test "the Smith chart holds the right half-plane" {
+  chart = basis_to([at(-1, 0), at(0, 0), at(1, 0)])
+  expect chart.apply_disk(half_plane(at(0, 0), at(0, 1), at(1, 0))) == Disk.unit()
+}
+
+test "a disk is preserved only if it's mapped onto itself" (a: AnyTransform) {
+  fisheye =
+    Transform.from_points([at(-1, 0), Point("1/2", "0"), at(1, 0)], [at(-1, 0), at(0, 0), at(1, 0)])
+  (transform, is_preserved) = each(
+    (Transform.identity(), true),
+    (fisheye, true),
+    (Transform.reflection(Circle(at(1, 1), "1")), true),
+    (Transform.reflection(Circle.unit()), false),                        // It swaps the sides.
+    (basis_to([Point.infinity(), at(1, 0), at(0, 0)]), false),           // So does 1/z.
+    (basis_to([at(0, 0), Point("1/2", "0"), Point.infinity()]), false),  // It shrinks the disk.
+    (basis_to([at(0, 0), at(2, 0), Point.infinity()]), false),
+  )
+
+  expect transform.preserves(Disk.unit()) == is_preserved
+
+  // The answer is the same in any other view of the plane.
+  view = a.transform()
+  seen = view.inverse().then(transform).then(view)
+  expect seen.preserves(view.apply_disk(Disk.unit())) == is_preserved
+}
