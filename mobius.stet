@@ -6,6 +6,7 @@ import ./algebra/complex
 import ./algebra/fraction
 import ./plane/circle
 import ./plane/disk
+import ./plane/kind
 import ./plane/point
 import ./plane/refusal
 import ./plane/transform
@@ -21,4 +22,5 @@ pub type Contact = circle.Contact
 pub type Disk = disk.Disk
 pub type Side = disk.Side
 pub type Transform = transform.Transform
+pub type Kind = kind.Kind
 pub type Refusal = refusal.Refusal

@@ -25,6 +25,11 @@ pub fn Matrix.sending_basis_to(zero: Vector, one: Vector, infinity: Vector) -> M
 
 pub fn Matrix.determinant(self) -> Gaussian { @a.mul(@d).sub(@b.mul(@c)) }
 
+pub fn Matrix.trace(self) -> Gaussian { @a.add(@d) }
+
+// Whether it's a multiple of the identity, and so moves nothing.
+pub fn Matrix.is_scalar(self) -> Bool { @b.is_zero() and @c.is_zero() and @a == @d }
+
 // The inverse times the determinant, which stands for the inverse map and needs no division.
 pub fn Matrix.adjugate(self) -> Matrix { Matrix { a: @d, b: @b.neg(), c: @c.neg(), d: @a } }
 

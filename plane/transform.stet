@@ -4,6 +4,7 @@ import ../algebra/form { Form }
 import ../algebra/matrix { Matrix }
 import ./circle { Circle }
 import ./disk { Disk }
+import ./kind { Kind, direct_kind, mirrored_kind }
 import ./point { Point }
 import ./refusal { Refusal, refuse_repeats }
 
@@ -105,3 +106,8 @@ fn Transform.apply_form(self, form: Form) -> Form {
 
 // Returns the point that's sent to infinity, which may be infinity itself.
 pub fn Transform.pole(self) -> Point { @inverse().apply(Point.infinity()) }
+
+// Says how the map moves points around its fixed ones.
+pub fn Transform.kind(self) -> Kind {
+  if @is_mirrored { mirrored_kind(@matrix) } else { direct_kind(@matrix) }
+}

@@ -1,13 +1,9 @@
 import mobius { Circle, Disk, Point, Transform }
 import ./model
-import ./samples { AnyCircle, AnyDisk, AnyPoint, AnyTransform, at }
+import ./samples { AnyCircle, AnyDisk, AnyPoint, AnyTransform, at, basis_to }
 
 fn half_plane(from: Point, to: Point, inner: Point) -> Disk {
   Disk.bounded_by(Circle.line(from, to), inner)
-}
-
-fn basis_to(images: [Point; 3]) -> Transform {
-  Transform.from_points([at(0, 0), at(1, 0), Point.infinity()], images)
 }
 
 expect Disk(at(0, 0), "1") == Disk.unit() and Disk.unit() != Disk.unit().opposite()

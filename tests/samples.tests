@@ -1,6 +1,7 @@
 // Plain values that tests can generate, and the geometry that they stand for.
 
-import mobius { Circle, Complex, Disk, Fraction, Point, Transform }
+import mobius { Circle, Complex, Disk, Fraction, Kind, Point, Transform }
+import ./model
 
 // The ranges are small so that points often coincide, line up or land on a circle.
 type Numerator = Int where -3 <= it <= 3
@@ -33,6 +34,11 @@ pub fn AnyPoint.point(self) -> Point {
 }
 
 pub fn at(x: Int, y: Int) -> Point { Point(Fraction(x), Fraction(y)) }
+
+// The map that sends 0, 1 and infinity to these points.
+pub fn basis_to(images: [Point; 3]) -> Transform {
+  Transform.from_points([at(0, 0), at(1, 0), Point.infinity()], images)
+}
 
 pub data AnyTriple { first: AnyPoint, second: AnyPoint, third: AnyPoint }
 
@@ -81,4 +87,63 @@ pub fn AnyDisk.disk(self) -> Disk {
   inner = corners.first_where(point => not edge.passes_through(point)) else panic("one is off it")
   disk = Disk.bounded_by(edge, inner)
   if @is_opposite { disk.opposite() } else { disk }
+}
+
+// Every map is one of these simple ones, seen through some other map.
+pub type AnySimple =
+  | shift
+  | times(AnyPoint)
+  | mirror_shift
+  | mirror_times(AnyFraction)
+  | invert_turn(AnyComplex)
+
+// Returns the map, and the kind that it has by definition.
+pub fn AnySimple.transform_and_kind(self) -> (Transform, Kind) {
+  flip = Transform.reflection(Circle.line(at(0, 0), at(1, 0)))
+  shift = basis_to([at(1, 0), at(2, 0), Point.infinity()])
+  match self {
+    :shift => (shift, :parabolic)
+    :mirror_shift => (flip.then(shift), :glide_reflection)
+    :times(point) => {
+      factor = nonzero(point.point().coordinates() else Complex { x: "3/5", y: "4/5" })
+      (multiply_by(factor), kind_of_factor(factor))
+    }
+    :mirror_times(number) => {
+      factor = nonzero(Complex { x: number.fraction() })
+      is_stretched = model.length_squared(factor) != Fraction(1)
+      (
+        flip.then(multiply_by(factor)),
+        if is_stretched { :dilating_reflection } else { :reflection },
+      )
+    }
+    :invert_turn(number) => {
+      half_turn = nonzero(number.complex())
+      turn =
+        model.over(half_turn, model.conjugate(half_turn)).coordinates() else panic("it's not zero")
+      is_turned = turn != Complex { x: "1" }
+      (
+        Transform.reflection(Circle.unit()).then(multiply_by(turn)),
+        if is_turned { :rotary_reflection } else { :reflection },
+      )
+    }
+  }
+}
+
+fn nonzero(number: Complex) -> Complex {
+  if Point.at(number) == at(0, 0) { Complex { x: "-1" } } else { number }
+}
+
+fn multiply_by(factor: Complex) -> Transform {
+  basis_to([at(0, 0), Point.at(factor), Point.infinity()])
+}
+
+fn kind_of_factor(factor: Complex) -> Kind {
+  is_turned = factor.y.sign() != 0 or factor.x.sign() < 0
+  is_stretched = model.length_squared(factor) != Fraction(1)
+  match (is_turned, is_stretched) {
+    (false, false) => :identity
+    (true, false) => :elliptic
+    (false, true) => :hyperbolic
+    (true, true) => :loxodromic
+  }
 }

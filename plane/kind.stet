@@ -1,0 +1,45 @@
+// How a map moves points around its fixed ones.
+
+import ../algebra/matrix { Matrix }
+
+// Seen through some other map, every map is one of these examples, for an angle t that isn't a
+// whole turn and a positive k that isn't 1. The last four are mirrored, and z̄ is z's conjugate.
+pub type Kind =
+  | identity             // Nothing moves.
+  | parabolic            // z + 1. Points slide along circles that touch at the one fixed point.
+  | elliptic             // z turned by t. Points circle around two fixed points.
+  | hyperbolic           // kz. Points flow along arcs from one fixed point to the other.
+  | loxodromic           // kz turned by t. Points spiral from one fixed point to the other.
+  | reflection           // z̄. A whole circle is fixed.
+  | glide_reflection     // z̄ + 1. One point is fixed.
+  | rotary_reflection    // 1/z̄ turned by t. Nothing is fixed.
+  | dilating_reflection  // kz̄. Points zigzag from one fixed point to the other.
+
+// The kind depends on trace²/determinant, which is the same in every view of the plane.
+internal fn direct_kind(matrix: Matrix) -> Kind {
+  if matrix.is_scalar() { return :identity }
+  (trace, determinant) = (matrix.trace(), matrix.determinant())
+
+  // That quotient is top/bottom, and bottom is positive.
+  (top, bottom) = (trace.mul(trace).mul(determinant.conjugate()), determinant.norm())
+  if not top.im.is_zero() or top.re.sign() < 0 { return :loxodromic }
+  match top.re.compare(bottom.mul_int(4)) {
+    -1 => :elliptic
+    0 => :parabolic
+    else => :hyperbolic
+  }
+}
+
+// A mirrored map is known by what it does when it's applied twice.
+internal fn mirrored_kind(matrix: Matrix) -> Kind {
+  // This mustn't be reduced. Its sign is what tells a reflection from -1/z̄, which also undoes
+  // itself but fixes nothing.
+  twice = matrix.mul(matrix.conjugate())
+  match direct_kind(twice) {
+    :identity => if twice.a.re.sign() > 0 { :reflection } else { :rotary_reflection }
+    :parabolic => :glide_reflection
+    :elliptic => :rotary_reflection
+    :hyperbolic => :dilating_reflection
+    else => panic("this trace is real and this determinant is positive, so it can't spiral")
+  }
+}
