@@ -6,9 +6,11 @@ import ./algebra/complex
 import ./algebra/fraction
 import ./plane/circle
 import ./plane/disk
+import ./plane/fixed_points
 import ./plane/kind
 import ./plane/point
 import ./plane/refusal
+import ./plane/surd
 import ./plane/transform
 
 pub type Fraction = fraction.Fraction
@@ -23,4 +25,8 @@ pub type Disk = disk.Disk
 pub type Side = disk.Side
 pub type Transform = transform.Transform
 pub type Kind = kind.Kind
+pub type FixedPoints = fixed_points.FixedPoints
+pub type FixedPoint = fixed_points.FixedPoint
+pub type Flow = fixed_points.Flow
+pub type Surd = surd.Surd
 pub type Refusal = refusal.Refusal

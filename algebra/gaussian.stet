@@ -52,3 +52,22 @@ pub fn Gaussian.norm(self) -> Integer { @dot(self) }
 pub fn Gaussian.straightener(self) -> Gaussian {
   if @im.is_zero() { Gaussian(@re.sign()) } else { @conjugate() }
 }
+
+// Returns the principal square root, with each part rounded toward zero. That's the root whose real
+// part is positive, or if that's zero, whose imaginary part is.
+pub fn Gaussian.sqrt_truncated(self) -> Gaussian {
+  length = @norm().magnitude.sqrt().to_integer()
+  re = length.add(@re).shr(1).magnitude.sqrt()
+  im = length.sub(@re).shr(1).magnitude.sqrt()
+  Gaussian { re: re.to_integer(), im: Integer.from_sign_and_magnitude(@im.negative, im) }
+}
+
+// Returns the exact sign of this number's dot product with the principal root of `square`.
+pub fn Gaussian.sign_of_dot_with_root(self, square: Gaussian) -> Int {
+  if square.im.is_zero() and square.re.negative { return @im.sign() }
+
+  // The root points the same way as square + |square|, so this is the sign of dot + re × |square|.
+  // Squaring each term and keeping its sign leaves the sign of their sum as it was.
+  dot = @dot(square)
+  dot.mul(dot.abs()).add(@re.mul(@re.abs()).mul(square.norm())).sign()
+}

@@ -38,6 +38,10 @@ pub fn Matrix.conjugate(self) -> Matrix {
   Matrix { a: @a.conjugate(), b: @b.conjugate(), c: @c.conjugate(), d: @d.conjugate() }
 }
 
+pub fn Matrix.scale(self, factor: Gaussian) -> Matrix {
+  Matrix { a: @a.mul(factor), b: @b.mul(factor), c: @c.mul(factor), d: @d.mul(factor) }
+}
+
 pub fn Matrix.apply(self, vector: Vector) -> Vector {
   Vector {
     top: @a.mul(vector.top).add(@b.mul(vector.bottom)),
@@ -59,7 +63,7 @@ pub fn Matrix.mul(self, other: Matrix) -> Matrix {
 // positive, or d is if c is zero.
 pub fn Matrix.reduced(self) -> Matrix {
   turn = if @c.is_zero() { @d.straightener() } else { @c.straightener() }
-  (a, b, c, d) = (@a.mul(turn), @b.mul(turn), @c.mul(turn), @d.mul(turn))
+  Matrix { a, b, c, d } = @scale(turn)
   factor = common_factor([c.re, d.re, d.im, a.re, a.im, b.re, b.im])
   Matrix { a: a.shrink(factor), b: b.shrink(factor), c: c.shrink(factor), d: d.shrink(factor) }
 }

@@ -7,6 +7,9 @@ import ./integers { common_factor }
 // Stands for the point top/bottom, which is infinity if bottom is zero.
 pub data Vector { top: Gaussian, bottom: Gaussian }
 
+// This vector, 0/0, is the only one that stands for no point.
+pub fn Vector.is_zero(self) -> Bool { @top.is_zero() and @bottom.is_zero() }
+
 // The point's mirror image in the x axis.
 pub fn Vector.conjugate(self) -> Vector {
   Vector { top: @top.conjugate(), bottom: @bottom.conjugate() }

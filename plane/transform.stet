@@ -4,6 +4,7 @@ import ../algebra/form { Form }
 import ../algebra/matrix { Matrix }
 import ./circle { Circle }
 import ./disk { Disk }
+import ./fixed_points { FixedPoints, fixed_points_of }
 import ./kind { Kind, direct_kind, mirrored_kind }
 import ./point { Point }
 import ./refusal { Refusal, refuse_repeats }
@@ -111,3 +112,6 @@ pub fn Transform.pole(self) -> Point { @inverse().apply(Point.infinity()) }
 pub fn Transform.kind(self) -> Kind {
   if @is_mirrored { mirrored_kind(@matrix) } else { direct_kind(@matrix) }
 }
+
+// Returns all the points that the map leaves in place.
+pub fn Transform.fixed_points(self) -> FixedPoints { fixed_points_of(self) }

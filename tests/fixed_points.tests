@@ -1,0 +1,97 @@
+import mobius { Circle, Complex, FixedPoint, Flow, Fraction, Point, Surd, Transform }
+import ./model
+import ./samples { AnyCircle, AnyComplex, AnySimple, AnyTransform, at, basis_to }
+
+test "1 + 1/z flows to the golden ratio" {
+  :flow(flow) =
+    basis_to([Point.infinity(), at(2, 0), at(1, 0)]).fixed_points() else panic("it flows")
+  expect "{flow.attracting}" == "(1/2, 0) + sqrt(5/4, 0)"
+  expect "{flow.repelling}" == "(1/2, 0) - sqrt(5/4, 0)"
+  expect flow.attracting.approximate().coordinates()?.to_floats() == (1.618033988749895, 0.0)
+}
+
+test "a reflection fixes its circle" (c: AnyCircle) {
+  expect Transform.reflection(c.circle()).fixed_points() == :circle(c.circle())
+}
+
+test "a simple map's fixed points move with the view" (simple: AnySimple, a: AnyTransform) {
+  (transform, kind) = simple.transform_and_kind()
+  view = each(Transform.identity(), basis_to([at(1, 1), at(0, 2), Point.infinity()]), a.transform())
+  seen = view.inverse().then(transform).then(view)
+  zero: FixedPoint = :rational(view.apply(at(0, 0)))
+  far: FixedPoint = :rational(view.apply(Point.infinity()))
+  found = seen.fixed_points()
+  match kind {
+    :identity => expect found == :everywhere
+    :rotary_reflection => expect found == :nowhere
+    :reflection => expect found is :circle(mirror) and Transform.reflection(mirror) == seen
+    :parabolic | :glide_reflection => expect found == :one(view.apply(Point.infinity()))
+    :elliptic => expect found == :pivots(zero, far) or found == :pivots(far, zero)
+    :hyperbolic | :loxodromic | :dilating_reflection => {
+      is_growing = model.side(Circle.unit().shape(), transform.apply(at(1, 0))) > 0
+      (repelling, attracting) = if is_growing { (zero, far) } else { (far, zero) }
+      expect found == :flow(Flow { repelling, attracting })
+    }
+  }
+}
+
+// Enough bits that a generated map can't magnify the rounding into anything that a float can hold.
+const precision = 2_500
+
+fn distance_squared(a: Point, b: Point) -> Fraction {
+  (some(from), some(to)) = (a.coordinates(), b.coordinates()) else panic("both are finite")
+  model.length_squared(model.minus(from, to))
+}
+
+test "a fixed point that's irrational is fixed too" (a: AnyTransform) {
+  transform = a.transform()
+  (first, second) = match transform.fixed_points() {
+    :flow(flow) => (flow.repelling, flow.attracting)
+    :pivots(one, other) => (one, other)
+    else => return
+  }
+
+  expect first != second
+  if (first, second) is (:rational(one), :rational(other)) {
+    expect transform.apply(one) == one and transform.apply(other) == other
+    return
+  }
+
+  for fixed in [first, second] {
+    near = fixed.approximate(precision)
+    expect distance_squared(near, transform.apply(near)).to_float() == 0.0
+  }
+
+  // Rounding has left this point just off the fixed one, so the map pulls it in or pushes it out.
+  if transform.fixed_points() is :flow(_) {
+    expect is_pulled_in(transform, second) and not is_pulled_in(transform, first)
+  }
+}
+
+fn is_pulled_in(transform: Transform, fixed: FixedPoint) -> Bool {
+  start = fixed.approximate(precision)
+  (next, last) = (transform.apply(start), transform.power(2).apply(start))
+  distance_squared(next, last).compare(distance_squared(start, next)) < 0
+}
+
+test "a surd whose root is a fraction comes out exactly" (
+  base: AnyComplex,
+  root: AnyComplex,
+  bits: u8,
+) {
+  (center, offset) = (base.complex(), root.complex())
+  is_subtracted = (offset.x.sign(), offset.y.sign()) < (0, 0)
+  surd = Surd { base: center, is_subtracted, radicand: model.times(offset, offset) }
+  expect surd.approximate(bits) == Point.at(model.plus(center, offset))
+}
+
+test "a root that's not a fraction is cut short at the right place" {
+  root = Surd {
+    base: Complex { x: "0" },
+    is_subtracted: false,
+    radicand: Complex { x: "1", y: "-1" },
+  }
+
+  // The true root is (1.09868..., -0.45508...).
+  expect root.approximate(10) == Point("1125/1024", "-466/1024")
+}
