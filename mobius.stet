@@ -24,6 +24,7 @@ pub type Contact = circle.Contact
 pub type Disk = disk.Disk
 pub type Side = disk.Side
 pub type Transform = transform.Transform
+pub type Formula = transform.Formula
 pub type Kind = kind.Kind
 pub type FixedPoints = fixed_points.FixedPoints
 pub type FixedPoint = fixed_points.FixedPoint

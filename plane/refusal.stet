@@ -7,6 +7,7 @@ pub type Refusal =
   | radius_not_positive
   | center_at_infinity
   | point_on_edge(Point)
+  | constant_formula
 
 pub Refusal is Shown {
   fn text(self) -> Text {
@@ -15,6 +16,7 @@ pub Refusal is Shown {
       :radius_not_positive => "a radius has to be positive"
       :center_at_infinity => "a center can't be at infinity"
       :point_on_edge(point) => "the point {point} is on the edge, so it doesn't choose a side"
+      :constant_formula => "ad equals bc, so the formula can't be undone"
     }
   }
 }

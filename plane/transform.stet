@@ -1,5 +1,6 @@
 // The maps that keep circles round.
 
+import ../algebra/complex { Complex, over_one_denominator, quotient }
 import ../algebra/form { Form }
 import ../algebra/matrix { Matrix }
 import ./circle { Circle }
@@ -19,6 +20,17 @@ pub type Transform {
 }
 
 Transform is Equal
+
+// The map from z to (az + b)/(cz + d). If it's mirrored, z is replaced by its conjugate first.
+pub data Formula { a: Complex, b: Complex, c: Complex, d: Complex, is_mirrored: Bool = false }
+
+pub Transform is Shown {
+  fn text(self) -> Text {
+    Formula { a, b, c, d, is_mirrored } = @formula()
+    z = if is_mirrored { "conj(z)" } else { "z" }
+    "({a} {z} + {b}) / ({c} {z} + {d})"
+  }
+}
 
 // Every Transform is made here, and reduced, so that `==` compares maps and not ways to write them.
 internal fn Transform.of_matrix(matrix: Matrix, is_mirrored: Bool = false) -> Transform {
@@ -51,6 +63,38 @@ pub fn Transform.from_reflections(mirrors: [Circle]) -> Transform {
   var result = Transform.identity()
   for mirror in mirrors { result = result.then(Transform.reflection(mirror)) }
   result
+}
+
+// Fails if ad = bc, since that formula sends every point to the same place.
+pub fn Transform.from_formula(formula: Formula) -> Transform fails Refusal {
+  (a, under_a) = over_one_denominator(formula.a)
+  (b, under_b) = over_one_denominator(formula.b)
+  (c, under_c) = over_one_denominator(formula.c)
+  (d, under_d) = over_one_denominator(formula.d)
+  (under_top, under_bottom) = (under_a.mul(under_b), under_c.mul(under_d))
+  matrix = Matrix {
+    a: a.scale(under_b.mul(under_bottom)),
+    b: b.scale(under_a.mul(under_bottom)),
+    c: c.scale(under_d.mul(under_top)),
+    d: d.scale(under_c.mul(under_top)),
+  }
+
+  if matrix.determinant().is_zero() { fail :constant_formula }
+  Transform.of_matrix(matrix, formula.is_mirrored)
+}
+
+// Returns the map's formula, to save it or to hand it to a renderer. Its c is 1, or else c is 0 and
+// d is 1.
+pub fn Transform.formula(self) -> Formula {
+  Matrix { a, b, c, d } = @matrix
+  unit = if c.is_zero() { d.re } else { c.re }
+  Formula {
+    a: quotient(a, unit),
+    b: quotient(b, unit),
+    c: quotient(c, unit),
+    d: quotient(d, unit),
+    is_mirrored: @is_mirrored,
+  }
 }
 
 // Returns the map that applies this one, and then `next`.

@@ -1,7 +1,7 @@
 // The textbook's formulas, on fractions and with a special case for infinity. They share nothing
 // with the package's matrices.
 
-import mobius { Complex, Fraction, Point, Shape }
+import mobius { Complex, Formula, Fraction, Point, Shape }
 
 pub fn plus(a: Complex, b: Complex) -> Complex { Complex { x: a.x.add(b.x), y: a.y.add(b.y) } }
 
@@ -19,6 +19,13 @@ pub fn length_squared(a: Complex) -> Fraction { a.x.mul(a.x).add(a.y.mul(a.y)) }
 pub fn over(a: Complex, b: Complex) -> Point {
   scale = Fraction(1).div(length_squared(b)) else return Point.infinity()
   Point.at(times(times(a, conjugate(b)), Complex { x: scale }))
+}
+
+pub fn evaluate(formula: Formula, point: Point) -> Point {
+  Formula { a, b, c, d, is_mirrored } = formula
+  place = point.coordinates() else return over(a, c)
+  z = if is_mirrored { conjugate(place) } else { place }
+  over(plus(times(a, z), b), plus(times(c, z), d))
 }
 
 // The cross ratio that's 0, 1 and infinity at the three given points.

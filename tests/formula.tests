@@ -1,0 +1,36 @@
+import arrays
+import mobius { Circle, Formula, Transform }
+import ./model
+import ./samples { AnyComplex, AnyPoint, AnyTransform, at, basis_to }
+
+expect "{basis_to([at(-1, 0), at(0, 0), at(1, 0)])}" == "((1, 0) z + (-1, 0)) / ((1, 0) z + (1, 0))"
+
+expect "{Transform.reflection(Circle.unit())}"
+  == "((0, 0) conj(z) + (1, 0)) / ((1, 0) conj(z) + (0, 0))"
+
+test "a map does what its formula says" (numbers: [AnyComplex; 4], is_mirrored: Bool, z: AnyPoint) {
+  [a, b, c, d] = arrays.map(numbers, number => number.complex())
+  formula = Formula { a, b, c, d, is_mirrored }
+  if model.times(a, d) == model.times(b, c) {
+    expect Transform.from_formula(formula) fails :constant_formula
+  } else {
+    expect Transform.from_formula(formula).apply(z.point()) == model.evaluate(formula, z.point())
+  }
+}
+
+test "a formula whose top is a multiple of its bottom is refused" (numbers: [AnyComplex; 3]) {
+  [c, d, factor] = arrays.map(numbers, number => number.complex())
+  formula = Formula { a: model.times(factor, c), b: model.times(factor, d), c, d }
+  expect Transform.from_formula(formula) fails :constant_formula
+}
+
+test "any multiple of a map's formula gives an equal map" (any_map: AnyTransform, k: AnyComplex) {
+  (transform, factor) = (any_map.transform(), k.complex())
+  formula = transform.formula()
+  expect Transform.from_formula(formula) == transform
+  if model.length_squared(factor).sign() == 0 { return }
+
+  [a, b, c, d] =
+    arrays.map([formula.a, formula.b, formula.c, formula.d], n => model.times(factor, n))
+  expect Transform.from_formula(Formula { ..formula, a, b, c, d }) == transform
+}
