@@ -16,7 +16,7 @@ pub fn Gaussian.is_zero(self) -> Bool { @re.is_zero() and @im.is_zero() }
 
 pub fn Gaussian.neg(self) -> Gaussian { Gaussian { re: @re.neg(), im: @im.neg() } }
 
-pub fn Gaussian.conjugate(self) -> Gaussian { Gaussian { re: @re, im: @im.neg() } }
+pub fn Gaussian.conjugate(self) -> Gaussian { Gaussian { re: copy @re, im: @im.neg() } }
 
 pub fn Gaussian.add(self, other: Gaussian) -> Gaussian {
   Gaussian { re: @re.add(other.re), im: @im.add(other.im) }

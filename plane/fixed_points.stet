@@ -54,7 +54,8 @@ internal fn fixed_points_of(transform: Transform) -> FixedPoints {
     }
     :hyperbolic | :loxodromic => :flow(flow_of(transform.matrix))
     // Applying one of these twice gives a map that isn't mirrored, and that fixes the same points.
-    :glide_reflection | :dilating_reflection => fixed_points_of(transform.then(transform))
+    :glide_reflection => :one(eigenpoint(transform.then(transform).matrix, Gaussian(0)))
+    :dilating_reflection => :flow(flow_of(transform.then(transform).matrix))
   }
 }
 
