@@ -1,0 +1,71 @@
+// Runs the built package on many small values and on a few huge ones, and prints the times.
+
+import mobius { Circle, Disk, Fraction, Point, Transform }
+
+fn at(x: Int, y: Int) -> Point { Point(Fraction(x), Fraction(y)) }
+
+fn timed(name: Str, holds: fn() -> Bool) {
+  start = Clock.monotonic()
+  if not holds() { panic("wrong answer: {name}") }
+  Console.print("{name}: {Clock.monotonic() - start}")
+}
+
+fn walls() -> List<Circle> {
+  [at(1, 1), at(-1, 1), at(-1, -1), at(1, -1)].map(center => Circle(center, "1") catch _ {
+    panic("it's a circle")
+  })
+}
+
+// Counts the maps that up to `depth` reflections in the walls can make.
+fn count_symmetries(depth: Int) -> Int {
+  mirrors = walls().map(wall => Transform.reflection(wall))
+  var newest: List<Transform> = [Transform.identity()]
+  var seen = Set.of(newest)
+  for _ in 0..depth {
+    products = newest.flat_map(known => mirrors.map(mirror => known.then(mirror)))
+    newest = products.filter(product => not seen.has(product))
+    seen.extend(newest)
+  }
+
+  seen.size
+}
+
+fn main() {
+  spiral =
+    Transform.from_points([at(0, 0), at(1, 0), at(2, 3)], [at(1, 1), at(-2, 0), Point("1/3", "5")])
+  [first, second, third, _] = walls() else panic("a square has four walls")
+
+  timed("100,000 points there and back", () => {
+    back = spiral.inverse()
+    for i in 0..100_000 {
+      point = Point(Fraction(i, 7), Fraction(1, i + 1))
+      if back.apply(spiral.apply(point)) != point { return false }
+    }
+
+    true
+  })
+
+  // Only reflecting twice running in one wall cancels, so there are 4 × 3^(n - 1) of length n.
+  timed("118,097 symmetries of a tiling", () => count_symmetries(10) == 118_097)
+
+  timed("9,999 reflections", () => {
+    many = Transform.from_reflections(List.filled_by(9_999, i => [first, second, third][i % 3]))
+    many == Transform.from_reflections([first, second, third]).power(3_333)
+      and many.preserves(Disk.unit())
+  })
+
+  var huge = spiral
+  timed("a power of 10,000", () => {
+    huge = spiral.power(10_000)
+    huge.then(spiral.power(-9_999)) == spiral
+  })
+
+  timed(
+    "its kind and fixed points",
+    () => huge.kind() == :loxodromic and huge.fixed_points() == spiral.fixed_points(),
+  )
+
+  timed("touching circles under it", () => {
+    huge.apply_circle(first).contact(huge.apply_circle(second)) == :touching(huge.apply(at(0, 1)))
+  })
+}
