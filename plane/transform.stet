@@ -60,9 +60,19 @@ pub fn Transform.reflection(mirror: Circle) -> Transform {
 
 // Returns the map that reflects in each circle in turn, from the first to the last.
 pub fn Transform.from_reflections(mirrors: [Circle]) -> Transform {
-  var result = Transform.identity()
-  for mirror in mirrors { result = result.then(Transform.reflection(mirror)) }
-  result
+  if mirrors.is_empty() { return Transform.identity() }
+
+  // Joining neighbors in rounds means that only the last few steps have long numbers to reduce.
+  var parts = mirrors.map(mirror => Transform.reflection(mirror))
+  while parts.size > 1 {
+    decreases parts.size
+
+    parts = List.filled_by(parts.size.ceil_div(2), i => {
+      if parts.get(2 * i + 1) is some(next) { parts[2 * i].then(next) } else { parts[2 * i] }
+    })
+  }
+
+  parts[0]
 }
 
 // Fails if ad = bc, since that formula sends every point to the same place.
