@@ -2,9 +2,12 @@
 // scaled, so they can be held in these, with no fraction to reduce at each step.
 
 import big { Integer }
+import ../theory/number { Number }
 import ./integers { divide_exactly }
 
 pub data Gaussian { re: Integer, im: Integer }
+
+pub spec fn Gaussian.value(self) -> Number { Number { re: @re.value(), im: @im.value() } }
 
 pub fn Gaussian.new(re: Int, im: Int = 0) -> Gaussian {
   Gaussian { re: Integer.from_int(re), im: Integer.from_int(im) }
@@ -12,21 +15,31 @@ pub fn Gaussian.new(re: Int, im: Int = 0) -> Gaussian {
 
 pub fn Gaussian.real(take re: Integer) -> Gaussian { Gaussian { re, im: Integer.from_int(0) } }
 
-pub fn Gaussian.is_zero(self) -> Bool { @re.is_zero() and @im.is_zero() }
+pub fn Gaussian.is_zero(self) -> Bool {
+  claim result == @value().is_zero()
+
+  @re.is_zero() and @im.is_zero()
+}
 
 pub fn Gaussian.neg(self) -> Gaussian { Gaussian { re: @re.neg(), im: @im.neg() } }
 
 pub fn Gaussian.conjugate(self) -> Gaussian { Gaussian { re: copy @re, im: @im.neg() } }
 
 pub fn Gaussian.add(self, other: Gaussian) -> Gaussian {
+  claim result.value() == @value().add(other.value())
+
   Gaussian { re: @re.add(other.re), im: @im.add(other.im) }
 }
 
 pub fn Gaussian.sub(self, other: Gaussian) -> Gaussian {
+  claim result.value() == @value().sub(other.value())
+
   Gaussian { re: @re.sub(other.re), im: @im.sub(other.im) }
 }
 
 pub fn Gaussian.mul(self, other: Gaussian) -> Gaussian {
+  claim result.value() == @value().mul(other.value())
+
   Gaussian {
     re: @re.mul(other.re).sub(@im.mul(other.im)),
     im: @re.mul(other.im).add(@im.mul(other.re)),
@@ -39,6 +52,8 @@ pub fn Gaussian.scale(self, factor: Integer) -> Gaussian {
 
 // Divides both parts by a factor that they share.
 pub fn Gaussian.shrink(self, factor: Integer) -> Gaussian {
+  claim result.value().mul(Number { re: factor.value() }) == @value()
+
   Gaussian { re: divide_exactly(@re, factor), im: divide_exactly(@im, factor) }
 }
 
@@ -50,6 +65,8 @@ pub fn Gaussian.norm(self) -> Integer { @dot(self) }
 
 // Returns a number whose product with this one is real and positive, unless this one is zero.
 pub fn Gaussian.straightener(self) -> Gaussian {
+  claim result.value().is_zero() == @value().is_zero()
+
   if @im.is_zero() { Gaussian(@re.sign()) } else { @conjugate() }
 }
 

@@ -1,5 +1,7 @@
 // A map as four numbers.
 
+import ../theory/linear { Linear, multiples_act_alike }
+import ../theory/number { Number }
 import ./gaussian { Gaussian }
 import ./integers { common_factor }
 import ./vector { Vector }
@@ -7,12 +9,18 @@ import ./vector { Vector }
 // Stands for the map from z to (az + b)/(cz + d).
 pub data Matrix { a: Gaussian, b: Gaussian, c: Gaussian, d: Gaussian }
 
+pub spec fn Matrix.value(self) -> Linear {
+  Linear { a: @a.value(), b: @b.value(), c: @c.value(), d: @d.value() }
+}
+
 pub fn Matrix.identity() -> Matrix {
   Matrix { a: Gaussian(1), b: Gaussian(0), c: Gaussian(0), d: Gaussian(1) }
 }
 
 // Returns the matrix that sends 0, 1 and infinity to three points, which have to be different.
 pub fn Matrix.sending_basis_to(zero: Vector, one: Vector, infinity: Vector) -> Matrix {
+  claim result.value() == linear.basis_to(zero.value(), one.value(), infinity.value())
+
   // The columns are the images of infinity and 0, weighted so that their sum is the image of 1.
   (left, right) = (one.cross(zero), infinity.cross(one))
   Matrix {
@@ -23,7 +31,11 @@ pub fn Matrix.sending_basis_to(zero: Vector, one: Vector, infinity: Vector) -> M
   }
 }
 
-pub fn Matrix.determinant(self) -> Gaussian { @a.mul(@d).sub(@b.mul(@c)) }
+pub fn Matrix.determinant(self) -> Gaussian {
+  claim result.value() == @value().determinant()
+
+  @a.mul(@d).sub(@b.mul(@c))
+}
 
 pub fn Matrix.trace(self) -> Gaussian { @a.add(@d) }
 
@@ -31,18 +43,28 @@ pub fn Matrix.trace(self) -> Gaussian { @a.add(@d) }
 pub fn Matrix.is_scalar(self) -> Bool { @b.is_zero() and @c.is_zero() and @a == @d }
 
 // The inverse times the determinant, which stands for the inverse map and needs no division.
-pub fn Matrix.adjugate(self) -> Matrix { Matrix { a: @d, b: @b.neg(), c: @c.neg(), d: @a } }
+pub fn Matrix.adjugate(self) -> Matrix {
+  claim result.value() == @value().adjugate()
+
+  Matrix { a: @d, b: @b.neg(), c: @c.neg(), d: @a }
+}
 
 // The map as it looks in a mirror on the x axis.
 pub fn Matrix.conjugate(self) -> Matrix {
+  claim result.value() == @value().conjugate()
+
   Matrix { a: @a.conjugate(), b: @b.conjugate(), c: @c.conjugate(), d: @d.conjugate() }
 }
 
 pub fn Matrix.scale(self, factor: Gaussian) -> Matrix {
+  claim result.value() == @value().scale(factor.value())
+
   Matrix { a: @a.mul(factor), b: @b.mul(factor), c: @c.mul(factor), d: @d.mul(factor) }
 }
 
 pub fn Matrix.apply(self, vector: Vector) -> Vector {
+  claim result.value() == @value().apply(vector.value())
+
   Vector {
     top: @a.mul(vector.top).add(@b.mul(vector.bottom)),
     bottom: @c.mul(vector.top).add(@d.mul(vector.bottom)),
@@ -51,6 +73,8 @@ pub fn Matrix.apply(self, vector: Vector) -> Vector {
 
 // The product applies `other` first.
 pub fn Matrix.mul(self, other: Matrix) -> Matrix {
+  claim result.value() == @value().mul(other.value())
+
   Matrix {
     a: @a.mul(other.a).add(@b.mul(other.c)),
     b: @a.mul(other.b).add(@b.mul(other.d)),
@@ -62,8 +86,18 @@ pub fn Matrix.mul(self, other: Matrix) -> Matrix {
 // Of all the matrices for this map, returns the one with no common factor in which c is real and
 // positive, or d is if c is zero.
 pub fn Matrix.reduced(self) -> Matrix {
+  claim if @value().is_invertible() { result.value().acts_like(@value()) }
+
   turn = if @c.is_zero() { @d.straightener() } else { @c.straightener() }
   Matrix { a, b, c, d } = @scale(turn)
   factor = common_factor([c.re, d.re, d.im, a.re, a.im, b.re, b.im])
-  Matrix { a: a.shrink(factor), b: b.shrink(factor), c: c.shrink(factor), d: d.shrink(factor) }
+  reduced = Matrix {
+    a: a.shrink(factor),
+    b: b.shrink(factor),
+    c: c.shrink(factor),
+    d: d.shrink(factor),
+  }
+
+  proof multiples_act_alike(reduced.value(), Number { re: factor.value() }, @value(), turn.value())
+  reduced
 }

@@ -1,11 +1,15 @@
 // A point as a pair of numbers, so that infinity needs no case of its own.
 
 import big { Integer }
+import ../theory/number { Number }
+import ../theory/pair { Pair, like_by_scales }
 import ./gaussian { Gaussian }
 import ./integers { common_factor }
 
 // Stands for the point top/bottom, which is infinity if bottom is zero.
 pub data Vector { top: Gaussian, bottom: Gaussian }
+
+pub spec fn Vector.value(self) -> Pair { Pair { top: @top.value(), bottom: @bottom.value() } }
 
 // This vector, 0/0, is the only one that stands for no point.
 pub fn Vector.is_zero(self) -> Bool { @top.is_zero() and @bottom.is_zero() }
@@ -17,6 +21,8 @@ pub fn Vector.conjugate(self) -> Vector {
 
 // This is zero exactly when the two stand for the same point.
 pub fn Vector.cross(self, other: Vector) -> Gaussian {
+  claim result.value() == @value().cross(other.value())
+
   @top.mul(other.bottom).sub(@bottom.mul(other.top))
 }
 
@@ -27,8 +33,13 @@ pub fn Vector.dot(self, other: Vector) -> Integer {
 // Of all the vectors for this point, returns the one with no common factor whose last number that
 // isn't zero is real and positive.
 pub fn Vector.reduced(self) -> Vector {
+  require not @is_zero()
+  claim result.value().is_like(@value())
+
   turn = if @bottom.is_zero() { @top.straightener() } else { @bottom.straightener() }
   (top, bottom) = (@top.mul(turn), @bottom.mul(turn))
   factor = common_factor([bottom.re, top.re, top.im])
-  Vector { top: top.shrink(factor), bottom: bottom.shrink(factor) }
+  reduced = Vector { top: top.shrink(factor), bottom: bottom.shrink(factor) }
+  proof like_by_scales(reduced.value(), Number { re: factor.value() }, @value(), turn.value())
+  reduced
 }

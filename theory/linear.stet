@@ -1,0 +1,158 @@
+// Maps as claims see them.
+
+import ./number { Number, zero_product }
+import ./pair { Pair, like_both_ways, like_by_scales, like_chain, like_scaled }
+
+// The map from z to (az + b)/(cz + d).
+pub spec data Linear { a: Number, b: Number, c: Number, d: Number }
+
+pub spec fn Linear.apply(self, v: Pair) -> Pair {
+  opaque
+  Pair { top: @a.mul(v.top).add(@b.mul(v.bottom)), bottom: @c.mul(v.top).add(@d.mul(v.bottom)) }
+}
+
+pub spec fn Linear.determinant(self) -> Number {
+  opaque
+  @a.mul(@d).sub(@b.mul(@c))
+}
+
+pub spec fn Linear.is_invertible(self) -> Bool { not @determinant().is_zero() }
+
+pub spec fn Linear.mul(self, other: Linear) -> Linear {
+  opaque
+  Linear {
+    a: @a.mul(other.a).add(@b.mul(other.c)),
+    b: @a.mul(other.b).add(@b.mul(other.d)),
+    c: @c.mul(other.a).add(@d.mul(other.c)),
+    d: @c.mul(other.b).add(@d.mul(other.d)),
+  }
+}
+
+pub spec fn Linear.scale(self, factor: Number) -> Linear {
+  Linear { a: @a.mul(factor), b: @b.mul(factor), c: @c.mul(factor), d: @d.mul(factor) }
+}
+
+pub spec fn Linear.adjugate(self) -> Linear { Linear { a: @d, b: @b.neg(), c: @c.neg(), d: @a } }
+
+pub spec fn Linear.conjugate(self) -> Linear {
+  Linear { a: @a.conjugate(), b: @b.conjugate(), c: @c.conjugate(), d: @d.conjugate() }
+}
+
+// Whether this is a map, and sends every point where the other does.
+pub spec fn Linear.acts_like(self, other: Linear) -> Bool {
+  @is_invertible() and every v: Pair { v.is_zero() or @apply(v).is_like(other.apply(v)) }
+}
+
+pub spec fn basis_to(zero: Pair, one: Pair, infinity: Pair) -> Linear {
+  opaque
+  (left, right) = (infinity.scale(one.cross(zero)), zero.scale(infinity.cross(one)))
+  Linear { a: left.top, b: right.top, c: left.bottom, d: right.bottom }
+}
+
+pub proof fn product_applies(m: Linear, n: Linear, v: Pair) {
+  claim m.mul(n).apply(v) == m.apply(n.apply(v))
+}
+
+pub proof fn product_determinant(m: Linear, n: Linear) {
+  claim m.mul(n).determinant() == m.determinant().mul(n.determinant())
+  claim m.mul(n).is_invertible() == (m.is_invertible() and n.is_invertible())
+
+  prove m.mul(n).determinant() == m.determinant().mul(n.determinant())
+
+  zero_product(m.determinant(), n.determinant())
+}
+
+pub proof fn related_determinants(m: Linear) {
+  claim m.adjugate().determinant() == m.determinant()
+  claim m.conjugate().determinant() == m.determinant().conjugate()
+}
+
+pub proof fn conjugate_applies(m: Linear, v: Pair) {
+  claim m.conjugate().apply(v.conjugate()) == m.apply(v).conjugate()
+}
+
+pub proof fn adjugate_undoes(m: Linear, v: Pair) {
+  require m.is_invertible(), not v.is_zero()
+  claim m.adjugate().apply(m.apply(v)).is_like(v)
+  claim not m.apply(v).is_zero()
+
+  prove m.adjugate().apply(m.apply(v)) == v.scale(m.determinant())
+
+  like_scaled(v, m.determinant())
+}
+
+pub proof fn like_images(m: Linear, u: Pair, v: Pair) {
+  require m.is_invertible(), u.is_like(v)
+  claim m.apply(u).is_like(m.apply(v))
+
+  prove m.apply(u).cross(m.apply(v)) == m.determinant().mul(u.cross(v))
+
+  adjugate_undoes(m, u)
+  adjugate_undoes(m, v)
+}
+
+proof fn scaled_is_invertible(m: Linear, factor: Number) {
+  require not factor.is_zero()
+  claim m.scale(factor).is_invertible() == m.is_invertible()
+
+  prove m.scale(factor).determinant() == m.determinant().mul(factor).mul(factor)
+
+  zero_product(m.determinant(), factor)
+  zero_product(m.determinant().mul(factor), factor)
+}
+
+proof fn scaled_acts_alike(m: Linear, j: Number, n: Linear, k: Number, v: Pair) {
+  require m.scale(j) == n.scale(k), not j.is_zero(), not k.is_zero()
+  require n.is_invertible(), not v.is_zero()
+  claim m.apply(v).is_like(n.apply(v))
+
+  prove m.scale(j).apply(v) == m.apply(v).scale(j)
+  prove n.scale(k).apply(v) == n.apply(v).scale(k)
+
+  adjugate_undoes(n, v)
+  like_by_scales(m.apply(v), j, n.apply(v), k)
+}
+
+pub proof fn multiples_act_alike(m: Linear, j: Number, n: Linear, k: Number) {
+  claim if m.scale(j) == n.scale(k) and not j.is_zero() and not k.is_zero() and n.is_invertible() {
+    m.acts_like(n)
+  } by {
+    scaled_is_invertible(m, j)
+    scaled_is_invertible(n, k)
+    prove every v: Pair { v.is_zero() or m.apply(v).is_like(n.apply(v)) } by {
+      if not v.is_zero() { scaled_acts_alike(m, j, n, k, v) }
+    }
+  }
+}
+
+pub proof fn basis_reaches_its_points(p: Pair, q: Pair, r: Pair) {
+  require not p.cross(q).is_zero(), not p.cross(r).is_zero(), not q.cross(r).is_zero()
+
+  spec m = basis_to(p, q, r)
+  claim m.is_invertible()
+  claim m.apply(pair.zero()).is_like(p)
+    and m.apply(pair.one()).is_like(q)
+    and m.apply(pair.infinity()).is_like(r)
+
+  prove q.cross(p) == p.cross(q).neg()
+    and r.cross(q) == q.cross(r).neg()
+    and r.cross(p) == p.cross(r).neg()
+  prove m.apply(pair.zero()) == p.scale(r.cross(q))
+  prove m.apply(pair.one()) == q.scale(r.cross(p))
+  prove m.apply(pair.infinity()) == r.scale(q.cross(p))
+  like_scaled(p, r.cross(q))
+  like_scaled(q, r.cross(p))
+  like_scaled(r, q.cross(p))
+  scaled_cross(r, q.cross(p), p, r.cross(q))
+  prove m.determinant() == r.scale(q.cross(p)).cross(p.scale(r.cross(q)))
+}
+
+proof fn scaled_cross(u: Pair, j: Number, v: Pair, k: Number) {
+  require not u.cross(v).is_zero(), not j.is_zero(), not k.is_zero()
+  claim not u.scale(j).cross(v.scale(k)).is_zero()
+
+  prove u.scale(j).cross(v.scale(k)) == u.cross(v).mul(j).mul(k)
+
+  zero_product(u.cross(v), j)
+  zero_product(u.cross(v).mul(j), k)
+}

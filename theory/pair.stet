@@ -1,0 +1,70 @@
+// Points as claims see them.
+
+import ./number { Number, zero_product }
+
+// The point top/bottom.
+pub spec data Pair { top: Number, bottom: Number }
+
+pub spec fn zero() -> Pair { Pair { top: Number { re: 0 }, bottom: Number { re: 1 } } }
+
+pub spec fn one() -> Pair { Pair { top: Number { re: 1 }, bottom: Number { re: 1 } } }
+
+pub spec fn infinity() -> Pair { Pair { top: Number { re: 1 }, bottom: Number { re: 0 } } }
+
+pub spec fn Pair.is_zero(self) -> Bool { @top.is_zero() and @bottom.is_zero() }
+
+pub spec fn Pair.conjugate(self) -> Pair {
+  Pair { top: @top.conjugate(), bottom: @bottom.conjugate() }
+}
+
+pub spec fn Pair.scale(self, factor: Number) -> Pair {
+  Pair { top: @top.mul(factor), bottom: @bottom.mul(factor) }
+}
+
+pub spec fn Pair.cross(self, other: Pair) -> Number {
+  @top.mul(other.bottom).sub(@bottom.mul(other.top))
+}
+
+// Whether the two are the same point: neither is 0/0, and the quotients are equal.
+pub spec fn Pair.is_like(self, other: Pair) -> Bool {
+  opaque
+  not @is_zero() and not other.is_zero() and @cross(other).is_zero()
+}
+
+pub proof fn like_itself(u: Pair) { claim u.is_like(u) == not u.is_zero() }
+
+pub proof fn like_both_ways(u: Pair, v: Pair) { claim u.is_like(v) == v.is_like(u) }
+
+pub proof fn like_chain(u: Pair, v: Pair, w: Pair) {
+  require u.is_like(v), v.is_like(w)
+  claim u.is_like(w)
+
+  prove u.cross(w).mul(v.top) == u.cross(v).mul(w.top).add(v.cross(w).mul(u.top))
+  prove u.cross(w).mul(v.bottom) == u.cross(v).mul(w.bottom).add(v.cross(w).mul(u.bottom))
+
+  zero_product(u.cross(w), v.top)
+  zero_product(u.cross(w), v.bottom)
+}
+
+pub proof fn like_scaled(u: Pair, factor: Number) {
+  require not u.is_zero(), not factor.is_zero()
+  claim u.scale(factor).is_like(u) and u.is_like(u.scale(factor)) and not u.scale(factor).is_zero()
+
+  zero_product(u.top, factor)
+  zero_product(u.bottom, factor)
+}
+
+pub proof fn like_by_scales(u: Pair, j: Number, v: Pair, k: Number) {
+  require u.scale(j) == v.scale(k), not j.is_zero(), not k.is_zero(), not v.is_zero()
+  claim u.is_like(v)
+
+  like_scaled(v, k)
+  like_scaled(u, j)
+  like_chain(u, u.scale(j), v)
+}
+
+pub proof fn like_conjugates(u: Pair, v: Pair) {
+  claim u.conjugate().is_like(v.conjugate()) == u.is_like(v)
+
+  prove u.conjugate().cross(v.conjugate()) == u.cross(v).conjugate()
+}
