@@ -1,0 +1,144 @@
+// Circles and disks as claims see them.
+
+import ./linear { Linear, product_applies, product_determinant }
+import ./number { Number, norm_is_positive, zero_product }
+import ./pair { Pair }
+
+// The function a|z|² + 2(b·z) + c.
+pub spec data Hermitian { a: Int, b: Number, c: Int }
+
+// The function's value at top/bottom, times |bottom|².
+pub spec fn Hermitian.at(self, v: Pair) -> Int {
+  opaque
+  @a * v.top.norm() + 2 * @b.dot(v.top.mul(v.bottom.conjugate())) + @c * v.bottom.norm()
+}
+
+// This is 0 on the circle, -1 inside it and 1 outside.
+pub spec fn Hermitian.side(self, v: Pair) -> Int {
+  if @at(v) < 0 { -1 } else if @at(v) == 0 { 0 } else { 1 }
+}
+
+pub spec fn Hermitian.discriminant(self) -> Int {
+  opaque
+  @b.norm() - @a * @c
+}
+
+pub spec fn Hermitian.is_circle(self) -> Bool { @discriminant() > 0 }
+
+pub spec fn Hermitian.is_zero(self) -> Bool { @a == 0 and @b.is_zero() and @c == 0 }
+
+pub spec fn Hermitian.scale(self, factor: Int) -> Hermitian {
+  Hermitian { a: @a * factor, b: @b.scale(factor), c: @c * factor }
+}
+
+pub spec fn Hermitian.conjugate(self) -> Hermitian { Hermitian { a: @a, b: @b.conjugate(), c: @c } }
+
+pub spec fn Hermitian.linear(self) -> Linear {
+  Linear { a: Number { re: @a }, b: @b, c: @b.conjugate(), d: Number { re: @c } }
+}
+
+pub spec fn Hermitian.after(self, m: Linear) -> Hermitian {
+  opaque
+  product = adjoint(m).mul(@linear().mul(m))
+  Hermitian { a: product.a.re, b: product.b, c: product.d.re }
+}
+
+spec fn adjoint(m: Linear) -> Linear { Linear { ..m, b: m.c, c: m.b }.conjugate() }
+
+pub spec fn dot(u: Pair, v: Pair) -> Int {
+  opaque
+  u.top.dot(v.top) + u.bottom.dot(v.bottom)
+}
+
+pub proof fn at_is_dot(h: Hermitian, v: Pair) { claim h.at(v) == dot(v, h.linear().apply(v)) }
+
+proof fn after_is_product(h: Hermitian, m: Linear) {
+  claim h.after(m).linear() == adjoint(m).mul(h.linear().mul(m))
+}
+
+proof fn adjoint_moves_across(m: Linear, u: Pair, v: Pair) {
+  claim dot(u, adjoint(m).apply(v)) == dot(m.apply(u), v)
+}
+
+pub proof fn value_after(h: Hermitian, m: Linear, v: Pair) {
+  claim h.after(m).at(v) == h.at(m.apply(v))
+
+  at_is_dot(h.after(m), v)
+  after_is_product(h, m)
+  product_applies(adjoint(m), h.linear().mul(m), v)
+  product_applies(h.linear(), m, v)
+  adjoint_moves_across(m, v, h.linear().apply(m.apply(v)))
+  at_is_dot(h, m.apply(v))
+}
+
+proof fn discriminant_is_determinant(h: Hermitian) {
+  claim h.linear().determinant() == Number { re: -h.discriminant() }
+}
+
+proof fn adjoint_determinant(m: Linear) {
+  claim adjoint(m).determinant() == m.determinant().conjugate()
+}
+
+proof fn between_conjugates(z: Number, k: Int) {
+  claim z.conjugate().mul(Number { re: -k }.mul(z)).re == -(z.norm() * k)
+}
+
+pub proof fn discriminant_after(h: Hermitian, m: Linear) {
+  claim h.after(m).discriminant() == m.determinant().norm() * h.discriminant()
+
+  after_is_product(h, m)
+  discriminant_is_determinant(h)
+  discriminant_is_determinant(h.after(m))
+  product_determinant(adjoint(m), h.linear().mul(m))
+  product_determinant(h.linear(), m)
+  adjoint_determinant(m)
+  between_conjugates(m.determinant(), h.discriminant())
+}
+
+pub proof fn circle_after(h: Hermitian, m: Linear) {
+  require h.is_circle(), m.is_invertible()
+  claim h.after(m).is_circle()
+
+  discriminant_after(h, m)
+  norm_is_positive(m.determinant())
+}
+
+proof fn value_at_multiple(h: Hermitian, v: Pair, k: Number) {
+  claim h.at(v.scale(k)) == k.norm() * h.at(v)
+}
+
+proof fn side_of_multiple(h: Hermitian, v: Pair, k: Number) {
+  require not k.is_zero()
+  claim h.side(v.scale(k)) == h.side(v)
+
+  value_at_multiple(h, v, k)
+  norm_is_positive(k)
+}
+
+pub proof fn like_sides(h: Hermitian, u: Pair, v: Pair) {
+  require u.is_like(v)
+  claim h.side(u) == h.side(v)
+
+  zero_product(u.top, v.bottom)
+  zero_product(u.bottom, v.top)
+  if v.bottom.is_zero() {
+    prove u.scale(v.top) == v.scale(u.top)
+    side_of_multiple(h, u, v.top)
+    side_of_multiple(h, v, u.top)
+  } else {
+    prove u.scale(v.bottom) == v.scale(u.bottom)
+    side_of_multiple(h, u, v.bottom)
+    side_of_multiple(h, v, u.bottom)
+  }
+}
+
+pub proof fn conjugate_value(h: Hermitian, v: Pair) {
+  claim h.conjugate().at(v.conjugate()) == h.at(v)
+}
+
+pub proof fn scaled_value(h: Hermitian, k: Int, v: Pair) { claim h.scale(k).at(v) == k * h.at(v) }
+
+pub proof fn scaled_discriminant(h: Hermitian, k: Int) {
+  claim h.scale(k).discriminant() == k * k * h.discriminant()
+  claim k == 0 or h.scale(k).is_circle() == h.is_circle()
+}

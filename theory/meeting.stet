@@ -1,0 +1,184 @@
+// How two circles meet, and why no map changes that.
+
+import ./hermitian { Hermitian, discriminant_after, scaled_discriminant, value_after }
+import ./linear { Linear }
+import ./number { Number, norm_is_positive }
+import ./pair { Pair }
+
+pub spec type Meeting = apart | touching | crossing | same
+
+// Returns j × h - k × g.
+pub spec fn blend(h: Hermitian, j: Int, g: Hermitian, k: Int) -> Hermitian {
+  opaque
+  Hermitian { a: h.a * j - g.a * k, b: h.b.scale(j).sub(g.b.scale(k)), c: h.c * j - g.c * k }
+}
+
+pub spec fn pairing(h: Hermitian, g: Hermitian) -> Int {
+  opaque
+  2 * h.b.dot(g.b) - h.a * g.c - h.c * g.a
+}
+
+pub spec fn without(h: Hermitian, g: Hermitian) -> Hermitian {
+  blend(h, 2 * g.discriminant(), g, pairing(h, g))
+}
+
+pub spec fn meeting_of(difference: Hermitian) -> Meeting {
+  if difference.is_zero() { return :same }
+  if difference.discriminant() < 0 {
+    :apart
+  } else if difference.discriminant() == 0 {
+    :touching
+  } else {
+    :crossing
+  }
+}
+
+pub spec fn meeting(h: Hermitian, g: Hermitian) -> Meeting {
+  opaque
+  meeting_of(without(h, g))
+}
+
+proof fn scaled_difference(h: Hermitian, k: Int) {
+  require k != 0
+  claim meeting_of(h.scale(k)) == meeting_of(h)
+
+  scaled_discriminant(h, k)
+  prove k * k > 0
+  prove h.scale(k).is_zero() == h.is_zero()
+}
+
+pub proof fn scaled_meeting(h: Hermitian, k: Int, g: Hermitian) {
+  require k != 0
+  claim meeting(h.scale(k), g) == meeting(h, g) and meeting(g, h.scale(k)) == meeting(g, h)
+
+  scaled_first(h, k, g)
+  scaled_second(g, h, k)
+  scaled_difference(without(h, g), k)
+  scaled_difference(without(g, h), k * k)
+}
+
+proof fn scaled_first(h: Hermitian, k: Int, g: Hermitian) {
+  claim without(h.scale(k), g) == without(h, g).scale(k)
+}
+
+proof fn scaled_second(h: Hermitian, g: Hermitian, k: Int) {
+  claim without(h, g.scale(k)) == without(h, g).scale(k * k)
+}
+
+pub proof fn conjugate_meeting(h: Hermitian, g: Hermitian) {
+  claim meeting(h.conjugate(), g.conjugate()) == meeting(h, g)
+
+  prove without(h.conjugate(), g.conjugate()) == without(h, g).conjugate()
+  prove without(h, g).conjugate().discriminant() == without(h, g).discriminant()
+}
+
+pub proof fn blend_value(h: Hermitian, j: Int, g: Hermitian, k: Int, v: Pair) {
+  claim blend(h, j, g, k).at(v) == j * h.at(v) - k * g.at(v)
+}
+
+proof fn values_decide(h: Hermitian, g: Hermitian) {
+  require every v: Pair { h.at(v) == g.at(v) }
+  claim h == g
+
+  i = Pair { top: Number { re: 0, im: 1 }, bottom: Number { re: 1 } }
+  prove h.at(pair.zero()) == g.at(pair.zero()) and h.at(pair.infinity()) == g.at(pair.infinity())
+  prove h.at(pair.one()) == g.at(pair.one()) and h.at(i) == g.at(i)
+}
+
+proof fn blend_after(h: Hermitian, j: Int, g: Hermitian, k: Int, m: Linear) {
+  claim blend(h, j, g, k).after(m) == blend(h.after(m), j, g.after(m), k)
+
+  prove every v: Pair {
+    blend(h, j, g, k).after(m).at(v) == blend(h.after(m), j, g.after(m), k).at(v)
+  } by {
+    value_after(blend(h, j, g, k), m, v)
+    value_after(h, m, v)
+    value_after(g, m, v)
+    blend_value(h, j, g, k, m.apply(v))
+    blend_value(h.after(m), j, g.after(m), k, v)
+  }
+
+  values_decide(blend(h, j, g, k).after(m), blend(h.after(m), j, g.after(m), k))
+}
+
+proof fn pairing_by_discriminants(h: Hermitian, g: Hermitian) {
+  claim pairing(h, g) == blend(h, 1, g, -1).discriminant() - h.discriminant() - g.discriminant()
+}
+
+proof fn pairing_after(h: Hermitian, g: Hermitian, m: Linear, n: Int) {
+  require n == m.determinant().norm()
+  claim pairing(h.after(m), g.after(m)) == n * pairing(h, g)
+
+  pairing_by_discriminants(h, g)
+  pairing_by_discriminants(h.after(m), g.after(m))
+  blend_after(h, 1, g, -1, m)
+  discriminant_after(h, m)
+  discriminant_after(g, m)
+  discriminant_after(blend(h, 1, g, -1), m)
+}
+
+proof fn scaled_blend(h: Hermitian, j: Int, g: Hermitian, k: Int, n: Int) {
+  claim blend(h, n * j, g, n * k) == blend(h, j, g, k).scale(n)
+}
+
+proof fn without_after(h: Hermitian, g: Hermitian, m: Linear, n: Int) {
+  require n == m.determinant().norm()
+  claim without(h.after(m), g.after(m)) == without(h, g).after(m).scale(n)
+
+  pairing_after(h, g, m, n)
+  discriminant_after(g, m)
+  blend_after(h, 2 * g.discriminant(), g, pairing(h, g), m)
+  scaled_blend(h.after(m), 2 * g.discriminant(), g.after(m), pairing(h, g), n)
+}
+
+proof fn zero_everywhere(h: Hermitian, v: Pair) {
+  claim if h.is_zero() { h.at(v) == 0 }
+}
+
+proof fn zero_after(h: Hermitian, m: Linear) {
+  claim if h.is_zero() { h.after(m).is_zero() }
+}
+
+proof fn value_from_after(h: Hermitian, m: Linear, v: Pair) {
+  require m.is_invertible(), h.after(m).is_zero(), not v.is_zero()
+  claim h.at(v) == 0
+
+  linear.related_determinants(m)
+  linear.adjugate_undoes(m.adjugate(), v)
+  prove m.adjugate().adjugate() == m
+  value_after(h, m, m.adjugate().apply(v))
+  zero_everywhere(h.after(m), m.adjugate().apply(v))
+  hermitian.like_sides(h, m.apply(m.adjugate().apply(v)), v)
+}
+
+proof fn only_zero_after(h: Hermitian, m: Linear) {
+  require m.is_invertible(), h.after(m).is_zero()
+  claim h.is_zero()
+
+  prove every v: Pair { h.at(v) == h.after(m).at(v) } by {
+    zero_everywhere(h.after(m), v)
+    if not v.is_zero() { value_from_after(h, m, v) }
+  }
+
+  values_decide(h, h.after(m))
+}
+
+proof fn difference_after(h: Hermitian, m: Linear, n: Int) {
+  require m.is_invertible(), n == m.determinant().norm(), n > 0
+  claim meeting_of(h.after(m)) == meeting_of(h)
+
+  discriminant_after(h, m)
+  zero_after(h, m)
+  if h.after(m).is_zero() { only_zero_after(h, m) }
+}
+
+pub proof fn meeting_after(h: Hermitian, g: Hermitian, m: Linear) {
+  require m.is_invertible()
+  claim meeting(h.after(m), g.after(m)) == meeting(h, g)
+
+  n = m.determinant().norm()
+  norm_is_positive(m.determinant())
+  without_after(h, g, m, n)
+  scaled_difference(without(h, g).after(m), n)
+  difference_after(without(h, g), m, n)
+}
