@@ -1,6 +1,9 @@
 // A circle or a line as one equation, which is known as a Hermitian form.
 
 import big { Integer }
+import ../theory/hermitian { Hermitian }
+import ../theory/meeting { is_same_circle, is_same_disk, multiples_are_the_same }
+import ../theory/touching
 import ./fraction { Fraction }
 import ./gaussian { Gaussian }
 import ./integers { common_factor, divide_exactly }
@@ -11,8 +14,18 @@ import ./vector { Vector }
 // which is a line if a is zero, and it's negative on the side that counts as inside.
 pub data Form { a: Integer, b: Gaussian, c: Integer }
 
+pub spec fn Form.value(self) -> Hermitian {
+  Hermitian { a: @a.value(), b: @b.value(), c: @c.value() }
+}
+
 // Returns |z - center|² - radius², scaled to clear its denominators. The center has to be finite.
 pub fn Form.around(center: Vector, radius_squared: Fraction) -> Form {
+  claim result.value() == hermitian.around(
+    center.value(),
+    radius_squared.numerator.value(),
+    radius_squared.denominator.value(),
+  )
+
   (above, below) = (radius_squared.numerator, radius_squared.denominator)
   weight = center.bottom.norm()
   Form {
@@ -25,15 +38,24 @@ pub fn Form.around(center: Vector, radius_squared: Fraction) -> Form {
 // Returns the form of the circle through three different points. Its inside is on the left of
 // someone who passes them in order.
 pub fn Form.through(first: Vector, second: Vector, third: Vector) -> Form {
+  claim result.value() == hermitian.through(first.value(), second.value(), third.value())
+
   upper_half = Form { a: Integer.from_int(0), b: Gaussian(0, -1), c: Integer.from_int(0) }
   upper_half.after(Matrix.sending_basis_to(first, second, third).adjugate())
 }
 
 // The function's value at a point, times a positive number.
-pub fn Form.at(self, vector: Vector) -> Integer { vector.dot(@apply(vector)) }
+pub fn Form.at(self, vector: Vector) -> Integer {
+  claim result.value() == @value().at(vector.value())
+
+  proof hermitian.at_is_dot(@value(), vector.value())
+  vector.dot(@apply(vector))
+}
 
 // Multiplies by the form's matrix, whose rows are (a, b) and (the conjugate of b, c).
 fn Form.apply(self, vector: Vector) -> Vector {
+  claim result.value() == @value().linear().apply(vector.value())
+
   Vector {
     top: vector.top.scale(@a).add(@b.mul(vector.bottom)),
     bottom: @b.conjugate().mul(vector.top).add(vector.bottom.scale(@c)),
@@ -42,9 +64,12 @@ fn Form.apply(self, vector: Vector) -> Vector {
 
 // Returns the form whose value at a vector is this one's value at the vector's image.
 pub fn Form.after(self, matrix: Matrix) -> Form {
+  claim result.value() == @value().after(matrix.value())
+
   left = Vector { top: matrix.a, bottom: matrix.c }
   right = Vector { top: matrix.b, bottom: matrix.d }
   applied = @apply(right)
+  proof hermitian.after_by_columns(@value(), matrix.value())
   Form {
     a: @at(left),
     b: left.top.conjugate().mul(applied.top).add(left.bottom.conjugate().mul(applied.bottom)),
@@ -53,12 +78,18 @@ pub fn Form.after(self, matrix: Matrix) -> Form {
 }
 
 // This is positive if the form is zero on a circle, zero if at one point, and negative if nowhere.
-pub fn Form.discriminant(self) -> Integer { @b.norm().sub(@a.mul(@c)) }
+pub fn Form.discriminant(self) -> Integer {
+  claim result.value() == @value().discriminant()
+
+  @b.norm().sub(@a.mul(@c))
+}
 
 // Returns this form less its part along another, times a positive number. The result is zero
 // wherever both are, so its discriminant tells how many points the two circles share. It's all
 // zeros if they're the same circle.
 pub fn Form.without(self, other: Form) -> Form {
+  claim result.value() == meeting.without(@value(), other.value())
+
   keep = other.discriminant().mul_int(2)
   drop = @b.dot(other.b).mul_int(2).sub(@a.mul(other.c)).sub(@c.mul(other.a))
   Form {
@@ -68,10 +99,16 @@ pub fn Form.without(self, other: Form) -> Form {
   }
 }
 
-pub fn Form.is_zero(self) -> Bool { @a.is_zero() and @b.is_zero() and @c.is_zero() }
+pub fn Form.is_zero(self) -> Bool {
+  claim result == @value().is_zero()
+
+  @a.is_zero() and @b.is_zero() and @c.is_zero()
+}
 
 // The center of a form whose discriminant is zero, which is the only point where it's zero.
 pub fn Form.only_zero(self) -> Vector {
+  claim result.value() == touching.only_zero(@value())
+
   if @a.is_zero() { return Vector { top: Gaussian(1), bottom: Gaussian(0) } }
   Vector { top: @b.neg(), bottom: Gaussian.real(@a) }
 }
@@ -81,16 +118,32 @@ pub fn Form.conjugate(self) -> Form { Form { a: @a, b: @b.conjugate(), c: @c } }
 
 // Returns the matrix that takes a point's conjugate to the point's reflection in the circle.
 pub fn Form.reflector(self) -> Matrix {
+  claim result.value() == @value().reflector()
+
   Matrix { a: @b.neg(), b: Gaussian.real(@c.neg()), c: Gaussian.real(@a), d: @b.conjugate() }
 }
 
 // The same circle, with its sides swapped.
-pub fn Form.neg(self) -> Form { Form { a: @a.neg(), b: @b.neg(), c: @c.neg() } }
+pub fn Form.neg(self) -> Form {
+  claim is_same_circle(@value(), result.value())
+
+  proof multiples_are_the_same(@value(), -1)
+  Form { a: @a.neg(), b: @b.neg(), c: @c.neg() }
+}
 
 // Returns the form with the same circle and the same inside that has no common factor.
 pub fn Form.reduced(self) -> Form {
+  claim is_same_disk(result.value(), @value())
+
   factor = common_factor([@a, @b.re, @b.im, @c])
-  Form { a: divide_exactly(@a, factor), b: @b.shrink(factor), c: divide_exactly(@c, factor) }
+  reduced = Form {
+    a: divide_exactly(@a, factor),
+    b: @b.shrink(factor),
+    c: divide_exactly(@c, factor),
+  }
+
+  proof multiples_are_the_same(reduced.value(), factor.value())
+  reduced
 }
 
 // Whether the first number that isn't zero is negative. That's so of just one side of a circle.

@@ -1,6 +1,7 @@
 // A point as a pair of numbers, so that infinity needs no case of its own.
 
 import big { Integer }
+import ../theory/hermitian
 import ../theory/number { Number }
 import ../theory/pair { Pair, like_by_scales }
 import ./gaussian { Gaussian }
@@ -27,6 +28,8 @@ pub fn Vector.cross(self, other: Vector) -> Gaussian {
 }
 
 pub fn Vector.dot(self, other: Vector) -> Integer {
+  claim result.value() == hermitian.dot(@value(), other.value())
+
   @top.dot(other.top).add(@bottom.dot(other.bottom))
 }
 

@@ -56,6 +56,17 @@ proof fn after_is_product(h: Hermitian, m: Linear) {
   claim h.after(m).linear() == adjoint(m).mul(h.linear().mul(m))
 }
 
+// The code works out just the three numbers that it needs of the product.
+pub proof fn after_by_columns(h: Hermitian, m: Linear) {
+  spec left = Pair { top: m.a, bottom: m.c }
+  spec right = Pair { top: m.b, bottom: m.d }
+  spec applied = h.linear().apply(right)
+  claim h.after(m).a == h.at(left) and h.after(m).c == dot(right, applied)
+  claim h.after(m).b == m.a.conjugate().mul(applied.top).add(m.c.conjugate().mul(applied.bottom))
+
+  at_is_dot(h, left)
+}
+
 proof fn adjoint_moves_across(m: Linear, u: Pair, v: Pair) {
   claim dot(u, adjoint(m).apply(v)) == dot(m.apply(u), v)
 }
@@ -141,4 +152,90 @@ pub proof fn scaled_value(h: Hermitian, k: Int, v: Pair) { claim h.scale(k).at(v
 pub proof fn scaled_discriminant(h: Hermitian, k: Int) {
   claim h.scale(k).discriminant() == k * k * h.discriminant()
   claim k == 0 or h.scale(k).is_circle() == h.is_circle()
+}
+
+pub spec fn Hermitian.reflector(self) -> Linear {
+  Linear { a: @b.neg(), b: Number { re: -@c }, c: Number { re: @a }, d: @b.conjugate() }
+}
+
+pub proof fn reflector_is_invertible(h: Hermitian) {
+  claim h.reflector().determinant() == Number { re: -h.discriminant() }
+}
+
+pub proof fn reflector_fixes_the_circle(h: Hermitian, v: Pair) {
+  require h.is_circle(), not v.is_zero()
+  claim h.reflector().apply(v.conjugate()).is_like(v) == (h.at(v) == 0)
+
+  reflector_is_invertible(h)
+  linear.adjugate_undoes(h.reflector(), v.conjugate())
+  prove h.reflector().apply(v.conjugate()).cross(v) == Number { re: -h.at(v) }
+}
+
+// The circle's image under a matrix has the images of the circle's points, on the same sides.
+pub proof fn image_keeps_sides(h: Hermitian, m: Linear, v: Pair) {
+  require m.is_invertible(), not v.is_zero()
+  claim h.after(m.adjugate()).side(m.apply(v)) == h.side(v)
+
+  value_after(h, m.adjugate(), m.apply(v))
+  linear.adjugate_undoes(m, v)
+  like_sides(h, m.adjugate().apply(m.apply(v)), v)
+}
+
+pub spec fn through(p: Pair, q: Pair, r: Pair) -> Hermitian {
+  upper_half().after(linear.basis_to(p, q, r).adjugate())
+}
+
+spec fn upper_half() -> Hermitian { Hermitian { a: 0, b: Number { re: 0, im: -1 }, c: 0 } }
+
+pub proof fn through_has_its_points(p: Pair, q: Pair, r: Pair) {
+  require not p.cross(q).is_zero(), not p.cross(r).is_zero(), not q.cross(r).is_zero()
+
+  spec h = through(p, q, r)
+  claim h.is_circle() and h.at(p) == 0 and h.at(q) == 0 and h.at(r) == 0
+
+  m = linear.basis_to(p, q, r)
+  linear.basis_reaches_its_points(p, q, r)
+  linear.related_determinants(m)
+  circle_after(upper_half(), m.adjugate())
+  image_keeps_sides(upper_half(), m, pair.zero())
+  image_keeps_sides(upper_half(), m, pair.one())
+  image_keeps_sides(upper_half(), m, pair.infinity())
+  like_sides(h, m.apply(pair.zero()), p)
+  like_sides(h, m.apply(pair.one()), q)
+  like_sides(h, m.apply(pair.infinity()), r)
+}
+
+// The circle around a center whose squared radius is above/below.
+pub spec fn around(center: Pair, above: Int, below: Int) -> Hermitian {
+  Hermitian {
+    a: center.bottom.norm() * below,
+    b: center.top.mul(center.bottom.conjugate()).scale(below).neg(),
+    c: center.top.norm() * below - center.bottom.norm() * above,
+  }
+}
+
+pub proof fn around_is_a_circle(center: Pair, above: Int, below: Int) {
+  require not center.bottom.is_zero(), above > 0, below > 0
+  claim around(center, above, below).is_circle()
+
+  weight = center.bottom.norm()
+  offset = center.top.mul(center.bottom.conjugate())
+  norm_is_positive(center.bottom)
+  prove offset.norm() == center.top.norm() * weight
+  around_discriminant(offset, center.top.norm(), weight, above, below)
+}
+
+proof fn around_discriminant(offset: Number, length: Int, weight: Int, above: Int, below: Int) {
+  require offset.norm() == length * weight, weight > 0, above > 0, below > 0
+
+  spec h = Hermitian {
+    a: weight * below,
+    b: offset.scale(below).neg(),
+    c: length * below - weight * above,
+  }
+
+  claim h.is_circle()
+
+  prove h.b.norm() == offset.norm() * below * below
+  prove h.discriminant() == weight * weight * above * below
 }

@@ -182,3 +182,35 @@ pub proof fn meeting_after(h: Hermitian, g: Hermitian, m: Linear) {
   scaled_difference(without(h, g).after(m), n)
   difference_after(without(h, g), m, n)
 }
+
+// Whether the two have the same points, and meet every other circle in the same way.
+pub spec fn is_same_circle(h: Hermitian, g: Hermitian) -> Bool {
+  h.is_circle() == g.is_circle()
+    and (every v: Pair { (h.at(v) == 0) == (g.at(v) == 0) })
+    and every f: Hermitian {
+      meeting(h, f) == meeting(g, f) and meeting(f, h) == meeting(f, g)
+    }
+}
+
+pub spec fn is_same_disk(h: Hermitian, g: Hermitian) -> Bool {
+  is_same_circle(h, g) and every v: Pair { h.side(v) == g.side(v) }
+}
+
+pub proof fn multiples_are_the_same(h: Hermitian, k: Int) {
+  require k != 0
+  claim is_same_circle(h, h.scale(k))
+  claim k < 0 or is_same_disk(h, h.scale(k))
+
+  scaled_discriminant(h, k)
+  prove every v: Pair {
+    h.scale(k).side(v) == if k > 0 { h.side(v) } else { -h.side(v) }
+  } by {
+    hermitian.scaled_value(h, k, v)
+  }
+
+  prove every f: Hermitian {
+    meeting(h, f) == meeting(h.scale(k), f) and meeting(f, h) == meeting(f, h.scale(k))
+  } by {
+    scaled_meeting(h, k, f)
+  }
+}
