@@ -22,6 +22,8 @@ pub fn quotient(top: Gaussian, bottom: Integer) -> Complex {
 
 // Returns a top and a positive bottom whose quotient is the number.
 pub fn over_one_denominator(number: Complex) -> (Gaussian, Integer) {
+  claim result.1.value() > 0
+
   Complex { x, y } = number
   top = Gaussian { re: x.numerator.mul(y.denominator), im: y.numerator.mul(x.denominator) }
   (top, x.denominator.mul(y.denominator))

@@ -18,6 +18,11 @@ pub spec fn Form.value(self) -> Hermitian {
   Hermitian { a: @a.value(), b: @b.value(), c: @c.value() }
 }
 
+// Returns |z|² - 1.
+pub fn Form.unit() -> Form {
+  Form { a: Integer.from_int(1), b: Gaussian(0), c: Integer.from_int(-1) }
+}
+
 // Returns |z - center|² - radius², scaled to clear its denominators. The center has to be finite.
 pub fn Form.around(center: Vector, radius_squared: Fraction) -> Form {
   claim result.value() == hermitian.around(

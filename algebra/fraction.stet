@@ -8,6 +8,7 @@ import ./integers { common_factor, divide_exactly }
 // A fraction in lowest terms, whose denominator is positive. Where one is expected, you can write
 // a string such as "-3/4", "0.25" or "7", which is checked when your program is built.
 pub type Fraction { pub readonly numerator: Integer, pub readonly denominator: Integer }
+  claim @denominator.value() > 0
 
 Fraction is Equal
 

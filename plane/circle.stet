@@ -4,12 +4,17 @@ import ../algebra/complex { Complex, quotient }
 import ../algebra/form { Form }
 import ../algebra/fraction { Fraction, in_lowest_terms }
 import ../algebra/gaussian { Gaussian }
+import ../theory/hermitian
+import ../theory/meeting { Meeting, is_same_circle }
+import ../theory/pair
+import ../theory/touching
 import ./point { Point }
-import ./refusal { Refusal, refuse_repeats }
+import ./refusal { Refusal, has_repeat, refuse_repeats }
 
 // A circle, or a line, which is a circle that passes through infinity. Two are equal exactly when
 // they have the same points, and one can be a key.
 pub type Circle { internal readonly form: Form }
+  claim @form.value().is_circle()
 
 Circle is Equal
 
@@ -27,6 +32,16 @@ pub data Line { nearest: Complex, direction: Complex }
 // share just the one that's given. So parallel lines touch at infinity.
 pub type Contact = apart | touching(Point) | crossing | same
 
+// The contact, without its point.
+internal spec fn Contact.meeting(self) -> Meeting {
+  match self {
+    :apart => :apart
+    :touching(_) => :touching
+    :crossing => :crossing
+    :same => :same
+  }
+}
+
 pub Circle is Shown {
   fn text(self) -> Text {
     match @shape() {
@@ -38,6 +53,9 @@ pub Circle is Shown {
 
 // Every Circle is made here, and reduced, so that `==` compares circles and not their equations.
 internal fn Circle.of_form(form: Form) -> Circle {
+  proved require form.value().is_circle()
+  claim is_same_circle(result.form.value(), form.value())
+
   reduced = form.reduced()
   Circle { form: if reduced.is_reversed() { reduced.neg() } else { reduced } }
 }
@@ -52,17 +70,30 @@ pub fn Circle.new(center: Point, radius: Fraction) -> Circle fails Refusal {
 pub fn Circle.with_radius_squared(center: Point, radius_squared: Fraction) -> Circle fails Refusal {
   if radius_squared.sign() <= 0 { fail :radius_not_positive }
   if center.is_infinity() { fail :center_at_infinity }
+  proof hermitian.around_is_a_circle(
+    center.vector.value(),
+    radius_squared.numerator.value(),
+    radius_squared.denominator.value(),
+  )
   Circle.of_form(Form.around(center.vector, radius_squared))
 }
 
 // The circle of radius 1 around the origin.
-pub fn Circle.unit() -> Circle {
-  Circle.of_form(Form.around(Point.origin().vector, Fraction(1)))
-}
+pub fn Circle.unit() -> Circle { Circle.of_form(Form.unit()) }
 
 // Returns the circle or line through three points. It fails if two are the same.
 pub fn Circle.through(first: Point, second: Point, third: Point) -> Circle fails Refusal {
+  claim fails == has_repeat(first, second, third)
+  claim if succeeds {
+    result.passes_through(first) and result.passes_through(second) and result.passes_through(third)
+  }
+
   refuse_repeats(first, second, third)
+  proof hermitian.through_has_its_points(
+    first.vector.value(),
+    second.vector.value(),
+    third.vector.value(),
+  )
   Circle.of_form(Form.through(first.vector, second.vector, third.vector))
 }
 
@@ -71,11 +102,25 @@ pub fn Circle.line(first: Point, second: Point) -> Circle fails Refusal {
   Circle.through(first, second, Point.infinity())
 }
 
-pub fn Circle.is_line(self) -> Bool { @form.a.is_zero() }
+pub fn Circle.is_line(self) -> Bool {
+  claim result == (@form.value().at(pair.infinity()) == 0)
 
-pub fn Circle.passes_through(self, point: Point) -> Bool { @form.at(point.vector).is_zero() }
+  @form.a.is_zero()
+}
+
+pub fn Circle.passes_through(self, point: Point) -> Bool {
+  claim result == (@form.value().at(point.vector.value()) == 0)
+
+  @form.at(point.vector).is_zero()
+}
 
 pub fn Circle.contact(self, other: Circle) -> Contact {
+  claim result.meeting() == meeting.meeting(@form.value(), other.form.value())
+  claim if result is :touching(point) {
+    point.vector.value()
+      .is_like(touching.only_zero(meeting.without(@form.value(), other.form.value())))
+  }
+
   difference = @form.without(other.form)
   if difference.is_zero() { return :same }
   match difference.discriminant().sign() {

@@ -2,6 +2,7 @@
 
 import ../algebra/form { Form }
 import ../algebra/fraction { Fraction }
+import ../theory/meeting { is_same_disk }
 import ./circle { Circle }
 import ./point { Point }
 import ./refusal { Refusal }
@@ -10,6 +11,7 @@ import ./refusal { Refusal }
 // can turn any of these into another. Two are equal exactly when they have the same points, and
 // one can be a key.
 pub type Disk { internal readonly form: Form }
+  claim @form.value().is_circle()
 
 Disk is Equal
 
@@ -32,7 +34,12 @@ pub Disk is Shown {
 fn Disk.is_left_of_line(self) -> Bool { (@form.b.im.sign(), -@form.b.re.sign()) < (0, 0) }
 
 // Every Disk is made here, and reduced, so that `==` compares disks and not their equations.
-internal fn Disk.of_form(form: Form) -> Disk { Disk { form: form.reduced() } }
+internal fn Disk.of_form(form: Form) -> Disk {
+  proved require form.value().is_circle()
+  claim is_same_disk(result.form.value(), form.value())
+
+  Disk { form: form.reduced() }
+}
 
 // Returns the points within `radius` of a center. It fails if the center is infinity or the radius
 // isn't positive.
@@ -41,9 +48,7 @@ pub fn Disk.new(center: Point, radius: Fraction) -> Disk fails Refusal {
 }
 
 // The disk of radius 1 around the origin.
-pub fn Disk.unit() -> Disk {
-  Disk.of_form(Form.around(Point.origin().vector, Fraction(1)))
-}
+pub fn Disk.unit() -> Disk { Disk.of_form(Form.unit()) }
 
 // Returns the side of a circle or a line that has the given point. It fails if the point is on the
 // edge, and so on both sides.
@@ -59,6 +64,9 @@ pub fn Disk.edge(self) -> Circle { Circle.of_form(@form) }
 pub fn Disk.opposite(self) -> Disk { Disk.of_form(@form.neg()) }
 
 pub fn Disk.side_of(self, point: Point) -> Side {
+  spec side = @form.value().side(point.vector.value())
+  claim (result == :inside) == (side < 0) and (result == :outside) == (side > 0)
+
   match @form.at(point.vector).sign() {
     -1 => :inside
     0 => :on_edge

@@ -62,8 +62,10 @@ internal fn fixed_points_of(transform: Transform) -> FixedPoints {
 // A reflection's matrix is its circle's `reflector` times some number. Reading the form back gives
 // it times that number's real part, so if that's zero, the matrix is turned first.
 fn mirror_of(matrix: Matrix) -> Circle {
-  form = read_form(matrix)
-  Circle.of_form(if form.is_zero() { read_form(matrix.scale(Gaussian(0, 1))) } else { form })
+  var form = read_form(matrix)
+  if form.is_zero() { form = read_form(matrix.scale(Gaussian(0, 1))) }
+  if form.discriminant().sign() <= 0 { panic("a reflection fixes a circle") }
+  Circle.of_form(form)
 }
 
 fn read_form(matrix: Matrix) -> Form {

@@ -4,9 +4,11 @@ import ../algebra/complex { Complex, over_one_denominator, quotient }
 import ../algebra/fraction { Fraction }
 import ../algebra/gaussian { Gaussian }
 import ../algebra/vector { Vector }
+import ../theory/pair
 
 // A point with fractional coordinates, or the one point at infinity, which is on every line.
 pub type Point { internal readonly vector: Vector }
+  claim not @vector.value().is_zero()
 
 Point is Equal
 
@@ -16,8 +18,18 @@ pub Point is Shown {
   }
 }
 
+// Whether the two stand for the same point. Claims say this in place of `==`, because that also
+// depends on `big`'s greatest common divisor, which isn't proved.
+pub spec fn Point.is_same(self, other: Point) -> Bool {
+  @vector.value().is_like(other.vector.value())
+}
+
 // Every Point is made here, and reduced, so that `==` compares points and not ways to write them.
-internal fn Point.of_vector(vector: Vector) -> Point { Point { vector: vector.reduced() } }
+internal fn Point.of_vector(vector: Vector) -> Point {
+  claim result.vector.value().is_like(vector.value())
+
+  Point { vector: vector.reduced() }
+}
 
 pub fn Point.new(x: Fraction, y: Fraction) -> Point { Point.at(Complex { x, y }) }
 
@@ -31,6 +43,8 @@ pub fn Point.origin() -> Point {
 }
 
 pub fn Point.infinity() -> Point {
+  claim result.vector.value().is_like(pair.infinity())
+
   Point.of_vector(Vector { top: Gaussian(1), bottom: Gaussian(0) })
 }
 

@@ -21,7 +21,19 @@ pub Refusal is Shown {
   }
 }
 
+internal spec fn has_repeat(first: Point, second: Point, third: Point) -> Bool {
+  first.is_same(second) or first.is_same(third) or second.is_same(third)
+}
+
 internal fn refuse_repeats(first: Point, second: Point, third: Point) fails Refusal {
-  if first == second or first == third { fail :repeated_point(first) }
-  if second == third { fail :repeated_point(second) }
+  claim fails == has_repeat(first, second, third)
+
+  if coincide(first, second) or coincide(first, third) { fail :repeated_point(first) }
+  if coincide(second, third) { fail :repeated_point(second) }
+}
+
+fn coincide(a: Point, b: Point) -> Bool {
+  claim result == a.is_same(b)
+
+  a.vector.cross(b.vector).is_zero()
 }

@@ -3,12 +3,15 @@
 import ../algebra/complex { Complex, over_one_denominator, quotient }
 import ../algebra/form { Form }
 import ../algebra/matrix { Matrix }
+import ../theory/hermitian
+import ../theory/meeting { is_same_circle, is_same_disk }
+import ../theory/motion { Motion }
 import ./circle { Circle }
 import ./disk { Disk }
 import ./fixed_points { FixedPoints, fixed_points_of }
 import ./kind { Kind, direct_kind, mirrored_kind }
 import ./point { Point }
-import ./refusal { Refusal, refuse_repeats }
+import ./refusal { Refusal, has_repeat, refuse_repeats }
 
 // A Möbius transformation, or its mirrored kin. Two are equal exactly when they act alike, and one
 // can be a key.
@@ -18,6 +21,7 @@ pub type Transform {
   // it reflects in the x axis before it applies the matrix.
   pub readonly is_mirrored: Bool,
 }
+  claim @matrix.value().is_invertible()
 
 Transform is Equal
 
@@ -32,8 +36,17 @@ pub Transform is Shown {
   }
 }
 
+internal spec fn Transform.motion(self) -> Motion {
+  Motion { linear: @matrix.value(), is_mirrored: @is_mirrored }
+}
+
 // Every Transform is made here, and reduced, so that `==` compares maps and not ways to write them.
 internal fn Transform.of_matrix(matrix: Matrix, is_mirrored: Bool = false) -> Transform {
+  proved require matrix.value().is_invertible()
+  claim result.motion().acts_like(Motion { linear: matrix.value(), is_mirrored }) by {
+    motion.same_matrix_same_motion(result.motion(), Motion { linear: matrix.value(), is_mirrored })
+  }
+
   Transform { matrix: matrix.reduced(), is_mirrored }
 }
 
@@ -43,9 +56,25 @@ pub fn Transform.identity() -> Transform { Transform.of_matrix(Matrix.identity()
 // Returns the one Möbius transformation that sends each source to the image in the same position.
 // It isn't mirrored. This fails if two sources are the same, or two images are.
 pub fn Transform.from_points(sources: [Point; 3], images: [Point; 3]) -> Transform fails Refusal {
+  claim fails
+    == (has_repeat(sources[0], sources[1], sources[2])
+      or has_repeat(images[0], images[1], images[2]))
+  claim if succeeds {
+    result.motion().acts_like(motion.between(pairs(sources), pairs(images)))
+  }
+
   to_sources = basis_to(sources[0], sources[1], sources[2])
   to_images = basis_to(images[0], images[1], images[2])
+  proof motion.between_reaches_its_points(pairs(sources), pairs(images))
   Transform.of_matrix(to_images.mul(to_sources.adjugate()))
+}
+
+internal spec fn pairs(points: [Point; 3]) -> motion.Triple {
+  motion.Triple {
+    p: points[0].vector.value(),
+    q: points[1].vector.value(),
+    r: points[2].vector.value(),
+  }
 }
 
 fn basis_to(zero: Point, one: Point, infinity: Point) -> Matrix fails Refusal {
@@ -55,6 +84,10 @@ fn basis_to(zero: Point, one: Point, infinity: Point) -> Matrix fails Refusal {
 
 // Returns the reflection in a line, or the inversion in a circle.
 pub fn Transform.reflection(mirror: Circle) -> Transform {
+  claim result.motion()
+    .acts_like(Motion { linear: mirror.form.value().reflector(), is_mirrored: true })
+
+  proof hermitian.reflector_is_invertible(mirror.form.value())
   Transform.of_matrix(mirror.form.reflector(), is_mirrored: true)
 }
 
@@ -109,12 +142,18 @@ pub fn Transform.formula(self) -> Formula {
 
 // Returns the map that applies this one, and then `next`.
 pub fn Transform.then(self, next: Transform) -> Transform {
+  claim result.motion().acts_like(@motion().then(next.motion()))
+
+  proof motion.then_is_invertible(@motion(), next.motion())
   first = if next.is_mirrored { @matrix.conjugate() } else { @matrix }
   Transform.of_matrix(next.matrix.mul(first), @is_mirrored != next.is_mirrored)
 }
 
 // Returns the map that undoes this one.
 pub fn Transform.inverse(self) -> Transform {
+  claim result.motion().acts_like(@motion().inverse())
+
+  proof motion.inverse_is_invertible(@motion())
   undo = @matrix.adjugate()
   Transform.of_matrix(if @is_mirrored { undo.conjugate() } else { undo }, @is_mirrored)
 }
@@ -139,6 +178,8 @@ pub fn Transform.power(self, exponent: Int) -> Transform {
 
 // Returns a point's image.
 pub fn Transform.apply(self, point: Point) -> Point {
+  claim result.vector.value().is_like(@motion().apply(point.vector.value()))
+
   vector = if @is_mirrored { point.vector.conjugate() } else { point.vector }
   Point.of_vector(@matrix.apply(vector))
 }
@@ -146,16 +187,26 @@ pub fn Transform.apply(self, point: Point) -> Point {
 // Returns the image of a circle or a line. It's a line exactly when the circle passes through
 // `pole`.
 pub fn Transform.apply_circle(self, circle: Circle) -> Circle {
+  claim is_same_circle(result.form.value(), @motion().carry(circle.form.value()))
+
   Circle.of_form(@apply_form(circle.form))
 }
 
 // Returns a disk's image, which is the outside of a circle if `pole` is inside the disk.
-pub fn Transform.apply_disk(self, disk: Disk) -> Disk { Disk.of_form(@apply_form(disk.form)) }
+pub fn Transform.apply_disk(self, disk: Disk) -> Disk {
+  claim is_same_disk(result.form.value(), @motion().carry(disk.form.value()))
+
+  Disk.of_form(@apply_form(disk.form))
+}
 
 // Whether the disk's image is the whole of that same disk, and not a part of it or its opposite.
 pub fn Transform.preserves(self, disk: Disk) -> Bool { @apply_disk(disk) == disk }
 
 fn Transform.apply_form(self, form: Form) -> Form {
+  proved require form.value().is_circle()
+  claim result.value() == @motion().carry(form.value()) and result.value().is_circle()
+
+  proof motion.carry_keeps_circles(@motion(), form.value())
   (if @is_mirrored { form.conjugate() } else { form }).after(@matrix.adjugate())
 }
 
