@@ -6,6 +6,7 @@ import ../algebra/matrix { Matrix }
 import ../theory/hermitian
 import ../theory/meeting { is_same_circle, is_same_disk }
 import ../theory/motion { Motion }
+import ../theory/pair
 import ./circle { Circle }
 import ./disk { Disk }
 import ./fixed_points { FixedPoints, fixed_points_of }
@@ -211,7 +212,20 @@ fn Transform.apply_form(self, form: Form) -> Form {
 }
 
 // Returns the point that's sent to infinity, which may be infinity itself.
-pub fn Transform.pole(self) -> Point { @inverse().apply(Point.infinity()) }
+pub fn Transform.pole(self) -> Point {
+  claim @motion().apply(result.vector.value()).is_like(pair.infinity())
+
+  (inverse, infinity) = (@inverse(), Point.infinity())
+  pole = inverse.apply(infinity)
+  proof motion.source_of(
+    @motion(),
+    inverse.motion(),
+    infinity.vector.value(),
+    pole.vector.value(),
+    pair.infinity(),
+  )
+  pole
+}
 
 // Says how the map moves points around its fixed ones.
 pub fn Transform.kind(self) -> Kind {

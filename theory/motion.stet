@@ -86,6 +86,19 @@ pub proof fn like_through(f: Motion, u: Pair, v: Pair, w: Pair) {
   like_chain(f.apply(u), f.apply(v), w)
 }
 
+// A map undoes its inverse, whichever way the inverse and the points are written.
+pub proof fn source_of(f: Motion, inverse: Motion, v: Pair, source: Pair, target: Pair) {
+  require f.is_invertible(), inverse.acts_like(f.inverse())
+  require source.is_like(inverse.apply(v)), v.is_like(target)
+  claim f.apply(source).is_like(target)
+
+  inverse_is_invertible(f)
+  inverse_undoes(f.inverse(), v)
+  like_chain(source, inverse.apply(v), f.inverse().apply(v))
+  like_through(f, source, f.inverse().apply(v), v)
+  like_chain(f.apply(source), v, target)
+}
+
 pub proof fn carry_keeps_circles(f: Motion, h: Hermitian) {
   require f.is_invertible(), h.is_circle()
   claim f.carry(h).is_circle()

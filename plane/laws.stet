@@ -1,0 +1,206 @@
+// The package's rules. Each function makes the calls that a user would, and claims what comes of
+// them. They're only here to be proved, and nothing calls them.
+
+import ../theory/hermitian { like_sides }
+import ../theory/meeting { without }
+import ../theory/motion {
+  Motion, carry_keeps_meetings, carry_keeps_sides, inverse_is_invertible, inverse_undoes,
+  like_through,
+}
+import ../theory/pair { Pair, like_both_ways, like_chain }
+import ../theory/touching { no_other_point_is_shared, only_zero, touching_point_is_shared }
+import ./circle { Circle, Contact }
+import ./disk { Disk }
+import ./point { Point }
+import ./refusal { Refusal }
+import ./transform { Transform, pairs }
+
+spec fn pair_of(point: Point) -> Pair { point.vector.value() }
+
+// A map's image of a point is the one that its unreduced form would give.
+proof fn image_is(transform: Transform, unreduced: Motion, point: Point, image: Point) {
+  require transform.motion().acts_like(unreduced)
+  require pair_of(image).is_like(transform.motion().apply(pair_of(point)))
+  claim pair_of(image).is_like(unreduced.apply(pair_of(point)))
+
+  like_chain(
+    pair_of(image),
+    transform.motion().apply(pair_of(point)),
+    unreduced.apply(pair_of(point)),
+  )
+}
+
+proof fn alike_to_the_same(u: Pair, v: Pair, w: Pair) {
+  require u.is_like(v)
+  claim u.is_like(w) == v.is_like(w) and w.is_like(u) == w.is_like(v)
+
+  like_both_ways(u, v)
+  like_both_ways(u, w)
+  like_both_ways(v, w)
+  if v.is_like(w) { like_chain(u, v, w) }
+  if u.is_like(w) { like_chain(v, u, w) }
+}
+
+pub fn points_reach_their_images(sources: [Point; 3], images: [Point; 3], i: Int) -> Point
+    fails Refusal {
+  require 0 <= i < 3
+  claim if succeeds { result.is_same(images[i]) }
+
+  defined = Transform.from_points(sources, images)
+  image = defined.apply(sources[i])
+  proof {
+    unreduced = motion.between(pairs(sources), pairs(images))
+    motion.between_reaches_its_points(pairs(sources), pairs(images))
+    image_is(defined, unreduced, sources[i], image)
+    like_chain(pair_of(image), unreduced.apply(pair_of(sources[i])), pair_of(images[i]))
+  }
+
+  image
+}
+
+pub fn a_reflection_fixes_just_its_circle(mirror: Circle, point: Point) -> (Point, Bool) {
+  claim result.0.is_same(point) == result.1
+
+  reflection = Transform.reflection(mirror)
+  image = reflection.apply(point)
+  proof {
+    unreduced = Motion { linear: mirror.form.value().reflector(), is_mirrored: true }
+    image_is(reflection, unreduced, point, image)
+    hermitian.reflector_fixes_the_circle(mirror.form.value(), pair_of(point))
+    alike_to_the_same(pair_of(image), unreduced.apply(pair_of(point)), pair_of(point))
+  }
+
+  (image, mirror.passes_through(point))
+}
+
+pub fn composing_applies_each_in_turn(
+  first: Transform,
+  second: Transform,
+  point: Point,
+) -> (Point, Point) {
+  claim result.0.is_same(result.1)
+
+  (composed, halfway) = (first.then(second), first.apply(point))
+  (in_turn, at_once) = (second.apply(halfway), composed.apply(point))
+  proof {
+    (f, g, v) = (first.motion(), second.motion(), pair_of(point))
+    image_is(composed, f.then(g), point, at_once)
+    motion.then_applies(f, g, v)
+    like_both_ways(pair_of(at_once), g.apply(f.apply(v)))
+    like_through(g, pair_of(halfway), f.apply(v), pair_of(at_once))
+    like_chain(pair_of(in_turn), g.apply(pair_of(halfway)), pair_of(at_once))
+  }
+
+  (in_turn, at_once)
+}
+
+pub fn an_inverse_undoes_its_map(transform: Transform, point: Point) -> Point {
+  claim result.is_same(point)
+
+  (inverse, image) = (transform.inverse(), transform.apply(point))
+  back = inverse.apply(image)
+  proof {
+    f = transform.motion()
+    image_is(inverse, f.inverse(), image, back)
+    inverse_is_invertible(f)
+    inverse_undoes(f, pair_of(point))
+    like_through(f.inverse(), pair_of(image), f.apply(pair_of(point)), pair_of(point))
+    like_chain(pair_of(back), f.inverse().apply(pair_of(image)), pair_of(point))
+  }
+
+  back
+}
+
+pub fn a_circle_keeps_just_its_points(transform: Transform, circle: Circle, point: Point) -> Bool {
+  claim result
+
+  image = transform.apply(point)
+  proof carry_keeps_sides(transform.motion(), circle.form.value(), pair_of(point), pair_of(image))
+  transform.apply_circle(circle).passes_through(image) == circle.passes_through(point)
+}
+
+pub fn a_point_stays_on_its_side(transform: Transform, disk: Disk, point: Point) -> Bool {
+  claim result
+
+  image = transform.apply(point)
+  proof carry_keeps_sides(transform.motion(), disk.form.value(), pair_of(point), pair_of(image))
+  transform.apply_disk(disk).side_of(image) == disk.side_of(point)
+}
+
+// This is the harm that a wrong `preserves` would do.
+pub fn nothing_enters_or_leaves_a_preserved_disk(
+  transform: Transform,
+  disk: Disk,
+  point: Point,
+) -> Bool {
+  claim result
+
+  image = transform.apply(point)
+  proof carry_keeps_sides(transform.motion(), disk.form.value(), pair_of(point), pair_of(image))
+  not transform.preserves(disk) or disk.side_of(image) == disk.side_of(point)
+}
+
+pub fn the_pole_goes_to_infinity(transform: Transform) -> Bool {
+  claim result
+
+  pole = transform.pole()
+  image = transform.apply(pole)
+  proof {
+    like_chain(pair_of(image), transform.motion().apply(pair_of(pole)), pair.infinity())
+  }
+
+  image.is_infinity()
+}
+
+pub fn just_circles_through_the_pole_become_lines(transform: Transform, circle: Circle) -> Bool {
+  claim result
+
+  pole = transform.pole()
+  proof {
+    like_both_ways(transform.motion().apply(pair_of(pole)), pair.infinity())
+    carry_keeps_sides(transform.motion(), circle.form.value(), pair_of(pole), pair.infinity())
+  }
+
+  transform.apply_circle(circle).is_line() == circle.passes_through(pole)
+}
+
+pub fn circles_meet_as_before(transform: Transform, a: Circle, b: Circle) -> (Contact, Contact) {
+  claim result.0.meeting() == result.1.meeting()
+
+  proof carry_keeps_meetings(transform.motion(), a.form.value(), b.form.value())
+  (a.contact(b), transform.apply_circle(a).contact(transform.apply_circle(b)))
+}
+
+pub fn touching_circles_still_touch(transform: Transform, a: Circle, b: Circle) -> Bool {
+  claim result
+
+  proof carry_keeps_meetings(transform.motion(), a.form.value(), b.form.value())
+  transform.apply_circle(a).touches(transform.apply_circle(b)) == a.touches(b)
+}
+
+// This is the harm that a wrong `contact` would do. The Bool says whether both have the point.
+pub fn touching_circles_share_just_one_point(
+  a: Circle,
+  b: Circle,
+  point: Point,
+) -> (Contact, Bool) {
+  claim if result.0 is :touching(spot) { result.1 == point.is_same(spot) }
+  claim if result.0 is :apart { not result.1 }
+
+  contact = a.contact(b)
+  is_shared = a.passes_through(point) and b.passes_through(point)
+  proof {
+    (h, g, v) = (a.form.value(), b.form.value(), pair_of(point))
+    if is_shared { no_other_point_is_shared(h, g, v) }
+    if contact is :touching(spot) {
+      touching_point_is_shared(h, g)
+      alike_to_the_same(pair_of(spot), only_zero(without(h, g)), v)
+      if point.is_same(spot) {
+        like_sides(h, v, only_zero(without(h, g)))
+        like_sides(g, v, only_zero(without(h, g)))
+      }
+    }
+  }
+
+  (contact, is_shared)
+}

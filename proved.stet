@@ -1,0 +1,4 @@
+// This file is only here so that the laws are proved along with the package. Users can't import it.
+
+import ./mobius
+import ./plane/laws
