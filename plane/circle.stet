@@ -43,10 +43,25 @@ internal spec fn Contact.meeting(self) -> Meeting {
 }
 
 pub Circle is Shown {
+  fn text(self) -> Text { "{@shape()}" }
+}
+
+pub Shape is Shown {
   fn text(self) -> Text {
-    match @shape() {
+    match self {
       :round(round) => "circle around {round.center} with squared radius {round.radius_squared}"
       :line(line) => "line through {line.nearest} along {line.direction}"
+    }
+  }
+}
+
+pub Contact is Shown {
+  fn text(self) -> Text {
+    match self {
+      :apart => "apart"
+      :touching(point) => "touching at {point}"
+      :crossing => "crossing"
+      :same => "the same"
     }
   }
 }

@@ -24,6 +24,19 @@ pub data Flow { repelling: FixedPoint, attracting: FixedPoint }
 // Both cases are exact. A point is only `irrational` if no Point is equal to it.
 pub type FixedPoint = rational(Point) | irrational(Surd)
 
+pub FixedPoints is Shown {
+  fn text(self) -> Text {
+    match self {
+      :everywhere => "every point"
+      :nowhere => "no point"
+      :circle(circle) => "the {circle}"
+      :one(point) => "{point}"
+      :pivots(first, second) => "{first} and {second}"
+      :flow(flow) => "{flow.repelling}, which repels, and {flow.attracting}, which attracts"
+    }
+  }
+}
+
 pub FixedPoint is Shown {
   fn text(self) -> Text {
     match self {

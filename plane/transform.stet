@@ -30,8 +30,12 @@ Transform is Equal
 pub data Formula { a: Complex, b: Complex, c: Complex, d: Complex, is_mirrored: Bool = false }
 
 pub Transform is Shown {
+  fn text(self) -> Text { "{@formula()}" }
+}
+
+pub Formula is Shown {
   fn text(self) -> Text {
-    Formula { a, b, c, d, is_mirrored } = @formula()
+    Formula { a, b, c, d, is_mirrored } = self
     z = if is_mirrored { "conj(z)" } else { "z" }
     "({a} {z} + {b}) / ({c} {z} + {d})"
   }

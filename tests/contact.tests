@@ -19,6 +19,8 @@ fn known_pairs() -> List<(Circle, Circle, Contact)> {
   ]
 }
 
+expect "{Circle.unit().contact(Circle(at(2, 0), "1"))}" == "touching at (1, 0)"
+
 test "circles meet as expected" {
   for (first, second, contact) in known_pairs() {
     expect first.contact(second) == contact and second.contact(first) == contact

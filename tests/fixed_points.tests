@@ -10,6 +10,11 @@ test "1 + 1/z flows to the golden ratio" {
   expect flow.attracting.approximate().coordinates()?.to_floats() == (1.618033988749895, 0.0)
 }
 
+test "fixed points print in words" {
+  doubling = basis_to([at(0, 0), at(2, 0), Point.infinity()])
+  expect "{doubling.fixed_points()}" == "(0, 0), which repels, and infinity, which attracts"
+}
+
 test "a reflection fixes its circle" (c: AnyCircle) {
   expect Transform.reflection(c.circle()).fixed_points() == :circle(c.circle())
 }
