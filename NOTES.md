@@ -22,3 +22,14 @@
 6. A circle becomes a line precisely when it passes through the point that's sent to infinity.
 7. What I'm told about a map is true of it: its kind, its fixed points, and whether it preserves my
    disk.
+
+## Other rules
+- A disk includes its edge. `side_of` tells the edge from the inside.
+- A circle needs a finite center and a positive radius, so a single point isn't one.
+- `Circle.line` counts infinity as its third point, and so refuses it as a repeat.
+- A disk can't be chosen by a point on its edge, and a formula with ad = bc is refused.
+- No reflections at all give the identity, and so does a power of 0.
+- A map that stretches and turns by half a turn, such as -2z, is loxodromic. Hyperbolic maps don't
+  count as loxodromic, as they do in some books.
+- `Fraction(n, 0)` is the caller's bug, and panics. `of`, `parse` and `div` return none instead, and
+  the string "1/0" doesn't compile.
