@@ -35,10 +35,7 @@ proof fn alike_to_the_same(u: Pair, v: Pair, w: Pair) {
   claim u.is_like(w) == v.is_like(w) and w.is_like(u) == w.is_like(v)
 
   like_both_ways(u, v)
-  like_both_ways(u, w)
-  like_both_ways(v, w)
   if v.is_like(w) { like_chain(u, v, w) }
-  if u.is_like(w) { like_chain(v, u, w) }
 }
 
 pub fn points_reach_their_images(sources: [Point; 3], images: [Point; 3], i: Int) -> Point
@@ -101,7 +98,6 @@ pub fn an_inverse_undoes_its_map(transform: Transform, point: Point) -> Point {
   back = inverse.apply(image)
   proof {
     f = transform.motion()
-    image_is(inverse, f.inverse(), image, back)
     inverse_is_invertible(f)
     inverse_undoes(f, pair_of(point))
     like_through(f.inverse(), pair_of(image), f.apply(pair_of(point)), pair_of(point))
@@ -157,7 +153,6 @@ pub fn just_circles_through_the_pole_become_lines(transform: Transform, circle: 
 
   pole = transform.pole()
   proof {
-    like_both_ways(transform.motion().apply(pair_of(pole)), pair.infinity())
     carry_keeps_sides(transform.motion(), circle.form.value(), pair_of(pole), pair.infinity())
   }
 

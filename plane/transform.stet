@@ -48,9 +48,7 @@ internal spec fn Transform.motion(self) -> Motion {
 // Every Transform is made here, and reduced, so that `==` compares maps and not ways to write them.
 internal fn Transform.of_matrix(matrix: Matrix, is_mirrored: Bool = false) -> Transform {
   proved require matrix.value().is_invertible()
-  claim result.motion().acts_like(Motion { linear: matrix.value(), is_mirrored }) by {
-    motion.same_matrix_same_motion(result.motion(), Motion { linear: matrix.value(), is_mirrored })
-  }
+  claim result.motion().acts_like(Motion { linear: matrix.value(), is_mirrored })
 
   Transform { matrix: matrix.reduced(), is_mirrored }
 }
@@ -92,7 +90,6 @@ pub fn Transform.reflection(mirror: Circle) -> Transform {
   claim result.motion()
     .acts_like(Motion { linear: mirror.form.value().reflector(), is_mirrored: true })
 
-  proof hermitian.reflector_is_invertible(mirror.form.value())
   Transform.of_matrix(mirror.form.reflector(), is_mirrored: true)
 }
 

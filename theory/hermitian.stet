@@ -77,9 +77,7 @@ pub proof fn value_after(h: Hermitian, m: Linear, v: Pair) {
   at_is_dot(h.after(m), v)
   after_is_product(h, m)
   product_applies(adjoint(m), h.linear().mul(m), v)
-  product_applies(h.linear(), m, v)
   adjoint_moves_across(m, v, h.linear().apply(m.apply(v)))
-  at_is_dot(h, m.apply(v))
 }
 
 proof fn discriminant_is_determinant(h: Hermitian) {
@@ -90,20 +88,14 @@ proof fn adjoint_determinant(m: Linear) {
   claim adjoint(m).determinant() == m.determinant().conjugate()
 }
 
-proof fn between_conjugates(z: Number, k: Int) {
-  claim z.conjugate().mul(Number { re: -k }.mul(z)).re == -(z.norm() * k)
-}
-
 pub proof fn discriminant_after(h: Hermitian, m: Linear) {
   claim h.after(m).discriminant() == m.determinant().norm() * h.discriminant()
 
   after_is_product(h, m)
   discriminant_is_determinant(h)
-  discriminant_is_determinant(h.after(m))
   product_determinant(adjoint(m), h.linear().mul(m))
   product_determinant(h.linear(), m)
   adjoint_determinant(m)
-  between_conjugates(m.determinant(), h.discriminant())
 }
 
 pub proof fn circle_after(h: Hermitian, m: Linear) {
@@ -111,7 +103,6 @@ pub proof fn circle_after(h: Hermitian, m: Linear) {
   claim h.after(m).is_circle()
 
   discriminant_after(h, m)
-  norm_is_positive(m.determinant())
 }
 
 proof fn value_at_multiple(h: Hermitian, v: Pair, k: Number) {
@@ -123,7 +114,6 @@ proof fn side_of_multiple(h: Hermitian, v: Pair, k: Number) {
   claim h.side(v.scale(k)) == h.side(v)
 
   value_at_multiple(h, v, k)
-  norm_is_positive(k)
 }
 
 pub proof fn like_sides(h: Hermitian, u: Pair, v: Pair) {
@@ -137,7 +127,6 @@ pub proof fn like_sides(h: Hermitian, u: Pair, v: Pair) {
     side_of_multiple(h, u, v.top)
     side_of_multiple(h, v, u.top)
   } else {
-    prove u.scale(v.bottom) == v.scale(u.bottom)
     side_of_multiple(h, u, v.bottom)
     side_of_multiple(h, v, u.bottom)
   }
@@ -158,15 +147,10 @@ pub spec fn Hermitian.reflector(self) -> Linear {
   Linear { a: @b.neg(), b: Number { re: -@c }, c: Number { re: @a }, d: @b.conjugate() }
 }
 
-pub proof fn reflector_is_invertible(h: Hermitian) {
-  claim h.reflector().determinant() == Number { re: -h.discriminant() }
-}
-
 pub proof fn reflector_fixes_the_circle(h: Hermitian, v: Pair) {
   require h.is_circle(), not v.is_zero()
   claim h.reflector().apply(v.conjugate()).is_like(v) == (h.at(v) == 0)
 
-  reflector_is_invertible(h)
   linear.adjugate_undoes(h.reflector(), v.conjugate())
   prove h.reflector().apply(v.conjugate()).cross(v) == Number { re: -h.at(v) }
 }
@@ -195,7 +179,6 @@ pub proof fn through_has_its_points(p: Pair, q: Pair, r: Pair) {
 
   m = linear.basis_to(p, q, r)
   linear.basis_reaches_its_points(p, q, r)
-  linear.related_determinants(m)
   circle_after(upper_half(), m.adjugate())
   image_keeps_sides(upper_half(), m, pair.zero())
   image_keeps_sides(upper_half(), m, pair.one())
@@ -220,8 +203,6 @@ pub proof fn around_is_a_circle(center: Pair, above: Int, below: Int) {
 
   weight = center.bottom.norm()
   offset = center.top.mul(center.bottom.conjugate())
-  norm_is_positive(center.bottom)
-  prove offset.norm() == center.top.norm() * weight
   around_discriminant(offset, center.top.norm(), weight, above, below)
 }
 
@@ -235,7 +216,4 @@ proof fn around_discriminant(offset: Number, length: Int, weight: Int, above: In
   }
 
   claim h.is_circle()
-
-  prove h.b.norm() == offset.norm() * below * below
-  prove h.discriminant() == weight * weight * above * below
 }

@@ -56,10 +56,6 @@ pub proof fn product_applies(m: Linear, n: Linear, v: Pair) {
 pub proof fn product_determinant(m: Linear, n: Linear) {
   claim m.mul(n).determinant() == m.determinant().mul(n.determinant())
   claim m.mul(n).is_invertible() == (m.is_invertible() and n.is_invertible())
-
-  prove m.mul(n).determinant() == m.determinant().mul(n.determinant())
-
-  zero_product(m.determinant(), n.determinant())
 }
 
 pub proof fn related_determinants(m: Linear) {
@@ -98,7 +94,6 @@ proof fn scaled_is_invertible(m: Linear, factor: Number) {
   prove m.scale(factor).determinant() == m.determinant().mul(factor).mul(factor)
 
   zero_product(m.determinant(), factor)
-  zero_product(m.determinant().mul(factor), factor)
 }
 
 proof fn scaled_acts_alike(m: Linear, j: Number, n: Linear, k: Number, v: Pair) {
@@ -118,7 +113,6 @@ pub proof fn multiples_act_alike(m: Linear, j: Number, n: Linear, k: Number) {
     m.acts_like(n)
   } by {
     scaled_is_invertible(m, j)
-    scaled_is_invertible(n, k)
     prove every v: Pair { v.is_zero() or m.apply(v).is_like(n.apply(v)) } by {
       if not v.is_zero() { scaled_acts_alike(m, j, n, k, v) }
     }
@@ -134,17 +128,9 @@ pub proof fn basis_reaches_its_points(p: Pair, q: Pair, r: Pair) {
     and m.apply(pair.one()).is_like(q)
     and m.apply(pair.infinity()).is_like(r)
 
-  prove q.cross(p) == p.cross(q).neg()
-    and r.cross(q) == q.cross(r).neg()
-    and r.cross(p) == p.cross(r).neg()
-  prove m.apply(pair.zero()) == p.scale(r.cross(q))
   prove m.apply(pair.one()) == q.scale(r.cross(p))
-  prove m.apply(pair.infinity()) == r.scale(q.cross(p))
   like_scaled(p, r.cross(q))
-  like_scaled(q, r.cross(p))
-  like_scaled(r, q.cross(p))
   scaled_cross(r, q.cross(p), p, r.cross(q))
-  prove m.determinant() == r.scale(q.cross(p)).cross(p.scale(r.cross(q)))
 }
 
 proof fn scaled_cross(u: Pair, j: Number, v: Pair, k: Number) {
@@ -153,6 +139,5 @@ proof fn scaled_cross(u: Pair, j: Number, v: Pair, k: Number) {
 
   prove u.scale(j).cross(v.scale(k)) == u.cross(v).mul(j).mul(k)
 
-  zero_product(u.cross(v), j)
   zero_product(u.cross(v).mul(j), k)
 }

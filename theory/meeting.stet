@@ -43,8 +43,6 @@ proof fn scaled_difference(h: Hermitian, k: Int) {
   claim meeting_of(h.scale(k)) == meeting_of(h)
 
   scaled_discriminant(h, k)
-  prove k * k > 0
-  prove h.scale(k).is_zero() == h.is_zero()
 }
 
 pub proof fn scaled_meeting(h: Hermitian, k: Int, g: Hermitian) {
@@ -91,11 +89,9 @@ proof fn blend_after(h: Hermitian, j: Int, g: Hermitian, k: Int, m: Linear) {
   prove every v: Pair {
     blend(h, j, g, k).after(m).at(v) == blend(h.after(m), j, g.after(m), k).at(v)
   } by {
-    value_after(blend(h, j, g, k), m, v)
     value_after(h, m, v)
     value_after(g, m, v)
     blend_value(h, j, g, k, m.apply(v))
-    blend_value(h.after(m), j, g.after(m), k, v)
   }
 
   values_decide(blend(h, j, g, k).after(m), blend(h.after(m), j, g.after(m), k))
@@ -143,9 +139,7 @@ proof fn value_from_after(h: Hermitian, m: Linear, v: Pair) {
   require m.is_invertible(), h.after(m).is_zero(), not v.is_zero()
   claim h.at(v) == 0
 
-  linear.related_determinants(m)
   linear.adjugate_undoes(m.adjugate(), v)
-  prove m.adjugate().adjugate() == m
   value_after(h, m, m.adjugate().apply(v))
   zero_everywhere(h.after(m), m.adjugate().apply(v))
   hermitian.like_sides(h, m.apply(m.adjugate().apply(v)), v)
@@ -156,7 +150,6 @@ proof fn only_zero_after(h: Hermitian, m: Linear) {
   claim h.is_zero()
 
   prove every v: Pair { h.at(v) == h.after(m).at(v) } by {
-    zero_everywhere(h.after(m), v)
     if not v.is_zero() { value_from_after(h, m, v) }
   }
 
@@ -177,7 +170,6 @@ pub proof fn meeting_after(h: Hermitian, g: Hermitian, m: Linear) {
   claim meeting(h.after(m), g.after(m)) == meeting(h, g)
 
   n = m.determinant().norm()
-  norm_is_positive(m.determinant())
   without_after(h, g, m, n)
   scaled_difference(without(h, g).after(m), n)
   difference_after(without(h, g), m, n)
@@ -201,7 +193,6 @@ pub proof fn multiples_are_the_same(h: Hermitian, k: Int) {
   claim is_same_circle(h, h.scale(k))
   claim k < 0 or is_same_disk(h, h.scale(k))
 
-  scaled_discriminant(h, k)
   prove every v: Pair {
     h.scale(k).side(v) == if k > 0 { h.side(v) } else { -h.side(v) }
   } by {

@@ -34,11 +34,6 @@ pub spec fn Motion.acts_like(self, other: Motion) -> Bool {
     and every v: Pair { v.is_zero() or @apply(v).is_like(other.apply(v)) }
 }
 
-pub proof fn same_matrix_same_motion(f: Motion, g: Motion) {
-  require f.linear.acts_like(g.linear), f.is_mirrored == g.is_mirrored
-  claim f.acts_like(g)
-}
-
 pub proof fn then_is_invertible(f: Motion, g: Motion) {
   require f.is_invertible(), g.is_invertible()
   claim f.then(g).is_invertible()
@@ -60,9 +55,6 @@ pub proof fn then_applies(f: Motion, g: Motion, v: Pair) {
 pub proof fn inverse_is_invertible(f: Motion) {
   require f.is_invertible()
   claim f.inverse().is_invertible() and f.inverse().inverse() == f
-
-  related_determinants(f.linear)
-  related_determinants(f.linear.adjugate())
 }
 
 pub proof fn inverse_undoes(f: Motion, v: Pair) {
@@ -80,7 +72,6 @@ pub proof fn like_through(f: Motion, u: Pair, v: Pair, w: Pair) {
   require f.is_invertible(), u.is_like(v), f.apply(v).is_like(w)
   claim f.apply(u).is_like(w)
 
-  like_conjugates(u, v)
   like_images(f.linear, u, v)
   like_images(f.linear, u.conjugate(), v.conjugate())
   like_chain(f.apply(u), f.apply(v), w)
@@ -96,15 +87,12 @@ pub proof fn source_of(f: Motion, inverse: Motion, v: Pair, source: Pair, target
   inverse_undoes(f.inverse(), v)
   like_chain(source, inverse.apply(v), f.inverse().apply(v))
   like_through(f, source, f.inverse().apply(v), v)
-  like_chain(f.apply(source), v, target)
 }
 
 pub proof fn carry_keeps_circles(f: Motion, h: Hermitian) {
   require f.is_invertible(), h.is_circle()
   claim f.carry(h).is_circle()
 
-  related_determinants(f.linear)
-  hermitian.circle_after(h, f.linear.adjugate())
   hermitian.circle_after(h.conjugate(), f.linear.adjugate())
 }
 
@@ -122,7 +110,6 @@ pub proof fn carry_keeps_meetings(f: Motion, h: Hermitian, g: Hermitian) {
   require f.is_invertible()
   claim meeting.meeting(f.carry(h), f.carry(g)) == meeting.meeting(h, g)
 
-  related_determinants(f.linear)
   meeting.conjugate_meeting(h, g)
   meeting.meeting_after(h, g, f.linear.adjugate())
   meeting.meeting_after(h.conjugate(), g.conjugate(), f.linear.adjugate())
@@ -138,12 +125,6 @@ proof fn by_way_of(from: Linear, to: Linear, basis: Pair, source: Pair, image: P
   linear.product_applies(to, from.adjugate(), source)
   pair.like_both_ways(from.apply(basis), source)
   adjugate_undoes(from, basis)
-  like_through(
-    Motion { linear: from.adjugate(), is_mirrored: false },
-    source,
-    from.apply(basis),
-    basis,
-  )
   like_through(
     Motion { linear: to, is_mirrored: false },
     from.adjugate().apply(source),
@@ -177,7 +158,13 @@ pub proof fn between_reaches_its_points(from: Triple, to: Triple) {
   linear.basis_reaches_its_points(to.p, to.q, to.r)
   related_determinants(m)
   linear.product_determinant(n, m.adjugate())
+
+  // The three points go by way of 0,
   by_way_of(m, n, pair.zero(), from.p, to.p)
+
+  // of 1,
   by_way_of(m, n, pair.one(), from.q, to.q)
+
+  // and of infinity.
   by_way_of(m, n, pair.infinity(), from.r, to.r)
 }

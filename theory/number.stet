@@ -34,10 +34,4 @@ pub proof fn norm_is_positive(number: Number) {
 
 pub proof fn zero_product(a: Number, b: Number) {
   claim a.mul(b).is_zero() == (a.is_zero() or b.is_zero())
-
-  prove a.mul(b).norm() == a.norm() * b.norm()
-
-  norm_is_positive(a)
-  norm_is_positive(b)
-  norm_is_positive(a.mul(b))
 }

@@ -31,8 +31,6 @@ pub spec fn Pair.is_like(self, other: Pair) -> Bool {
   not @is_zero() and not other.is_zero() and @cross(other).is_zero()
 }
 
-pub proof fn like_itself(u: Pair) { claim u.is_like(u) == not u.is_zero() }
-
 pub proof fn like_both_ways(u: Pair, v: Pair) { claim u.is_like(v) == v.is_like(u) }
 
 pub proof fn like_chain(u: Pair, v: Pair, w: Pair) {
@@ -51,7 +49,6 @@ pub proof fn like_scaled(u: Pair, factor: Number) {
   claim u.scale(factor).is_like(u) and u.is_like(u.scale(factor)) and not u.scale(factor).is_zero()
 
   zero_product(u.top, factor)
-  zero_product(u.bottom, factor)
 }
 
 pub proof fn like_by_scales(u: Pair, j: Number, v: Pair, k: Number) {
@@ -59,12 +56,9 @@ pub proof fn like_by_scales(u: Pair, j: Number, v: Pair, k: Number) {
   claim u.is_like(v)
 
   like_scaled(v, k)
-  like_scaled(u, j)
   like_chain(u, u.scale(j), v)
 }
 
 pub proof fn like_conjugates(u: Pair, v: Pair) {
   claim u.conjugate().is_like(v.conjugate()) == u.is_like(v)
-
-  prove u.conjugate().cross(v.conjugate()) == u.cross(v).conjugate()
 }

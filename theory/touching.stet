@@ -14,16 +14,9 @@ proof fn complete_the_square(d: Hermitian, v: Pair) {
     == v.top.scale(d.a).add(d.b.mul(v.bottom)).norm() - d.discriminant() * v.bottom.norm()
 }
 
-proof fn without_is_orthogonal(h: Hermitian, g: Hermitian) { claim pairing(without(h, g), g) == 0 }
-
 proof fn value_at_only_zero(d: Hermitian, g: Hermitian) {
   require d.discriminant() == 0, not d.is_zero(), pairing(d, g) == 0
   claim g.at(only_zero(d)) == 0
-
-  norm_is_positive(d.b)
-  if d.a != 0 {
-    prove g.at(only_zero(d)) == g.a * d.discriminant() - d.a * pairing(d, g)
-  }
 }
 
 proof fn no_other_zero(d: Hermitian, v: Pair) {
@@ -32,17 +25,11 @@ proof fn no_other_zero(d: Hermitian, v: Pair) {
 
   offset = v.top.scale(d.a).add(d.b.mul(v.bottom))
   complete_the_square(d, v)
-  norm_is_positive(offset)
   norm_is_positive(v.bottom)
   norm_is_positive(d.b)
-  if d.a == 0 {
-    prove d.b.is_zero()
-    prove d.at(v) == d.c * v.bottom.norm()
-  } else {
-    prove offset.is_zero()
-    prove not v.bottom.is_zero()
-    prove v.cross(only_zero(d)) == offset
-  }
+
+  // Two terms that can't be negative add up to zero, so each is zero.
+  if d.a != 0 { prove offset.is_zero() }
 }
 
 pub proof fn touching_point_is_shared(h: Hermitian, g: Hermitian) {
@@ -50,9 +37,10 @@ pub proof fn touching_point_is_shared(h: Hermitian, g: Hermitian) {
   claim h.at(only_zero(without(h, g))) == 0 and g.at(only_zero(without(h, g))) == 0
 
   d = without(h, g)
-  without_is_orthogonal(h, g)
+
+  // Taking out the part along g has left d orthogonal to it, which is what puts d's zero on g.
+  prove pairing(d, g) == 0
   value_at_only_zero(d, g)
-  prove pairing(d, d) == 2 * d.discriminant()
   value_at_only_zero(d, d)
   blend_value(h, 2 * g.discriminant(), g, pairing(h, g), only_zero(d))
 }
