@@ -1,4 +1,3 @@
-import arrays
 import mobius { Circle, Fraction, Point, RoundCircle, Transform }
 import ./model
 import ./samples { AnyCircle, AnyComplex, AnyFraction, AnyPoint, AnyTransform, AnyTriple, at }
@@ -51,7 +50,7 @@ test "circles are equal exactly when their shapes are" (a: AnyCircle, b: AnyCirc
 
 test "a circle's image goes through its points' images" (a: AnyTransform, triple: AnyTriple) {
   (transform, points) = (a.transform(), triple.different_points())
-  [p, q, r] = arrays.map(points, point => transform.apply(point))
+  [p, q, r] = points.map(point => transform.apply(point)) else panic("none is lost")
   circle = Circle.through(points[0], points[1], points[2])
   expect transform.apply_circle(circle) == Circle.through(p, q, r)
 }

@@ -1,4 +1,3 @@
-import arrays
 import mobius { Circle, Formula, Transform }
 import ./model
 import ./samples { AnyComplex, AnyPoint, AnyTransform, at, basis_to }
@@ -9,7 +8,7 @@ expect "{Transform.reflection(Circle.unit())}"
   == "((0, 0) conj(z) + (1, 0)) / ((1, 0) conj(z) + (0, 0))"
 
 test "a map does what its formula says" (numbers: [AnyComplex; 4], is_mirrored: Bool, z: AnyPoint) {
-  [a, b, c, d] = arrays.map(numbers, number => number.complex())
+  [a, b, c, d] = numbers.map(number => number.complex()) else panic("none is lost")
   formula = Formula { a, b, c, d, is_mirrored }
   if model.times(a, d) == model.times(b, c) {
     expect Transform.from_formula(formula) fails :constant_formula
@@ -19,7 +18,7 @@ test "a map does what its formula says" (numbers: [AnyComplex; 4], is_mirrored: 
 }
 
 test "a formula whose top is a multiple of its bottom is refused" (numbers: [AnyComplex; 3]) {
-  [c, d, factor] = arrays.map(numbers, number => number.complex())
+  [c, d, factor] = numbers.map(number => number.complex()) else panic("none is lost")
   formula = Formula { a: model.times(factor, c), b: model.times(factor, d), c, d }
   expect Transform.from_formula(formula) fails :constant_formula
 }
@@ -30,7 +29,7 @@ test "any multiple of a map's formula gives an equal map" (any_map: AnyTransform
   expect Transform.from_formula(formula) == transform
   if model.length_squared(factor).sign() == 0 { return }
 
-  [a, b, c, d] =
-    arrays.map([formula.a, formula.b, formula.c, formula.d], n => model.times(factor, n))
+  [a, b, c, d] = [formula.a, formula.b, formula.c, formula.d].map(n => model.times(factor, n))
+    else panic("none is lost")
   expect Transform.from_formula(Formula { ..formula, a, b, c, d }) == transform
 }

@@ -1,4 +1,3 @@
-import arrays
 import mobius { Circle, Fraction, Point, Transform }
 import ./model
 import ./samples { AnyPoint, AnyTransform, AnyTriple, at }
@@ -56,7 +55,7 @@ test "an inverse undoes its map" (a: AnyTransform, z: AnyPoint) {
 
 test "a map is the same whichever points define it" (a: AnyTransform, from: AnyTriple) {
   (transform, sources) = (a.transform(), from.different_points())
-  images = arrays.map(sources, point => transform.apply(point))
+  images = [transform.apply(sources[0]), transform.apply(sources[1]), transform.apply(sources[2])]
   direct = Transform.from_points(sources, images)
 
   // Just one other map does the same to those three points.
