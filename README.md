@@ -65,8 +65,8 @@ that return. The claims are in plane/laws.stet and on the functions themselves.
 - No point enters or leaves a disk that a map is said to preserve.
 
 In these proofs, two points are the same if they stand for the same quotient. That they're then `==`
-is only tested, as it is for maps, circles and disks, since it rests on a greatest common divisor that
-the `big` library doesn't prove. That this divisor divides exactly is checked on every call.
+is only tested, as it is for maps, circles and disks, though the greatest common divisor that it rests
+on is proved.
 
 Also only tested, mostly against textbook formulas on generated input, are powers, lists of
 reflections, where a reflection sends other points, kinds and fixed points. So is that `preserves`

@@ -138,6 +138,7 @@ pub fn Form.neg(self) -> Form {
 
 // Returns the form with the same circle and the same inside that has no common factor.
 pub fn Form.reduced(self) -> Form {
+  proved require @value().is_circle()
   claim is_same_disk(result.value(), @value())
 
   factor = common_factor([@a, @b.re, @b.im, @c])

@@ -48,7 +48,8 @@ pub fn Fraction.of(numerator: Integer, denominator: Integer) -> Fraction? {
 pub fn in_lowest_terms(numerator: Integer, denominator: Integer) -> Fraction {
   require not denominator.is_zero()
 
-  factor = common_factor([denominator, numerator]).mul_int(denominator.sign())
+  common = common_factor([denominator, numerator])
+  factor = if denominator.negative { common.neg() } else { common }
   Fraction {
     numerator: divide_exactly(numerator, factor),
     denominator: divide_exactly(denominator, factor),

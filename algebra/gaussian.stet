@@ -2,6 +2,7 @@
 // scaled, so they can be held in these, with no fraction to reduce at each step.
 
 import big { Integer }
+import ../theory/divisors { divides }
 import ../theory/number { Number }
 import ./integers { divide_exactly }
 
@@ -52,6 +53,8 @@ pub fn Gaussian.scale(self, factor: Integer) -> Gaussian {
 
 // Divides both parts by a factor that they share.
 pub fn Gaussian.shrink(self, factor: Integer) -> Gaussian {
+  proved require factor.value() != 0
+  proved require divides(factor.value(), @re.value()) and divides(factor.value(), @im.value())
   claim result.value().mul(Number { re: factor.value() }) == @value()
 
   Gaussian { re: divide_exactly(@re, factor), im: divide_exactly(@im, factor) }
@@ -66,6 +69,8 @@ pub fn Gaussian.norm(self) -> Integer { @dot(self) }
 // Returns a number whose product with this one is real and positive, unless this one is zero.
 pub fn Gaussian.straightener(self) -> Gaussian {
   claim result.value().is_zero() == @value().is_zero()
+  claim @value().mul(result.value()).im == 0
+  claim @value().is_zero() or @value().mul(result.value()).re > 0
 
   if @im.is_zero() { Gaussian(@re.sign()) } else { @conjugate() }
 }

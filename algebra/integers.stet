@@ -1,27 +1,47 @@
 // The steps that put a list of big integers in lowest terms.
 
 import big { Integer }
+import ../theory/divisors { content, content_divides, content_stays_one, divides }
+import ./gcd { greatest_divisor }
 
-// Returns the greatest common divisor, which is positive. At least one number mustn't be zero.
+// Returns the greatest common divisor, which is positive unless all the numbers are zero.
 pub fn common_factor(numbers: [read Integer]) -> Integer {
-  claim result.value() > 0
+  spec values = numbers.map(number => number.value())
+  claim result.value() == content(values)
+  claim every i in 0..numbers.size { divides(result.value(), numbers[i].value()) }
 
-  var factor = big.Nat.zero()
-  for number in numbers {
-    factor = factor.gcd(number.magnitude)
-    if factor.to_u64() == 1 { break }
+  prove every i in 0..numbers.size { divides(content(values), values[i]) } by {
+    content_divides(values, i)
   }
 
-  if factor.is_zero() { panic("zeros have no greatest common divisor") }
+  var factor = big.Nat.zero()
+  for at, number in numbers {
+    invariant factor.value() == content(values[..at])
+
+    factor = greatest_divisor(factor, number.magnitude)
+    proof divisors.gcd_ignores_signs(content(values[..at]), number.value())
+    prove factor.value() == content(values[..at + 1])
+    if factor.to_u64() == 1 {
+      proof content_stays_one(values, at + 1)
+      break
+    }
+  }
+
   factor.to_integer()
 }
 
 // Divides a number by one of its factors.
 pub fn divide_exactly(number: Integer, factor: Integer) -> Integer {
+  proved require factor.value() != 0 and divides(factor.value(), number.value())
   claim result.value() * factor.value() == number.value()
 
   if factor.to_int() == 1 { return number }
-  division = number.div_rem_truncated(factor) else panic("zero isn't a factor")
-  if not division.remainder.is_zero() { panic("a factor leaves no remainder") }
+  division = number.div_rem_truncated(factor) else never
+  proof divisors.leaves_no_remainder(
+    factor.value(),
+    number.value(),
+    division.quotient.value(),
+    division.remainder.value(),
+  )
   division.quotient
 }

@@ -86,7 +86,8 @@ pub fn Matrix.mul(self, other: Matrix) -> Matrix {
 // Of all the matrices for this map, returns the one with no common factor in which c is real and
 // positive, or d is if c is zero.
 pub fn Matrix.reduced(self) -> Matrix {
-  claim if @value().is_invertible() { result.value().acts_like(@value()) }
+  proved require @value().is_invertible()
+  claim result.value().acts_like(@value())
 
   turn = if @c.is_zero() { @d.straightener() } else { @c.straightener() }
   Matrix { a, b, c, d } = @scale(turn)

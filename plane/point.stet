@@ -18,8 +18,7 @@ pub Point is Shown {
   }
 }
 
-// Whether the two stand for the same point. Claims say this in place of `==`, because that also
-// depends on `big`'s greatest common divisor, which isn't proved.
+// Whether the two stand for the same point.
 pub spec fn Point.is_same(self, other: Point) -> Bool {
   @vector.value().is_like(other.vector.value())
 }

@@ -1,0 +1,159 @@
+// Greatest common divisors, and why a list of numbers has just one set of lowest terms.
+
+pub spec fn absolute(n: Int) -> Int {
+  if n < 0 { -n } else { n }
+}
+
+pub spec fn divides(factor: Int, n: Int) -> Bool {
+  opaque
+  if factor == 0 { n == 0 } else { n % factor == 0 }
+}
+
+// Euclid's algorithm.
+pub spec fn gcd(a: Int, b: Int) -> Int {
+  opaque
+
+  decreases absolute(b)
+  claim result >= 0 and (result == 0) == (a == 0 and b == 0)
+
+  if b == 0 { absolute(a) } else { gcd(b, a % b) }
+}
+
+// The greatest common divisor of a whole list. It's 1 if the list is in lowest terms.
+pub spec fn content(numbers: [Int]) -> Int {
+  opaque
+
+  claim result >= 0
+
+  last = numbers.last() else return 0
+  gcd(content(numbers[..numbers.size - 1]), last)
+}
+
+pub spec fn cofactor(factor: Int, n: Int) -> Int {
+  opaque
+
+  claim if divides(factor, n) { factor * result == n }
+
+  if factor == 0 { 0 } else { n / factor }
+}
+
+pub proof fn divides_its_multiple(factor: Int, times: Int, n: Int) {
+  require n == factor * times
+  claim divides(factor, n)
+}
+
+pub proof fn divides_a_blend(factor: Int, a: Int, j: Int, b: Int, k: Int) {
+  require divides(factor, a), divides(factor, b)
+  claim divides(factor, a * j + b * k)
+
+  divides_its_multiple(factor, cofactor(factor, a) * j + cofactor(factor, b) * k, a * j + b * k)
+}
+
+pub proof fn divides_in_turn(a: Int, b: Int, c: Int) {
+  require divides(a, b), divides(b, c)
+  claim divides(a, c)
+
+  divides_a_blend(a, b, cofactor(b, c), b, 0)
+}
+
+pub proof fn divides_both_ways(a: Int, b: Int) {
+  require a >= 0, b >= 0, divides(a, b), divides(b, a)
+  claim a == b
+}
+
+pub proof fn leaves_no_remainder(factor: Int, n: Int, quotient: Int, remainder: Int) {
+  require divides(factor, n), n == quotient * factor + remainder
+  require absolute(remainder) < absolute(factor)
+  claim remainder == 0
+
+  divides_a_blend(factor, n, 1, factor, -quotient)
+}
+
+pub proof fn gcd_divides(a: Int, b: Int) {
+  decreases absolute(b)
+  claim divides(gcd(a, b), a) and divides(gcd(a, b), b)
+
+  if b != 0 {
+    gcd_divides(b, a % b)
+    divides_a_blend(gcd(a, b), b, a / b, a % b, 1)
+  }
+}
+
+pub proof fn gcd_is_greatest(factor: Int, a: Int, b: Int) {
+  require divides(factor, a), divides(factor, b)
+  decreases absolute(b)
+  claim divides(factor, gcd(a, b))
+
+  if b == 0 {
+    divides_a_blend(factor, a, -1, b, 0)
+  } else {
+    divides_a_blend(factor, a, 1, b, -(a / b))
+    gcd_is_greatest(factor, b, a % b)
+  }
+}
+
+// Blending two numbers keeps their divisor, so long as the blend can be undone.
+pub proof fn gcd_of_blends(a: Int, b: Int, p: Int, q: Int, r: Int, s: Int) {
+  require absolute(p * s - q * r) == 1
+  claim gcd(a * p + b * q, a * r + b * s) == gcd(a, b)
+
+  (x, y, sign) = (a * p + b * q, a * r + b * s, p * s - q * r)
+  gcd_divides(a, b)
+  divides_a_blend(gcd(a, b), a, p, b, q)
+  divides_a_blend(gcd(a, b), a, r, b, s)
+  gcd_is_greatest(gcd(a, b), x, y)
+
+  prove x * s - y * q == a * sign and y * p - x * r == b * sign
+  gcd_divides(x, y)
+  if sign == 1 {
+    divides_a_blend(gcd(x, y), x, s, y, -q)
+    divides_a_blend(gcd(x, y), x, -r, y, p)
+  } else {
+    divides_a_blend(gcd(x, y), x, -s, y, q)
+    divides_a_blend(gcd(x, y), x, r, y, -p)
+  }
+
+  gcd_is_greatest(gcd(x, y), a, b)
+  divides_both_ways(gcd(a, b), gcd(x, y))
+}
+
+pub proof fn gcd_ignores_signs(a: Int, b: Int) {
+  claim gcd(absolute(a), absolute(b)) == gcd(a, b)
+
+  gcd_of_blends(a, b, -1, 0, 0, 1)
+  gcd_of_blends(a, b, 1, 0, 0, -1)
+  gcd_of_blends(a, b, -1, 0, 0, -1)
+}
+
+pub proof fn gcd_of_multiples(a: Int, b: Int, k: Int) {
+  decreases absolute(b)
+  claim gcd(a * k, b * k) == gcd(a, b) * absolute(k)
+
+  if b != 0 {
+    gcd_of_multiples(b, a % b, k)
+    gcd_of_blends(a * k, b * k, 0, 1, 1, -(a / b))
+  }
+}
+
+pub proof fn content_divides(numbers: [Int], at: Int) {
+  require 0 <= at < numbers.size
+  claim divides(content(numbers), numbers[at])
+
+  front = numbers[..numbers.size - 1]
+  gcd_divides(content(front), numbers[front.size])
+  if at < front.size {
+    content_divides(front, at)
+    divides_in_turn(content(numbers), content(front), numbers[at])
+  }
+}
+
+// Once part of a list is in lowest terms, the rest can't change that.
+pub proof fn content_stays_one(numbers: [Int], count: Int) {
+  require 0 <= count <= numbers.size, content(numbers[..count]) == 1
+  claim content(numbers) == 1
+
+  if count < numbers.size {
+    content_stays_one(numbers[..numbers.size - 1], count)
+    gcd_divides(1, numbers[numbers.size - 1])
+  }
+}
