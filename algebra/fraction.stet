@@ -3,14 +3,32 @@
 import big { Integer }
 import system
 import type_parts { Nothing }
+import ../theory/divisors { content, content_ignores_signs, divided_is_lowest, lowest_is_unique }
+import ../theory/ratio { Ratio }
 import ./integers { common_factor, divide_exactly }
 
 // A fraction in lowest terms, whose denominator is positive. Where one is expected, you can write
 // a string such as "-3/4", "0.25" or "7", which is checked when your program is built.
 pub type Fraction { pub readonly numerator: Integer, pub readonly denominator: Integer }
-  claim @denominator.value() > 0
+  claim @denominator.value() > 0 and content(terms(ratio_of(self))) == 1
 
 Fraction is Equal
+
+pub spec fn ratio_of(fraction: Fraction) -> Ratio {
+  Ratio { above: fraction.numerator.value(), below: fraction.denominator.value() }
+}
+
+spec fn terms(ratio: Ratio) -> [Int] { [ratio.below, ratio.above] }
+
+// Fractions are equal exactly when they stand for the same number.
+pub proof fn equal_fractions(first: Fraction, second: Fraction) {
+  claim (first == second) == ratio_of(first).is_like(ratio_of(second))
+
+  (a, b) = (ratio_of(first), ratio_of(second))
+  if a.is_like(b) { lowest_is_unique(terms(a), b.below, terms(b), a.below) }
+  first.numerator.equals_by_value(second.numerator)
+  first.denominator.equals_by_value(second.denominator)
+}
 
 pub Fraction is Shown {
   fn text(self) -> Text {
@@ -35,12 +53,18 @@ pub Fraction is FromLiteral<()> {
 // Returns numerator/denominator. The denominator mustn't be zero. If it may be, use `of`.
 pub fn Fraction.new(numerator: Int, denominator: Int = 1) -> Fraction {
   require denominator != 0
+  claim ratio_of(result).is_like(Ratio { above: numerator, below: denominator })
 
   in_lowest_terms(Integer.from_int(numerator), Integer.from_int(denominator))
 }
 
 // Returns numerator/denominator, or none if the denominator is zero.
 pub fn Fraction.of(numerator: Integer, denominator: Integer) -> Fraction? {
+  claim (result is none) == (denominator.value() == 0)
+  claim if result is some(fraction) {
+    ratio_of(fraction).is_like(Ratio { above: numerator.value(), below: denominator.value() })
+  }
+
   if denominator.is_zero() { none } else { in_lowest_terms(numerator, denominator) }
 }
 
@@ -48,12 +72,15 @@ pub fn Fraction.of(numerator: Integer, denominator: Integer) -> Fraction? {
 pub fn in_lowest_terms(numerator: Integer, denominator: Integer) -> Fraction {
   require not denominator.is_zero()
 
+  spec exact = Ratio { above: numerator.value(), below: denominator.value() }
+  claim ratio_of(result).is_like(exact)
+
   common = common_factor([denominator, numerator])
+  prove common.value() == content(terms(exact))
   factor = if denominator.negative { common.neg() } else { common }
-  Fraction {
-    numerator: divide_exactly(numerator, factor),
-    denominator: divide_exactly(denominator, factor),
-  }
+  (above, below) = (divide_exactly(numerator, factor), divide_exactly(denominator, factor))
+  proof divided_is_lowest([below.value(), above.value()], factor.value(), terms(exact))
+  Fraction { numerator: above, denominator: below }
 }
 
 // Reads "7", "-3/4" or "0.25", with any number of digits. Returns none for anything else.
@@ -84,29 +111,51 @@ pub fn Fraction.from_float(number: F64) -> Fraction? {
 pub fn Fraction.to_float(self) -> F64? { @numerator.divide_to_float(@denominator) }
 
 // Returns -1, 0 or 1, as the fraction is negative, zero or positive.
-pub fn Fraction.sign(self) -> Int { @numerator.sign() }
+pub fn Fraction.sign(self) -> Int {
+  claim result == ratio_of(self).sign()
+
+  @numerator.sign()
+}
 
 // Returns -1, 0 or 1, as this fraction is less than, equal to or greater than the other.
 pub fn Fraction.compare(self, other: Fraction) -> Int {
+  claim result == ratio_of(self).sub(ratio_of(other)).sign()
+
   @numerator.mul(other.denominator).compare(other.numerator.mul(@denominator))
 }
 
 pub fn Fraction.neg(self) -> Fraction {
+  claim ratio_of(result) == Ratio { above: -ratio_of(self).above, below: ratio_of(self).below }
+
+  proof content_ignores_signs([ratio_of(self).below, -ratio_of(self).above], terms(ratio_of(self)))
   Fraction { numerator: @numerator.neg(), denominator: @denominator }
 }
 
 pub fn Fraction.add(self, other: Fraction) -> Fraction {
+  claim ratio_of(result).is_like(ratio_of(self).add(ratio_of(other)))
+
   sum = @numerator.mul(other.denominator).add(other.numerator.mul(@denominator))
   in_lowest_terms(sum, @denominator.mul(other.denominator))
 }
 
-pub fn Fraction.sub(self, other: Fraction) -> Fraction { @add(other.neg()) }
+pub fn Fraction.sub(self, other: Fraction) -> Fraction {
+  claim ratio_of(result).is_like(ratio_of(self).sub(ratio_of(other)))
+
+  @add(other.neg())
+}
 
 pub fn Fraction.mul(self, other: Fraction) -> Fraction {
+  claim ratio_of(result).is_like(ratio_of(self).mul(ratio_of(other)))
+
   in_lowest_terms(@numerator.mul(other.numerator), @denominator.mul(other.denominator))
 }
 
 // Returns the quotient, or none if the divisor is zero.
 pub fn Fraction.div(self, divisor: Fraction) -> Fraction? {
+  claim (result is none) == (ratio_of(divisor).sign() == 0)
+  claim if result is some(quotient) {
+    ratio_of(quotient).is_like(ratio_of(self).div(ratio_of(divisor)))
+  }
+
   Fraction.of(@numerator.mul(divisor.denominator), @denominator.mul(divisor.numerator))
 }

@@ -157,3 +157,53 @@ pub proof fn content_stays_one(numbers: [Int], count: Int) {
     gcd_divides(1, numbers[numbers.size - 1])
   }
 }
+
+pub proof fn content_of_multiples(first: [Int], j: Int, second: [Int], k: Int) {
+  require first.size == second.size, every i in 0..first.size { first[i] * j == second[i] * k }
+  claim content(first) * absolute(j) == content(second) * absolute(k)
+
+  if first.size > 0 {
+    last = first.size - 1
+    content_of_multiples(first[..last], j, second[..last], k)
+    gcd_with_multiples(content(first[..last]), first[last], j)
+    gcd_with_multiples(content(second[..last]), second[last], k)
+  }
+}
+
+proof fn gcd_with_multiples(a: Int, b: Int, k: Int) {
+  claim gcd(a * absolute(k), b * k) == gcd(a, b) * absolute(k)
+
+  gcd_of_multiples(a, b, k)
+  gcd_of_blends(a * k, b * k, -1, 0, 0, 1)
+}
+
+// Dividing a list by its content leaves it in lowest terms.
+pub proof fn divided_is_lowest(divided: [Int], factor: Int, numbers: [Int]) {
+  require factor != 0, absolute(factor) == content(numbers), divided.size == numbers.size
+  require every i in 0..numbers.size { divided[i] * factor == numbers[i] }
+  claim content(divided) == 1
+
+  content_of_multiples(divided, factor, numbers, 1)
+}
+
+// If two lists in lowest terms are in proportion, they differ at most in their sign.
+pub proof fn lowest_is_unique(first: [Int], j: Int, second: [Int], k: Int) {
+  require content(first) == 1, content(second) == 1, first.size == second.size
+  require every i in 0..first.size { first[i] * j == second[i] * k }
+  claim absolute(j) == absolute(k)
+
+  content_of_multiples(first, j, second, k)
+}
+
+pub proof fn content_ignores_signs(first: [Int], second: [Int]) {
+  require first.size == second.size
+  require every i in 0..first.size { absolute(first[i]) == absolute(second[i]) }
+  claim content(first) == content(second)
+
+  if first.size > 0 {
+    last = first.size - 1
+    content_ignores_signs(first[..last], second[..last])
+    gcd_ignores_signs(content(first[..last]), first[last])
+    gcd_ignores_signs(content(second[..last]), second[last])
+  }
+}

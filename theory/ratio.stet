@@ -1,0 +1,37 @@
+// Fractions as claims see them, with the arithmetic that's taught in school.
+
+// The number above/below, which needn't be in lowest terms.
+pub spec data Ratio { above: Int, below: Int = 1 }
+
+pub spec fn Ratio.is_like(self, other: Ratio) -> Bool {
+  @below != 0 and other.below != 0 and @above * other.below == other.above * @below
+}
+
+pub spec fn Ratio.add(self, other: Ratio) -> Ratio {
+  Ratio { above: @above * other.below + other.above * @below, below: @below * other.below }
+}
+
+pub spec fn Ratio.sub(self, other: Ratio) -> Ratio {
+  Ratio { above: @above * other.below - other.above * @below, below: @below * other.below }
+}
+
+pub spec fn Ratio.mul(self, other: Ratio) -> Ratio {
+  Ratio { above: @above * other.above, below: @below * other.below }
+}
+
+pub spec fn Ratio.div(self, divisor: Ratio) -> Ratio {
+  Ratio { above: @above * divisor.below, below: @below * divisor.above }
+}
+
+pub spec fn Ratio.sign(self) -> Int { sign_of(@above) * sign_of(@below) }
+
+pub spec fn sign_of(n: Int) -> Int {
+  if n < 0 { -1 } else if n == 0 { 0 } else { 1 }
+}
+
+pub proof fn like_ratios(a: Ratio, b: Ratio, c: Ratio) {
+  require a.is_like(b), b.is_like(c)
+  claim a.is_like(c)
+
+  prove (a.above * c.below - c.above * a.below) * b.below == 0
+}
