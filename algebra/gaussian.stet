@@ -10,6 +10,13 @@ pub data Gaussian { re: Integer, im: Integer }
 
 pub spec fn Gaussian.value(self) -> Number { Number { re: @re.value(), im: @im.value() } }
 
+pub proof fn equal_gaussians(first: Gaussian, second: Gaussian) {
+  claim (first == second) == (first.value() == second.value())
+
+  first.re.equals_by_value(second.re)
+  first.im.equals_by_value(second.im)
+}
+
 pub fn Gaussian.new(re: Int, im: Int = 0) -> Gaussian {
   Gaussian { re: Integer.from_int(re), im: Integer.from_int(im) }
 }

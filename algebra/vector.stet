@@ -1,7 +1,9 @@
 // A point as a pair of numbers, so that infinity needs no case of its own.
 
 import big { Integer }
+import ../theory/divisors { content, divided_is_lowest }
 import ../theory/hermitian
+import ../theory/lowest { is_lowest_pair, is_upright_pair, pair_terms }
 import ../theory/number { Number }
 import ../theory/pair { Pair, like_by_scales }
 import ./gaussian { Gaussian }
@@ -37,12 +39,19 @@ pub fn Vector.dot(self, other: Vector) -> Integer {
 // isn't zero is real and positive.
 pub fn Vector.reduced(self) -> Vector {
   require not @is_zero()
-  claim result.value().is_like(@value())
+  claim result.value().is_like(@value()) and is_lowest_pair(result.value())
 
   turn = if @bottom.is_zero() { @top.straightener() } else { @bottom.straightener() }
   (top, bottom) = (@top.mul(turn), @bottom.mul(turn))
   factor = common_factor([bottom.re, top.re, top.im])
   reduced = Vector { top: top.shrink(factor), bottom: bottom.shrink(factor) }
-  proof like_by_scales(reduced.value(), Number { re: factor.value() }, @value(), turn.value())
+  proof {
+    turned = Pair { top: top.value(), bottom: bottom.value() }
+    prove is_upright_pair(turned)
+    prove factor.value() == content(pair_terms(turned))
+    divided_is_lowest(pair_terms(reduced.value()), factor.value(), pair_terms(turned))
+    like_by_scales(reduced.value(), Number { re: factor.value() }, @value(), turn.value())
+  }
+
   reduced
 }

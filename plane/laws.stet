@@ -11,11 +11,9 @@ import ../theory/pair { Pair, like_both_ways, like_chain }
 import ../theory/touching { no_other_point_is_shared, only_zero, touching_point_is_shared }
 import ./circle { Circle, Contact }
 import ./disk { Disk }
-import ./point { Point }
+import ./point { Point, equal_points, pair_of }
 import ./refusal { Refusal }
 import ./transform { Transform, pairs }
-
-spec fn pair_of(point: Point) -> Pair { point.vector.value() }
 
 // A map's image of a point is the one that its unreduced form would give.
 proof fn image_is(transform: Transform, unreduced: Motion, point: Point, image: Point) {
@@ -41,7 +39,7 @@ proof fn alike_to_the_same(u: Pair, v: Pair, w: Pair) {
 pub fn points_reach_their_images(sources: [Point; 3], images: [Point; 3], i: Int) -> Point
     fails Refusal {
   require 0 <= i < 3
-  claim if succeeds { result.is_same(images[i]) }
+  claim if succeeds { result == images[i] }
 
   defined = Transform.from_points(sources, images)
   image = defined.apply(sources[i])
@@ -50,13 +48,14 @@ pub fn points_reach_their_images(sources: [Point; 3], images: [Point; 3], i: Int
     motion.between_reaches_its_points(pairs(sources), pairs(images))
     image_is(defined, unreduced, sources[i], image)
     like_chain(pair_of(image), unreduced.apply(pair_of(sources[i])), pair_of(images[i]))
+    equal_points(image, images[i])
   }
 
   image
 }
 
 pub fn a_reflection_fixes_just_its_circle(mirror: Circle, point: Point) -> (Point, Bool) {
-  claim result.0.is_same(point) == result.1
+  claim (result.0 == point) == result.1
 
   reflection = Transform.reflection(mirror)
   image = reflection.apply(point)
@@ -65,6 +64,7 @@ pub fn a_reflection_fixes_just_its_circle(mirror: Circle, point: Point) -> (Poin
     image_is(reflection, unreduced, point, image)
     hermitian.reflector_fixes_the_circle(mirror.form.value(), pair_of(point))
     alike_to_the_same(pair_of(image), unreduced.apply(pair_of(point)), pair_of(point))
+    equal_points(image, point)
   }
 
   (image, mirror.passes_through(point))
@@ -75,7 +75,7 @@ pub fn composing_applies_each_in_turn(
   second: Transform,
   point: Point,
 ) -> (Point, Point) {
-  claim result.0.is_same(result.1)
+  claim result.0 == result.1
 
   (composed, halfway) = (first.then(second), first.apply(point))
   (in_turn, at_once) = (second.apply(halfway), composed.apply(point))
@@ -86,13 +86,14 @@ pub fn composing_applies_each_in_turn(
     like_both_ways(pair_of(at_once), g.apply(f.apply(v)))
     like_through(g, pair_of(halfway), f.apply(v), pair_of(at_once))
     like_chain(pair_of(in_turn), g.apply(pair_of(halfway)), pair_of(at_once))
+    equal_points(in_turn, at_once)
   }
 
   (in_turn, at_once)
 }
 
 pub fn an_inverse_undoes_its_map(transform: Transform, point: Point) -> Point {
-  claim result.is_same(point)
+  claim result == point
 
   (inverse, image) = (transform.inverse(), transform.apply(point))
   back = inverse.apply(image)
@@ -102,6 +103,7 @@ pub fn an_inverse_undoes_its_map(transform: Transform, point: Point) -> Point {
     inverse_undoes(f, pair_of(point))
     like_through(f.inverse(), pair_of(image), f.apply(pair_of(point)), pair_of(point))
     like_chain(pair_of(back), f.inverse().apply(pair_of(image)), pair_of(point))
+    equal_points(back, point)
   }
 
   back
@@ -179,7 +181,7 @@ pub fn touching_circles_share_just_one_point(
   b: Circle,
   point: Point,
 ) -> (Contact, Bool) {
-  claim if result.0 is :touching(spot) { result.1 == point.is_same(spot) }
+  claim if result.0 is :touching(spot) { result.1 == (point == spot) }
   claim if result.0 is :apart { not result.1 }
 
   contact = a.contact(b)
@@ -190,7 +192,8 @@ pub fn touching_circles_share_just_one_point(
     if contact is :touching(spot) {
       touching_point_is_shared(h, g)
       alike_to_the_same(pair_of(spot), only_zero(without(h, g)), v)
-      if point.is_same(spot) {
+      equal_points(point, spot)
+      if point == spot {
         like_sides(h, v, only_zero(without(h, g)))
         like_sides(g, v, only_zero(without(h, g)))
       }

@@ -2,13 +2,14 @@
 
 import ../algebra/complex { Complex, over_one_denominator, quotient }
 import ../algebra/fraction { Fraction }
-import ../algebra/gaussian { Gaussian }
+import ../algebra/gaussian { Gaussian, equal_gaussians }
 import ../algebra/vector { Vector }
-import ../theory/pair
+import ../theory/lowest { is_lowest_pair, one_lowest_pair }
+import ../theory/pair { Pair }
 
 // A point with fractional coordinates, or the one point at infinity, which is on every line.
 pub type Point { internal readonly vector: Vector }
-  claim not @vector.value().is_zero()
+  claim not @vector.value().is_zero() and is_lowest_pair(@vector.value())
 
 Point is Equal
 
@@ -18,9 +19,15 @@ pub Point is Shown {
   }
 }
 
-// Whether the two stand for the same point.
-pub spec fn Point.is_same(self, other: Point) -> Bool {
-  @vector.value().is_like(other.vector.value())
+internal spec fn pair_of(point: Point) -> Pair { point.vector.value() }
+
+// Points are equal exactly when they stand for the same quotient.
+internal proof fn equal_points(first: Point, second: Point) {
+  claim (first == second) == pair_of(first).is_like(pair_of(second))
+
+  one_lowest_pair(pair_of(first), pair_of(second))
+  equal_gaussians(first.vector.top, second.vector.top)
+  equal_gaussians(first.vector.bottom, second.vector.bottom)
 }
 
 // Every Point is made here, and reduced, so that `==` compares points and not ways to write them.

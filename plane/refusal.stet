@@ -1,6 +1,7 @@
 // Why a definition was refused.
 
-import ./point { Point }
+import ../theory/motion { Triple }
+import ./point { Point, equal_points, pair_of }
 
 pub type Refusal =
   | repeated_point(Point)
@@ -22,18 +23,19 @@ pub Refusal is Shown {
 }
 
 internal spec fn has_repeat(first: Point, second: Point, third: Point) -> Bool {
-  first.is_same(second) or first.is_same(third) or second.is_same(third)
+  first == second or first == third or second == third
 }
 
 internal fn refuse_repeats(first: Point, second: Point, third: Point) fails Refusal {
   claim fails == has_repeat(first, second, third)
+  claim fails != Triple { p: pair_of(first), q: pair_of(second), r: pair_of(third) }.is_distinct()
 
-  if coincide(first, second) or coincide(first, third) { fail :repeated_point(first) }
-  if coincide(second, third) { fail :repeated_point(second) }
-}
+  proof {
+    equal_points(first, second)
+    equal_points(first, third)
+    equal_points(second, third)
+  }
 
-fn coincide(a: Point, b: Point) -> Bool {
-  claim result == a.is_same(b)
-
-  a.vector.cross(b.vector).is_zero()
+  if first == second or first == third { fail :repeated_point(first) }
+  if second == third { fail :repeated_point(second) }
 }
