@@ -53,7 +53,7 @@ The demo draws a fisheye view, a tiling and a chart: `stet run demo/main.stet > 
 
 ## What's proved
 These hold for all maps, mirrored or not, and all points, including infinity. They're about calls
-that return. The claims are in plane/laws.stet and on the functions themselves.
+that return. The claims are in plane/laws/ and on the functions themselves.
 - `from_points` and `Circle.through` are refused exactly when a point is repeated. Otherwise the map
   sends each point to its image, and the circle passes through all three.
 - A reflection leaves just the points of its circle in place.

@@ -3,6 +3,7 @@
 import big { Integer }
 import ../theory/hermitian { Hermitian }
 import ../theory/meeting { is_same_circle, is_same_disk, multiples_are_the_same }
+import ../theory/pair { Pair }
 import ../theory/touching
 import ./fraction { Fraction }
 import ./gaussian { Gaussian }
@@ -130,7 +131,8 @@ pub fn Form.reflector(self) -> Matrix {
 
 // The same circle, with its sides swapped.
 pub fn Form.neg(self) -> Form {
-  claim is_same_circle(@value(), result.value())
+  claim result.value() == @value().scale(-1) and is_same_circle(@value(), result.value())
+  claim every v: Pair { result.value().side(v) == -@value().side(v) }
 
   proof multiples_are_the_same(@value(), -1)
   Form { a: @a.neg(), b: @b.neg(), c: @c.neg() }

@@ -1,8 +1,16 @@
-// The steps that put a list of big integers in lowest terms.
+// Steps on big integers, with the claims that the proofs need.
 
 import big { Integer }
 import ../theory/divisors { content, content_divides, content_stays_one, divides }
+import ../theory/ratio { sign_of }
 import ./gcd { greatest_divisor }
+
+// The same as `Integer.sign`, which has no claim.
+pub fn sign(number: Integer) -> Int {
+  claim result == sign_of(number.value())
+
+  number.sign()
+}
 
 // Returns the greatest common divisor, which is positive unless all the numbers are zero.
 pub fn common_factor(numbers: [read Integer]) -> Integer {

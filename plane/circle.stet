@@ -2,13 +2,15 @@
 
 import ../algebra/complex { Complex, quotient }
 import ../algebra/form { Form }
-import ../algebra/fraction { Fraction, in_lowest_terms }
+import ../algebra/fraction { Fraction, in_lowest_terms, ratio_of }
 import ../algebra/gaussian { Gaussian }
-import ../theory/hermitian
+import ../theory/euclid
+import ../theory/hermitian { Hermitian }
 import ../theory/meeting { Meeting, is_same_circle }
 import ../theory/pair
+import ../theory/ratio { Ratio }
 import ../theory/touching
-import ./point { Point }
+import ./point { Point, pair_of }
 import ./refusal { Refusal, has_repeat, refuse_repeats }
 
 // A circle, or a line, which is a circle that passes through infinity. Two are equal exactly when
@@ -75,14 +77,31 @@ internal fn Circle.of_form(form: Form) -> Circle {
   Circle { form: if reduced.is_reversed() { reduced.neg() } else { reduced } }
 }
 
+internal spec fn form_around(center: Point, radius_squared: Ratio) -> Hermitian {
+  hermitian.around(pair_of(center), radius_squared.above, radius_squared.below)
+}
+
 // Fails if the center is infinity or the radius isn't positive.
 pub fn Circle.new(center: Point, radius: Fraction) -> Circle fails Refusal {
+  spec exact = ratio_of(radius).mul(ratio_of(radius))
+  claim fails == (center.is_infinity() or radius.sign() <= 0)
+  claim if succeeds {
+    is_same_circle(result.form.value(), form_around(center, exact))
+  }
+
   if radius.sign() <= 0 { fail :radius_not_positive }
-  Circle.with_radius_squared(center, radius.mul(radius))
+  square = radius.mul(radius)
+  proof euclid.around_like_radii(pair_of(center), ratio_of(square), exact)
+  Circle.with_radius_squared(center, square)
 }
 
 // The same as `new`, for a radius such as the square root of 2.
 pub fn Circle.with_radius_squared(center: Point, radius_squared: Fraction) -> Circle fails Refusal {
+  claim fails == (center.is_infinity() or radius_squared.sign() <= 0)
+  claim if succeeds {
+    is_same_circle(result.form.value(), form_around(center, ratio_of(radius_squared)))
+  }
+
   if radius_squared.sign() <= 0 { fail :radius_not_positive }
   if center.is_infinity() { fail :center_at_infinity }
   proof hermitian.around_is_a_circle(

@@ -1,10 +1,14 @@
 // The two sides of a circle or a line.
 
 import ../algebra/form { Form }
-import ../algebra/fraction { Fraction }
-import ../theory/meeting { is_same_disk }
-import ./circle { Circle }
-import ./point { Point }
+import ../algebra/fraction { Fraction, ratio_of }
+import ../algebra/integers
+import ../theory/euclid
+import ../theory/hermitian
+import ../theory/meeting { is_same_circle, is_same_disk }
+import ../theory/pair { Pair }
+import ./circle { Circle, form_around }
+import ./point { Point, pair_of }
 import ./refusal { Refusal }
 
 // One side of a circle, along with that circle. It may be the outside, or a half-plane, since a map
@@ -17,6 +21,15 @@ Disk is Equal
 
 // Where a point is, in relation to a disk.
 pub type Side = inside | on_edge | outside
+
+// The side, as the sign of a form.
+internal spec fn Side.sign(self) -> Int {
+  match self {
+    :inside => -1
+    :on_edge => 0
+    :outside => 1
+  }
+}
 
 pub Disk is Shown {
   fn text(self) -> Text {
@@ -44,7 +57,18 @@ internal fn Disk.of_form(form: Form) -> Disk {
 // Returns the points within `radius` of a center. It fails if the center is infinity or the radius
 // isn't positive.
 pub fn Disk.new(center: Point, radius: Fraction) -> Disk fails Refusal {
-  Disk.bounded_by(Circle(center, radius), center)
+  spec exact = ratio_of(radius).mul(ratio_of(radius))
+  claim fails == (center.is_infinity() or radius.sign() <= 0)
+  claim if succeeds {
+    is_same_disk(result.form.value(), form_around(center, exact))
+  }
+
+  edge = Circle(center, radius)
+  proof euclid.around_has_its_center(pair_of(center), exact.above, exact.below)
+  disk = Disk.bounded_by(edge, center)
+  proof hermitian.around_is_a_circle(pair_of(center), exact.above, exact.below)
+  proof meeting.one_side_decides(disk.form.value(), form_around(center, exact), pair_of(center))
+  disk
 }
 
 // The disk of radius 1 around the origin.
@@ -53,21 +77,34 @@ pub fn Disk.unit() -> Disk { Disk.of_form(Form.unit()) }
 // Returns the side of a circle or a line that has the given point. It fails if the point is on the
 // edge, and so on both sides.
 pub fn Disk.bounded_by(edge: Circle, containing: Point) -> Disk fails Refusal {
-  sign = edge.form.at(containing.vector).sign()
+  claim fails == (edge.form.value().at(pair_of(containing)) == 0)
+  claim if succeeds {
+    is_same_circle(result.form.value(), edge.form.value())
+      and result.form.value().side(pair_of(containing)) < 0
+  }
+
+  sign = integers.sign(edge.form.at(containing.vector))
   if sign == 0 { fail :point_on_edge(containing) }
   Disk.of_form(if sign < 0 { edge.form } else { edge.form.neg() })
 }
 
-pub fn Disk.edge(self) -> Circle { Circle.of_form(@form) }
+pub fn Disk.edge(self) -> Circle {
+  claim is_same_circle(result.form.value(), @form.value())
+
+  Circle.of_form(@form)
+}
 
 // Returns the other side of the same edge.
-pub fn Disk.opposite(self) -> Disk { Disk.of_form(@form.neg()) }
+pub fn Disk.opposite(self) -> Disk {
+  claim every v: Pair { result.form.value().side(v) == -@form.value().side(v) }
+
+  Disk.of_form(@form.neg())
+}
 
 pub fn Disk.side_of(self, point: Point) -> Side {
-  spec side = @form.value().side(point.vector.value())
-  claim (result == :inside) == (side < 0) and (result == :outside) == (side > 0)
+  claim result.sign() == @form.value().side(pair_of(point))
 
-  match @form.at(point.vector).sign() {
+  match integers.sign(@form.at(point.vector)) {
     -1 => :inside
     0 => :on_edge
     else => :outside

@@ -1,6 +1,6 @@
 // The points of the plane, and infinity.
 
-import ../algebra/complex { Complex, over_one_denominator, quotient }
+import ../algebra/complex { Complex, over_one_denominator, place_of, quotient }
 import ../algebra/fraction { Fraction }
 import ../algebra/gaussian { Gaussian, equal_gaussians }
 import ../algebra/vector { Vector }
@@ -40,11 +40,15 @@ internal fn Point.of_vector(vector: Vector) -> Point {
 pub fn Point.new(x: Fraction, y: Fraction) -> Point { Point.at(Complex { x, y }) }
 
 pub fn Point.at(place: Complex) -> Point {
+  claim pair_of(result).is_like(place_of(place).pair()) and not pair_of(result).bottom.is_zero()
+
   (top, bottom) = over_one_denominator(place)
   Point.of_vector(Vector { top, bottom: Gaussian.real(bottom) })
 }
 
 pub fn Point.origin() -> Point {
+  claim pair_of(result).is_like(pair.zero())
+
   Point.of_vector(Vector { top: Gaussian(0), bottom: Gaussian(1) })
 }
 
@@ -58,5 +62,8 @@ pub fn Point.is_infinity(self) -> Bool { @vector.bottom.is_zero() }
 
 // Returns none for infinity.
 pub fn Point.coordinates(self) -> Complex? {
+  claim (result is none) == pair_of(self).is_like(pair.infinity())
+  claim if result is some(place) { place_of(place).pair().is_like(pair_of(self)) }
+
   if @is_infinity() { none } else { quotient(@vector.top, @vector.bottom.re) }
 }

@@ -205,3 +205,35 @@ pub proof fn multiples_are_the_same(h: Hermitian, k: Int) {
     scaled_meeting(h, k, f)
   }
 }
+
+// Circles that are said to be the same are in proportion.
+pub proof fn same_is_a_multiple(h: Hermitian, g: Hermitian) {
+  require h.is_circle(), g.is_circle(), meeting(h, g) == :same
+  claim h.scale(2 * g.discriminant()) == g.scale(pairing(h, g)) and pairing(h, g) != 0
+  claim is_same_circle(h, g)
+  claim pairing(h, g) < 0 or is_same_disk(h, g)
+
+  prove h.scale(2 * g.discriminant()) == g.scale(pairing(h, g))
+
+  scaled_discriminant(h, 2 * g.discriminant())
+  multiples_are_the_same(h, 2 * g.discriminant())
+  multiples_are_the_same(g, pairing(h, g))
+}
+
+pub proof fn same_circles_meet_so(h: Hermitian, g: Hermitian) {
+  require is_same_circle(h, g)
+  claim meeting(h, g) == :same
+
+  prove meeting(g, g) == :same
+}
+
+// Two disks with one edge are the same if they agree about one point that's off it.
+pub proof fn one_side_decides(h: Hermitian, g: Hermitian, v: Pair) {
+  require g.is_circle(), is_same_circle(h, g), h.side(v) == g.side(v), g.side(v) != 0
+  claim is_same_disk(h, g) and pairing(h, g) > 0
+
+  same_circles_meet_so(h, g)
+  same_is_a_multiple(h, g)
+  hermitian.scaled_value(h, 2 * g.discriminant(), v)
+  hermitian.scaled_value(g, pairing(h, g), v)
+}

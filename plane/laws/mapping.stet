@@ -1,19 +1,19 @@
-// The package's rules. Each function makes the calls that a user would, and claims what comes of
-// them. They're only here to be proved, and nothing calls them.
+// What maps do to points, circles and disks. Each law in this folder makes the calls that a user
+// would, and claims what comes of them. They're only here to be proved, and nothing calls them.
 
-import ../theory/hermitian { like_sides }
-import ../theory/meeting { without }
-import ../theory/motion {
+import ../../theory/hermitian { like_sides }
+import ../../theory/meeting { without }
+import ../../theory/motion {
   Motion, carry_keeps_meetings, carry_keeps_sides, inverse_is_invertible, inverse_undoes,
   like_through,
 }
-import ../theory/pair { Pair, like_both_ways, like_chain }
-import ../theory/touching { no_other_point_is_shared, only_zero, touching_point_is_shared }
-import ./circle { Circle, Contact }
-import ./disk { Disk }
-import ./point { Point, equal_points, pair_of }
-import ./refusal { Refusal }
-import ./transform { Transform, pairs }
+import ../../theory/pair { Pair, like_both_ways, like_chain }
+import ../../theory/touching { no_other_point_is_shared, only_zero, touching_point_is_shared }
+import ../circle { Circle, Contact }
+import ../disk { Disk }
+import ../point { Point, equal_points, pair_of }
+import ../refusal { Refusal }
+import ../transform { Transform, pairs }
 
 // A map's image of a point is the one that its unreduced form would give.
 proof fn image_is(transform: Transform, unreduced: Motion, point: Point, image: Point) {
