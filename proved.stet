@@ -1,5 +1,6 @@
 // This file is only here so that the laws are proved along with the package. Users can't import it.
 
 import ./mobius
+import ./plane/laws/equality
 import ./plane/laws/mapping
 import ./plane/laws/measuring

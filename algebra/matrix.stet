@@ -1,8 +1,10 @@
 // A map as four numbers.
 
+import ../theory/divisors { content, divided_is_lowest }
 import ../theory/linear { Linear, multiples_act_alike }
+import ../theory/lowest { is_lowest_linear, is_upright_linear, linear_terms }
 import ../theory/number { Number }
-import ./gaussian { Gaussian }
+import ./gaussian { Gaussian, equal_gaussians }
 import ./integers { common_factor }
 import ./vector { Vector }
 
@@ -11,6 +13,15 @@ pub data Matrix { a: Gaussian, b: Gaussian, c: Gaussian, d: Gaussian }
 
 pub spec fn Matrix.value(self) -> Linear {
   Linear { a: @a.value(), b: @b.value(), c: @c.value(), d: @d.value() }
+}
+
+pub proof fn equal_matrices(first: Matrix, second: Matrix) {
+  claim (first == second) == (first.value() == second.value())
+
+  equal_gaussians(first.a, second.a)
+  equal_gaussians(first.b, second.b)
+  equal_gaussians(first.c, second.c)
+  equal_gaussians(first.d, second.d)
 }
 
 pub fn Matrix.identity() -> Matrix {
@@ -87,7 +98,7 @@ pub fn Matrix.mul(self, other: Matrix) -> Matrix {
 // positive, or d is if c is zero.
 pub fn Matrix.reduced(self) -> Matrix {
   proved require @value().is_invertible()
-  claim result.value().acts_like(@value())
+  claim result.value().acts_like(@value()) and is_lowest_linear(result.value())
 
   turn = if @c.is_zero() { @d.straightener() } else { @c.straightener() }
   Matrix { a, b, c, d } = @scale(turn)
@@ -99,6 +110,13 @@ pub fn Matrix.reduced(self) -> Matrix {
     d: d.shrink(factor),
   }
 
-  proof multiples_act_alike(reduced.value(), Number { re: factor.value() }, @value(), turn.value())
+  proof {
+    turned = Linear { a: a.value(), b: b.value(), c: c.value(), d: d.value() }
+    prove is_upright_linear(turned)
+    prove factor.value() == content(linear_terms(turned))
+    divided_is_lowest(linear_terms(reduced.value()), factor.value(), linear_terms(turned))
+    multiples_act_alike(reduced.value(), Number { re: factor.value() }, @value(), turn.value())
+  }
+
   reduced
 }

@@ -2,11 +2,13 @@
 
 import ../algebra/complex { Complex, over_one_denominator, quotient }
 import ../algebra/form { Form }
-import ../algebra/matrix { Matrix }
+import ../algebra/matrix { Matrix, equal_matrices }
 import ../theory/hermitian
+import ../theory/lowest { is_lowest_linear, one_lowest_linear }
 import ../theory/meeting { is_same_circle, is_same_disk }
 import ../theory/motion { Motion }
 import ../theory/pair
+import ../theory/proportion
 import ./circle { Circle }
 import ./disk { Disk }
 import ./fixed_points { FixedPoints, fixed_points_of }
@@ -22,7 +24,7 @@ pub type Transform {
   // it reflects in the x axis before it applies the matrix.
   pub readonly is_mirrored: Bool,
 }
-  claim @matrix.value().is_invertible()
+  claim @matrix.value().is_invertible() and is_lowest_linear(@matrix.value())
 
 Transform is Equal
 
@@ -43,6 +45,20 @@ pub Formula is Shown {
 
 internal spec fn Transform.motion(self) -> Motion {
   Motion { linear: @matrix.value(), is_mirrored: @is_mirrored }
+}
+
+// Maps are equal exactly when they act alike.
+internal proof fn equal_transforms(first: Transform, second: Transform) {
+  claim (first == second) == first.motion().acts_like(second.motion())
+
+  (m, n) = (first.matrix.value(), second.matrix.value())
+  motion.acts_like_itself(first.motion())
+  if first.motion().acts_like(second.motion()) {
+    proportion.alike_are_multiples(first.motion(), second.motion())
+    one_lowest_linear(m, n.determinant(), n, proportion.multiple(m, n))
+  }
+
+  equal_matrices(first.matrix, second.matrix)
 }
 
 // Every Transform is made here, and reduced, so that `==` compares maps and not ways to write them.

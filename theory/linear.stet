@@ -87,7 +87,17 @@ pub proof fn like_images(m: Linear, u: Pair, v: Pair) {
   adjugate_undoes(m, v)
 }
 
-proof fn scaled_is_invertible(m: Linear, factor: Number) {
+pub proof fn unlike_images(m: Linear, u: Pair, v: Pair) {
+  require m.is_invertible(), not u.is_zero(), not v.is_zero()
+  claim m.apply(u).is_like(m.apply(v)) == u.is_like(v)
+
+  prove m.apply(u).cross(m.apply(v)) == m.determinant().mul(u.cross(v))
+
+  zero_product(m.determinant(), u.cross(v))
+  if u.is_like(v) { like_images(m, u, v) }
+}
+
+pub proof fn scaled_is_invertible(m: Linear, factor: Number) {
   require not factor.is_zero()
   claim m.scale(factor).is_invertible() == m.is_invertible()
 

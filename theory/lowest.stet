@@ -1,7 +1,8 @@
 // The one way in which each point, map and disk is stored, and why there's no other.
 
 import ./divisors { content, lowest_is_unique }
-import ./number { zero_product }
+import ./linear { Linear }
+import ./number { Number, zero_product }
 import ./pair { Pair }
 
 // The numbers that a reduced pair has, in the order that the code looks for their factor.
@@ -27,4 +28,41 @@ pub proof fn one_lowest_pair(u: Pair, v: Pair) {
       lowest_is_unique(pair_terms(u), v.bottom.re, pair_terms(v), u.bottom.re)
     }
   }
+}
+
+pub spec fn linear_terms(m: Linear) -> [Int] {
+  [m.c.re, m.d.re, m.d.im, m.a.re, m.a.im, m.b.re, m.b.im]
+}
+
+pub spec fn is_upright_linear(m: Linear) -> Bool {
+  m.c.im == 0 and (m.c.re > 0 or m.c.re == 0 and m.d.im == 0 and m.d.re > 0)
+}
+
+pub spec fn is_lowest_linear(m: Linear) -> Bool {
+  is_upright_linear(m) and content(linear_terms(m)) == 1
+}
+
+// If x and p are in the same proportion to y and q, then x is to p as y is to q.
+proof fn same_proportion(x: Number, y: Number, j: Number, k: Number, p: Number, q: Number) {
+  require x.mul(j) == y.mul(k), p.mul(j) == q.mul(k), not j.is_zero(), p.im == 0, q.im == 0
+  claim x.re * q.re == y.re * p.re and x.im * q.re == y.im * p.re
+
+  gap = x.mul(q).sub(y.mul(p))
+  prove gap.mul(j) == x.mul(j).sub(y.mul(k)).mul(q).sub(p.mul(j).sub(q.mul(k)).mul(y))
+  zero_product(gap, j)
+}
+
+pub proof fn one_lowest_linear(m: Linear, j: Number, n: Linear, k: Number) {
+  require is_lowest_linear(m), is_lowest_linear(n)
+  require m.scale(j) == n.scale(k), not j.is_zero(), not k.is_zero()
+  claim m == n
+
+  zero_product(m.c, j)
+  zero_product(n.c, k)
+  (p, q) = if m.c.is_zero() { (m.d, n.d) } else { (m.c, n.c) }
+  same_proportion(m.a, n.a, j, k, p, q)
+  same_proportion(m.b, n.b, j, k, p, q)
+  same_proportion(m.c, n.c, j, k, p, q)
+  same_proportion(m.d, n.d, j, k, p, q)
+  lowest_is_unique(linear_terms(m), q.re, linear_terms(n), p.re)
 }

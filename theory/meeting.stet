@@ -78,9 +78,8 @@ proof fn values_decide(h: Hermitian, g: Hermitian) {
   require every v: Pair { h.at(v) == g.at(v) }
   claim h == g
 
-  i = Pair { top: Number { re: 0, im: 1 }, bottom: Number { re: 1 } }
   prove h.at(pair.zero()) == g.at(pair.zero()) and h.at(pair.infinity()) == g.at(pair.infinity())
-  prove h.at(pair.one()) == g.at(pair.one()) and h.at(i) == g.at(i)
+  prove h.at(pair.one()) == g.at(pair.one()) and h.at(pair.i()) == g.at(pair.i())
 }
 
 proof fn blend_after(h: Hermitian, j: Int, g: Hermitian, k: Int, m: Linear) {

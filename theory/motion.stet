@@ -67,6 +67,15 @@ pub proof fn inverse_undoes(f: Motion, v: Pair) {
   like_conjugates(f.linear.adjugate().apply(f.apply(v)), start)
 }
 
+pub proof fn acts_like_itself(f: Motion) {
+  require f.is_invertible()
+  claim f.acts_like(f)
+
+  prove every v: Pair { v.is_zero() or f.apply(v).is_like(f.apply(v)) } by {
+    if not v.is_zero() { inverse_undoes(f, v) }
+  }
+}
+
 // If u is v, and v's image is w, then so is u's.
 pub proof fn like_through(f: Motion, u: Pair, v: Pair, w: Pair) {
   require f.is_invertible(), u.is_like(v), f.apply(v).is_like(w)
@@ -75,6 +84,16 @@ pub proof fn like_through(f: Motion, u: Pair, v: Pair, w: Pair) {
   like_images(f.linear, u, v)
   like_images(f.linear, u.conjugate(), v.conjugate())
   like_chain(f.apply(u), f.apply(v), w)
+}
+
+// A point's image doesn't depend on how the point is written.
+pub proof fn image_of(f: Motion, u: Pair, v: Pair, image: Pair) {
+  require f.is_invertible(), u.is_like(v), image.is_like(f.apply(u))
+  claim image.is_like(f.apply(v))
+
+  inverse_undoes(f, v)
+  like_through(f, u, v, f.apply(v))
+  like_chain(image, f.apply(u), f.apply(v))
 }
 
 // A map undoes its inverse, whichever way the inverse and the points are written.

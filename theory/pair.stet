@@ -9,6 +9,10 @@ pub spec fn zero() -> Pair { Pair { top: Number { re: 0 }, bottom: Number { re: 
 
 pub spec fn one() -> Pair { Pair { top: Number { re: 1 }, bottom: Number { re: 1 } } }
 
+pub spec fn i() -> Pair {
+  Pair { top: Number { re: 0, im: 1 }, bottom: Number { re: 1 } }
+}
+
 pub spec fn infinity() -> Pair { Pair { top: Number { re: 1 }, bottom: Number { re: 0 } } }
 
 pub spec fn Pair.is_zero(self) -> Bool { @top.is_zero() and @bottom.is_zero() }
@@ -42,6 +46,25 @@ pub proof fn like_chain(u: Pair, v: Pair, w: Pair) {
 
   zero_product(u.cross(w), v.top)
   zero_product(u.cross(w), v.bottom)
+}
+
+// Whether two points are the same doesn't depend on how they're written.
+pub proof fn alike_pairs(u: Pair, other_u: Pair, v: Pair, other_v: Pair) {
+  claim if u.is_like(other_u) and v.is_like(other_v) {
+    u.is_like(v) == other_u.is_like(other_v)
+  } by {
+    like_both_ways(u, other_u)
+    like_both_ways(v, other_v)
+    if u.is_like(v) {
+      like_chain(other_u, u, v)
+      like_chain(other_u, v, other_v)
+    }
+
+    if other_u.is_like(other_v) {
+      like_chain(u, other_u, other_v)
+      like_chain(u, other_v, v)
+    }
+  }
 }
 
 pub proof fn like_scaled(u: Pair, factor: Number) {

@@ -1,0 +1,71 @@
+// Values that act alike are `==`, however they were built, and no others are.
+
+import ../../algebra/complex { Complex, place_of }
+import ../../algebra/fraction { Fraction, ratio_of }
+import ../../theory/euclid
+import ../../theory/motion { Motion }
+import ../../theory/number { Number }
+import ../../theory/pair { Pair, like_both_ways, like_chain }
+import ../../theory/proportion
+import ../../theory/ratio { Ratio }
+import ../point { Point, equal_points, pair_of }
+import ../transform { Transform, equal_transforms }
+
+// Four points that aren't on one circle are enough to tell any two maps apart. So maps that agree
+// on all points are equal.
+pub fn maps_that_act_alike_are_equal(first: Transform, second: Transform) -> Bool {
+  claim result == (first == second)
+
+  (zero, one) = (Fraction(0), Fraction(1))
+  (origin, right, above) = (Point(zero, zero), Point(one, zero), Point(zero, one))
+  proof {
+    whole_place(origin, zero, zero, pair.zero())
+    whole_place(right, one, zero, pair.one())
+    whole_place(above, zero, one, pair.i())
+  }
+
+  is_alike = agree(first, second, origin, proof_only(pair.zero()))
+    and agree(first, second, right, proof_only(pair.one()))
+    and agree(first, second, Point.infinity(), proof_only(pair.infinity()))
+    and agree(first, second, above, proof_only(pair.i()))
+  proof {
+    if is_alike {
+      proportion.four_points_decide(first.motion(), second.motion())
+    }
+
+    equal_transforms(first, second)
+  }
+
+  is_alike
+}
+
+fn agree(first: Transform, second: Transform, point: Point, written: ProofOnly<Pair>) -> Bool {
+  proved require pair_of(point).is_like(written)
+  claim result == first.motion().apply(written).is_like(second.motion().apply(written))
+
+  (left, right) = (first.apply(point), second.apply(point))
+  proof {
+    motion.image_of(first.motion(), pair_of(point), written, pair_of(left))
+    motion.image_of(second.motion(), pair_of(point), written, pair_of(right))
+    pair.alike_pairs(
+      pair_of(left),
+      first.motion().apply(written),
+      pair_of(right),
+      second.motion().apply(written),
+    )
+    equal_points(left, right)
+  }
+
+  left == right
+}
+
+proof fn whole_place(point: Point, x: Fraction, y: Fraction, written: Pair) {
+  require written.bottom == Number { re: 1 }
+  require ratio_of(x).is_like(Ratio { above: written.top.re })
+  require ratio_of(y).is_like(Ratio { above: written.top.im })
+  require pair_of(point).is_like(place_of(Complex { x, y }).pair())
+  claim pair_of(point).is_like(written)
+
+  euclid.is_quotient(place_of(Complex { x, y }), written.top, 1)
+  like_chain(pair_of(point), place_of(Complex { x, y }).pair(), written)
+}
