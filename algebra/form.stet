@@ -1,13 +1,15 @@
 // A circle or a line as one equation, which is known as a Hermitian form.
 
 import big { Integer }
+import ../theory/divisors { content, content_ignores_signs, divided_is_lowest }
 import ../theory/hermitian { Hermitian }
+import ../theory/lowest { form_terms, is_lowest_form, is_upright_form }
 import ../theory/meeting { is_same_circle, is_same_disk, multiples_are_the_same }
 import ../theory/pair { Pair }
 import ../theory/touching
 import ./fraction { Fraction }
-import ./gaussian { Gaussian }
-import ./integers { common_factor, divide_exactly }
+import ./gaussian { Gaussian, equal_gaussians }
+import ./integers { common_factor, divide_exactly, sign }
 import ./matrix { Matrix }
 import ./vector { Vector }
 
@@ -17,6 +19,14 @@ pub data Form { a: Integer, b: Gaussian, c: Integer }
 
 pub spec fn Form.value(self) -> Hermitian {
   Hermitian { a: @a.value(), b: @b.value(), c: @c.value() }
+}
+
+pub proof fn equal_forms(first: Form, second: Form) {
+  claim (first == second) == (first.value() == second.value())
+
+  first.a.equals_by_value(second.a)
+  equal_gaussians(first.b, second.b)
+  first.c.equals_by_value(second.c)
 }
 
 // Returns |z|² - 1.
@@ -133,15 +143,17 @@ pub fn Form.reflector(self) -> Matrix {
 pub fn Form.neg(self) -> Form {
   claim result.value() == @value().scale(-1) and is_same_circle(@value(), result.value())
   claim every v: Pair { result.value().side(v) == -@value().side(v) }
+  claim is_lowest_form(result.value()) == is_lowest_form(@value())
 
   proof multiples_are_the_same(@value(), -1)
+  proof content_ignores_signs(form_terms(@value().scale(-1)), form_terms(@value()))
   Form { a: @a.neg(), b: @b.neg(), c: @c.neg() }
 }
 
 // Returns the form with the same circle and the same inside that has no common factor.
 pub fn Form.reduced(self) -> Form {
   proved require @value().is_circle()
-  claim is_same_disk(result.value(), @value())
+  claim is_same_disk(result.value(), @value()) and is_lowest_form(result.value())
 
   factor = common_factor([@a, @b.re, @b.im, @c])
   reduced = Form {
@@ -150,9 +162,18 @@ pub fn Form.reduced(self) -> Form {
     c: divide_exactly(@c, factor),
   }
 
-  proof multiples_are_the_same(reduced.value(), factor.value())
+  proof {
+    prove factor.value() == content(form_terms(@value()))
+    divided_is_lowest(form_terms(reduced.value()), factor.value(), form_terms(@value()))
+    multiples_are_the_same(reduced.value(), factor.value())
+  }
+
   reduced
 }
 
 // Whether the first number that isn't zero is negative. That's so of just one side of a circle.
-pub fn Form.is_reversed(self) -> Bool { (@a.sign(), @b.re.sign(), @b.im.sign()) < (0, 0, 0) }
+pub fn Form.is_reversed(self) -> Bool {
+  claim if @value().is_circle() { result != is_upright_form(@value()) }
+
+  (sign(@a), sign(@b.re), sign(@b.im)) < (0, 0, 0)
+}

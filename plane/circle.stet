@@ -1,11 +1,12 @@
 // Circles and lines, which are one type since a map can turn either into the other.
 
 import ../algebra/complex { Complex, quotient }
-import ../algebra/form { Form }
+import ../algebra/form { Form, equal_forms }
 import ../algebra/fraction { Fraction, in_lowest_terms, ratio_of }
 import ../algebra/gaussian { Gaussian }
 import ../theory/euclid
 import ../theory/hermitian { Hermitian }
+import ../theory/lowest { is_lowest_form, is_upright_form, two_lowest_forms }
 import ../theory/meeting { Meeting, is_same_circle }
 import ../theory/pair
 import ../theory/ratio { Ratio }
@@ -17,6 +18,7 @@ import ./refusal { Refusal, has_repeat, refuse_repeats }
 // they have the same points, and one can be a key.
 pub type Circle { internal readonly form: Form }
   claim @form.value().is_circle()
+  claim is_lowest_form(@form.value()) and is_upright_form(@form.value())
 
 Circle is Equal
 
@@ -66,6 +68,18 @@ pub Contact is Shown {
       :same => "the same"
     }
   }
+}
+
+// Circles are equal exactly when their equations are in proportion.
+internal proof fn equal_circles(first: Circle, second: Circle) {
+  spec h = first.form.value()
+  spec g = second.form.value()
+  claim (first == second) == (meeting.meeting(h, g) == :same)
+  claim (first == second) == is_same_circle(h, g)
+
+  equal_forms(first.form, second.form)
+  if is_same_circle(h, g) { meeting.same_circles_meet_so(h, g) }
+  if meeting.meeting(h, g) == :same { two_lowest_forms(h, g) }
 }
 
 // Every Circle is made here, and reduced, so that `==` compares circles and not their equations.

@@ -5,6 +5,7 @@ import ../algebra/fraction { Fraction, ratio_of }
 import ../algebra/integers
 import ../theory/euclid
 import ../theory/hermitian
+import ../theory/lowest { is_lowest_form }
 import ../theory/meeting { is_same_circle, is_same_disk }
 import ../theory/pair { Pair }
 import ./circle { Circle, form_around }
@@ -15,7 +16,7 @@ import ./refusal { Refusal }
 // can turn any of these into another. Two are equal exactly when they have the same points, and
 // one can be a key.
 pub type Disk { internal readonly form: Form }
-  claim @form.value().is_circle()
+  claim @form.value().is_circle() and is_lowest_form(@form.value())
 
 Disk is Equal
 

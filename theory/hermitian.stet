@@ -132,6 +132,11 @@ pub proof fn like_sides(h: Hermitian, u: Pair, v: Pair) {
   }
 }
 
+pub proof fn values_on_basis(h: Hermitian) {
+  claim h.at(pair.zero()) == h.c and h.at(pair.infinity()) == h.a
+  claim h.at(pair.one()) == h.a + 2 * h.b.re + h.c and h.at(pair.i()) == h.a + 2 * h.b.im + h.c
+}
+
 pub proof fn conjugate_value(h: Hermitian, v: Pair) {
   claim h.conjugate().at(v.conjugate()) == h.at(v)
 }

@@ -1,7 +1,9 @@
 // The one way in which each point, map and disk is stored, and why there's no other.
 
 import ./divisors { content, lowest_is_unique }
+import ./hermitian { Hermitian }
 import ./linear { Linear }
+import ./meeting { meeting, pairing, same_is_a_multiple }
 import ./number { Number, zero_product }
 import ./pair { Pair }
 
@@ -65,4 +67,30 @@ pub proof fn one_lowest_linear(m: Linear, j: Number, n: Linear, k: Number) {
   same_proportion(m.c, n.c, j, k, p, q)
   same_proportion(m.d, n.d, j, k, p, q)
   lowest_is_unique(linear_terms(m), q.re, linear_terms(n), p.re)
+}
+
+pub spec fn form_terms(h: Hermitian) -> [Int] { [h.a, h.b.re, h.b.im, h.c] }
+
+pub spec fn is_lowest_form(h: Hermitian) -> Bool { content(form_terms(h)) == 1 }
+
+// Whether its first number that isn't zero is positive.
+pub spec fn is_upright_form(h: Hermitian) -> Bool {
+  h.a > 0 or h.a == 0 and (h.b.re > 0 or h.b.re == 0 and h.b.im > 0)
+}
+
+// A circle has two forms in lowest terms, one for each side.
+pub proof fn two_lowest_forms(h: Hermitian, g: Hermitian) {
+  require is_lowest_form(h), is_lowest_form(g), h.is_circle(), g.is_circle()
+  require meeting(h, g) == :same
+  claim h == if pairing(h, g) > 0 { g } else { g.scale(-1) }
+
+  same_is_a_multiple(h, g)
+  forms_in_proportion(h, 2 * g.discriminant(), g, pairing(h, g))
+}
+
+proof fn forms_in_proportion(h: Hermitian, j: Int, g: Hermitian, k: Int) {
+  require is_lowest_form(h), is_lowest_form(g), j > 0, h.scale(j) == g.scale(k)
+  claim h == if k > 0 { g } else { g.scale(-1) }
+
+  lowest_is_unique(form_terms(h), j, form_terms(g), k)
 }

@@ -236,3 +236,39 @@ pub proof fn one_side_decides(h: Hermitian, g: Hermitian, v: Pair) {
   hermitian.scaled_value(h, 2 * g.discriminant(), v)
   hermitian.scaled_value(g, pairing(h, g), v)
 }
+
+// Seen with the three points at 0, 1 and infinity, both circles are the x axis.
+pub proof fn three_points_make_one_circle(h: Hermitian, g: Hermitian, p: Pair, q: Pair, r: Pair) {
+  require not p.cross(q).is_zero(), not p.cross(r).is_zero(), not q.cross(r).is_zero()
+  require h.at(p) == 0, h.at(q) == 0, h.at(r) == 0, g.at(p) == 0, g.at(q) == 0, g.at(r) == 0
+  claim meeting(h, g) == :same
+
+  m = linear.basis_to(p, q, r)
+  linear.basis_reaches_its_points(p, q, r)
+  is_the_axis(h, m, p, q, r)
+  is_the_axis(g, m, p, q, r)
+  axes_are_the_same(h.after(m), g.after(m))
+  meeting_after(h, g, m)
+}
+
+spec fn is_axis(h: Hermitian) -> Bool { h.a == 0 and h.b.re == 0 and h.c == 0 }
+
+proof fn is_the_axis(h: Hermitian, m: Linear, p: Pair, q: Pair, r: Pair) {
+  require h.at(p) == 0, h.at(q) == 0, h.at(r) == 0
+  require m.apply(pair.zero()).is_like(p), m.apply(pair.one()).is_like(q)
+  require m.apply(pair.infinity()).is_like(r)
+  claim is_axis(h.after(m))
+
+  hermitian.like_sides(h, m.apply(pair.zero()), p)
+  hermitian.like_sides(h, m.apply(pair.one()), q)
+  hermitian.like_sides(h, m.apply(pair.infinity()), r)
+  value_after(h, m, pair.zero())
+  value_after(h, m, pair.one())
+  value_after(h, m, pair.infinity())
+  hermitian.values_on_basis(h.after(m))
+}
+
+proof fn axes_are_the_same(h: Hermitian, g: Hermitian) {
+  require is_axis(h), is_axis(g)
+  claim meeting(h, g) == :same
+}

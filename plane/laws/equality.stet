@@ -3,12 +3,16 @@
 import ../../algebra/complex { Complex, place_of }
 import ../../algebra/fraction { Fraction, ratio_of }
 import ../../theory/euclid
+import ../../theory/meeting
 import ../../theory/motion { Motion }
 import ../../theory/number { Number }
 import ../../theory/pair { Pair, like_both_ways, like_chain }
 import ../../theory/proportion
 import ../../theory/ratio { Ratio }
+import ../circle { Circle, equal_circles }
+import ../disk { Disk }
 import ../point { Point, equal_points, pair_of }
+import ../refusal { Refusal, has_repeat }
 import ../transform { Transform, equal_transforms }
 
 // Four points that aren't on one circle are enough to tell any two maps apart. So maps that agree
@@ -68,4 +72,45 @@ proof fn whole_place(point: Point, x: Fraction, y: Fraction, written: Pair) {
 
   euclid.is_quotient(place_of(Complex { x, y }), written.top, 1)
   like_chain(pair_of(point), place_of(Complex { x, y }).pair(), written)
+}
+
+pub fn circles_that_share_three_points_are_equal(a: Circle, b: Circle, points: [Point; 3]) -> Bool {
+  claim if result and not has_repeat(points[0], points[1], points[2]) { a == b }
+
+  [p, q, r] = points
+  is_shared = shares(a, b, p) and shares(a, b, q) and shares(a, b, r)
+  proof if is_shared and not has_repeat(p, q, r) {
+    equal_points(p, q)
+    equal_points(p, r)
+    equal_points(q, r)
+    meeting.three_points_make_one_circle(
+      a.form.value(),
+      b.form.value(),
+      pair_of(p),
+      pair_of(q),
+      pair_of(r),
+    )
+    equal_circles(a, b)
+  }
+
+  is_shared
+}
+
+fn shares(a: Circle, b: Circle, point: Point) -> Bool {
+  a.passes_through(point) and b.passes_through(point)
+}
+
+pub fn just_equal_circles_are_said_to_be_the_same(a: Circle, b: Circle) -> Bool {
+  claim result == (a == b)
+
+  proof equal_circles(a, b)
+  a.contact(b) == :same
+}
+
+pub fn a_disk_gives_back_its_edge(edge: Circle, chosen: Point) -> Circle fails Refusal {
+  claim if succeeds { result == edge }
+
+  found = Disk.bounded_by(edge, chosen).edge()
+  proof equal_circles(found, edge)
+  found
 }
