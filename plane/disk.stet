@@ -1,13 +1,14 @@
 // The two sides of a circle or a line.
 
-import ../algebra/form { Form }
+import ../algebra/form { Form, equal_forms }
 import ../algebra/fraction { Fraction, ratio_of }
 import ../algebra/integers
 import ../theory/euclid
 import ../theory/hermitian
-import ../theory/lowest { is_lowest_form }
+import ../theory/lowest { is_lowest_form, two_lowest_forms }
 import ../theory/meeting { is_same_circle, is_same_disk }
 import ../theory/pair { Pair }
+import ../theory/sides { has_same_sides, sides_decide }
 import ./circle { Circle, form_around }
 import ./point { Point, pair_of }
 import ./refusal { Refusal }
@@ -46,6 +47,19 @@ pub Disk is Shown {
 
 // Whether a half-plane is on the left as you go along its edge's `direction`.
 fn Disk.is_left_of_line(self) -> Bool { (@form.b.im.sign(), -@form.b.re.sign()) < (0, 0) }
+
+// Disks are equal exactly when every point is on the same side of both.
+internal proof fn equal_disks(first: Disk, second: Disk) {
+  spec h = first.form.value()
+  spec g = second.form.value()
+  claim (first == second) == has_same_sides(h, g)
+
+  equal_forms(first.form, second.form)
+  if has_same_sides(h, g) {
+    sides_decide(h, g)
+    two_lowest_forms(h, g)
+  }
+}
 
 // Every Disk is made here, and reduced, so that `==` compares disks and not their equations.
 internal fn Disk.of_form(form: Form) -> Disk {

@@ -10,7 +10,7 @@ import ../theory/motion { Motion }
 import ../theory/pair
 import ../theory/proportion
 import ./circle { Circle }
-import ./disk { Disk }
+import ./disk { Disk, equal_disks }
 import ./fixed_points { FixedPoints, fixed_points_of }
 import ./kind { Kind, direct_kind, mirrored_kind }
 import ./point { Point }
@@ -218,7 +218,17 @@ pub fn Transform.apply_disk(self, disk: Disk) -> Disk {
 }
 
 // Whether the disk's image is the whole of that same disk, and not a part of it or its opposite.
-pub fn Transform.preserves(self, disk: Disk) -> Bool { @apply_disk(disk) == disk }
+pub fn Transform.preserves(self, disk: Disk) -> Bool {
+  claim result == @motion().keeps_sides(disk.form.value())
+
+  image = @apply_disk(disk)
+  proof {
+    motion.carried_onto_itself(@motion(), disk.form.value())
+    equal_disks(image, disk)
+  }
+
+  image == disk
+}
 
 fn Transform.apply_form(self, form: Form) -> Form {
   proved require form.value().is_circle()

@@ -226,6 +226,15 @@ pub proof fn same_circles_meet_so(h: Hermitian, g: Hermitian) {
   prove meeting(g, g) == :same
 }
 
+pub proof fn multiples_meet_so(h: Hermitian, j: Int, g: Hermitian, k: Int) {
+  require h.scale(j) == g.scale(k), j != 0, k != 0
+  claim meeting(h, g) == :same
+
+  scaled_meeting(h, j, g)
+  scaled_meeting(g, k, g)
+  prove meeting(g, g) == :same
+}
+
 // Two disks with one edge are the same if they agree about one point that's off it.
 pub proof fn one_side_decides(h: Hermitian, g: Hermitian, v: Pair) {
   require g.is_circle(), is_same_circle(h, g), h.side(v) == g.side(v), g.side(v) != 0

@@ -4,6 +4,7 @@ import ./hermitian { Hermitian }
 import ./linear { Linear, adjugate_undoes, conjugate_applies, like_images, related_determinants }
 import ./meeting
 import ./pair { Pair, like_chain, like_conjugates }
+import ./sides { has_same_sides }
 
 pub spec data Motion { linear: Linear, is_mirrored: Bool }
 
@@ -123,6 +124,38 @@ pub proof fn carry_keeps_sides(f: Motion, h: Hermitian, v: Pair, image: Pair) {
   hermitian.conjugate_value(h, v)
   hermitian.image_keeps_sides(h, f.linear, v)
   hermitian.image_keeps_sides(h.conjugate(), f.linear, v.conjugate())
+}
+
+// Whether every point's image is on the same side of a circle as the point.
+pub spec fn Motion.keeps_sides(self, h: Hermitian) -> Bool {
+  every v: Pair { v.is_zero() or h.side(@apply(v)) == h.side(v) }
+}
+
+pub proof fn carried_onto_itself(f: Motion, h: Hermitian) {
+  require f.is_invertible()
+  claim f.keeps_sides(h) == has_same_sides(f.carry(h), h)
+
+  if has_same_sides(f.carry(h), h) {
+    prove every v: Pair { v.is_zero() or h.side(f.apply(v)) == h.side(v) } by {
+      if not v.is_zero() {
+        inverse_undoes(f, v)
+        carry_keeps_sides(f, h, v, f.apply(v))
+      }
+    }
+  }
+
+  if f.keeps_sides(h) {
+    prove every v: Pair { f.carry(h).side(v) == h.side(v) } by {
+      if not v.is_zero() {
+        source = f.inverse().apply(v)
+        inverse_is_invertible(f)
+        inverse_undoes(f.inverse(), v)
+        pair.like_both_ways(f.apply(source), v)
+        carry_keeps_sides(f, h, source, v)
+        hermitian.like_sides(h, f.apply(source), v)
+      }
+    }
+  }
 }
 
 pub proof fn carry_keeps_meetings(f: Motion, h: Hermitian, g: Hermitian) {

@@ -10,7 +10,7 @@ import ../../theory/pair { Pair, like_both_ways, like_chain }
 import ../../theory/proportion
 import ../../theory/ratio { Ratio }
 import ../circle { Circle, equal_circles }
-import ../disk { Disk }
+import ../disk { Disk, equal_disks }
 import ../point { Point, equal_points, pair_of }
 import ../refusal { Refusal, has_repeat }
 import ../transform { Transform, equal_transforms }
@@ -113,4 +113,11 @@ pub fn a_disk_gives_back_its_edge(edge: Circle, chosen: Point) -> Circle fails R
   found = Disk.bounded_by(edge, chosen).edge()
   proof equal_circles(found, edge)
   found
+}
+
+// Every pair that isn't 0/0 is a Point, unless it has too many digits to fit in memory.
+pub proof fn disks_with_the_same_points_are_equal(a: Disk, b: Disk) {
+  claim (a == b) == every v: Pair { a.form.value().side(v) == b.form.value().side(v) }
+
+  equal_disks(a, b)
 }
