@@ -4,3 +4,4 @@ import ./mobius
 import ./plane/laws/equality
 import ./plane/laws/mapping
 import ./plane/laws/measuring
+import ./plane/laws/repeating

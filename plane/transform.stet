@@ -3,6 +3,8 @@
 import ../algebra/complex { Complex, over_one_denominator, quotient }
 import ../algebra/form { Form }
 import ../algebra/matrix { Matrix, equal_matrices }
+import ../theory/chains { chain, is_alike, is_joined, repeated, repeats_add }
+import ../theory/divisors { absolute }
 import ../theory/hermitian
 import ../theory/lowest { is_lowest_linear, one_lowest_linear }
 import ../theory/meeting { is_same_circle, is_same_disk }
@@ -70,7 +72,11 @@ internal fn Transform.of_matrix(matrix: Matrix, is_mirrored: Bool = false) -> Tr
 }
 
 // The map that moves nothing.
-pub fn Transform.identity() -> Transform { Transform.of_matrix(Matrix.identity()) }
+pub fn Transform.identity() -> Transform {
+  claim is_alike(result.motion(), chains.identity())
+
+  Transform.of_matrix(Matrix.identity())
+}
 
 // Returns the one Möbius transformation that sends each source to the image in the same position.
 // It isn't mirrored. This fails if two sources are the same, or two images are.
@@ -101,29 +107,61 @@ fn basis_to(zero: Point, one: Point, infinity: Point) -> Matrix fails Refusal {
   Matrix.sending_basis_to(zero.vector, one.vector, infinity.vector)
 }
 
+internal spec fn reflection_in(mirror: Circle) -> Motion {
+  Motion { linear: mirror.form.value().reflector(), is_mirrored: true }
+}
+
 // Returns the reflection in a line, or the inversion in a circle.
 pub fn Transform.reflection(mirror: Circle) -> Transform {
-  claim result.motion()
-    .acts_like(Motion { linear: mirror.form.value().reflector(), is_mirrored: true })
+  claim is_alike(result.motion(), reflection_in(mirror))
 
   Transform.of_matrix(mirror.form.reflector(), is_mirrored: true)
 }
 
 // Returns the map that reflects in each circle in turn, from the first to the last.
 pub fn Transform.from_reflections(mirrors: [Circle]) -> Transform {
+  spec steps = mirrors.map(mirror => reflection_in(mirror))
+  claim is_alike(result.motion(), chain(steps))
+
   if mirrors.is_empty() { return Transform.identity() }
 
   // Joining neighbors in rounds means that only the last few steps have long numbers to reduce.
-  var parts = mirrors.map(mirror => Transform.reflection(mirror))
-  while parts.size > 1 {
-    decreases parts.size
+  var parts = List<Transform>()
+  for at, mirror in mirrors {
+    invariant parts.size == at and every i in 0..at { is_alike(parts[i].motion(), steps[i]) }
 
-    parts = List.filled_by(parts.size.ceil_div(2), i => {
-      if parts.get(2 * i + 1) is some(next) { parts[2 * i].then(next) } else { parts[2 * i] }
-    })
+    parts.push(Transform.reflection(mirror))
   }
 
+  proof chains.alike_parts(motions(parts), steps)
+  while parts.size > 1 {
+    invariant parts.size > 0 and is_alike(chain(motions(parts)), chain(steps))
+    decreases parts.size
+
+    joined = join_neighbors(parts)
+    proof {
+      chains.joining_keeps_the_chain(motions(joined), motions(parts))
+      chains.alike_in_turn(chain(motions(joined)), chain(motions(parts)), chain(steps))
+    }
+
+    parts = joined
+  }
+
+  proof chains.chain_of_one(motions(parts))
   parts[0]
+}
+
+spec fn motions(transforms: [Transform]) -> [Motion] {
+  transforms.map(transform => transform.motion())
+}
+
+fn join_neighbors(parts: [Transform]) -> List<Transform> {
+  claim is_joined(motions(result), motions(parts))
+
+  List.filled_by(parts.size.ceil_div(2), i => {
+    proof motion.acts_like_itself(parts[2 * i].motion())
+    if parts.get(2 * i + 1) is some(next) { parts[2 * i].then(next) } else { parts[2 * i] }
+  })
 }
 
 // Fails if ad = bc, since that formula sends every point to the same place.
@@ -160,7 +198,7 @@ pub fn Transform.formula(self) -> Formula {
 
 // Returns the map that applies this one, and then `next`.
 pub fn Transform.then(self, next: Transform) -> Transform {
-  claim result.motion().acts_like(@motion().then(next.motion()))
+  claim is_alike(result.motion(), @motion().then(next.motion()))
 
   proof motion.then_is_invertible(@motion(), next.motion())
   first = if next.is_mirrored { @matrix.conjugate() } else { @matrix }
@@ -169,7 +207,7 @@ pub fn Transform.then(self, next: Transform) -> Transform {
 
 // Returns the map that undoes this one.
 pub fn Transform.inverse(self) -> Transform {
-  claim result.motion().acts_like(@motion().inverse())
+  claim is_alike(result.motion(), @motion().inverse())
 
   proof motion.inverse_is_invertible(@motion())
   undo = @matrix.adjugate()
@@ -179,19 +217,45 @@ pub fn Transform.inverse(self) -> Transform {
 // Returns the map that applies this one `exponent` times, or its inverse if that's negative. For
 // most maps the result's digits grow in step with the exponent, so limit one that's from outside.
 pub fn Transform.power(self, exponent: Int) -> Transform {
-  var result = Transform.identity(), left = exponent
+  spec step = if exponent < 0 { @motion().inverse() } else { @motion() }
+  claim is_alike(result.motion(), repeated(step, absolute(exponent)))
+
+  var product = Transform.identity(), left = exponent
   var square = if exponent < 0 { @inverse() } else { self }
+
+  // These count the steps that are in the product and in the square.
+  spec var done = 0
+  spec var stride = 1
+  proof {
+    motion.acts_like_itself(@motion())
+    chains.repeated_once(step)
+  }
 
   // The exponent keeps its sign as it's halved, since the lowest Int can't be negated.
   while left != 0 {
+    invariant done >= 0 and stride > 0 and done + stride * absolute(left) == absolute(exponent)
+    invariant is_alike(product.motion(), repeated(step, done))
+    invariant left == 0 or is_alike(square.motion(), repeated(step, stride))
     decreases left.abs()
 
-    if left % 2 != 0 { result = result.then(square) }
+    if left % 2 != 0 {
+      longer = product.then(square)
+      proof repeats_add(longer.motion(), product.motion(), square.motion(), step, done, stride)
+      product = longer
+      spec done += stride
+    }
+
     left /= 2
-    if left != 0 { square = square.then(square) }
+    if left != 0 {
+      longer = square.then(square)
+      proof repeats_add(longer.motion(), square.motion(), square.motion(), step, stride, stride)
+      square = longer
+    }
+
+    spec stride *= 2
   }
 
-  result
+  product
 }
 
 // Returns a point's image.

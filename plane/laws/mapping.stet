@@ -13,7 +13,7 @@ import ../circle { Circle, Contact }
 import ../disk { Disk }
 import ../point { Point, equal_points, pair_of }
 import ../refusal { Refusal }
-import ../transform { Transform, pairs }
+import ../transform { Transform, pairs, reflection_in }
 
 // A map's image of a point is the one that its unreduced form would give.
 proof fn image_is(transform: Transform, unreduced: Motion, point: Point, image: Point) {
@@ -60,7 +60,7 @@ pub fn a_reflection_fixes_just_its_circle(mirror: Circle, point: Point) -> (Poin
   reflection = Transform.reflection(mirror)
   image = reflection.apply(point)
   proof {
-    unreduced = Motion { linear: mirror.form.value().reflector(), is_mirrored: true }
+    unreduced = reflection_in(mirror)
     image_is(reflection, unreduced, point, image)
     hermitian.reflector_fixes_the_circle(mirror.form.value(), pair_of(point))
     alike_to_the_same(pair_of(image), unreduced.apply(pair_of(point)), pair_of(point))
