@@ -5,3 +5,4 @@ import ./plane/laws/equality
 import ./plane/laws/mapping
 import ./plane/laws/measuring
 import ./plane/laws/repeating
+import ./plane/laws/shapes

@@ -1,6 +1,6 @@
 // Circles and lines, which are one type since a map can turn either into the other.
 
-import ../algebra/complex { Complex, quotient }
+import ../algebra/complex { Complex, place_of, quotient }
 import ../algebra/form { Form, equal_forms }
 import ../algebra/fraction { Fraction, in_lowest_terms, ratio_of }
 import ../algebra/gaussian { Gaussian }
@@ -8,8 +8,10 @@ import ../theory/euclid
 import ../theory/hermitian { Hermitian }
 import ../theory/lowest { is_lowest_form, is_upright_form, two_lowest_forms }
 import ../theory/meeting { Meeting, is_same_circle }
-import ../theory/pair
+import ../theory/number { Number }
+import ../theory/pair { Pair }
 import ../theory/ratio { Ratio }
+import ../theory/shapes
 import ../theory/touching
 import ./point { Point, pair_of }
 import ./refusal { Refusal, has_repeat, refuse_repeats }
@@ -31,6 +33,17 @@ pub data RoundCircle { center: Complex, radius_squared: Fraction }
 // `nearest` is the line's closest point to the origin. `direction` is (1, slope), or (0, 1) if the
 // line is vertical.
 pub data Line { nearest: Complex, direction: Complex }
+
+// The equation of the shape's points.
+internal spec fn form_of(shape: Shape) -> Hermitian {
+  match shape {
+    :round(round) => {
+      square = ratio_of(round.radius_squared)
+      hermitian.around(place_of(round.center).pair(), square.above, square.below)
+    }
+    :line(line) => shapes.along(place_of(line.nearest).pair(), place_of(line.direction).pair().top)
+  }
+}
 
 // How two circles meet. Those that are `crossing` share two points, and those that are `touching`
 // share just the one that's given. So parallel lines touch at infinity.
@@ -182,18 +195,55 @@ pub fn Circle.contact(self, other: Circle) -> Contact {
 pub fn Circle.touches(self, other: Circle) -> Bool { @contact(other) is :touching(_) }
 
 pub fn Circle.shape(self) -> Shape {
-  Form { a, b, c } = @form
-  if @is_line() {
-    nearest = quotient(b.scale(c), b.norm().mul_int(-2))
-    direction = if b.im.is_zero() {
-      Complex { x: "0", y: "1" }
-    } else {
-      quotient(Gaussian { re: b.im, im: b.re.neg() }, b.im)
-    }
+  claim is_same_circle(@form.value(), form_of(result))
+  claim (result is :line(_)) == (@form.value().a == 0)
 
-    return :line(Line { nearest, direction })
+  // The line is at right angles to the way from the origin to `nearest`.
+  claim if result is :line(line) {
+    place_of(line.nearest).pair().top.dot(place_of(line.direction).pair().top) == 0
   }
 
-  radius_squared = in_lowest_terms(@form.discriminant(), a.mul(a))
-  :round(RoundCircle { center: quotient(b.neg(), a), radius_squared })
+  if @is_line() { return :line(line_of(@form)) }
+  Form { a, b, .. } = @form
+  (center, radius_squared) = (quotient(b.neg(), a), in_lowest_terms(@form.discriminant(), a.mul(a)))
+  proof shapes.is_around_its_center(
+    @form.value(),
+    place_of(center).pair(),
+    ratio_of(radius_squared),
+  )
+  :round(RoundCircle { center, radius_squared })
+}
+
+fn line_of(form: Form) -> Line {
+  proved require form.value().is_circle() and form.value().a == 0
+  claim is_same_circle(form.value(), form_of(:line(result)))
+  claim place_of(result.nearest).pair().top.dot(place_of(result.direction).pair().top) == 0
+
+  Form { b, c, .. } = form
+  proof number.norm_is_positive(b.value())
+  nearest = quotient(b.scale(c), b.norm().mul_int(-2))
+  direction = direction_across(b)
+  proof {
+    (h, point, arrow) = (form.value(), place_of(nearest).pair(), place_of(direction).pair().top)
+    shapes.nearest_is_on_the_line(h, point)
+    shapes.is_along_its_direction(h, point, arrow)
+    shapes.stays_at_right_angles(point, shapes.nearest_of(h), arrow)
+  }
+
+  Line { nearest, direction }
+}
+
+fn direction_across(normal: Gaussian) -> Complex {
+  claim place_of(result).pair().top.dot(normal.value()) == 0
+  claim not place_of(result).pair().top.is_zero()
+
+  if normal.im.is_zero() { return Complex { x: Fraction(0), y: Fraction(1) } }
+  top = Gaussian { re: normal.im, im: normal.re.neg() }
+  direction = quotient(top, normal.im)
+  proof shapes.stays_at_right_angles(
+    place_of(direction).pair(),
+    Pair { top: top.value(), bottom: Number { re: normal.im.value() } },
+    normal.value(),
+  )
+  direction
 }

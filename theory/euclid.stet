@@ -10,6 +10,13 @@ pub spec data Place { x: Ratio, y: Ratio }
 
 pub spec fn Place.is_valid(self) -> Bool { @x.below > 0 and @y.below > 0 }
 
+pub spec fn Place.sub(self, other: Place) -> Place {
+  Place { x: @x.sub(other.x), y: @y.sub(other.y) }
+}
+
+// This is zero if the two, taken as arrows, are parallel.
+pub spec fn Place.cross(self, other: Place) -> Ratio { @x.mul(other.y).sub(@y.mul(other.x)) }
+
 pub spec fn Place.distance_squared(self, other: Place) -> Ratio {
   (across, up) = (@x.sub(other.x), @y.sub(other.y))
   across.mul(across).add(up.mul(up))
