@@ -74,6 +74,16 @@ pub proof fn like_scaled(u: Pair, factor: Number) {
   zero_product(u.top, factor)
 }
 
+pub proof fn like_unscaled(u: Pair, v: Pair, factor: Number) {
+  require not factor.is_zero()
+  claim u.is_like(v.scale(factor)) == u.is_like(v)
+
+  if not v.is_zero() {
+    like_scaled(v, factor)
+    alike_pairs(u, u, v.scale(factor), v)
+  }
+}
+
 pub proof fn like_by_scales(u: Pair, j: Number, v: Pair, k: Number) {
   require u.scale(j) == v.scale(k), not j.is_zero(), not k.is_zero(), not v.is_zero()
   claim u.is_like(v)

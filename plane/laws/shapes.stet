@@ -1,15 +1,18 @@
-// The shape that a circle gives back is true of it.
+// The shape that a circle gives back is true of it, and of the reflection in it.
 
 import ../../algebra/complex { Complex, equal_complexes, place_of }
 import ../../algebra/fraction { Fraction, equal_fractions, ratio_of }
 import ../../theory/euclid { Place }
 import ../../theory/hermitian { like_sides }
-import ../../theory/pair { like_both_ways, like_chain }
+import ../../theory/number { Number }
+import ../../theory/pair { Pair, like_both_ways, like_chain }
 import ../../theory/ratio { like_ratios }
 import ../../theory/shapes { center_of, has_one_center, radius_squared_of }
-import ../circle { Circle, RoundCircle, Shape, equal_circles }
+import ../../theory/textbook { flipped, inverted }
+import ../circle { Circle, RoundCircle, Shape, equal_circles, form_of }
 import ../point { Point, pair_of }
 import ../refusal { Refusal }
+import ../transform { Transform, reflection_in }
 
 pub fn a_circle_gives_back_its_center_and_radius(center: Complex, radius_squared: Fraction) -> Shape
     fails Refusal {
@@ -75,4 +78,42 @@ pub fn circles_with_one_shape_are_equal(a: Circle, b: Circle) -> Bool {
 
   proof equal_circles(a, b)
   a.shape() == b.shape()
+}
+
+spec fn reflected(mirror: Shape, z: Pair) -> Pair {
+  match mirror {
+    :round(round) => inverted(z, place_of(round.center).pair(), ratio_of(round.radius_squared))
+    :line(line) => flipped(z, place_of(line.nearest).pair(), place_of(line.direction).pair().top)
+  }
+}
+
+pub fn a_reflection_follows_the_textbook(mirror: Circle, point: Point) -> (Shape, Point) {
+  claim pair_of(result.1).is_like(reflected(result.0, pair_of(point)))
+
+  (shape, reflection) = (mirror.shape(), Transform.reflection(mirror))
+  image = reflection.apply(point)
+  proof {
+    z = pair_of(point)
+    textbook.same_circles_reflect_alike(mirror.form.value(), form_of(shape))
+    like_chain(pair_of(image), reflection.motion().apply(z), reflection_in(mirror).apply(z))
+    by_shape = form_of(shape).reflector().apply(z.conjugate())
+    like_chain(pair_of(image), reflection_in(mirror).apply(z), by_shape)
+    reflects_by_its_shape(shape, z, pair_of(image))
+  }
+
+  (shape, image)
+}
+
+proof fn reflects_by_its_shape(shape: Shape, z: Pair, image: Pair) {
+  require image.is_like(form_of(shape).reflector().apply(z.conjugate()))
+  claim image.is_like(reflected(shape, z))
+
+  if shape is :round(round) {
+    textbook.reflector_inverts(z, place_of(round.center).pair(), ratio_of(round.radius_squared))
+  }
+
+  if shape is :line(line) {
+    textbook.reflector_flips(z, place_of(line.nearest).pair(), place_of(line.direction).pair().top)
+    pair.like_unscaled(image, reflected(shape, z), Number { re: 0, im: -1 })
+  }
 }
