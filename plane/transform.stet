@@ -1,10 +1,11 @@
 // The maps that keep circles round.
 
-import ../algebra/complex { Complex, over_one_denominator, quotient }
+import ../algebra/complex { Complex, over_one_denominator, place_of, quotient }
 import ../algebra/form { Form }
 import ../algebra/matrix { Matrix, equal_matrices }
 import ../theory/chains { chain, is_alike, is_joined, repeated, repeats_add }
 import ../theory/divisors { absolute }
+import ../theory/formulas { Coefficients }
 import ../theory/hermitian
 import ../theory/lowest { is_lowest_linear, one_lowest_linear }
 import ../theory/meeting { is_same_circle, is_same_disk }
@@ -43,6 +44,19 @@ pub Formula is Shown {
     z = if is_mirrored { "conj(z)" } else { "z" }
     "({a} {z} + {b}) / ({c} {z} + {d})"
   }
+}
+
+internal spec fn coefficients_of(formula: Formula) -> Coefficients {
+  Coefficients {
+    a: place_of(formula.a).pair(),
+    b: place_of(formula.b).pair(),
+    c: place_of(formula.c).pair(),
+    d: place_of(formula.d).pair(),
+  }
+}
+
+internal spec fn motion_of(formula: Formula) -> Motion {
+  Motion { linear: coefficients_of(formula).linear(), is_mirrored: formula.is_mirrored }
 }
 
 internal spec fn Transform.motion(self) -> Motion {
@@ -166,6 +180,9 @@ fn join_neighbors(parts: [Transform]) -> List<Transform> {
 
 // Fails if ad = bc, since that formula sends every point to the same place.
 pub fn Transform.from_formula(formula: Formula) -> Transform fails Refusal {
+  claim fails == motion_of(formula).linear.determinant().is_zero()
+  claim if succeeds { is_alike(result.motion(), motion_of(formula)) }
+
   (a, under_a) = over_one_denominator(formula.a)
   (b, under_b) = over_one_denominator(formula.b)
   (c, under_c) = over_one_denominator(formula.c)
@@ -178,6 +195,7 @@ pub fn Transform.from_formula(formula: Formula) -> Transform fails Refusal {
     d: d.scale(under_c.mul(under_top)),
   }
 
+  prove matrix.value() == coefficients_of(formula).linear()
   if matrix.determinant().is_zero() { fail :constant_formula }
   Transform.of_matrix(matrix, formula.is_mirrored)
 }
@@ -185,15 +203,20 @@ pub fn Transform.from_formula(formula: Formula) -> Transform fails Refusal {
 // Returns the map's formula, to save it or to hand it to a renderer. Its c is 1, or else c is 0 and
 // d is 1.
 pub fn Transform.formula(self) -> Formula {
+  claim is_alike(motion_of(result), @motion())
+
   Matrix { a, b, c, d } = @matrix
   unit = if c.is_zero() { d.re } else { c.re }
-  Formula {
+  formula = Formula {
     a: quotient(a, unit),
     b: quotient(b, unit),
     c: quotient(c, unit),
     d: quotient(d, unit),
     is_mirrored: @is_mirrored,
   }
+
+  proof formulas.quotients_act_alike(coefficients_of(formula), @matrix.value(), unit.value())
+  formula
 }
 
 // Returns the map that applies this one, and then `next`.

@@ -8,17 +8,17 @@ import ./pair { Pair, like_chain, like_scaled }
 import ./ratio { Ratio }
 import ./shapes { along }
 
-spec fn plus(u: Pair, v: Pair) -> Pair {
+pub spec fn plus(u: Pair, v: Pair) -> Pair {
   Pair { top: u.top.mul(v.bottom).add(v.top.mul(u.bottom)), bottom: u.bottom.mul(v.bottom) }
 }
 
 spec fn minus(u: Pair, v: Pair) -> Pair { plus(u, Pair { top: v.top.neg(), bottom: v.bottom }) }
 
-spec fn times(u: Pair, v: Pair) -> Pair {
+pub spec fn times(u: Pair, v: Pair) -> Pair {
   Pair { top: u.top.mul(v.top), bottom: u.bottom.mul(v.bottom) }
 }
 
-spec fn over(u: Pair, v: Pair) -> Pair { times(u, Pair { top: v.bottom, bottom: v.top }) }
+pub spec fn over(u: Pair, v: Pair) -> Pair { times(u, Pair { top: v.bottom, bottom: v.top }) }
 
 // center + radius²/conj(z - center), which swaps the center and infinity.
 pub spec fn inverted(z: Pair, center: Pair, radius_squared: Ratio) -> Pair {

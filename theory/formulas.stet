@@ -1,0 +1,112 @@
+// Why a formula with fractions and a matrix of whole numbers can stand for the same map.
+
+import ./linear { Linear }
+import ./number { Number }
+import ./pair { Pair }
+import ./textbook { over, plus, times }
+
+// The four numbers of (az + b)/(cz + d), each with a bottom that's real and positive.
+pub spec data Coefficients { a: Pair, b: Pair, c: Pair, d: Pair }
+
+spec fn is_plain(v: Pair) -> Bool { v.bottom.re > 0 and v.bottom.im == 0 }
+
+pub spec fn Coefficients.is_valid(self) -> Bool {
+  is_plain(@a) and is_plain(@b) and is_plain(@c) and is_plain(@d)
+}
+
+pub spec fn Coefficients.evaluate(self, z: Pair) -> Pair {
+  opaque
+  if z.bottom.is_zero() { return over(@a, @c) }
+  over(plus(times(@a, z), @b), plus(times(@c, z), @d))
+}
+
+// The same numbers, times the product of their bottoms.
+pub spec fn Coefficients.linear(self) -> Linear {
+  opaque
+  (under_top, under_bottom) = (@a.bottom.re * @b.bottom.re, @c.bottom.re * @d.bottom.re)
+  Linear {
+    a: @a.top.scale(@b.bottom.re * under_bottom),
+    b: @b.top.scale(@a.bottom.re * under_bottom),
+    c: @c.top.scale(@d.bottom.re * under_top),
+    d: @d.top.scale(@c.bottom.re * under_top),
+  }
+}
+
+pub proof fn linear_evaluates(f: Coefficients, z: Pair, image: Pair) {
+  require f.is_valid(), not z.is_zero(), image.is_like(f.linear().apply(z))
+  claim image.is_like(f.evaluate(z))
+
+  if z.bottom.is_zero() {
+    factor = z.top.scale(f.b.bottom.re * f.d.bottom.re)
+    prove f.b.bottom.re * f.d.bottom.re > 0
+    prove f.linear().apply(z) == f.evaluate(z).scale(factor)
+    pair.like_unscaled(image, f.evaluate(z), factor)
+  } else {
+    finite_value(f, z)
+    pair.like_unscaled(image, f.linear().apply(z), z.bottom)
+  }
+}
+
+proof fn finite_value(f: Coefficients, z: Pair) {
+  require f.is_valid(), not z.bottom.is_zero()
+  claim f.evaluate(z) == f.linear().apply(z).scale(z.bottom)
+
+  (top, bottom) = (plus(times(f.a, z), f.b), plus(times(f.c, z), f.d))
+  row_value(f.a, f.b, z, f.c.bottom.re * f.d.bottom.re)
+  row_value(f.c, f.d, z, f.a.bottom.re * f.b.bottom.re)
+  prove f.linear().apply(z) == Pair {
+    top: top.top.scale(f.c.bottom.re * f.d.bottom.re),
+    bottom: bottom.top.scale(f.a.bottom.re * f.b.bottom.re),
+  }
+
+  quotient_of_rows(
+    top,
+    f.a.bottom.re * f.b.bottom.re,
+    bottom,
+    f.c.bottom.re * f.d.bottom.re,
+    z.bottom,
+  )
+}
+
+proof fn row_value(a: Pair, b: Pair, z: Pair, k: Int) {
+  require is_plain(a), is_plain(b)
+
+  spec row = plus(times(a, z), b)
+  claim row.bottom == z.bottom.scale(a.bottom.re * b.bottom.re)
+  claim row.top.scale(k)
+    == a.top.scale(b.bottom.re * k).mul(z.top).add(b.top.scale(a.bottom.re * k).mul(z.bottom))
+}
+
+proof fn quotient_of_rows(u: Pair, j: Int, v: Pair, k: Int, n: Number) {
+  require u.bottom == n.scale(j), v.bottom == n.scale(k)
+  claim over(u, v) == Pair { top: u.top.scale(k), bottom: v.top.scale(j) }.scale(n)
+}
+
+pub spec fn is_over(v: Pair, top: Number, unit: Int) -> Bool {
+  v.is_like(Pair { top, bottom: Number { re: unit } })
+}
+
+// Dividing each number of a matrix by one unit gives a formula for the same map.
+pub proof fn quotients_act_alike(f: Coefficients, m: Linear, unit: Int) {
+  require f.is_valid(), m.is_invertible(), unit > 0
+  require is_over(f.a, m.a, unit), is_over(f.b, m.b, unit)
+  require is_over(f.c, m.c, unit), is_over(f.d, m.d, unit)
+  claim f.linear().acts_like(m)
+
+  (under_top, under_bottom) = (f.a.bottom.re * f.b.bottom.re, f.c.bottom.re * f.d.bottom.re)
+  prove under_top > 0 and under_bottom > 0
+  all = under_top * under_bottom
+  cleared(f.a, m.a, unit, f.b.bottom.re * under_bottom, all)
+  cleared(f.b, m.b, unit, f.a.bottom.re * under_bottom, all)
+  cleared(f.c, m.c, unit, f.d.bottom.re * under_top, all)
+  cleared(f.d, m.d, unit, f.c.bottom.re * under_top, all)
+  prove f.linear().scale(Number { re: unit }) == m.scale(Number { re: all })
+  linear.multiples_act_alike(f.linear(), Number { re: unit }, m, Number { re: all })
+}
+
+proof fn cleared(v: Pair, top: Number, unit: Int, others: Int, all: Int) {
+  require is_plain(v), is_over(v, top, unit), all == v.bottom.re * others
+  claim v.top.scale(others).mul(Number { re: unit }) == top.mul(Number { re: all })
+
+  prove v.top.scale(unit) == top.scale(v.bottom.re)
+}
