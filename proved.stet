@@ -3,6 +3,7 @@
 import ./mobius
 import ./plane/laws/equality
 import ./plane/laws/formulas
+import ./plane/laws/kinds
 import ./plane/laws/mapping
 import ./plane/laws/measuring
 import ./plane/laws/repeating

@@ -48,10 +48,19 @@ pub fn Matrix.determinant(self) -> Gaussian {
   @a.mul(@d).sub(@b.mul(@c))
 }
 
-pub fn Matrix.trace(self) -> Gaussian { @a.add(@d) }
+pub fn Matrix.trace(self) -> Gaussian {
+  claim result.value() == @value().trace()
+
+  @a.add(@d)
+}
 
 // Whether it's a multiple of the identity, and so moves nothing.
-pub fn Matrix.is_scalar(self) -> Bool { @b.is_zero() and @c.is_zero() and @a == @d }
+pub fn Matrix.is_scalar(self) -> Bool {
+  claim result == @value().is_scalar()
+
+  proof equal_gaussians(@a, @d)
+  @b.is_zero() and @c.is_zero() and @a == @d
+}
 
 // The inverse times the determinant, which stands for the inverse map and needs no division.
 pub fn Matrix.adjugate(self) -> Matrix {

@@ -1,6 +1,10 @@
 // How a map moves points around its fixed ones.
 
+must only panic explicitly
+
+import ../algebra/integers { sign }
 import ../algebra/matrix { Matrix }
+import ../theory/kinds { direct_kind_of, mirrored_kind_of, twice_cannot_spiral }
 
 // Seen through some other map, every map is one of these examples, for an angle t that isn't a
 // whole turn and a positive k that isn't 1. The last four are mirrored, and z̄ is z's conjugate.
@@ -17,12 +21,14 @@ pub type Kind =
 
 // The kind depends on trace²/determinant, which is the same in every view of the plane.
 internal fn direct_kind(matrix: Matrix) -> Kind {
+  claim result == direct_kind_of(matrix.value())
+
   if matrix.is_scalar() { return :identity }
   (trace, determinant) = (matrix.trace(), matrix.determinant())
 
   // That quotient is top/bottom, and bottom is positive.
   (top, bottom) = (trace.mul(trace).mul(determinant.conjugate()), determinant.norm())
-  if not top.im.is_zero() or top.re.sign() < 0 { return :loxodromic }
+  if not top.im.is_zero() or sign(top.re) < 0 { return :loxodromic }
   match top.re.compare(bottom.mul_int(4)) {
     -1 => :elliptic
     0 => :parabolic
@@ -32,14 +38,18 @@ internal fn direct_kind(matrix: Matrix) -> Kind {
 
 // A mirrored map is known by what it does when it's applied twice.
 internal fn mirrored_kind(matrix: Matrix) -> Kind {
+  proved require matrix.value().is_invertible()
+  claim result == mirrored_kind_of(matrix.value())
+
   // This mustn't be reduced. Its sign is what tells a reflection from -1/z̄, which also undoes
   // itself but fixes nothing.
   twice = matrix.mul(matrix.conjugate())
+  proof twice_cannot_spiral(matrix.value())
   match direct_kind(twice) {
-    :identity => if twice.a.re.sign() > 0 { :reflection } else { :rotary_reflection }
+    :identity => if sign(twice.a.re) > 0 { :reflection } else { :rotary_reflection }
     :parabolic => :glide_reflection
     :elliptic => :rotary_reflection
     :hyperbolic => :dilating_reflection
-    else => panic("this trace is real and this determinant is positive, so it can't spiral")
+    else => never
   }
 }

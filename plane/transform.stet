@@ -7,6 +7,7 @@ import ../theory/chains { chain, is_alike, is_joined, repeated, repeats_add }
 import ../theory/divisors { absolute }
 import ../theory/formulas { Coefficients }
 import ../theory/hermitian
+import ../theory/kinds { kind_of }
 import ../theory/lowest { is_lowest_linear, one_lowest_linear }
 import ../theory/meeting { is_same_circle, is_same_disk }
 import ../theory/motion { Motion }
@@ -343,6 +344,8 @@ pub fn Transform.pole(self) -> Point {
 
 // Says how the map moves points around its fixed ones.
 pub fn Transform.kind(self) -> Kind {
+  claim result == kind_of(@motion())
+
   if @is_mirrored { mirrored_kind(@matrix) } else { direct_kind(@matrix) }
 }
 

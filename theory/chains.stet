@@ -70,6 +70,15 @@ proof fn then_associates(f: Motion, g: Motion, h: Motion) {
   product_associates(h.linear, g.linear.conjugate(), first.conjugate())
 }
 
+pub proof fn alike_both_ways(f: Motion, g: Motion) {
+  require is_alike(f, g)
+  claim is_alike(g, f)
+
+  prove every v: Pair { v.is_zero() or g.apply(v).is_like(f.apply(v)) } by {
+    like_both_ways(f.apply(v), g.apply(v))
+  }
+}
+
 pub proof fn alike_in_turn(f: Motion, g: Motion, h: Motion) {
   require is_alike(f, g), is_alike(g, h)
   claim is_alike(f, h)

@@ -16,6 +16,10 @@ pub spec fn Linear.determinant(self) -> Number {
   @a.mul(@d).sub(@b.mul(@c))
 }
 
+pub spec fn Linear.trace(self) -> Number { @a.add(@d) }
+
+pub spec fn Linear.is_scalar(self) -> Bool { @b.is_zero() and @c.is_zero() and @a == @d }
+
 pub spec fn Linear.is_invertible(self) -> Bool { not @determinant().is_zero() }
 
 pub spec fn Linear.mul(self, other: Linear) -> Linear {

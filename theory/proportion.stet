@@ -18,7 +18,7 @@ proof fn undone_is_scalar(m: Linear, n: Linear) {
   require agree_on_basis(m, n)
 
   spec undone = n.adjugate().mul(m)
-  claim undone.b.is_zero() and undone.c.is_zero() and undone.a == undone.d
+  claim undone.is_scalar()
 
   prove undone.b == m.apply(pair.zero()).cross(n.apply(pair.zero()))
   prove undone.c == m.apply(pair.infinity()).cross(n.apply(pair.infinity())).neg()
@@ -31,7 +31,7 @@ proof fn times_adjugate(m: Linear, n: Linear) {
 }
 
 proof fn times_scalar(n: Linear, scalar: Linear) {
-  require scalar.b.is_zero(), scalar.c.is_zero(), scalar.a == scalar.d
+  require scalar.is_scalar()
   claim n.mul(scalar) == n.scale(scalar.a)
   claim if scalar.is_invertible() { not scalar.a.is_zero() }
 }
