@@ -4,7 +4,8 @@
 import big { Integer }
 import ../theory/divisors { divides }
 import ../theory/number { Number }
-import ./integers { divide_exactly }
+import ../theory/roots { half_angles, is_principal, is_square, lean }
+import ./integers { divide_exactly, sign, square_root }
 
 pub data Gaussian { re: Integer, im: Integer }
 
@@ -68,10 +69,18 @@ pub fn Gaussian.shrink(self, factor: Integer) -> Gaussian {
 }
 
 // The dot product of the two numbers, taken as arrows in the plane.
-pub fn Gaussian.dot(self, other: Gaussian) -> Integer { @re.mul(other.re).add(@im.mul(other.im)) }
+pub fn Gaussian.dot(self, other: Gaussian) -> Integer {
+  claim result.value() == @value().dot(other.value())
+
+  @re.mul(other.re).add(@im.mul(other.im))
+}
 
 // The square of the distance from zero.
-pub fn Gaussian.norm(self) -> Integer { @dot(self) }
+pub fn Gaussian.norm(self) -> Integer {
+  claim result.value() == @value().norm()
+
+  @dot(self)
+}
 
 // Returns a number whose product with this one is real and positive, unless this one is zero.
 pub fn Gaussian.straightener(self) -> Gaussian {
@@ -85,18 +94,29 @@ pub fn Gaussian.straightener(self) -> Gaussian {
 // Returns the principal square root, with each part rounded toward zero. That's the root whose real
 // part is positive, or if that's zero, whose imaginary part is.
 pub fn Gaussian.sqrt_truncated(self) -> Gaussian {
-  length = @norm().magnitude.sqrt().to_integer()
-  re = length.add(@re).shr(1).magnitude.sqrt()
-  im = length.sub(@re).shr(1).magnitude.sqrt()
-  Gaussian { re: re.to_integer(), im: Integer.from_sign_and_magnitude(@im.negative, im) }
+  claim if is_square(@value()) {
+    result.value().mul(result.value()) == @value() and is_principal(result.value())
+  }
+
+  length = square_root(@norm().magnitude).to_integer()
+  (high, low) = (length.add(@re).shr(1), length.sub(@re).shr(1))
+  root = Gaussian {
+    re: square_root(high.magnitude).to_integer(),
+    im: Integer.from_sign_and_magnitude(sign(@im) < 0, square_root(low.magnitude)),
+  }
+
+  proof half_angles(@value(), length.value(), high.value(), low.value(), root.value())
+  root
 }
 
 // Returns the exact sign of this number's dot product with the principal root of `square`.
 pub fn Gaussian.sign_of_dot_with_root(self, square: Gaussian) -> Int {
-  if square.im.is_zero() and square.re.negative { return @im.sign() }
+  claim result == lean(@value(), square.value())
+
+  if square.im.is_zero() and sign(square.re) < 0 { return sign(@im) }
 
   // The root points the same way as square + |square|, so this is the sign of dot + re × |square|.
   // Squaring each term and keeping its sign leaves the sign of their sum as it was.
   dot = @dot(square)
-  dot.mul(dot.abs()).add(@re.mul(@re.abs()).mul(square.norm())).sign()
+  sign(dot.mul(dot.abs()).add(@re.mul(@re.abs()).mul(square.norm())))
 }

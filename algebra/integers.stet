@@ -1,8 +1,9 @@
 // Steps on big integers, with the claims that the proofs need.
 
-import big { Integer }
+import big { Integer, Nat }
 import ../theory/divisors { content, content_divides, content_stays_one, divides }
 import ../theory/ratio { sign_of }
+import ../theory/roots { is_floor_root }
 import ./gcd { greatest_divisor }
 
 // The same as `Integer.sign`, which has no claim.
@@ -22,7 +23,7 @@ pub fn common_factor(numbers: [read Integer]) -> Integer {
     content_divides(values, i)
   }
 
-  var factor = big.Nat.zero()
+  var factor = Nat.zero()
   for at, number in numbers {
     invariant factor.value() == content(values[..at])
 
@@ -52,4 +53,26 @@ pub fn divide_exactly(number: Integer, factor: Integer) -> Integer {
     division.remainder.value(),
   )
   division.quotient
+}
+
+// Returns the square root, rounded down.
+pub fn square_root(number: Nat) -> Nat {
+  claim is_floor_root(result.value(), number.value())
+
+  correct_root(number, number.sqrt())
+}
+
+// `big` doesn't prove its root, so that's taken as a guess. A wrong one would only cost time.
+fn correct_root(number: Nat, take guess: Nat) -> Nat {
+  claim is_floor_root(result.value(), number.value())
+
+  var root = guess
+  loop {
+    if number.checked_sub(root.mul(root)) is some(excess) {
+      if excess.compare(root.add(root)) <= 0 { return root }
+      root = root.add(Nat.from_u64(1))
+    } else {
+      root = root.checked_sub(Nat.from_u64(1)) else never
+    }
+  }
 }
