@@ -1,12 +1,20 @@
 // The points that a map leaves in place.
 
-import ../algebra/complex { quotient }
+import ../algebra/complex { place_of, quotient }
 import ../algebra/form { Form }
 import ../algebra/gaussian { Gaussian }
 import ../algebra/matrix { Matrix }
 import ../algebra/vector { Vector }
+import ../theory/eigen { discriminant_of, fixes, fixes_just, fixes_surd, has_root }
+import ../theory/kinds { direct_kind_of }
+import ../theory/linear { Linear }
+import ../theory/lowest { is_upright_linear }
+import ../theory/number { Number }
+import ../theory/pair { Pair }
+import ../theory/roots { is_square }
 import ./circle { Circle }
-import ./point { Point }
+import ./kind { direct_kind }
+import ./point { Point, pair_of }
 import ./surd { Surd }
 import ./transform { Transform }
 
@@ -23,6 +31,48 @@ pub data Flow { repelling: FixedPoint, attracting: FixedPoint }
 
 // Both cases are exact. A point is only `irrational` if no Point is equal to it.
 pub type FixedPoint = rational(Point) | irrational(Surd)
+
+// Whether a point is one of those that are given.
+internal spec fn FixedPoints.lists(self, v: Pair) -> Bool {
+  match self {
+    :everywhere => not v.is_zero()
+    :nowhere => false
+    :circle(circle) => not v.is_zero() and circle.form.value().at(v) == 0
+    :one(point) => v.is_like(pair_of(point))
+    :pivots(first, second) => first.is_at(v) or second.is_at(v)
+    :flow(flow) => flow.repelling.is_at(v) or flow.attracting.is_at(v)
+  }
+}
+
+internal spec fn FixedPoint.is_at(self, v: Pair) -> Bool {
+  self is :rational(point) and v.is_like(pair_of(point))
+}
+
+// Whether these are two different points that a matrix fixes, and it fixes no other Point.
+internal spec fn are_both_fixed(m: Linear, first: FixedPoint, second: FixedPoint) -> Bool {
+  match (first, second) {
+    (:rational(one), :rational(other)) =>
+      fixes_just(m, pair_of(one), pair_of(other)) and not pair_of(one).is_like(pair_of(other))
+    (:irrational(one), :irrational(other)) => other
+        == Surd { ..one, is_subtracted: not one.is_subtracted }
+      and fixes_surd(m, place_of(one.base).pair(), place_of(one.radicand).pair())
+      and every v: Pair { not fixes(m, v) }
+    else => false
+  }
+}
+
+// Whether these are all the fixed points of a map that isn't mirrored, in the form for its kind.
+internal spec fn are_fixed_by(m: Linear, found: FixedPoints) -> Bool {
+  kind = direct_kind_of(m)
+  match found {
+    :everywhere => kind == :identity
+    :one(point) => kind == :parabolic and fixes_just(m, pair_of(point), pair_of(point))
+    :pivots(first, second) => kind == :elliptic and are_both_fixed(m, first, second)
+    :flow(flow) =>
+      (kind is :hyperbolic | :loxodromic) and are_both_fixed(m, flow.repelling, flow.attracting)
+    :nowhere | :circle(_) => false
+  }
+}
 
 pub FixedPoints is Shown {
   fn text(self) -> Text {
@@ -56,20 +106,39 @@ pub fn FixedPoint.approximate(self, bits: Size = 64) -> Point {
 }
 
 internal fn fixed_points_of(transform: Transform) -> FixedPoints {
+  claim transform.is_mirrored or are_fixed_by(transform.matrix.value(), result)
+
   match transform.kind() {
-    :identity => :everywhere
     :rotary_reflection => :nowhere
     :reflection => :circle(mirror_of(transform.matrix))
-    :parabolic => :one(eigenpoint(transform.matrix, Gaussian(0)))
-    :elliptic => {
-      (minus, plus) = both_roots(transform.matrix)
-      :pivots(minus, plus)
-    }
-    :hyperbolic | :loxodromic => :flow(flow_of(transform.matrix))
     // Applying one of these twice gives a map that isn't mirrored, and that fixes the same points.
-    :glide_reflection => :one(eigenpoint(transform.then(transform).matrix, Gaussian(0)))
-    :dilating_reflection => :flow(flow_of(transform.then(transform).matrix))
+    :glide_reflection | :dilating_reflection => direct_fixed_points(transform.then(transform))
+    :identity | :parabolic | :elliptic | :hyperbolic | :loxodromic => direct_fixed_points(transform)
   }
+}
+
+// The fixed points of a map that isn't mirrored.
+fn direct_fixed_points(transform: Transform) -> FixedPoints {
+  claim are_fixed_by(transform.matrix.value(), result)
+
+  matrix = transform.matrix
+  kind = direct_kind(matrix)
+  if kind == :identity { return :everywhere }
+  proof eigen.parabolic_has_one_root(matrix.value())
+  if kind == :parabolic {
+    point = eigenpoint(matrix, Gaussian(0))
+    proof eigen.roots_give_all_fixed_points(
+      matrix.value(),
+      Number { re: 0 },
+      pair_of(point),
+      pair_of(point),
+    )
+    return :one(point)
+  }
+
+  if kind != :elliptic { return :flow(flow_of(matrix)) }
+  (minus, plus) = both_roots(matrix)
+  :pivots(minus, plus)
 }
 
 // A reflection's matrix is its circle's `reflector` times some number. Reading the form back gives
@@ -89,23 +158,45 @@ fn read_form(matrix: Matrix) -> Form {
 // The fixed points are (a - d ± √discriminant)/2c, and their eigenvalues are
 // (trace ± √discriminant)/2.
 fn discriminant(matrix: Matrix) -> Gaussian {
+  claim result.value() == discriminant_of(matrix.value())
+
   gap = matrix.a.sub(matrix.d)
   gap.mul(gap).add(matrix.b.mul(matrix.c).mul(Gaussian(4)))
 }
 
+spec fn has_two_roots(m: Linear) -> Bool {
+  m.is_invertible() and is_upright_linear(m) and not discriminant_of(m).is_zero()
+}
+
 // Returns the fixed point with the minus sign, and then the one with the plus sign.
 fn both_roots(matrix: Matrix) -> (FixedPoint, FixedPoint) {
+  proved require has_two_roots(matrix.value())
+  claim are_both_fixed(matrix.value(), result.0, result.1)
+
   square = discriminant(matrix)
   root = square.sqrt_truncated()
-  if root.mul(root) == square {
-    return (:rational(eigenpoint(matrix, root.neg())), :rational(eigenpoint(matrix, root)))
+  if root.mul(root).sub(square).is_zero() {
+    (minus, plus) = (eigenpoint(matrix, root.neg()), eigenpoint(matrix, root))
+    proof eigen.roots_give_all_fixed_points(
+      matrix.value(),
+      root.value(),
+      pair_of(minus),
+      pair_of(plus),
+    )
+    return (:rational(minus), :rational(plus))
   }
 
   // If c were zero, the discriminant would be a square. So in a reduced matrix it's real and
   // positive, and can go inside the root without changing which root is meant.
+  proof eigen.triangular_is_square(matrix.value())
   bottom = matrix.c.re.mul_int(2)
   base = quotient(matrix.a.sub(matrix.d), bottom)
   radicand = quotient(square, bottom.mul(bottom))
+  proof {
+    eigen.quadratic_formula(matrix.value(), place_of(base).pair(), place_of(radicand).pair())
+    eigen.no_root_no_point(matrix.value())
+  }
+
   (
     :irrational(Surd { base, is_subtracted: true, radicand }),
     :irrational(Surd { base, is_subtracted: false, radicand }),
@@ -114,18 +205,35 @@ fn both_roots(matrix: Matrix) -> (FixedPoint, FixedPoint) {
 
 // Returns the fixed point that goes with one square root of the discriminant.
 fn eigenpoint(matrix: Matrix, root: Gaussian) -> Point {
-  Matrix { a, b, c, d } = matrix
-  vector = Vector { top: a.sub(d).add(root), bottom: c.add(c) }
-  if not vector.is_zero() { return Point.of_vector(vector) }
+  proved require root.value().mul(root.value()) == discriminant_of(matrix.value())
+  proved require not matrix.value().is_scalar()
+  claim has_root(matrix.value(), pair_of(result), root.value())
 
-  // That formula gave 0/0, so use the matrix's other row.
-  Point.of_vector(Vector { top: b.add(b), bottom: d.sub(a).add(root) })
+  Matrix { a, b, c, d } = matrix
+  proof eigen.rows_have_the_root(matrix.value(), root.value())
+  var vector = Vector { top: a.sub(d).add(root), bottom: c.add(c) }
+
+  // If that formula gave 0/0, use the matrix's other row.
+  if vector.is_zero() {
+    vector = Vector { top: b.add(b), bottom: d.sub(a).add(root) }
+  }
+
+  point = Point.of_vector(vector)
+  proof eigen.root_decides(matrix.value(), root.value(), pair_of(point), vector.value())
+  point
 }
 
 // The point with the larger eigenvalue attracts. That's the one with the plus sign if the trace and
 // the root have a positive dot product.
 fn flow_of(matrix: Matrix) -> Flow {
+  proved require has_two_roots(matrix.value())
+  claim are_both_fixed(matrix.value(), result.repelling, result.attracting)
+
   (minus, plus) = both_roots(matrix)
+  proof if (minus, plus) is (:rational(one), :rational(other)) {
+    pair.like_both_ways(pair_of(one), pair_of(other))
+  }
+
   if matrix.trace().sign_of_dot_with_root(discriminant(matrix)) > 0 {
     Flow { repelling: minus, attracting: plus }
   } else {

@@ -25,6 +25,11 @@ pub spec fn Pair.scale(self, factor: Number) -> Pair {
   Pair { top: @top.mul(factor), bottom: @bottom.mul(factor) }
 }
 
+// Subtracts the tops and the bottoms, and not the quotients.
+pub spec fn Pair.sub(self, other: Pair) -> Pair {
+  Pair { top: @top.sub(other.top), bottom: @bottom.sub(other.bottom) }
+}
+
 pub spec fn Pair.cross(self, other: Pair) -> Number {
   @top.mul(other.bottom).sub(@bottom.mul(other.top))
 }
@@ -65,6 +70,13 @@ pub proof fn alike_pairs(u: Pair, other_u: Pair, v: Pair, other_v: Pair) {
       like_chain(u, other_v, v)
     }
   }
+}
+
+pub proof fn scaled_to_zero(u: Pair, factor: Number) {
+  claim u.scale(factor).is_zero() == (u.is_zero() or factor.is_zero())
+
+  zero_product(u.top, factor)
+  zero_product(u.bottom, factor)
 }
 
 pub proof fn like_scaled(u: Pair, factor: Number) {
