@@ -1,17 +1,22 @@
 // The points that a map leaves in place.
 
+must only panic explicitly
+
 import ../algebra/complex { place_of, quotient }
 import ../algebra/form { Form }
 import ../algebra/gaussian { Gaussian }
 import ../algebra/matrix { Matrix }
 import ../algebra/vector { Vector }
 import ../theory/eigen { discriminant_of, fixes, fixes_just, fixes_surd, has_root }
-import ../theory/kinds { direct_kind_of }
+import ../theory/kinds { direct_kind_of, kind_of }
 import ../theory/linear { Linear }
 import ../theory/lowest { is_upright_linear }
+import ../theory/mirrors { finds_the_mirror, form_in, is_reflection }
+import ../theory/motion { Motion }
 import ../theory/number { Number }
 import ../theory/pair { Pair }
 import ../theory/roots { is_square }
+import ../theory/textbook
 import ./circle { Circle }
 import ./kind { direct_kind }
 import ./point { Point, pair_of }
@@ -74,6 +79,12 @@ internal spec fn are_fixed_by(m: Linear, found: FixedPoints) -> Bool {
   }
 }
 
+internal spec fn describes(found: FixedPoints, f: Motion) -> Bool {
+  if not f.is_mirrored { return are_fixed_by(f.linear, found) }
+  if kind_of(f) != :reflection { return found is not :circle(_) }
+  found is :circle(mirror) and mirror.form.value().reflector().acts_like(f.linear)
+}
+
 pub FixedPoints is Shown {
   fn text(self) -> Text {
     match self {
@@ -106,7 +117,7 @@ pub fn FixedPoint.approximate(self, bits: Size = 64) -> Point {
 }
 
 internal fn fixed_points_of(transform: Transform) -> FixedPoints {
-  claim transform.is_mirrored or are_fixed_by(transform.matrix.value(), result)
+  claim describes(result, transform.motion())
 
   match transform.kind() {
     :rotary_reflection => :nowhere
@@ -144,13 +155,28 @@ fn direct_fixed_points(transform: Transform) -> FixedPoints {
 // A reflection's matrix is its circle's `reflector` times some number. Reading the form back gives
 // it times that number's real part, so if that's zero, the matrix is turned first.
 fn mirror_of(matrix: Matrix) -> Circle {
+  proved require is_reflection(matrix.value())
+  claim result.form.value().reflector().acts_like(matrix.value())
+
+  proof finds_the_mirror(matrix.value())
   var form = read_form(matrix)
   if form.is_zero() { form = read_form(matrix.scale(Gaussian(0, 1))) }
-  if form.discriminant().sign() <= 0 { panic("a reflection fixes a circle") }
-  Circle.of_form(form)
+  mirror = Circle.of_form(form)
+  proof {
+    textbook.same_circles_reflect_alike(mirror.form.value(), form.value())
+    linear.acts_like_in_turn(
+      mirror.form.value().reflector(),
+      form.value().reflector(),
+      matrix.value(),
+    )
+  }
+
+  mirror
 }
 
 fn read_form(matrix: Matrix) -> Form {
+  claim result.value() == form_in(matrix.value())
+
   Matrix { a, b, c, d } = matrix
   Form { a: c.re.mul_int(2), b: d.conjugate().sub(a), c: b.re.mul_int(-2) }
 }

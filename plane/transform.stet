@@ -15,7 +15,7 @@ import ../theory/pair
 import ../theory/proportion
 import ./circle { Circle }
 import ./disk { Disk, equal_disks }
-import ./fixed_points { FixedPoints, fixed_points_of }
+import ./fixed_points { FixedPoints, describes, fixed_points_of }
 import ./kind { Kind, direct_kind, mirrored_kind }
 import ./point { Point }
 import ./refusal { Refusal, has_repeat, refuse_repeats }
@@ -350,4 +350,8 @@ pub fn Transform.kind(self) -> Kind {
 }
 
 // Returns all the points that the map leaves in place.
-pub fn Transform.fixed_points(self) -> FixedPoints { fixed_points_of(self) }
+pub fn Transform.fixed_points(self) -> FixedPoints {
+  claim describes(result, @motion())
+
+  fixed_points_of(self)
+}

@@ -133,6 +133,15 @@ pub proof fn multiples_act_alike(m: Linear, j: Number, n: Linear, k: Number) {
   }
 }
 
+pub proof fn acts_like_in_turn(l: Linear, m: Linear, n: Linear) {
+  require l.acts_like(m), m.acts_like(n)
+  claim l.acts_like(n)
+
+  prove every v: Pair { v.is_zero() or l.apply(v).is_like(n.apply(v)) } by {
+    if not v.is_zero() { like_chain(l.apply(v), m.apply(v), n.apply(v)) }
+  }
+}
+
 pub proof fn basis_reaches_its_points(p: Pair, q: Pair, r: Pair) {
   require not p.cross(q).is_zero(), not p.cross(r).is_zero(), not q.cross(r).is_zero()
 

@@ -68,6 +68,11 @@ pub proof fn inverse_undoes(f: Motion, v: Pair) {
   like_conjugates(f.linear.adjugate().apply(f.apply(v)), start)
 }
 
+pub proof fn alike_by_matrix(f: Motion, g: Motion) {
+  require f.linear.acts_like(g.linear), f.is_mirrored == g.is_mirrored
+  claim f.acts_like(g)
+}
+
 pub proof fn acts_like_itself(f: Motion) {
   require f.is_invertible()
   claim f.acts_like(f)

@@ -26,11 +26,11 @@ proof fn undone_is_scalar(m: Linear, n: Linear) {
     == m.apply(pair.one()).cross(n.apply(pair.one()))
 }
 
-proof fn times_adjugate(m: Linear, n: Linear) {
+pub proof fn times_adjugate(m: Linear, n: Linear) {
   claim n.mul(n.adjugate().mul(m)) == m.scale(n.determinant())
 }
 
-proof fn times_scalar(n: Linear, scalar: Linear) {
+pub proof fn times_scalar(n: Linear, scalar: Linear) {
   require scalar.is_scalar()
   claim n.mul(scalar) == n.scale(scalar.a)
   claim if scalar.is_invertible() { not scalar.a.is_zero() }
