@@ -2,6 +2,7 @@
 
 import ./mobius
 import ./plane/laws/equality
+import ./plane/laws/fixing
 import ./plane/laws/formulas
 import ./plane/laws/kinds
 import ./plane/laws/mapping

@@ -7,21 +7,25 @@ import ../algebra/form { Form }
 import ../algebra/gaussian { Gaussian }
 import ../algebra/matrix { Matrix }
 import ../algebra/vector { Vector }
+import ../theory/chains { is_alike }
 import ../theory/eigen { discriminant_of, fixes, fixes_just, fixes_surd, has_root }
-import ../theory/kinds { direct_kind_of, kind_of }
+import ../theory/flow { factor_decides_kind, factor_of, root_decides_stretch, stretch_of }
+import ../theory/kinds { direct_kind_of, kind_of, mirrored_kind_of, twice }
 import ../theory/linear { Linear }
 import ../theory/lowest { is_upright_linear }
 import ../theory/mirrors { finds_the_mirror, form_in, is_reflection }
 import ../theory/motion { Motion }
 import ../theory/number { Number }
 import ../theory/pair { Pair }
-import ../theory/roots { is_square }
+import ../theory/roots { is_square, lean }
+import ../theory/squares { mirrored }
 import ../theory/textbook
 import ./circle { Circle }
 import ./kind { direct_kind }
 import ./point { Point, pair_of }
 import ./surd { Surd }
 import ./transform { Transform }
+import ../theory/hermitian
 
 pub type FixedPoints =
   | everywhere                      // The identity.
@@ -66,6 +70,14 @@ internal spec fn are_both_fixed(m: Linear, first: FixedPoint, second: FixedPoint
   }
 }
 
+// Seen with `attracting` at 0 and `repelling` at infinity, the map has to shrink.
+spec fn flows(m: Linear, flow: Flow) -> Bool {
+  are_both_fixed(m, flow.repelling, flow.attracting)
+    and if (flow.attracting, flow.repelling) is (:rational(zero), :rational(far)) {
+      stretch_of(factor_of(m, pair_of(zero), pair_of(far))) < 0
+    }
+}
+
 // Whether these are all the fixed points of a map that isn't mirrored, in the form for its kind.
 internal spec fn are_fixed_by(m: Linear, found: FixedPoints) -> Bool {
   kind = direct_kind_of(m)
@@ -73,16 +85,75 @@ internal spec fn are_fixed_by(m: Linear, found: FixedPoints) -> Bool {
     :everywhere => kind == :identity
     :one(point) => kind == :parabolic and fixes_just(m, pair_of(point), pair_of(point))
     :pivots(first, second) => kind == :elliptic and are_both_fixed(m, first, second)
-    :flow(flow) =>
-      (kind is :hyperbolic | :loxodromic) and are_both_fixed(m, flow.repelling, flow.attracting)
+    :flow(flow) => (kind is :hyperbolic | :loxodromic) and flows(m, flow)
     :nowhere | :circle(_) => false
   }
 }
 
 internal spec fn describes(found: FixedPoints, f: Motion) -> Bool {
   if not f.is_mirrored { return are_fixed_by(f.linear, found) }
-  if kind_of(f) != :reflection { return found is not :circle(_) }
-  found is :circle(mirror) and mirror.form.value().reflector().acts_like(f.linear)
+  kind = kind_of(f)
+  match found {
+    :circle(mirror) => kind == :reflection and mirror.form.value().reflector().acts_like(f.linear)
+    :nowhere => kind == :rotary_reflection
+    :one(_) => kind == :glide_reflection and lists_all(found, f)
+    :flow(_) => kind == :dilating_reflection and lists_all(found, f)
+    :everywhere | :pivots(_, _) => false
+  }
+}
+
+spec fn lists_all(found: FixedPoints, f: Motion) -> Bool {
+  every v: Pair { found.lists(v) == f.apply(v).is_like(v) }
+}
+
+internal proof fn lists_just_the_fixed(found: FixedPoints, f: Motion, v: Pair) {
+  require f.is_invertible(), describes(found, f), not v.is_zero()
+  claim found.lists(v) == f.apply(v).is_like(v)
+
+  if not f.is_mirrored { lists_direct(found, f.linear, v) }
+  if f.is_mirrored and found is :nowhere { squares.a_rotary_reflection_fixes_nothing(f.linear, v) }
+  if f.is_mirrored and found is :circle(mirror) {
+    h = mirror.form.value()
+    hermitian.reflector_fixes_the_circle(h, v)
+    prove h.reflector().apply(v.conjugate()).is_like(f.apply(v))
+    pair.alike_pairs(h.reflector().apply(v.conjugate()), f.apply(v), v, v)
+  }
+}
+
+proof fn lists_direct(found: FixedPoints, m: Linear, v: Pair) {
+  require m.is_invertible(), are_fixed_by(m, found)
+  claim found.lists(v) == fixes(m, v)
+
+  if found is :everywhere {
+    kinds.scalar_moves_nothing(m)
+    chains.identity_moves_nothing(v)
+  }
+}
+
+proof fn squares_describe(found: FixedPoints, f: Motion, square: Motion) {
+  require f.is_invertible(), kind_of(f) is :glide_reflection | :dilating_reflection
+  require is_alike(square, f.then(f)), are_fixed_by(square.linear, found)
+  claim describes(found, f)
+
+  m = f.linear
+  prove f.is_mirrored and f.then(f).linear == twice(m)
+  kinds.alike_kinds(square, f.then(f))
+  kinds.twice_cannot_spiral(m)
+  prove every v: Pair { fixes(square.linear, v) == fixes(twice(m), v) } by {
+    if not v.is_zero() {
+      prove square.apply(v).is_like(f.then(f).apply(v))
+      pair.alike_pairs(square.linear.apply(v), twice(m).apply(v), v, v)
+    }
+  }
+
+  prove every v: Pair { found.lists(v) == f.apply(v).is_like(v) } by {
+    lists_direct(found, square.linear, v)
+    if found is :one(point) {
+      squares.a_glide_keeps_its_point(m, pair_of(point), v)
+    } else {
+      squares.a_dilation_keeps_its_points(m, v)
+    }
+  }
 }
 
 pub FixedPoints is Shown {
@@ -123,7 +194,12 @@ internal fn fixed_points_of(transform: Transform) -> FixedPoints {
     :rotary_reflection => :nowhere
     :reflection => :circle(mirror_of(transform.matrix))
     // Applying one of these twice gives a map that isn't mirrored, and that fixes the same points.
-    :glide_reflection | :dilating_reflection => direct_fixed_points(transform.then(transform))
+    :glide_reflection | :dilating_reflection => {
+      square = transform.then(transform)
+      found = direct_fixed_points(square)
+      proof squares_describe(found, transform.motion(), square.motion())
+      found
+    }
     :identity | :parabolic | :elliptic | :hyperbolic | :loxodromic => direct_fixed_points(transform)
   }
 }
@@ -199,16 +275,24 @@ fn both_roots(matrix: Matrix) -> (FixedPoint, FixedPoint) {
   proved require has_two_roots(matrix.value())
   claim are_both_fixed(matrix.value(), result.0, result.1)
 
+  spec m = matrix.value()
+  spec toward_plus = lean(m.trace(), discriminant_of(m))
+  claim if result is (:rational(minus), :rational(plus)) {
+    stretch_of(factor_of(m, pair_of(minus), pair_of(plus))) == toward_plus
+      and stretch_of(factor_of(m, pair_of(plus), pair_of(minus))) == -toward_plus
+  }
+
   square = discriminant(matrix)
   root = square.sqrt_truncated()
   if root.mul(root).sub(square).is_zero() {
     (minus, plus) = (eigenpoint(matrix, root.neg()), eigenpoint(matrix, root))
-    proof eigen.roots_give_all_fixed_points(
-      matrix.value(),
-      root.value(),
-      pair_of(minus),
-      pair_of(plus),
-    )
+    proof {
+      eigen.roots_give_all_fixed_points(m, root.value(), pair_of(minus), pair_of(plus))
+      root_decides_stretch(m, root.value(), pair_of(minus), pair_of(plus))
+      prove is_square(discriminant_of(m))
+      roots.lean_is_right(m.trace(), root.value())
+    }
+
     return (:rational(minus), :rational(plus))
   }
 
@@ -253,11 +337,13 @@ fn eigenpoint(matrix: Matrix, root: Gaussian) -> Point {
 // the root have a positive dot product.
 fn flow_of(matrix: Matrix) -> Flow {
   proved require has_two_roots(matrix.value())
-  claim are_both_fixed(matrix.value(), result.repelling, result.attracting)
+  proved require direct_kind_of(matrix.value()) is :hyperbolic | :loxodromic
+  claim flows(matrix.value(), result)
 
   (minus, plus) = both_roots(matrix)
   proof if (minus, plus) is (:rational(one), :rational(other)) {
     pair.like_both_ways(pair_of(one), pair_of(other))
+    factor_decides_kind(matrix.value(), pair_of(one), pair_of(other))
   }
 
   if matrix.trace().sign_of_dot_with_root(discriminant(matrix)) > 0 {

@@ -74,6 +74,14 @@ proof fn shifted_crosses(m: Linear, root: Number, u: Pair, v: Pair) {
   claim shifted(m, root).apply(v).cross(v) == m.apply(v).cross(v).scale(2)
 }
 
+pub proof fn root_scales_crosses(m: Linear, root: Number, u: Pair, v: Pair) {
+  require has_root(m, u, root)
+  claim v.cross(m.apply(u)).scale(2) == m.trace().add(root).mul(v.cross(u))
+
+  prove v.cross(m.apply(u)).scale(2).sub(m.trace().add(root).mul(v.cross(u)))
+    == v.cross(shifted(m, root).apply(u))
+}
+
 pub proof fn root_fixes(m: Linear, root: Number, v: Pair) {
   require m.is_invertible(), has_root(m, v, root)
   claim fixes(m, v)

@@ -85,7 +85,7 @@ pub proof fn trace_of_multiple(trace: Number, determinant: Number, k: Number) {
   quotient_of_multiples(top.mul(determinant.conjugate()), determinant.norm(), square.norm())
 }
 
-proof fn shared_factor(a: Number, b: Number, k: Number) {
+pub proof fn shared_factor(a: Number, b: Number, k: Number) {
   claim a.mul(k).mul(b.mul(k).conjugate()) == a.mul(b.conjugate()).scale(k.norm())
   claim b.mul(k).norm() == b.norm() * k.norm()
 }

@@ -35,3 +35,9 @@ pub proof fn norm_is_positive(number: Number) {
 pub proof fn zero_product(a: Number, b: Number) {
   claim a.mul(b).is_zero() == (a.is_zero() or b.is_zero())
 }
+
+pub proof fn norm_of_product(a: Number, b: Number) { claim a.mul(b).norm() == a.norm() * b.norm() }
+
+pub proof fn factors_swap(a: Number, b: Number, c: Number) {
+  claim a.mul(b).mul(c) == a.mul(c).mul(b)
+}

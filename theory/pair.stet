@@ -107,3 +107,18 @@ pub proof fn like_by_scales(u: Pair, j: Number, v: Pair, k: Number) {
 pub proof fn like_conjugates(u: Pair, v: Pair) {
   claim u.conjugate().is_like(v.conjugate()) == u.is_like(v)
 }
+
+// A part of the pair that isn't zero.
+pub spec fn lead(v: Pair) -> Number {
+  opaque
+  if v.bottom.is_zero() { v.top } else { v.bottom }
+}
+
+// Two ways to write one point have a common multiple.
+pub proof fn like_multiples(u: Pair, v: Pair) {
+  require u.is_like(v)
+  claim u.scale(lead(v)) == v.scale(lead(u)) and not lead(u).is_zero() and not lead(v).is_zero()
+
+  zero_product(u.top, v.bottom)
+  zero_product(u.bottom, v.top)
+}

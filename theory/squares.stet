@@ -1,0 +1,175 @@
+// Which points a mirrored map leaves in place, from what it does when it's applied twice.
+
+import ./eigen { fixes, fixes_just }
+import ./flow { factor_of, stretch_of }
+import ./kinds { direct_kind_of, mirrored_kind_of, twice, twice_cannot_spiral }
+import ./linear { Linear }
+import ./motion { Motion, inverse_undoes, like_through }
+import ./number { Number, norm_is_positive, norm_of_product }
+import ./pair { Pair, lead, like_both_ways, like_chain }
+
+// A mirrored map's image of a point.
+pub spec fn mirrored(m: Linear, v: Pair) -> Pair { m.apply(v.conjugate()) }
+
+proof fn applies_twice(m: Linear, v: Pair) {
+  claim twice(m).apply(v) == mirrored(m, mirrored(m, v))
+
+  linear.product_applies(m, m.conjugate(), v)
+  linear.conjugate_applies(m, v.conjugate())
+}
+
+proof fn like_mirrored(m: Linear, u: Pair, v: Pair) {
+  require m.is_invertible(), u.is_like(v)
+  claim mirrored(m, u).is_like(mirrored(m, v))
+
+  pair.like_conjugates(u, v)
+  linear.like_images(m, u.conjugate(), v.conjugate())
+}
+
+proof fn stays_fixed(m: Linear, v: Pair) {
+  require m.is_invertible(), mirrored(m, v).is_like(v)
+  claim fixes(twice(m), v)
+
+  applies_twice(m, v)
+  like_mirrored(m, mirrored(m, v), v)
+  like_chain(twice(m).apply(v), mirrored(m, v), v)
+}
+
+proof fn image_is_fixed(m: Linear, v: Pair) {
+  require m.is_invertible(), fixes(twice(m), v)
+  claim fixes(twice(m), mirrored(m, v))
+
+  applies_twice(m, v)
+  applies_twice(m, mirrored(m, v))
+  like_mirrored(m, twice(m).apply(v), v)
+}
+
+pub proof fn a_glide_keeps_its_point(m: Linear, point: Pair, v: Pair) {
+  require m.is_invertible(), fixes_just(twice(m), point, point)
+  claim mirrored(m, v).is_like(v) == fixes(twice(m), v)
+
+  if mirrored(m, v).is_like(v) { stays_fixed(m, v) }
+  if fixes(twice(m), v) {
+    image_is_fixed(m, v)
+    like_both_ways(v, point)
+    like_chain(mirrored(m, v), point, v)
+  }
+}
+
+// If the map swapped the two points, neither could attract.
+pub proof fn a_dilation_keeps_its_points(m: Linear, v: Pair) {
+  require m.is_invertible(), direct_kind_of(twice(m)) == :hyperbolic
+  claim mirrored(m, v).is_like(v) == fixes(twice(m), v)
+
+  w = mirrored(m, v)
+  if w.is_like(v) { stays_fixed(m, v) }
+  if fixes(twice(m), v) and not w.is_like(v) {
+    image_is_fixed(m, v)
+    twice_cannot_spiral(m)
+    prove flow.fixes_both(twice(m), v, w)
+    swapped_points_are_even(m, v)
+    flow.factor_decides_kind(twice(m), v, w)
+  }
+}
+
+proof fn swapped_points_are_even(m: Linear, v: Pair) {
+  spec w = mirrored(m, v)
+
+  require m.is_invertible(), flow.fixes_both(twice(m), v, w)
+
+  claim stretch_of(factor_of(twice(m), v, w)) == 0
+
+  (factor, gap) = (factor_of(twice(m), v, w), v.cross(w))
+  applies_twice(m, v)
+  flow.cross_of_images(m, w.conjugate(), v.conjugate())
+  prove w.conjugate().cross(v.conjugate()) == gap.conjugate().neg()
+  prove factor.bottom == m.determinant().mul(gap.conjugate().neg())
+  twice_cannot_spiral(m)
+  flow.factor_by_invariants(twice(m), v, w)
+  equal_norms(factor.top, factor.bottom, m.determinant(), gap)
+}
+
+proof fn equal_norms(p: Number, q: Number, determinant: Number, gap: Number) {
+  require q == determinant.mul(gap.conjugate().neg()), not q.is_zero()
+  require p.mul(q) == Number { re: determinant.norm() }.mul(gap.mul(gap))
+  claim p.norm() == q.norm()
+
+  norm_of_product(determinant, gap.conjugate().neg())
+  prove q.norm() == determinant.norm() * gap.norm()
+  norm_of_product(p, q)
+  norm_of_product(gap, gap)
+  norm_of_product(Number { re: determinant.norm() }, gap.mul(gap))
+  norm_is_positive(q)
+  cancel_norms(p.norm(), q.norm(), determinant.norm(), gap.norm())
+}
+
+proof fn cancel_norms(p: Int, q: Int, j: Int, k: Int) {
+  require q > 0, q == j * k, p * q == (j * j) * (k * k)
+  claim p == q
+
+  prove (p - q) * q == 0
+}
+
+proof fn mirrored_multiple(m: Linear, v: Pair, k: Number) {
+  claim mirrored(m, v.scale(k)) == mirrored(m, v).scale(k.conjugate())
+}
+
+proof fn two_steps(v: Pair, w: Pair, x: Pair, j: Number, k: Number) {
+  require w.scale(k) == v.scale(j), x.scale(k.conjugate()) == w.scale(j.conjugate())
+  claim x.scale(Number { re: k.norm() }) == v.scale(Number { re: j.norm() })
+
+  prove x.scale(Number { re: k.norm() }) == x.scale(k.conjugate()).scale(k)
+  prove w.scale(j.conjugate()).scale(k) == w.scale(k).scale(j.conjugate())
+  prove v.scale(j).scale(j.conjugate()) == v.scale(Number { re: j.norm() })
+}
+
+// A matrix with a positive eigenvalue, above/below, can't turn every point.
+proof fn positive_eigenvalue(t: Linear, v: Pair, above: Int, below: Int) {
+  require t.apply(v).scale(Number { re: below }) == v.scale(Number { re: above }), not v.is_zero()
+  require above > 0, below > 0, t.trace().im == 0, t.determinant().im == 0, t.determinant().re > 0
+  claim if t.is_scalar() { t.a.re > 0 } else { direct_kind_of(t) != :elliptic }
+
+  (n, unit) = (Number { re: above }, Number { re: below })
+  rest = Linear {
+    a: t.a.mul(unit).sub(n),
+    b: t.b.mul(unit),
+    c: t.c.mul(unit),
+    d: t.d.mul(unit).sub(n),
+  }
+
+  prove rest.apply(v) == t.apply(v).scale(unit).sub(v.scale(n))
+  if rest.is_invertible() { linear.adjugate_undoes(rest, v) }
+  prove rest.determinant().re
+    == below * below * t.determinant().re - above * below * t.trace().re + above * above
+  real_root(t.trace().re, t.determinant().re, above, below)
+  kinds.real_invariants(t.trace(), t.determinant())
+}
+
+proof fn real_root(trace: Int, determinant: Int, above: Int, below: Int) {
+  require below * below * determinant - above * below * trace + above * above == 0
+  require above > 0, below > 0, determinant > 0
+  claim trace > 0 and trace * trace >= 4 * determinant
+
+  prove below * below * (trace * trace - 4 * determinant)
+    == (2 * above - below * trace) * (2 * above - below * trace)
+  prove above * below * trace > 0
+}
+
+pub proof fn a_rotary_reflection_fixes_nothing(m: Linear, v: Pair) {
+  require m.is_invertible(), mirrored_kind_of(m) == :rotary_reflection
+  claim not mirrored(m, v).is_like(v)
+
+  w = mirrored(m, v)
+  if w.is_like(v) {
+    (j, k) = (lead(w), lead(v))
+    pair.like_multiples(w, v)
+    mirrored_multiple(m, w, k)
+    mirrored_multiple(m, v, j)
+    applies_twice(m, v)
+    two_steps(v, w, twice(m).apply(v), j, k)
+    norm_is_positive(j)
+    norm_is_positive(k)
+    twice_cannot_spiral(m)
+    positive_eigenvalue(twice(m), v, j.norm(), k.norm())
+  }
+}
