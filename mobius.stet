@@ -3,6 +3,9 @@
 
 pub module
 
+// This covers all of the package, so each `never`, `require`, index and sum has to be proved safe.
+must only panic explicitly
+
 import ./algebra/complex
 import ./algebra/fraction
 import ./plane/circle

@@ -38,11 +38,12 @@ pub Fraction is Shown {
 
 pub Fraction is FromLiteral<()> {
   fn plan(pieces: [Str], _known: [Nothing?]) -> Str fails Refused {
-    if Fraction.parse(pieces[0]) is none {
+    text = pieces.first() else panic("even an empty string has one piece")
+    if Fraction.parse(text) is none {
       fail Refused { message: "write a fraction as -3/4, 0.25 or 7" }
     }
 
-    pieces[0]
+    text
   }
 
   fn fill(plan: Str, .._holes: ()) -> Fraction {

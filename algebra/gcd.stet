@@ -1,8 +1,6 @@
 // The greatest common divisor, by Lehmer's method. `big` has one too, but doesn't prove it, and
 // whether equal values are `==` depends on it.
 
-must only panic explicitly
-
 import big { Nat, limbs_value, place_value }
 import ../theory/divisors {
   absolute, divides_both_ways, gcd, gcd_divides, gcd_ignores_signs, gcd_is_greatest, gcd_of_blends,

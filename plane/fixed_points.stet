@@ -1,7 +1,5 @@
 // The points that a map leaves in place.
 
-must only panic explicitly
-
 import ../algebra/complex { place_of, quotient }
 import ../algebra/form { Form }
 import ../algebra/gaussian { Gaussian }

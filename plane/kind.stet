@@ -1,7 +1,5 @@
 // How a map moves points around its fixed ones.
 
-must only panic explicitly
-
 import ../algebra/integers { sign }
 import ../algebra/matrix { Matrix }
 import ../theory/kinds { direct_kind_of, mirrored_kind_of, twice_cannot_spiral }

@@ -32,6 +32,7 @@ internal proof fn equal_points(first: Point, second: Point) {
 
 // Every Point is made here, and reduced, so that `==` compares points and not ways to write them.
 internal fn Point.of_vector(vector: Vector) -> Point {
+  proved require not vector.value().is_zero()
   claim result.vector.value().is_like(vector.value())
 
   Point { vector: vector.reduced() }

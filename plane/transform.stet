@@ -8,6 +8,7 @@ import ../theory/divisors { absolute }
 import ../theory/formulas { Coefficients }
 import ../theory/hermitian
 import ../theory/kinds { kind_of }
+import ../theory/linear
 import ../theory/lowest { is_lowest_linear, one_lowest_linear }
 import ../theory/meeting { is_same_circle, is_same_disk }
 import ../theory/motion { Motion }
@@ -287,6 +288,7 @@ pub fn Transform.apply(self, point: Point) -> Point {
   claim result.vector.value().is_like(@motion().apply(point.vector.value()))
 
   vector = if @is_mirrored { point.vector.conjugate() } else { point.vector }
+  proof linear.adjugate_undoes(@matrix.value(), vector.value())
   Point.of_vector(@matrix.apply(vector))
 }
 
