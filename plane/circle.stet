@@ -13,7 +13,7 @@ import ../theory/pair { Pair }
 import ../theory/ratio { Ratio }
 import ../theory/shapes
 import ../theory/touching
-import ./point { Point, pair_of }
+import ./point { Point, equal_points, pair_of }
 import ./refusal { Refusal, has_repeat, refuse_repeats }
 
 // A circle, or a line, which is a circle that passes through infinity. Two are equal exactly when
@@ -140,7 +140,11 @@ pub fn Circle.with_radius_squared(center: Point, radius_squared: Fraction) -> Ci
 }
 
 // The circle of radius 1 around the origin.
-pub fn Circle.unit() -> Circle { Circle.of_form(Form.unit()) }
+pub fn Circle.unit() -> Circle {
+  claim is_same_circle(result.form.value(), hermitian.around(pair.zero(), 1, 1))
+
+  Circle.of_form(Form.unit())
+}
 
 // Returns the circle or line through three points. It fails if two are the same.
 pub fn Circle.through(first: Point, second: Point, third: Point) -> Circle fails Refusal {
@@ -160,7 +164,28 @@ pub fn Circle.through(first: Point, second: Point, third: Point) -> Circle fails
 
 // Returns the line through two points. Infinity is its third, so it counts as repeated here.
 pub fn Circle.line(first: Point, second: Point) -> Circle fails Refusal {
-  Circle.through(first, second, Point.infinity())
+  claim fails == (first == second or first.is_infinity() or second.is_infinity())
+  claim if succeeds {
+    result.is_line() and result.passes_through(first) and result.passes_through(second)
+  }
+
+  far = Point.infinity()
+  proof {
+    is_far(first, far)
+    is_far(second, far)
+  }
+
+  line = Circle.through(first, second, far)
+  proof hermitian.like_sides(line.form.value(), pair_of(far), pair.infinity())
+  line
+}
+
+proof fn is_far(point: Point, far: Point) {
+  require pair_of(far).is_like(pair.infinity())
+  claim (point == far) == pair_of(point).bottom.is_zero()
+
+  equal_points(point, far)
+  pair.alike_pairs(pair_of(point), pair_of(point), pair_of(far), pair.infinity())
 }
 
 pub fn Circle.is_line(self) -> Bool {

@@ -87,7 +87,11 @@ pub fn Disk.new(center: Point, radius: Fraction) -> Disk fails Refusal {
 }
 
 // The disk of radius 1 around the origin.
-pub fn Disk.unit() -> Disk { Disk.of_form(Form.unit()) }
+pub fn Disk.unit() -> Disk {
+  claim is_same_disk(result.form.value(), hermitian.around(pair.zero(), 1, 1))
+
+  Disk.of_form(Form.unit())
+}
 
 // Returns the side of a circle or a line that has the given point. It fails if the point is on the
 // edge, and so on both sides.

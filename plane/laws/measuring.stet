@@ -2,9 +2,10 @@
 
 import ../../algebra/complex { Complex, equal_complexes, place_of }
 import ../../algebra/fraction { Fraction, ratio_of }
-import ../../theory/euclid
+import ../../theory/euclid { Place }
 import ../../theory/hermitian { like_sides }
 import ../../theory/pair { like_both_ways, like_chain }
+import ../../theory/ratio { Ratio }
 import ../circle { Circle }
 import ../disk { Disk, Side }
 import ../point { Point, equal_points, pair_of }
@@ -107,4 +108,20 @@ pub fn a_disk_includes_its_edge(disk: Disk, point: Point) -> Bool {
   claim result
 
   disk.has(point) == (disk.side_of(point) == :inside or disk.edge().passes_through(point))
+}
+
+// The Bool says whether the point is on the unit circle.
+pub fn the_unit_disk_has_radius_one(place: Complex) -> (Side, Bool) {
+  spec center = Place { x: Ratio { above: 0 }, y: Ratio { above: 0 } }
+  spec excess = place_of(place).distance_squared(center).sub(Ratio { above: 1 }).sign()
+  claim result.0.sign() == excess and result.1 == (excess == 0)
+
+  (disk, circle, point) = (Disk.unit(), Circle.unit(), Point.at(place))
+  proof {
+    euclid.around_measures_distance(center, Ratio { above: 1 }, place_of(place))
+    like_sides(disk.form.value(), pair_of(point), place_of(place).pair())
+    like_sides(circle.form.value(), pair_of(point), place_of(place).pair())
+  }
+
+  (disk.side_of(point), circle.passes_through(point))
 }
