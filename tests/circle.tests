@@ -1,4 +1,4 @@
-import mobius { Circle, Fraction, Point, RoundCircle, Transform }
+import mobius { Circle, Complex, Fraction, Point, RoundCircle, Transform }
 import ./model
 import ./samples { AnyCircle, AnyComplex, AnyFraction, AnyPoint, AnyTransform, AnyTriple, at }
 
@@ -71,4 +71,18 @@ test "a circle that only just misses the pole stays round" {
   expect reciprocal.apply_circle(Circle(at(1, 0), "1"))
     == Circle.line(Point("1/2", "0"), Point("1/2", "1"))
   expect not reciprocal.apply_circle(Circle(at(1, 0), almost_one)).is_line()
+}
+
+// No fractions solve x² + y² = 3, or 7.
+test "circles that pass through no Point are still told apart" {
+  (three, seven) =
+    (Circle.with_radius_squared(at(0, 0), "3"), Circle.with_radius_squared(at(0, 0), "7"))
+  expect three != seven and three.contact(seven) == :apart
+  expect Transform.reflection(three).fixed_points() == :circle(three)
+}
+
+test "a line's direction is (1, slope), or else (0, 1)" (a: AnyPoint, b: AnyPoint) {
+  line = Circle.line(a.point(), b.point()) catch _ { return }
+  :line(shape) = line.shape() else panic("it's a line")
+  expect shape.direction.x == Fraction(1) or shape.direction == Complex { x: "0", y: "1" }
 }

@@ -10,6 +10,8 @@ test "1 + 1/z flows to the golden ratio" {
   expect flow.attracting.approximate().coordinates()?.to_floats() == (1.618033988749895, 0.0)
 }
 
+expect FixedPoint.rational(Point("1/3", "0")).approximate(2) == Point("1/3", "0")
+
 test "fixed points print in words" {
   doubling = basis_to([at(0, 0), at(2, 0), Point.infinity()])
   expect "{doubling.fixed_points()}" == "(0, 0), which repels, and infinity, which attracts"
@@ -99,4 +101,45 @@ test "a root that's not a fraction is cut short at the right place" {
 
   // The true root is (1.09868..., -0.45508...).
   expect root.approximate(10) == Point("1125/1024", "-466/1024")
+}
+
+// Returns the sign of the true root's x, less a number that isn't negative. That x is the
+// positive solution of x² - (y/2x)² = the radicand's x, whose left side grows with x.
+fn root_versus(radicand: Complex, x: Fraction) -> Int {
+  square = x.mul(x)
+  radicand.y.mul(radicand.y).compare(square.mul(square.sub(radicand.x)).mul("4"))
+}
+
+fn is_near_root_x(radicand: Complex, x: Fraction, error: Fraction) -> Bool {
+  (low, high) = (x.sub(error), x.add(error))
+  x.sign() >= 0
+    and root_versus(radicand, high) <= 0
+    and (low.sign() <= 0 or root_versus(radicand, low) >= 0)
+}
+
+type Bits = Int where 0 <= it <= 62
+
+test "any surd is approximated to the bits that were asked for" (
+  base: AnyComplex,
+  number: AnyComplex,
+  is_subtracted: Bool,
+  bits: Bits,
+) {
+  (center, radicand) = (base.complex(), number.complex())
+  near = Surd { base: center, is_subtracted, radicand }.approximate(bits)
+  place = near.coordinates() else panic("it's finite")
+  root = if is_subtracted { model.minus(center, place) } else { model.minus(place, center) }
+  expect is_near_root_x(radicand, root.x, Fraction(1, 1 << bits))
+
+  // The root's y has the sign of the radicand's, and its size is the x of the opposite's root.
+  height = if radicand.y.sign() < 0 { root.y.neg() } else { root.y }
+  expect is_near_root_x(Complex { ..radicand, x: radicand.x.neg() }, height, Fraction(1, 1 << bits))
+}
+
+test "a mirrored map doesn't swap fixed points that are irrational" {
+  // This is 1 + 1/conj(z), which acts on the x axis as 1 + 1/z does.
+  golden = basis_to([Point.infinity(), at(2, 0), at(1, 0)])
+  mirrored = Transform.reflection(Circle.line(at(0, 0), at(1, 0))).then(golden)
+  expect mirrored.kind() == :dilating_reflection
+  expect mirrored.fixed_points() == golden.fixed_points()
 }

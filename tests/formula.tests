@@ -1,4 +1,4 @@
-import mobius { Circle, Formula, Transform }
+import mobius { Circle, Complex, Formula, Transform }
 import ./model
 import ./samples { AnyComplex, AnyPoint, AnyTransform, at, basis_to }
 
@@ -32,4 +32,10 @@ test "any multiple of a map's formula gives an equal map" (any_map: AnyTransform
   [a, b, c, d] = [formula.a, formula.b, formula.c, formula.d].map(n => model.times(factor, n))
     else panic("none is lost")
   expect Transform.from_formula(Formula { ..formula, a, b, c, d }) == transform
+}
+
+test "a formula's c is 1, or else its c is 0 and its d is 1" (any_map: AnyTransform) {
+  (zero, one) = (Complex { x: "0" }, Complex { x: "1" })
+  Formula { c, d, .. } = any_map.transform().formula()
+  expect c == one or c == zero and d == one
 }

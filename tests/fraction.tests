@@ -34,6 +34,12 @@ test "what's printed reads back" (a: Int, b: Denominator) {
   expect Fraction.parse("{Fraction(a, b)}") == Fraction(a, b)
 }
 
+test "a decimal is read exactly" (thousandths: i32) {
+  size = Int(thousandths).abs()
+  text = "{if thousandths < 0 { "-" } else { "" }}{size / 1000}.{(size % 1000).zero_pad(3)}"
+  expect Fraction.parse(text) == Fraction(thousandths, 1000)
+}
+
 expect Fraction.parse("-0.125") == Fraction(-1, 8)
 expect Fraction.parse("-.5") == Fraction(-1, 2)
 expect Fraction.parse("+3.") == Fraction(3)

@@ -1,0 +1,36 @@
+// No claim covers text, or which Refusal is given.
+
+import mobius { Circle, Complex, Disk, Formula, Point, Refusal, Transform }
+import ./samples { at, basis_to }
+
+fn refusal_of(define: fn() fails Refusal) -> Text {
+  define() catch refusal { return "{refusal}" }
+  "nothing"
+}
+
+test "each refusal says what's wrong" {
+  one = Complex { x: "1" }
+  expect refusal_of(() => { _ = Disk(at(0, 0), "-1") }) == "a radius has to be positive"
+  expect refusal_of(() => { _ = Disk(Point.infinity(), "1") }) == "a center can't be at infinity"
+  expect refusal_of(() => { _ = Disk.bounded_by(Circle.unit(), at(0, 1)) })
+    == "the point (0, 1) is on the edge, so it doesn't choose a side"
+  expect refusal_of(() => {
+    _ = Transform.from_formula(Formula { a: one, b: one, c: one, d: one })
+  }) == "ad equals bc, so the formula can't be undone"
+}
+
+expect "{Circle.unit().contact(Circle(at(3, 0), "1"))}" == "apart"
+expect "{Circle.unit().contact(Circle(at(1, 0), "1"))}" == "crossing"
+expect "{Circle.unit().contact(Circle.unit())}" == "the same"
+
+test "fixed points of each form print in words" {
+  inversion = Transform.reflection(Circle.unit())
+  shift = basis_to([at(1, 0), at(2, 0), Point.infinity()])
+  half_turn = basis_to([at(0, 0), at(-1, 0), Point.infinity()])
+  third_turn = basis_to([at(1, 0), Point.infinity(), at(0, 0)])
+  expect "{Transform.identity().fixed_points()}" == "every point"
+  expect "{inversion.then(half_turn).fixed_points()}" == "no point"
+  expect "{inversion.fixed_points()}" == "the circle around (0, 0) with squared radius 1"
+  expect "{shift.fixed_points()}" == "infinity"
+  expect "{third_turn.fixed_points()}" == "(1/2, 0) - sqrt(-3/4, 0) and (1/2, 0) + sqrt(-3/4, 0)"
+}
