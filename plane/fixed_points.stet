@@ -68,12 +68,14 @@ internal spec fn are_both_fixed(m: Linear, first: FixedPoint, second: FixedPoint
   }
 }
 
-// Seen with `attracting` at 0 and `repelling` at infinity, the map has to shrink.
+// Seen with `attracting` at 0 and `repelling` at infinity, the map has to shrink. No pair stands
+// for an irrational point, so there this just asks for the sign that `lean` gives.
 spec fn flows(m: Linear, flow: Flow) -> Bool {
-  are_both_fixed(m, flow.repelling, flow.attracting)
-    and if (flow.attracting, flow.repelling) is (:rational(zero), :rational(far)) {
-      stretch_of(factor_of(m, pair_of(zero), pair_of(far))) < 0
-    }
+  are_both_fixed(m, flow.repelling, flow.attracting) and match (flow.attracting, flow.repelling) {
+    (:rational(zero), :rational(far)) => stretch_of(factor_of(m, pair_of(zero), pair_of(far))) < 0
+    (:irrational(zero), _) => zero.is_subtracted != (lean(m.trace(), discriminant_of(m)) > 0)
+    else => false
+  }
 }
 
 // Whether these are all the fixed points of a map that isn't mirrored, in the form for its kind.
@@ -272,6 +274,7 @@ spec fn has_two_roots(m: Linear) -> Bool {
 fn both_roots(matrix: Matrix) -> (FixedPoint, FixedPoint) {
   proved require has_two_roots(matrix.value())
   claim are_both_fixed(matrix.value(), result.0, result.1)
+  claim if result.0 is :irrational(minus) { minus.is_subtracted }
 
   spec m = matrix.value()
   spec toward_plus = lean(m.trace(), discriminant_of(m))
