@@ -1,7 +1,7 @@
 // A circle or a line as one equation, which is known as a Hermitian form.
 
 import big { Integer }
-import ../theory/divisors { content, content_ignores_signs, divided_is_lowest }
+import ../theory/divisors { content_ignores_signs, divided_is_lowest }
 import ../theory/hermitian { Hermitian }
 import ../theory/lowest { form_terms, is_lowest_form, is_upright_form }
 import ../theory/meeting { is_same_circle, is_same_disk, multiples_are_the_same }
@@ -163,7 +163,6 @@ pub fn Form.reduced(self) -> Form {
   }
 
   proof {
-    prove factor.value() == content(form_terms(@value()))
     divided_is_lowest(form_terms(reduced.value()), factor.value(), form_terms(@value()))
     multiples_are_the_same(reduced.value(), factor.value())
   }

@@ -77,7 +77,6 @@ pub fn in_lowest_terms(numerator: Integer, denominator: Integer) -> Fraction {
   claim ratio_of(result).is_like(exact)
 
   common = common_factor([denominator, numerator])
-  prove common.value() == content(terms(exact))
   factor = if denominator.negative { common.neg() } else { common }
   (above, below) = (divide_exactly(numerator, factor), divide_exactly(denominator, factor))
   proof divided_is_lowest([below.value(), above.value()], factor.value(), terms(exact))

@@ -3,7 +3,7 @@
 
 import big { Nat, limbs_value, place_value }
 import ../theory/divisors {
-  absolute, divides_both_ways, gcd, gcd_divides, gcd_ignores_signs, gcd_is_greatest, gcd_of_blends,
+  absolute, gcd, gcd_divides, gcd_ignores_signs, gcd_is_greatest, gcd_of_blends,
 }
 
 pub fn greatest_divisor(first: Nat, second: Nat) -> Nat {
@@ -14,6 +14,7 @@ pub fn greatest_divisor(first: Nat, second: Nat) -> Nat {
 
   var (a, b) = shorten(first, second)
   while not b.is_zero() {
+    // The numbers shrink and their divisor stays, until it's all that's left.
     invariant gcd(a.value(), b.value()) == gcd(first.value(), second.value())
 
     if (to_word(a), to_word(b)) is (some(x), some(y)) { return word_divisor(x, y) }
@@ -34,7 +35,6 @@ fn word_divisor(a: Word, b: Word) -> Nat {
   proof {
     gcd_divides(a, b)
     gcd_is_greatest(divisor, a, b)
-    divides_both_ways(divisor, gcd(a, b))
   }
 
   Nat.from_u64(u64(divisor))
@@ -108,6 +108,7 @@ fn short_steps(a: i128, b: i128) -> Steps {
   shift = u64.wrap((a | b) >> 62).bit_width()
   var x = u64.wrap(a >> shift), y = u64.wrap(b >> shift)
   while y >= 1 << 32 {
+    // Each step only changes this sign, whatever its quotient is.
     invariant absolute(p * s - q * r) == 1
 
     quotient = Int(x / y)
@@ -151,8 +152,6 @@ fn blend(a: Nat, p: Factor, b: Nat, q: Factor) -> Nat {
   }
 
   while limbs.last() == 0 {
-    invariant limbs_value(limbs) == a.value() * p + b.value() * q
-
     proof big.prefix_value_step(limbs, limbs.size - 1)
     _ = limbs.pop()
   }

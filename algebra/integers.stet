@@ -29,7 +29,6 @@ pub fn common_factor(numbers: [read Integer]) -> Integer {
 
     factor = greatest_divisor(factor, number.magnitude)
     proof divisors.gcd_ignores_signs(content(values[..at]), number.value())
-    prove factor.value() == content(values[..at + 1])
     if factor.to_u64() == 1 {
       proof content_stays_one(values, at + 1)
       break

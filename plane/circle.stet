@@ -185,7 +185,6 @@ proof fn is_far(point: Point, far: Point) {
   claim (point == far) == pair_of(point).bottom.is_zero()
 
   equal_points(point, far)
-  pair.alike_pairs(pair_of(point), pair_of(point), pair_of(far), pair.infinity())
 }
 
 pub fn Circle.is_line(self) -> Bool {
@@ -245,7 +244,6 @@ fn line_of(form: Form) -> Line {
   claim place_of(result.nearest).pair().top.dot(place_of(result.direction).pair().top) == 0
 
   Form { b, c, .. } = form
-  proof number.norm_is_positive(b.value())
   nearest = quotient(b.scale(c), b.norm().mul_int(-2))
   direction = direction_across(b)
   proof {

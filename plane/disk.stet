@@ -81,7 +81,6 @@ pub fn Disk.new(center: Point, radius: Fraction) -> Disk fails Refusal {
   edge = Circle(center, radius)
   proof euclid.around_has_its_center(pair_of(center), exact.above, exact.below)
   disk = Disk.bounded_by(edge, center)
-  proof hermitian.around_is_a_circle(pair_of(center), exact.above, exact.below)
   proof meeting.one_side_decides(disk.form.value(), form_around(center, exact), pair_of(center))
   disk
 }

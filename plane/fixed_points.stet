@@ -8,15 +8,15 @@ import ../algebra/vector { Vector }
 import ../theory/chains { is_alike }
 import ../theory/eigen { discriminant_of, fixes, fixes_just, fixes_surd, has_root }
 import ../theory/flow { factor_decides_kind, factor_of, root_decides_stretch, stretch_of }
-import ../theory/kinds { direct_kind_of, kind_of, mirrored_kind_of, twice }
+import ../theory/kinds { direct_kind_of, kind_of, twice }
 import ../theory/linear { Linear }
 import ../theory/lowest { is_upright_linear }
 import ../theory/mirrors { finds_the_mirror, form_in, is_reflection }
 import ../theory/motion { Motion }
 import ../theory/number { Number }
 import ../theory/pair { Pair }
-import ../theory/roots { is_square, lean }
-import ../theory/squares { mirrored }
+import ../theory/roots { lean }
+import ../theory/squares
 import ../theory/textbook
 import ./circle { Circle }
 import ./kind { direct_kind }
@@ -115,7 +115,6 @@ internal proof fn lists_just_the_fixed(found: FixedPoints, f: Motion, v: Pair) {
   if f.is_mirrored and found is :circle(mirror) {
     h = mirror.form.value()
     hermitian.reflector_fixes_the_circle(h, v)
-    prove h.reflector().apply(v.conjugate()).is_like(f.apply(v))
     pair.alike_pairs(h.reflector().apply(v.conjugate()), f.apply(v), v, v)
   }
 }
@@ -124,10 +123,7 @@ proof fn lists_direct(found: FixedPoints, m: Linear, v: Pair) {
   require m.is_invertible(), are_fixed_by(m, found)
   claim found.lists(v) == fixes(m, v)
 
-  if found is :everywhere {
-    kinds.scalar_moves_nothing(m)
-    chains.identity_moves_nothing(v)
-  }
+  if found is :everywhere { kinds.scalar_moves_nothing(m) }
 }
 
 proof fn squares_describe(found: FixedPoints, f: Motion, square: Motion) {
@@ -141,13 +137,11 @@ proof fn squares_describe(found: FixedPoints, f: Motion, square: Motion) {
   kinds.twice_cannot_spiral(m)
   prove every v: Pair { fixes(square.linear, v) == fixes(twice(m), v) } by {
     if not v.is_zero() {
-      prove square.apply(v).is_like(f.then(f).apply(v))
       pair.alike_pairs(square.linear.apply(v), twice(m).apply(v), v, v)
     }
   }
 
   prove every v: Pair { found.lists(v) == f.apply(v).is_like(v) } by {
-    lists_direct(found, square.linear, v)
     if found is :one(point) {
       squares.a_glide_keeps_its_point(m, pair_of(point), v)
     } else {
@@ -238,14 +232,7 @@ fn mirror_of(matrix: Matrix) -> Circle {
   var form = read_form(matrix)
   if form.is_zero() { form = read_form(matrix.scale(Gaussian(0, 1))) }
   mirror = Circle.of_form(form)
-  proof {
-    textbook.same_circles_reflect_alike(mirror.form.value(), form.value())
-    linear.acts_like_in_turn(
-      mirror.form.value().reflector(),
-      form.value().reflector(),
-      matrix.value(),
-    )
-  }
+  proof textbook.same_circles_reflect_alike(mirror.form.value(), form.value())
 
   mirror
 }
@@ -290,7 +277,6 @@ fn both_roots(matrix: Matrix) -> (FixedPoint, FixedPoint) {
     proof {
       eigen.roots_give_all_fixed_points(m, root.value(), pair_of(minus), pair_of(plus))
       root_decides_stretch(m, root.value(), pair_of(minus), pair_of(plus))
-      prove is_square(discriminant_of(m))
       roots.lean_is_right(m.trace(), root.value())
     }
 

@@ -6,7 +6,6 @@ import ../algebra/matrix { Matrix, equal_matrices }
 import ../theory/chains { chain, is_alike, is_joined, repeated, repeats_add }
 import ../theory/divisors { absolute }
 import ../theory/formulas { Coefficients }
-import ../theory/hermitian
 import ../theory/kinds { kind_of }
 import ../theory/linear
 import ../theory/lowest { is_lowest_linear, one_lowest_linear }
@@ -155,10 +154,7 @@ pub fn Transform.from_reflections(mirrors: [Circle]) -> Transform {
     decreases parts.size
 
     joined = join_neighbors(parts)
-    proof {
-      chains.joining_keeps_the_chain(motions(joined), motions(parts))
-      chains.alike_in_turn(chain(motions(joined)), chain(motions(parts)), chain(steps))
-    }
+    proof chains.joining_keeps_the_chain(motions(joined), motions(parts))
 
     parts = joined
   }

@@ -31,8 +31,6 @@ pub spec fn is_alike(f: Motion, g: Motion) -> Bool {
 
 pub proof fn identity_moves_nothing(v: Pair) { claim identity().apply(v) == v }
 
-pub proof fn then_identity(f: Motion) { claim f.then(identity()) == f and identity().then(f) == f }
-
 proof fn product_associates(l: Linear, m: Linear, n: Linear) {
   claim l.mul(m.mul(n)) == l.mul(m).mul(n)
 
@@ -45,9 +43,6 @@ proof fn product_associates(l: Linear, m: Linear, n: Linear) {
 proof fn applies_in_turn(l: Linear, m: Linear, n: Linear, v: Pair) {
   claim l.mul(m.mul(n)).apply(v) == l.mul(m).mul(n).apply(v)
 
-  linear.product_applies(l, m.mul(n), v)
-  linear.product_applies(m, n, v)
-  linear.product_applies(l.mul(m), n, v)
   linear.product_applies(l, m, n.apply(v))
 }
 
@@ -94,19 +89,15 @@ proof fn then_alike(both: Motion, f: Motion, g: Motion, other_f: Motion, other_g
   claim is_alike(both, other_f.then(other_g))
 
   then_is_invertible(f, g)
-  then_is_invertible(other_f, other_g)
   prove every v: Pair {
     v.is_zero() or f.then(g).apply(v).is_like(other_f.then(other_g).apply(v))
   } by {
     if not v.is_zero() {
       then_applies(f, g, v)
-      then_applies(other_f, other_g, v)
       inverse_undoes(other_f, v)
       motion.like_through(g, f.apply(v), other_f.apply(v), other_g.apply(other_f.apply(v)))
     }
   }
-
-  alike_in_turn(both, f.then(g), other_f.then(other_g))
 }
 
 proof fn counts_add(f: Motion, m: Int, n: Int) {
@@ -114,7 +105,6 @@ proof fn counts_add(f: Motion, m: Int, n: Int) {
   decreases n
   claim repeated(f, m).then(repeated(f, n)) == repeated(f, m + n)
 
-  then_identity(repeated(f, m))
   if n > 0 {
     counts_add(f, m, n - 1)
     then_associates(repeated(f, m), repeated(f, n - 1), f)
@@ -133,17 +123,9 @@ pub proof fn repeats_add(both: Motion, f: Motion, g: Motion, step: Motion, m: In
 pub proof fn chain_of_one(parts: [Motion]) {
   require parts.size == 1
   claim chain(parts) == parts[0]
-
-  prove chain(parts[..0]) == identity()
-
-  then_identity(parts[0])
 }
 
-pub proof fn repeated_once(f: Motion) {
-  claim repeated(f, 0) == identity() and repeated(f, 1) == f
-
-  then_identity(f)
-}
+pub proof fn repeated_once(f: Motion) { claim repeated(f, 0) == identity() and repeated(f, 1) == f }
 
 // Whether `joined` has each pair of neighbors composed, and then any that's left over.
 pub spec fn is_joined(joined: [Motion], parts: [Motion]) -> Bool {
@@ -161,14 +143,11 @@ pub proof fn joining_keeps_the_chain(joined: [Motion], parts: [Motion]) {
   decreases joined.size
   claim is_alike(chain(joined), chain(parts))
 
-  if joined.size == 0 {
-    acts_like_itself(identity())
-  } else {
+  if joined.size != 0 {
     last = joined.size - 1
     (front, before) = (joined[..last], parts[..2 * last])
     joining_keeps_the_chain(front, before)
     if 2 * last + 1 < parts.size {
-      prove chain(parts[..2 * last + 1]) == chain(before).then(parts[2 * last])
       then_associates(chain(before), parts[2 * last], parts[2 * last + 1])
       both_alike(
         chain(front),
@@ -176,8 +155,6 @@ pub proof fn joining_keeps_the_chain(joined: [Motion], parts: [Motion]) {
         chain(before),
         parts[2 * last].then(parts[2 * last + 1]),
       )
-    } else {
-      both_alike(chain(front), joined[last], chain(before), parts[2 * last])
     }
   }
 }
@@ -187,9 +164,7 @@ pub proof fn alike_parts(parts: [Motion], others: [Motion]) {
   decreases parts.size
   claim is_alike(chain(parts), chain(others))
 
-  if parts.size == 0 {
-    acts_like_itself(identity())
-  } else {
+  if parts.size != 0 {
     last = parts.size - 1
     alike_parts(parts[..last], others[..last])
     both_alike(chain(parts[..last]), parts[last], chain(others[..last]), others[last])

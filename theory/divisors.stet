@@ -45,20 +45,6 @@ pub proof fn divides_its_multiple(factor: Int, times: Int, n: Int) {
 pub proof fn divides_a_blend(factor: Int, a: Int, j: Int, b: Int, k: Int) {
   require divides(factor, a), divides(factor, b)
   claim divides(factor, a * j + b * k)
-
-  divides_its_multiple(factor, cofactor(factor, a) * j + cofactor(factor, b) * k, a * j + b * k)
-}
-
-pub proof fn divides_in_turn(a: Int, b: Int, c: Int) {
-  require divides(a, b), divides(b, c)
-  claim divides(a, c)
-
-  divides_a_blend(a, b, cofactor(b, c), b, 0)
-}
-
-pub proof fn divides_both_ways(a: Int, b: Int) {
-  require a >= 0, b >= 0, divides(a, b), divides(b, a)
-  claim a == b
 }
 
 pub proof fn leaves_no_remainder(factor: Int, n: Int, quotient: Int, remainder: Int) {
@@ -73,10 +59,7 @@ pub proof fn gcd_divides(a: Int, b: Int) {
   decreases absolute(b)
   claim divides(gcd(a, b), a) and divides(gcd(a, b), b)
 
-  if b != 0 {
-    gcd_divides(b, a % b)
-    divides_a_blend(gcd(a, b), b, a / b, a % b, 1)
-  }
+  if b != 0 { gcd_divides(b, a % b) }
 }
 
 pub proof fn gcd_is_greatest(factor: Int, a: Int, b: Int) {
@@ -84,12 +67,7 @@ pub proof fn gcd_is_greatest(factor: Int, a: Int, b: Int) {
   decreases absolute(b)
   claim divides(factor, gcd(a, b))
 
-  if b == 0 {
-    divides_a_blend(factor, a, -1, b, 0)
-  } else {
-    divides_a_blend(factor, a, 1, b, -(a / b))
-    gcd_is_greatest(factor, b, a % b)
-  }
+  if b != 0 { gcd_is_greatest(factor, b, a % b) }
 }
 
 // Blending two numbers keeps their divisor, so long as the blend can be undone.
@@ -99,30 +77,18 @@ pub proof fn gcd_of_blends(a: Int, b: Int, p: Int, q: Int, r: Int, s: Int) {
 
   (x, y, sign) = (a * p + b * q, a * r + b * s, p * s - q * r)
   gcd_divides(a, b)
-  divides_a_blend(gcd(a, b), a, p, b, q)
-  divides_a_blend(gcd(a, b), a, r, b, s)
   gcd_is_greatest(gcd(a, b), x, y)
 
+  // This undoes the blend, so each of the two divisors divides the other.
   prove x * s - y * q == a * sign and y * p - x * r == b * sign
   gcd_divides(x, y)
-  if sign == 1 {
-    divides_a_blend(gcd(x, y), x, s, y, -q)
-    divides_a_blend(gcd(x, y), x, -r, y, p)
-  } else {
-    divides_a_blend(gcd(x, y), x, -s, y, q)
-    divides_a_blend(gcd(x, y), x, r, y, -p)
-  }
-
   gcd_is_greatest(gcd(x, y), a, b)
-  divides_both_ways(gcd(a, b), gcd(x, y))
 }
 
 pub proof fn gcd_ignores_signs(a: Int, b: Int) {
   claim gcd(absolute(a), absolute(b)) == gcd(a, b)
 
   gcd_of_blends(a, b, -1, 0, 0, 1)
-  gcd_of_blends(a, b, 1, 0, 0, -1)
-  gcd_of_blends(a, b, -1, 0, 0, -1)
 }
 
 pub proof fn gcd_of_multiples(a: Int, b: Int, k: Int) {
@@ -141,10 +107,7 @@ pub proof fn content_divides(numbers: [Int], at: Int) {
 
   front = numbers[..numbers.size - 1]
   gcd_divides(content(front), numbers[front.size])
-  if at < front.size {
-    content_divides(front, at)
-    divides_in_turn(content(numbers), content(front), numbers[at])
-  }
+  if at < front.size { content_divides(front, at) }
 }
 
 // Once part of a list is in lowest terms, the rest can't change that.
@@ -152,10 +115,7 @@ pub proof fn content_stays_one(numbers: [Int], count: Int) {
   require 0 <= count <= numbers.size, content(numbers[..count]) == 1
   claim content(numbers) == 1
 
-  if count < numbers.size {
-    content_stays_one(numbers[..numbers.size - 1], count)
-    gcd_divides(1, numbers[numbers.size - 1])
-  }
+  if count < numbers.size { content_stays_one(numbers[..numbers.size - 1], count) }
 }
 
 pub proof fn content_of_multiples(first: [Int], j: Int, second: [Int], k: Int) {
@@ -204,6 +164,5 @@ pub proof fn content_ignores_signs(first: [Int], second: [Int]) {
     last = first.size - 1
     content_ignores_signs(first[..last], second[..last])
     gcd_ignores_signs(content(first[..last]), first[last])
-    gcd_ignores_signs(content(second[..last]), second[last])
   }
 }

@@ -2,7 +2,7 @@
 
 import ./kinds { direct_kind_of, kind_by_trace }
 import ./linear { Linear, adjugate_undoes }
-import ./number { Number, norm_is_positive, zero_product }
+import ./number { Number, zero_product }
 import ./pair { Pair, like_both_ways, like_chain }
 import ./roots { fraction_root_is_whole, is_square }
 
@@ -39,9 +39,6 @@ pub proof fn rows_have_the_root(m: Linear, root: Number) {
   require root.mul(root) == discriminant_of(m), not m.is_scalar()
   claim by_one_row(m, root).is_zero() or has_root(m, by_one_row(m, root), root)
   claim not by_one_row(m, root).is_zero() or has_root(m, by_other_row(m, root), root)
-
-  prove shifted(m, root).apply(by_one_row(m, root)).is_zero()
-  prove shifted(m, root).apply(by_other_row(m, root)).is_zero()
 }
 
 proof fn columns_by_cross(k: Linear, u: Pair, v: Pair) {
@@ -99,7 +96,6 @@ proof fn has_the_other_root(m: Linear, root: Number, first: Pair, v: Pair) {
   shifted_crosses(m, root, first, v)
   shifted_crosses(m, root.neg(), v, v)
   if not rest.is_zero() {
-    prove first.is_like(rest) and rest.is_like(v)
     like_chain(first, rest, v)
     like_both_ways(first, v)
   }
@@ -117,23 +113,19 @@ pub proof fn roots_give_all_fixed_points(m: Linear, root: Number, minus: Pair, p
 
   prove every v: Pair { fixes(m, v) == (v.is_like(minus) or v.is_like(plus)) } by {
     root_decides(m, root, v, plus)
-    root_decides(m, root.neg(), v, minus)
     if v.is_like(plus) { root_fixes(m, root, v) }
-    if v.is_like(minus) { root_fixes(m, root.neg(), v) }
     if fixes(m, v) and not v.is_like(plus) { has_the_other_root(m, root, plus, v) }
   }
 
-  root_decides(m, root, minus, plus)
   prove shifted(m, root.neg()).apply(minus).sub(shifted(m, root).apply(minus))
     == minus.scale(root.scale(2))
+
   pair.scaled_to_zero(minus, root.scale(2))
 }
 
 pub proof fn parabolic_has_one_root(m: Linear) {
   require m.is_invertible(), not m.is_scalar()
   claim (direct_kind_of(m) == :parabolic) == discriminant_of(m).is_zero()
-
-  prove discriminant_of(m) == m.trace().mul(m.trace()).sub(m.determinant().scale(4))
 
   parabolic_by_trace(m.trace(), m.determinant())
 }
@@ -147,13 +139,10 @@ proof fn parabolic_by_trace(trace: Number, determinant: Number) {
   prove gap.mul(determinant.conjugate())
     == trace.mul(trace).mul(determinant.conjugate()).sub(Number { re: 4 * determinant.norm() })
   zero_product(gap, determinant.conjugate())
-  norm_is_positive(determinant)
 }
 
 pub proof fn triangular_is_square(m: Linear) {
   claim if m.c.is_zero() { is_square(discriminant_of(m)) }
-
-  prove if m.c.is_zero() { m.a.sub(m.d).mul(m.a.sub(m.d)) == discriminant_of(m) }
 }
 
 proof fn completed_square(m: Linear, v: Pair) {
@@ -167,9 +156,7 @@ proof fn root_of_quotient(w: Number, u: Number, n: Number) {
   claim is_square(n)
 
   (top, back) = (w.mul(u.conjugate()), u.conjugate().mul(u.conjugate()))
-  prove top.mul(top) == w.mul(w).mul(back)
   prove n.mul(u.mul(u)).mul(back) == n.scale(u.norm() * u.norm())
-  norm_is_positive(u)
   fraction_root_is_whole(top, u.norm(), n)
 }
 
@@ -177,10 +164,8 @@ proof fn root_of_quotient(w: Number, u: Number, n: Number) {
 pub proof fn no_root_no_point(m: Linear) {
   require not is_square(discriminant_of(m))
   claim every v: Pair { not fixes(m, v) } by {
-    triangular_is_square(m)
     if v.bottom.is_zero() {
       zero_product(m.c, v.top)
-      zero_product(m.apply(v).bottom, v.top)
     } else {
       completed_square(m, v)
       w = m.c.scale(2).mul(v.top).sub(m.a.sub(m.d).mul(v.bottom))
@@ -215,7 +200,6 @@ pub proof fn quadratic_formula(m: Linear, base: Pair, radicand: Pair) {
   at_base = m.c.mul(t).mul(t).add(gap.mul(t).mul(u)).sub(m.b.mul(u).mul(u))
   with_root = m.c.scale(2).mul(t).add(gap.mul(u))
   prove with_root.is_zero()
-  prove at_base.scale(4 * m.c.re) == with_root.mul(with_root).sub(discriminant_of(m).mul(u.mul(u)))
   cancels(at_base, m.c.re, discriminant_of(m), u, radicand)
 }
 
@@ -225,9 +209,4 @@ proof fn cancels(at_base: Number, c: Int, square: Number, u: Number, radicand: P
 
   spec rest = at_base.mul(radicand.bottom).add(Number { re: c }.mul(u).mul(u).mul(radicand.top))
   claim rest.is_zero()
-
-  first = at_base.scale(4 * c).add(square.mul(u.mul(u)))
-  second = radicand.top.scale(4 * c * c).sub(radicand.bottom.mul(square))
-  prove rest.scale(4 * c) == first.mul(radicand.bottom).add(second.mul(u.mul(u)))
-  prove rest.scale(4 * c).is_zero()
 }

@@ -35,10 +35,6 @@ pub proof fn is_quotient(place: Place, top: Number, bottom: Int) {
   claim place.pair().is_like(Pair { top, bottom: Number { re: bottom } })
     == (place.x.is_like(Ratio { above: top.re, below: bottom })
       and place.y.is_like(Ratio { above: top.im, below: bottom }))
-
-  cross = place.pair().cross(Pair { top, bottom: Number { re: bottom } })
-  prove cross.re == (place.x.above * bottom - top.re * place.x.below) * place.y.below
-  prove cross.im == (place.y.above * bottom - top.im * place.y.below) * place.x.below
 }
 
 pub proof fn like_places(a: Place, b: Place) {
@@ -69,7 +65,6 @@ pub proof fn around_like_centers(u: Pair, v: Pair, above: Int, below: Int) {
   around_multiple(u, v.bottom, above, below)
   around_multiple(v, u.bottom, above, below)
   norm_is_positive(u.bottom)
-  norm_is_positive(v.bottom)
   multiples_are_the_same(around(u, above, below), v.bottom.norm())
   multiples_are_the_same(around(v, above, below), u.bottom.norm())
 }
@@ -80,7 +75,6 @@ pub proof fn around_like_radii(center: Pair, r: Ratio, s: Ratio) {
   claim is_same_disk(around(center, r.above, r.below), around(center, s.above, s.below))
 
   (h, g) = (around(center, r.above, r.below), around(center, s.above, s.below))
-  prove h.scale(s.below) == g.scale(r.below)
   multiples_are_the_same(h, s.below)
   multiples_are_the_same(g, r.below)
 }
@@ -90,8 +84,6 @@ proof fn sum_of_squares(across: Ratio, up: Ratio, gap: Number, a: Number, b: Num
   require a.im == 0, b.im == 0, a.re * b.re == across.below * up.below
   claim across.mul(across).add(up.mul(up))
     == Ratio { above: gap.norm(), below: a.norm() * b.norm() }
-
-  prove a.norm() * b.norm() == (a.re * b.re) * (a.re * b.re)
 }
 
 proof fn distance_by_pairs(a: Place, b: Place) {
@@ -117,6 +109,5 @@ pub proof fn around_has_its_center(center: Pair, above: Int, below: Int) {
   claim around(center, above, below).at(center) < 0
   claim around(center, above, below).at(pair.infinity()) > 0
 
-  around_value(center, above, below, center)
   norm_is_positive(center.bottom)
 }

@@ -70,8 +70,6 @@ pub proof fn factor_by_invariants(m: Linear, zero: Pair, far: Pair) {
   prove zero.cross(m.apply(zero)).is_zero()
   prove factor.top.mul(factor.bottom) == gap.mul(m.determinant().mul(gap))
   zero_product(m.determinant(), gap)
-  zero_product(gap, m.determinant().mul(gap))
-  zero_product(factor.top, factor.bottom)
 }
 
 proof fn quotient_of_diagonal(p: Number, q: Number) {
@@ -87,9 +85,6 @@ proof fn kind_of_turn(angle: Number, size: Int, top: Number) {
   require top == Number { re: 2 * size * angle.re + 2 * size * size }
   claim kind_by_quotient(top, size * size)
     == if angle.im != 0 or angle.re < 0 { :elliptic } else { :parabolic }
-
-  prove -size <= angle.re <= size
-  prove (angle.re == size) == (angle.im == 0 and angle.re >= 0)
 }
 
 proof fn kind_of_stretch(angle: Number, j: Int, k: Int, top: Number) {
@@ -100,10 +95,7 @@ proof fn kind_of_stretch(angle: Number, j: Int, k: Int, top: Number) {
 
   if angle.im == 0 {
     x = angle.re
-    prove x * x == j * k and x != 0 and (j - k) * (j - k) > 0
-    prove (j + k - 2 * x) * (j + k + 2 * x) > 0
     prove j + k - 2 * x > 0 and j + k + 2 * x > 0
-    prove top.re == x * (j + k + 2 * x) and top.re - 4 * j * k == x * (j + k - 2 * x)
   }
 }
 
@@ -126,8 +118,6 @@ proof fn kind_of_diagonal(factor: Pair) {
   (p, q) = (factor.top, factor.bottom)
   (angle, top) = (p.mul(q.conjugate()), p.add(q).mul(p.add(q)).mul(p.mul(q).conjugate()))
   quotient_of_diagonal(p, q)
-  norm_is_positive(p)
-  norm_is_positive(q)
   if p.norm() == q.norm() {
     kind_of_turn(angle, p.norm(), top)
   } else {
@@ -150,9 +140,6 @@ pub proof fn root_decides_stretch(m: Linear, root: Number, minus: Pair, plus: Pa
 
 proof fn swapped_factor(m: Linear, zero: Pair, far: Pair) {
   claim stretch_of(factor_of(m, far, zero)) == -stretch_of(factor_of(m, zero, far))
-
-  factor = factor_of(m, zero, far)
-  prove factor_of(m, far, zero) == Pair { top: factor.bottom.neg(), bottom: factor.top.neg() }
 }
 
 proof fn stretch_by_root(factor: Pair, trace: Number, root: Number, gap: Number) {
@@ -160,12 +147,9 @@ proof fn stretch_by_root(factor: Pair, trace: Number, root: Number, gap: Number)
   require factor.bottom.scale(2) == trace.sub(root).mul(gap)
   claim stretch_of(factor) == sign_of(trace.dot(root))
 
-  number.norm_of_product(trace.add(root), gap)
-  number.norm_of_product(trace.sub(root), gap)
   norm_is_positive(gap)
   prove factor.top.scale(2).norm() - factor.bottom.scale(2).norm()
     == 4 * trace.dot(root) * gap.norm()
-  prove factor.top.norm() - factor.bottom.norm() == trace.dot(root) * gap.norm()
 }
 
 proof fn crosses_grow(m: Linear, zero: Pair, far: Pair, z: Pair) {
@@ -183,7 +167,6 @@ proof fn growth_of_multiple(z: Pair, image: Pair, zero: Pair, far: Pair, k: Numb
   prove far.cross(image.scale(k)) == far.cross(image).mul(k)
 
   number.factors_swap(zero.cross(image), k, far.cross(z))
-  number.factors_swap(far.cross(image), k, zero.cross(z))
 }
 
 proof fn both_products(
@@ -198,9 +181,6 @@ proof fn both_products(
   require a.mul(gap) == p.mul(j), b.mul(gap) == q.mul(k)
   claim Pair { top: a.mul(k), bottom: b.mul(j) }.scale(gap)
     == Pair { top: p, bottom: q }.scale(j.mul(k))
-
-  number.factors_swap(a, k, gap)
-  number.factors_swap(b, j, gap)
 }
 
 // Every other point grows by the map's factor.
@@ -227,7 +207,6 @@ pub proof fn growth_is_the_factor(m: Linear, zero: Pair, far: Pair, z: Pair, ima
 
   like_multiples(image, m.apply(z))
   growth_of_multiple(z, image, zero, far, lead(m.apply(z)))
-  growth_of_multiple(z, m.apply(z), zero, far, lead(image))
   like_by_scales(growth(z, image, zero, far), lead(m.apply(z)), exact, lead(image))
   pair.like_chain(growth(z, image, zero, far), exact, factor)
 }
@@ -240,7 +219,6 @@ proof fn multiple_of_factor(factor: Pair, k: Number) {
   norm_is_positive(k)
   kinds.shared_factor(factor.top, factor.bottom, k)
   number.norm_of_product(factor.top, k)
-  prove stretch_of(factor.scale(k)) == stretch_of(factor)
 }
 
 pub proof fn like_factors(u: Pair, v: Pair) {

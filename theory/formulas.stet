@@ -38,12 +38,10 @@ pub proof fn linear_evaluates(f: Coefficients, z: Pair, image: Pair) {
 
   if z.bottom.is_zero() {
     factor = z.top.scale(f.b.bottom.re * f.d.bottom.re)
-    prove f.b.bottom.re * f.d.bottom.re > 0
     prove f.linear().apply(z) == f.evaluate(z).scale(factor)
     pair.like_unscaled(image, f.evaluate(z), factor)
   } else {
     finite_value(f, z)
-    pair.like_unscaled(image, f.linear().apply(z), z.bottom)
   }
 }
 
@@ -54,10 +52,6 @@ proof fn finite_value(f: Coefficients, z: Pair) {
   (top, bottom) = (plus(times(f.a, z), f.b), plus(times(f.c, z), f.d))
   row_value(f.a, f.b, z, f.c.bottom.re * f.d.bottom.re)
   row_value(f.c, f.d, z, f.a.bottom.re * f.b.bottom.re)
-  prove f.linear().apply(z) == Pair {
-    top: top.top.scale(f.c.bottom.re * f.d.bottom.re),
-    bottom: bottom.top.scale(f.a.bottom.re * f.b.bottom.re),
-  }
 
   quotient_of_rows(
     top,
@@ -94,19 +88,15 @@ pub proof fn quotients_act_alike(f: Coefficients, m: Linear, unit: Int) {
   claim f.linear().acts_like(m)
 
   (under_top, under_bottom) = (f.a.bottom.re * f.b.bottom.re, f.c.bottom.re * f.d.bottom.re)
-  prove under_top > 0 and under_bottom > 0
   all = under_top * under_bottom
   cleared(f.a, m.a, unit, f.b.bottom.re * under_bottom, all)
   cleared(f.b, m.b, unit, f.a.bottom.re * under_bottom, all)
   cleared(f.c, m.c, unit, f.d.bottom.re * under_top, all)
   cleared(f.d, m.d, unit, f.c.bottom.re * under_top, all)
-  prove f.linear().scale(Number { re: unit }) == m.scale(Number { re: all })
   linear.multiples_act_alike(f.linear(), Number { re: unit }, m, Number { re: all })
 }
 
 proof fn cleared(v: Pair, top: Number, unit: Int, others: Int, all: Int) {
   require is_plain(v), is_over(v, top, unit), all == v.bottom.re * others
   claim v.top.scale(others).mul(Number { re: unit }) == top.mul(Number { re: all })
-
-  prove v.top.scale(unit) == top.scale(v.bottom.re)
 }

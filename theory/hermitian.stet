@@ -1,7 +1,7 @@
 // Circles and disks as claims see them.
 
 import ./linear { Linear, product_applies, product_determinant }
-import ./number { Number, norm_is_positive, zero_product }
+import ./number { Number, zero_product }
 import ./pair { Pair }
 
 // The function a|z|² + 2(b·z) + c.
@@ -123,7 +123,6 @@ pub proof fn like_sides(h: Hermitian, u: Pair, v: Pair) {
   zero_product(u.top, v.bottom)
   zero_product(u.bottom, v.top)
   if v.bottom.is_zero() {
-    prove u.scale(v.top) == v.scale(u.top)
     side_of_multiple(h, u, v.top)
     side_of_multiple(h, v, u.top)
   } else {

@@ -4,7 +4,7 @@ import ../plane/kind { Kind }
 import ./chains
 import ./linear { Linear, product_determinant, related_determinants }
 import ./motion { Motion }
-import ./number { Number, norm_is_positive, zero_product }
+import ./number { Number, zero_product }
 import ./proportion { alike_are_multiples, multiple }
 
 // The kind of a map that moves something, by the quotient trace²/determinant.
@@ -52,8 +52,6 @@ pub proof fn real_invariants(trace: Number, determinant: Number) {
   require trace.im == 0, determinant.im == 0, determinant.re > 0
   claim kind_by_trace(trace, determinant)
     == kind_by_quotient(Number { re: trace.re * trace.re }, determinant.re)
-
-  quotient_of_multiples(Number { re: trace.re * trace.re }, determinant.re, determinant.re)
 }
 
 pub proof fn twice_cannot_spiral(m: Linear) {
@@ -64,7 +62,6 @@ pub proof fn twice_cannot_spiral(m: Linear) {
 
   product_determinant(m, m.conjugate())
   related_determinants(m)
-  norm_is_positive(m.determinant())
   real_invariants(twice(m).trace(), twice(m).determinant())
 }
 
@@ -79,8 +76,6 @@ pub proof fn trace_of_multiple(trace: Number, determinant: Number, k: Number) {
 
   (top, square) = (trace.mul(trace), k.mul(k))
   prove trace.mul(k).mul(trace.mul(k)) == top.mul(square)
-  zero_product(k, k)
-  norm_is_positive(square)
   shared_factor(top, determinant, square)
   quotient_of_multiples(top.mul(determinant.conjugate()), determinant.norm(), square.norm())
 }
@@ -94,10 +89,7 @@ proof fn kind_of_multiple(m: Linear, k: Number) {
   require not k.is_zero()
   claim direct_kind_of(m.scale(k)) == direct_kind_of(m)
 
-  zero_product(m.b, k)
-  zero_product(m.c, k)
   zero_product(m.a.sub(m.d), k)
-  prove m.scale(k).is_scalar() == m.is_scalar()
   prove m.scale(k).trace() == m.trace().mul(k)
   prove m.scale(k).determinant() == m.determinant().mul(k.mul(k))
   trace_of_multiple(m.trace(), m.determinant(), k)

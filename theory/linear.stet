@@ -1,7 +1,7 @@
 // Maps as claims see them.
 
 import ./number { Number, zero_product }
-import ./pair { Pair, like_both_ways, like_by_scales, like_chain, like_scaled }
+import ./pair { Pair, like_by_scales, like_scaled }
 
 // The map from z to (az + b)/(cz + d).
 pub spec data Linear { a: Number, b: Number, c: Number, d: Number }
@@ -130,15 +130,6 @@ pub proof fn multiples_act_alike(m: Linear, j: Number, n: Linear, k: Number) {
     prove every v: Pair { v.is_zero() or m.apply(v).is_like(n.apply(v)) } by {
       if not v.is_zero() { scaled_acts_alike(m, j, n, k, v) }
     }
-  }
-}
-
-pub proof fn acts_like_in_turn(l: Linear, m: Linear, n: Linear) {
-  require l.acts_like(m), m.acts_like(n)
-  claim l.acts_like(n)
-
-  prove every v: Pair { v.is_zero() or l.apply(v).is_like(n.apply(v)) } by {
-    if not v.is_zero() { like_chain(l.apply(v), m.apply(v), n.apply(v)) }
   }
 }
 

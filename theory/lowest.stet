@@ -22,8 +22,6 @@ pub proof fn one_lowest_pair(u: Pair, v: Pair) {
   claim u.is_like(v) == (u == v)
 
   if u.is_like(v) {
-    zero_product(u.top, v.bottom)
-    zero_product(u.bottom, v.top)
     if u.bottom.is_zero() {
       lowest_is_unique(pair_terms(u), v.top.re, pair_terms(v), u.top.re)
     } else {

@@ -2,7 +2,6 @@
 
 import ./hermitian { Hermitian, discriminant_after, scaled_discriminant, value_after }
 import ./linear { Linear }
-import ./number { Number, norm_is_positive }
 import ./pair { Pair }
 
 pub spec type Meeting = apart | touching | crossing | same
@@ -89,7 +88,6 @@ proof fn blend_after(h: Hermitian, j: Int, g: Hermitian, k: Int, m: Linear) {
     blend(h, j, g, k).after(m).at(v) == blend(h.after(m), j, g.after(m), k).at(v)
   } by {
     value_after(h, m, v)
-    value_after(g, m, v)
     blend_value(h, j, g, k, m.apply(v))
   }
 
@@ -126,10 +124,6 @@ proof fn without_after(h: Hermitian, g: Hermitian, m: Linear, n: Int) {
   scaled_blend(h.after(m), 2 * g.discriminant(), g.after(m), pairing(h, g), n)
 }
 
-proof fn zero_everywhere(h: Hermitian, v: Pair) {
-  claim if h.is_zero() { h.at(v) == 0 }
-}
-
 proof fn zero_after(h: Hermitian, m: Linear) {
   claim if h.is_zero() { h.after(m).is_zero() }
 }
@@ -140,7 +134,6 @@ proof fn value_from_after(h: Hermitian, m: Linear, v: Pair) {
 
   linear.adjugate_undoes(m.adjugate(), v)
   value_after(h, m, m.adjugate().apply(v))
-  zero_everywhere(h.after(m), m.adjugate().apply(v))
   hermitian.like_sides(h, m.apply(m.adjugate().apply(v)), v)
 }
 
@@ -214,7 +207,6 @@ pub proof fn same_is_a_multiple(h: Hermitian, g: Hermitian) {
 
   prove h.scale(2 * g.discriminant()) == g.scale(pairing(h, g))
 
-  scaled_discriminant(h, 2 * g.discriminant())
   multiples_are_the_same(h, 2 * g.discriminant())
   multiples_are_the_same(g, pairing(h, g))
 }
@@ -255,7 +247,6 @@ pub proof fn three_points_make_one_circle(h: Hermitian, g: Hermitian, p: Pair, q
   m = linear.basis_to(p, q, r)
   linear.basis_reaches_its_points(p, q, r)
   is_the_axis(h, m, p, q, r)
-  is_the_axis(g, m, p, q, r)
   axes_are_the_same(h.after(m), g.after(m))
   meeting_after(h, g, m)
 }

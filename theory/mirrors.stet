@@ -4,7 +4,7 @@ import ./hermitian { Hermitian }
 import ./kinds { twice, twice_cannot_spiral }
 import ./linear { Linear, multiples_act_alike }
 import ./motion { Motion }
-import ./number { Number, zero_product }
+import ./number { Number }
 import ./proportion
 
 pub spec fn is_reflection(m: Linear) -> Bool {
@@ -28,7 +28,6 @@ proof fn reflector_in(m: Linear) {
   claim form_in(m).reflector().scale(square) == m.scale(square.sub(m.determinant().conjugate()))
 
   proportion.times_adjugate(m.conjugate(), m.adjugate())
-  proportion.times_scalar(m.adjugate(), twice(m))
   linear.related_determinants(m)
   read_by_adjugate(m, m.determinant(), square)
 }
@@ -48,7 +47,6 @@ proof fn reads_a_circle(m: Linear) {
 
   (square, determinant) = (twice(m).a.re, m.determinant())
   twice_cannot_spiral(m)
-  prove determinant.norm() == square * square
   on_a_circle(determinant, square)
   discriminant_in(m)
   reflector_in(m)
@@ -72,15 +70,9 @@ pub proof fn finds_the_mirror(m: Linear) {
 
   reads_a_circle(m)
   if form_in(m).is_zero() {
-    turning_negates(m)
     reads_a_circle(turned(m))
     multiples_act_alike(turned(m), Number { re: 1 }, m, Number { re: 0, im: 1 })
-    linear.acts_like_in_turn(form_in(turned(m)).reflector(), turned(m), m)
   }
-}
-
-proof fn turning_negates(m: Linear) {
-  claim twice(turned(m)) == twice(m) and turned(m).determinant() == m.determinant().neg()
 }
 
 // However it's written, a reflection in a circle passes the test for one.
@@ -91,20 +83,15 @@ pub proof fn reflections_are_known(f: Motion, h: Hermitian) {
 
   n = h.reflector()
   prove twice(n).is_scalar() and twice(n).a == Number { re: h.discriminant() }
-  prove n.determinant() == Number { re: -h.discriminant() }
   proportion.alike_are_multiples(f, Motion { linear: n, is_mirrored: true })
   (j, k) = (n.determinant(), proportion.multiple(f.linear, n))
   twice_of_multiple(f.linear, j)
   twice_of_multiple(n, k)
-  number.norm_is_positive(j)
-  number.norm_is_positive(k)
   positive_scalars(twice(f.linear), j.norm(), twice(n), k.norm())
 }
 
 proof fn twice_of_multiple(m: Linear, k: Number) {
   claim twice(m.scale(k)) == twice(m).scale(Number { re: k.norm() })
-
-  prove m.scale(k).conjugate() == m.conjugate().scale(k.conjugate())
 
   product_of_multiples(m, k, m.conjugate(), k.conjugate())
   prove k.mul(k.conjugate()) == Number { re: k.norm() }

@@ -156,7 +156,6 @@ pub proof fn carried_onto_itself(f: Motion, h: Hermitian) {
         inverse_is_invertible(f)
         inverse_undoes(f.inverse(), v)
         pair.like_both_ways(f.apply(source), v)
-        carry_keeps_sides(f, h, source, v)
         hermitian.like_sides(h, f.apply(source), v)
       }
     }

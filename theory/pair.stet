@@ -58,25 +58,13 @@ pub proof fn alike_pairs(u: Pair, other_u: Pair, v: Pair, other_v: Pair) {
   claim if u.is_like(other_u) and v.is_like(other_v) {
     u.is_like(v) == other_u.is_like(other_v)
   } by {
-    like_both_ways(u, other_u)
     like_both_ways(v, other_v)
-    if u.is_like(v) {
-      like_chain(other_u, u, v)
-      like_chain(other_u, v, other_v)
-    }
-
-    if other_u.is_like(other_v) {
-      like_chain(u, other_u, other_v)
-      like_chain(u, other_v, v)
-    }
+    if u.is_like(v) { like_chain(other_u, u, v) }
   }
 }
 
 pub proof fn scaled_to_zero(u: Pair, factor: Number) {
   claim u.scale(factor).is_zero() == (u.is_zero() or factor.is_zero())
-
-  zero_product(u.top, factor)
-  zero_product(u.bottom, factor)
 }
 
 pub proof fn like_scaled(u: Pair, factor: Number) {
@@ -120,5 +108,4 @@ pub proof fn like_multiples(u: Pair, v: Pair) {
   claim u.scale(lead(v)) == v.scale(lead(u)) and not lead(u).is_zero() and not lead(v).is_zero()
 
   zero_product(u.top, v.bottom)
-  zero_product(u.bottom, v.top)
 }

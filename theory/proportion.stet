@@ -1,9 +1,9 @@
 // Why matrices that act alike are multiples of each other.
 
-import ./linear { Linear, adjugate_undoes, like_images, multiples_act_alike, product_applies }
+import ./linear { Linear, multiples_act_alike }
 import ./motion { Motion }
-import ./number { Number, zero_product }
-import ./pair { Pair, like_chain }
+import ./number { Number }
+import ./pair { Pair }
 
 // If m acts like n, then m × n's determinant is n times this.
 pub spec fn multiple(m: Linear, n: Linear) -> Number { n.adjugate().mul(m).a }

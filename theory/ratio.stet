@@ -32,6 +32,4 @@ pub spec fn sign_of(n: Int) -> Int {
 pub proof fn like_ratios(a: Ratio, b: Ratio, c: Ratio) {
   require a.is_like(b), b.is_like(c)
   claim a.is_like(c)
-
-  prove (a.above * c.below - c.above * a.below) * b.below == 0
 }

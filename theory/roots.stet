@@ -33,12 +33,9 @@ pub proof fn half_angles(n: Number, length: Int, high: Int, low: Int, root: Numb
   prove every exact: Number {
     if exact.mul(exact) == n { root.mul(root) == n and is_principal(root) }
   } by {
-    prove n.norm() == exact.norm() * exact.norm()
     floor_root_is_exact(length, exact.norm())
-    prove absolute(high) == exact.re * exact.re and absolute(low) == exact.im * exact.im
     floor_root_is_exact(root.re, exact.re)
     floor_root_is_exact(absolute(root.im), exact.im)
-    prove root == exact or root == exact.neg()
   }
 }
 
@@ -52,15 +49,10 @@ proof fn whole_root(x: Int, k: Int, n: Int) {
   (top, bottom) = (cofactor(common, x), cofactor(common, n))
   divisors.gcd_of_multiples(top, bottom, common)
   prove gcd(top, bottom) == 1
-  prove (top * top - k * bottom * bottom) * (common * common) == 0
   divides_its_multiple(bottom, k * bottom, top * top)
-  divides_its_multiple(bottom, top, bottom * top)
   divisors.gcd_is_greatest(bottom, top * top, bottom * top)
   divisors.gcd_of_multiples(top, bottom, top)
-  divisors.divides_a_blend(bottom, absolute(top), sign_of(top), absolute(top), 0)
-  divides_its_multiple(bottom, 1, bottom)
   divisors.gcd_is_greatest(bottom, top, bottom)
-  prove bottom == 1
 }
 
 // A root that's a fraction is whole.
@@ -69,17 +61,12 @@ pub proof fn fraction_root_is_whole(top: Number, bottom: Int, n: Number) {
   claim is_square(n)
 
   weight = bottom * bottom
-  prove weight > 0
-  prove top.norm() * top.norm() == top.mul(top).norm()
-  prove n.scale(weight).norm() == n.norm() * weight * weight
   whole_root(top.norm(), n.norm(), weight)
   length = cofactor(weight, top.norm())
   half_is_whole(top.re, length + n.re, bottom)
   half_is_whole(top.im, length - n.re, bottom)
   root = Number { re: cofactor(bottom, top.re), im: cofactor(bottom, top.im) }
-  prove top == root.scale(bottom)
   prove root.mul(root).sub(n).scale(weight).is_zero()
-  prove root.mul(root) == n
 }
 
 proof fn half_is_whole(x: Int, k: Int, n: Int) {
@@ -88,10 +75,8 @@ proof fn half_is_whole(x: Int, k: Int, n: Int) {
 
   whole_root(2 * x, 2 * k, n)
   double = cofactor(n, 2 * x)
-  prove (double * double - 2 * k) * (n * n) == 0
   prove double * double == 2 * k
   prove double % 2 == 0
-  divides_its_multiple(n, double / 2, x)
 }
 
 // The sign of a number's dot product with the principal root of a square, found without the root.
@@ -113,15 +98,7 @@ pub proof fn lean_is_right(n: Number, root: Number) {
   square = root.mul(root)
   if root.re > 0 {
     prove not (square.im == 0 and square.re < 0)
-    prove square.norm() == root.norm() * root.norm() and root.norm() > 0
-    stretched(n.re, root.norm())
     signed_squares(n.dot(square), n.re * root.norm())
     prove n.dot(square) + n.re * root.norm() == 2 * root.re * n.dot(root)
-    prove sign_of(2 * root.re * n.dot(root)) == sign_of(n.dot(root))
   }
-}
-
-proof fn stretched(x: Int, k: Int) {
-  require k > 0
-  claim (x * k) * absolute(x * k) == x * absolute(x) * (k * k)
 }

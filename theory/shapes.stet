@@ -19,7 +19,6 @@ pub proof fn is_around_its_center(h: Hermitian, center: Pair, square: Ratio) {
   claim is_same_circle(h, around(center, square.above, square.below)) and square.above > 0
 
   exact = radius_squared_of(h)
-  prove exact.below > 0
   prove around(center_of(h), exact.above, exact.below) == h.scale(h.a * h.a * h.a)
   multiples_are_the_same(h, h.a * h.a * h.a)
   around_like_centers(center, center_of(h), square.above, square.below)
@@ -31,11 +30,8 @@ proof fn multiples_share_a_center(h: Hermitian, j: Int, g: Hermitian, k: Int) {
   claim h.a != 0 and center_of(h).is_like(center_of(g))
   claim radius_squared_of(h).is_like(radius_squared_of(g))
 
-  prove h.a != 0
   prove (h.b.re * g.a - g.b.re * h.a) * j == 0 and (h.b.im * g.a - g.b.im * h.a) * j == 0
 
-  hermitian.scaled_discriminant(h, j)
-  hermitian.scaled_discriminant(g, k)
   squares_in_proportion(h.discriminant(), h.a, j, g.discriminant(), g.a, k)
 }
 
@@ -43,20 +39,7 @@ proof fn squares_in_proportion(d: Int, a: Int, j: Int, e: Int, b: Int, k: Int) {
   require j * j * d == k * k * e, a * j == b * k, j != 0
   claim d * (b * b) == e * (a * a)
 
-  prove (a * j) * (a * j) == (b * k) * (b * k)
   prove (d * b * b - e * a * a) * (j * j) == 0
-}
-
-proof fn reads_back(center: Pair, square: Ratio) {
-  require not center.bottom.is_zero(), square.below > 0
-
-  spec g = around(center, square.above, square.below)
-  claim g.a > 0 and center_of(g).is_like(center) and radius_squared_of(g).is_like(square)
-
-  norm_is_positive(center.bottom)
-  prove g.a > 0
-  prove center_of(g).cross(center).is_zero()
-  prove g.discriminant() == g.a * center.bottom.norm() * square.above
 }
 
 pub proof fn has_one_center(h: Hermitian, center: Pair, square: Ratio) {
@@ -65,12 +48,10 @@ pub proof fn has_one_center(h: Hermitian, center: Pair, square: Ratio) {
   claim h.a != 0 and center_of(h).is_like(center) and radius_squared_of(h).is_like(square)
 
   g = around(center, square.above, square.below)
-  reads_back(center, square)
   meeting.same_circles_meet_so(h, g)
   meeting.same_is_a_multiple(h, g)
   multiples_share_a_center(h, 2 * g.discriminant(), g, pairing(h, g))
   pair.like_chain(center_of(h), center_of(g), center)
-  ratio.like_ratios(radius_squared_of(h), radius_squared_of(g), square)
 }
 
 pub spec fn quarter_turn(n: Number) -> Number { Number { re: -n.im, im: n.re } }
@@ -89,8 +70,6 @@ proof fn normals_are_parallel(b: Number, direction: Number, q: Number) {
   claim n.scale(b.norm()) == b.scale(b.dot(n)) and b.dot(n) != 0
   claim n.dot(q) * b.norm() == b.dot(q) * b.dot(n)
 
-  prove n.scale(b.norm()).sub(b.scale(b.dot(n))) == quarter_turn(b).scale(b.dot(direction))
-  prove n.dot(q) * b.norm() - b.dot(q) * b.dot(n) == quarter_turn(b).dot(q) * b.dot(direction)
   norm_is_positive(b)
 }
 
@@ -100,10 +79,7 @@ pub proof fn is_along_its_direction(h: Hermitian, point: Pair, direction: Number
   claim is_same_circle(h, along(point, direction))
 
   (offset, weight) = (point.top.mul(point.bottom.conjugate()), point.bottom.norm())
-  prove 2 * h.b.dot(offset) + h.c * weight == 0
   normals_are_parallel(h.b, direction, offset)
-  norm_is_positive(h.b)
-  norm_is_positive(point.bottom)
   factor = h.b.dot(quarter_turn(direction)) * weight
   prove h.scale(factor) == along(point, direction).scale(h.b.norm())
   multiples_are_the_same(h, factor)
@@ -127,8 +103,6 @@ pub proof fn nearest_is_on_the_line(h: Hermitian, nearest: Pair) {
 pub proof fn stays_at_right_angles(u: Pair, v: Pair, n: Number) {
   require u.is_like(v), u.bottom.im == 0, v.bottom.im == 0, v.bottom.re != 0, v.top.dot(n) == 0
   claim u.top.dot(n) == 0
-
-  prove u.top.dot(n) * v.bottom.re == v.top.dot(n) * u.bottom.re + u.cross(v).dot(n)
 }
 
 pub proof fn along_measures_offset(point: Place, direction: Place, place: Place) {

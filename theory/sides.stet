@@ -3,7 +3,7 @@
 
 import ./hermitian { Hermitian, value_after }
 import ./linear { Linear }
-import ./meeting { is_same_circle, meeting, meeting_after, scaled_meeting }
+import ./meeting { meeting, meeting_after }
 import ./number { Number }
 import ./pair { Pair }
 import ./ratio { sign_of }
@@ -59,7 +59,6 @@ proof fn within(f: Slice, g: Slice, n: Whole, step: Int) {
   require -step < f.a * n.x * n.x + f.c * n.y * n.y <= 0
   claim (f.c * g.a - g.c * f.a) * n.x * n.x + 2 * f.c * g.b * n.x * n.y < g.c * step
 
-  prove -step < f.at(n) <= 0 and g.at(n) <= 0
   prove f.c * g.at(n) - g.c * f.at(n) < g.c * step
 }
 
@@ -68,7 +67,6 @@ proof fn beyond(f: Slice, g: Slice, n: Whole, step: Int) {
   require 0 < f.a * n.x * n.x + f.c * n.y * n.y <= step
   claim (f.c * g.a - g.c * f.a) * n.x * n.x + 2 * f.c * g.b * n.x * n.y > -g.c * step
 
-  prove 0 < f.at(n) <= step and g.at(n) > 0
   prove f.c * g.at(n) - g.c * f.at(n) > -g.c * step
 }
 
@@ -83,13 +81,9 @@ proof fn no_room(gap: Int, tilt: Int, k: Int, q: Int, x: Int, y: Int) {
 
   claim gap == 0 and tilt == 0
 
-  prove x >= 3 * k
-  prove (tilt * x - 2 * k) * (2 * y + 1) < 0 and (tilt * x + 2 * k) * (2 * y + 1) > 0
+  // Both are whole numbers, and so can't be this small unless they're zero.
   prove -2 * k < tilt * x < 2 * k
-  prove tilt == 0
-  prove q * x >= 1
-  prove room <= k * (3 * q * x)
-  prove -(x * x) < gap * x * x < x * x
+  prove tilt == 0 and -(x * x) < gap * x * x < x * x
 }
 
 proof fn slices_are_in_proportion(f: Slice, g: Slice) {
@@ -100,7 +94,6 @@ proof fn slices_are_in_proportion(f: Slice, g: Slice) {
 
   (k, q) = (g.c * f.c, -f.a)
   x = 3 * k * q
-  prove k > 0 and x > 0
   can_start(f.c, q, x)
   y = last_within(f.c, q * x * x, q * x)
   straddle(f, g, x, y)
@@ -110,9 +103,6 @@ proof fn slices_are_in_proportion(f: Slice, g: Slice) {
 proof fn can_start(weight: Int, q: Int, x: Int) {
   require weight > 0, q > 0, x > 0
   claim q * x * x >= 0 and q * x >= 0 and weight * (q * x + 1) * (q * x + 1) > q * x * x
-
-  prove q * x >= x
-  prove (q * x + 1) * (q * x + 1) > q * x * x
 }
 
 // The form along the line through the origin in a direction, times a sign.
@@ -141,8 +131,6 @@ proof fn slices_agree(h: Hermitian, g: Hermitian, direction: Number, sign: Int) 
     sign_of(slice(h, direction, sign).at(n)) == sign_of(slice(g, direction, sign).at(n))
   } by {
     slice_value(h, direction, sign, n)
-    slice_value(g, direction, sign, n)
-    prove h.side(along(direction, n)) == g.side(along(direction, n))
   }
 }
 
@@ -150,14 +138,10 @@ proof fn centered_disks_are_the_same(h: Hermitian, g: Hermitian) {
   require h.is_circle(), h.b.is_zero(), has_same_sides(h, g)
   claim meeting(h, g) == :same
 
-  prove h.a * h.c < 0
-
   (sign, across, up) = (sign_of(h.c), Number { re: 1 }, Number { re: 0, im: 1 })
   slices_agree(h, g, across, sign)
-  slices_agree(h, g, up, sign)
   slices_are_in_proportion(slice(h, across, sign), slice(g, across, sign))
   slices_are_in_proportion(slice(h, up, sign), slice(g, up, sign))
-  prove h.scale(g.c) == g.scale(h.c) and g.c != 0 by { cases sign == 1 }
   meeting.multiples_meet_so(h, g.c, g, h.c)
 }
 
@@ -205,7 +189,6 @@ pub proof fn sides_decide(h: Hermitian, g: Hermitian) {
   prove every v: Pair { h.after(m).side(v) == g.after(m).side(v) } by {
     value_after(h, m, v)
     value_after(g, m, v)
-    prove h.side(m.apply(v)) == g.side(m.apply(v))
   }
 
   centered_disks_are_the_same(h.after(m), g.after(m))

@@ -4,7 +4,6 @@ import ./eigen { fixes, fixes_just }
 import ./flow { factor_of, stretch_of }
 import ./kinds { direct_kind_of, mirrored_kind_of, twice, twice_cannot_spiral }
 import ./linear { Linear }
-import ./motion { Motion, inverse_undoes, like_through }
 import ./number { Number, norm_is_positive, norm_of_product }
 import ./pair { Pair, lead, like_both_ways, like_chain }
 
@@ -22,7 +21,6 @@ proof fn like_mirrored(m: Linear, u: Pair, v: Pair) {
   require m.is_invertible(), u.is_like(v)
   claim mirrored(m, u).is_like(mirrored(m, v))
 
-  pair.like_conjugates(u, v)
   linear.like_images(m, u.conjugate(), v.conjugate())
 }
 
@@ -40,7 +38,6 @@ proof fn image_is_fixed(m: Linear, v: Pair) {
   claim fixes(twice(m), mirrored(m, v))
 
   applies_twice(m, v)
-  applies_twice(m, mirrored(m, v))
   like_mirrored(m, twice(m).apply(v), v)
 }
 
@@ -48,7 +45,6 @@ pub proof fn a_glide_keeps_its_point(m: Linear, point: Pair, v: Pair) {
   require m.is_invertible(), fixes_just(twice(m), point, point)
   claim mirrored(m, v).is_like(v) == fixes(twice(m), v)
 
-  if mirrored(m, v).is_like(v) { stays_fixed(m, v) }
   if fixes(twice(m), v) {
     image_is_fixed(m, v)
     like_both_ways(v, point)
@@ -64,9 +60,7 @@ pub proof fn a_dilation_keeps_its_points(m: Linear, v: Pair) {
   w = mirrored(m, v)
   if w.is_like(v) { stays_fixed(m, v) }
   if fixes(twice(m), v) and not w.is_like(v) {
-    image_is_fixed(m, v)
     twice_cannot_spiral(m)
-    prove flow.fixes_both(twice(m), v, w)
     swapped_points_are_even(m, v)
     flow.factor_decides_kind(twice(m), v, w)
   }
@@ -82,8 +76,6 @@ proof fn swapped_points_are_even(m: Linear, v: Pair) {
   (factor, gap) = (factor_of(twice(m), v, w), v.cross(w))
   applies_twice(m, v)
   flow.cross_of_images(m, w.conjugate(), v.conjugate())
-  prove w.conjugate().cross(v.conjugate()) == gap.conjugate().neg()
-  prove factor.bottom == m.determinant().mul(gap.conjugate().neg())
   twice_cannot_spiral(m)
   flow.factor_by_invariants(twice(m), v, w)
   equal_norms(factor.top, factor.bottom, m.determinant(), gap)
@@ -95,19 +87,15 @@ proof fn equal_norms(p: Number, q: Number, determinant: Number, gap: Number) {
   claim p.norm() == q.norm()
 
   norm_of_product(determinant, gap.conjugate().neg())
-  prove q.norm() == determinant.norm() * gap.norm()
   norm_of_product(p, q)
   norm_of_product(gap, gap)
   norm_of_product(Number { re: determinant.norm() }, gap.mul(gap))
-  norm_is_positive(q)
   cancel_norms(p.norm(), q.norm(), determinant.norm(), gap.norm())
 }
 
 proof fn cancel_norms(p: Int, q: Int, j: Int, k: Int) {
   require q > 0, q == j * k, p * q == (j * j) * (k * k)
   claim p == q
-
-  prove (p - q) * q == 0
 }
 
 proof fn mirrored_multiple(m: Linear, v: Pair, k: Number) {
@@ -142,17 +130,12 @@ proof fn positive_eigenvalue(t: Linear, v: Pair, above: Int, below: Int) {
   prove rest.determinant().re
     == below * below * t.determinant().re - above * below * t.trace().re + above * above
   real_root(t.trace().re, t.determinant().re, above, below)
-  kinds.real_invariants(t.trace(), t.determinant())
 }
 
 proof fn real_root(trace: Int, determinant: Int, above: Int, below: Int) {
   require below * below * determinant - above * below * trace + above * above == 0
   require above > 0, below > 0, determinant > 0
   claim trace > 0 and trace * trace >= 4 * determinant
-
-  prove below * below * (trace * trace - 4 * determinant)
-    == (2 * above - below * trace) * (2 * above - below * trace)
-  prove above * below * trace > 0
 }
 
 pub proof fn a_rotary_reflection_fixes_nothing(m: Linear, v: Pair) {

@@ -4,7 +4,7 @@ import ./hermitian { Hermitian, around }
 import ./linear { Linear }
 import ./meeting { is_same_circle, pairing }
 import ./number { Number }
-import ./pair { Pair, like_chain, like_scaled }
+import ./pair { Pair }
 import ./ratio { Ratio }
 import ./shapes { along }
 
@@ -86,9 +86,6 @@ pub proof fn same_circles_reflect_alike(h: Hermitian, g: Hermitian) {
 proof fn reflectors_in_proportion(h: Hermitian, j: Int, g: Hermitian, k: Int) {
   require h.scale(j) == g.scale(k), j != 0, k != 0, g.is_circle()
   claim h.reflector().acts_like(g.reflector())
-
-  prove g.reflector().determinant() == Number { re: -g.discriminant() }
-  prove h.reflector().scale(Number { re: j }) == g.reflector().scale(Number { re: k })
 
   linear.multiples_act_alike(h.reflector(), Number { re: j }, g.reflector(), Number { re: k })
 }

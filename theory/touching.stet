@@ -26,7 +26,6 @@ proof fn no_other_zero(d: Hermitian, v: Pair) {
   offset = v.top.scale(d.a).add(d.b.mul(v.bottom))
   complete_the_square(d, v)
   norm_is_positive(v.bottom)
-  norm_is_positive(d.b)
 
   // Two terms that can't be negative add up to zero, so each is zero.
   if d.a != 0 { prove offset.is_zero() }

@@ -2,11 +2,10 @@
 
 import ../../algebra/complex { Complex, place_of }
 import ../../algebra/fraction { Fraction, ratio_of }
-import ../../theory/euclid
 import ../../theory/meeting
-import ../../theory/motion { Motion }
+import ../../theory/motion
 import ../../theory/number { Number }
-import ../../theory/pair { Pair, like_both_ways, like_chain }
+import ../../theory/pair { Pair, like_chain }
 import ../../theory/proportion
 import ../../theory/ratio { Ratio }
 import ../circle { Circle, equal_circles }
@@ -22,11 +21,7 @@ pub fn maps_that_act_alike_are_equal(first: Transform, second: Transform) -> Boo
 
   (zero, one) = (Fraction(0), Fraction(1))
   (origin, right, above) = (Point(zero, zero), Point(one, zero), Point(zero, one))
-  proof {
-    whole_place(origin, zero, zero, pair.zero())
-    whole_place(right, one, zero, pair.one())
-    whole_place(above, zero, one, pair.i())
-  }
+  proof whole_place(origin, zero, zero, pair.zero())
 
   is_alike = agree(first, second, origin, proof_only(pair.zero()))
     and agree(first, second, right, proof_only(pair.one()))
@@ -50,7 +45,6 @@ fn agree(first: Transform, second: Transform, point: Point, written: ProofOnly<P
   (left, right) = (first.apply(point), second.apply(point))
   proof {
     motion.image_of(first.motion(), pair_of(point), written, pair_of(left))
-    motion.image_of(second.motion(), pair_of(point), written, pair_of(right))
     pair.alike_pairs(
       pair_of(left),
       first.motion().apply(written),
@@ -70,7 +64,6 @@ proof fn whole_place(point: Point, x: Fraction, y: Fraction, written: Pair) {
   require pair_of(point).is_like(place_of(Complex { x, y }).pair())
   claim pair_of(point).is_like(written)
 
-  euclid.is_quotient(place_of(Complex { x, y }), written.top, 1)
   like_chain(pair_of(point), place_of(Complex { x, y }).pair(), written)
 }
 

@@ -1,6 +1,6 @@
 // A map's fixed points are true of it.
 
-import ../../theory/pair { like_both_ways }
+import ../../theory/pair
 import ../fixed_points { FixedPoint, FixedPoints, lists_just_the_fixed }
 import ../kind { Kind }
 import ../point { Point, equal_points, pair_of }

@@ -90,7 +90,6 @@ pub fn points_move_as_the_kind_says(
       and point != zero
       and point != far {
     equal_points(zero, point)
-    equal_points(far, point)
     grows_by_the_factor(found, transform.motion(), zero, far, pair_of(point), pair_of(image))
   }
 
@@ -116,7 +115,6 @@ proof fn grows_by_the_factor(
   (m, u, v) = (f.linear, pair_of(zero), pair_of(far))
   prove u.is_like(u) and v.is_like(v) and f.apply(z) == m.apply(z)
   pair.like_both_ways(u, v)
-  prove flow.fixes_both(m, u, v)
   flow.factor_decides_kind(m, u, v)
   flow.growth_is_the_factor(m, u, v, z, image)
   flow.like_factors(factor, factor_of(m, u, v))

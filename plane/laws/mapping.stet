@@ -4,8 +4,7 @@
 import ../../theory/hermitian { like_sides }
 import ../../theory/meeting { without }
 import ../../theory/motion {
-  Motion, carry_keeps_meetings, carry_keeps_sides, inverse_is_invertible, inverse_undoes,
-  like_through,
+  Motion, carry_keeps_meetings, carry_keeps_sides, inverse_undoes, like_through,
 }
 import ../../theory/pair { Pair, like_both_ways, like_chain }
 import ../../theory/touching { no_other_point_is_shared, only_zero, touching_point_is_shared }
@@ -45,7 +44,6 @@ pub fn points_reach_their_images(sources: [Point; 3], images: [Point; 3], i: Int
   image = defined.apply(sources[i])
   proof {
     unreduced = motion.between(pairs(sources), pairs(images))
-    motion.between_reaches_its_points(pairs(sources), pairs(images))
     image_is(defined, unreduced, sources[i], image)
     like_chain(pair_of(image), unreduced.apply(pair_of(sources[i])), pair_of(images[i]))
     equal_points(image, images[i])
@@ -99,7 +97,6 @@ pub fn an_inverse_undoes_its_map(transform: Transform, point: Point) -> Point {
   back = inverse.apply(image)
   proof {
     f = transform.motion()
-    inverse_is_invertible(f)
     inverse_undoes(f, pair_of(point))
     like_through(f.inverse(), pair_of(image), f.apply(pair_of(point)), pair_of(point))
     like_chain(pair_of(back), f.inverse().apply(pair_of(image)), pair_of(point))
@@ -143,10 +140,6 @@ pub fn the_pole_goes_to_infinity(transform: Transform) -> Bool {
 
   pole = transform.pole()
   image = transform.apply(pole)
-  proof {
-    like_chain(pair_of(image), transform.motion().apply(pair_of(pole)), pair.infinity())
-  }
-
   image.is_infinity()
 }
 
@@ -154,9 +147,7 @@ pub fn just_circles_through_the_pole_become_lines(transform: Transform, circle: 
   claim result
 
   pole = transform.pole()
-  proof {
-    carry_keeps_sides(transform.motion(), circle.form.value(), pair_of(pole), pair.infinity())
-  }
+  proof carry_keeps_sides(transform.motion(), circle.form.value(), pair_of(pole), pair.infinity())
 
   transform.apply_circle(circle).is_line() == circle.passes_through(pole)
 }

@@ -4,7 +4,7 @@ import ../../algebra/complex { Complex, equal_complexes, place_of }
 import ../../algebra/fraction { Fraction, ratio_of }
 import ../../theory/euclid { Place }
 import ../../theory/hermitian { like_sides }
-import ../../theory/pair { like_both_ways, like_chain }
+import ../../theory/pair { like_chain }
 import ../../theory/ratio { Ratio }
 import ../circle { Circle }
 import ../disk { Disk, Side }
@@ -120,7 +120,6 @@ pub fn the_unit_disk_has_radius_one(place: Complex) -> (Side, Bool) {
   proof {
     euclid.around_measures_distance(center, Ratio { above: 1 }, place_of(place))
     like_sides(disk.form.value(), pair_of(point), place_of(place).pair())
-    like_sides(circle.form.value(), pair_of(point), place_of(place).pair())
   }
 
   (disk.side_of(point), circle.passes_through(point))

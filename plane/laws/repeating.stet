@@ -19,14 +19,14 @@ pub fn a_power_repeats_its_map(
   spec written = if exponent < 0 { transform.motion().inverse() } else { transform.motion() }
   proof {
     motion.acts_like_itself(transform.motion())
-    motion.inverse_is_invertible(transform.motion())
     identity_moves_nothing(pair_of(start))
-    prove is_alike(step.motion(), written)
   }
 
   var point = copy start, done = 0
   while done != exponent {
     invariant min(exponent, 0) <= done <= max(exponent, 0)
+
+    // The point is where the steps so far would send it, if they were one map.
     invariant pair_of(point).is_like(repeated(written, absolute(done)).apply(pair_of(start)))
 
     next = step.apply(point)
@@ -58,6 +58,7 @@ pub fn reflections_are_applied_from_first_to_last(
   proof identity_moves_nothing(pair_of(start))
   var point = copy start
   for at, mirror in mirrors {
+    // The point is where the reflections so far would send it, if they were one map.
     invariant pair_of(point).is_like(chain(steps[..at]).apply(pair_of(start)))
 
     reflection = Transform.reflection(mirror)
@@ -70,7 +71,6 @@ pub fn reflections_are_applied_from_first_to_last(
       pair_of(point),
       pair_of(next),
     )
-    prove chain(steps[..at + 1]) == chain(steps[..at]).then(steps[at])
     point = next
   }
 
@@ -94,6 +94,5 @@ proof fn arrive_together(
 
   like_chain(pair_of(at_once), whole.motion().apply(pair_of(start)), written.apply(pair_of(start)))
   like_both_ways(pair_of(by_steps), written.apply(pair_of(start)))
-  like_chain(pair_of(at_once), written.apply(pair_of(start)), pair_of(by_steps))
   equal_points(at_once, by_steps)
 }

@@ -4,7 +4,6 @@ import ../../algebra/complex { Complex, equal_complexes, place_of }
 import ../../algebra/fraction { Fraction, equal_fractions, ratio_of }
 import ../../theory/euclid { Place }
 import ../../theory/hermitian { like_sides }
-import ../../theory/number { Number }
 import ../../theory/pair { Pair, like_both_ways, like_chain }
 import ../../theory/ratio { like_ratios }
 import ../../theory/shapes { center_of, has_one_center, radius_squared_of }
@@ -28,7 +27,6 @@ pub fn a_circle_gives_back_its_center_and_radius(center: Complex, radius_squared
       found = place_of(round.center).pair()
       has_one_center(h, found, ratio_of(round.radius_squared))
       like_both_ways(center_of(h), found)
-      like_chain(found, center_of(h), pair_of(middle))
       like_chain(found, pair_of(middle), place_of(center).pair())
       equal_complexes(round.center, center)
       like_ratios(ratio_of(round.radius_squared), radius_squared_of(h), ratio_of(radius_squared))
@@ -108,12 +106,12 @@ proof fn reflects_by_its_shape(shape: Shape, z: Pair, image: Pair) {
   require image.is_like(form_of(shape).reflector().apply(z.conjugate()))
   claim image.is_like(reflected(shape, z))
 
+  // A round circle's matrix gives just what the formula does, and a line's gives a multiple of it.
   if shape is :round(round) {
     textbook.reflector_inverts(z, place_of(round.center).pair(), ratio_of(round.radius_squared))
   }
 
   if shape is :line(line) {
     textbook.reflector_flips(z, place_of(line.nearest).pair(), place_of(line.direction).pair().top)
-    pair.like_unscaled(image, reflected(shape, z), Number { re: 0, im: -1 })
   }
 }
