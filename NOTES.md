@@ -26,6 +26,8 @@
 ## Other rules
 - A disk includes its edge. `side_of` tells the edge from the inside.
 - A circle needs a finite center and a positive radius, so a single point isn't one.
+- A circle has all its real points, even those that no Point can name. So x² + y² = 3 and
+  x² + y² = 7 aren't equal, though neither passes through any Point.
 - `Circle.line` counts infinity as its third point, and so refuses it as a repeat.
 - A disk can't be chosen by a point on its edge, and a formula with ad = bc is refused.
 - No reflections at all give the identity, and so does a power of 0.

@@ -53,22 +53,61 @@ The demo draws a fisheye view, a tiling and a chart: `stet run demo/main.stet > 
 
 ## What's proved
 These hold for all maps, mirrored or not, and all points, including infinity. They're about calls
-that return. The claims are in plane/laws/ and on the functions themselves.
-- `from_points` and `Circle.through` are refused exactly when a point is repeated. Otherwise the map
-  sends each point to its image, and the circle passes through all three.
-- A reflection leaves just the points of its circle in place.
-- A composed map applies its two parts in turn, and an inverse undoes its map.
+that return, and they rest on the claims of `big`'s arithmetic. The claims are in plane/laws/ and on
+the functions themselves.
+
+**Your numbers**
+- A Fraction has the value of the numerator and denominator that made it. `add`, `sub`, `mul`, `div`
+  and `compare` are exact.
+- A Point gives back the coordinates that made it.
+- A Circle has just the points at its radius from its center, and its `shape` has that center and
+  the square of that radius. A Disk has just the points within its radius, or on the side that you
+  chose, and includes its edge.
+- Any circle or line has just the points of its `shape`.
+- A map does what its formula says, and `formula` gives one that makes an equal map.
+- A definition is refused exactly when it repeats a point, its radius isn't positive, its center is
+  infinity, its chosen point is on the edge or its ad equals its bc.
+
+**Equality**
+- Maps are `==` exactly when they send every point to the same place. Fractions and points are `==`
+  exactly when their values are, and disks when every point is on the same side of both.
+- Circles are `==` exactly when their shapes are, and when `contact` says that they're the same. Two
+  that share three points are `==`.
+
+**Mapping**
+- `from_points` sends each point to its image, and `Circle.through` and `line` pass through theirs.
+- A reflection sends every point where the textbook's formula does, and leaves just the points of
+  its circle in place.
+- A composed map applies its two parts in turn, and an inverse undoes its map. A power repeats its
+  map or its inverse, and `from_reflections` applies each reflection from the first to the last.
 - A point is on a circle, or on a given side of a disk, exactly when its image is on the image.
 - Circles touch after mapping exactly when they did before. Those that are said to touch share the
   point that's reported and no other Point, and those said to be apart share none.
 - The pole is sent to infinity, and a circle becomes a line exactly when it passes through the pole.
-- No point enters or leaves a disk that a map is said to preserve.
+- `preserves` is true exactly when every point's image is on the same side of the disk as the point.
 
-In these proofs, two points are the same if they stand for the same quotient. That they're then `==`
-is only tested, as it is for maps, circles and disks, though the greatest common divisor that it rests
-on is proved.
+**Kinds and fixed points**
+- A Point stays in place exactly when it's among the `fixed_points`, and their form matches the kind.
+  So if they're given as irrational, no Point is fixed.
+- The kind is the one that the textbook's test of trace and determinant gives. Just the identity has
+  the kind `identity`, and just reflections in a circle have `reflection`, and give that circle back.
+- If a map isn't mirrored and has two rational fixed points, it turns and stretches every other
+  point around them just as its kind says. In a flow, each moves toward the one that attracts.
+- If they're irrational, both solve the equation of that map's fixed points.
+- A glide or dilating reflection has the same `fixed_points` as its square, which isn't mirrored.
 
-Also only tested, mostly against textbook formulas on generated input, are powers, lists of
-reflections, where a reflection sends other points, kinds and fixed points. So is that `preserves`
-recognizes every disk that's preserved, and that circles said to cross or to be the same really are.
-So are Fractions, text, and the conversions to and from coordinates, radii, shapes and formulas.
+**Panics.** None of the package's own indexes, sums or conditions can fail, apart from `Fraction(n, 0)`.
+It has two calls of `panic`, both in reading a literal such as "3/4", which your build has checked.
+
+## What's only tested
+These are tested, mostly against textbook formulas on generated input.
+- That every call ends. No size is limited, so one can also run out of time or memory.
+- How points move around fixed points that are irrational. Their kind, and which one attracts, are
+  proved to follow the same tests as for rational ones.
+- That a dilating reflection fixes each irrational point itself, and doesn't swap the two.
+- How near `approximate` comes.
+- That circles said to cross really do. It's proved that they aren't equal, and so share at most two
+  Points.
+- Which Refusal is given, all text and parsing, the conversions to and from floats, and using values
+  as keys.
+- That a line's `direction` is (1, slope) or (0, 1), and that a formula's c or d is 1.
