@@ -216,7 +216,11 @@ pub fn Circle.contact(self, other: Circle) -> Contact {
 }
 
 // Whether the two have exactly one point in common.
-pub fn Circle.touches(self, other: Circle) -> Bool { @contact(other) is :touching(_) }
+pub fn Circle.touches(self, other: Circle) -> Bool {
+  claim result == (meeting.meeting(@form.value(), other.form.value()) == :touching)
+
+  @contact(other) is :touching(_)
+}
 
 pub fn Circle.shape(self) -> Shape {
   claim is_same_circle(@form.value(), form_of(result))
