@@ -81,8 +81,10 @@ the functions themselves.
 - A composed map applies its two parts in turn, and an inverse undoes its map. A power repeats its
   map or its inverse, and `from_reflections` applies each reflection from the first to the last.
 - A point is on a circle, or on a given side of a disk, exactly when its image is on the image.
-- Circles touch after mapping exactly when they did before. Those that are said to touch share the
-  point that's reported and no other Point, and those said to be apart share none.
+- `contact` and `touches` say that circles and lines cross, touch or are apart just as their
+  distances, radii and directions call for. Those that touch share the point that's reported and no
+  other Point.
+- Circles touch after mapping exactly when they did before.
 - The pole is sent to infinity, and a circle becomes a line exactly when it passes through the pole.
 - `preserves` is true exactly when every point's image is on the same side of the disk as the point.
 
@@ -106,8 +108,6 @@ These are tested, mostly against textbook formulas on generated input.
   proved to follow the same tests as for rational ones.
 - That a dilating reflection fixes each irrational point itself, and doesn't swap the two.
 - How near `approximate` comes.
-- That circles said to cross really do. It's proved that they aren't equal, and so share at most two
-  Points.
 - Which Refusal is given, all text and parsing, the conversions to and from floats, and using values
   as keys.
 - That a line's `direction` is (1, slope) or (0, 1), and that a formula's c or d is 1.

@@ -6,6 +6,9 @@ import ./samples { AnyCircle, AnyTransform, at }
 fn known_pairs() -> List<(Circle, Circle, Contact)> {
   (unit, level) = (Circle.unit(), Circle.line(at(0, 1), at(1, 1)))
   hair = Fraction(1, Int.max_value())
+
+  // This circle passes through no Point, so it shares none with those that it crosses.
+  irrational = Circle.with_radius_squared(at(0, 0), "3")
   [
     (unit, Circle(at(3, 4), "4"), :touching(Point("3/5", "4/5"))),
     (unit, Circle(at(3, 4), "6"), :touching(Point("-3/5", "-4/5"))),
@@ -16,6 +19,9 @@ fn known_pairs() -> List<(Circle, Circle, Contact)> {
     (unit, level, :touching(at(0, 1))),
     (level, Circle.line(at(0, 5), at(1, 5)), :touching(Point.infinity())),
     (level, Circle.line(at(0, 5), at(1, 6)), :crossing),
+    (irrational, level, :crossing),
+    (irrational, Circle(at(2, 0), "1"), :crossing),
+    (irrational, Circle(at(3, 0), "1"), :apart),
   ]
 }
 

@@ -86,7 +86,7 @@ proof fn sum_of_squares(across: Ratio, up: Ratio, gap: Number, a: Number, b: Num
     == Ratio { above: gap.norm(), below: a.norm() * b.norm() }
 }
 
-proof fn distance_by_pairs(a: Place, b: Place) {
+pub proof fn distance_by_pairs(a: Place, b: Place) {
   claim a.distance_squared(b).above == a.pair().cross(b.pair()).norm()
   claim a.distance_squared(b).below == a.pair().bottom.norm() * b.pair().bottom.norm()
 
