@@ -94,7 +94,6 @@ proof fn then_alike(both: Motion, f: Motion, g: Motion, other_f: Motion, other_g
   } by {
     if not v.is_zero() {
       then_applies(f, g, v)
-      inverse_undoes(other_f, v)
       motion.like_through(g, f.apply(v), other_f.apply(v), other_g.apply(other_f.apply(v)))
     }
   }

@@ -76,8 +76,6 @@ proof fn slack_decides(h: Hermitian, g: Hermitian, product: Ratio, excess: Ratio
   claim sign_of(overlap(h, g)) == slack.sign()
 
   prove slack.above == product.below * overlap(h, g)
-  prove slack.below > 0
-  sign_of_multiple(overlap(h, g), product.below)
 }
 
 proof fn rounds_by_numbers(
@@ -205,6 +203,8 @@ pub proof fn lines_overlap(p: Place, a: Place, q: Place, b: Place) {
     == by_directions(a, b)
 
   (u, v) = (p.pair(), q.pair())
+
+  // The overlap is made of both discriminants and the pairing.
   along_discriminant(u, a.pair().top)
   along_discriminant(v, b.pair().top)
   pairing_of_lines(u, a.pair().top, v, b.pair().top)

@@ -52,6 +52,7 @@ pub proof fn leaves_no_remainder(factor: Int, n: Int, quotient: Int, remainder: 
   require absolute(remainder) < absolute(factor)
   claim remainder == 0
 
+  // The factor divides the remainder too, which is smaller than it.
   divides_a_blend(factor, n, 1, factor, -quotient)
 }
 

@@ -156,6 +156,8 @@ proof fn root_of_quotient(w: Number, u: Number, n: Number) {
   claim is_square(n)
 
   (top, back) = (w.mul(u.conjugate()), u.conjugate().mul(u.conjugate()))
+
+  // Multiplying by the conjugate makes the denominator real.
   prove n.mul(u.mul(u)).mul(back) == n.scale(u.norm() * u.norm())
   fraction_root_is_whole(top, u.norm(), n)
 }

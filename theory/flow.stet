@@ -147,7 +147,6 @@ proof fn stretch_by_root(factor: Pair, trace: Number, root: Number, gap: Number)
   require factor.bottom.scale(2) == trace.sub(root).mul(gap)
   claim stretch_of(factor) == sign_of(trace.dot(root))
 
-  norm_is_positive(gap)
   prove factor.top.scale(2).norm() - factor.bottom.scale(2).norm()
     == 4 * trace.dot(root) * gap.norm()
 }

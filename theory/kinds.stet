@@ -62,6 +62,8 @@ pub proof fn twice_cannot_spiral(m: Linear) {
 
   product_determinant(m, m.conjugate())
   related_determinants(m)
+
+  // The square's trace is real and its determinant is positive, which leaves no room for a spiral.
   real_invariants(twice(m).trace(), twice(m).determinant())
 }
 

@@ -22,6 +22,7 @@ pub proof fn one_lowest_pair(u: Pair, v: Pair) {
   claim u.is_like(v) == (u == v)
 
   if u.is_like(v) {
+    // Infinity has no bottom to scale by, so its top is used.
     if u.bottom.is_zero() {
       lowest_is_unique(pair_terms(u), v.top.re, pair_terms(v), u.top.re)
     } else {

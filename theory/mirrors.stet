@@ -28,7 +28,6 @@ proof fn reflector_in(m: Linear) {
   claim form_in(m).reflector().scale(square) == m.scale(square.sub(m.determinant().conjugate()))
 
   proportion.times_adjugate(m.conjugate(), m.adjugate())
-  linear.related_determinants(m)
   read_by_adjugate(m, m.determinant(), square)
 }
 
@@ -94,7 +93,6 @@ proof fn twice_of_multiple(m: Linear, k: Number) {
   claim twice(m.scale(k)) == twice(m).scale(Number { re: k.norm() })
 
   product_of_multiples(m, k, m.conjugate(), k.conjugate())
-  prove k.mul(k.conjugate()) == Number { re: k.norm() }
 }
 
 proof fn product_of_multiples(m: Linear, j: Number, n: Linear, k: Number) {

@@ -38,8 +38,6 @@ proof fn multiples_share_a_center(h: Hermitian, j: Int, g: Hermitian, k: Int) {
 proof fn squares_in_proportion(d: Int, a: Int, j: Int, e: Int, b: Int, k: Int) {
   require j * j * d == k * k * e, a * j == b * k, j != 0
   claim d * (b * b) == e * (a * a)
-
-  prove (d * b * b - e * a * a) * (j * j) == 0
 }
 
 pub proof fn has_one_center(h: Hermitian, center: Pair, square: Ratio) {
@@ -69,8 +67,6 @@ proof fn normals_are_parallel(b: Number, direction: Number, q: Number) {
   spec n = quarter_turn(direction)
   claim n.scale(b.norm()) == b.scale(b.dot(n)) and b.dot(n) != 0
   claim n.dot(q) * b.norm() == b.dot(q) * b.dot(n)
-
-  norm_is_positive(b)
 }
 
 pub proof fn is_along_its_direction(h: Hermitian, point: Pair, direction: Number) {

@@ -186,6 +186,8 @@ pub proof fn sides_decide(h: Hermitian, g: Hermitian) {
   m = centering(h, off)
   centering_centers(h, off)
   hermitian.circle_after(h, m)
+
+  // Both disks are moved by one map, so they still have the same sides.
   prove every v: Pair { h.after(m).side(v) == g.after(m).side(v) } by {
     value_after(h, m, v)
     value_after(g, m, v)

@@ -47,7 +47,6 @@ pub proof fn a_glide_keeps_its_point(m: Linear, point: Pair, v: Pair) {
 
   if fixes(twice(m), v) {
     image_is_fixed(m, v)
-    like_both_ways(v, point)
     like_chain(mirrored(m, v), point, v)
   }
 }
@@ -88,7 +87,6 @@ proof fn equal_norms(p: Number, q: Number, determinant: Number, gap: Number) {
 
   norm_of_product(determinant, gap.conjugate().neg())
   norm_of_product(p, q)
-  norm_of_product(gap, gap)
   norm_of_product(Number { re: determinant.norm() }, gap.mul(gap))
   cancel_norms(p.norm(), q.norm(), determinant.norm(), gap.norm())
 }

@@ -37,6 +37,8 @@ pub fn circles_meet_as_their_distances_say(a: Circle, b: Circle) -> (Shape, Shap
   (first, second) = (a.shape(), b.shape())
   proof {
     (h, g) = (form_of(first), form_of(second))
+
+    // Each circle in turn is replaced by the equation of its shape.
     prove meeting(a.form.value(), b.form.value()) == meeting(h, b.form.value())
     prove meeting(h, b.form.value()) == meeting(h, g)
     overlap_decides(h, g)

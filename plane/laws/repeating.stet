@@ -55,7 +55,6 @@ pub fn reflections_are_applied_from_first_to_last(
   claim result.0 == result.1
 
   spec steps = mirrors.map(mirror => reflection_in(mirror))
-  proof identity_moves_nothing(pair_of(start))
   var point = copy start
   for at, mirror in mirrors {
     // The point is where the reflections so far would send it, if they were one map.
