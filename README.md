@@ -50,6 +50,7 @@ The demo draws a fisheye view, a tiling and a chart: `stet run demo/main.stet > 
 - No size is limited, so limit the digits and exponents that you take from outside. With small
   coordinates a call takes a few microseconds. But most maps' digits grow in step with a power's
   exponent, and the time with its square: 10,000 takes tenths of a second, and 300,000 about a minute.
+  Later calls on such a map are slow too: its `fixed_points` can take ten times as long as the power.
 
 ## What's proved
 These hold for all maps, mirrored or not, and all points, including infinity. They're about calls
