@@ -1,14 +1,7 @@
 # Notes
 
 ## Open questions about the spec
-- **Is a single reflection a map?** Strictly, only an even number of reflections makes a Möbius
-  transformation. We take any number. An odd number gives a *mirrored* map, which does all that the
-  others do, and has four kinds of its own. Three points and their images give the map that isn't
-  mirrored.
-- **Does "preserves a disk" mean onto or into?** We take onto. A map that shrinks a disk into
-  itself doesn't preserve it, and nor does one that keeps its edge but swaps the two sides.
-- **Do parallel lines touch?** We say that they do, at infinity, since they're the images of
-  circles that touch. A circle doesn't touch itself.
+None.
 
 ## Rules that must always hold
 1. A map sends my three points to the images that I gave, and a definition is refused exactly when
@@ -22,8 +15,19 @@
 6. A circle becomes a line precisely when it passes through the point that's sent to infinity.
 7. What I'm told about a map is true of it: its kind, its fixed points, and whether it preserves my
    disk.
+8. A point is on an arc exactly when its image is on the arc's image, which runs from the start's
+   image to the end's. Infinity is no exception.
+9. What I'm told about arcs is true of all their real points, so mapping everything never changes
+   whether they overlap, how many points they share, or whether one lies within a disk.
+10. A geodesic stays in its disk, and its image is the geodesic between the images of its ends, in
+    the disk's image.
 
 ## Other rules
+- Any number of reflections makes a map, and an odd number gives a *mirrored* one. Three points and
+  their images give the map that isn't mirrored.
+- "Preserves a disk" means onto. A map that shrinks a disk into itself doesn't preserve it, and nor
+  does one that keeps its edge but swaps the two sides.
+- Parallel lines touch at infinity. A circle doesn't touch itself.
 - A disk includes its edge. `side_of` tells the edge from the inside.
 - A circle needs a finite center and a positive radius, so a single point isn't one.
 - A circle has all its real points, even those that no Point can name. So x² + y² = 3 and
@@ -35,3 +39,19 @@
   count as loxodromic, as they do in some books.
 - `Fraction(n, 0)` is the caller's bug, and panics. `of`, `parse` and `div` return none instead, and
   the string "1/0" doesn't compile.
+- No size is limited, and none is to be.
+
+### Arcs
+- An arc runs along a circle or line from its start to a different end. It includes both, and all
+  the real points between. It may start at, end at or pass through infinity.
+- Arcs are equal exactly when they have the same start, end and points, so none equals its reverse.
+- A complement goes from the same start to the same end, the other way round.
+- An arc through three points is refused as their circle would be, and a segment as its line would.
+- A geodesic is the arc in a disk whose circle meets the edge at right angles. Its ends may be on the
+  edge. A repeat is refused first, and then a start, or else an end, that's outside the disk.
+- An arc that reaches a disk's edge, or runs along it, can still lie within the disk.
+- Arcs that share a stretch just overlap, even if they share a lone point too. Otherwise every shared
+  point is given once, in order along the first arc. Ends, infinity and points of touching count. A
+  point is given with a square root only if no Point is equal to it.
+- Clockwise is as seen with the y axis pointing up. Exactly half a circle isn't more than half.
+- A ray's direction is the way of travel: its line's direction, or the negative of that.
