@@ -8,6 +8,7 @@ must only panic explicitly
 
 import ./algebra/complex
 import ./algebra/fraction
+import ./plane/arc
 import ./plane/circle
 import ./plane/disk
 import ./plane/fixed_points
@@ -27,6 +28,7 @@ pub type Line = circle.Line
 pub type Contact = circle.Contact
 pub type Disk = disk.Disk
 pub type Side = disk.Side
+pub type Arc = arc.Arc
 pub type Transform = transform.Transform
 pub type Formula = transform.Formula
 pub type Kind = kind.Kind

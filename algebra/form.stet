@@ -34,6 +34,11 @@ pub fn Form.unit() -> Form {
   Form { a: Integer.from_int(1), b: Gaussian(0), c: Integer.from_int(-1) }
 }
 
+// Returns -2y, whose inside is above the x axis.
+pub fn Form.upper_half() -> Form {
+  Form { a: Integer.from_int(0), b: Gaussian(0, -1), c: Integer.from_int(0) }
+}
+
 // Returns |z - center|² - radius², scaled to clear its denominators. The center has to be finite.
 pub fn Form.around(center: Vector, radius_squared: Fraction) -> Form {
   claim result.value() == hermitian.around(
@@ -56,8 +61,7 @@ pub fn Form.around(center: Vector, radius_squared: Fraction) -> Form {
 pub fn Form.through(first: Vector, second: Vector, third: Vector) -> Form {
   claim result.value() == hermitian.through(first.value(), second.value(), third.value())
 
-  upper_half = Form { a: Integer.from_int(0), b: Gaussian(0, -1), c: Integer.from_int(0) }
-  upper_half.after(Matrix.sending_basis_to(first, second, third).adjugate())
+  Form.upper_half().after(Matrix.sending_basis_to(first, second, third).adjugate())
 }
 
 // The function's value at a point, times a positive number.

@@ -5,7 +5,7 @@ import big { Integer }
 import ../theory/divisors { divides }
 import ../theory/number { Number }
 import ../theory/roots { half_angles, is_principal, is_square, lean }
-import ./integers { divide_exactly, sign, square_root }
+import ./integers { common_factor, divide_exactly, sign, square_root }
 
 pub data Gaussian { re: Integer, im: Integer }
 
@@ -66,6 +66,13 @@ pub fn Gaussian.shrink(self, factor: Integer) -> Gaussian {
   claim result.value().mul(Number { re: factor.value() }) == @value()
 
   Gaussian { re: divide_exactly(@re, factor), im: divide_exactly(@im, factor) }
+}
+
+// Returns the number in the same direction whose parts have no common factor.
+pub fn Gaussian.reduced(self) -> Gaussian {
+  proved require not @value().is_zero()
+
+  @shrink(common_factor([@re, @im]))
 }
 
 // The dot product of the two numbers, taken as arrows in the plane.

@@ -22,6 +22,10 @@ pub fn Vector.conjugate(self) -> Vector {
   Vector { top: @top.conjugate(), bottom: @bottom.conjugate() }
 }
 
+pub fn Vector.scale(self, factor: Gaussian) -> Vector {
+  Vector { top: @top.mul(factor), bottom: @bottom.mul(factor) }
+}
+
 // This is zero exactly when the two stand for the same point.
 pub fn Vector.cross(self, other: Vector) -> Gaussian {
   claim result.value() == @value().cross(other.value())

@@ -36,6 +36,12 @@ pub fn cross_ratio(z: Point, points: [Point; 3]) -> Point {
   over(times(gap(z, p), gap(q, r)), times(gap(z, r), gap(q, p)))
 }
 
+// Whether a point is on the arc from the first of three, by way of the second, to the third.
+pub fn is_on_arc(points: [Point; 3], z: Point) -> Bool {
+  ratio = cross_ratio(z, points).coordinates() else return true
+  ratio.y.sign() == 0 and ratio.x.sign() >= 0
+}
+
 // The two differences that involve infinity cancel each other.
 fn gap(a: Point, b: Point) -> Complex {
   if (a.coordinates(), b.coordinates()) is (some(from), some(to)) { return minus(from, to) }

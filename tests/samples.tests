@@ -1,6 +1,6 @@
 // Plain values that tests can generate, and the geometry that they stand for.
 
-import mobius { Circle, Complex, Disk, Fraction, Kind, Point, Transform }
+import mobius { Arc, Circle, Complex, Disk, Fraction, Kind, Point, Transform }
 import ./model
 
 // The ranges are small so that points often coincide, line up or land on a circle.
@@ -87,6 +87,19 @@ pub fn AnyDisk.disk(self) -> Disk {
   inner = corners.first_where(point => not edge.passes_through(point)) else panic("one is off it")
   disk = Disk.bounded_by(edge, inner)
   if @is_opposite { disk.opposite() } else { disk }
+}
+
+// The top half of the unit circle, from right to left.
+pub fn top() -> Arc { Arc.through(at(1, 0), at(0, 1), at(-1, 0)) }
+
+pub data AnyArc { triple: AnyTriple }
+
+// The start, a point on the way and the end.
+pub fn AnyArc.points(self) -> [Point; 3] { @triple.different_points() }
+
+pub fn AnyArc.arc(self) -> Arc {
+  [start, via, end] = @points()
+  Arc.through(start, via, end)
 }
 
 // Every map is one of these simple ones, seen through some other map.

@@ -1,0 +1,25 @@
+// An arc as two vectors, so that lines and infinity need no cases of their own.
+
+import ./form { Form }
+import ./gaussian { Gaussian }
+import ./matrix { Matrix }
+import ./vector { Vector }
+
+// Stands for the points x × end + y × start, for all real x and y that aren't negative. So x/y runs
+// from 0 at the start to infinity at the end.
+pub data Span { start: Vector, end: Vector }
+
+// Returns another span with the same ends. Each angle of `turn` gives a different one.
+pub fn Span.turned(self, turn: Gaussian) -> Span { Span { start: @start, end: @end.scale(turn) } }
+
+// A point's x/y, times a positive number, which is zero at both ends. It's real on the span's
+// circle, and positive on the span itself. Turning the span by it gives the one through the point.
+pub fn Span.bearing(self, vector: Vector) -> Gaussian {
+  vector.cross(@start).mul(@end.cross(vector).conjugate())
+}
+
+// Returns the form of the span's circle. Its inside is on the left of someone who follows the span.
+pub fn Span.left_side(self) -> Form {
+  matrix = Matrix { a: @end.top, b: @start.top, c: @end.bottom, d: @start.bottom }
+  Form.upper_half().after(matrix.adjugate())
+}
