@@ -9,6 +9,7 @@ must only panic explicitly
 import ./algebra/complex
 import ./algebra/fraction
 import ./plane/arc
+import ./plane/arc_shape
 import ./plane/circle
 import ./plane/disk
 import ./plane/fixed_points
@@ -29,6 +30,10 @@ pub type Contact = circle.Contact
 pub type Disk = disk.Disk
 pub type Side = disk.Side
 pub type Arc = arc.Arc
+pub type ArcShape = arc_shape.ArcShape
+pub type RoundArc = arc_shape.RoundArc
+pub type Ends = arc_shape.Ends
+pub type Ray = arc_shape.Ray
 pub type Transform = transform.Transform
 pub type Formula = transform.Formula
 pub type Kind = kind.Kind

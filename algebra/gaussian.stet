@@ -98,6 +98,9 @@ pub fn Gaussian.straightener(self) -> Gaussian {
   if @im.is_zero() { Gaussian(@re.sign()) } else { @conjugate() }
 }
 
+// Whether the real part is positive, or if that's zero, the imaginary part isn't negative.
+pub fn Gaussian.is_principal(self) -> Bool { (sign(@re), sign(@im)) >= (0, 0) }
+
 // Returns the principal square root, with each part rounded toward zero. That's the root whose real
 // part is positive, or if that's zero, whose imaginary part is.
 pub fn Gaussian.sqrt_truncated(self) -> Gaussian {

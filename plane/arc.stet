@@ -4,6 +4,7 @@ import ../algebra/gaussian { Gaussian }
 import ../algebra/integers { sign }
 import ../algebra/span { Span }
 import ../algebra/vector { Vector }
+import ./arc_shape { ArcShape, shape_of }
 import ./circle { Circle }
 import ./point { Point }
 import ./refusal { Refusal, refuse_repeats }
@@ -20,6 +21,10 @@ pub type Arc {
 }
 
 Arc is Equal
+
+pub Arc is Shown {
+  fn text(self) -> Text { "{@shape()}" }
+}
 
 internal fn Arc.span(self) -> Span { plain_span(@start, @end).turned(@turn) }
 
@@ -51,6 +56,9 @@ pub fn Arc.segment(start: Point, end: Point) -> Arc fails Refusal {
 
 // Returns the circle or line that the arc is a part of.
 pub fn Arc.circle(self) -> Circle { Circle.of_form(@span().left_side()) }
+
+// Says which of five forms the arc has, with what's needed to draw it.
+pub fn Arc.shape(self) -> ArcShape { shape_of(self) }
 
 // Whether a point is on the arc, as both of its ends are.
 pub fn Arc.has(self, point: Point) -> Bool {

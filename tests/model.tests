@@ -1,7 +1,7 @@
 // The textbook's formulas, on fractions and with a special case for infinity. They share nothing
 // with the package's matrices.
 
-import mobius { Complex, Formula, Fraction, Point, Shape }
+import mobius { ArcShape, Complex, Formula, Fraction, Point, Shape }
 
 pub fn plus(a: Complex, b: Complex) -> Complex { Complex { x: a.x.add(b.x), y: a.y.add(b.y) } }
 
@@ -56,6 +56,30 @@ pub fn side(shape: Shape, point: Point) -> Int {
     :round(round) => length_squared(minus(z, round.center)).compare(round.radius_squared)
     :line(line) => times(minus(z, line.nearest), conjugate(line.direction)).y.sign()
   }
+}
+
+// Returns 1 if z is on the left of the way from one place to another, and -1 if it's on the right.
+pub fn turning(from: Complex, to: Complex, z: Complex) -> Int {
+  times(minus(z, from), conjugate(minus(to, from))).y.sign()
+}
+
+// Whether a point would be inked by someone who drew an arc's shape.
+pub fn is_on_shape(shape: ArcShape, point: Point) -> Bool {
+  z = point.coordinates() else return shape is not :round(_) | :segment(_)
+  match shape {
+    :round(arc) => side(:round(arc.circle), point) == 0
+      and turning(arc.start, arc.end, z) != if arc.is_clockwise { -1 } else { 1 }
+    :segment(ends) => points_along(minus(z, ends.start), minus(ends.end, z))
+    :through_infinity(ends) => points_along(minus(z, ends.start), minus(z, ends.end))
+    :ray_from(ray) => points_along(minus(z, ray.point), ray.direction)
+    :ray_to(ray) => points_along(minus(ray.point, z), ray.direction)
+  }
+}
+
+// Whether two arrows point the same way, or either is zero.
+fn points_along(a: Complex, b: Complex) -> Bool {
+  product = times(a, conjugate(b))
+  product.y.sign() == 0 and product.x.sign() >= 0
 }
 
 // Counts the points that two different circles share, by comparing distances with radii.

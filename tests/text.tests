@@ -1,6 +1,6 @@
 // No claim covers text, or which Refusal is given.
 
-import mobius { Circle, Complex, Disk, Formula, Point, Refusal, Transform }
+import mobius { Arc, Circle, Complex, Disk, Formula, Point, Refusal, Transform }
 import ./samples { at, basis_to }
 
 fn refusal_of(define: fn() fails Refusal) -> Text {
@@ -17,6 +17,13 @@ test "each refusal says what's wrong" {
   expect refusal_of(() => {
     _ = Transform.from_formula(Formula { a: one, b: one, c: one, d: one })
   }) == "ad equals bc, so the formula can't be undone"
+}
+
+test "an arc's refusal names the point" {
+  expect refusal_of(() => { _ = Arc.through(at(1, 0), at(0, 1), at(1, 0)) })
+    == "the point (1, 0) is repeated"
+  expect refusal_of(() => { _ = Arc.segment(at(0, 0), Point.infinity()) })
+    == "the point infinity is repeated"
 }
 
 expect "{Circle.unit().contact(Circle(at(3, 0), "1"))}" == "apart"
