@@ -1,5 +1,5 @@
 // Möbius transformations as exact values, which compose and invert, and act on points, circles,
-// lines and disks. Start with `Transform.from_points` or `Transform.from_reflections`.
+// lines, disks and arcs. Start with `Transform.from_points` or `Transform.from_reflections`.
 
 pub module
 

@@ -9,6 +9,9 @@ import ./vector { Vector }
 // from 0 at the start to infinity at the end.
 pub data Span { start: Vector, end: Vector }
 
+// A point on the way, where x/y is 1.
+pub fn Span.middle(self) -> Vector { @start.add(@end) }
+
 // Returns another span with the same ends. Each angle of `turn` gives a different one.
 pub fn Span.turned(self, turn: Gaussian) -> Span { Span { start: @start, end: @end.scale(turn) } }
 

@@ -22,6 +22,11 @@ pub fn Vector.conjugate(self) -> Vector {
   Vector { top: @top.conjugate(), bottom: @bottom.conjugate() }
 }
 
+// Adds the tops and the bottoms, and not the quotients.
+pub fn Vector.add(self, other: Vector) -> Vector {
+  Vector { top: @top.add(other.top), bottom: @bottom.add(other.bottom) }
+}
+
 pub fn Vector.scale(self, factor: Gaussian) -> Vector {
   Vector { top: @top.mul(factor), bottom: @bottom.mul(factor) }
 }

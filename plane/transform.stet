@@ -3,6 +3,7 @@
 import ../algebra/complex { Complex, over_one_denominator, place_of, quotient }
 import ../algebra/form { Form }
 import ../algebra/matrix { Matrix, equal_matrices }
+import ../algebra/vector { Vector }
 import ../theory/chains { chain, is_alike, is_joined, repeated, repeats_add }
 import ../theory/divisors { absolute }
 import ../theory/formulas { Coefficients }
@@ -13,6 +14,7 @@ import ../theory/meeting { is_same_circle, is_same_disk }
 import ../theory/motion { Motion }
 import ../theory/pair
 import ../theory/proportion
+import ./arc { Arc }
 import ./circle { Circle }
 import ./disk { Disk, equal_disks }
 import ./fixed_points { FixedPoints, describes, fixed_points_of }
@@ -283,9 +285,14 @@ pub fn Transform.power(self, exponent: Int) -> Transform {
 pub fn Transform.apply(self, point: Point) -> Point {
   claim result.vector.value().is_like(@motion().apply(point.vector.value()))
 
-  vector = if @is_mirrored { point.vector.conjugate() } else { point.vector }
-  proof linear.adjugate_undoes(@matrix.value(), vector.value())
-  Point.of_vector(@matrix.apply(vector))
+  proof motion.inverse_undoes(@motion(), point.vector.value())
+  Point.of_vector(@apply_vector(point.vector))
+}
+
+fn Transform.apply_vector(self, vector: Vector) -> Vector {
+  claim result.value() == @motion().apply(vector.value())
+
+  if @is_mirrored { @matrix.apply(vector.conjugate()) } else { @matrix.apply(vector) }
 }
 
 // Returns the image of a circle or a line. It's a line exactly when the circle passes through
@@ -301,6 +308,11 @@ pub fn Transform.apply_disk(self, disk: Disk) -> Disk {
   claim is_same_disk(result.form.value(), @motion().carry(disk.form.value()))
 
   Disk.of_form(@apply_form(disk.form))
+}
+
+// Returns an arc's image, which runs from the start's image to the end's.
+pub fn Transform.apply_arc(self, arc: Arc) -> Arc {
+  Arc.by_way_of(@apply(arc.start), @apply_vector(arc.span().middle()), @apply(arc.end))
 }
 
 // Whether the disk's image is the whole of that same disk, and not a part of it or its opposite.
