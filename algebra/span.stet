@@ -3,6 +3,7 @@
 import ./form { Form }
 import ./gaussian { Gaussian }
 import ./matrix { Matrix }
+import ./quadratic { Quadratic }
 import ./vector { Vector }
 
 // Stands for the points x × end + y × start, for all real x and y that aren't negative. So x/y runs
@@ -25,4 +26,10 @@ pub fn Span.bearing(self, vector: Vector) -> Gaussian {
 pub fn Span.left_side(self) -> Form {
   matrix = Matrix { a: @end.top, b: @start.top, c: @end.bottom, d: @start.bottom }
   Form.upper_half().after(matrix.adjugate())
+}
+
+// Returns a form's values at all of the span's points.
+pub fn Span.values_of(self, form: Form) -> Quadratic {
+  (a, c) = (form.at(@end), form.at(@start))
+  Quadratic { b: form.at(@middle()).sub(a).sub(c), a, c }
 }

@@ -6,6 +6,7 @@ import ../algebra/span { Span }
 import ../algebra/vector { Vector }
 import ./arc_shape { ArcShape, shape_of }
 import ./circle { Circle }
+import ./disk { Disk }
 import ./point { Point }
 import ./refusal { Refusal, refuse_repeats }
 
@@ -64,6 +65,11 @@ pub fn Arc.shape(self) -> ArcShape { shape_of(self) }
 pub fn Arc.has(self, point: Point) -> Bool {
   bearing = @span().bearing(point.vector)
   sign(bearing.im) == 0 and sign(bearing.re) >= 0
+}
+
+// Whether every real point of the arc is inside a disk or on its edge.
+pub fn Arc.lies_within(self, disk: Disk) -> Bool {
+  not @span().values_of(disk.form).is_ever_positive()
 }
 
 // Returns the arc with the same points that goes from this one's end to its start.
