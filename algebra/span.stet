@@ -23,9 +23,16 @@ pub fn Span.bearing(self, vector: Vector) -> Gaussian {
 }
 
 // Returns the form of the span's circle. Its inside is on the left of someone who follows the span.
-pub fn Span.left_side(self) -> Form {
-  matrix = Matrix { a: @end.top, b: @start.top, c: @end.bottom, d: @start.bottom }
-  Form.upper_half().after(matrix.adjugate())
+pub fn Span.left_side(self) -> Form { Form.upper_half().after(@matrix().adjugate()) }
+
+// Returns the turn that makes this a geodesic, if both of its ends are in the form's disk. Seen
+// with the span as the positive x axis, the form's b is then real and negative. Real means that
+// the edge crosses the axis at right angles, and negative that the span is on its inside.
+pub fn Span.geodesic_turn(self, form: Form) -> Gaussian { form.after(@matrix()).b.neg() }
+
+// The map that sends each x/y to its point.
+fn Span.matrix(self) -> Matrix {
+  Matrix { a: @end.top, b: @start.top, c: @end.bottom, d: @start.bottom }
 }
 
 // Returns a form's values at all of the span's points.

@@ -55,6 +55,15 @@ pub fn Arc.segment(start: Point, end: Point) -> Arc fails Refusal {
   Arc.of_turn(start, end, Gaussian(1))
 }
 
+// Returns the arc in a disk between two of its points whose circle meets the edge at right angles.
+// The ends may be on the edge. It fails if they're the same, or else if one is outside the disk.
+pub fn Arc.geodesic(disk: Disk, start: Point, end: Point) -> Arc fails Refusal {
+  if start == end { fail :repeated_point(start) }
+  if not disk.has(start) { fail :point_outside(start) }
+  if not disk.has(end) { fail :point_outside(end) }
+  Arc.of_turn(start, end, plain_span(start, end).geodesic_turn(disk.form))
+}
+
 // Returns the circle or line that the arc is a part of.
 pub fn Arc.circle(self) -> Circle { Circle.of_form(@span().left_side()) }
 

@@ -9,6 +9,7 @@ pub type Refusal =
   | center_at_infinity
   | point_on_edge(Point)
   | constant_formula
+  | point_outside(Point)
 
 pub Refusal is Shown {
   fn text(self) -> Text {
@@ -18,6 +19,7 @@ pub Refusal is Shown {
       :center_at_infinity => "a center can't be at infinity"
       :point_on_edge(point) => "the point {point} is on the edge, so it doesn't choose a side"
       :constant_formula => "ad equals bc, so the formula can't be undone"
+      :point_outside(point) => "the point {point} is outside the disk"
     }
   }
 }

@@ -102,6 +102,16 @@ pub fn shared_points(first: Shape, second: Shape) -> Int {
   }
 }
 
+pub fn are_at_right_angles(first: Shape, second: Shape) -> Bool {
+  match (first, second) {
+    (:line(a), :line(b)) => times(a.direction, conjugate(b.direction)).x.sign() == 0
+    (:round(round), :line(line)) | (:line(line), :round(round)) =>
+      side(:line(line), Point.at(round.center)) == 0
+    (:round(a), :round(b)) =>
+      length_squared(minus(a.center, b.center)) == a.radius_squared.add(b.radius_squared)
+  }
+}
+
 pub fn reflect(mirror: Shape, point: Point) -> Point {
   match mirror {
     :round(round) => {

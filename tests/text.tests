@@ -24,6 +24,10 @@ test "an arc's refusal names the point" {
     == "the point (1, 0) is repeated"
   expect refusal_of(() => { _ = Arc.segment(at(0, 0), Point.infinity()) })
     == "the point infinity is repeated"
+  expect refusal_of(() => { _ = Arc.geodesic(Disk.unit(), at(2, 0), at(3, 0)) })
+    == "the point (2, 0) is outside the disk"
+  expect refusal_of(() => { _ = Arc.geodesic(Disk.unit(), at(2, 0), at(2, 0)) })
+    == "the point (2, 0) is repeated"
 }
 
 expect "{Circle.unit().contact(Circle(at(3, 0), "1"))}" == "apart"
