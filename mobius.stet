@@ -13,6 +13,7 @@ import ./plane/arc_shape
 import ./plane/circle
 import ./plane/disk
 import ./plane/fixed_points
+import ./plane/intersection
 import ./plane/kind
 import ./plane/point
 import ./plane/refusal
@@ -34,6 +35,7 @@ pub type ArcShape = arc_shape.ArcShape
 pub type RoundArc = arc_shape.RoundArc
 pub type Ends = arc_shape.Ends
 pub type Ray = arc_shape.Ray
+pub type Intersection = intersection.Intersection
 pub type Transform = transform.Transform
 pub type Formula = transform.Formula
 pub type Kind = kind.Kind

@@ -7,9 +7,39 @@ import ./integers { sign }
 // value at the span's start, and a at the end.
 pub data Quadratic { a: Integer, b: Integer, c: Integer }
 
+// Says which zero is meant: 1 for the one where the values rise as x/y grows, -1 for the one where
+// they fall, and 0 for one where they just touch zero.
+pub type Slope = Int where -1 <= it <= 1
+
+pub fn Quadratic.is_zero(self) -> Bool { @a.is_zero() and @b.is_zero() and @c.is_zero() }
+
 pub fn Quadratic.discriminant(self) -> Integer { @b.mul(@b).sub(@a.mul(@c).mul_int(4)) }
 
 // If neither end is positive, it would have to rise from the start and cross zero twice.
 pub fn Quadratic.is_ever_positive(self) -> Bool {
   sign(@a) > 0 or sign(@c) > 0 or sign(@b) > 0 and sign(@discriminant()) > 0
+}
+
+// The slope at each of its zeros, even those where x/y is negative. If the span has both, they're
+// in its order.
+pub fn Quadratic.slopes(self) -> List<Slope> {
+  match sign(@discriminant()) {
+    -1 => []
+    0 => [0]
+    else => if sign(@b) > 0 { [1, -1] } else { [-1, 1] }
+  }
+}
+
+// Whether the zero with one of those slopes is on the span, where x/y isn't negative. That x/y is
+// (root - b)/2a and also -2c/(root + b), where the discriminant's root has the slope's sign.
+pub fn Quadratic.has_zero(self, slope: Slope) -> Bool {
+  (a, b, c) = (sign(@a), sign(@b), sign(@c))
+  if slope == 0 { a * b <= 0 } else if b == slope { c != slope } else { a != -slope }
+}
+
+// Returns the x and y of the zero that goes with one square root of the discriminant.
+pub fn Quadratic.zero(self, root: Integer) -> (Integer, Integer) {
+  x = root.sub(@b)
+  if x.is_zero() and @a.is_zero() { return (@c.mul_int(-2), root.add(@b)) }
+  (x, @a.mul_int(2))
 }

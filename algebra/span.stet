@@ -1,5 +1,6 @@
 // An arc as two vectors, so that lines and infinity need no cases of their own.
 
+import big { Integer }
 import ./form { Form }
 import ./gaussian { Gaussian }
 import ./matrix { Matrix }
@@ -9,6 +10,10 @@ import ./vector { Vector }
 // Stands for the points x × end + y × start, for all real x and y that aren't negative. So x/y runs
 // from 0 at the start to infinity at the end.
 pub data Span { start: Vector, end: Vector }
+
+pub fn Span.at(self, x: Integer, y: Integer) -> Vector {
+  @end.scale(Gaussian.real(x)).add(@start.scale(Gaussian.real(y)))
+}
 
 // A point on the way, where x/y is 1.
 pub fn Span.middle(self) -> Vector { @start.add(@end) }
@@ -25,6 +30,10 @@ pub fn Span.bearing(self, vector: Vector) -> Gaussian {
 // Returns the form of the span's circle. Its inside is on the left of someone who follows the span.
 pub fn Span.left_side(self) -> Form { Form.upper_half().after(@matrix().adjugate()) }
 
+// Returns the form that's zero at both ends, positive on the span and negative on the rest of its
+// circle.
+pub fn Span.far_side(self) -> Form { @turned(Gaussian(0, 1)).left_side() }
+
 // Returns the turn that makes this a geodesic, if both of its ends are in the form's disk. Seen
 // with the span as the positive x axis, the form's b is then real and negative. Real means that
 // the edge crosses the axis at right angles, and negative that the span is on its inside.
@@ -39,4 +48,11 @@ fn Span.matrix(self) -> Matrix {
 pub fn Span.values_of(self, form: Form) -> Quadratic {
   (a, c) = (form.at(@end), form.at(@start))
   Quadratic { b: form.at(@middle()).sub(a).sub(c), a, c }
+}
+
+// Returns the point that's halfway, in a straight line, between the two where the values are zero.
+pub fn Span.between_zeros(self, values: Quadratic) -> Vector {
+  Quadratic { a, b, c } = values
+  (first, second) = (@at(b.neg(), a.mul_int(2)), @at(c.mul_int(2), b.neg()))
+  first.scale(@start.bottom).add(second.scale(@end.bottom))
 }

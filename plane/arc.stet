@@ -7,6 +7,7 @@ import ../algebra/vector { Vector }
 import ./arc_shape { ArcShape, shape_of }
 import ./circle { Circle }
 import ./disk { Disk }
+import ./intersection { Intersection, intersection_of }
 import ./point { Point }
 import ./refusal { Refusal, refuse_repeats }
 
@@ -80,6 +81,10 @@ pub fn Arc.has(self, point: Point) -> Bool {
 pub fn Arc.lies_within(self, disk: Disk) -> Bool {
   not @span().values_of(disk.form).is_ever_positive()
 }
+
+// Says that two arcs overlap, or else gives every real point that they share, in order along this
+// one. Ends, infinity and points of touching count.
+pub fn Arc.intersection(self, other: Arc) -> Intersection { intersection_of(self, other) }
 
 // Returns the arc with the same points that goes from this one's end to its start.
 pub fn Arc.reverse(self) -> Arc { Arc.of_turn(@end, @start, @turn.conjugate()) }
