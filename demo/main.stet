@@ -1,8 +1,8 @@
 // Prints an SVG picture of a fisheye view, a hyperbolic tiling and a Smith chart. Everything is
-// exact until the last step, which rounds a circle to floats in order to draw it.
+// exact until the last step, which rounds a circle or an arc to floats in order to draw it.
 
 import markup
-import mobius { Circle, Complex, Disk, Fraction, Point, Transform }
+import mobius { Arc, Circle, Complex, Disk, Fraction, Point, RoundCircle, Transform }
 
 fn at(x: Int, y: Int) -> Point { Point(Fraction(x), Fraction(y)) }
 
@@ -22,14 +22,15 @@ fn fisheye() -> List<Circle> {
 }
 
 // The walls of a square whose corners are on the rim, reflected in one another again and again.
-fn tiling() -> List<Circle> {
-  var newest = [at(1, 1), at(-1, 1), at(-1, -1), at(1, -1)].map(center => Circle(center, "1"))
-  mirrors = newest.map(wall => Transform.reflection(wall))
+fn tiling() -> List<Arc> {
+  corners = [at(1, 0), at(0, 1), at(-1, 0), at(0, -1)]
+  var newest = List.filled_by(4, i => Arc.geodesic(Disk.unit(), corners[i], corners[(i + 1) % 4]))
+  mirrors = newest.map(wall => Transform.reflection(wall.circle()))
 
-  // Circles are exact, so a Set knows a wall that's been reached before.
+  // Arcs are exact, so a Set knows a wall that's been reached before.
   var walls = Set.of(newest)
   for _ in 0..5 {
-    images = newest.flat_map(wall => mirrors.map(mirror => mirror.apply_circle(wall)))
+    images = newest.flat_map(wall => mirrors.map(mirror => mirror.apply_arc(wall)))
     newest = images.filter(wall => not walls.has(wall))
     walls.extend(newest)
   }
@@ -60,12 +61,16 @@ fn pixels(place: Complex) -> (F64, F64) {
   (x * scale, -y * scale)
 }
 
+fn radius_in_pixels(round: RoundCircle) -> Text {
+  square = round.radius_squared.to_float() else panic("no radius is huge")
+  (square.sqrt() * scale).to_fixed(2)
+}
+
 fn draw(circle: Circle) -> Html {
   match circle.shape() {
     :round(round) => {
       (x, y) = pixels(round.center)
-      radius = (round.radius_squared.to_float() else panic("no radius is huge")).sqrt() * scale
-      "<circle cx='{x.to_fixed(2)}' cy='{y.to_fixed(2)}' r='{radius.to_fixed(2)}'/>"
+      "<circle cx='{x.to_fixed(2)}' cy='{y.to_fixed(2)}' r='{radius_in_pixels(round)}'/>"
     }
     :line(line) => {
       ((x, y), (dx, dy)) = (pixels(line.nearest), pixels(line.direction))
@@ -74,10 +79,34 @@ fn draw(circle: Circle) -> Html {
   }
 }
 
-fn panel(position: Int, title: Str, color: Str, circles: [Circle]) -> Html {
+fn path_point(place: Complex) -> Text {
+  (x, y) = pixels(place)
+  "{x.to_fixed(2)} {y.to_fixed(2)}"
+}
+
+fn draw_arc(arc: Arc) -> Html {
+  path = match arc.shape() {
+    :round(round) => {
+      radius = radius_in_pixels(round.circle)
+      flags = "{Int(round.is_more_than_half)} {Int(round.is_clockwise)}"
+      "M {path_point(round.start)} A {radius} {radius} 0 {flags} {path_point(round.end)}"
+    }
+    :segment(ends) => "M {path_point(ends.start)} L {path_point(ends.end)}"
+    :through_infinity(_) | :ray_from(_) | :ray_to(_) => panic("these arcs are in the unit disk")
+  }
+
+  "<path d='{path}'/>"
+}
+
+// Whole circles reach past the rim, so they're cut off there.
+fn clipped(circles: [Circle]) -> Html {
+  "<g clip-path='url(#disk)'>{circles.map(circle => draw(circle))}</g>"
+}
+
+fn panel(position: Int, title: Str, color: Str, drawing: Html) -> Html {
   """
     <g transform="translate({210 + 420 * position} 210)" fill="none" stroke="{color}">
-      <g clip-path="url(#disk)">{circles.map(circle => draw(circle))}</g>
+      {drawing}
       <g stroke-width="2">{draw(Disk.unit().edge())}</g>
       <text y="225" fill="{color}" stroke="none" text-anchor="middle">{title}</text>
     </g>
@@ -85,13 +114,14 @@ fn panel(position: Int, title: Str, color: Str, circles: [Circle]) -> Html {
 }
 
 fn main() {
+  walls: Html = "{tiling().map(wall => draw_arc(wall))}"
   picture: Html = """
     <svg xmlns="http://www.w3.org/2000/svg" viewBox="0 0 1260 455" font-family="sans-serif">
       <rect width="1260" height="455" fill="white"/>
       <clipPath id="disk">{draw(Circle.unit())}</clipPath>
-      {panel(0, "A fisheye view", "teal", fisheye())}
-      {panel(1, "A hyperbolic tiling", "indigo", tiling())}
-      {panel(2, "A Smith chart", "firebrick", smith_chart())}
+      {panel(0, "A fisheye view", "teal", clipped(fisheye()))}
+      {panel(1, "A hyperbolic tiling", "indigo", walls)}
+      {panel(2, "A Smith chart", "firebrick", clipped(smith_chart()))}
     </svg>
     """
 
