@@ -1,10 +1,10 @@
 // Runs the built package on many small values and on a few huge ones, and prints the times.
 
-import mobius { Circle, Disk, Fraction, Point, Transform }
+import mobius { Arc, Circle, Disk, Fraction, Point, Refusal, Transform }
 
 fn at(x: Int, y: Int) -> Point { Point(Fraction(x), Fraction(y)) }
 
-fn timed(name: Str, holds: fn() -> Bool) {
+fn timed(name: Str, holds: fn() -> Bool fails Refusal) {
   start = Clock.monotonic()
   if not holds() { panic("wrong answer: {name}") }
   Console.print("{name}: {Clock.monotonic() - start}")
@@ -28,6 +28,10 @@ fn count_symmetries(depth: Int) -> Int {
   }
 
   seen.size
+}
+
+fn shared_count(first: Arc, second: Arc) -> Int? {
+  if first.intersection(second) is :points(points) { points.size } else { none }
 }
 
 fn main() {
@@ -68,4 +72,29 @@ fn main() {
   timed("touching circles under it", () => {
     huge.apply_circle(first).contact(huge.apply_circle(second)) == :touching(huge.apply(at(0, 1)))
   })
+
+  top = Arc.through(at(1, 0), at(0, 1), at(-1, 0))
+  timed("10,000 segments across an arc", () => {
+    for i in 1..=10_000 {
+      level = Arc.segment(Point("-2", Fraction(i, 10_001)), Point("2", Fraction(i, 10_001)))
+      if shared_count(spiral.apply_arc(top), spiral.apply_arc(level)) != 2 { return false }
+    }
+
+    true
+  })
+
+  large = spiral.power(1_000)
+  timed("a geodesic under a power of 1,000", () => {
+    wall = large.apply_arc(Arc.geodesic(Disk.unit(), at(1, 0), at(0, 1)))
+    disk = large.apply_disk(Disk.unit())
+    wall == Arc.geodesic(disk, wall.start, wall.end)
+      and wall.lies_within(disk)
+      and wall.shape() is :round(_)
+  })
+
+  level = Arc.segment(Point("-2", "1/2"), Point("2", "1/2"))
+  timed(
+    "irrational crossings under it",
+    () => shared_count(large.apply_arc(top), large.apply_arc(level)) == 2,
+  )
 }
