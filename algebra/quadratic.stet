@@ -1,7 +1,7 @@
 // What a form comes to along a span.
 
 import big { Integer }
-import ./integers { sign }
+import ./integers { common_factor, divide_exactly, sign }
 
 // Stands for the function ax² + bxy + cy², where x and y are real and aren't negative. So c is its
 // value at the span's start, and a at the end.
@@ -42,4 +42,14 @@ pub fn Quadratic.zero(self, root: Integer) -> (Integer, Integer) {
   x = root.sub(@b)
   if x.is_zero() and @a.is_zero() { return (@c.mul_int(-2), root.add(@b)) }
   (x, @a.mul_int(2))
+}
+
+// Returns the one with the same signs and zeros that has no common factor.
+pub fn Quadratic.reduced(self) -> Quadratic {
+  factor = common_factor([@a, @b, @c])
+  Quadratic {
+    a: divide_exactly(@a, factor),
+    b: divide_exactly(@b, factor),
+    c: divide_exactly(@c, factor),
+  }
 }

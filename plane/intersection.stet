@@ -56,7 +56,7 @@ fn point_at_zero(span: Span, values: Quadratic, slope: Slope) -> FixedPoint {
   square = values.discriminant()
   root = square_root(square.magnitude).to_integer()
   if not root.mul(root).sub(square).is_zero() {
-    return :irrational(surd_at_zero(span, values, slope))
+    return :irrational(surd_at_zero(span, values.reduced(), slope))
   }
 
   (x, y) = values.zero(root.mul_int(slope))
