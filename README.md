@@ -29,6 +29,45 @@ fn main() {
 }
 ```
 
+An `Arc` is a piece of a circle or a line. To draw one, match on its `shape`.
+
+```stet
+import geometry/mobius { Arc, Complex, Disk, Point, Transform }
+
+fn main() {
+  // A matching chart, and a sweep that it bends.
+  chart = Transform.from_points(
+    [Point.origin(), Point("1", "0"), Point.infinity()],
+    [Point("-1", "0"), Point.origin(), Point("1", "0")],
+  )
+  sweep = chart.apply_arc(Arc.segment(Point("1", "-1"), Point("1", "1")))
+  Console.print("{sweep.lies_within(Disk.unit())}")  // true
+  Console.print(svg_path(sweep) else "endless")      // M 0.2 0.4 A 0.5 0.5 0 0 1 0.2 -0.4
+
+  level = Arc.segment(Point("-1", "1/4"), Point("1", "1/4"))
+  Console.print("{sweep.intersection(level)}")       // (1/2, 1/4) - sqrt(3/16, 0)
+}
+
+// Returns none if the arc reaches infinity, or is too large for floats.
+fn svg_path(arc: Arc) -> Text? {
+  match arc.shape() {
+    :round(round) => {
+      radius = (try round.circle.radius_squared.to_float()).sqrt()
+      flags = "{Int(round.is_more_than_half)} {Int(round.is_clockwise)}"
+      "M {try svg_point(round.start)} A {radius} {radius} 0 {flags} {try svg_point(round.end)}"
+    }
+    :segment(ends) => "M {try svg_point(ends.start)} L {try svg_point(ends.end)}"
+    :through_infinity(_) | :ray_from(_) | :ray_to(_) => none
+  }
+}
+
+// Our y axis points up, and SVG's points down.
+fn svg_point(place: Complex) -> Text? {
+  (x, y) = try place.to_floats()
+  "{x} {-y}"
+}
+```
+
 The demo draws a fisheye view, a tiling and a chart: `stet run demo/main.stet > pictures.svg`.
 
 | Type | To make one | What it does |
@@ -37,9 +76,10 @@ The demo draws a fisheye view, a tiling and a chart: `stet run demo/main.stet > 
 | `Point` | `Point(x, y)`, `origin`, `infinity` | `coordinates`, `is_infinity` |
 | `Circle`, which may be a line | `Circle(center, radius)`, `with_radius_squared`, `through`, `line`, `unit` | `shape` (for drawing), `is_line`, `passes_through`, `touches`, `contact` |
 | `Disk`, either side of a Circle | `Disk(center, radius)`, `bounded_by`, `unit` | `has`, `side_of`, `edge`, `opposite` |
-| `Transform` | `from_points`, `reflection`, `from_reflections`, `from_formula`, `identity` | `then`, `inverse`, `power`, `apply`, `apply_circle`, `apply_disk`, `pole`, `kind`, `fixed_points`, `preserves`, `formula` |
+| `Arc` | `through`, `segment`, `geodesic` | `start`, `end`, `circle`, `shape` (for drawing), `has`, `reverse`, `complement`, `lies_within`, `intersection` |
+| `Transform` | `from_points`, `reflection`, `from_reflections`, `from_formula`, `identity` | `then`, `inverse`, `power`, `apply`, `apply_circle`, `apply_disk`, `apply_arc`, `pole`, `kind`, `fixed_points`, `preserves`, `formula` |
 
-- All five can be printed, compared with `==` and used as keys. A definition that makes no sense,
+- All six can be printed, compared with `==` and used as keys. A definition that makes no sense,
   such as one that repeats a point, fails with a `Refusal`.
 - `f.then(g)` applies `f` first.
 - A map's kind is identity, parabolic, elliptic, hyperbolic or loxodromic. An odd number of
@@ -47,10 +87,15 @@ The demo draws a fisheye view, a tiling and a chart: `stet run demo/main.stet > 
   one.
 - A fixed point often needs a square root. It's then given exactly, as a `Surd`, and `approximate`
   returns a Point as near to it as you like.
+- An arc includes its ends, and may start at, end at or pass through infinity. A ray is made by
+  `through`, with infinity as an end. Its `direction` is the way of travel.
+- Two arcs' `intersection` is `overlap` if they share a stretch. Otherwise it's their shared `points`,
+  in order along the first. Each is a `FixedPoint`, so it's a Point if it can be, or else a `Surd`.
 - No size is limited, so limit the digits and exponents that you take from outside. With small
   coordinates a call takes a few microseconds. But most maps' digits grow in step with a power's
   exponent, and the time with its square: 10,000 takes tenths of a second, and 300,000 about a minute.
-  Later calls on such a map are slow too: its `fixed_points` can take ten times as long as the power.
+  Later calls on such a map are slow too: its `fixed_points` can take ten times as long as the power,
+  and an irrational crossing of two arcs that it has carried, thirty times.
 
 ## What's proved
 These hold for all maps, mirrored or not, and all points, including infinity. They're about calls
