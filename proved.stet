@@ -1,6 +1,7 @@
 // This file is only here so that the laws are proved along with the package. Users can't import it.
 
 import ./mobius
+import ./plane/laws/arcs
 import ./plane/laws/contact
 import ./plane/laws/equality
 import ./plane/laws/fixing

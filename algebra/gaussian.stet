@@ -2,7 +2,8 @@
 // scaled, so they can be held in these, with no fraction to reduce at each step.
 
 import big { Integer }
-import ../theory/divisors { divides }
+import ../theory/divisors { divided_is_lowest, divides }
+import ../theory/lowest { is_lowest_number, number_terms }
 import ../theory/number { Number }
 import ../theory/roots { half_angles, is_principal, is_square, lean }
 import ./integers { common_factor, divide_exactly, sign, square_root }
@@ -71,8 +72,17 @@ pub fn Gaussian.shrink(self, factor: Integer) -> Gaussian {
 // Returns the number in the same direction whose parts have no common factor.
 pub fn Gaussian.reduced(self) -> Gaussian {
   proved require not @value().is_zero()
+  claim @value().is_along(result.value()) and is_lowest_number(result.value())
 
-  @shrink(common_factor([@re, @im]))
+  factor = common_factor([@re, @im])
+  reduced = @shrink(factor)
+  proof {
+    divided_is_lowest(number_terms(reduced.value()), factor.value(), number_terms(@value()))
+    number.norm_is_positive(reduced.value())
+    number.along_a_multiple(reduced.value(), factor.value(), reduced.value())
+  }
+
+  reduced
 }
 
 // The dot product of the two numbers, taken as arrows in the plane.

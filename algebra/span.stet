@@ -1,6 +1,7 @@
 // An arc as two vectors, so that lines and infinity need no cases of their own.
 
 import big { Integer }
+import ../theory/sweep { Sweep }
 import ./form { Form }
 import ./gaussian { Gaussian }
 import ./matrix { Matrix }
@@ -11,7 +12,11 @@ import ./vector { Vector }
 // from 0 at the start to infinity at the end.
 pub data Span { start: Vector, end: Vector }
 
+pub spec fn Span.value(self) -> Sweep { Sweep { start: @start.value(), end: @end.value() } }
+
 pub fn Span.at(self, x: Integer, y: Integer) -> Vector {
+  claim result.value() == @value().at(x.value(), y.value())
+
   @end.scale(Gaussian.real(x)).add(@start.scale(Gaussian.real(y)))
 }
 
@@ -24,11 +29,17 @@ pub fn Span.turned(self, turn: Gaussian) -> Span { Span { start: @start, end: @e
 // A point's x/y, times a positive number, which is zero at both ends. It's real on the span's
 // circle, and positive on the span itself. Turning the span by it gives the one through the point.
 pub fn Span.bearing(self, vector: Vector) -> Gaussian {
+  claim result.value() == @value().bearing(vector.value())
+
   vector.cross(@start).mul(@end.cross(vector).conjugate())
 }
 
 // Returns the form of the span's circle. Its inside is on the left of someone who follows the span.
-pub fn Span.left_side(self) -> Form { Form.upper_half().after(@matrix().adjugate()) }
+pub fn Span.left_side(self) -> Form {
+  claim result.value() == @value().left_side()
+
+  Form.upper_half().after(@matrix().adjugate())
+}
 
 // Returns the form that's zero at both ends, positive on the span and negative on the rest of its
 // circle.

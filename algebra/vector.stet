@@ -24,10 +24,14 @@ pub fn Vector.conjugate(self) -> Vector {
 
 // Adds the tops and the bottoms, and not the quotients.
 pub fn Vector.add(self, other: Vector) -> Vector {
+  claim result.value() == @value().add(other.value())
+
   Vector { top: @top.add(other.top), bottom: @bottom.add(other.bottom) }
 }
 
 pub fn Vector.scale(self, factor: Gaussian) -> Vector {
+  claim result.value() == @value().scale(factor.value())
+
   Vector { top: @top.mul(factor), bottom: @bottom.mul(factor) }
 }
 

@@ -1,15 +1,21 @@
 // Pieces of circles and lines.
 
-import ../algebra/gaussian { Gaussian }
+import ../algebra/gaussian { Gaussian, equal_gaussians }
 import ../algebra/integers { sign }
 import ../algebra/span { Span }
 import ../algebra/vector { Vector }
+import ../theory/lowest { is_lowest_number, one_lowest_number }
+import ../theory/meeting { is_same_circle }
+import ../theory/motion { Triple }
+import ../theory/number { Number }
+import ../theory/pair { Pair }
+import ../theory/sweep { Sweep }
 import ./arc_shape { ArcShape, shape_of }
-import ./circle { Circle }
+import ./circle { Circle, is_far }
 import ./disk { Disk }
 import ./intersection { Intersection, intersection_of }
-import ./point { Point }
-import ./refusal { Refusal, refuse_repeats }
+import ./point { Point, equal_points, pair_of }
+import ./refusal { Refusal, has_repeat, refuse_repeats }
 
 // The part of a circle or a line from a start to a different end, with both of those. It may start
 // at, end at or pass through infinity. Two are equal exactly when they have the same start, end and
@@ -21,6 +27,8 @@ pub type Arc {
   // (z - start)/(end - z), which is the same at every z on the way.
   internal readonly turn: Gaussian,
 }
+  claim @plain_sweep().is_arc() and @sweep().is_arc()
+  claim not @turn.value().is_zero() and is_lowest_number(@turn.value())
 
 Arc is Equal
 
@@ -28,23 +36,91 @@ pub Arc is Shown {
   fn text(self) -> Text { "{@shape()}" }
 }
 
-internal fn Arc.span(self) -> Span { plain_span(@start, @end).turned(@turn) }
+spec fn between(start: Point, end: Point) -> Sweep {
+  Sweep { start: pair_of(start), end: pair_of(end) }
+}
+
+internal spec fn Arc.plain_sweep(self) -> Sweep { between(@start, @end) }
+
+internal spec fn Arc.sweep(self) -> Sweep { @plain_sweep().turned(@turn.value()) }
+
+// Arcs are equal exactly when they have the same ends, and share a point on the way.
+internal proof fn equal_arcs(first: Arc, second: Arc) {
+  claim (first == second) == first.sweep().is_like(second.sweep())
+
+  (m, n) = (first.turn.value(), second.turn.value())
+  equal_points(first.start, second.start)
+  equal_points(first.end, second.end)
+  equal_gaussians(first.turn, second.turn)
+  sweep.turned_is_an_arc(first.plain_sweep(), m)
+  sweep.turned_is_an_arc(second.plain_sweep(), n)
+  pair.alike_pairs(first.sweep().end, pair_of(first.end), second.sweep().end, pair_of(second.end))
+  if first.start == second.start and first.end == second.end {
+    sweep.one_turn_passes(first.plain_sweep(), m, n)
+    if n.is_along(m) { one_lowest_number(n, m) }
+    number.norm_is_positive(m)
+  }
+}
+
+internal proof fn just_the_ends_have_no_bearing(arc: Arc, point: Point) {
+  claim arc.sweep().bearing(pair_of(point)).is_zero() == (point == arc.start or point == arc.end)
+
+  (s, v) = (arc.plain_sweep(), pair_of(point))
+  sweep.turned_bearing(s, arc.turn.value(), v)
+  number.zero_product(s.bearing(v), arc.turn.value().conjugate())
+  sweep.zero_at_the_ends(s, v)
+  equal_points(point, arc.start)
+  equal_points(arc.end, point)
+}
+
+internal fn Arc.span(self) -> Span {
+  claim result.value() == @sweep()
+
+  plain_span(@start, @end).turned(@turn)
+}
 
 fn plain_span(start: Point, end: Point) -> Span { Span { start: start.vector, end: end.vector } }
 
 // Every Arc is made here, and reduced, so that `==` compares arcs and not ways to write them.
 fn Arc.of_turn(take start: Point, take end: Point, turn: Gaussian) -> Arc {
-  Arc { start, end, turn: turn.reduced() }
+  proved require between(start, end).is_arc() and not turn.value().is_zero()
+  claim result.start == start and result.end == end
+  claim result.sweep().is_like(between(start, end).turned(turn.value()))
+
+  reduced = turn.reduced()
+  proof {
+    sweep.turned_is_an_arc(between(start, end), reduced.value())
+    sweep.one_turn_passes(between(start, end), reduced.value(), turn.value())
+  }
+
+  Arc { start, end, turn: reduced }
 }
 
 // The same as `through`, for points that are known to be different.
 internal fn Arc.by_way_of(take start: Point, via: Vector, take end: Point) -> Arc {
+  proved require Triple { p: pair_of(start), q: via.value(), r: pair_of(end) }.is_distinct()
+  claim result.start == start and result.end == end and result.sweep().passes(via.value())
+
+  spec plain = between(start, end)
   turn = plain_span(start, end).bearing(via)
-  Arc.of_turn(start, end, turn)
+  proof sweep.zero_at_the_ends(plain, via.value())
+  arc = Arc.of_turn(start, end, turn)
+  proof {
+    number.norm_is_positive(turn.value())
+    sweep.turned_bearing(plain, turn.value(), via.value())
+    sweep.like_bearings(arc.sweep(), plain.turned(turn.value()), via.value())
+  }
+
+  arc
 }
 
 // Returns the arc from `start` by way of `via` to `end`. It fails if two of them are the same.
 pub fn Arc.through(start: Point, via: Point, end: Point) -> Arc fails Refusal {
+  claim fails == has_repeat(start, via, end)
+  claim if succeeds {
+    result.start == start and result.has(via) and result.end == end
+  }
+
   refuse_repeats(start, via, end)
   Arc.by_way_of(start, via.vector, end)
 }
@@ -52,7 +128,18 @@ pub fn Arc.through(start: Point, via: Point, end: Point) -> Arc fails Refusal {
 // Returns the straight arc between two points that doesn't pass through infinity. It fails as
 // `Circle.line` does, if they're the same or either is infinity. For a ray, use `through`.
 pub fn Arc.segment(start: Point, end: Point) -> Arc fails Refusal {
-  refuse_repeats(start, end, Point.infinity())
+  claim fails == (start == end or start.is_infinity() or end.is_infinity())
+  claim if succeeds {
+    result.start == start and result.end == end and result.sweep().is_like(between(start, end))
+  }
+
+  far = Point.infinity()
+  proof {
+    is_far(start, far)
+    is_far(end, far)
+  }
+
+  refuse_repeats(start, end, far)
   Arc.of_turn(start, end, Gaussian(1))
 }
 
@@ -66,13 +153,20 @@ pub fn Arc.geodesic(disk: Disk, start: Point, end: Point) -> Arc fails Refusal {
 }
 
 // Returns the circle or line that the arc is a part of.
-pub fn Arc.circle(self) -> Circle { Circle.of_form(@span().left_side()) }
+pub fn Arc.circle(self) -> Circle {
+  claim is_same_circle(result.form.value(), @sweep().left_side())
+
+  proof sweep.left_side_is_a_circle(@sweep())
+  Circle.of_form(@span().left_side())
+}
 
 // Says which of five forms the arc has, with what's needed to draw it.
 pub fn Arc.shape(self) -> ArcShape { shape_of(self) }
 
 // Whether a point is on the arc, as both of its ends are.
 pub fn Arc.has(self, point: Point) -> Bool {
+  claim result == @sweep().has(pair_of(point))
+
   bearing = @span().bearing(point.vector)
   sign(bearing.im) == 0 and sign(bearing.re) >= 0
 }
@@ -87,7 +181,33 @@ pub fn Arc.lies_within(self, disk: Disk) -> Bool {
 pub fn Arc.intersection(self, other: Arc) -> Intersection { intersection_of(self, other) }
 
 // Returns the arc with the same points that goes from this one's end to its start.
-pub fn Arc.reverse(self) -> Arc { Arc.of_turn(@end, @start, @turn.conjugate()) }
+pub fn Arc.reverse(self) -> Arc {
+  claim result.start == @end and result.end == @start
+  claim every v: Pair { result.sweep().has(v) == @sweep().has(v) }
+
+  reverse = Arc.of_turn(@end, @start, @turn.conjugate())
+  prove every v: Pair { reverse.sweep().has(v) == @sweep().has(v) } by {
+    sweep.like_bearings(reverse.sweep(), between(@end, @start).turned(@turn.value().conjugate()), v)
+    sweep.reversed_bearing(@plain_sweep(), @turn.value(), v)
+  }
+
+  reverse
+}
 
 // Returns the arc from the same start to the same end that goes the other way round the circle.
-pub fn Arc.complement(self) -> Arc { Arc.of_turn(@start, @end, @turn.neg()) }
+pub fn Arc.complement(self) -> Arc {
+  claim result.start == @start and result.end == @end
+  claim every v: Pair {
+    result.sweep().bearing(v).has_signs_of(@sweep().bearing(v).neg())
+  }
+
+  complement = Arc.of_turn(@start, @end, @turn.neg())
+  prove every v: Pair {
+    complement.sweep().bearing(v).has_signs_of(@sweep().bearing(v).neg())
+  } by {
+    sweep.like_bearings(complement.sweep(), @plain_sweep().turned(@turn.value().neg()), v)
+    sweep.opposite_bearing(@plain_sweep(), @turn.value(), v)
+  }
+
+  complement
+}

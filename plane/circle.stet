@@ -180,7 +180,7 @@ pub fn Circle.line(first: Point, second: Point) -> Circle fails Refusal {
   line
 }
 
-proof fn is_far(point: Point, far: Point) {
+internal proof fn is_far(point: Point, far: Point) {
   require pair_of(far).is_like(pair.infinity())
   claim (point == far) == pair_of(point).bottom.is_zero()
 

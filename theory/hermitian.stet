@@ -173,7 +173,7 @@ pub spec fn through(p: Pair, q: Pair, r: Pair) -> Hermitian {
   upper_half().after(linear.basis_to(p, q, r).adjugate())
 }
 
-spec fn upper_half() -> Hermitian { Hermitian { a: 0, b: Number { re: 0, im: -1 }, c: 0 } }
+pub spec fn upper_half() -> Hermitian { Hermitian { a: 0, b: Number { re: 0, im: -1 }, c: 0 } }
 
 pub proof fn through_has_its_points(p: Pair, q: Pair, r: Pair) {
   require not p.cross(q).is_zero(), not p.cross(r).is_zero(), not q.cross(r).is_zero()

@@ -7,6 +7,18 @@ import ./meeting { meeting, pairing, same_is_a_multiple }
 import ./number { Number, zero_product }
 import ./pair { Pair }
 
+pub spec fn number_terms(n: Number) -> [Int] { [n.re, n.im] }
+
+pub spec fn is_lowest_number(n: Number) -> Bool { content(number_terms(n)) == 1 }
+
+pub proof fn one_lowest_number(m: Number, n: Number) {
+  require is_lowest_number(m), is_lowest_number(n), m.is_along(n)
+  claim m == n
+
+  number.along_is_in_proportion(m, n)
+  lowest_is_unique(number_terms(m), n.norm(), number_terms(n), m.dot(n))
+}
+
 // The numbers that a reduced pair has, in the order that the code looks for their factor.
 pub spec fn pair_terms(v: Pair) -> [Int] { [v.bottom.re, v.top.re, v.top.im] }
 

@@ -25,6 +25,11 @@ pub spec fn Pair.scale(self, factor: Number) -> Pair {
   Pair { top: @top.mul(factor), bottom: @bottom.mul(factor) }
 }
 
+// Adds the tops and the bottoms, and not the quotients.
+pub spec fn Pair.add(self, other: Pair) -> Pair {
+  Pair { top: @top.add(other.top), bottom: @bottom.add(other.bottom) }
+}
+
 // Subtracts the tops and the bottoms, and not the quotients.
 pub spec fn Pair.sub(self, other: Pair) -> Pair {
   Pair { top: @top.sub(other.top), bottom: @bottom.sub(other.bottom) }
