@@ -2,6 +2,7 @@
 
 import ./mobius
 import ./plane/laws/arcs
+import ./plane/laws/carrying
 import ./plane/laws/contact
 import ./plane/laws/equality
 import ./plane/laws/fixing

@@ -4,6 +4,7 @@ import ../algebra/complex { Complex, over_one_denominator, place_of, quotient }
 import ../algebra/form { Form }
 import ../algebra/matrix { Matrix, equal_matrices }
 import ../algebra/vector { Vector }
+import ../theory/carrying { carried }
 import ../theory/chains { chain, is_alike, is_joined, repeated, repeats_add }
 import ../theory/divisors { absolute }
 import ../theory/formulas { Coefficients }
@@ -21,6 +22,7 @@ import ./fixed_points { FixedPoints, describes, fixed_points_of }
 import ./kind { Kind, direct_kind, mirrored_kind }
 import ./point { Point }
 import ./refusal { Refusal, has_repeat, refuse_repeats }
+import ../theory/sweep
 
 // A Möbius transformation, or its mirrored kin. Two are equal exactly when they act alike, and one
 // can be a key.
@@ -312,7 +314,27 @@ pub fn Transform.apply_disk(self, disk: Disk) -> Disk {
 
 // Returns an arc's image, which runs from the start's image to the end's.
 pub fn Transform.apply_arc(self, arc: Arc) -> Arc {
-  Arc.by_way_of(@apply(arc.start), @apply_vector(arc.span().middle()), @apply(arc.end))
+  claim result.sweep().is_like(carried(@motion(), arc.sweep()))
+  claim result.start.vector.value().is_like(@motion().apply(arc.start.vector.value()))
+  claim result.end.vector.value().is_like(@motion().apply(arc.end.vector.value()))
+
+  spec f = @motion()
+  spec s = arc.sweep()
+  (start, end) = (@apply(arc.start), @apply(arc.end))
+  proof {
+    sweep.turned_is_an_arc(arc.plain_sweep(), arc.turn.value())
+    motion.image_of(f, arc.end.vector.value(), s.end, end.vector.value())
+    carrying.images_are_distinct(f, s, start.vector.value(), end.vector.value())
+  }
+
+  image = Arc.by_way_of(start, @apply_vector(arc.span().middle()), end)
+  proof {
+    carrying.carried_middle(f, s)
+    sweep.turned_is_an_arc(image.plain_sweep(), image.turn.value())
+    pair.like_chain(image.sweep().end, image.end.vector.value(), f.apply(s.end))
+  }
+
+  image
 }
 
 // Whether the disk's image is the whole of that same disk, and not a part of it or its opposite.

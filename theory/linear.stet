@@ -57,6 +57,10 @@ pub proof fn product_applies(m: Linear, n: Linear, v: Pair) {
   claim m.mul(n).apply(v) == m.apply(n.apply(v))
 }
 
+pub proof fn sum_applies(m: Linear, u: Pair, v: Pair) {
+  claim m.apply(u.add(v)) == m.apply(u).add(m.apply(v))
+}
+
 pub proof fn product_determinant(m: Linear, n: Linear) {
   claim m.mul(n).determinant() == m.determinant().mul(n.determinant())
   claim m.mul(n).is_invertible() == (m.is_invertible() and n.is_invertible())

@@ -1,0 +1,48 @@
+// What maps do to arcs.
+
+import ../../theory/carrying { carried }
+import ../../theory/sweep
+import ../arc { Arc }
+import ../point { Point, equal_points, pair_of }
+import ../transform { Transform }
+import ../../theory/pair
+
+pub fn an_arc_keeps_just_its_points(transform: Transform, arc: Arc, point: Point) -> Bool {
+  claim result
+
+  (image, moved) = (transform.apply_arc(arc), transform.apply(point))
+  proof {
+    (f, s, v) = (transform.motion(), arc.sweep(), pair_of(point))
+    carrying.carried_keeps_points(f, s, v)
+    sweep.like_points(carried(f, s), pair_of(moved), f.apply(v))
+    sweep.like_bearings(image.sweep(), carried(f, s), pair_of(moved))
+  }
+
+  image.has(moved) == arc.has(point)
+}
+
+pub fn an_image_runs_between_the_images_of_the_ends(transform: Transform, arc: Arc) -> Bool {
+  claim result
+
+  (image, start, end) =
+    (transform.apply_arc(arc), transform.apply(arc.start), transform.apply(arc.end))
+  proof {
+    f = transform.motion()
+    pair.alike_pairs(
+      pair_of(image.start),
+      f.apply(pair_of(arc.start)),
+      pair_of(start),
+      f.apply(pair_of(arc.start)),
+    )
+    pair.alike_pairs(
+      pair_of(image.end),
+      f.apply(pair_of(arc.end)),
+      pair_of(end),
+      f.apply(pair_of(arc.end)),
+    )
+    equal_points(image.start, start)
+    equal_points(image.end, end)
+  }
+
+  image.start == start and image.end == end
+}
