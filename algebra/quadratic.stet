@@ -1,11 +1,16 @@
 // What a form comes to along a span.
 
 import big { Integer }
+import ../theory/parabola { Parabola }
 import ./integers { common_factor, divide_exactly, sign }
 
 // Stands for the function ax² + bxy + cy², where x and y are real and aren't negative. So c is its
 // value at the span's start, and a at the end.
 pub data Quadratic { a: Integer, b: Integer, c: Integer }
+
+pub spec fn Quadratic.value(self) -> Parabola {
+  Parabola { a: @a.value(), b: @b.value(), c: @c.value() }
+}
 
 // Says which zero is meant: 1 for the one where the values rise as x/y grows, -1 for the one where
 // they fall, and 0 for one where they just touch zero.
@@ -13,10 +18,16 @@ pub type Slope = Int where -1 <= it <= 1
 
 pub fn Quadratic.is_zero(self) -> Bool { @a.is_zero() and @b.is_zero() and @c.is_zero() }
 
-pub fn Quadratic.discriminant(self) -> Integer { @b.mul(@b).sub(@a.mul(@c).mul_int(4)) }
+pub fn Quadratic.discriminant(self) -> Integer {
+  claim result.value() == @value().discriminant()
+
+  @b.mul(@b).sub(@a.mul(@c).mul_int(4))
+}
 
 // If neither end is positive, it would have to rise from the start and cross zero twice.
 pub fn Quadratic.is_ever_positive(self) -> Bool {
+  claim result == @value().signs().is_ever_positive()
+
   sign(@a) > 0 or sign(@c) > 0 or sign(@b) > 0 and sign(@discriminant()) > 0
 }
 

@@ -2,6 +2,7 @@
 
 import big { Integer }
 import ../theory/sweep { Sweep }
+import ../theory/values { values_of }
 import ./form { Form }
 import ./gaussian { Gaussian }
 import ./matrix { Matrix }
@@ -57,6 +58,8 @@ fn Span.matrix(self) -> Matrix {
 
 // Returns a form's values at all of the span's points.
 pub fn Span.values_of(self, form: Form) -> Quadratic {
+  claim result.value() == values_of(@value(), form.value())
+
   (a, c) = (form.at(@end), form.at(@start))
   Quadratic { b: form.at(@middle()).sub(a).sub(c), a, c }
 }

@@ -10,6 +10,7 @@ import ../theory/motion { Triple }
 import ../theory/number { Number }
 import ../theory/pair { Pair }
 import ../theory/sweep { Sweep }
+import ../theory/values { is_within }
 import ./arc_shape { ArcShape, shape_of }
 import ./circle { Circle, is_far }
 import ./disk { Disk }
@@ -173,6 +174,9 @@ pub fn Arc.has(self, point: Point) -> Bool {
 
 // Whether every real point of the arc is inside a disk or on its edge.
 pub fn Arc.lies_within(self, disk: Disk) -> Bool {
+  claim result == is_within(@sweep(), disk.form.value())
+
+  proof values.signs_decide_within(@sweep(), disk.form.value())
   not @span().values_of(disk.form).is_ever_positive()
 }
 

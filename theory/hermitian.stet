@@ -105,7 +105,7 @@ pub proof fn circle_after(h: Hermitian, m: Linear) {
   discriminant_after(h, m)
 }
 
-proof fn value_at_multiple(h: Hermitian, v: Pair, k: Number) {
+pub proof fn value_at_multiple(h: Hermitian, v: Pair, k: Number) {
   claim h.at(v.scale(k)) == k.norm() * h.at(v)
 }
 

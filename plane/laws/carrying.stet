@@ -3,9 +3,11 @@
 import ../../theory/carrying { carried }
 import ../../theory/sweep
 import ../arc { Arc }
+import ../disk { Disk }
 import ../point { Point, equal_points, pair_of }
 import ../transform { Transform }
 import ../../theory/pair
+import ../../theory/values
 
 pub fn an_arc_keeps_just_its_points(transform: Transform, arc: Arc, point: Point) -> Bool {
   claim result
@@ -45,4 +47,20 @@ pub fn an_image_runs_between_the_images_of_the_ends(transform: Transform, arc: A
   }
 
   image.start == start and image.end == end
+}
+
+pub fn an_arc_stays_within_just_its_disks(transform: Transform, arc: Arc, disk: Disk) -> Bool {
+  claim result
+
+  (image, moved) = (transform.apply_arc(arc), transform.apply_disk(disk))
+  proof {
+    (f, s, h) = (transform.motion(), arc.sweep(), disk.form.value())
+    values.signs_decide_within(s, h)
+    values.carried_signs(f, s, h)
+    values.like_sweeps_share_signs(image.sweep(), carried(f, s), f.carry(h))
+    values.same_disks_share_signs(image.sweep(), moved.form.value(), f.carry(h))
+    values.signs_decide_within(image.sweep(), moved.form.value())
+  }
+
+  image.lies_within(moved) == arc.lies_within(disk)
 }
