@@ -7,6 +7,7 @@ import ./plane/laws/contact
 import ./plane/laws/equality
 import ./plane/laws/fixing
 import ./plane/laws/formulas
+import ./plane/laws/geodesics
 import ./plane/laws/kinds
 import ./plane/laws/mapping
 import ./plane/laws/measuring

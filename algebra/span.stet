@@ -2,12 +2,13 @@
 
 import big { Integer }
 import ../theory/sweep { Sweep }
-import ../theory/values { values_of }
+import ../theory/values { inner, values_of }
 import ./form { Form }
 import ./gaussian { Gaussian }
 import ./matrix { Matrix }
 import ./quadratic { Quadratic }
 import ./vector { Vector }
+import ../theory/geodesics
 
 // Stands for the points x × end + y × start, for all real x and y that aren't negative. So x/y runs
 // from 0 at the start to infinity at the end.
@@ -49,7 +50,12 @@ pub fn Span.far_side(self) -> Form { @turned(Gaussian(0, 1)).left_side() }
 // Returns the turn that makes this a geodesic, if both of its ends are in the form's disk. Seen
 // with the span as the positive x axis, the form's b is then real and negative. Real means that
 // the edge crosses the axis at right angles, and negative that the span is on its inside.
-pub fn Span.geodesic_turn(self, form: Form) -> Gaussian { form.after(@matrix()).b.neg() }
+pub fn Span.geodesic_turn(self, form: Form) -> Gaussian {
+  claim result.value() == inner(@value(), form.value()).neg()
+
+  proof geodesics.inner_is_seen_from_the_arc(@value(), form.value())
+  form.after(@matrix()).b.neg()
+}
 
 // The map that sends each x/y to its point.
 fn Span.matrix(self) -> Matrix {

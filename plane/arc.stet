@@ -4,6 +4,7 @@ import ../algebra/gaussian { Gaussian, equal_gaussians }
 import ../algebra/integers { sign }
 import ../algebra/span { Span }
 import ../algebra/vector { Vector }
+import ../theory/geodesics { is_geodesic }
 import ../theory/lowest { is_lowest_number, one_lowest_number }
 import ../theory/meeting { is_same_circle }
 import ../theory/motion { Triple }
@@ -147,10 +148,28 @@ pub fn Arc.segment(start: Point, end: Point) -> Arc fails Refusal {
 // Returns the arc in a disk between two of its points whose circle meets the edge at right angles.
 // The ends may be on the edge. It fails if they're the same, or else if one is outside the disk.
 pub fn Arc.geodesic(disk: Disk, start: Point, end: Point) -> Arc fails Refusal {
+  claim fails == (start == end or not disk.has(start) or not disk.has(end))
+  claim if succeeds {
+    result.start == start and result.end == end and is_geodesic(result.sweep(), disk.form.value())
+  }
+
   if start == end { fail :repeated_point(start) }
   if not disk.has(start) { fail :point_outside(start) }
   if not disk.has(end) { fail :point_outside(end) }
-  Arc.of_turn(start, end, plain_span(start, end).geodesic_turn(disk.form))
+
+  turn = plain_span(start, end).geodesic_turn(disk.form)
+  proof {
+    equal_points(end, start)
+    geodesics.a_geodesic_exists(between(start, end), disk.form.value())
+  }
+
+  arc = Arc.of_turn(start, end, turn)
+  proof geodesics.like_geodesics(
+    arc.sweep(),
+    between(start, end).turned(turn.value()),
+    disk.form.value(),
+  )
+  arc
 }
 
 // Returns the circle or line that the arc is a part of.

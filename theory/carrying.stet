@@ -26,6 +26,14 @@ pub proof fn carried_middle(f: Motion, s: Sweep) {
   prove s.middle().conjugate() == s.start.conjugate().add(s.end.conjugate())
 }
 
+pub proof fn carried_turn(f: Motion, s: Sweep, turn: Number) {
+  claim carried(f, s.turned(turn)) == carried(f, s).turned(seen(f, turn))
+
+  linear.multiple_applies(f.linear, s.end, turn)
+  linear.multiple_applies(f.linear, s.end.conjugate(), turn.conjugate())
+  prove s.end.scale(turn).conjugate() == s.end.conjugate().scale(turn.conjugate())
+}
+
 proof fn carried_cross(f: Motion, u: Pair, v: Pair) {
   claim f.apply(u).cross(f.apply(v)) == seen(f, u.cross(v)).mul(f.linear.determinant())
 

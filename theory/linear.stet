@@ -61,6 +61,10 @@ pub proof fn sum_applies(m: Linear, u: Pair, v: Pair) {
   claim m.apply(u.add(v)) == m.apply(u).add(m.apply(v))
 }
 
+pub proof fn multiple_applies(m: Linear, v: Pair, factor: Number) {
+  claim m.apply(v.scale(factor)) == m.apply(v).scale(factor)
+}
+
 pub proof fn product_determinant(m: Linear, n: Linear) {
   claim m.mul(n).determinant() == m.determinant().mul(n.determinant())
   claim m.mul(n).is_invertible() == (m.is_invertible() and n.is_invertible())

@@ -6,7 +6,7 @@ import ../arc { Arc }
 import ../disk { Disk }
 import ../point { Point, equal_points, pair_of }
 import ../transform { Transform }
-import ../../theory/pair
+import ../../theory/pair { Pair }
 import ../../theory/values
 
 pub fn an_arc_keeps_just_its_points(transform: Transform, arc: Arc, point: Point) -> Bool {
@@ -23,6 +23,14 @@ pub fn an_arc_keeps_just_its_points(transform: Transform, arc: Arc, point: Point
   image.has(moved) == arc.has(point)
 }
 
+internal proof fn one_image(first: Point, second: Point, image: Pair) {
+  require pair_of(first).is_like(image), pair_of(second).is_like(image)
+  claim first == second
+
+  pair.alike_pairs(pair_of(first), image, pair_of(second), image)
+  equal_points(first, second)
+}
+
 pub fn an_image_runs_between_the_images_of_the_ends(transform: Transform, arc: Arc) -> Bool {
   claim result
 
@@ -30,20 +38,8 @@ pub fn an_image_runs_between_the_images_of_the_ends(transform: Transform, arc: A
     (transform.apply_arc(arc), transform.apply(arc.start), transform.apply(arc.end))
   proof {
     f = transform.motion()
-    pair.alike_pairs(
-      pair_of(image.start),
-      f.apply(pair_of(arc.start)),
-      pair_of(start),
-      f.apply(pair_of(arc.start)),
-    )
-    pair.alike_pairs(
-      pair_of(image.end),
-      f.apply(pair_of(arc.end)),
-      pair_of(end),
-      f.apply(pair_of(arc.end)),
-    )
-    equal_points(image.start, start)
-    equal_points(image.end, end)
+    one_image(image.start, start, f.apply(pair_of(arc.start)))
+    one_image(image.end, end, f.apply(pair_of(arc.end)))
   }
 
   image.start == start and image.end == end
