@@ -1,7 +1,9 @@
 // What a form comes to along a span.
 
 import big { Integer }
-import ../theory/parabola { Parabola }
+import ../theory/parabola { Blend, Parabola }
+import ../theory/ratio { sign_of }
+import ../theory/zeros { first_slope, has_no_whole_zero, has_slope, is_zero_of, slope_of }
 import ./integers { common_factor, divide_exactly, sign }
 
 // Stands for the function ax² + bxy + cy², where x and y are real and aren't negative. So c is its
@@ -16,7 +18,11 @@ pub spec fn Quadratic.value(self) -> Parabola {
 // they fall, and 0 for one where they just touch zero.
 pub type Slope = Int where -1 <= it <= 1
 
-pub fn Quadratic.is_zero(self) -> Bool { @a.is_zero() and @b.is_zero() and @c.is_zero() }
+pub fn Quadratic.is_zero(self) -> Bool {
+  claim result == @value().is_zero()
+
+  @a.is_zero() and @b.is_zero() and @c.is_zero()
+}
 
 pub fn Quadratic.discriminant(self) -> Integer {
   claim result.value() == @value().discriminant()
@@ -44,23 +50,43 @@ pub fn Quadratic.slopes(self) -> List<Slope> {
 // Whether the zero with one of those slopes is on the span, where x/y isn't negative. That x/y is
 // (root - b)/2a and also -2c/(root + b), where the discriminant's root has the slope's sign.
 pub fn Quadratic.has_zero(self, slope: Slope) -> Bool {
+  claim result == zeros.has_zero(@value().signs(), slope)
+
   (a, b, c) = (sign(@a), sign(@b), sign(@c))
   if slope == 0 { a * b <= 0 } else if b == slope { c != slope } else { a != -slope }
 }
 
+pub spec fn blend_of(place: (Integer, Integer)) -> Blend {
+  Blend { x: place.0.value(), y: place.1.value() }
+}
+
 // Returns the x and y of the zero that goes with one square root of the discriminant.
 pub fn Quadratic.zero(self, root: Integer) -> (Integer, Integer) {
-  x = root.sub(@b)
-  if x.is_zero() and @a.is_zero() { return (@c.mul_int(-2), root.add(@b)) }
-  (x, @a.mul_int(2))
+  proved require root.value() * root.value() == @value().discriminant() and not @value().is_zero()
+  claim is_zero_of(@value(), blend_of(result))
+  claim slope_of(@value(), blend_of(result)) == sign_of(root.value())
+
+  var found = (root.sub(@b), @a.mul_int(2))
+
+  // If that formula gave 0/0, use the other.
+  if found.0.is_zero() and found.1.is_zero() { found = (@c.mul_int(-2), root.add(@b)) }
+  proof zeros.roots_give_zeros(@value(), root.value(), blend_of(found))
+  found
 }
 
 // Returns the one with the same signs and zeros that has no common factor.
 pub fn Quadratic.reduced(self) -> Quadratic {
+  proved require has_no_whole_zero(@value())
+  claim has_no_whole_zero(result.value())
+
+  prove not @value().is_zero()
   factor = common_factor([@a, @b, @c])
-  Quadratic {
+  reduced = Quadratic {
     a: divide_exactly(@a, factor),
     b: divide_exactly(@b, factor),
     c: divide_exactly(@c, factor),
   }
+
+  proof zeros.multiples_share_zeros(reduced.value(), factor.value())
+  reduced
 }

@@ -21,6 +21,8 @@ pub spec fn Parabola.discriminant(self) -> Int {
   @b * @b - 4 * @a * @c
 }
 
+pub spec fn Parabola.is_zero(self) -> Bool { @a == 0 and @b == 0 and @c == 0 }
+
 pub spec fn Parabola.scale(self, factor: Int) -> Parabola {
   Parabola { a: @a * factor, b: @b * factor, c: @c * factor }
 }

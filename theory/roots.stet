@@ -55,6 +55,17 @@ proof fn whole_root(x: Int, k: Int, n: Int) {
   divisors.gcd_is_greatest(bottom, top, bottom)
 }
 
+// If a whole number is the square of a fraction, its floor root is exact.
+pub proof fn floor_root_finds_a_fraction(root: Int, n: Int, above: Int, below: Int) {
+  require is_floor_root(root, n), below > 0, above * above == n * below * below
+  claim root * root == n
+
+  whole_root(above, n, below)
+  exact = cofactor(below, above)
+  prove exact * exact == n
+  floor_root_is_exact(root, exact)
+}
+
 // A root that's a fraction is whole.
 pub proof fn fraction_root_is_whole(top: Number, bottom: Int, n: Number) {
   require bottom > 0, top.mul(top) == n.scale(bottom * bottom)
