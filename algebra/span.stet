@@ -8,7 +8,9 @@ import ./gaussian { Gaussian }
 import ./matrix { Matrix }
 import ./quadratic { Quadratic }
 import ./vector { Vector }
+import ../theory/crossings { between_zeros }
 import ../theory/geodesics
+import ../theory/overlaps { far_side }
 
 // Stands for the points x × end + y × start, for all real x and y that aren't negative. So x/y runs
 // from 0 at the start to infinity at the end.
@@ -45,7 +47,11 @@ pub fn Span.left_side(self) -> Form {
 
 // Returns the form that's zero at both ends, positive on the span and negative on the rest of its
 // circle.
-pub fn Span.far_side(self) -> Form { @turned(Gaussian(0, 1)).left_side() }
+pub fn Span.far_side(self) -> Form {
+  claim result.value() == far_side(@value())
+
+  @turned(Gaussian(0, 1)).left_side()
+}
 
 // Returns the turn that makes this a geodesic, if both of its ends are in the form's disk. Seen
 // with the span as the positive x axis, the form's b is then real and negative. Real means that
@@ -72,6 +78,8 @@ pub fn Span.values_of(self, form: Form) -> Quadratic {
 
 // Returns the point that's halfway, in a straight line, between the two where the values are zero.
 pub fn Span.between_zeros(self, values: Quadratic) -> Vector {
+  claim result.value() == between_zeros(@value(), values.value())
+
   Quadratic { a, b, c } = values
   (first, second) = (@at(b.neg(), a.mul_int(2)), @at(c.mul_int(2), b.neg()))
   first.scale(@start.bottom).add(second.scale(@end.bottom))

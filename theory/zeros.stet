@@ -73,7 +73,7 @@ proof fn place_by_signs(p: Parabola, r: Int, n: Blend) {
   prove (n.x * n.y >= 0) == (n.x == 0 or n.y == 0 or (n.x > 0) == (n.y > 0))
 }
 
-proof fn signs_of_products(a: Int, x: Int, b: Int, y: Int) {
+pub proof fn signs_of_products(a: Int, x: Int, b: Int, y: Int) {
   require a * x == b * y
   claim (a == 0 or x == 0) == (b == 0 or y == 0)
   claim a == 0 or x == 0 or ((a > 0) == (x > 0)) == ((b > 0) == (y > 0))

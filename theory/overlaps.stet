@@ -1,0 +1,104 @@
+// Why two arcs of one circle either share a stretch, or share no more than their ends.
+
+import ./crossings { crossing, just_one_circle_gives_zero }
+import ./hermitian { Hermitian, like_sides }
+import ./meeting { is_same_circle }
+import ./number { Number }
+import ./pair { Pair, alike_pairs }
+import ./parabola { Blend }
+import ./sweep { Sweep, left_side_value }
+import ./values { is_at_its_position, position, signs_along, value_at, values_of }
+import ./zeros
+
+pub spec fn far_side(s: Sweep) -> Hermitian { s.turned(Number { re: 0, im: 1 }).left_side() }
+
+// Whether they're on one circle, and the first has a point that's between the second's ends.
+pub spec fn overlaps(s: Sweep, t: Sweep) -> Bool {
+  is_same_circle(s.left_side(), t.left_side()) and any v: Pair { s.has(v) and t.passes(v) }
+}
+
+pub proof fn far_side_value(s: Sweep, v: Pair) {
+  claim far_side(s).at(v) == 2 * s.bearing(v).re
+
+  left_side_value(s.turned(Number { re: 0, im: 1 }), v)
+  sweep.turned_bearing(s, Number { re: 0, im: 1 }, v)
+}
+
+pub proof fn on_one_circle(s: Sweep, t: Sweep, v: Pair) {
+  require s.is_arc(), t.is_arc(), crossing(s, t).is_zero()
+  claim (s.bearing(v).im == 0) == (t.bearing(v).im == 0)
+
+  just_one_circle_gives_zero(s, t)
+  left_side_value(s, v)
+  left_side_value(t, v)
+}
+
+pub proof fn signs_decide_overlap(s: Sweep, t: Sweep) {
+  require s.is_arc(), t.is_arc()
+  claim overlaps(s, t)
+    == (crossing(s, t).is_zero() and signs_along(s, far_side(t)).is_ever_positive())
+
+  just_one_circle_gives_zero(s, t)
+  if crossing(s, t).is_zero() {
+    values.signs_decide_within(s, far_side(t))
+    prove every v: Pair {
+      (s.has(v) and t.passes(v)) == (s.has(v) and far_side(t).at(v) > 0)
+    } by {
+      far_side_value(t, v)
+      on_one_circle(s, t, v)
+    }
+  }
+}
+
+proof fn far_value_at(s: Sweep, t: Sweep, v: Pair) {
+  require s.is_arc(), t.is_arc(), crossing(s, t).is_zero(), t.has(v)
+
+  spec n = position(s, v)
+  claim (values_of(s, far_side(t)).at(n) == 0) == t.bearing(v).is_zero()
+  claim s.at(n.x, n.y).is_like(v) and (n.x != 0 or n.y != 0)
+
+  on_one_circle(s, t, v)
+  is_at_its_position(s, v)
+  value_at(s, far_side(t), n)
+  like_sides(far_side(t), s.at(n.x, n.y), v)
+  far_side_value(t, v)
+}
+
+// The second arc's ends are two different zeros.
+proof fn far_side_is_crossed(s: Sweep, t: Sweep) {
+  require s.is_arc(), t.is_arc(), crossing(s, t).is_zero()
+  claim values_of(s, far_side(t)).discriminant() > 0
+
+  (p, m, n) = (values_of(s, far_side(t)), position(s, t.end), position(s, t.start))
+  sweep.has_its_points(t)
+  far_value_at(s, t, t.start)
+  far_value_at(s, t, t.middle())
+  far_value_at(s, t, t.end)
+  prove not p.is_zero()
+  alike_pairs(s.at(m.x, m.y), t.end, s.at(n.x, n.y), t.start)
+  crossings.like_blends(s, m, n)
+  zeros.one_zero_for_each_slope(p, m, n)
+  zeros.signs_place_a_zero(p, m)
+  zeros.signs_place_a_zero(p, n)
+}
+
+pub proof fn just_ends_are_shared(s: Sweep, t: Sweep, v: Pair) {
+  require s.is_arc(), t.is_arc(), crossing(s, t).is_zero(), s.has(v), t.has(v)
+  require not signs_along(s, far_side(t)).is_ever_positive()
+  claim v.is_like(s.start) or v.is_like(s.end)
+
+  n = position(s, v)
+  is_at_its_position(s, v)
+  if n.x > 0 and n.y > 0 {
+    far_side_is_crossed(s, t)
+    zeros.zeros_are_at_the_ends(values_of(s, far_side(t)), n)
+    value_at(s, far_side(t), n)
+    like_sides(far_side(t), s.at(n.x, n.y), v)
+    far_side_value(t, v)
+  }
+
+  sweep.bearing_at(s, n.x, n.y)
+  sweep.like_points(s, s.at(n.x, n.y), v)
+  sweep.zero_at_the_ends(s, v)
+  pair.like_both_ways(v, s.end)
+}
