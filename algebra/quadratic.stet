@@ -40,6 +40,13 @@ pub fn Quadratic.is_ever_positive(self) -> Bool {
 // The slope at each of its zeros, even those where x/y is negative. If the span has both, they're
 // in its order.
 pub fn Quadratic.slopes(self) -> List<Slope> {
+  spec signs = @value().signs()
+  claim result.size == signs.discriminant + 1
+  claim if result.size == 1 { result[0] == 0 }
+  claim if result.size == 2 {
+    result[0] == first_slope(signs) and result[1] == -first_slope(signs)
+  }
+
   match sign(@discriminant()) {
     -1 => []
     0 => [0]

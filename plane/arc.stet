@@ -15,7 +15,7 @@ import ../theory/values { is_within }
 import ./arc_shape { ArcShape, shape_of }
 import ./circle { Circle, is_far }
 import ./disk { Disk }
-import ./intersection { Intersection, intersection_of }
+import ./intersection { Intersection, intersection_of, tells }
 import ./point { Point, equal_points, pair_of }
 import ./refusal { Refusal, has_repeat, refuse_repeats }
 
@@ -201,7 +201,11 @@ pub fn Arc.lies_within(self, disk: Disk) -> Bool {
 
 // Says that two arcs overlap, or else gives every real point that they share, in order along this
 // one. Ends, infinity and points of touching count.
-pub fn Arc.intersection(self, other: Arc) -> Intersection { intersection_of(self, other) }
+pub fn Arc.intersection(self, other: Arc) -> Intersection {
+  claim tells(result, @sweep(), other.sweep())
+
+  intersection_of(self, other)
+}
 
 // Returns the arc with the same points that goes from this one's end to its start.
 pub fn Arc.reverse(self) -> Arc {

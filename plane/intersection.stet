@@ -5,12 +5,15 @@ import ../algebra/gaussian { Gaussian }
 import ../algebra/integers { square_root }
 import ../algebra/quadratic { Quadratic, Slope, blend_of }
 import ../algebra/span { Span }
-import ../theory/crossings { crosses_at, crossing }
+import ../theory/crossings { crosses_at, crossing, is_before, is_on_both_circles, share, slope_at }
 import ../theory/number
+import ../theory/overlaps { far_side, overlaps }
 import ../theory/pair { Pair }
+import ../theory/parabola { Signs }
 import ../theory/sweep { Sweep }
-import ../theory/values { has_a_blend }
-import ../theory/zeros { has_no_whole_zero, has_slope }
+import ../theory/tally { Tally, clues_of, count_crossings }
+import ../theory/values { has_a_blend, signs_along }
+import ../theory/zeros { first_slope, has_no_whole_zero, has_slope }
 import ./arc { Arc }
 import ./fixed_points { FixedPoint }
 import ./point { Point, pair_of }
@@ -30,30 +33,123 @@ pub Intersection is Shown {
   }
 }
 
+internal spec fn Intersection.tally(self) -> Tally {
+  match self {
+    :overlap => :overlap
+    :points(points) => :points(points.size)
+  }
+}
+
+internal spec fn lists(points: [FixedPoint], v: Pair) -> Bool {
+  points.size > 0 and points[0].is_at(v) or points.size > 1 and points[1].is_at(v)
+}
+
+// Whether these have every Point that two arcs share and no other, in order along the first.
+internal spec fn are_shared(points: [FixedPoint], s: Sweep, t: Sweep) -> Bool {
+  points.size <= 2
+    and (every v: Pair { lists(points, v) == (s.has(v) and t.has(v)) })
+    and if points is [:rational(first), :rational(second)] {
+      is_before(s, pair_of(first), pair_of(second))
+    } else {
+      true
+    }
+}
+
+internal spec fn tells(found: Intersection, s: Sweep, t: Sweep) -> Bool {
+  found.tally() == clues_of(s, t).tally() and match found {
+    :overlap => overlaps(s, t)
+    :points(points) => not overlaps(s, t) and are_shared(points, s, t)
+  }
+}
+
 internal fn intersection_of(first: Arc, second: Arc) -> Intersection {
+  spec s = first.sweep()
+  spec t = second.sweep()
+  claim tells(result, s, t)
+
   (span, other) = (first.span(), second.span())
   values = span.values_of(other.left_side())
+  proof overlaps.signs_decide_overlap(s, t)
   if values.is_zero() { return on_one_circle(first, second) }
 
-  // Where one arc crosses to the right of the other, that one crosses to the left of it.
-  other_values = other.values_of(span.left_side())
+  slopes = shared_slopes(values, other.values_of(span.left_side()))
   var points = List<FixedPoint>()
-  for slope in values.slopes() {
-    if values.has_zero(slope) and other_values.has_zero(-slope) {
-      points.push(point_at_zero(span, proof_only(other.value()), values, slope))
-    }
+  for at, slope in slopes {
+    invariant points.size == at and every i in 0..at { is_crossing(points[i], s, t, slopes[i]) }
+
+    points.push(point_at_zero(span, proof_only(t), values, slope))
   }
 
+  proof crossings_are_shared(points, slopes, s, t)
   :points(points)
 }
 
+// Whether these are the slopes of the crossings that two arcs share, in order along the first.
+spec fn are_shared_slopes(slopes: [Slope], p: Signs, q: Signs) -> Bool {
+  slopes.size == count_crossings(p, q) and match slopes {
+    [] => true
+    [only] => share(p, q, only)
+    [first, second] =>
+      first == first_slope(p) and second == -first and share(p, q, first) and share(p, q, second)
+    else => false
+  }
+}
+
+// Where one arc crosses to the right of the other, that one crosses to the left of it.
+fn shared_slopes(values: Quadratic, other_values: Quadratic) -> List<Slope> {
+  claim are_shared_slopes(result, values.value().signs(), other_values.value().signs())
+
+  values.slopes().filter(slope => values.has_zero(slope) and other_values.has_zero(-slope))
+}
+
+proof fn crossings_are_shared(points: [FixedPoint], slopes: [Slope], s: Sweep, t: Sweep) {
+  require s.is_arc(), t.is_arc(), not crossing(s, t).is_zero(), points.size == slopes.size
+  require are_shared_slopes(slopes, crossing(s, t).signs(), crossing(t, s).signs())
+  require every i in 0..points.size { is_crossing(points[i], s, t, slopes[i]) }
+  claim are_shared(points, s, t)
+
+  prove every v: Pair { lists(points, v) == (s.has(v) and t.has(v)) } by {
+    if is_on_both_circles(s, t, v) { crossings.signs_pick_the_shared_points(s, t, v) }
+    prove points.size < 1 or points[0].is_at(v) == crosses_at(s, t, slopes[0], v)
+    prove points.size < 2 or points[1].is_at(v) == crosses_at(s, t, slopes[1], v)
+  }
+
+  if points is [:rational(first), :rational(second)] {
+    prove points[0].is_at(pair_of(first)) and points[1].is_at(pair_of(second))
+    prove lists(points, pair_of(first)) and lists(points, pair_of(second))
+    crossings.crossings_in_order(s, t, pair_of(first), pair_of(second))
+  }
+}
+
 fn on_one_circle(first: Arc, second: Arc) -> Intersection {
-  if first.span().values_of(second.span().far_side()).is_ever_positive() { return :overlap }
+  spec s = first.sweep()
+  spec t = second.sweep()
+
+  proved require crossing(s, t).is_zero()
+  claim tells(result, s, t)
+
+  far = first.span().values_of(second.span().far_side())
+  proof {
+    overlaps.signs_decide_overlap(s, t)
+    prove clues_of(s, t).along_first == crossing(s, t).signs()
+    prove clues_of(s, t).far == far.value().signs()
+  }
+
+  if far.is_ever_positive() { return :overlap }
 
   // Any other shared point would have a stretch beside it.
   var points = List<FixedPoint>()
   if second.has(first.start) { points.push(:rational(first.start)) }
   if second.has(first.end) { points.push(:rational(first.end)) }
+  proof {
+    (start, end) = (pair_of(first.start), pair_of(first.end))
+    sweep.turned_is_an_arc(first.plain_sweep(), first.turn.value())
+    overlaps.ends_in_order(s, t, start, end)
+    prove every v: Pair { lists(points, v) == (s.has(v) and t.has(v)) } by {
+      overlaps.ends_are_all_that_is_shared(s, t, start, end, v)
+    }
+  }
+
   :points(points)
 }
 

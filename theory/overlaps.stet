@@ -1,6 +1,6 @@
 // Why two arcs of one circle either share a stretch, or share no more than their ends.
 
-import ./crossings { crossing, just_one_circle_gives_zero }
+import ./crossings { crossing, is_before, just_one_circle_gives_zero }
 import ./hermitian { Hermitian, like_sides }
 import ./meeting { is_same_circle }
 import ./number { Number }
@@ -82,7 +82,7 @@ proof fn far_side_is_crossed(s: Sweep, t: Sweep) {
   zeros.signs_place_a_zero(p, n)
 }
 
-pub proof fn just_ends_are_shared(s: Sweep, t: Sweep, v: Pair) {
+proof fn just_ends_are_shared(s: Sweep, t: Sweep, v: Pair) {
   require s.is_arc(), t.is_arc(), crossing(s, t).is_zero(), s.has(v), t.has(v)
   require not signs_along(s, far_side(t)).is_ever_positive()
   claim v.is_like(s.start) or v.is_like(s.end)
@@ -101,4 +101,42 @@ pub proof fn just_ends_are_shared(s: Sweep, t: Sweep, v: Pair) {
   sweep.like_points(s, s.at(n.x, n.y), v)
   sweep.zero_at_the_ends(s, v)
   pair.like_both_ways(v, s.end)
+}
+
+pub proof fn ends_are_all_that_is_shared(s: Sweep, t: Sweep, start: Pair, end: Pair, v: Pair) {
+  require s.is_arc(), t.is_arc(), crossing(s, t).is_zero(), s.start == start, s.end.is_like(end)
+  require not signs_along(s, far_side(t)).is_ever_positive()
+  claim (s.has(v) and t.has(v))
+    == (t.has(start) and v.is_like(start) or t.has(end) and v.is_like(end))
+
+  sweep.has_its_points(s)
+  alike_pairs(v, v, s.end, end)
+  if s.has(v) and t.has(v) { just_ends_are_shared(s, t, v) }
+  if v.is_like(start) {
+    sweep.like_points(s, v, start)
+    sweep.like_points(t, v, start)
+  }
+
+  if v.is_like(end) {
+    sweep.like_points(s, v, s.end)
+    sweep.like_points(t, v, end)
+  }
+}
+
+// The far side's signs at the ends say which of those the second arc has.
+pub proof fn ends_in_order(s: Sweep, t: Sweep, start: Pair, end: Pair) {
+  require s.is_arc(), t.is_arc(), crossing(s, t).is_zero(), s.start == start, s.end.is_like(end)
+
+  spec far = signs_along(s, far_side(t))
+  claim is_before(s, start, end) and t.has(start) == (far.c >= 0) and t.has(end) == (far.a >= 0)
+
+  sweep.has_its_points(s)
+  sweep.like_points(t, s.end, end)
+  on_one_circle(s, t, s.start)
+  on_one_circle(s, t, s.end)
+  far_side_value(t, s.start)
+  far_side_value(t, s.end)
+  number.norm_is_positive(s.gap())
+  prove position(s, start) == Blend { x: 0, y: s.gap().norm() }
+  prove position(s, end) == Blend { x: 1, y: 0 }
 }

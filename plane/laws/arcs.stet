@@ -5,6 +5,7 @@ import ../../theory/number { Number }
 import ../../theory/pair { Pair }
 import ../../theory/sweep
 import ../arc { Arc, equal_arcs, just_the_ends_have_no_bearing }
+import ../intersection { Intersection }
 import ../point { Point, equal_points, pair_of }
 
 // Every pair that isn't 0/0 is a Point, unless it has too many digits to fit in memory.
@@ -59,4 +60,19 @@ pub fn a_complement_has_the_rest_of_the_circle(arc: Arc, point: Point) -> Bool {
     and complement.end == arc.end
     and (is_on or is_on_rest) == circle.passes_through(point)
     and (is_on and is_on_rest) == (point == arc.start or point == arc.end)
+}
+
+// This is the harm that a wrong `intersection` would do. The Bool says whether both have the point.
+pub fn just_shared_points_are_given(a: Arc, b: Arc, point: Point) -> (Intersection, Bool) {
+  claim if result.0 is :points(points) {
+    result.1 == any given in points { given is :rational(spot) and spot == point }
+  }
+
+  found = a.intersection(b)
+  proof if found is :points(points) {
+    if points.first() is some(:rational(spot)) { equal_points(point, spot) }
+    if points.last() is some(:rational(spot)) { equal_points(point, spot) }
+  }
+
+  (found, a.has(point) and b.has(point))
 }

@@ -4,10 +4,12 @@ import ../../theory/carrying { carried }
 import ../../theory/sweep
 import ../arc { Arc }
 import ../disk { Disk }
+import ../intersection { Intersection }
 import ../point { Point, equal_points, pair_of }
 import ../transform { Transform }
 import ../../theory/pair { Pair }
 import ../../theory/values
+import ../../theory/tally
 
 pub fn an_arc_keeps_just_its_points(transform: Transform, arc: Arc, point: Point) -> Bool {
   claim result
@@ -59,4 +61,18 @@ pub fn an_arc_stays_within_just_its_disks(transform: Transform, arc: Arc, disk: 
   }
 
   image.lies_within(moved) == arc.lies_within(disk)
+}
+
+// Both overlap, or else both have the same number of points.
+pub fn arcs_meet_as_before(transform: Transform, a: Arc, b: Arc) -> (Intersection, Intersection) {
+  claim result.0.tally() == result.1.tally()
+
+  (first, second) = (transform.apply_arc(a), transform.apply_arc(b))
+  proof {
+    (f, s, t) = (transform.motion(), a.sweep(), b.sweep())
+    tally.carried_tally(f, s, t)
+    tally.like_arcs_share_clues(first.sweep(), carried(f, s), second.sweep(), carried(f, t))
+  }
+
+  (a.intersection(b), first.intersection(second))
 }
