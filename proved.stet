@@ -4,6 +4,7 @@ import ./mobius
 import ./plane/laws/arcs
 import ./plane/laws/carrying
 import ./plane/laws/contact
+import ./plane/laws/drawing
 import ./plane/laws/equality
 import ./plane/laws/fixing
 import ./plane/laws/formulas

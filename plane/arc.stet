@@ -12,7 +12,7 @@ import ../theory/number { Number }
 import ../theory/pair { Pair }
 import ../theory/sweep { Sweep }
 import ../theory/values { is_within }
-import ./arc_shape { ArcShape, shape_of }
+import ./arc_shape { ArcShape, depicts, shape_of }
 import ./circle { Circle, is_far }
 import ./disk { Disk }
 import ./intersection { Intersection, intersection_of, tells }
@@ -86,7 +86,7 @@ fn plain_span(start: Point, end: Point) -> Span { Span { start: start.vector, en
 // Every Arc is made here, and reduced, so that `==` compares arcs and not ways to write them.
 fn Arc.of_turn(take start: Point, take end: Point, turn: Gaussian) -> Arc {
   proved require between(start, end).is_arc() and not turn.value().is_zero()
-  claim result.start == start and result.end == end
+  claim result.start == start and result.end == end and turn.value().is_along(result.turn.value())
   claim result.sweep().is_like(between(start, end).turned(turn.value()))
 
   reduced = turn.reduced()
@@ -132,7 +132,7 @@ pub fn Arc.through(start: Point, via: Point, end: Point) -> Arc fails Refusal {
 pub fn Arc.segment(start: Point, end: Point) -> Arc fails Refusal {
   claim fails == (start == end or start.is_infinity() or end.is_infinity())
   claim if succeeds {
-    result.start == start and result.end == end and result.sweep().is_like(between(start, end))
+    result.start == start and result.end == end and result.turn.value().is_positive()
   }
 
   far = Point.infinity()
@@ -181,7 +181,11 @@ pub fn Arc.circle(self) -> Circle {
 }
 
 // Says which of five forms the arc has, with what's needed to draw it.
-pub fn Arc.shape(self) -> ArcShape { shape_of(self) }
+pub fn Arc.shape(self) -> ArcShape {
+  claim depicts(result, self)
+
+  shape_of(self)
+}
 
 // Whether a point is on the arc, as both of its ends are.
 pub fn Arc.has(self, point: Point) -> Bool {
