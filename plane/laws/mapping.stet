@@ -99,6 +99,9 @@ pub fn an_inverse_undoes_its_map(transform: Transform, point: Point) -> Point {
     f = transform.motion()
     inverse_undoes(f, pair_of(point))
     like_through(f.inverse(), pair_of(image), f.apply(pair_of(point)), pair_of(point))
+
+    // Without this step, the search is slow.
+    image_is(inverse, f.inverse(), image, back)
     like_chain(pair_of(back), f.inverse().apply(pair_of(image)), pair_of(point))
     equal_points(back, point)
   }
