@@ -144,6 +144,24 @@ the functions themselves.
 - If they're irrational, both solve the equation of that map's fixed points.
 - A glide or dilating reflection has the same `fixed_points` as its square, which isn't mirrored.
 
+**Arcs**
+- An arc has the start and end that you gave, and the point that it goes by way of. It's refused
+  exactly when a point is repeated, a segment's end is infinity or a geodesic's is outside its disk.
+- An arc has just the Points of its `shape`, which has its ends, its circle and its way round, and
+  says truly whether it's more than half. What `segment` makes has the shape of one.
+- A reverse swaps the ends and has the same Points. A complement has the same ends, and the rest of
+  the circle's Points.
+- Arcs are `==` exactly when they have the same start, end and Points.
+- A point is on an arc exactly when its image is on the arc's image, which runs from the start's
+  image to the end's.
+- `lies_within` is true exactly when the disk has every Point of the arc.
+- Arcs overlap exactly when they're on one circle and one has a Point between the other's ends.
+  Otherwise the Points that are given are just those on both, and two are in order along the first.
+- Mapping everything never changes whether arcs overlap, how many points they're said to share,
+  irrational ones included, or whether one lies within a disk.
+- A geodesic lies within its disk, and its circle is at right angles to the edge. Its image is the
+  geodesic between the images of its ends, in the disk's image.
+
 **Panics.** None of the package's own indexes, sums or conditions can fail, apart from `Fraction(n, 0)`.
 It has two calls of `panic`, both in reading a literal such as "3/4", which your build has checked.
 
@@ -153,7 +171,10 @@ These are tested, mostly against textbook formulas on generated input.
 - How points move around fixed points that are irrational. Their kind, and which one attracts, are
   proved to follow the same tests as for rational ones.
 - That a dilating reflection fixes each irrational point itself, and doesn't swap the two.
+- That arcs' irrational crossings are the right ones, in the right order. They're picked by the same
+  signs as rational ones, but a claim can only speak of Points.
 - How near `approximate` comes.
 - Which Refusal is given, all text and parsing, the conversions to and from floats, and using values
   as keys.
-- That a line's `direction` is (1, slope) or (0, 1), and that a formula's c or d is 1.
+- That a line's `direction` is (1, slope) or (0, 1), that a ray's is that or its negative, and that
+  a formula's c or d is 1.
