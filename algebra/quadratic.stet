@@ -86,7 +86,6 @@ pub fn Quadratic.reduced(self) -> Quadratic {
   proved require has_no_whole_zero(@value())
   claim has_no_whole_zero(result.value())
 
-  prove not @value().is_zero()
   factor = common_factor([@a, @b, @c])
   reduced = Quadratic {
     a: divide_exactly(@a, factor),

@@ -55,7 +55,6 @@ internal proof fn equal_arcs(first: Arc, second: Arc) {
   equal_points(first.end, second.end)
   equal_gaussians(first.turn, second.turn)
   sweep.turned_is_an_arc(first.plain_sweep(), m)
-  sweep.turned_is_an_arc(second.plain_sweep(), n)
   pair.alike_pairs(first.sweep().end, pair_of(first.end), second.sweep().end, pair_of(second.end))
   if first.start == second.start and first.end == second.end {
     sweep.one_turn_passes(first.plain_sweep(), m, n)

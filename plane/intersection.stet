@@ -110,13 +110,10 @@ proof fn crossings_are_shared(points: [FixedPoint], slopes: [Slope], s: Sweep, t
 
   prove every v: Pair { lists(points, v) == (s.has(v) and t.has(v)) } by {
     if is_on_both_circles(s, t, v) { crossings.signs_pick_the_shared_points(s, t, v) }
-    prove points.size < 1 or points[0].is_at(v) == crosses_at(s, t, slopes[0], v)
-    prove points.size < 2 or points[1].is_at(v) == crosses_at(s, t, slopes[1], v)
   }
 
   if points is [:rational(first), :rational(second)] {
     prove points[0].is_at(pair_of(first)) and points[1].is_at(pair_of(second))
-    prove lists(points, pair_of(first)) and lists(points, pair_of(second))
     crossings.crossings_in_order(s, t, pair_of(first), pair_of(second))
   }
 }
@@ -143,7 +140,6 @@ fn on_one_circle(first: Arc, second: Arc) -> Intersection {
   if second.has(first.end) { points.push(:rational(first.end)) }
   proof {
     (start, end) = (pair_of(first.start), pair_of(first.end))
-    sweep.turned_is_an_arc(first.plain_sweep(), first.turn.value())
     overlaps.ends_in_order(s, t, start, end)
     prove every v: Pair { lists(points, v) == (s.has(v) and t.has(v)) } by {
       overlaps.ends_are_all_that_is_shared(s, t, start, end, v)
@@ -181,7 +177,6 @@ fn point_at_zero(span: Span, t: ProofOnly<Sweep>, values: Quadratic, slope: Slop
   place = values.zero(root.mul_int(slope))
   proof has_a_blend(s, blend_of(place))
   point = Point.of_vector(span.at(place.0, place.1))
-  prove zeros.slope_of(values.value(), blend_of(place)) == slope
   prove every v: Pair { v.is_like(pair_of(point)) == crosses_at(s, t, slope, v) } by {
     crossings.a_zero_is_a_crossing(s, t, blend_of(place), pair_of(point), v)
   }

@@ -23,7 +23,6 @@ pub proof fn carried_middle(f: Motion, s: Sweep) {
 
   linear.sum_applies(f.linear, s.start, s.end)
   linear.sum_applies(f.linear, s.start.conjugate(), s.end.conjugate())
-  prove s.middle().conjugate() == s.start.conjugate().add(s.end.conjugate())
 }
 
 pub proof fn carried_turn(f: Motion, s: Sweep, turn: Number) {
@@ -39,7 +38,6 @@ proof fn carried_cross(f: Motion, u: Pair, v: Pair) {
 
   (p, q) = if f.is_mirrored { (u.conjugate(), v.conjugate()) } else { (u, v) }
   prove f.linear.apply(p).cross(f.linear.apply(q)) == p.cross(q).mul(f.linear.determinant())
-  prove p.cross(q) == seen(f, u.cross(v))
 }
 
 pub proof fn carried_bearing(f: Motion, s: Sweep, v: Pair) {
@@ -61,12 +59,6 @@ pub proof fn carried_keeps_points(f: Motion, s: Sweep, v: Pair) {
   motion.inverse_undoes(f, v)
   carried_bearing(f, s, v)
   norm_is_positive(f.linear.determinant())
-  number.multiples_share_signs(
-    carried(f, s).bearing(f.apply(v)),
-    1,
-    seen(f, s.bearing(v)),
-    weight(f),
-  )
 }
 
 // The arc that's made from the images of the ends, however they're written, and of the middle.

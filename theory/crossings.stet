@@ -40,14 +40,11 @@ pub proof fn just_one_circle_gives_zero(s: Sweep, t: Sweep) {
   (h, g) = (s.left_side(), t.left_side())
   sweep.has_its_points(s)
   left_side_value(s, s.start)
-  left_side_value(s, s.middle())
   left_side_value(s, s.end)
   if crossing(s, t).is_zero() {
     prove s.start.cross(s.middle()) == s.gap().neg() and s.middle().cross(s.end) == s.gap().neg()
-    prove s.start.cross(s.end) == s.gap().neg()
     meeting.three_points_make_one_circle(h, g, s.start, s.middle(), s.end)
     sweep.left_side_is_a_circle(s)
-    sweep.left_side_is_a_circle(t)
     meeting.same_is_a_multiple(h, g)
   }
 }
@@ -90,15 +87,8 @@ proof fn restarted_side(s: Sweep, n: Blend, v: Pair) {
   (from_start, to_end, t) = (v.cross(s.start), s.end.cross(v), restarted(s, n))
   prove v.cross(t.start) == from_start.scale(n.y).sub(to_end.scale(n.x))
   prove t.end.cross(v) == to_end.scale(n.y).add(from_start.scale(n.x))
-  rotated_product(from_start, to_end, n)
   prove t.bearing(v).im == length(n) * s.bearing(v).im
   left_side_value(s, v)
-  left_side_value(t, v)
-}
-
-proof fn rotated_product(u: Number, w: Number, n: Blend) {
-  claim u.scale(n.y).sub(w.scale(n.x)).mul(w.scale(n.y).add(u.scale(n.x)).conjugate()).im
-    == length(n) * u.mul(w.conjugate()).im
 }
 
 proof fn restarted_crossing(s: Sweep, m: Blend, t: Sweep, n: Blend) {
@@ -139,10 +129,11 @@ proof fn slopes_are_opposite(s: Sweep, t: Sweep, v: Pair) {
   alike_pairs(first.start, v, second.start, v)
   slope_from_one_start(first, second)
   slope_from_one_start(second, first)
+
+  // From one start, the two slopes come from products that are each other's conjugates.
   prove crossing(first, second).b == -crossing(second, first).b
   restarted_crossing(s, m, t, n)
   restarted_crossing(t, n, s, m)
-  prove length(m) > 0 and length(n) > 0
   zeros.signs_of_products(length(n), slant(crossing(s, t), m), length(m), -slant(crossing(t, s), n))
 }
 
@@ -153,7 +144,6 @@ pub proof fn signs_pick_the_shared_points(s: Sweep, t: Sweep, v: Pair) {
 
   just_one_circle_gives_zero(s, t)
   just_one_circle_gives_zero(t, s)
-  prove not crossing(t, s).is_zero()
   signs_place_a_point(s, t, v)
   signs_place_a_point(t, s, v)
   slopes_are_opposite(s, t, v)
@@ -168,7 +158,6 @@ proof fn signs_place_a_point(s: Sweep, t: Sweep, v: Pair) {
   is_at_its_position(s, v)
   a_shared_point_is_a_zero(s, t, v)
   zeros.signs_place_a_zero(crossing(s, t), n)
-  prove (n.x * n.y >= 0) == (n.x >= 0)
 }
 
 pub proof fn like_blends(s: Sweep, m: Blend, n: Blend) {
@@ -178,7 +167,6 @@ pub proof fn like_blends(s: Sweep, m: Blend, n: Blend) {
   values.has_a_blend(s, m)
   values.has_a_blend(s, n)
   prove s.at(m.x, m.y).cross(s.at(n.x, n.y)) == s.gap().mul(Number { re: compare(m, n) })
-  zero_product(s.gap(), Number { re: compare(m, n) })
 }
 
 pub spec fn crosses_at(s: Sweep, t: Sweep, slope: Int, v: Pair) -> Bool {
@@ -216,7 +204,6 @@ pub proof fn no_zero_no_crossing(s: Sweep, t: Sweep, v: Pair) {
   if is_on_both_circles(s, t, v) {
     is_at_its_position(s, v)
     a_shared_point_is_a_zero(s, t, v)
-    prove is_zero_of(crossing(s, t), position(s, v))
   }
 }
 
@@ -229,9 +216,7 @@ pub proof fn crossings_in_order(s: Sweep, t: Sweep, u: Pair, v: Pair) {
   claim is_before(s, u, v)
 
   is_at_its_position(s, u)
-  is_at_its_position(s, v)
   a_shared_point_is_a_zero(s, t, u)
-  a_shared_point_is_a_zero(s, t, v)
   zeros.zeros_in_order(crossing(s, t), position(s, u), position(s, v))
 }
 
@@ -254,7 +239,6 @@ pub proof fn irrational_zeros_are_finite(s: Sweep, p: Parabola) {
     prove not u.mul(u).scale(p.a).is_zero()
   } else {
     ratio = u.mul(w.conjugate())
-    norm_is_positive(w)
     prove half.mul(w.conjugate().mul(w.conjugate())) == at_a_ratio(p, ratio, w.norm())
     zeros_are_real(p, ratio, w.norm())
   }
@@ -269,11 +253,9 @@ proof fn zeros_are_real(p: Parabola, x: Number, y: Int) {
   claim not at_a_ratio(p, x, y).is_zero()
 
   (value, tilt) = (at_a_ratio(p, x, y), 2 * p.a * x.re - p.b * y)
-  prove value.im == x.im * tilt
   if x.im == 0 {
     prove value.re == p.at(Blend { x: x.re, y: -y }) and not is_zero_of(p, Blend { x: x.re, y: -y })
   } else if tilt == 0 {
     prove 4 * p.a * value.re == -(2 * p.a * x.im) * (2 * p.a * x.im) - p.discriminant() * (y * y)
-    prove p.discriminant() * (y * y) > 0
   }
 }

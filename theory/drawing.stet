@@ -33,16 +33,12 @@ pub proof fn upright_ends(s: Sweep, t: Sweep, turn: Number, v: Pair) {
   scaled_bearing(t, lead(s.start), lead(s.end), v)
   turned_bearing(s, turn, v)
   (j, k) = (lead(t.start).re * lead(t.end).re, lead(s.start).re * lead(s.end).re)
-  prove s.bearing(v).scale(j) == t.bearing(v).scale(k) and j > 0 and k > 0
   multiples_bend_alike(s.bearing(v), j, t.bearing(v), k, turn)
 }
 
 proof fn multiples_bend_alike(a: Number, j: Int, b: Number, k: Int, turn: Number) {
   require a.scale(j) == b.scale(k), j > 0, k > 0
   claim bend(a, turn).has_signs_of(bend(b, turn)) and bend(turn, a).has_signs_of(bend(turn, b))
-
-  prove bend(a, turn).scale(j) == bend(a.scale(j), turn)
-  prove bend(b, turn).scale(k) == bend(b.scale(k), turn)
 
   multiples_share_signs(bend(a, turn), j, bend(b, turn), k)
 }
@@ -53,7 +49,6 @@ pub proof fn between_places(start: Place, end: Place, z: Place) {
   claim way(end, z) == way(z, end).neg()
 
   way_is_a_cross(start, z)
-  way_is_a_cross(z, end)
 }
 
 proof fn way_is_a_cross(from: Place, to: Place) {
@@ -66,7 +61,6 @@ pub proof fn infinity_is_outside(s: Sweep, turn: Number) {
   claim s.turned(turn).bearing(pair.infinity()).has_signs_of(turn.conjugate().neg())
 
   k = s.start.bottom.re * s.end.bottom.re
-  turned_bearing(s, turn, pair.infinity())
   prove s.bearing(pair.infinity()) == Number { re: -k } and k > 0
   multiples_share_signs(s.turned(turn).bearing(pair.infinity()), 1, turn.conjugate().neg(), k)
 }
@@ -85,12 +79,6 @@ pub proof fn round_turns(w: Number, turn: Number) {
   } else {
     bend(w, turn).re < 0 or w.is_zero()
   }
-
-  norm_is_positive(turn)
-  k = bend(w, turn).re
-  prove w.scale(turn.norm()) == turn.scale(k)
-  if k > 0 { multiples_share_signs(w, turn.norm(), turn, k) }
-  if k < 0 { multiples_share_signs(w, turn.norm(), turn.neg(), -k) }
 }
 
 pub proof fn ray_from(start: Place, turn: Number, direction: Number, z: Place) {
@@ -99,8 +87,6 @@ pub proof fn ray_from(start: Place, turn: Number, direction: Number, z: Place) {
   spec w = Sweep { start: start.pair(), end: pair.infinity() }.bearing(z.pair())
   claim points_along(w, turn) == points_along(way(start, z), direction)
 
-  way_is_a_cross(start, z)
-  prove w.scale(1) == way(start, z).scale(z.pair().bottom.re)
   rays_agree(w, way(start, z), z.pair().bottom.re, turn, direction)
 }
 
@@ -110,7 +96,6 @@ pub proof fn ray_to(end: Place, turn: Number, direction: Number, z: Place) {
   spec w = Sweep { start: pair.infinity(), end: end.pair() }.bearing(z.pair())
   claim points_along(w, turn) == points_along(way(z, end), direction)
 
-  way_is_a_cross(z, end)
   prove w.conjugate().neg().scale(1) == way(z, end).scale(z.pair().bottom.re)
   rays_agree(
     w.conjugate().neg(),
@@ -119,7 +104,6 @@ pub proof fn ray_to(end: Place, turn: Number, direction: Number, z: Place) {
     turn.conjugate().neg(),
     direction,
   )
-  prove bend(w.conjugate().neg(), turn.conjugate().neg()) == bend(w, turn).conjugate()
 }
 
 proof fn rays_agree(w: Number, arrow: Number, k: Int, travel: Number, direction: Number) {
@@ -127,7 +111,6 @@ proof fn rays_agree(w: Number, arrow: Number, k: Int, travel: Number, direction:
   claim bend(w, travel).has_signs_of(bend(arrow, direction))
 
   multiples_bend_alike(w, 1, arrow, k, travel)
-  number.along_is_in_proportion(direction, travel)
   multiples_bend_alike(direction, travel.norm(), travel, direction.dot(travel), arrow)
 }
 
@@ -136,6 +119,5 @@ pub proof fn quotient_is_along(u: Pair, top: Number, bottom: Int) {
   require bottom > 0, not top.is_zero()
   claim u.top.is_along(top)
 
-  norm_is_positive(top)
   multiples_bend_alike(u.top, bottom, top, u.bottom.re, top)
 }

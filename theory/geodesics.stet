@@ -17,7 +17,6 @@ pub proof fn geodesics_are_as_defined(s: Sweep, h: Hermitian) {
   claim is_within(s, h) and pairing(s.left_side(), h) == 0
 
   inner_is_the_middle_term(s, h)
-  prove not signs_along(s, h).is_ever_positive()
   values.signs_decide_within(s, h)
   angle_with_the_edge(s, h)
 }
@@ -36,8 +35,6 @@ proof fn angle_with_the_edge(s: Sweep, h: Hermitian) {
 
 pub proof fn inner_is_seen_from_the_arc(s: Sweep, h: Hermitian) {
   claim h.after(s.linear()).b == inner(s, h)
-
-  hermitian.after_by_columns(h, s.linear())
 }
 
 pub proof fn a_geodesic_exists(s: Sweep, h: Hermitian) {
@@ -45,7 +42,6 @@ pub proof fn a_geodesic_exists(s: Sweep, h: Hermitian) {
   claim not inner(s, h).is_zero() and is_geodesic(s.turned(inner(s, h).neg()), h)
 
   view = h.after(s.linear())
-  inner_is_seen_from_the_arc(s, h)
   hermitian.after_by_columns(h, s.linear())
   hermitian.at_is_dot(h, s.start)
   prove s.linear().determinant() == s.gap()
@@ -57,9 +53,6 @@ pub proof fn a_geodesic_exists(s: Sweep, h: Hermitian) {
 
 proof fn turned_inner(s: Sweep, h: Hermitian, turn: Number) {
   claim inner(s.turned(turn), h) == inner(s, h).mul(turn.conjugate())
-
-  scaled_inner(s, h, Number { re: 1 }, turn)
-  prove s.scale(Number { re: 1 }, turn) == s.turned(turn)
 }
 
 pub proof fn just_one_geodesic(s: Sweep, h: Hermitian, first: Number, second: Number) {
@@ -72,8 +65,6 @@ pub proof fn just_one_geodesic(s: Sweep, h: Hermitian, first: Number, second: Nu
   (p, q) = (n.mul(first.conjugate()), n.mul(second.conjugate()))
   prove p.mul(q.conjugate()) == second.mul(first.conjugate()).scale(n.norm())
   prove p.mul(q.conjugate()).is_positive() and not n.is_zero()
-  norm_is_positive(n)
-  number.multiples_share_signs(p.mul(q.conjugate()), 1, second.mul(first.conjugate()), n.norm())
   sweep.one_turn_passes(s, first, second)
 }
 
@@ -94,9 +85,7 @@ proof fn geodesics_by_signs(s: Sweep, h: Hermitian, quarter: Number) {
   require quarter.re == 0, quarter.im == 1 or quarter.im == -1
   claim is_geodesic(s, h) == (signs_along(s, h).b < 0 and signs_along(s.turned(quarter), h).b == 0)
 
-  inner_is_the_middle_term(s, h)
   inner_is_the_middle_term(s.turned(quarter), h)
-  turned_inner(s, h, quarter)
 }
 
 pub proof fn carried_geodesic(f: Motion, s: Sweep, h: Hermitian, image: Hermitian) {

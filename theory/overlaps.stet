@@ -30,7 +30,6 @@ pub proof fn on_one_circle(s: Sweep, t: Sweep, v: Pair) {
 
   just_one_circle_gives_zero(s, t)
   left_side_value(s, v)
-  left_side_value(t, v)
 }
 
 pub proof fn signs_decide_overlap(s: Sweep, t: Sweep) {
@@ -45,7 +44,6 @@ pub proof fn signs_decide_overlap(s: Sweep, t: Sweep) {
       (s.has(v) and t.passes(v)) == (s.has(v) and far_side(t).at(v) > 0)
     } by {
       far_side_value(t, v)
-      on_one_circle(s, t, v)
     }
   }
 }
@@ -74,7 +72,6 @@ proof fn far_side_is_crossed(s: Sweep, t: Sweep) {
   far_value_at(s, t, t.start)
   far_value_at(s, t, t.middle())
   far_value_at(s, t, t.end)
-  prove not p.is_zero()
   alike_pairs(s.at(m.x, m.y), t.end, s.at(n.x, n.y), t.start)
   crossings.like_blends(s, m, n)
   zeros.one_zero_for_each_slope(p, m, n)
@@ -100,7 +97,6 @@ proof fn just_ends_are_shared(s: Sweep, t: Sweep, v: Pair) {
   sweep.bearing_at(s, n.x, n.y)
   sweep.like_points(s, s.at(n.x, n.y), v)
   sweep.zero_at_the_ends(s, v)
-  pair.like_both_ways(v, s.end)
 }
 
 pub proof fn ends_are_all_that_is_shared(s: Sweep, t: Sweep, start: Pair, end: Pair, v: Pair) {
@@ -109,18 +105,11 @@ pub proof fn ends_are_all_that_is_shared(s: Sweep, t: Sweep, start: Pair, end: P
   claim (s.has(v) and t.has(v))
     == (t.has(start) and v.is_like(start) or t.has(end) and v.is_like(end))
 
-  sweep.has_its_points(s)
   alike_pairs(v, v, s.end, end)
   if s.has(v) and t.has(v) { just_ends_are_shared(s, t, v) }
-  if v.is_like(start) {
-    sweep.like_points(s, v, start)
-    sweep.like_points(t, v, start)
-  }
+  if v.is_like(start) { sweep.like_points(t, v, start) }
 
-  if v.is_like(end) {
-    sweep.like_points(s, v, s.end)
-    sweep.like_points(t, v, end)
-  }
+  if v.is_like(end) { sweep.like_points(t, v, end) }
 }
 
 // The far side's signs at the ends say which of those the second arc has.
@@ -132,11 +121,7 @@ pub proof fn ends_in_order(s: Sweep, t: Sweep, start: Pair, end: Pair) {
 
   sweep.has_its_points(s)
   sweep.like_points(t, s.end, end)
-  on_one_circle(s, t, s.start)
   on_one_circle(s, t, s.end)
-  far_side_value(t, s.start)
   far_side_value(t, s.end)
   number.norm_is_positive(s.gap())
-  prove position(s, start) == Blend { x: 0, y: s.gap().norm() }
-  prove position(s, end) == Blend { x: 1, y: 0 }
 }

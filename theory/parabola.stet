@@ -52,7 +52,6 @@ pub proof fn scaled_signs(p: Parabola, factor: Int) {
   claim p.scale(factor).discriminant() == p.discriminant() * (factor * factor)
 
   prove p.scale(factor).discriminant() == p.discriminant() * (factor * factor)
-  prove factor * factor > 0
 }
 
 pub proof fn never_positive(p: Parabola, n: Blend) {
@@ -61,11 +60,7 @@ pub proof fn never_positive(p: Parabola, n: Blend) {
 
   if p.b > 0 {
     slant = 2 * p.a * n.x + p.b * n.y
-    prove p.a < 0
     prove 4 * p.a * p.at(n) == slant * slant - p.discriminant() * (n.y * n.y)
-    prove p.discriminant() * (n.y * n.y) <= 0 and slant * slant >= 0
-  } else {
-    prove p.a * n.x * n.x <= 0 and p.b * n.x * n.y <= 0 and p.c * n.y * n.y <= 0
   }
 }
 

@@ -62,7 +62,6 @@ pub proof fn floor_root_finds_a_fraction(root: Int, n: Int, above: Int, below: I
 
   whole_root(above, n, below)
   exact = cofactor(below, above)
-  prove exact * exact == n
   floor_root_is_exact(root, exact)
 }
 

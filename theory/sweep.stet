@@ -59,14 +59,11 @@ pub proof fn left_side_value(s: Sweep, v: Pair) {
   claim s.left_side().at(v) == -2 * s.bearing(v).im
 
   hermitian.value_after(hermitian.upper_half(), s.linear().adjugate(), v)
-  prove s.linear().adjugate().apply(v) == Pair { top: v.cross(s.start), bottom: s.end.cross(v) }
 }
 
 pub proof fn left_side_is_a_circle(s: Sweep) {
   require s.is_arc()
   claim s.left_side().is_circle()
-
-  prove s.linear().adjugate().determinant() == s.gap()
 
   hermitian.circle_after(hermitian.upper_half(), s.linear().adjugate())
 }
@@ -75,9 +72,6 @@ pub proof fn bearing_at(s: Sweep, x: Int, y: Int) {
   claim s.at(x, y).cross(s.start) == s.gap().scale(x)
   claim s.end.cross(s.at(x, y)) == s.gap().scale(y)
   claim s.bearing(s.at(x, y)) == Number { re: x * y * s.gap().norm() }
-
-  prove s.at(x, y).cross(s.start) == s.gap().scale(x)
-  prove s.end.cross(s.at(x, y)) == s.gap().scale(y)
 }
 
 pub proof fn has_its_points(s: Sweep) {
@@ -86,7 +80,6 @@ pub proof fn has_its_points(s: Sweep) {
   claim s.bearing(s.start).is_zero() and s.bearing(s.end).is_zero()
 
   bearing_at(s, 1, 1)
-  norm_is_positive(s.gap())
   prove s.at(1, 1) == s.middle()
 }
 
@@ -107,9 +100,6 @@ pub proof fn scaled_bearing(s: Sweep, j: Number, k: Number, v: Pair) {
 
 pub proof fn turned_bearing(s: Sweep, turn: Number, v: Pair) {
   claim s.turned(turn).bearing(v) == s.bearing(v).mul(turn.conjugate())
-
-  scaled_bearing(s, Number { re: 1 }, turn, v)
-  prove s.scale(Number { re: 1 }, turn) == s.turned(turn)
 }
 
 pub proof fn reversed_bearing(s: Sweep, turn: Number, v: Pair) {
@@ -135,7 +125,6 @@ pub proof fn turned_is_an_arc(s: Sweep, turn: Number) {
   prove s.turned(turn).gap() == s.gap().mul(turn)
 
   zero_product(s.gap(), turn)
-  pair.like_scaled(s.end, turn)
 }
 
 proof fn bearing_of_multiple(s: Sweep, v: Pair, k: Number) {
@@ -143,8 +132,6 @@ proof fn bearing_of_multiple(s: Sweep, v: Pair, k: Number) {
 
   prove v.scale(k).cross(s.start) == v.cross(s.start).mul(k)
   prove s.end.cross(v.scale(k)) == s.end.cross(v).mul(k)
-
-  number.conjugate_products(v.cross(s.start), k, s.end.cross(v), k)
 }
 
 // Where a point is doesn't depend on how it's written.
@@ -156,8 +143,6 @@ pub proof fn like_points(s: Sweep, u: Pair, v: Pair) {
   (j, k) = (pair.lead(v), pair.lead(u))
   bearing_of_multiple(s, u, j)
   bearing_of_multiple(s, v, k)
-  norm_is_positive(j)
-  norm_is_positive(k)
   number.multiples_share_signs(s.bearing(u), j.norm(), s.bearing(v), k.norm())
 }
 
@@ -210,6 +195,5 @@ pub proof fn one_turn_passes(s: Sweep, first: Number, second: Number) {
   prove middle.cross(s.start) == s.gap().mul(second) and s.end.cross(middle) == s.gap()
   prove s.bearing(middle) == second.scale(s.gap().norm())
   turned_bearing(s, first, middle)
-  norm_is_positive(s.gap())
   number.along_a_multiple(second, s.gap().norm(), first)
 }

@@ -65,9 +65,7 @@ proof fn like_side_values(t: Sweep, like_t: Sweep, v: Pair) {
 
   sweep.like_bearings(t, like_t, v)
   left_side_value(t, v)
-  left_side_value(like_t, v)
   far_side_value(t, v)
-  far_side_value(like_t, v)
 }
 
 pub proof fn like_arcs_share_clues(s: Sweep, like_s: Sweep, t: Sweep, like_t: Sweep) {
@@ -75,9 +73,7 @@ pub proof fn like_arcs_share_clues(s: Sweep, like_s: Sweep, t: Sweep, like_t: Sw
   claim clues_of(s, t) == clues_of(like_s, like_t)
 
   like_sweeps_share_signs(s, like_s, t.left_side())
-  like_sweeps_share_signs(s, like_s, far_side(t))
   like_sides_share_signs(like_s, t, like_t)
-  like_sweeps_share_signs(t, like_t, s.left_side())
   like_sides_share_signs(like_t, s, like_s)
 }
 
@@ -92,9 +88,7 @@ proof fn carried_side_values(f: Motion, t: Sweep, v: Pair) {
 
   carried_bearing(f, t, v)
   left_side_value(t, v)
-  left_side_value(carried(f, t), f.apply(v))
   far_side_value(t, v)
-  far_side_value(carried(f, t), f.apply(v))
 }
 
 proof fn carried_side_signs(f: Motion, s: Sweep, t: Sweep) {
@@ -105,7 +99,6 @@ proof fn carried_side_signs(f: Motion, s: Sweep, t: Sweep) {
     == if f.is_mirrored { left.neg() } else { left }
   claim signs_along(carried(f, s), far_side(carried(f, t))) == signs_along(s, far_side(t))
 
-  norm_is_positive(f.linear.determinant())
   carrying.carried_middle(f, s)
   carried_side_values(f, t, s.start)
   carried_side_values(f, t, s.middle())
@@ -114,15 +107,14 @@ proof fn carried_side_signs(f: Motion, s: Sweep, t: Sweep) {
   signs_by_values(carried(f, s), far_side(carried(f, t)), 1, s, far_side(t), weight(f))
 }
 
-proof fn mirrored_crossings(p: Signs, q: Signs) {
-  claim count_crossings(p.neg(), q.neg()) == count_crossings(p, q)
-}
-
 pub proof fn carried_tally(f: Motion, s: Sweep, t: Sweep) {
   require f.is_invertible()
   claim clues_of(carried(f, s), carried(f, t)).tally() == clues_of(s, t).tally()
 
   carried_side_signs(f, s, t)
   carried_side_signs(f, t, s)
-  mirrored_crossings(clues_of(s, t).along_first, clues_of(s, t).along_second)
+
+  // A mirrored map just swaps the rising crossing with the falling one.
+  (p, q) = (clues_of(s, t).along_first, clues_of(s, t).along_second)
+  prove count_crossings(p.neg(), q.neg()) == count_crossings(p, q)
 }

@@ -57,7 +57,6 @@ proof fn scaled_values(s: Sweep, h: Hermitian, j: Number, k: Number) {
   hermitian.value_at_multiple(h, s.start, j)
   hermitian.value_at_multiple(h, s.end, k)
   inner_is_the_middle_term(s, h)
-  inner_is_the_middle_term(s.scale(j, k), h)
   scaled_inner(s, h, j, k)
 }
 
@@ -76,8 +75,6 @@ proof fn scaled_sweep_signs(s: Sweep, h: Hermitian, j: Number, k: Number) {
   between = j.mul(k.conjugate())
   scaled_values(s, h, j, k)
   norm_is_positive(j)
-  norm_is_positive(k)
-  prove k.norm() * j.norm() == between.norm()
   parabola.stretched_signs(values_of(s, h), k.norm(), between.re, j.norm())
 }
 
@@ -97,8 +94,6 @@ pub proof fn signs_by_values(s: Sweep, h: Hermitian, j: Int, t: Sweep, g: Hermit
   require h.at(s.start) * j == g.at(t.start) * k, h.at(s.end) * j == g.at(t.end) * k
   claim signs_along(s, h) == if k > 0 { signs_along(t, g) } else { signs_along(t, g).neg() }
 
-  prove values_of(s, h).scale(j) == values_of(t, g).scale(k)
-
   scaled_signs(values_of(s, h), j)
   scaled_signs(values_of(t, g), k)
 }
@@ -110,10 +105,6 @@ pub proof fn same_disks_share_signs(s: Sweep, h: Hermitian, g: Hermitian) {
   (j, k) = (2 * g.discriminant(), pairing(h, g))
   sides.sides_decide(h, g)
   meeting.same_is_a_multiple(h, g)
-  prove every v: Pair { h.at(v) * j == g.at(v) * k } by {
-    hermitian.scaled_value(h, j, v)
-    hermitian.scaled_value(g, k, v)
-  }
 
   signs_by_values(s, h, j, s, g, k)
 }
@@ -141,7 +132,6 @@ pub proof fn carried_signs(f: Motion, s: Sweep, h: Hermitian) {
   carried_value(f, h, s.start)
   carried_value(f, h, s.middle())
   carried_value(f, h, s.end)
-  norm_is_positive(f.linear.determinant())
   signs_by_values(carried(f, s), f.carry(h), 1, s, h, weight(f))
 }
 
@@ -164,15 +154,11 @@ pub proof fn is_at_its_position(s: Sweep, v: Pair) {
   claim (n.y > 0 or n.y == 0 and n.x > 0) and s.has(v) == (n.x >= 0)
 
   to_end = s.end.cross(v)
-  norm_is_positive(to_end)
   if to_end.is_zero() {
-    sweep.zero_at_the_ends(s, v)
     prove s.at(1, 0) == s.end
   } else {
     sweep.blend_of_the_ends(s, v)
     scaled_blend(s, v.cross(s.start), to_end)
-    prove v.scale(s.gap()).scale(to_end.conjugate()) == s.at(n.x, n.y)
-    pair.like_scaled(v, s.gap())
     pair.like_by_scales(s.at(n.x, n.y), Number { re: 1 }, v.scale(s.gap()), to_end.conjugate())
     pair.like_chain(s.at(n.x, n.y), v.scale(s.gap()), v)
   }
@@ -205,8 +191,9 @@ pub proof fn signs_decide_within(s: Sweep, h: Hermitian) {
   if p.signs().is_ever_positive() {
     parabola.peak_is_positive(p)
     has_a_blend(s, peak(p))
+
+    // An arc that leaves the disk has a rational point outside it.
     value_at(s, h, peak(p))
-    prove s.has(s.at(peak(p).x, peak(p).y))
   } else {
     prove every v: Pair { not s.has(v) or h.at(v) <= 0 } by {
       if s.has(v) {

@@ -39,11 +39,6 @@ proof fn slant_at_a_zero(p: Parabola, n: Blend) {
   claim length(n) * (2 * p.a * n.x + p.b * n.y) == slant(p, n) * n.y
   claim length(n) * (p.b * n.x + 2 * p.c * n.y) == -slant(p, n) * n.x
   claim slant(p, n) * slant(p, n) == p.discriminant() * length(n) * length(n) and length(n) > 0
-
-  prove length(n) * (2 * p.a * n.x + p.b * n.y) - slant(p, n) * n.y == 2 * n.x * p.at(n)
-  prove length(n) * (p.b * n.x + 2 * p.c * n.y) + slant(p, n) * n.x == 2 * n.y * p.at(n)
-  prove slant(p, n) * slant(p, n) - p.discriminant() * length(n) * length(n)
-    == 4 * p.at(n) * ((p.a + p.c) * length(n) - p.at(n))
 }
 
 pub proof fn signs_place_a_zero(p: Parabola, n: Blend) {
@@ -53,24 +48,14 @@ pub proof fn signs_place_a_zero(p: Parabola, n: Blend) {
 
   (k, r) = (length(n), slant(p, n))
   slant_at_a_zero(p, n)
-  square_signs(r, p.discriminant(), k)
   parabola.scaled_signs(p, k)
   place_by_signs(p.scale(k), r, n)
-}
-
-proof fn square_signs(r: Int, d: Int, k: Int) {
-  require r * r == d * k * k, k > 0
-  claim d >= 0 and (d == 0) == (r == 0)
 }
 
 proof fn place_by_signs(p: Parabola, r: Int, n: Blend) {
   require not p.is_zero(), n.x != 0 or n.y != 0
   require 2 * p.a * n.x == (r - p.b) * n.y, 2 * p.c * n.y == -(r + p.b) * n.x
   claim has_zero(p.signs(), sign_of(r)) == (n.x * n.y >= 0)
-
-  signs_of_products(2 * p.a, n.x, r - p.b, n.y)
-  signs_of_products(2 * p.c, n.y, -(r + p.b), n.x)
-  prove (n.x * n.y >= 0) == (n.x == 0 or n.y == 0 or (n.x > 0) == (n.y > 0))
 }
 
 pub proof fn signs_of_products(a: Int, x: Int, b: Int, y: Int) {
@@ -86,8 +71,6 @@ spec fn joint(p: Parabola, m: Blend, n: Blend) -> Int {
 proof fn joint_at_a_zero(p: Parabola, m: Blend, n: Blend) {
   require is_zero_of(p, m)
   claim length(m) * joint(p, m, n) == -slant(p, m) * compare(m, n) and length(m) > 0
-
-  slant_at_a_zero(p, m)
 }
 
 pub proof fn one_zero_for_each_slope(p: Parabola, m: Blend, n: Blend) {
@@ -97,9 +80,6 @@ pub proof fn one_zero_for_each_slope(p: Parabola, m: Blend, n: Blend) {
   (gap, both) = (compare(m, n), joint(p, m, n))
   joint_at_a_zero(p, m, n)
   joint_at_a_zero(p, n, m)
-  prove joint(p, n, m) == both and compare(n, m) == -gap
-  signs_of_products(length(m), both, -slant(p, m), gap)
-  signs_of_products(length(n), both, slant(p, n), gap)
   if gap == 0 { equal_places_share_a_slope(p, m, n) }
   if slant(p, m) == 0 and slant(p, n) == 0 { one_level_zero(p, m, n) }
 }
@@ -110,8 +90,6 @@ proof fn equal_places_share_a_slope(p: Parabola, m: Blend, n: Blend) {
 
   prove slant(p, m) * length(n) - slant(p, n) * length(m)
     == 2 * compare(m, n) * ((p.a - p.c) * (m.y * n.y - m.x * n.x) - p.b * (m.x * n.y + n.x * m.y))
-
-  signs_of_products(slant(p, m), length(n), slant(p, n), length(m))
 }
 
 proof fn one_level_zero(p: Parabola, m: Blend, n: Blend) {
@@ -122,7 +100,6 @@ proof fn one_level_zero(p: Parabola, m: Blend, n: Blend) {
   slant_at_a_zero(p, n)
   prove 2 * p.a * m.x + p.b * m.y == 0 and p.b * m.x + 2 * p.c * m.y == 0
   prove 2 * p.a * n.x + p.b * n.y == 0 and p.b * n.x + 2 * p.c * n.y == 0
-  prove p.a * compare(m, n) == 0 and p.b * compare(m, n) == 0 and p.c * compare(m, n) == 0
 }
 
 pub proof fn zeros_in_order(p: Parabola, m: Blend, n: Blend) {
@@ -134,9 +111,7 @@ pub proof fn zeros_in_order(p: Parabola, m: Blend, n: Blend) {
   one_zero_for_each_slope(p, m, n)
   joint_at_a_zero(p, m, n)
   prove both * sum - p.b * (gap * gap) == 2 * n.x * n.y * p.at(m) + 2 * m.x * m.y * p.at(n)
-  prove m.x * n.y >= 0 and n.x * m.y >= 0 and gap * gap > 0
   signs_of_products(both, sum, p.b, gap * gap)
-  signs_of_products(length(m), both, -slant(p, m), gap)
 }
 
 pub proof fn roots_give_zeros(p: Parabola, root: Int, n: Blend) {
@@ -144,8 +119,6 @@ pub proof fn roots_give_zeros(p: Parabola, root: Int, n: Blend) {
   require n == Blend { x: root - p.b, y: 2 * p.a } or n == Blend { x: -2 * p.c, y: root + p.b }
   claim is_zero_of(p, n) and slope_of(p, n) == sign_of(root)
 
-  prove 2 * p.a * n.x + p.b * n.y == root * n.y and p.b * n.x + 2 * p.c * n.y == -root * n.x
-  prove 2 * p.at(n) == n.x * (2 * p.a * n.x + p.b * n.y) + n.y * (p.b * n.x + 2 * p.c * n.y)
   prove slant(p, n) == root * length(n) and length(n) > 0
 }
 
@@ -160,7 +133,6 @@ pub proof fn no_root_no_zero(p: Parabola, root: Int) {
 
   prove every n: Blend { not is_zero_of(p, n) } by {
     if is_zero_of(p, n) {
-      slant_at_a_zero(p, n)
       roots.floor_root_finds_a_fraction(root, p.discriminant(), slant(p, n), length(n))
     }
   }
@@ -171,9 +143,6 @@ pub proof fn multiples_share_zeros(p: Parabola, factor: Int) {
   claim has_no_whole_zero(p)
 
   parabola.scaled_signs(p, factor)
-  prove every n: Blend { not is_zero_of(p, n) } by {
-    prove p.scale(factor).at(n) == p.at(n) * factor and not is_zero_of(p.scale(factor), n)
-  }
 }
 
 // Values that are never positive can only touch zero between the ends.
@@ -181,6 +150,6 @@ pub proof fn zeros_are_at_the_ends(p: Parabola, n: Blend) {
   require not p.signs().is_ever_positive(), p.discriminant() > 0, n.x > 0, n.y > 0
   claim p.at(n) < 0
 
+  // No term is positive, and they aren't all zero.
   prove p.b <= 0 and not p.is_zero()
-  prove n.x * n.x > 0 and n.x * n.y > 0 and n.y * n.y > 0
 }

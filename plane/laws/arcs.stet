@@ -37,10 +37,6 @@ pub fn a_reverse_has_the_same_points(arc: Arc, point: Point) -> Bool {
   claim result
 
   reverse = arc.reverse()
-  proof {
-    equal_points(reverse.start, arc.end)
-    equal_points(reverse.end, arc.start)
-  }
 
   reverse.start == arc.end and reverse.end == arc.start and reverse.has(point) == arc.has(point)
 }
