@@ -1,7 +1,12 @@
 # Notes
 
 ## Open questions about the spec
-None.
+- **What should rounding give when the rounded formula has ad = bc?** The ticket says that any map
+  can be rounded, but no map has such a formula: it sends every point to one place, and nothing
+  undoes it (rule 2). That happens to z/1000 at 2 places, and at 12 places to a view that's been
+  dragged very far. For now it's refused with `constant_formula`, as `from_formula` refuses it, and
+  the caller can keep the exact map or ask for more places. The other choice is to return a map that
+  has more places than were asked for, without saying so.
 
 ## Rules that must always hold
 1. A map sends my three points to the images that I gave, and a definition is refused exactly when
@@ -21,6 +26,9 @@ None.
    whether they overlap, how many points they share, or whether one lies within a disk.
 10. A geodesic stays in its disk, and its image is the geodesic between the images of its ends, in
     the disk's image.
+11. Rounding moves no number by more than half of the last place that I asked for. A map's numbers
+    are those of its formula.
+12. A fraction, point or map that needs no more places than I asked for comes back equal.
 
 ## Other rules
 - Any number of reflections makes a map, and an odd number gives a *mirrored* one. Three points and
@@ -53,5 +61,16 @@ None.
 - Arcs that share a stretch just overlap, even if they share a lone point too. Otherwise every shared
   point is given once, in order along the first arc. Ends, infinity and points of touching count. A
   point is given with a square root only if no Point is equal to it.
+- How arcs meet is printed as `overlapping`, `no point`, the one point, or `A and then B`.
 - Clockwise is as seen with the y axis pointing up. Exactly half a circle isn't more than half.
 - A ray's direction is the way of travel: its line's direction, or the negative of that.
+
+### Rounding
+- Nothing is rounded unless I ask. I give the number of decimal places, from 0 up, and a negative
+  number is the caller's bug.
+- A fraction becomes exactly the nearest one with that many places. A tie goes away from zero.
+- A point has its x and its y rounded. Infinity stays infinity.
+- A map has the x and the y of its formula's a, b, c and d rounded, where c is 1, or else c is 0 and
+  d is 1. The result is the exact map with that formula, and is mirrored exactly when the first one
+  was. It may be of another kind, or no longer preserve the same disk.
+- Rounding a map is refused exactly when the rounded formula has ad = bc.
