@@ -159,3 +159,10 @@ pub fn Fraction.div(self, divisor: Fraction) -> Fraction? {
 
   Fraction.of(@numerator.mul(divisor.denominator), @denominator.mul(divisor.numerator))
 }
+
+// Returns the nearest fraction that has this many decimal places. A tie goes away from zero.
+pub fn Fraction.round(self, places: Size) -> Fraction {
+  scale = Integer.from_int(10).pow(places)
+  digits = @numerator.mul(scale).div_rounded(@denominator, :half_up) else never
+  in_lowest_terms(digits, scale)
+}

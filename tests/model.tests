@@ -127,3 +127,22 @@ pub fn reflect(mirror: Shape, point: Point) -> Point {
     }
   }
 }
+
+// Rounds as it's taught in school: write out one more digit, and go up if that's 5 or more.
+pub fn round(number: Fraction, places: Size) -> Fraction {
+  var rest = number.numerator.abs(), digits = ""
+  for _ in 0..=places + 1 {
+    step = rest.div_rem_truncated(number.denominator) else panic("a denominator isn't zero")
+    digits.add("{step.quotient}")
+    rest = step.remainder.mul_int(10)
+  }
+
+  kept = decimal(digits[..digits.size - 1], places)
+  size = if digits[digits.size - 1] >= '5' { kept.add(decimal("1", places)) } else { kept }
+  if number.sign() < 0 { size.neg() } else { size }
+}
+
+// The number with these digits, of which the last `places` come after the point.
+pub fn decimal(digits: Str, places: Size) -> Fraction {
+  Fraction.parse("{digits}/1{"0".repeat(places)}") else panic("they're digits")
+}
