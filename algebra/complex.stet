@@ -29,6 +29,10 @@ pub Complex is Shown {
 // Returns the nearest floats to x and y, or none if either is too large for one.
 pub fn Complex.to_floats(self) -> (F64, F64)? { (try @x.to_float(), try @y.to_float()) }
 
+pub fn round_parts(number: Complex, places: Size) -> Complex {
+  Complex { x: number.x.round(places), y: number.y.round(places) }
+}
+
 pub fn quotient(top: Gaussian, bottom: Integer) -> Complex {
   require not bottom.is_zero()
   claim place_of(result)

@@ -1,6 +1,6 @@
 // The points of the plane, and infinity.
 
-import ../algebra/complex { Complex, over_one_denominator, place_of, quotient }
+import ../algebra/complex { Complex, over_one_denominator, place_of, quotient, round_parts }
 import ../algebra/fraction { Fraction }
 import ../algebra/gaussian { Gaussian, equal_gaussians }
 import ../algebra/vector { Vector }
@@ -67,4 +67,9 @@ pub fn Point.coordinates(self) -> Complex? {
   claim if result is some(place) { place_of(place).pair().is_like(pair_of(self)) }
 
   if @is_infinity() { none } else { quotient(@vector.top, @vector.bottom.re) }
+}
+
+// Rounds x and y to this many decimal places, as `Fraction.round` does. Infinity stays infinity.
+pub fn Point.round(self, places: Size) -> Point {
+  if @coordinates() is some(place) { Point.at(round_parts(place, places)) } else { self }
 }

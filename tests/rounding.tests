@@ -1,6 +1,6 @@
-import mobius { Fraction }
+import mobius { Complex, Fraction, Point }
 import ./model { decimal }
-import ./samples { AnyFraction }
+import ./samples { AnyComplex, AnyFraction }
 
 // This goes past the places that an Int or a float can hold.
 type Places = Int where 0 <= it <= 40
@@ -28,4 +28,17 @@ test "a tie goes away from zero, and a hair less doesn't" (digits: u64, places: 
 
 test "a fraction with few enough places comes back equal" (digits: Int, has: Places, more: Places) {
   expect decimal("{digits}", has).round(has + more) == decimal("{digits}", has)
+}
+
+fn by_hand(number: Complex, places: Size) -> Complex {
+  Complex { x: model.round(number.x, places), y: model.round(number.y, places) }
+}
+
+expect Point("1/3", "-2/3").round(3) == Point("333/1000", "-667/1000")
+expect Point.infinity().round(3) == Point.infinity()
+
+test "a point has its x and its y rounded, and then stays put" (place: AnyComplex, places: Places) {
+  rounded = Point.at(place.complex()).round(places)
+  expect rounded == Point.at(by_hand(place.complex(), places))
+  expect rounded.round(places + each(0, 1, 50)) == rounded
 }
