@@ -1,6 +1,6 @@
 // The maps that keep circles round.
 
-import ../algebra/complex { Complex, over_one_denominator, place_of, quotient }
+import ../algebra/complex { Complex, over_one_denominator, place_of, quotient, round_parts }
 import ../algebra/form { Form }
 import ../algebra/matrix { Matrix, equal_matrices }
 import ../algebra/vector { Vector }
@@ -219,6 +219,20 @@ pub fn Transform.formula(self) -> Formula {
 
   proof formulas.quotients_act_alike(coefficients_of(formula), @matrix.value(), unit.value())
   formula
+}
+
+// Returns the map whose `formula` is this one's, with each x and y rounded as `Fraction.round`
+// does. It's only near this map, so it may be of another kind, or no longer preserve the same disk.
+// This fails if the rounded formula has ad = bc, as that of z/1000 does at 2 places.
+pub fn Transform.round(self, places: Size) -> Transform fails Refusal {
+  Formula { a, b, c, d, is_mirrored } = @formula()
+  Transform.from_formula(Formula {
+    a: round_parts(a, places),
+    b: round_parts(b, places),
+    c: round_parts(c, places),
+    d: round_parts(d, places),
+    is_mirrored,
+  })
 }
 
 // Returns the map that applies this one, and then `next`.

@@ -1,6 +1,6 @@
-import mobius { Complex, Fraction, Point }
+import mobius { Circle, Complex, Disk, Formula, Fraction, Point, Transform }
 import ./model { decimal }
-import ./samples { AnyComplex, AnyFraction }
+import ./samples { AnyComplex, AnyFraction, AnyTransform, at, basis_to }
 
 // This goes past the places that an Int or a float can hold.
 type Places = Int where 0 <= it <= 40
@@ -41,4 +41,82 @@ test "a point has its x and its y rounded, and then stays put" (place: AnyComple
   rounded = Point.at(place.complex()).round(places)
   expect rounded == Point.at(by_hand(place.complex(), places))
   expect rounded.round(places + each(0, 1, 50)) == rounded
+}
+
+// Keeps (-1, 0) and (1, 0), and sends (x, 0) to the origin.
+fn lens(x: Fraction) -> Transform {
+  Transform.from_points([at(-1, 0), Point(x, "0"), at(1, 0)], [at(-1, 0), at(0, 0), at(1, 0)])
+}
+
+fn multiply_by(x: Fraction, y: Fraction) -> Transform {
+  basis_to([at(0, 0), Point(x, y), Point.infinity()])
+}
+
+fn complex(x: Fraction, y: Fraction) -> Complex { Complex { x, y } }
+
+test "a lens is rounded through the formula whose c is 1" {
+  rounded = lens("3/7").round(2)
+  expect "{rounded}" == "((-233/100, 0) z + (1, 0)) / ((1, 0) z + (-233/100, 0))"
+  expect rounded.apply(at(0, 0)) == Point("-100/233", "0")
+  expect lens("1/2").round(each(0, 1, 50)) == lens("1/2")
+}
+
+test "a map whose c is 0 is rounded through the formula whose d is 1" {
+  (a, b, c, d) = (complex("14", "3"), complex("7/2", "0"), complex("0", "0"), complex("21", "0"))
+  expect "{Transform.from_formula(Formula { a, b, c, d }).round(1)}"
+    == "((7/10, 1/10) z + (1/5, 0)) / ((0, 0) z + (1, 0))"
+}
+
+test "a rounded reflection is still mirrored" {
+  rounded = Transform.reflection(Circle(Point("1/3", "0"), "1")).round(2)
+  expect "{rounded}" == "((33/100, 0) conj(z) + (89/100, 0)) / ((1, 0) conj(z) + (-33/100, 0))"
+  expect rounded.is_mirrored
+}
+
+test "a rounded turn is of another kind, and doesn't preserve its disk" {
+  turn = multiply_by("5/13", "12/13")
+  expect turn.kind() == :elliptic and turn.preserves(Disk.unit())
+
+  rounded = turn.round(2)
+  expect rounded == multiply_by("19/50", "23/25")
+  expect rounded.kind() == :loxodromic and not rounded.preserves(Disk.unit())
+}
+
+test "a view that's rounded after each of 1,000 steps stays near the exact one" {
+  (a, b) = (complex("-6", "-8"), complex("3/5", "4/5"))
+  step = Transform.from_formula(Formula { a, b, c: complex("1", "0"), d: complex("-10", "0") })
+  rounded = step.power(1_000).round(4)
+  expect "{rounded}"
+    == "((-893/10000, -50447/10000) z + (3/5, 4/5)) / ((1, 0) z + (-40893/10000, 29553/10000))"
+
+  var view = Transform.identity()
+  for _ in 0..1_000 { view = view.then(step).round(12) }
+  expect view.round(4) == rounded
+}
+
+test "a map is refused if its rounded formula has ad = bc" {
+  expect multiply_by("1/1000", "0").round(2) fails :constant_formula
+  expect multiply_by("1/1000", "0").round(3) == multiply_by("1/1000", "0")
+  expect multiply_by("1/200", "0").round(2) == multiply_by("1/100", "0")
+
+  // Here no number becomes zero, but a and d both become -1.
+  far = lens("1/2").power(30)
+  expect far.round(12) fails :constant_formula
+  expect far.round(20).preserves(Disk.unit())
+}
+
+test "a map has its formula rounded, and then stays put" (any_map: AnyTransform, most: Places) {
+  // It's with the fewest places that a formula most often collapses.
+  (transform, places) = (any_map.transform(), each(0, 1, most))
+  exact = transform.formula()
+  [a, b, c, d] = [exact.a, exact.b, exact.c, exact.d].map(number => by_hand(number, places))
+    else panic("none is lost")
+  if model.times(a, d) == model.times(b, c) {
+    expect transform.round(places) fails :constant_formula
+    return
+  }
+
+  rounded = transform.round(places)
+  expect rounded.formula() == Formula { a, b, c, d, is_mirrored: transform.is_mirrored }
+  expect rounded.round(places) == rounded and rounded.round(places + 7) == rounded
 }
