@@ -1,6 +1,6 @@
 // Runs the built package on many small values and on a few huge ones, and prints the times.
 
-import mobius { Arc, Circle, Disk, Fraction, Point, Refusal, Transform }
+import mobius { Arc, Circle, Complex, Disk, Formula, Fraction, Point, Refusal, Transform }
 
 fn at(x: Int, y: Int) -> Point { Point(Fraction(x), Fraction(y)) }
 
@@ -96,5 +96,24 @@ fn main() {
   timed(
     "irrational crossings under it",
     () => shared_count(large.apply_arc(top), large.apply_arc(level)) == 2,
+  )
+
+  timed("100,000 steps, each rounded", () => {
+    (a, b) = (Complex { x: "-6", y: "-8" }, Complex { x: "3/5", y: "4/5" })
+    (c, d) = (Complex { x: "1" }, Complex { x: "-10" })
+    step = Transform.from_formula(Formula { a, b, c, d })
+    var view = Transform.identity()
+    for _ in 0..100_000 { view = view.then(step).round(12) }
+    "{view}".size < 300
+  })
+
+  timed("a power of 1,000, rounded to 10,000 places", () => {
+    rounded = large.round(10_000)
+    rounded.round(10_000) == rounded and rounded.round(2_000) == large.round(2_000)
+  })
+
+  timed(
+    "a third at 100,000 places",
+    () => "{Fraction(1, 3).round(100_000)}" == "{"3".repeat(100_000)}/1{"0".repeat(100_000)}",
   )
 }
