@@ -13,4 +13,5 @@ import ./plane/laws/kinds
 import ./plane/laws/mapping
 import ./plane/laws/measuring
 import ./plane/laws/repeating
+import ./plane/laws/rounding
 import ./plane/laws/shapes

@@ -5,6 +5,7 @@ import system
 import type_parts { Nothing }
 import ../theory/divisors { content, content_ignores_signs, divided_is_lowest, lowest_is_unique }
 import ../theory/ratio { Ratio }
+import ../theory/rounding { half_up_is_nearest, rounded }
 import ./integers { common_factor, divide_exactly }
 
 // A fraction in lowest terms, whose denominator is positive. Where one is expected, you can write
@@ -162,7 +163,10 @@ pub fn Fraction.div(self, divisor: Fraction) -> Fraction? {
 
 // Returns the nearest fraction that has this many decimal places. A tie goes away from zero.
 pub fn Fraction.round(self, places: Size) -> Fraction {
+  claim ratio_of(result).is_like(rounded(ratio_of(self), places))
+
   scale = Integer.from_int(10).pow(places)
   digits = @numerator.mul(scale).div_rounded(@denominator, :half_up) else never
+  proof half_up_is_nearest(digits.value(), @numerator.value() * scale.value(), @denominator.value())
   in_lowest_terms(digits, scale)
 }
