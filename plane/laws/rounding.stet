@@ -1,8 +1,11 @@
 // Rounding gives the nearest numbers, moves none of them far, and leaves short ones alone.
 
+import ../../algebra/complex { Complex, equal_complexes, place_of, round_parts }
 import ../../algebra/fraction { Fraction, equal_fractions, ratio_of }
+import ../../theory/pair { like_chain }
 import ../../theory/ratio { like_ratios }
 import ../../theory/rounding { compare_distances, fits, is_within_half_a_place, rounded, size_of }
+import ../point { Point, equal_points, pair_of }
 
 // Any other fraction with that many places is farther off, or else it's a tie and nearer to zero.
 pub fn a_fraction_becomes_the_nearest(exact: Fraction, places: Size, other: Fraction) -> Fraction {
@@ -36,11 +39,76 @@ pub fn a_short_fraction_comes_back_equal(exact: Fraction, places: Size) -> Fract
   claim if fits(ratio_of(exact), places) { result == exact }
 
   found = exact.round(places)
-  proof if fits(ratio_of(exact), places) {
+  proof rounded_fraction(found, exact, places)
+  found
+}
+
+// Whether each part is what `Fraction.round` gives. That's the one fraction that's like `rounded`.
+spec fn is_rounded(found: Complex, exact: Complex, places: Int) -> Bool {
+  ratio_of(found.x).is_like(rounded(ratio_of(exact.x), places))
+    and ratio_of(found.y).is_like(rounded(ratio_of(exact.y), places))
+}
+
+spec fn is_near(found: Complex, exact: Complex, places: Int) -> Bool {
+  is_within_half_a_place(ratio_of(found.x), ratio_of(exact.x), places)
+    and is_within_half_a_place(ratio_of(found.y), ratio_of(exact.y), places)
+}
+
+spec fn is_short(number: Complex, places: Int) -> Bool {
+  fits(ratio_of(number.x), places) and fits(ratio_of(number.y), places)
+}
+
+proof fn rounded_complex(found: Complex, exact: Complex, places: Int) {
+  require is_rounded(found, exact, places), places >= 0
+  claim is_near(found, exact, places)
+  claim if is_short(exact, places) { found == exact }
+
+  rounded_fraction(found.x, exact.x, places)
+  rounded_fraction(found.y, exact.y, places)
+}
+
+proof fn rounded_fraction(found: Fraction, exact: Fraction, places: Int) {
+  require ratio_of(found).is_like(rounded(ratio_of(exact), places)), places >= 0
+  claim is_within_half_a_place(ratio_of(found), ratio_of(exact), places)
+  claim if fits(ratio_of(exact), places) { found == exact }
+
+  rounding.rounded_is_near(ratio_of(found), ratio_of(exact), places)
+  if fits(ratio_of(exact), places) {
     rounding.rounding_keeps_what_fits(ratio_of(exact), places)
     like_ratios(ratio_of(found), rounded(ratio_of(exact), places), ratio_of(exact))
     equal_fractions(found, exact)
   }
+}
 
-  found
+// Returns the coordinates before and after, which are none for infinity.
+pub fn a_point_has_its_coordinates_rounded(point: Point, places: Size) -> (Complex?, Complex?) {
+  claim (result.0 is none) == (result.1 is none)
+  claim if result is (some(exact), some(found)) {
+    is_rounded(found, exact, places) and is_near(found, exact, places)
+  }
+
+  moved = point.round(places)
+  (before, after) = (point.coordinates(), moved.coordinates())
+  proof if (before, after) is (some(exact), some(found)) {
+    expected = round_parts(exact, places)
+    like_chain(place_of(found).pair(), pair_of(moved), place_of(expected).pair())
+    equal_complexes(found, expected)
+    rounded_complex(found, exact, places)
+  }
+
+  (before, after)
+}
+
+pub fn a_short_point_comes_back_equal(point: Point, places: Size) -> Point {
+  claim if point.is_infinity() { result == point }
+  claim if point.coordinates() is some(place) and is_short(place, places) { result == point }
+
+  moved = point.round(places)
+  proof if point.coordinates() is some(exact) and is_short(exact, places) {
+    rounded_complex(round_parts(exact, places), exact, places)
+    like_chain(pair_of(moved), place_of(exact).pair(), pair_of(point))
+    equal_points(moved, point)
+  }
+
+  moved
 }
