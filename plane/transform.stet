@@ -206,6 +206,7 @@ pub fn Transform.from_formula(formula: Formula) -> Transform fails Refusal {
 // d is 1.
 pub fn Transform.formula(self) -> Formula {
   claim is_alike(motion_of(result), @motion())
+  claim coefficients_of(result).is_standard()
 
   Matrix { a, b, c, d } = @matrix
   unit = if c.is_zero() { d.re } else { c.re }
@@ -217,7 +218,11 @@ pub fn Transform.formula(self) -> Formula {
     is_mirrored: @is_mirrored,
   }
 
-  proof formulas.quotients_act_alike(coefficients_of(formula), @matrix.value(), unit.value())
+  proof {
+    formulas.quotients_act_alike(coefficients_of(formula), @matrix.value(), unit.value())
+    formulas.quotients_are_standard(coefficients_of(formula), @matrix.value(), unit.value())
+  }
+
   formula
 }
 

@@ -1,7 +1,8 @@
 // Why a formula with fractions and a matrix of whole numbers can stand for the same map.
 
 import ./linear { Linear }
-import ./number { Number }
+import ./lowest { same_proportion }
+import ./number { Number, zero_product }
 import ./pair { Pair }
 import ./textbook { over, plus, times }
 
@@ -99,4 +100,79 @@ pub proof fn quotients_act_alike(f: Coefficients, m: Linear, unit: Int) {
 proof fn cleared(v: Pair, top: Number, unit: Int, others: Int, all: Int) {
   require is_plain(v), is_over(v, top, unit), all == v.bottom.re * others
   claim v.top.scale(others).mul(Number { re: unit }) == top.mul(Number { re: all })
+}
+
+// Whether c is 1, or else c is 0 and d is 1.
+pub spec fn Coefficients.is_standard(self) -> Bool {
+  @c.top == @c.bottom or @c.top.is_zero() and @d.top == @d.bottom
+}
+
+// What a matrix is divided by, to give its standard formula.
+pub spec fn unit_of(m: Linear) -> Number {
+  if m.c.is_zero() { m.d } else { m.c }
+}
+
+pub proof fn quotients_are_standard(f: Coefficients, m: Linear, unit: Int) {
+  require f.is_valid(), unit > 0, unit_of(m) == Number { re: unit }
+  require is_over(f.c, m.c, unit), is_over(f.d, m.d, unit)
+  claim f.is_standard()
+}
+
+// Two standard formulas whose matrices are in proportion have the same four numbers.
+pub proof fn one_standard_formula(f: Coefficients, j: Number, g: Coefficients, k: Number) {
+  require f.is_valid(), f.is_standard(), g.is_valid(), g.is_standard()
+  require f.linear().scale(j) == g.linear().scale(k), not j.is_zero(), not k.is_zero()
+  claim f.a.is_like(g.a) and f.b.is_like(g.b) and f.c.is_like(g.c) and f.d.is_like(g.d)
+
+  (m, n) = (f.linear(), g.linear())
+  (p, q) = (unit_of(m), unit_of(n))
+  over_its_unit(f)
+  over_its_unit(g)
+  zero_product(m.c, j)
+  zero_product(n.c, k)
+  prove p.mul(j) == q.mul(k)
+  like_quotients(f.a, m.a, p, j, g.a, n.a, q, k)
+  like_quotients(f.b, m.b, p, j, g.b, n.b, q, k)
+  like_quotients(f.c, m.c, p, j, g.c, n.c, q, k)
+  like_quotients(f.d, m.d, p, j, g.d, n.d, q, k)
+}
+
+proof fn over_its_unit(f: Coefficients) {
+  require f.is_valid(), f.is_standard()
+
+  spec m = f.linear()
+  spec unit = unit_of(m)
+  claim unit.is_positive()
+  claim is_over(f.a, m.a, unit.re) and is_over(f.b, m.b, unit.re)
+  claim is_over(f.c, m.c, unit.re) and is_over(f.d, m.d, unit.re)
+
+  (under_top, under_bottom) = (f.a.bottom.re * f.b.bottom.re, f.c.bottom.re * f.d.bottom.re)
+  prove unit == Number { re: under_top * under_bottom }
+  widened(f.a, f.b.bottom.re * under_bottom, unit.re)
+  widened(f.b, f.a.bottom.re * under_bottom, unit.re)
+  widened(f.c, f.d.bottom.re * under_top, unit.re)
+  widened(f.d, f.c.bottom.re * under_top, unit.re)
+}
+
+proof fn widened(v: Pair, others: Int, all: Int) {
+  require is_plain(v), all == v.bottom.re * others, all > 0
+  claim is_over(v, v.top.scale(others), all)
+}
+
+proof fn like_quotients(
+  u: Pair,
+  x: Number,
+  p: Number,
+  j: Number,
+  v: Pair,
+  y: Number,
+  q: Number,
+  k: Number,
+) {
+  require p.is_positive(), is_over(u, x, p.re), q.is_positive(), is_over(v, y, q.re)
+  require x.mul(j) == y.mul(k), p.mul(j) == q.mul(k), not j.is_zero()
+  claim u.is_like(v)
+
+  same_proportion(x, y, j, k, p, q)
+  pair.alike_pairs(u, Pair { top: x, bottom: p }, v, Pair { top: y, bottom: q })
 }

@@ -56,7 +56,7 @@ pub spec fn is_lowest_linear(m: Linear) -> Bool {
 }
 
 // If x and p are in the same proportion to y and q, then x is to p as y is to q.
-proof fn same_proportion(x: Number, y: Number, j: Number, k: Number, p: Number, q: Number) {
+pub proof fn same_proportion(x: Number, y: Number, j: Number, k: Number, p: Number, q: Number) {
   require x.mul(j) == y.mul(k), p.mul(j) == q.mul(k), not j.is_zero(), p.im == 0, q.im == 0
   claim x.re * q.re == y.re * p.re and x.im * q.re == y.im * p.re
 

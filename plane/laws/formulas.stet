@@ -1,8 +1,10 @@
 // A map does what its formula says.
 
-import ../../theory/chains { alike_in_turn }
-import ../../theory/formulas { linear_evaluates }
+import ../../algebra/complex { equal_complexes }
+import ../../theory/chains { alike_in_turn, is_alike }
+import ../../theory/formulas { linear_evaluates, one_standard_formula }
 import ../../theory/pair { like_chain }
+import ../../theory/proportion { alike_are_multiples, multiple }
 import ../point { Point, pair_of }
 import ../refusal { Refusal }
 import ../transform { Formula, Transform, coefficients_of, equal_transforms, motion_of }
@@ -35,4 +37,19 @@ pub fn a_formula_gives_back_its_map(transform: Transform) -> Transform fails Ref
   }
 
   again
+}
+
+// A map has just one formula whose c is 1, or else whose c is 0 and d is 1.
+internal proof fn equal_formulas(first: Formula, second: Formula) {
+  require coefficients_of(first).is_standard(), coefficients_of(second).is_standard()
+  require is_alike(motion_of(first), motion_of(second))
+  claim first == second
+
+  (f, g) = (coefficients_of(first), coefficients_of(second))
+  alike_are_multiples(motion_of(first), motion_of(second))
+  one_standard_formula(f, g.linear().determinant(), g, multiple(f.linear(), g.linear()))
+  equal_complexes(first.a, second.a)
+  equal_complexes(first.b, second.b)
+  equal_complexes(first.c, second.c)
+  equal_complexes(first.d, second.d)
 }
