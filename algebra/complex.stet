@@ -4,6 +4,7 @@ import big { Integer }
 import ../theory/euclid { Place, is_quotient, like_places }
 import ../theory/number { Number }
 import ../theory/pair { Pair }
+import ../theory/rounding { rounded }
 import ./fraction { Fraction, equal_fractions, in_lowest_terms, ratio_of }
 import ./gaussian { Gaussian }
 
@@ -29,7 +30,15 @@ pub Complex is Shown {
 // Returns the nearest floats to x and y, or none if either is too large for one.
 pub fn Complex.to_floats(self) -> (F64, F64)? { (try @x.to_float(), try @y.to_float()) }
 
+// Whether each part is what `Fraction.round` gives.
+pub spec fn is_rounded(found: Complex, exact: Complex, places: Int) -> Bool {
+  ratio_of(found.x).is_like(rounded(ratio_of(exact.x), places))
+    and ratio_of(found.y).is_like(rounded(ratio_of(exact.y), places))
+}
+
 pub fn round_parts(number: Complex, places: Size) -> Complex {
+  claim is_rounded(result, number, places)
+
   Complex { x: number.x.round(places), y: number.y.round(places) }
 }
 

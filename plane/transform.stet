@@ -1,6 +1,8 @@
 // The maps that keep circles round.
 
-import ../algebra/complex { Complex, over_one_denominator, place_of, quotient, round_parts }
+import ../algebra/complex {
+  Complex, is_rounded, over_one_denominator, place_of, quotient, round_parts,
+}
 import ../algebra/form { Form }
 import ../algebra/matrix { Matrix, equal_matrices }
 import ../algebra/vector { Vector }
@@ -230,14 +232,25 @@ pub fn Transform.formula(self) -> Formula {
 // does. It's only near this map, so it may be of another kind, or no longer preserve the same disk.
 // This fails if the rounded formula has ad = bc, as that of z/1000 does at 2 places.
 pub fn Transform.round(self, places: Size) -> Transform fails Refusal {
-  Formula { a, b, c, d, is_mirrored } = @formula()
-  Transform.from_formula(Formula {
-    a: round_parts(a, places),
-    b: round_parts(b, places),
-    c: round_parts(c, places),
-    d: round_parts(d, places),
-    is_mirrored,
-  })
+  spec rounded = motion_of(@formula().round(places))
+  claim fails == rounded.linear.determinant().is_zero()
+  claim if succeeds { is_alike(result.motion(), rounded) }
+
+  Transform.from_formula(@formula().round(places))
+}
+
+internal fn Formula.round(self, places: Size) -> Formula {
+  claim is_rounded(result.a, @a, places) and is_rounded(result.b, @b, places)
+  claim is_rounded(result.c, @c, places) and is_rounded(result.d, @d, places)
+  claim result.is_mirrored == @is_mirrored
+
+  Formula {
+    a: round_parts(@a, places),
+    b: round_parts(@b, places),
+    c: round_parts(@c, places),
+    d: round_parts(@d, places),
+    is_mirrored: @is_mirrored,
+  }
 }
 
 // Returns the map that applies this one, and then `next`.

@@ -1,11 +1,15 @@
 // Rounding gives the nearest numbers, moves none of them far, and leaves short ones alone.
 
-import ../../algebra/complex { Complex, equal_complexes, place_of, round_parts }
+import ../../algebra/complex { Complex, equal_complexes, is_rounded, place_of, round_parts }
 import ../../algebra/fraction { Fraction, equal_fractions, ratio_of }
+import ../../theory/chains { alike_in_turn }
 import ../../theory/pair { like_chain }
 import ../../theory/ratio { like_ratios }
 import ../../theory/rounding { compare_distances, fits, is_within_half_a_place, rounded, size_of }
 import ../point { Point, equal_points, pair_of }
+import ../refusal { Refusal }
+import ../transform { Formula, Transform, coefficients_of, equal_transforms, motion_of }
+import ./formulas { equal_formulas }
 
 // Any other fraction with that many places is farther off, or else it's a tie and nearer to zero.
 pub fn a_fraction_becomes_the_nearest(exact: Fraction, places: Size, other: Fraction) -> Fraction {
@@ -41,12 +45,6 @@ pub fn a_short_fraction_comes_back_equal(exact: Fraction, places: Size) -> Fract
   found = exact.round(places)
   proof rounded_fraction(found, exact, places)
   found
-}
-
-// Whether each part is what `Fraction.round` gives. That's the one fraction that's like `rounded`.
-spec fn is_rounded(found: Complex, exact: Complex, places: Int) -> Bool {
-  ratio_of(found.x).is_like(rounded(ratio_of(exact.x), places))
-    and ratio_of(found.y).is_like(rounded(ratio_of(exact.y), places))
 }
 
 spec fn is_near(found: Complex, exact: Complex, places: Int) -> Bool {
@@ -108,6 +106,78 @@ pub fn a_short_point_comes_back_equal(point: Point, places: Size) -> Point {
     rounded_complex(round_parts(exact, places), exact, places)
     like_chain(pair_of(moved), place_of(exact).pair(), pair_of(point))
     equal_points(moved, point)
+  }
+
+  moved
+}
+
+spec fn numbers(formula: Formula) -> [Complex] { [formula.a, formula.b, formula.c, formula.d] }
+
+// Returns the rounded map's own formula.
+pub fn a_map_has_its_formula_rounded(transform: Transform, places: Size) -> Formula fails Refusal {
+  spec exact = transform.formula()
+  claim fails == motion_of(exact.round(places)).linear.determinant().is_zero()
+  claim if succeeds { result.is_mirrored == transform.is_mirrored }
+  claim if succeeds {
+    every i in 0..4 {
+      is_rounded(numbers(result)[i], numbers(exact)[i], places)
+        and is_near(numbers(result)[i], numbers(exact)[i], places)
+    }
+  }
+
+  formula = transform.formula()
+  expected = formula.round(places)
+  moved = transform.round(places)
+  found = moved.formula()
+  proof {
+    rounded_complex(expected.a, formula.a, places)
+    rounded_complex(expected.b, formula.b, places)
+    rounded_complex(expected.c, formula.c, places)
+    rounded_complex(expected.d, formula.d, places)
+    stays_standard(expected, formula, places)
+    alike_in_turn(motion_of(found), moved.motion(), motion_of(expected))
+    equal_formulas(found, expected)
+  }
+
+  found
+}
+
+// Rounding leaves 0 and 1 alone.
+proof fn stays_standard(found: Formula, exact: Formula, places: Int) {
+  require coefficients_of(exact).is_standard(), places >= 0
+  require is_rounded(found.c, exact.c, places), is_rounded(found.d, exact.d, places)
+  claim coefficients_of(found).is_standard()
+
+  zero_and_one_are_short(exact.c, places)
+  zero_and_one_are_short(exact.d, places)
+  rounded_complex(found.c, exact.c, places)
+  rounded_complex(found.d, exact.d, places)
+}
+
+proof fn zero_and_one_are_short(number: Complex, places: Int) {
+  spec v = place_of(number).pair()
+  claim if v.top.is_zero() or v.top == v.bottom { is_short(number, places) }
+}
+
+pub fn a_short_map_comes_back_equal(transform: Transform, places: Size) -> Transform fails Refusal {
+  spec exact = transform.formula()
+  claim if every number in numbers(exact) { is_short(number, places) } {
+    succeeds and result == transform
+  }
+
+  formula = transform.formula()
+  expected = formula.round(places)
+  proof {
+    rounded_complex(expected.a, formula.a, places)
+    rounded_complex(expected.b, formula.b, places)
+    rounded_complex(expected.c, formula.c, places)
+    rounded_complex(expected.d, formula.d, places)
+  }
+
+  moved = transform.round(places)
+  proof if expected == formula {
+    alike_in_turn(moved.motion(), motion_of(formula), transform.motion())
+    equal_transforms(moved, transform)
   }
 
   moved
