@@ -68,16 +68,46 @@ fn svg_point(place: Complex) -> Text? {
 }
 ```
 
+Digits pile up as maps are composed. To keep them short, `round` a fraction, a point or a map to a
+number of decimal places. This view takes under a tenth of a second, and over 20 seconds unrounded.
+
+```stet
+import geometry/mobius { Complex, Formula, Fraction, Transform }
+
+fn main() {
+  var view = Transform.identity()
+  for i in 0..3_000 {
+    moved = view.then(drag(Fraction(i % 7 - 3, 101), Fraction(i * i % 5 - 2, 103)))
+
+    // If 12 places are too few to make a map, keep the exact one.
+    view = moved.round(12) catch :constant_formula { moved }
+  }
+
+  // ((-1683/100, 9/25) z + (1, -1/25)) / ((1, 0) z + (-1683/100, 27/100))
+  Console.print("{view.round(2)}")
+}
+
+// Slides the unit disk's center to (x, y).
+fn drag(x: Fraction, y: Fraction) -> Transform {
+  (one, b, c) = (Complex { x: "1" }, Complex { x, y }, Complex { x, y: y.neg() })
+  Transform.from_formula(Formula { a: one, b, c, d: one })
+}
+```
+
+A rounded map is an ordinary exact map, but it's only near the first one. **It may be of another
+kind, or no longer preserve the same disk.** At 2 places, the elliptic turn by (5/13, 12/13) becomes
+loxodromic, and doesn't preserve the unit disk.
+
 The demo draws a fisheye view, a tiling and a chart: `stet run demo/main.stet > pictures.svg`.
 
 | Type | To make one | What it does |
 |-|-|-|
-| `Fraction` | `"-3/4"`, `"0.25"`, `Fraction(n, d)`, `parse`, `from_float` | `add`, `sub`, `mul`, `div`, `compare`, `to_float` |
-| `Point` | `Point(x, y)`, `origin`, `infinity` | `coordinates`, `is_infinity` |
+| `Fraction` | `"-3/4"`, `"0.25"`, `Fraction(n, d)`, `parse`, `from_float` | `add`, `sub`, `mul`, `div`, `compare`, `round`, `to_float` |
+| `Point` | `Point(x, y)`, `origin`, `infinity` | `coordinates`, `is_infinity`, `round` |
 | `Circle`, which may be a line | `Circle(center, radius)`, `with_radius_squared`, `through`, `line`, `unit` | `shape` (for drawing), `is_line`, `passes_through`, `touches`, `contact` |
 | `Disk`, either side of a Circle | `Disk(center, radius)`, `bounded_by`, `unit` | `has`, `side_of`, `edge`, `opposite` |
 | `Arc` | `through`, `segment`, `geodesic` | `start`, `end`, `circle`, `shape` (for drawing), `has`, `reverse`, `complement`, `lies_within`, `intersection` |
-| `Transform` | `from_points`, `reflection`, `from_reflections`, `from_formula`, `identity` | `then`, `inverse`, `power`, `apply`, `apply_circle`, `apply_disk`, `apply_arc`, `pole`, `kind`, `fixed_points`, `preserves`, `formula` |
+| `Transform` | `from_points`, `reflection`, `from_reflections`, `from_formula`, `identity` | `then`, `inverse`, `power`, `apply`, `apply_circle`, `apply_disk`, `apply_arc`, `pole`, `kind`, `fixed_points`, `preserves`, `formula`, `round` |
 
 - All six can be printed, compared with `==` and used as keys. A definition that makes no sense,
   such as one that repeats a point, fails with a `Refusal`.
@@ -91,7 +121,13 @@ The demo draws a fisheye view, a tiling and a chart: `stet run demo/main.stet > 
   `through`, with infinity as an end. Its `direction` is the way of travel.
 - Two arcs' `intersection` is `overlap` if they share a stretch. Otherwise it's their shared `points`,
   in order along the first. Each is a `FixedPoint`, so it's a Point if it can be, or else a `Surd`.
-- No size is limited, so limit the digits and exponents that you take from outside. With small
+- `round` gives the nearest fraction with that many places, and a tie goes away from zero. A point has
+  its x and y rounded, and infinity stays. A map has each x and y of its `formula` rounded, whose c is
+  1, or else whose c is 0 and d is 1. It stays mirrored, or not.
+- Rounding a map fails with `constant_formula` if the rounded formula has ad = bc. That happens to
+  z/1000 at 2 places, and to a view that's been dragged very far. A map that's close to that can send
+  points far from where it did, though its numbers hardly moved, so give it more places.
+- No size is limited, so limit the digits, places and exponents that you take from outside. With small
   coordinates a call takes a few microseconds. But most maps' digits grow in step with a power's
   exponent, and the time with its square: 10,000 takes tenths of a second, and 300,000 about a minute.
   Later calls on such a map are slow too: its `fixed_points` can take ten times as long as the power,
@@ -110,7 +146,8 @@ the functions themselves.
   the square of that radius. A Disk has just the points within its radius, or on the side that you
   chose, and includes its edge.
 - Any circle or line has just the points of its `shape`.
-- A map does what its formula says, and `formula` gives one that makes an equal map.
+- A map does what its formula says, and `formula` gives one that makes an equal map. Its c is 1, or
+  else its c is 0 and its d is 1.
 - A definition is refused exactly when it repeats a point, its radius isn't positive, its center is
   infinity, its chosen point is on the edge or its ad equals its bc.
 
@@ -162,6 +199,14 @@ the functions themselves.
 - A geodesic lies within its disk, and its circle is at right angles to the edge. Its image is the
   geodesic between the images of its ends, in the disk's image.
 
+**Rounding**
+- A fraction becomes the nearest one with that many places, and a tie goes away from zero.
+- A point's coordinates are rounded so, and just infinity becomes infinity.
+- A rounded map's `formula` is the first one's with each x and y rounded so, and it's mirrored exactly
+  when the first one was. Rounding is refused exactly when that formula has ad = bc.
+- None of those numbers moves by more than half of the last place.
+- A fraction, point or map that needs no more places comes back equal, and isn't refused.
+
 **Panics.** None of the package's own indexes, sums or conditions can fail, apart from `Fraction(n, 0)`.
 It has two calls of `panic`, both in reading a literal such as "3/4", which your build has checked.
 
@@ -176,5 +221,4 @@ These are tested, mostly against textbook formulas on generated input.
 - How near `approximate` comes.
 - Which Refusal is given, all text and parsing, the conversions to and from floats, and using values
   as keys.
-- That a line's `direction` is (1, slope) or (0, 1), that a ray's is that or its negative, and that
-  a formula's c or d is 1.
+- That a line's `direction` is (1, slope) or (0, 1), and that a ray's is that or its negative.
