@@ -128,6 +128,8 @@ pub proof fn one_standard_formula(f: Coefficients, j: Number, g: Coefficients, k
   (p, q) = (unit_of(m), unit_of(n))
   over_its_unit(f)
   over_its_unit(g)
+
+  // Both c's are zero or neither is, so the units are in the same proportion as the matrices.
   zero_product(m.c, j)
   zero_product(n.c, k)
   prove p.mul(j) == q.mul(k)
@@ -147,6 +149,8 @@ proof fn over_its_unit(f: Coefficients) {
   claim is_over(f.c, m.c, unit.re) and is_over(f.d, m.d, unit.re)
 
   (under_top, under_bottom) = (f.a.bottom.re * f.b.bottom.re, f.c.bottom.re * f.d.bottom.re)
+
+  // The unit is the product of all four bottoms, and each top was scaled by the other three.
   prove unit == Number { re: under_top * under_bottom }
   widened(f.a, f.b.bottom.re * under_bottom, unit.re)
   widened(f.b, f.a.bottom.re * under_bottom, unit.re)

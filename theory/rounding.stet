@@ -43,11 +43,6 @@ pub proof fn half_up_is_nearest(whole: Int, above: Int, below: Int) {
   claim is_rounded_quotient(whole, above, below, :half_up) == (whole == nearest_whole(above, below))
 }
 
-pub proof fn rounded_fits(found: Ratio, exact: Ratio, places: Int) {
-  require exact.below > 0, found.is_like(rounded(exact, places))
-  claim fits(found, places)
-}
-
 pub proof fn rounded_is_near(found: Ratio, exact: Ratio, places: Int) {
   require exact.below > 0, found.below > 0, places >= 0, found.is_like(rounded(exact, places))
   claim is_within_half_a_place(found, exact, places)
@@ -69,8 +64,6 @@ pub proof fn rounded_is_nearest(found: Ratio, exact: Ratio, places: Int, other: 
   scale = power(10, places)
   (above, below) = (exact.above * scale, exact.below)
   (j, k) = (nearest_whole(above, below), cofactor(other.below, other.above * scale))
-  half_up_is_nearest(j, above, below)
-  prove j != k
   others_are_farther(j, k, above, below)
   distance_in_places(found, j, scale, exact)
   distance_in_places(other, k, scale, exact)
@@ -98,9 +91,6 @@ proof fn distance_in_places(number: Ratio, digits: Int, scale: Int, target: Rati
     above: absolute(digits * target.below - target.above * scale),
     below: target.below * scale,
   })
-
-  prove number.sub(target).above * scale
-    == (digits * target.below - target.above * scale) * number.below
 }
 
 // Numbers over one denominator are in the order of their numerators.

@@ -4,7 +4,6 @@ import ../../algebra/complex { Complex, equal_complexes, is_rounded, place_of, r
 import ../../algebra/fraction { Fraction, equal_fractions, ratio_of }
 import ../../theory/chains { alike_in_turn }
 import ../../theory/pair { like_chain }
-import ../../theory/ratio { like_ratios }
 import ../../theory/rounding { compare_distances, fits, is_within_half_a_place, rounded, size_of }
 import ../point { Point, equal_points, pair_of }
 import ../refusal { Refusal }
@@ -21,7 +20,6 @@ pub fn a_fraction_becomes_the_nearest(exact: Fraction, places: Size, other: Frac
 
   found = exact.round(places)
   proof {
-    rounding.rounded_fits(ratio_of(found), ratio_of(exact), places)
     equal_fractions(other, found)
     if fits(ratio_of(other), places) and other != found {
       rounding.rounded_is_nearest(ratio_of(found), ratio_of(exact), places, ratio_of(other))
@@ -73,7 +71,6 @@ proof fn rounded_fraction(found: Fraction, exact: Fraction, places: Int) {
   rounding.rounded_is_near(ratio_of(found), ratio_of(exact), places)
   if fits(ratio_of(exact), places) {
     rounding.rounding_keeps_what_fits(ratio_of(exact), places)
-    like_ratios(ratio_of(found), rounded(ratio_of(exact), places), ratio_of(exact))
     equal_fractions(found, exact)
   }
 }
@@ -130,10 +127,13 @@ pub fn a_map_has_its_formula_rounded(transform: Transform, places: Size) -> Form
   moved = transform.round(places)
   found = moved.formula()
   proof {
+    // Each of the four numbers stays near.
     rounded_complex(expected.a, formula.a, places)
     rounded_complex(expected.b, formula.b, places)
     rounded_complex(expected.c, formula.c, places)
     rounded_complex(expected.d, formula.d, places)
+
+    // The rounded formula's c or d is still 1, so it's the one that its map gives back.
     stays_standard(expected, formula, places)
     alike_in_turn(motion_of(found), moved.motion(), motion_of(expected))
     equal_formulas(found, expected)
