@@ -98,6 +98,9 @@ A rounded map is an ordinary exact map, but it's only near the first one. **It m
 kind, or no longer preserve the same disk.** At 2 places, the elliptic turn by (5/13, 12/13) becomes
 loxodromic, and doesn't preserve the unit disk.
 
+**A view that's dragged far needs more places, and you may get no refusal to tell you.** At 12 places,
+440 drags by (3/101, 0) freeze the view above: that drag and its opposite are both rounded away.
+
 The demo draws a fisheye view, a tiling and a chart: `stet run demo/main.stet > pictures.svg`.
 
 | Type | To make one | What it does |
@@ -125,8 +128,8 @@ The demo draws a fisheye view, a tiling and a chart: `stet run demo/main.stet > 
   its x and y rounded, and infinity stays. A map has each x and y of its `formula` rounded, whose c is
   1, or else whose c is 0 and d is 1. It stays mirrored, or not.
 - Rounding a map fails with `constant_formula` if the rounded formula has ad = bc. That happens to
-  z/1000 at 2 places, and to a view that's been dragged very far. A map that's close to that can send
-  points far from where it did, though its numbers hardly moved, so give it more places.
+  z/1000 at 2 places, and can happen to a view that's been dragged very far. A map that's close to that
+  can send points far from where it did, though its numbers hardly moved, so give it more places.
 - No size is limited, so limit the digits, places and exponents that you take from outside. With small
   coordinates a call takes a few microseconds. But most maps' digits grow in step with a power's
   exponent, and the time with its square: 10,000 takes tenths of a second, and 300,000 about a minute.
@@ -134,8 +137,9 @@ The demo draws a fisheye view, a tiling and a chart: `stet run demo/main.stet > 
   and an irrational crossing of two arcs that it has carried, thirty times.
 
 ## What's proved
-These hold for all maps, mirrored or not, and all points, including infinity. They're about calls
-that return, and they rest on the claims of `big`'s arithmetic. The claims are in plane/laws/ and on
+These rules hold for all maps, mirrored or not. Unless it's called irrational, a point here is any
+Point: infinity, or one whose coordinates are fractions. The rules are about calls that return, and
+they rest on the claims of the `big` package's arithmetic. Their own claims are in plane/laws/ and on
 the functions themselves.
 
 **Your numbers**
@@ -172,20 +176,22 @@ the functions themselves.
 - `preserves` is true exactly when every point's image is on the same side of the disk as the point.
 
 **Kinds and fixed points**
-- A Point stays in place exactly when it's among the `fixed_points`, and their form matches the kind.
-  So if they're given as irrational, no Point is fixed.
-- The kind is the one that the textbook's test of trace and determinant gives. Just the identity has
-  the kind `identity`, and just reflections in a circle have `reflection`, and give that circle back.
+- A Point stays in place exactly when it's among the `fixed_points`. So if they're given as irrational,
+  no Point is fixed. They're of the sort that the kind calls for, such as one for a parabolic map.
+- The kind is the one that the textbook's test of trace and determinant gives. For a mirrored map, the
+  test is of its square.
+- Only the identity has the kind `identity`. Only the reflection in a circle or line has `reflection`,
+  and its `fixed_points` are that circle or line.
 - If a map isn't mirrored and has two rational fixed points, it turns and stretches every other
   point around them just as its kind says. In a flow, each moves toward the one that attracts.
-- If they're irrational, both solve the equation of that map's fixed points.
+- If a map isn't mirrored and its two fixed points are irrational, both solve z = (az + b)/(cz + d).
 - A glide or dilating reflection has the same `fixed_points` as its square, which isn't mirrored.
 
 **Arcs**
 - An arc has the start and end that you gave, and the point that it goes by way of. It's refused
   exactly when a point is repeated, a segment's end is infinity or a geodesic's is outside its disk.
-- An arc has just the Points of its `shape`, which has its ends, its circle and its way round, and
-  says truly whether it's more than half. What `segment` makes has the shape of one.
+- An arc has just the Points of its `shape`. The shape has the right ends, circle and way round, and
+  says truly whether it's more than half. `Arc.segment` always gives the shape `segment`.
 - A reverse swaps the ends and has the same Points. A complement has the same ends, and the rest of
   the circle's Points.
 - Arcs are `==` exactly when they have the same start, end and Points.
@@ -193,7 +199,8 @@ the functions themselves.
   image to the end's.
 - `lies_within` is true exactly when the disk has every Point of the arc.
 - Arcs overlap exactly when they're on one circle and one has a Point between the other's ends.
-  Otherwise the Points that are given are just those on both, and two are in order along the first.
+  Otherwise `intersection` gives every Point that's on both, and no other Point. If it gives two
+  Points, they're in order along the first arc.
 - Mapping everything never changes whether arcs overlap, how many points they're said to share,
   irrational ones included, or whether one lies within a disk.
 - A geodesic lies within its disk, and its circle is at right angles to the edge. Its image is the
@@ -201,14 +208,16 @@ the functions themselves.
 
 **Rounding**
 - A fraction becomes the nearest one with that many places, and a tie goes away from zero.
-- A point's coordinates are rounded so, and just infinity becomes infinity.
-- A rounded map's `formula` is the first one's with each x and y rounded so, and it's mirrored exactly
-  when the first one was. Rounding is refused exactly when that formula has ad = bc.
-- None of those numbers moves by more than half of the last place.
+- A point's x and y are rounded in that way. Infinity stays infinity, and no other point becomes it.
+- A map has each x and y of its `formula` rounded in that way, and stays mirrored, or not. It's refused
+  exactly when the rounded formula has ad = bc.
+- One rounding moves none of those numbers by more than half of the last place. That doesn't limit how
+  far a point's image moves, or how far a view drifts over many roundings.
 - A fraction, point or map that needs no more places comes back equal, and isn't refused.
 
 **Panics.** None of the package's own indexes, sums or conditions can fail, apart from `Fraction(n, 0)`.
 It has two calls of `panic`, both in reading a literal such as "3/4", which your build has checked.
+Passing a negative number of places to `round`, or of bits to `approximate`, panics in your own code.
 
 ## What's only tested
 These are tested, mostly against textbook formulas on generated input.
@@ -216,8 +225,8 @@ These are tested, mostly against textbook formulas on generated input.
 - How points move around fixed points that are irrational. Their kind, and which one attracts, are
   proved to follow the same tests as for rational ones.
 - That a dilating reflection fixes each irrational point itself, and doesn't swap the two.
-- That arcs' irrational crossings are the right ones, in the right order. They're picked by the same
-  signs as rational ones, but a claim can only speak of Points.
+- Arcs' irrational crossings: that each `Surd` is really on both arcs, that none is missed, and that
+  two are in order.
 - How near `approximate` comes.
 - Which Refusal is given, all text and parsing, the conversions to and from floats, and using values
   as keys.
