@@ -1,5 +1,75 @@
 # Reviews
 
+## 2027-01-09, a second look, at 14cd4bf
+**One bug: most programs that import the package can't be released.** I found no wrong answer.
+
+### Bug 1. `stet release` refuses a program that makes a circle, a disk or an arc, or calls `from_points`
+**Input.** Run `stet new caller tool`, and empty its src/ and test/. Add the package as README.md says,
+write this as src/main.stet, and run `stet needs src/main.stet --fix` and then `stet release`.
+
+```stet
+import geometry/mobius { Circle }
+
+fn main() { Console.print("{Circle.unit()}") }
+```
+
+**The right answer** is a release in out/. SPEC.md asks for "a package that other programs import", and
+a release is how they ship. This program has no claim or `must` line of its own, and `stet run` prints
+the right text.
+
+**What it did,** with Stet 20270105-b000e3838, was exit with 1 and build nothing, even with `--fresh`:
+
+```
+release: FAILED: 2 claims aren't proved (deps/geometry.mobius/algebra/integers.stet:11, deps/geometry.mobius/theory/meeting.stet:62).
+```
+
+Other programs fail on other claims of the package, so try each of these after a fix.
+
+| The program | The claims that aren't proved |
+|-|-|
+| README.md's first example | gaussian.stet:65, integers.stet:11, fixed_points.stet:228, hermitian.stet:56, meeting.stet:62 |
+| README.md's second example | integers.stet:11, intersection.stet:125, hermitian.stet:56, meeting.stet:62 |
+| Prints `Disk.unit()` | integers.stet:11, meeting.stet:62 |
+| Prints `Arc.segment(Point("0", "0"), Point("1", "0"))` | integers.stet:11, hermitian.stet:56, meeting.stet:62 |
+| Prints `Transform.identity().apply_circle(Circle.unit())` | integers.stet:11, hermitian.stet:56, meeting.stet:62 |
+| Prints the map `from_points` that sends 0, 1 and 2 on the x axis to 1, 0 and 3 | gaussian.stet:65 |
+| My test caller, which makes circles, disks, arcs and maps in most of the ways there are | circle.stet:23 |
+
+- README.md's third example is released, and so are programs that just print the identity's `kind`, or
+  its image of the origin.
+- For the first example, `stet prove` fails too. Neither `--thorough` nor a copy of the package's
+  proofs/found/ gets it released.
+- The package's own checks don't show it. Its gate and its own `stet release` pass, as does
+  `stet prove deps` in the caller. So nothing suggests that a claim is false, and Stet may share the fault.
+
+### For the owner to decide
+Both are about README.md's rounded view, which the last review saw freeze. Each rounding is what the
+ticket asks for, so I don't count them as bugs.
+1. **The view can turn the unit disk inside out, and nothing is refused.** From the 28th drag by
+   `drag("40/101", "30/103")`, it sends the disk to the outside of a circle, and at that drag the
+   origin's image is outside the unit disk. Small random drags, in the example's own range, first
+   turned it inside out after 23,000 to 27,000 drags, in four of five runs of 30,000. README.md only
+   warns that the view may freeze, or no longer preserve the disk.
+2. **Once the example's `catch` is reached, it may never round again.** With `drag("51/101", "0")`,
+   the 27th rounding and all later ones are refused, so the digits pile up as they did before the
+   ticket. After 6,000 drags, the formula has 45,037 characters, and they've taken 3.6 s in place of 0.05.
+
+Should the example limit how far a view can be dragged?
+
+### What I tried
+I compared a separate program's answers with a model in Python, and none of these 80,000 differed.
+They were the same in a plain build, a development build and JavaScript (`--js`).
+- 20,000 pairs of circles and lines, with many repeats, touches and points at infinity: their text,
+  `contact`, `==` and which refusal is given. 20,000 arcs through three points, for their text.
+- 20,000 maps from three points, with a point's, a circle's and a disk's image, and `preserves`.
+- 5,000 lists of 0 to about 40 reflections, some repeated, and 15,000 Surds built by hand, for `approximate`.
+
+I also tried these, and found nothing wrong.
+- Times for 4,000 different reflections and back, a million of one, keys that differ only in high bits,
+  Euclid's worst cases, roots next to squares, and rounding to 400,000 places. The slowest took 1.6 s.
+- Misuse that mustn't compile: a fraction's literal that's empty or has a hole, editing a `readonly`
+  field, and `<` on fractions. A `Formula` can't be saved as Json or Bytes, except by its numbers' text.
+
 ## 2027-01-09, at 1c304fd
 **No bug found.**
 
