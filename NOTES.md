@@ -29,6 +29,8 @@
 11. Rounding moves no number by more than half of the last place that I asked for. A map's numbers
     are those of its formula.
 12. A fraction, point or map that needs no more places than I asked for comes back equal.
+13. Any of the package's calls, alone or together, can be used in a program that's released. I don't
+    have to copy, edit or prove anything first.
 
 ## Other rules
 - Any number of reflections makes a map, and an odd number gives a *mirrored* one. Three points and

@@ -156,7 +156,7 @@ pub fn Form.neg(self) -> Form {
 
 // Returns the form with the same circle and the same inside that has no common factor.
 pub fn Form.reduced(self) -> Form {
-  proved require @value().is_circle()
+  require not @is_zero()
   claim is_same_disk(result.value(), @value()) and is_lowest_form(result.value())
 
   factor = common_factor([@a, @b.re, @b.im, @c])

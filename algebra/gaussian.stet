@@ -61,7 +61,7 @@ pub fn Gaussian.scale(self, factor: Integer) -> Gaussian {
 }
 
 // Divides both parts by a factor that they share.
-pub fn Gaussian.shrink(self, factor: Integer) -> Gaussian {
+internal fn Gaussian.shrink(self, factor: Integer) -> Gaussian {
   proved require factor.value() != 0
   proved require divides(factor.value(), @re.value()) and divides(factor.value(), @im.value())
   claim result.value().mul(Number { re: factor.value() }) == @value()
@@ -71,7 +71,7 @@ pub fn Gaussian.shrink(self, factor: Integer) -> Gaussian {
 
 // Returns the number in the same direction whose parts have no common factor.
 pub fn Gaussian.reduced(self) -> Gaussian {
-  proved require not @value().is_zero()
+  require not @is_zero()
   claim @value().is_along(result.value()) and is_lowest_number(result.value())
 
   factor = common_factor([@re, @im])

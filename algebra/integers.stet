@@ -39,7 +39,7 @@ pub fn common_factor(numbers: [read Integer]) -> Integer {
 }
 
 // Divides a number by one of its factors.
-pub fn divide_exactly(number: Integer, factor: Integer) -> Integer {
+internal fn divide_exactly(number: Integer, factor: Integer) -> Integer {
   proved require factor.value() != 0 and divides(factor.value(), number.value())
   claim result.value() * factor.value() == number.value()
 

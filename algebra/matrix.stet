@@ -106,8 +106,10 @@ pub fn Matrix.mul(self, other: Matrix) -> Matrix {
 // Of all the matrices for this map, returns the one with no common factor in which c is real and
 // positive, or d is if c is zero.
 pub fn Matrix.reduced(self) -> Matrix {
-  proved require @value().is_invertible()
-  claim result.value().acts_like(@value()) and is_lowest_linear(result.value())
+  require not (@c.is_zero() and @d.is_zero())
+  claim if @value().is_invertible() {
+    result.value().acts_like(@value()) and is_lowest_linear(result.value())
+  }
 
   turn = if @c.is_zero() { @d.straightener() } else { @c.straightener() }
   Matrix { a, b, c, d } = @scale(turn)
@@ -119,7 +121,7 @@ pub fn Matrix.reduced(self) -> Matrix {
     d: d.shrink(factor),
   }
 
-  proof {
+  proof if @value().is_invertible() {
     turned = Linear { a: a.value(), b: b.value(), c: c.value(), d: d.value() }
     prove is_upright_linear(turned)
     prove factor.value() == content(linear_terms(turned))

@@ -69,22 +69,27 @@ pub spec fn blend_of(place: (Integer, Integer)) -> Blend {
 
 // Returns the x and y of the zero that goes with one square root of the discriminant.
 pub fn Quadratic.zero(self, root: Integer) -> (Integer, Integer) {
-  proved require root.value() * root.value() == @value().discriminant() and not @value().is_zero()
-  claim is_zero_of(@value(), blend_of(result))
-  claim slope_of(@value(), blend_of(result)) == sign_of(root.value())
+  spec is_root = root.value() * root.value() == @value().discriminant() and not @value().is_zero()
+  claim if is_root { is_zero_of(@value(), blend_of(result)) }
+  claim if is_root {
+    slope_of(@value(), blend_of(result)) == sign_of(root.value())
+  }
 
   var found = (root.sub(@b), @a.mul_int(2))
 
   // If that formula gave 0/0, use the other.
   if found.0.is_zero() and found.1.is_zero() { found = (@c.mul_int(-2), root.add(@b)) }
-  proof zeros.roots_give_zeros(@value(), root.value(), blend_of(found))
+  proof if is_root {
+    zeros.roots_give_zeros(@value(), root.value(), blend_of(found))
+  }
+
   found
 }
 
 // Returns the one with the same signs and zeros that has no common factor.
 pub fn Quadratic.reduced(self) -> Quadratic {
-  proved require has_no_whole_zero(@value())
-  claim has_no_whole_zero(result.value())
+  require not @is_zero()
+  claim if has_no_whole_zero(@value()) { has_no_whole_zero(result.value()) }
 
   factor = common_factor([@a, @b, @c])
   reduced = Quadratic {
@@ -93,6 +98,9 @@ pub fn Quadratic.reduced(self) -> Quadratic {
     c: divide_exactly(@c, factor),
   }
 
-  proof zeros.multiples_share_zeros(reduced.value(), factor.value())
+  proof if has_no_whole_zero(@value()) {
+    zeros.multiples_share_zeros(reduced.value(), factor.value())
+  }
+
   reduced
 }
