@@ -1,5 +1,5 @@
 #!/bin/sh
-# Releases small programs and README.md's examples, each from a project of its own. It takes a few
+# Releases small programs and README.md's examples, each from a project of its own. It takes about ten
 # minutes, so run it by hand, from the package's folder.
 set -eu
 work=$(mktemp -d)
@@ -25,6 +25,12 @@ one_liner map 'Point, Transform' "Transform.from_points($(on_axis 0 1 2), $(on_a
 awk -v work="$work" '/^```$/ { file = "" } file { print > file }
   /^```stet$/ { file = work "/readme_" ++count ".stet" }' README.md
 test -s "$work/readme_3.stet"
+
+# With a claim of its own, however slight, a program has to prove ours for the calls that it makes.
+for program in "$work"/*.stet; do
+  sed 's/^fn main() {$/&\n  claim if succeeds { Console.print.calls.size > 0 }\n/' "$program" \
+    > "$work/claiming_$(basename "$program")"
+done
 
 status=0
 for program in "$work"/*.stet; do
