@@ -1,6 +1,6 @@
 #!/bin/sh
-# Releases small programs and README.md's examples, each from a project of its own. It takes about ten
-# minutes, so run it by hand, from the package's folder.
+# Releases small programs, README.md's examples and a program that makes every call, each from a
+# project of its own. It takes about ten minutes, so run it by hand, from the package's folder.
 set -eu
 work=$(mktemp -d)
 trap 'rm -rf "$work"' EXIT
@@ -25,6 +25,7 @@ one_liner map 'Point, Transform' "Transform.from_points($(on_axis 0 1 2), $(on_a
 awk -v work="$work" '/^```$/ { file = "" } file { print > file }
   /^```stet$/ { file = work "/readme_" ++count ".stet" }' README.md
 test -s "$work/readme_3.stet"
+cp test/callers/every_call.stet "$work"
 
 # With a claim of its own, however slight, a program has to prove ours for the calls that it makes.
 for program in "$work"/*.stet; do
