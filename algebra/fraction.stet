@@ -115,7 +115,7 @@ pub fn Fraction.to_float(self) -> F64? { @numerator.divide_to_float(@denominator
 pub fn Fraction.sign(self) -> Int {
   claim result == ratio_of(self).sign()
 
-  @numerator.sign()
+  integers.sign(@numerator)
 }
 
 // Returns -1, 0 or 1, as this fraction is less than, equal to or greater than the other.

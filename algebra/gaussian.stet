@@ -105,7 +105,7 @@ pub fn Gaussian.straightener(self) -> Gaussian {
   claim @value().mul(result.value()).im == 0
   claim @value().is_zero() or @value().mul(result.value()).re > 0
 
-  if @im.is_zero() { Gaussian(@re.sign()) } else { @conjugate() }
+  if @im.is_zero() { Gaussian(sign(@re)) } else { @conjugate() }
 }
 
 // Whether the real part is positive, or if that's zero, the imaginary part isn't negative.

@@ -10,6 +10,8 @@ import ./gcd { greatest_divisor }
 pub fn sign(number: Integer) -> Int {
   claim result == sign_of(number.value())
 
+  // The claim of `is_zero` is what ties a number's limbs to its value.
+  prove number.is_zero() == (number.value() == 0)
   number.sign()
 }
 

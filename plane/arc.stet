@@ -104,11 +104,17 @@ internal fn Arc.by_way_of(take start: Point, via: Vector, take end: Point) -> Ar
 
   spec plain = between(start, end)
   turn = plain_span(start, end).bearing(via)
-  proof sweep.zero_at_the_ends(plain, via.value())
+  proof {
+    sweep.zero_at_the_ends(plain, via.value())
+    prove plain.is_arc()
+    prove not turn.value().is_zero()
+  }
+
   arc = Arc.of_turn(start, end, turn)
   proof {
     number.norm_is_positive(turn.value())
     sweep.turned_bearing(plain, turn.value(), via.value())
+    prove plain.turned(turn.value()).passes(via.value())
     sweep.like_bearings(arc.sweep(), plain.turned(turn.value()), via.value())
   }
 

@@ -4,6 +4,7 @@ import ../algebra/complex { Complex, place_of, quotient }
 import ../algebra/form { Form, equal_forms }
 import ../algebra/fraction { Fraction, in_lowest_terms, ratio_of }
 import ../algebra/gaussian { Gaussian }
+import ../algebra/integers { sign }
 import ../theory/euclid
 import ../theory/hermitian { Hermitian }
 import ../theory/lowest { is_lowest_form, is_upright_form, two_lowest_forms }
@@ -208,7 +209,7 @@ pub fn Circle.contact(self, other: Circle) -> Contact {
 
   difference = @form.without(other.form)
   if difference.is_zero() { return :same }
-  match difference.discriminant().sign() {
+  match sign(difference.discriminant()) {
     -1 => :apart
     0 => :touching(Point.of_vector(difference.only_zero()))
     else => :crossing

@@ -7,7 +7,7 @@ import ../algebra/matrix { Matrix }
 import ../algebra/vector { Vector }
 import ../theory/chains { is_alike }
 import ../theory/eigen { discriminant_of, fixes, fixes_just, fixes_surd, has_root }
-import ../theory/flow { factor_decides_kind, factor_of, root_decides_stretch, stretch_of }
+import ../theory/flow { a_flow_stretches, factor_of, root_decides_stretch, stretch_of }
 import ../theory/kinds { direct_kind_of, kind_of, twice }
 import ../theory/linear { Linear }
 import ../theory/lowest { is_upright_linear }
@@ -65,6 +65,15 @@ internal spec fn are_both_fixed(m: Linear, first: FixedPoint, second: FixedPoint
       and fixes_surd(m, place_of(one.base).pair(), place_of(one.radicand).pair())
       and every v: Pair { not fixes(m, v) }
     else => false
+  }
+}
+
+proof fn both_fixed_either_way(m: Linear, first: FixedPoint, second: FixedPoint) {
+  require are_both_fixed(m, first, second)
+  claim are_both_fixed(m, second, first)
+
+  if (first, second) is (:rational(one), :rational(other)) {
+    pair.like_both_ways(pair_of(one), pair_of(other))
   }
 }
 
@@ -184,6 +193,7 @@ pub fn FixedPoint.approximate(self, bits: Size = 64) -> Point {
 internal fn fixed_points_of(transform: Transform) -> FixedPoints {
   claim describes(result, transform.motion())
 
+  proof mirrors.what_a_kind_tells(transform.motion())
   match transform.kind() {
     :rotary_reflection => :nowhere
     :reflection => :circle(mirror_of(transform.matrix))
@@ -328,9 +338,11 @@ fn flow_of(matrix: Matrix) -> Flow {
   claim flows(matrix.value(), result)
 
   (minus, plus) = both_roots(matrix)
-  proof if (minus, plus) is (:rational(one), :rational(other)) {
-    pair.like_both_ways(pair_of(one), pair_of(other))
-    factor_decides_kind(matrix.value(), pair_of(one), pair_of(other))
+  proof {
+    both_fixed_either_way(matrix.value(), minus, plus)
+    if (minus, plus) is (:rational(one), :rational(other)) {
+      a_flow_stretches(matrix.value(), pair_of(one), pair_of(other))
+    }
   }
 
   if matrix.trace().sign_of_dot_with_root(discriminant(matrix)) > 0 {

@@ -2,7 +2,9 @@
 
 import ../algebra/integers { sign }
 import ../algebra/matrix { Matrix }
-import ../theory/kinds { direct_kind_of, mirrored_kind_of, twice_cannot_spiral }
+import ../theory/kinds {
+  direct_kind_of, kind_by_quotient, kind_by_trace, mirrored_kind_of, twice_cannot_spiral,
+}
 
 // Seen through some other map, every map is one of these examples, for an angle t that isn't a
 // whole turn and a positive k that isn't 1. The last four are mirrored, and z̄ is z's conjugate.
@@ -26,6 +28,11 @@ internal fn direct_kind(matrix: Matrix) -> Kind {
 
   // That quotient is top/bottom, and bottom is positive.
   (top, bottom) = (trace.mul(trace).mul(determinant.conjugate()), determinant.norm())
+  prove kind_by_trace(trace.value(), determinant.value())
+      == kind_by_quotient(top.value(), bottom.value()) by {
+    unfold kind_by_trace(trace.value(), determinant.value())
+  }
+
   if not top.im.is_zero() or sign(top.re) < 0 { return :loxodromic }
   match top.re.compare(bottom.mul_int(4)) {
     -1 => :elliptic

@@ -113,14 +113,26 @@ pub proof fn roots_give_all_fixed_points(m: Linear, root: Number, minus: Pair, p
 
   prove every v: Pair { fixes(m, v) == (v.is_like(minus) or v.is_like(plus)) } by {
     root_decides(m, root, v, plus)
+    root_decides(m, root.neg(), v, minus)
+    if v.is_like(minus) { root_fixes(m, root.neg(), v) }
     if v.is_like(plus) { root_fixes(m, root, v) }
     if fixes(m, v) and not v.is_like(plus) { has_the_other_root(m, root, plus, v) }
   }
 
-  prove shifted(m, root.neg()).apply(minus).sub(shifted(m, root).apply(minus))
-    == minus.scale(root.scale(2))
+  root_decides(m, root, minus, plus)
+  if has_root(m, minus, root) { has_just_one_root(m, root, minus) }
+}
 
-  pair.scaled_to_zero(minus, root.scale(2))
+proof fn has_just_one_root(m: Linear, root: Number, v: Pair) {
+  require has_root(m, v, root), has_root(m, v, root.neg())
+  claim root.is_zero()
+
+  shifts_differ(m, root, v)
+  pair.scaled_to_zero(v, root.scale(2))
+}
+
+proof fn shifts_differ(m: Linear, root: Number, v: Pair) {
+  claim shifted(m, root.neg()).apply(v).sub(shifted(m, root).apply(v)) == v.scale(root.scale(2))
 }
 
 pub proof fn parabolic_has_one_root(m: Linear) {

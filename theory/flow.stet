@@ -109,6 +109,17 @@ pub proof fn factor_decides_kind(m: Linear, zero: Pair, far: Pair) {
   kind_of_diagonal(factor_of(m, zero, far))
 }
 
+pub proof fn a_flow_stretches(m: Linear, zero: Pair, far: Pair) {
+  require m.is_invertible(), eigen.fixes_just(m, zero, far), not zero.is_like(far)
+  require not zero.is_zero(), not far.is_zero(), direct_kind_of(m) is :hyperbolic | :loxodromic
+  claim stretch_of(factor_of(m, zero, far)) != 0
+
+  prove zero.is_like(zero) and far.is_like(far)
+  prove eigen.fixes(m, zero) and eigen.fixes(m, far)
+
+  factor_decides_kind(m, zero, far)
+}
+
 proof fn kind_of_diagonal(factor: Pair) {
   require not factor.top.is_zero(), not factor.bottom.is_zero()
 

@@ -54,6 +54,12 @@ pub proof fn at_is_dot(h: Hermitian, v: Pair) { claim h.at(v) == dot(v, h.linear
 
 proof fn after_is_product(h: Hermitian, m: Linear) {
   claim h.after(m).linear() == adjoint(m).mul(h.linear().mul(m))
+
+  product = adjoint(m).mul(h.linear().mul(m))
+  prove product.a.im == 0 and product.d.im == 0 and product.c == product.b.conjugate() by {
+    unfold adjoint(m).mul(h.linear().mul(m))
+    unfold h.linear().mul(m)
+  }
 }
 
 // The code works out just the three numbers that it needs of the product.

@@ -65,6 +65,10 @@ pub proof fn multiple_applies(m: Linear, v: Pair, factor: Number) {
   claim m.apply(v.scale(factor)) == m.apply(v).scale(factor)
 }
 
+proof fn scaled_applies(m: Linear, v: Pair, factor: Number) {
+  claim m.scale(factor).apply(v) == m.apply(v).scale(factor)
+}
+
 pub proof fn product_determinant(m: Linear, n: Linear) {
   claim m.mul(n).determinant() == m.determinant().mul(n.determinant())
   claim m.mul(n).is_invertible() == (m.is_invertible() and n.is_invertible())
@@ -123,9 +127,8 @@ proof fn scaled_acts_alike(m: Linear, j: Number, n: Linear, k: Number, v: Pair) 
   require n.is_invertible(), not v.is_zero()
   claim m.apply(v).is_like(n.apply(v))
 
-  prove m.scale(j).apply(v) == m.apply(v).scale(j)
-  prove n.scale(k).apply(v) == n.apply(v).scale(k)
-
+  scaled_applies(m, v, j)
+  scaled_applies(n, v, k)
   adjugate_undoes(n, v)
   like_by_scales(m.apply(v), j, n.apply(v), k)
 }
@@ -150,9 +153,13 @@ pub proof fn basis_reaches_its_points(p: Pair, q: Pair, r: Pair) {
     and m.apply(pair.one()).is_like(q)
     and m.apply(pair.infinity()).is_like(r)
 
-  prove m.apply(pair.one()) == q.scale(r.cross(p))
+  basis_reaches_one(p, q, r)
   like_scaled(p, r.cross(q))
   scaled_cross(r, q.cross(p), p, r.cross(q))
+}
+
+proof fn basis_reaches_one(p: Pair, q: Pair, r: Pair) {
+  claim basis_to(p, q, r).apply(pair.one()) == q.scale(r.cross(p))
 }
 
 proof fn scaled_cross(u: Pair, j: Number, v: Pair, k: Number) {

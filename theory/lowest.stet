@@ -77,7 +77,17 @@ pub proof fn one_lowest_linear(m: Linear, j: Number, n: Linear, k: Number) {
   same_proportion(m.b, n.b, j, k, p, q)
   same_proportion(m.c, n.c, j, k, p, q)
   same_proportion(m.d, n.d, j, k, p, q)
-  lowest_is_unique(linear_terms(m), q.re, linear_terms(n), p.re)
+  linears_in_proportion(m, q.re, n, p.re)
+}
+
+proof fn linears_in_proportion(m: Linear, j: Int, n: Linear, k: Int) {
+  require is_lowest_linear(m), is_lowest_linear(n), j > 0, k > 0
+  require m.a.scale(j) == n.a.scale(k), m.b.scale(j) == n.b.scale(k)
+  require m.c.scale(j) == n.c.scale(k), m.d.scale(j) == n.d.scale(k)
+  claim m == n
+
+  lowest_is_unique(linear_terms(m), j, linear_terms(n), k)
+  prove j == k
 }
 
 pub spec fn form_terms(h: Hermitian) -> [Int] { [h.a, h.b.re, h.b.im, h.c] }
@@ -104,4 +114,10 @@ proof fn forms_in_proportion(h: Hermitian, j: Int, g: Hermitian, k: Int) {
   claim h == if k > 0 { g } else { g.scale(-1) }
 
   lowest_is_unique(form_terms(h), j, form_terms(g), k)
+  if k > 0 { factor_cancels(h, g, j) } else { factor_cancels(h, g.scale(-1), j) }
+}
+
+proof fn factor_cancels(h: Hermitian, g: Hermitian, k: Int) {
+  require k > 0, h.scale(k) == g.scale(k)
+  claim h == g
 }

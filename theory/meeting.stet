@@ -60,6 +60,18 @@ proof fn scaled_first(h: Hermitian, k: Int, g: Hermitian) {
 
 proof fn scaled_second(h: Hermitian, g: Hermitian, k: Int) {
   claim without(h, g.scale(k)) == without(h, g).scale(k * k)
+
+  scaled_discriminant(g, k)
+  scaled_pairing(h, g, k)
+  blend_with_multiple(h, 2 * g.discriminant(), g, pairing(h, g), k)
+}
+
+proof fn scaled_pairing(h: Hermitian, g: Hermitian, k: Int) {
+  claim pairing(h, g.scale(k)) == k * pairing(h, g)
+}
+
+proof fn blend_with_multiple(h: Hermitian, j: Int, g: Hermitian, k: Int, n: Int) {
+  claim blend(h, n * n * j, g.scale(n), n * k) == blend(h, j, g, k).scale(n * n)
 }
 
 pub proof fn conjugate_meeting(h: Hermitian, g: Hermitian) {

@@ -11,6 +11,12 @@ pub spec fn is_reflection(m: Linear) -> Bool {
   m.is_invertible() and twice(m).is_scalar() and twice(m).a.re > 0
 }
 
+pub proof fn what_a_kind_tells(f: Motion) {
+  require f.is_invertible()
+  claim kinds.is_direct(kinds.kind_of(f)) != f.is_mirrored
+  claim if kinds.kind_of(f) == :reflection { is_reflection(f.linear) }
+}
+
 pub spec fn form_in(m: Linear) -> Hermitian {
   Hermitian { a: m.c.re * 2, b: m.d.conjugate().sub(m.a), c: m.b.re * -2 }
 }
@@ -34,6 +40,16 @@ proof fn reflector_in(m: Linear) {
 proof fn read_by_adjugate(m: Linear, k: Number, square: Number) {
   require m.conjugate().scale(k) == m.adjugate().scale(square), square.im == 0
   claim form_in(m).reflector().scale(square) == m.scale(square.sub(k.conjugate()))
+
+  read_one_entry(m.a, m.d, k, square)
+  read_one_entry(m.b, m.b.neg(), k, square)
+  read_one_entry(m.c, m.c.neg(), k, square)
+  read_one_entry(m.d, m.a, k, square)
+}
+
+proof fn read_one_entry(x: Number, y: Number, k: Number, square: Number) {
+  require x.conjugate().mul(k) == y.mul(square), square.im == 0
+  claim x.sub(y.conjugate()).mul(square) == x.mul(square.sub(k.conjugate()))
 }
 
 // The form is a circle with that reflection, unless the determinant is real and positive.

@@ -169,13 +169,28 @@ proof fn centering_centers(h: Hermitian, v: Pair) {
   claim centering(h, v).determinant() == Number { re: h.at(v) }
   claim h.after(centering(h, v)).b.is_zero()
 
-  w = h.reflector().apply(v.conjugate())
-  prove h.linear().apply(w) == Pair {
+  centering_determinant(h, v)
+  form_of_reflection(h, v)
+  columns_cancel(h, centering(h, v), h.discriminant())
+}
+
+proof fn centering_determinant(h: Hermitian, v: Pair) {
+  claim centering(h, v).determinant() == Number { re: h.at(v) }
+}
+
+proof fn form_of_reflection(h: Hermitian, v: Pair) {
+  claim h.linear().apply(h.reflector().apply(v.conjugate())) == Pair {
     top: v.bottom.conjugate().scale(h.discriminant()),
     bottom: v.top.conjugate().scale(-h.discriminant()),
   }
+}
 
-  hermitian.after_by_columns(h, centering(h, v))
+proof fn columns_cancel(h: Hermitian, m: Linear, k: Int) {
+  require h.linear().apply(Pair { top: m.b, bottom: m.d })
+    == Pair { top: m.c.conjugate().scale(k), bottom: m.a.conjugate().scale(-k) }
+  claim h.after(m).b.is_zero()
+
+  hermitian.after_by_columns(h, m)
 }
 
 pub proof fn sides_decide(h: Hermitian, g: Hermitian) {

@@ -98,6 +98,10 @@ proof fn cancel_norms(p: Int, q: Int, j: Int, k: Int) {
 
 proof fn mirrored_multiple(m: Linear, v: Pair, k: Number) {
   claim mirrored(m, v.scale(k)) == mirrored(m, v).scale(k.conjugate())
+
+  prove v.scale(k).conjugate() == v.conjugate().scale(k.conjugate())
+
+  linear.multiple_applies(m, v.conjugate(), k.conjugate())
 }
 
 proof fn two_steps(v: Pair, w: Pair, x: Pair, j: Number, k: Number) {
@@ -115,19 +119,29 @@ proof fn positive_eigenvalue(t: Linear, v: Pair, above: Int, below: Int) {
   require above > 0, below > 0, t.trace().im == 0, t.determinant().im == 0, t.determinant().re > 0
   claim if t.is_scalar() { t.a.re > 0 } else { direct_kind_of(t) != :elliptic }
 
-  (n, unit) = (Number { re: above }, Number { re: below })
-  rest = Linear {
-    a: t.a.mul(unit).sub(n),
-    b: t.b.mul(unit),
-    c: t.c.mul(unit),
-    d: t.d.mul(unit).sub(n),
-  }
-
-  prove rest.apply(v) == t.apply(v).scale(unit).sub(v.scale(n))
+  rest = less_eigenvalue(t, above, below)
+  less_eigenvalue_applies(t, v, above, below)
   if rest.is_invertible() { linear.adjugate_undoes(rest, v) }
-  prove rest.determinant().re
-    == below * below * t.determinant().re - above * below * t.trace().re + above * above
+  less_eigenvalue_determinant(t, above, below)
   real_root(t.trace().re, t.determinant().re, above, below)
+  kinds.real_invariants(t.trace(), t.determinant())
+}
+
+// below × t - above.
+spec fn less_eigenvalue(t: Linear, above: Int, below: Int) -> Linear {
+  opaque
+  (m, n) = (t.scale(Number { re: below }), Number { re: above })
+  Linear { ..m, a: m.a.sub(n), d: m.d.sub(n) }
+}
+
+proof fn less_eigenvalue_applies(t: Linear, v: Pair, above: Int, below: Int) {
+  claim less_eigenvalue(t, above, below).apply(v)
+    == t.apply(v).scale(Number { re: below }).sub(v.scale(Number { re: above }))
+}
+
+proof fn less_eigenvalue_determinant(t: Linear, above: Int, below: Int) {
+  claim less_eigenvalue(t, above, below).determinant().re
+    == below * below * t.determinant().re - above * below * t.trace().re + above * above
 }
 
 proof fn real_root(trace: Int, determinant: Int, above: Int, below: Int) {
