@@ -104,12 +104,7 @@ internal fn Arc.by_way_of(take start: Point, via: Vector, take end: Point) -> Ar
 
   spec plain = between(start, end)
   turn = plain_span(start, end).bearing(via)
-  proof {
-    sweep.zero_at_the_ends(plain, via.value())
-    prove plain.is_arc()
-    prove not turn.value().is_zero()
-  }
-
+  proof sweep.zero_at_the_ends(plain, via.value())
   arc = Arc.of_turn(start, end, turn)
   proof {
     number.norm_is_positive(turn.value())

@@ -72,6 +72,7 @@ proof fn both_fixed_either_way(m: Linear, first: FixedPoint, second: FixedPoint)
   require are_both_fixed(m, first, second)
   claim are_both_fixed(m, second, first)
 
+  // Being different points doesn't depend on their order.
   if (first, second) is (:rational(one), :rational(other)) {
     pair.like_both_ways(pair_of(one), pair_of(other))
   }

@@ -29,9 +29,7 @@ internal fn direct_kind(matrix: Matrix) -> Kind {
   // That quotient is top/bottom, and bottom is positive.
   (top, bottom) = (trace.mul(trace).mul(determinant.conjugate()), determinant.norm())
   prove kind_by_trace(trace.value(), determinant.value())
-      == kind_by_quotient(top.value(), bottom.value()) by {
-    unfold kind_by_trace(trace.value(), determinant.value())
-  }
+    == kind_by_quotient(top.value(), bottom.value())
 
   if not top.im.is_zero() or sign(top.re) < 0 { return :loxodromic }
   match top.re.compare(bottom.mul_int(4)) {

@@ -111,6 +111,7 @@ pub proof fn roots_give_all_fixed_points(m: Linear, root: Number, minus: Pair, p
   claim fixes_just(m, minus, plus)
   claim root.is_zero() or not minus.is_like(plus)
 
+  // Each root has just one point, and a point is fixed exactly when it has one of the two.
   prove every v: Pair { fixes(m, v) == (v.is_like(minus) or v.is_like(plus)) } by {
     root_decides(m, root, v, plus)
     root_decides(m, root.neg(), v, minus)
@@ -119,6 +120,7 @@ pub proof fn roots_give_all_fixed_points(m: Linear, root: Number, minus: Pair, p
     if fixes(m, v) and not v.is_like(plus) { has_the_other_root(m, root, plus, v) }
   }
 
+  // If the two were the same point, it would have both roots.
   root_decides(m, root, minus, plus)
   if has_root(m, minus, root) { has_just_one_root(m, root, minus) }
 }
@@ -127,6 +129,7 @@ proof fn has_just_one_root(m: Linear, root: Number, v: Pair) {
   require has_root(m, v, root), has_root(m, v, root.neg())
   claim root.is_zero()
 
+  // Both shifts send v to 0/0, and so does their difference, which only scales it.
   shifts_differ(m, root, v)
   pair.scaled_to_zero(v, root.scale(2))
 }

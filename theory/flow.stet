@@ -115,7 +115,6 @@ pub proof fn a_flow_stretches(m: Linear, zero: Pair, far: Pair) {
   claim stretch_of(factor_of(m, zero, far)) != 0
 
   prove zero.is_like(zero) and far.is_like(far)
-  prove eigen.fixes(m, zero) and eigen.fixes(m, far)
 
   factor_decides_kind(m, zero, far)
 }

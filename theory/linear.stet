@@ -127,6 +127,7 @@ proof fn scaled_acts_alike(m: Linear, j: Number, n: Linear, k: Number, v: Pair) 
   require n.is_invertible(), not v.is_zero()
   claim m.apply(v).is_like(n.apply(v))
 
+  // The two images have a common multiple.
   scaled_applies(m, v, j)
   scaled_applies(n, v, k)
   adjugate_undoes(n, v)

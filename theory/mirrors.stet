@@ -41,6 +41,7 @@ proof fn read_by_adjugate(m: Linear, k: Number, square: Number) {
   require m.conjugate().scale(k) == m.adjugate().scale(square), square.im == 0
   claim form_in(m).reflector().scale(square) == m.scale(square.sub(k.conjugate()))
 
+  // Each entry is paired with the adjugate's.
   read_one_entry(m.a, m.d, k, square)
   read_one_entry(m.b, m.b.neg(), k, square)
   read_one_entry(m.c, m.c.neg(), k, square)

@@ -29,6 +29,7 @@ proof fn undone_is_scalar(m: Linear, n: Linear) {
 pub proof fn times_adjugate(m: Linear, n: Linear) {
   claim n.mul(n.adjugate().mul(m)) == m.scale(n.determinant())
 
+  // This takes m one column at a time.
   product_columns(n.adjugate(), m)
   product_columns(n, n.adjugate().mul(m))
   applies_after_adjugate(n, Pair { top: m.a, bottom: m.c })

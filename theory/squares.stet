@@ -99,6 +99,7 @@ proof fn cancel_norms(p: Int, q: Int, j: Int, k: Int) {
 proof fn mirrored_multiple(m: Linear, v: Pair, k: Number) {
   claim mirrored(m, v.scale(k)) == mirrored(m, v).scale(k.conjugate())
 
+  // The reflection conjugates the factor, and the matrix leaves it alone.
   prove v.scale(k).conjugate() == v.conjugate().scale(k.conjugate())
 
   linear.multiple_applies(m, v.conjugate(), k.conjugate())
@@ -124,10 +125,12 @@ proof fn positive_eigenvalue(t: Linear, v: Pair, above: Int, below: Int) {
   if rest.is_invertible() { linear.adjugate_undoes(rest, v) }
   less_eigenvalue_determinant(t, above, below)
   real_root(t.trace().re, t.determinant().re, above, below)
+
+  // So trace²/determinant is at least 4, and an elliptic map's is less.
   kinds.real_invariants(t.trace(), t.determinant())
 }
 
-// below × t - above.
+// Returns below × t - above, which sends a vector with that eigenvalue to 0/0.
 spec fn less_eigenvalue(t: Linear, above: Int, below: Int) -> Linear {
   opaque
   (m, n) = (t.scale(Number { re: below }), Number { re: above })
