@@ -77,14 +77,18 @@ import geometry/mobius { Complex, Formula, Fraction, Transform }
 fn main() {
   var view = Transform.identity()
   for i in 0..3_000 {
-    moved = view.then(drag(Fraction(i % 7 - 3, 101), Fraction(i * i % 5 - 2, 103)))
-
-    // If 12 places are too few to make a map, keep the exact one.
-    view = moved.round(12) catch :constant_formula { moved }
+    view = dragged(view, Fraction(i % 7 - 3, 101), Fraction(i * i % 5 - 2, 103))
   }
 
   // ((-1683/100, 9/25) z + (1, -1/25)) / ((1, 0) z + (-1683/100, 27/100))
   Console.print("{view.round(2)}")
+}
+
+fn dragged(view: Transform, x: Fraction, y: Fraction) -> Transform {
+  moved = view.then(drag(x, y))
+
+  // If 12 places are too few to make a map, keep the exact one.
+  moved.round(12) catch :constant_formula { moved }
 }
 
 // Slides the unit disk's center to (x, y).
