@@ -70,3 +70,31 @@ test "a drag may reach the limit, but not pass it" {
   expect dragged(start, "-0.5994", "0.7992") != start
   expect dragged(start, "-0.5994", "0.79920000000000000001") == start
 }
+
+// One drag, made many times running. It may be long, or even reach the rim or pass it.
+data Gesture { x: Step, y: Step, is_fine: Bool, count: Count }
+type Step = Int where -10 <= it <= 10
+type Count = Int where 1 <= it <= 40
+
+test "however it's dragged, a view stays short, true and free to move" (gestures: [Gesture; 4]) {
+  // This is where the drags that were applied would send the origin, if nothing were rounded.
+  var view = Transform.identity(), exact = Point.origin()
+  for gesture in gestures {
+    parts = if gesture.is_fine { 101 } else { 10 }
+    (x, y) = (Fraction(gesture.x, parts), Fraction(gesture.y, parts))
+    for _ in 0..gesture.count {
+      next = dragged(view, x, y)
+      if next != view { exact = drag(x, y).apply(exact) }
+      view = next
+    }
+
+    image = view.apply_disk(Disk.unit())
+    expect image.has(Point.origin()) and not image.has(Point.infinity())
+    expect "{view}".size < 300
+    expect Disk(exact, "0.000001").has(view.apply(Point.origin()))
+
+    // Wherever it has got to, one drag brings it home.
+    center = view.apply(Point.origin()).coordinates() else panic("it's in the disk")
+    expect center_is_within(dragged(view, center.x.neg(), center.y.neg()), "0.000001")
+  }
+}
