@@ -76,3 +76,9 @@
   d is 1. The result is the exact map with that formula, and is mirrored exactly when the first one
   was. It may be of another kind, or no longer preserve the same disk.
 - Rounding a map is refused exactly when the rounded formula has ad = bc.
+
+### The README's view
+- A drag is ignored if the moved view would send the origin more than 999/1000 from the origin. That's
+  judged exactly, before rounding. The limit is the example's alone, and `round` has none.
+- Any other drag is applied and rounded to 12 places, or is ignored if that rounding is refused.
+- A drag by a point on the rim, such as (1, 0), makes no map. It's ignored too.

@@ -72,7 +72,7 @@ Digits pile up as maps are composed. To keep them short, `round` a fraction, a p
 number of decimal places. This view takes under a tenth of a second, and over 20 seconds unrounded.
 
 ```stet
-import geometry/mobius { Complex, Formula, Fraction, Transform }
+import geometry/mobius { Complex, Disk, Formula, Fraction, Point, Transform }
 
 fn main() {
   var view = Transform.identity()
@@ -84,14 +84,14 @@ fn main() {
   Console.print("{view.round(2)}")
 }
 
+// Returns the view after a drag, or as it was if the drag would take it too far for 12 places.
 fn dragged(view: Transform, x: Fraction, y: Fraction) -> Transform {
-  moved = view.then(drag(x, y))
-
-  // If 12 places are too few to make a map, keep the exact one.
-  moved.round(12) catch :constant_formula { moved }
+  moved = view.then(drag(x, y)) catch :constant_formula { return view }
+  if not Disk(Point.origin(), "999/1000").has(moved.apply(Point.origin())) { return view }
+  moved.round(12) catch :constant_formula { view }
 }
 
-// Slides the unit disk's center to (x, y).
+// Slides the unit disk's center to (x, y). It fails if that's on the rim.
 fn drag(x: Fraction, y: Fraction) -> Transform {
   (one, b, c) = (Complex { x: "1" }, Complex { x, y }, Complex { x, y: y.neg() })
   Transform.from_formula(Formula { a: one, b, c, d: one })
@@ -102,8 +102,11 @@ A rounded map is an ordinary exact map, but it's only near the first one. **It m
 kind, or no longer preserve the same disk.** At 2 places, the elliptic turn by (5/13, 12/13) becomes
 loxodromic, and doesn't preserve the unit disk.
 
-**A view that's dragged far needs more places, and you may get no refusal to tell you.** At 12 places,
-440 drags by (3/101, 0) freeze the view above: that drag and its opposite are both rounded away.
+**The view ignores a drag that would send the origin more than 999/1000 from the origin.** The nearer
+the rim it goes, the more its formula's last places matter. Without the limit, rounding to 12 places
+can freeze it, bring it back to the wrong place or turn the disk inside out, and nothing is refused.
+A view that goes further needs more places. A limited view still drifts a little: 127 drags by
+(3/101, 0) and 127 back leave the origin about 2 × 10^-10 from where it began, and such errors can add up.
 
 The demo draws a fisheye view, a tiling and a chart: `stet run demo/main.stet > pictures.svg`.
 
@@ -235,3 +238,6 @@ These are tested, mostly against textbook formulas on generated input.
 - Which Refusal is given, all text and parsing, the conversions to and from floats, and using values
   as keys.
 - That a line's `direction` is (1, slope) or (0, 1), and that a ray's is that or its negative.
+- The rounded view above: its limit, and that it stays near the exact one.
+- That a program which uses any of the calls can be released. If it has claims of its own, its release
+  also proves the package's, for the calls that it makes.

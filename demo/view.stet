@@ -1,6 +1,6 @@
 // README.md's rounded view, which is here so that it's tested. Change the two together.
 
-import mobius { Complex, Formula, Fraction, Transform }
+import mobius { Complex, Disk, Formula, Fraction, Point, Transform }
 
 fn main() {
   var view = Transform.identity()
@@ -12,14 +12,14 @@ fn main() {
   Console.print("{view.round(2)}")
 }
 
+// Returns the view after a drag, or as it was if the drag would take it too far for 12 places.
 fn dragged(view: Transform, x: Fraction, y: Fraction) -> Transform {
-  moved = view.then(drag(x, y))
-
-  // If 12 places are too few to make a map, keep the exact one.
-  moved.round(12) catch :constant_formula { moved }
+  moved = view.then(drag(x, y)) catch :constant_formula { return view }
+  if not Disk(Point.origin(), "999/1000").has(moved.apply(Point.origin())) { return view }
+  moved.round(12) catch :constant_formula { view }
 }
 
-// Slides the unit disk's center to (x, y).
+// Slides the unit disk's center to (x, y). It fails if that's on the rim.
 fn drag(x: Fraction, y: Fraction) -> Transform {
   (one, b, c) = (Complex { x: "1" }, Complex { x, y }, Complex { x, y: y.neg() })
   Transform.from_formula(Formula { a: one, b, c, d: one })

@@ -1,5 +1,3 @@
-import mobius { Disk, Point }
-
 test "the example prints what its comment says" {
   expect main() == 0
   expect Console.print.calls.map(call => call.args.t)
@@ -69,6 +67,21 @@ test "a drag may reach the limit, but not pass it" {
   // The limit is on the distance, and is judged before rounding could hide a hair.
   expect dragged(start, "-0.5994", "0.7992") != start
   expect dragged(start, "-0.5994", "0.79920000000000000001") == start
+}
+
+test "a drag to the rim or beyond is ignored" {
+  view = dragged(Transform.identity(), each("0", "-1/2"), "0")
+  expect dragged(view, "1", "0") == view and dragged(view, "3/5", "-4/5") == view
+  expect dragged(view, "2", "0") == view
+}
+
+test "a drag is ignored if its rounding is refused" {
+  (tiny, zero, one) = (Complex { x: Fraction(1, 1 << 50) }, Complex { x: "0" }, Complex { x: "1" })
+  view = Transform.from_formula(Formula { a: tiny, b: zero, c: one, d: one })
+  moved = view.then(drag("1/2", "0"))
+  expect center_is_within(moved, "1/2")
+  expect moved.round(12) fails :constant_formula
+  expect dragged(view, "1/2", "0") == view
 }
 
 // One drag, made many times running. It may be long, or even reach the rim or pass it.
