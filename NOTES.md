@@ -1,12 +1,7 @@
 # Notes
 
 ## Open questions about the spec
-- **What should rounding give when the rounded formula has ad = bc?** The ticket says that any map
-  can be rounded, but no map has such a formula: it sends every point to one place, and nothing
-  undoes it (rule 2). That happens to z/1000 at 2 places, and at 12 places to a view that's been
-  dragged very far. For now it's refused with `constant_formula`, as `from_formula` refuses it, and
-  the caller can keep the exact map or ask for more places. The other choice is to return a map that
-  has more places than were asked for, without saying so.
+None.
 
 ## Rules that must always hold
 1. A map sends my three points to the images that I gave, and a definition is refused exactly when
@@ -49,6 +44,7 @@
   count as loxodromic, as they do in some books.
 - `Fraction(n, 0)` is the caller's bug, and panics. `of`, `parse` and `div` return none instead, and
   the string "1/0" doesn't compile.
+- A negative number of bits for `approximate` is the caller's bug.
 - No size is limited, and none is to be.
 
 ### Arcs
