@@ -1,6 +1,6 @@
 #!/bin/sh
 # Releases small programs, README.md's examples and a program that makes every call, each from a
-# project of its own. It takes about ten minutes, so run it by hand, from the package's folder.
+# project of its own. It takes about six minutes, so run it by hand, from the package's folder.
 set -eu
 work=$(mktemp -d)
 trap 'rm -rf "$work"' EXIT

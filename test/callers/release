@@ -15,7 +15,7 @@ printf '%s\n' "$source" > src/main.stet
 stet add "$package" geometry/mobius --quiet
 stet release --fresh --quiet
 
-awk '/Console\.print/ { said = /\/\/ / ? $0 : above; sub(/.*\/\/ /, "", said); print said }
+awk '/Console\.print\(/ { said = /\/\/ / ? $0 : above; sub(/.*\/\/ /, "", said); print said }
   { above = $0 }' src/main.stet > expected.txt
 out/main > printed.txt
 diff expected.txt printed.txt
