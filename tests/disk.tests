@@ -69,3 +69,9 @@ test "a disk is preserved only if it's mapped onto itself" (a: AnyTransform) {
   seen = view.inverse().then(transform).then(view)
   expect seen.preserves(view.apply_disk(Disk.unit())) == is_preserved
 }
+
+test "a half-plane has infinity on its edge" {
+  right = half_plane(at(3, 5), at(3, 1), at(4, 0))
+  expect "{right}" == "right of the line through (3, 0) along (0, 1)"
+  expect "{right.side_of(Point.infinity())}" == "on_edge" and right.has(Point.infinity())
+}

@@ -1,4 +1,4 @@
-import mobius { Circle, Complex, FixedPoint, Flow, Fraction, Point, Surd, Transform }
+import mobius { Circle, Complex, FixedPoint, Flow, Formula, Fraction, Point, Surd, Transform }
 import ./model
 import ./samples { AnyCircle, AnyComplex, AnySimple, AnyTransform, at, basis_to }
 
@@ -142,4 +142,29 @@ test "a mirrored map doesn't swap fixed points that are irrational" {
   mirrored = Transform.reflection(Circle.line(at(0, 0), at(1, 0))).then(golden)
   expect mirrored.kind() == :dilating_reflection
   expect mirrored.fixed_points() == golden.fixed_points()
+}
+
+test "the inverse of (z + i)/z flows the other way" {
+  spiral = basis_to([Point.infinity(), at(1, 1), at(1, 0)])
+  (minus, plus) = ("(1/2, 0) - sqrt(1/4, 1)", "(1/2, 0) + sqrt(1/4, 1)")
+  expect "{spiral}" == "((1, 0) z + (0, 1)) / ((1, 0) z + (0, 0))"
+  expect spiral.kind() == :loxodromic
+  expect "{spiral.fixed_points()}" == "{minus}, which repels, and {plus}, which attracts"
+  expect "{spiral.inverse().fixed_points()}" == "{plus}, which repels, and {minus}, which attracts"
+}
+
+// The map conj(z) + offset.
+fn flip_and_shift(offset: Complex) -> Transform {
+  (zero, one) = (Complex { x: "0" }, Complex { x: "1" })
+  Transform.from_formula(Formula { a: one, b: offset, c: zero, d: one, is_mirrored: true })
+}
+
+test "a flip that's shifted along its axis glides, and one that's only shifted across reflects" {
+  glide = flip_and_shift(Complex { x: "1", y: "2" })
+  expect "{glide.kind()}" == "glide_reflection" and "{glide.fixed_points()}" == "infinity"
+  expect "{glide.power(-3)}" == "((1, 0) conj(z) + (-3, 2)) / ((0, 0) conj(z) + (1, 0))"
+
+  reflection = flip_and_shift(Complex { x: "0", y: "2" })
+  expect "{reflection.kind()}" == "reflection"
+  expect "{reflection.fixed_points()}" == "the line through (0, 1) along (1, 0)"
 }

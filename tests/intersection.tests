@@ -83,3 +83,20 @@ test "so do all the arcs through a few points, which often touch or share an end
     }
   }
 }
+
+test "crossings whose root is imaginary are given in order, and can be approximated" {
+  upright = Arc.segment(Point("1/2", "-2"), Point("1/2", "2"))
+  found = upright.intersection(Arc.through(at(0, 1), at(1, 0), at(0, -1)))
+  expect "{found}" == "(1/2, 0) - sqrt(-3/4, 0) and then (1/2, 0) + sqrt(-3/4, 0)"
+
+  :points(points) = found else panic("they cross")
+  expect points.map(point => point.approximate().round(4))
+    == [Point("1/2", "-433/500"), Point("1/2", "433/500")]
+}
+
+test "infinity takes its turn along an arc that passes through it" {
+  outer = Arc.through(at(1, 0), Point.infinity(), at(-1, 0))
+  ray = Arc.through(at(2, 1), at(2, 0), Point.infinity())
+  expect "{outer.intersection(ray)}" == "(2, 0) and then infinity"
+  expect "{outer.reverse().intersection(ray)}" == "infinity and then (2, 0)"
+}

@@ -19,6 +19,15 @@ test "each refusal says what's wrong" {
   }) == "ad equals bc, so the formula can't be undone"
 }
 
+test "of two faults, the radius is named before the center, and a source before an image" {
+  expect refusal_of(() => { _ = Circle(Point.infinity(), "-1") }) == "a radius has to be positive"
+  expect refusal_of(() => { _ = Disk(Point.infinity(), "0") }) == "a radius has to be positive"
+
+  (sources, images) = ([at(0, 0), at(1, 0), at(1, 0)], [at(2, 0), at(2, 0), at(3, 0)])
+  expect refusal_of(() => { _ = Transform.from_points(sources, images) })
+    == "the point (1, 0) is repeated"
+}
+
 test "an arc's refusal names the point" {
   expect refusal_of(() => { _ = Arc.through(at(1, 0), at(0, 1), at(1, 0)) })
     == "the point (1, 0) is repeated"
