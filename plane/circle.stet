@@ -42,7 +42,8 @@ internal spec fn form_of(shape: Shape) -> Hermitian {
       square = ratio_of(round.radius_squared)
       hermitian.around(place_of(round.center).pair(), square.above, square.below)
     }
-    :line(line) => shapes.along(place_of(line.nearest).pair(), place_of(line.direction).pair().top)
+    :line(line) =>
+      shapes.line_along(place_of(line.nearest).pair(), place_of(line.direction).pair().top)
   }
 }
 

@@ -5,7 +5,9 @@ import ../algebra/gaussian { Gaussian }
 import ../algebra/integers { square_root }
 import ../algebra/quadratic { Quadratic, Slope, blend_of }
 import ../algebra/span { Span }
-import ../theory/crossings { crosses_at, crossing, is_before, is_on_both_circles, share, slope_at }
+import ../theory/crossings {
+  crosses_at, circle_values, is_before, is_on_both_circles, share, slope_at,
+}
 import ../theory/number
 import ../theory/overlaps { far_side, overlaps }
 import ../theory/pair { Pair }
@@ -103,8 +105,8 @@ fn shared_slopes(values: Quadratic, other_values: Quadratic) -> List<Slope> {
 }
 
 proof fn crossings_are_shared(points: [FixedPoint], slopes: [Slope], s: Sweep, t: Sweep) {
-  require s.is_arc(), t.is_arc(), not crossing(s, t).is_zero(), points.size == slopes.size
-  require are_shared_slopes(slopes, crossing(s, t).signs(), crossing(t, s).signs())
+  require s.is_arc(), t.is_arc(), not circle_values(s, t).is_zero(), points.size == slopes.size
+  require are_shared_slopes(slopes, circle_values(s, t).signs(), circle_values(t, s).signs())
   require every i in 0..points.size { is_crossing(points[i], s, t, slopes[i]) }
   claim are_shared(points, s, t)
 
@@ -122,13 +124,13 @@ fn on_one_circle(first: Arc, second: Arc) -> Intersection {
   spec s = first.sweep()
   spec t = second.sweep()
 
-  proved require crossing(s, t).is_zero()
+  proved require circle_values(s, t).is_zero()
   claim tells(result, s, t)
 
   far = first.span().values_of(second.span().far_side())
   proof {
     overlaps.signs_decide_overlap(s, t)
-    prove clues_of(s, t).along_first == crossing(s, t).signs()
+    prove clues_of(s, t).along_first == circle_values(s, t).signs()
     prove clues_of(s, t).far == far.value().signs()
   }
 
@@ -159,7 +161,9 @@ spec fn is_crossing(point: FixedPoint, s: Sweep, t: Sweep, slope: Int) -> Bool {
 fn point_at_zero(span: Span, t: ProofOnly<Sweep>, values: Quadratic, slope: Slope) -> FixedPoint {
   spec s = span.value()
 
-  proved require s.is_arc() and values.value() == crossing(s, t) and not values.value().is_zero()
+  proved require s.is_arc()
+    and values.value() == circle_values(s, t)
+    and not values.value().is_zero()
   proved require has_slope(values.value().signs(), slope)
   claim is_crossing(result, s, t, slope)
 

@@ -106,12 +106,12 @@ pub fn Transform.from_points(sources: [Point; 3], images: [Point; 3]) -> Transfo
     == (has_repeat(sources[0], sources[1], sources[2])
       or has_repeat(images[0], images[1], images[2]))
   claim if succeeds {
-    result.motion().acts_like(motion.between(pairs(sources), pairs(images)))
+    result.motion().acts_like(motion.sending(pairs(sources), pairs(images)))
   }
 
   to_sources = basis_to(sources[0], sources[1], sources[2])
   to_images = basis_to(images[0], images[1], images[2])
-  proof motion.between_reaches_its_points(pairs(sources), pairs(images))
+  proof motion.sending_reaches_its_points(pairs(sources), pairs(images))
   Transform.of_matrix(to_images.mul(to_sources.adjugate()))
 }
 

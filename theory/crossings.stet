@@ -12,7 +12,7 @@ import ./zeros {
 }
 
 // The equation of the second arc's circle, along the first.
-pub spec fn crossing(s: Sweep, t: Sweep) -> Parabola { values_of(s, t.left_side()) }
+pub spec fn circle_values(s: Sweep, t: Sweep) -> Parabola { values_of(s, t.left_side()) }
 
 pub spec fn is_on_both_circles(s: Sweep, t: Sweep, v: Pair) -> Bool {
   not v.is_zero() and s.bearing(v).im == 0 and t.bearing(v).im == 0
@@ -21,7 +21,7 @@ pub spec fn is_on_both_circles(s: Sweep, t: Sweep, v: Pair) -> Bool {
 // This is 1 where the first circle crosses to the right of the second, and -1 to its left.
 pub spec fn slope_at(s: Sweep, t: Sweep, v: Pair) -> Int {
   opaque
-  slope_of(crossing(s, t), position(s, v))
+  slope_of(circle_values(s, t), position(s, v))
 }
 
 // Whether both arcs have the crossing with this slope, by the signs along each.
@@ -35,13 +35,13 @@ pub spec fn is_before(s: Sweep, u: Pair, v: Pair) -> Bool {
 
 pub proof fn just_one_circle_gives_zero(s: Sweep, t: Sweep) {
   require s.is_arc(), t.is_arc()
-  claim crossing(s, t).is_zero() == is_same_circle(s.left_side(), t.left_side())
+  claim circle_values(s, t).is_zero() == is_same_circle(s.left_side(), t.left_side())
 
   (h, g) = (s.left_side(), t.left_side())
   sweep.has_its_points(s)
   left_side_value(s, s.start)
   left_side_value(s, s.end)
-  if crossing(s, t).is_zero() {
+  if circle_values(s, t).is_zero() {
     prove s.start.cross(s.middle()) == s.gap().neg() and s.middle().cross(s.end) == s.gap().neg()
     meeting.three_points_make_one_circle(h, g, s.start, s.middle(), s.end)
     sweep.left_side_is_a_circle(s)
@@ -51,7 +51,7 @@ pub proof fn just_one_circle_gives_zero(s: Sweep, t: Sweep) {
 
 pub proof fn a_shared_point_is_a_zero(s: Sweep, t: Sweep, v: Pair) {
   require s.is_arc(), is_on_both_circles(s, t, v)
-  claim crossing(s, t).at(position(s, v)) == 0
+  claim circle_values(s, t).at(position(s, v)) == 0
 
   n = position(s, v)
   is_at_its_position(s, v)
@@ -66,14 +66,14 @@ spec fn restarted(s: Sweep, n: Blend) -> Sweep {
 }
 
 proof fn restarted_slant(s: Sweep, t: Sweep, n: Blend) {
-  claim crossing(restarted(s, n), t).b == slant(crossing(s, t), n)
+  claim circle_values(restarted(s, n), t).b == slant(circle_values(s, t), n)
 
   prove restarted(s, n).middle() == s.at(n.x + n.y, n.y - n.x)
 
   value_at(s, t.left_side(), n)
   value_at(s, t.left_side(), Blend { x: n.y, y: -n.x })
   value_at(s, t.left_side(), Blend { x: n.x + n.y, y: n.y - n.x })
-  slant_by_values(crossing(s, t), n)
+  slant_by_values(circle_values(s, t), n)
 }
 
 proof fn slant_by_values(p: Parabola, n: Blend) {
@@ -91,8 +91,9 @@ proof fn restarted_side(s: Sweep, n: Blend, v: Pair) {
   left_side_value(s, v)
 }
 
-proof fn restarted_crossing(s: Sweep, m: Blend, t: Sweep, n: Blend) {
-  claim crossing(restarted(s, m), restarted(t, n)).b == length(n) * slant(crossing(s, t), m)
+proof fn restarted_values(s: Sweep, m: Blend, t: Sweep, n: Blend) {
+  claim circle_values(restarted(s, m), restarted(t, n)).b
+    == length(n) * slant(circle_values(s, t), m)
 
   restarted_side(t, n, restarted(s, m).start)
   restarted_side(t, n, restarted(s, m).middle())
@@ -102,7 +103,7 @@ proof fn restarted_crossing(s: Sweep, m: Blend, t: Sweep, n: Blend) {
 
 proof fn slope_from_one_start(s: Sweep, t: Sweep) {
   require s.start.cross(t.start).is_zero()
-  claim crossing(s, t).b == -2 * s.end.cross(t.start).mul(t.end.cross(s.start).conjugate()).im
+  claim circle_values(s, t).b == -2 * s.end.cross(t.start).mul(t.end.cross(s.start).conjugate()).im
 
   left_side_value(t, s.start)
   left_side_value(t, s.middle())
@@ -131,16 +132,21 @@ proof fn slopes_are_opposite(s: Sweep, t: Sweep, v: Pair) {
   slope_from_one_start(second, first)
 
   // From one start, the two slopes come from products that are each other's conjugates.
-  prove crossing(first, second).b == -crossing(second, first).b
-  restarted_crossing(s, m, t, n)
-  restarted_crossing(t, n, s, m)
-  zeros.signs_of_products(length(n), slant(crossing(s, t), m), length(m), -slant(crossing(t, s), n))
+  prove circle_values(first, second).b == -circle_values(second, first).b
+  restarted_values(s, m, t, n)
+  restarted_values(t, n, s, m)
+  zeros.signs_of_products(
+    length(n),
+    slant(circle_values(s, t), m),
+    length(m),
+    -slant(circle_values(t, s), n),
+  )
 }
 
 pub proof fn signs_pick_the_shared_points(s: Sweep, t: Sweep, v: Pair) {
-  require s.is_arc(), t.is_arc(), not crossing(s, t).is_zero(), is_on_both_circles(s, t, v)
+  require s.is_arc(), t.is_arc(), not circle_values(s, t).is_zero(), is_on_both_circles(s, t, v)
   claim (s.has(v) and t.has(v))
-    == share(crossing(s, t).signs(), crossing(t, s).signs(), slope_at(s, t, v))
+    == share(circle_values(s, t).signs(), circle_values(t, s).signs(), slope_at(s, t, v))
 
   just_one_circle_gives_zero(s, t)
   just_one_circle_gives_zero(t, s)
@@ -150,14 +156,14 @@ pub proof fn signs_pick_the_shared_points(s: Sweep, t: Sweep, v: Pair) {
 }
 
 proof fn signs_place_a_point(s: Sweep, t: Sweep, v: Pair) {
-  require s.is_arc(), not crossing(s, t).is_zero(), is_on_both_circles(s, t, v)
-  claim has_slope(crossing(s, t).signs(), slope_at(s, t, v))
-  claim has_zero(crossing(s, t).signs(), slope_at(s, t, v)) == s.has(v)
+  require s.is_arc(), not circle_values(s, t).is_zero(), is_on_both_circles(s, t, v)
+  claim has_slope(circle_values(s, t).signs(), slope_at(s, t, v))
+  claim has_zero(circle_values(s, t).signs(), slope_at(s, t, v)) == s.has(v)
 
   n = position(s, v)
   is_at_its_position(s, v)
   a_shared_point_is_a_zero(s, t, v)
-  zeros.signs_place_a_zero(crossing(s, t), n)
+  zeros.signs_place_a_zero(circle_values(s, t), n)
 }
 
 pub proof fn like_blends(s: Sweep, m: Blend, n: Blend) {
@@ -174,8 +180,8 @@ pub spec fn crosses_at(s: Sweep, t: Sweep, slope: Int, v: Pair) -> Bool {
 }
 
 pub proof fn a_zero_is_a_crossing(s: Sweep, t: Sweep, n: Blend, point: Pair, v: Pair) {
-  require s.is_arc(), is_zero_of(crossing(s, t), n), point.is_like(s.at(n.x, n.y))
-  claim v.is_like(point) == crosses_at(s, t, slope_of(crossing(s, t), n), v)
+  require s.is_arc(), is_zero_of(circle_values(s, t), n), point.is_like(s.at(n.x, n.y))
+  claim v.is_like(point) == crosses_at(s, t, slope_of(circle_values(s, t), n), v)
 
   (zero, m) = (s.at(n.x, n.y), position(s, v))
   values.has_a_blend(s, n)
@@ -191,14 +197,14 @@ pub proof fn a_zero_is_a_crossing(s: Sweep, t: Sweep, n: Blend, point: Pair, v: 
   if is_on_both_circles(s, t, v) {
     is_at_its_position(s, v)
     a_shared_point_is_a_zero(s, t, v)
-    zeros.one_zero_for_each_slope(crossing(s, t), m, n)
+    zeros.one_zero_for_each_slope(circle_values(s, t), m, n)
     like_blends(s, m, n)
     alike_pairs(s.at(m.x, m.y), v, zero, zero)
   }
 }
 
 pub proof fn no_zero_no_crossing(s: Sweep, t: Sweep, v: Pair) {
-  require s.is_arc(), has_no_whole_zero(crossing(s, t))
+  require s.is_arc(), has_no_whole_zero(circle_values(s, t))
   claim not is_on_both_circles(s, t, v)
 
   if is_on_both_circles(s, t, v) {
@@ -208,16 +214,16 @@ pub proof fn no_zero_no_crossing(s: Sweep, t: Sweep, v: Pair) {
 }
 
 pub proof fn crossings_in_order(s: Sweep, t: Sweep, u: Pair, v: Pair) {
-  spec slope = first_slope(crossing(s, t).signs())
+  spec slope = first_slope(circle_values(s, t).signs())
 
-  require s.is_arc(), not crossing(s, t).is_zero(), s.has(u), s.has(v)
+  require s.is_arc(), not circle_values(s, t).is_zero(), s.has(u), s.has(v)
   require crosses_at(s, t, slope, u), crosses_at(s, t, -slope, v)
 
   claim is_before(s, u, v)
 
   is_at_its_position(s, u)
   a_shared_point_is_a_zero(s, t, u)
-  zeros.zeros_in_order(crossing(s, t), position(s, u), position(s, v))
+  zeros.zeros_in_order(circle_values(s, t), position(s, u), position(s, v))
 }
 
 pub spec fn between_zeros(s: Sweep, p: Parabola) -> Pair {

@@ -6,29 +6,29 @@ import ./meeting { Meeting, meeting, pairing, without }
 import ./number { Number }
 import ./pair { Pair }
 import ./ratio { Ratio, sign_of }
-import ./shapes { along, quarter_turn }
+import ./shapes { line_along, quarter_turn }
 
 // This is positive if two circles cross, negative if they're apart, and otherwise zero.
-pub spec fn overlap(h: Hermitian, g: Hermitian) -> Int {
-  overlap_of(h.discriminant(), g.discriminant(), pairing(h, g))
+pub spec fn crossing_margin(h: Hermitian, g: Hermitian) -> Int {
+  margin_of(h.discriminant(), g.discriminant(), pairing(h, g))
 }
 
-spec fn overlap_of(first: Int, second: Int, paired: Int) -> Int {
+spec fn margin_of(first: Int, second: Int, paired: Int) -> Int {
   4 * first * second - paired * paired
 }
 
-proof fn overlap_scales(j: Int, first: Int, k: Int, second: Int, paired: Int) {
-  claim overlap_of(j * j * first, k * k * second, j * k * paired)
-    == (j * k) * (j * k) * overlap_of(first, second, paired)
+proof fn margin_scales(j: Int, first: Int, k: Int, second: Int, paired: Int) {
+  claim margin_of(j * j * first, k * k * second, j * k * paired)
+    == (j * k) * (j * k) * margin_of(first, second, paired)
 }
 
-pub proof fn overlap_decides(h: Hermitian, g: Hermitian) {
+pub proof fn margin_decides(h: Hermitian, g: Hermitian) {
   require g.is_circle()
-  claim (meeting(h, g) == :crossing) == (overlap(h, g) > 0)
-  claim (meeting(h, g) == :apart) == (overlap(h, g) < 0)
-  claim overlap(g, h) == overlap(h, g)
+  claim (meeting(h, g) == :crossing) == (crossing_margin(h, g) > 0)
+  claim (meeting(h, g) == :apart) == (crossing_margin(h, g) < 0)
+  claim crossing_margin(g, h) == crossing_margin(h, g)
 
-  prove without(h, g).discriminant() == g.discriminant() * overlap(h, g)
+  prove without(h, g).discriminant() == g.discriminant() * crossing_margin(h, g)
 }
 
 // Circles of radius r and s, whose centers are d apart, cross if |r - s| < d < r + s. That's to say
@@ -73,9 +73,9 @@ proof fn slack_decides(h: Hermitian, g: Hermitian, product: Ratio, excess: Ratio
   require 4 * h.discriminant() * g.discriminant() == product.above * weight * weight * product.below
 
   spec slack = product.sub(excess.mul(excess))
-  claim sign_of(overlap(h, g)) == slack.sign()
+  claim sign_of(crossing_margin(h, g)) == slack.sign()
 
-  prove slack.above == product.below * overlap(h, g)
+  prove slack.above == product.below * crossing_margin(h, g)
 }
 
 proof fn rounds_by_numbers(
@@ -93,17 +93,17 @@ proof fn rounds_by_numbers(
   require excess == Ratio { above: -pairing(h, g), below: j * k * r.below * s.below }
 
   spec product = Ratio { above: 4 }.mul(r).mul(s)
-  claim sign_of(overlap(h, g)) == product.sub(excess.mul(excess)).sign()
+  claim sign_of(crossing_margin(h, g)) == product.sub(excess.mul(excess)).sign()
 
   slack_decides(h, g, product, excess, j * k)
 }
 
-pub proof fn rounds_overlap(a: Place, r: Ratio, b: Place, s: Ratio) {
+pub proof fn margin_of_rounds(a: Place, r: Ratio, b: Place, s: Ratio) {
   require a.is_valid(), b.is_valid(), r.below > 0, s.below > 0
 
   spec h = around(a.pair(), r.above, r.below)
   spec g = around(b.pair(), s.above, s.below)
-  claim sign_of(overlap(h, g)) == by_centers(a, r, b, s)
+  claim sign_of(crossing_margin(h, g)) == by_centers(a, r, b, s)
 
   (u, v) = (a.pair(), b.pair())
   around_discriminant(u, r)
@@ -114,13 +114,14 @@ pub proof fn rounds_overlap(a: Place, r: Ratio, b: Place, s: Ratio) {
   rounds_by_numbers(h, r, u.bottom.norm(), g, s, v.bottom.norm(), excess)
 }
 
-proof fn along_discriminant(p: Pair, direction: Number) {
-  claim along(p, direction).discriminant() == p.bottom.norm() * p.bottom.norm() * direction.norm()
+proof fn line_discriminant(p: Pair, direction: Number) {
+  claim line_along(p, direction).discriminant()
+    == p.bottom.norm() * p.bottom.norm() * direction.norm()
 }
 
 proof fn pairing_with_line(u: Pair, r: Ratio, p: Pair, direction: Number) {
   require u.bottom.im == 0, p.bottom.im == 0
-  claim pairing(around(u, r.above, r.below), along(p, direction))
+  claim pairing(around(u, r.above, r.below), line_along(p, direction))
     == -2 * r.below * quarter_turn(direction).dot(u.cross(p)) * u.bottom.re * p.bottom.re
 }
 
@@ -146,27 +147,27 @@ proof fn line_by_numbers(
   require pairing(h, g) == -2 * r.below * area.above * j * k
 
   spec slack = r.mul(base).sub(area.mul(area))
-  claim sign_of(overlap(h, g)) == slack.sign()
+  claim sign_of(crossing_margin(h, g)) == slack.sign()
 
   core = r.above * base.above * j * j * k * k - area.above * area.above * r.below
   prove slack.above == (n * n) * core
-  prove overlap(h, g) == (4 * r.below * j * j * k * k) * core
+  prove crossing_margin(h, g) == (4 * r.below * j * j * k * k) * core
   prove slack.below > 0
   sign_of_multiple(core, n * n)
   sign_of_multiple(core, 4 * r.below * j * j * k * k)
 }
 
-pub proof fn round_and_line_overlap(center: Place, r: Ratio, point: Place, direction: Place) {
+pub proof fn margin_of_round_and_line(center: Place, r: Ratio, point: Place, direction: Place) {
   require center.is_valid(), point.is_valid(), direction.is_valid(), r.below > 0
 
   spec h = around(center.pair(), r.above, r.below)
-  spec g = along(point.pair(), direction.pair().top)
-  claim sign_of(overlap(h, g)) == by_height(center, r, point, direction)
+  spec g = line_along(point.pair(), direction.pair().top)
+  claim sign_of(crossing_margin(h, g)) == by_height(center, r, point, direction)
 
   (u, p, arrow) = (center.pair(), point.pair(), direction.pair())
   base = direction.x.mul(direction.x).add(direction.y.mul(direction.y))
   around_discriminant(u, r)
-  along_discriminant(p, arrow.top)
+  line_discriminant(p, arrow.top)
   pairing_with_line(u, r, p, arrow.top)
   area_by_pairs(center, point, direction)
   prove base.above == arrow.top.norm()
@@ -183,30 +184,32 @@ pub proof fn round_and_line_overlap(center: Place, r: Ratio, point: Place, direc
 }
 
 proof fn pairing_of_lines(p: Pair, a: Number, q: Pair, b: Number) {
-  claim pairing(along(p, a), along(q, b)) == 2 * p.bottom.norm() * q.bottom.norm() * a.dot(b)
+  claim pairing(line_along(p, a), line_along(q, b))
+    == 2 * p.bottom.norm() * q.bottom.norm() * a.dot(b)
 }
 
 proof fn lines_by_numbers(j: Int, a: Number, k: Int, b: Number) {
   require j > 0, k > 0
 
-  spec found = overlap_of(j * j * a.norm(), k * k * b.norm(), 2 * j * k * a.dot(b))
+  spec found = margin_of(j * j * a.norm(), k * k * b.norm(), 2 * j * k * a.dot(b))
   spec area = quarter_turn(a).dot(b)
   claim sign_of(found) == if area == 0 { 0 } else { 1 }
 
   prove a.norm() * b.norm() - a.dot(b) * a.dot(b) == area * area
-  overlap_scales(j, a.norm(), k, b.norm(), 2 * a.dot(b))
+  margin_scales(j, a.norm(), k, b.norm(), 2 * a.dot(b))
 }
 
-pub proof fn lines_overlap(p: Place, a: Place, q: Place, b: Place) {
+pub proof fn margin_of_lines(p: Place, a: Place, q: Place, b: Place) {
   require p.is_valid(), a.is_valid(), q.is_valid(), b.is_valid()
-  claim sign_of(overlap(along(p.pair(), a.pair().top), along(q.pair(), b.pair().top)))
-    == by_directions(a, b)
+  claim sign_of(
+    crossing_margin(line_along(p.pair(), a.pair().top), line_along(q.pair(), b.pair().top))
+  ) == by_directions(a, b)
 
   (u, v) = (p.pair(), q.pair())
 
-  // The overlap is made of both discriminants and the pairing.
-  along_discriminant(u, a.pair().top)
-  along_discriminant(v, b.pair().top)
+  // The margin is made of both discriminants and the pairing.
+  line_discriminant(u, a.pair().top)
+  line_discriminant(v, b.pair().top)
   pairing_of_lines(u, a.pair().top, v, b.pair().top)
   lines_by_numbers(u.bottom.norm(), a.pair().top, v.bottom.norm(), b.pair().top)
   prove a.cross(b).above == quarter_turn(a.pair().top).dot(b.pair().top)

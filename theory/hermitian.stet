@@ -213,10 +213,10 @@ pub proof fn around_is_a_circle(center: Pair, above: Int, below: Int) {
 
   weight = center.bottom.norm()
   offset = center.top.mul(center.bottom.conjugate())
-  around_discriminant(offset, center.top.norm(), weight, above, below)
+  circle_by_numbers(offset, center.top.norm(), weight, above, below)
 }
 
-proof fn around_discriminant(offset: Number, length: Int, weight: Int, above: Int, below: Int) {
+proof fn circle_by_numbers(offset: Number, length: Int, weight: Int, above: Int, below: Int) {
   require offset.norm() == length * weight, weight > 0, above > 0, below > 0
 
   spec h = Hermitian {

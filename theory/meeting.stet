@@ -7,7 +7,7 @@ import ./pair { Pair }
 pub spec type Meeting = apart | touching | crossing | same
 
 // Returns j × h - k × g.
-pub spec fn blend(h: Hermitian, j: Int, g: Hermitian, k: Int) -> Hermitian {
+pub spec fn combination(h: Hermitian, j: Int, g: Hermitian, k: Int) -> Hermitian {
   opaque
   Hermitian { a: h.a * j - g.a * k, b: h.b.scale(j).sub(g.b.scale(k)), c: h.c * j - g.c * k }
 }
@@ -18,7 +18,7 @@ pub spec fn pairing(h: Hermitian, g: Hermitian) -> Int {
 }
 
 pub spec fn without(h: Hermitian, g: Hermitian) -> Hermitian {
-  blend(h, 2 * g.discriminant(), g, pairing(h, g))
+  combination(h, 2 * g.discriminant(), g, pairing(h, g))
 }
 
 pub spec fn meeting_of(difference: Hermitian) -> Meeting {
@@ -63,15 +63,15 @@ proof fn scaled_second(h: Hermitian, g: Hermitian, k: Int) {
 
   scaled_discriminant(g, k)
   scaled_pairing(h, g, k)
-  blend_with_multiple(h, 2 * g.discriminant(), g, pairing(h, g), k)
+  combination_with_multiple(h, 2 * g.discriminant(), g, pairing(h, g), k)
 }
 
 proof fn scaled_pairing(h: Hermitian, g: Hermitian, k: Int) {
   claim pairing(h, g.scale(k)) == k * pairing(h, g)
 }
 
-proof fn blend_with_multiple(h: Hermitian, j: Int, g: Hermitian, k: Int, n: Int) {
-  claim blend(h, n * n * j, g.scale(n), n * k) == blend(h, j, g, k).scale(n * n)
+proof fn combination_with_multiple(h: Hermitian, j: Int, g: Hermitian, k: Int, n: Int) {
+  claim combination(h, n * n * j, g.scale(n), n * k) == combination(h, j, g, k).scale(n * n)
 }
 
 pub proof fn conjugate_meeting(h: Hermitian, g: Hermitian) {
@@ -81,8 +81,8 @@ pub proof fn conjugate_meeting(h: Hermitian, g: Hermitian) {
   prove without(h, g).conjugate().discriminant() == without(h, g).discriminant()
 }
 
-pub proof fn blend_value(h: Hermitian, j: Int, g: Hermitian, k: Int, v: Pair) {
-  claim blend(h, j, g, k).at(v) == j * h.at(v) - k * g.at(v)
+pub proof fn combination_value(h: Hermitian, j: Int, g: Hermitian, k: Int, v: Pair) {
+  claim combination(h, j, g, k).at(v) == j * h.at(v) - k * g.at(v)
 }
 
 proof fn values_decide(h: Hermitian, g: Hermitian) {
@@ -93,21 +93,22 @@ proof fn values_decide(h: Hermitian, g: Hermitian) {
   prove h.at(pair.one()) == g.at(pair.one()) and h.at(pair.i()) == g.at(pair.i())
 }
 
-proof fn blend_after(h: Hermitian, j: Int, g: Hermitian, k: Int, m: Linear) {
-  claim blend(h, j, g, k).after(m) == blend(h.after(m), j, g.after(m), k)
+proof fn combination_after(h: Hermitian, j: Int, g: Hermitian, k: Int, m: Linear) {
+  claim combination(h, j, g, k).after(m) == combination(h.after(m), j, g.after(m), k)
 
   prove every v: Pair {
-    blend(h, j, g, k).after(m).at(v) == blend(h.after(m), j, g.after(m), k).at(v)
+    combination(h, j, g, k).after(m).at(v) == combination(h.after(m), j, g.after(m), k).at(v)
   } by {
     value_after(h, m, v)
-    blend_value(h, j, g, k, m.apply(v))
+    combination_value(h, j, g, k, m.apply(v))
   }
 
-  values_decide(blend(h, j, g, k).after(m), blend(h.after(m), j, g.after(m), k))
+  values_decide(combination(h, j, g, k).after(m), combination(h.after(m), j, g.after(m), k))
 }
 
 proof fn pairing_by_discriminants(h: Hermitian, g: Hermitian) {
-  claim pairing(h, g) == blend(h, 1, g, -1).discriminant() - h.discriminant() - g.discriminant()
+  claim pairing(h, g)
+    == combination(h, 1, g, -1).discriminant() - h.discriminant() - g.discriminant()
 }
 
 proof fn pairing_after(h: Hermitian, g: Hermitian, m: Linear, n: Int) {
@@ -116,14 +117,14 @@ proof fn pairing_after(h: Hermitian, g: Hermitian, m: Linear, n: Int) {
 
   pairing_by_discriminants(h, g)
   pairing_by_discriminants(h.after(m), g.after(m))
-  blend_after(h, 1, g, -1, m)
+  combination_after(h, 1, g, -1, m)
   discriminant_after(h, m)
   discriminant_after(g, m)
-  discriminant_after(blend(h, 1, g, -1), m)
+  discriminant_after(combination(h, 1, g, -1), m)
 }
 
-proof fn scaled_blend(h: Hermitian, j: Int, g: Hermitian, k: Int, n: Int) {
-  claim blend(h, n * j, g, n * k) == blend(h, j, g, k).scale(n)
+proof fn scaled_combination(h: Hermitian, j: Int, g: Hermitian, k: Int, n: Int) {
+  claim combination(h, n * j, g, n * k) == combination(h, j, g, k).scale(n)
 }
 
 proof fn without_after(h: Hermitian, g: Hermitian, m: Linear, n: Int) {
@@ -132,8 +133,8 @@ proof fn without_after(h: Hermitian, g: Hermitian, m: Linear, n: Int) {
 
   pairing_after(h, g, m, n)
   discriminant_after(g, m)
-  blend_after(h, 2 * g.discriminant(), g, pairing(h, g), m)
-  scaled_blend(h.after(m), 2 * g.discriminant(), g.after(m), pairing(h, g), n)
+  combination_after(h, 2 * g.discriminant(), g, pairing(h, g), m)
+  scaled_combination(h.after(m), 2 * g.discriminant(), g.after(m), pairing(h, g), n)
 }
 
 proof fn zero_after(h: Hermitian, m: Linear) {
@@ -263,13 +264,13 @@ pub proof fn three_points_make_one_circle(h: Hermitian, g: Hermitian, p: Pair, q
   meeting_after(h, g, m)
 }
 
-spec fn is_axis(h: Hermitian) -> Bool { h.a == 0 and h.b.re == 0 and h.c == 0 }
+spec fn is_x_axis(h: Hermitian) -> Bool { h.a == 0 and h.b.re == 0 and h.c == 0 }
 
 proof fn is_the_axis(h: Hermitian, m: Linear, p: Pair, q: Pair, r: Pair) {
   require h.at(p) == 0, h.at(q) == 0, h.at(r) == 0
   require m.apply(pair.zero()).is_like(p), m.apply(pair.one()).is_like(q)
   require m.apply(pair.infinity()).is_like(r)
-  claim is_axis(h.after(m))
+  claim is_x_axis(h.after(m))
 
   hermitian.like_sides(h, m.apply(pair.zero()), p)
   hermitian.like_sides(h, m.apply(pair.one()), q)
@@ -281,6 +282,6 @@ proof fn is_the_axis(h: Hermitian, m: Linear, p: Pair, q: Pair, r: Pair) {
 }
 
 proof fn axes_are_the_same(h: Hermitian, g: Hermitian) {
-  require is_axis(h), is_axis(g)
+  require is_x_axis(h), is_x_axis(g)
   claim meeting(h, g) == :same
 }

@@ -195,15 +195,16 @@ pub spec fn Triple.is_distinct(self) -> Bool {
   not @p.cross(@q).is_zero() and not @p.cross(@r).is_zero() and not @q.cross(@r).is_zero()
 }
 
-pub spec fn between(from: Triple, to: Triple) -> Motion {
+// The map that sends three points to three others.
+pub spec fn sending(from: Triple, to: Triple) -> Motion {
   back = linear.basis_to(from.p, from.q, from.r).adjugate()
   Motion { linear: linear.basis_to(to.p, to.q, to.r).mul(back), is_mirrored: false }
 }
 
-pub proof fn between_reaches_its_points(from: Triple, to: Triple) {
+pub proof fn sending_reaches_its_points(from: Triple, to: Triple) {
   require from.is_distinct(), to.is_distinct()
 
-  spec f = between(from, to)
+  spec f = sending(from, to)
   claim f.is_invertible()
   claim f.apply(from.p).is_like(to.p)
     and f.apply(from.q).is_like(to.q)

@@ -1,6 +1,6 @@
 // Why two arcs of one circle either share a stretch, or share no more than their ends.
 
-import ./crossings { crossing, is_before, just_one_circle_gives_zero }
+import ./crossings { circle_values, is_before, just_one_circle_gives_zero }
 import ./hermitian { Hermitian, like_sides }
 import ./meeting { is_same_circle }
 import ./number { Number }
@@ -24,8 +24,8 @@ pub proof fn far_side_value(s: Sweep, v: Pair) {
   sweep.turned_bearing(s, Number { re: 0, im: 1 }, v)
 }
 
-pub proof fn on_one_circle(s: Sweep, t: Sweep, v: Pair) {
-  require s.is_arc(), t.is_arc(), crossing(s, t).is_zero()
+pub proof fn circles_share_each_point(s: Sweep, t: Sweep, v: Pair) {
+  require s.is_arc(), t.is_arc(), circle_values(s, t).is_zero()
   claim (s.bearing(v).im == 0) == (t.bearing(v).im == 0)
 
   just_one_circle_gives_zero(s, t)
@@ -35,10 +35,10 @@ pub proof fn on_one_circle(s: Sweep, t: Sweep, v: Pair) {
 pub proof fn signs_decide_overlap(s: Sweep, t: Sweep) {
   require s.is_arc(), t.is_arc()
   claim overlaps(s, t)
-    == (crossing(s, t).is_zero() and signs_along(s, far_side(t)).is_ever_positive())
+    == (circle_values(s, t).is_zero() and signs_along(s, far_side(t)).is_ever_positive())
 
   just_one_circle_gives_zero(s, t)
-  if crossing(s, t).is_zero() {
+  if circle_values(s, t).is_zero() {
     values.signs_decide_within(s, far_side(t))
     prove every v: Pair {
       (s.has(v) and t.passes(v)) == (s.has(v) and far_side(t).at(v) > 0)
@@ -49,13 +49,13 @@ pub proof fn signs_decide_overlap(s: Sweep, t: Sweep) {
 }
 
 proof fn far_value_at(s: Sweep, t: Sweep, v: Pair) {
-  require s.is_arc(), t.is_arc(), crossing(s, t).is_zero(), t.has(v)
+  require s.is_arc(), t.is_arc(), circle_values(s, t).is_zero(), t.has(v)
 
   spec n = position(s, v)
   claim (values_of(s, far_side(t)).at(n) == 0) == t.bearing(v).is_zero()
   claim s.at(n.x, n.y).is_like(v) and (n.x != 0 or n.y != 0)
 
-  on_one_circle(s, t, v)
+  circles_share_each_point(s, t, v)
   is_at_its_position(s, v)
   value_at(s, far_side(t), n)
   like_sides(far_side(t), s.at(n.x, n.y), v)
@@ -64,7 +64,7 @@ proof fn far_value_at(s: Sweep, t: Sweep, v: Pair) {
 
 // The second arc's ends are two different zeros.
 proof fn far_side_is_crossed(s: Sweep, t: Sweep) {
-  require s.is_arc(), t.is_arc(), crossing(s, t).is_zero()
+  require s.is_arc(), t.is_arc(), circle_values(s, t).is_zero()
   claim values_of(s, far_side(t)).discriminant() > 0
 
   (p, m, n) = (values_of(s, far_side(t)), position(s, t.end), position(s, t.start))
@@ -80,7 +80,7 @@ proof fn far_side_is_crossed(s: Sweep, t: Sweep) {
 }
 
 proof fn just_ends_are_shared(s: Sweep, t: Sweep, v: Pair) {
-  require s.is_arc(), t.is_arc(), crossing(s, t).is_zero(), s.has(v), t.has(v)
+  require s.is_arc(), t.is_arc(), circle_values(s, t).is_zero(), s.has(v), t.has(v)
   require not signs_along(s, far_side(t)).is_ever_positive()
   claim v.is_like(s.start) or v.is_like(s.end)
 
@@ -100,7 +100,11 @@ proof fn just_ends_are_shared(s: Sweep, t: Sweep, v: Pair) {
 }
 
 pub proof fn ends_are_all_that_is_shared(s: Sweep, t: Sweep, start: Pair, end: Pair, v: Pair) {
-  require s.is_arc(), t.is_arc(), crossing(s, t).is_zero(), s.start == start, s.end.is_like(end)
+  require s.is_arc(),
+    t.is_arc(),
+    circle_values(s, t).is_zero(),
+    s.start == start,
+    s.end.is_like(end)
   require not signs_along(s, far_side(t)).is_ever_positive()
   claim (s.has(v) and t.has(v))
     == (t.has(start) and v.is_like(start) or t.has(end) and v.is_like(end))
@@ -114,14 +118,18 @@ pub proof fn ends_are_all_that_is_shared(s: Sweep, t: Sweep, start: Pair, end: P
 
 // The far side's signs at the ends say which of those the second arc has.
 pub proof fn ends_in_order(s: Sweep, t: Sweep, start: Pair, end: Pair) {
-  require s.is_arc(), t.is_arc(), crossing(s, t).is_zero(), s.start == start, s.end.is_like(end)
+  require s.is_arc(),
+    t.is_arc(),
+    circle_values(s, t).is_zero(),
+    s.start == start,
+    s.end.is_like(end)
 
   spec far = signs_along(s, far_side(t))
   claim is_before(s, start, end) and t.has(start) == (far.c >= 0) and t.has(end) == (far.a >= 0)
 
   sweep.has_its_points(s)
   sweep.like_points(t, s.end, end)
-  on_one_circle(s, t, s.end)
+  circles_share_each_point(s, t, s.end)
   far_side_value(t, s.end)
   number.norm_is_positive(s.gap())
 }

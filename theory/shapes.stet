@@ -55,7 +55,7 @@ pub proof fn has_one_center(h: Hermitian, center: Pair, square: Ratio) {
 pub spec fn quarter_turn(n: Number) -> Number { Number { re: -n.im, im: n.re } }
 
 // The line through a point in a direction.
-pub spec fn along(point: Pair, direction: Number) -> Hermitian {
+pub spec fn line_along(point: Pair, direction: Number) -> Hermitian {
   normal = quarter_turn(direction)
   offset = point.top.mul(point.bottom.conjugate())
   Hermitian { a: 0, b: normal.scale(point.bottom.norm()), c: -2 * normal.dot(offset) }
@@ -72,14 +72,14 @@ proof fn normals_are_parallel(b: Number, direction: Number, q: Number) {
 pub proof fn is_along_its_direction(h: Hermitian, point: Pair, direction: Number) {
   require h.is_circle(), h.a == 0, h.at(point) == 0, h.b.dot(direction) == 0
   require not point.bottom.is_zero(), not direction.is_zero()
-  claim is_same_circle(h, along(point, direction))
+  claim is_same_circle(h, line_along(point, direction))
 
   (offset, weight) = (point.top.mul(point.bottom.conjugate()), point.bottom.norm())
   normals_are_parallel(h.b, direction, offset)
   factor = h.b.dot(quarter_turn(direction)) * weight
-  prove h.scale(factor) == along(point, direction).scale(h.b.norm())
+  prove h.scale(factor) == line_along(point, direction).scale(h.b.norm())
   multiples_are_the_same(h, factor)
-  multiples_are_the_same(along(point, direction), h.b.norm())
+  multiples_are_the_same(line_along(point, direction), h.b.norm())
 }
 
 pub spec fn nearest_of(h: Hermitian) -> Pair {
@@ -101,20 +101,20 @@ pub proof fn stays_at_right_angles(u: Pair, v: Pair, n: Number) {
   claim u.top.dot(n) == 0
 }
 
-pub proof fn along_measures_offset(point: Place, direction: Place, place: Place) {
+pub proof fn line_measures_offset(point: Place, direction: Place, place: Place) {
   require point.is_valid(), direction.is_valid(), place.is_valid()
-  claim (along(point.pair(), direction.pair().top).at(place.pair()) == 0)
+  claim (line_along(point.pair(), direction.pair().top).at(place.pair()) == 0)
     == (direction.cross(place.sub(point)).above == 0)
 
   (p, v, gap) = (point.pair(), place.pair(), place.sub(point))
-  along_value(p, direction.pair().top, v)
+  line_value(p, direction.pair().top, v)
   prove gap.pair().top == v.cross(p)
   prove direction.cross(gap).above == quarter_turn(direction.pair().top).dot(gap.pair().top)
   prove p.bottom.re * v.bottom.re > 0
 }
 
-proof fn along_value(p: Pair, direction: Number, v: Pair) {
+proof fn line_value(p: Pair, direction: Number, v: Pair) {
   require p.bottom.im == 0, v.bottom.im == 0
-  claim along(p, direction).at(v)
+  claim line_along(p, direction).at(v)
     == 2 * quarter_turn(direction).dot(v.cross(p)) * (p.bottom.re * v.bottom.re)
 }

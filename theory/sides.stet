@@ -110,21 +110,21 @@ spec fn slice(h: Hermitian, direction: Number, sign: Int) -> Slice {
   Slice { a: sign * h.a, b: sign * h.b.dot(direction), c: sign * h.c }
 }
 
-spec fn along(direction: Number, n: Whole) -> Pair {
+spec fn slice_point(direction: Number, n: Whole) -> Pair {
   Pair { top: direction.scale(n.x), bottom: Number { re: n.y } }
 }
 
-spec fn is_axis(direction: Number) -> Bool {
+spec fn is_one_or_i(direction: Number) -> Bool {
   direction == Number { re: 1 } or direction == Number { re: 0, im: 1 }
 }
 
 proof fn slice_value(h: Hermitian, direction: Number, sign: Int, n: Whole) {
-  require is_axis(direction)
-  claim slice(h, direction, sign).at(n) == sign * h.at(along(direction, n))
+  require is_one_or_i(direction)
+  claim slice(h, direction, sign).at(n) == sign * h.at(slice_point(direction, n))
 }
 
 proof fn slices_agree(h: Hermitian, g: Hermitian, direction: Number, sign: Int) {
-  require has_same_sides(h, g), is_axis(direction), sign == 1 or sign == -1
+  require has_same_sides(h, g), is_one_or_i(direction), sign == 1 or sign == -1
   claim has_same_signs(slice(h, direction, sign), slice(g, direction, sign))
 
   prove every n: Whole {

@@ -6,7 +6,7 @@ import ./meeting { is_same_circle, pairing }
 import ./number { Number }
 import ./pair { Pair }
 import ./ratio { Ratio }
-import ./shapes { along }
+import ./shapes { line_along }
 
 pub spec fn plus(u: Pair, v: Pair) -> Pair {
   Pair { top: u.top.mul(v.bottom).add(v.top.mul(u.bottom)), bottom: u.bottom.mul(v.bottom) }
@@ -44,7 +44,7 @@ pub proof fn reflector_inverts(z: Pair, center: Pair, square: Ratio) {
 }
 
 pub proof fn reflector_flips(z: Pair, point: Pair, direction: Number) {
-  claim along(point, direction).reflector().apply(z.conjugate())
+  claim line_along(point, direction).reflector().apply(z.conjugate())
     == flipped(z, point, direction).scale(Number { re: 0, im: -1 })
 
   (offset, weight) = (point.top.mul(point.bottom.conjugate()), point.bottom.norm())

@@ -1,7 +1,7 @@
 // Why circles that are said to touch share just one point, and those said to be apart share none.
 
 import ./hermitian { Hermitian }
-import ./meeting { blend_value, meeting, pairing, without }
+import ./meeting { combination_value, meeting, pairing, without }
 import ./number { Number, norm_is_positive }
 import ./pair { Pair }
 
@@ -41,7 +41,7 @@ pub proof fn touching_point_is_shared(h: Hermitian, g: Hermitian) {
   prove pairing(d, g) == 0
   value_at_only_zero(d, g)
   value_at_only_zero(d, d)
-  blend_value(h, 2 * g.discriminant(), g, pairing(h, g), only_zero(d))
+  combination_value(h, 2 * g.discriminant(), g, pairing(h, g), only_zero(d))
 }
 
 pub proof fn no_other_point_is_shared(h: Hermitian, g: Hermitian, v: Pair) {
@@ -49,7 +49,7 @@ pub proof fn no_other_point_is_shared(h: Hermitian, g: Hermitian, v: Pair) {
   claim meeting(h, g) != :apart
   claim if meeting(h, g) == :touching { v.is_like(only_zero(without(h, g))) }
 
-  blend_value(h, 2 * g.discriminant(), g, pairing(h, g), v)
+  combination_value(h, 2 * g.discriminant(), g, pairing(h, g), v)
   if without(h, g).discriminant() <= 0 and not without(h, g).is_zero() {
     no_other_zero(without(h, g), v)
   }

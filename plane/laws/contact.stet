@@ -2,7 +2,9 @@
 
 import ../../algebra/complex { place_of }
 import ../../algebra/fraction { ratio_of }
-import ../../theory/distances { by_centers, by_directions, by_height, overlap, overlap_decides }
+import ../../theory/distances {
+  by_centers, by_directions, by_height, crossing_margin, margin_decides,
+}
 import ../../theory/meeting { meeting }
 import ../../theory/ratio { sign_of }
 import ../circle { Circle, Contact, Shape, equal_circles, form_of }
@@ -41,34 +43,35 @@ pub fn circles_meet_as_their_distances_say(a: Circle, b: Circle) -> (Shape, Shap
     // Each circle in turn is replaced by the equation of its shape.
     prove meeting(a.form.value(), b.form.value()) == meeting(h, b.form.value())
     prove meeting(h, b.form.value()) == meeting(h, g)
-    overlap_decides(h, g)
-    shapes_overlap(first, second)
+    margin_decides(h, g)
+    margin_of_shapes(first, second)
     equal_circles(a, b)
   }
 
   (first, second, a.contact(b), a.touches(b))
 }
 
-proof fn shapes_overlap(first: Shape, second: Shape) {
-  claim sign_of(overlap(form_of(first), form_of(second))) == by_distances(first, second)
+proof fn margin_of_shapes(first: Shape, second: Shape) {
+  claim sign_of(crossing_margin(form_of(first), form_of(second))) == by_distances(first, second)
 
   match (first, second) {
-    (:round(a), :round(b)) => distances.rounds_overlap(
+    (:round(a), :round(b)) => distances.margin_of_rounds(
       place_of(a.center),
       ratio_of(a.radius_squared),
       place_of(b.center),
       ratio_of(b.radius_squared),
     )
     (:round(round), :line(line)) | (:line(line), :round(round)) => {
-      distances.round_and_line_overlap(
+      distances.margin_of_round_and_line(
         place_of(round.center),
         ratio_of(round.radius_squared),
         place_of(line.nearest),
         place_of(line.direction),
       )
-      prove overlap(form_of(first), form_of(second)) == overlap(form_of(second), form_of(first))
+      prove crossing_margin(form_of(first), form_of(second))
+        == crossing_margin(form_of(second), form_of(first))
     }
-    (:line(a), :line(b)) => distances.lines_overlap(
+    (:line(a), :line(b)) => distances.margin_of_lines(
       place_of(a.nearest),
       place_of(a.direction),
       place_of(b.nearest),

@@ -43,7 +43,7 @@ pub fn points_reach_their_images(sources: [Point; 3], images: [Point; 3], i: Int
   defined = Transform.from_points(sources, images)
   image = defined.apply(sources[i])
   proof {
-    unreduced = motion.between(pairs(sources), pairs(images))
+    unreduced = motion.sending(pairs(sources), pairs(images))
     image_is(defined, unreduced, sources[i], image)
     like_chain(pair_of(image), unreduced.apply(pair_of(sources[i])), pair_of(images[i]))
     equal_points(image, images[i])

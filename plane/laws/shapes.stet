@@ -60,11 +60,7 @@ pub fn a_circle_has_just_the_points_of_its_shape(circle: Circle, place: Complex)
     }
 
     if shape is :line(line) {
-      shapes.along_measures_offset(
-        place_of(line.nearest),
-        place_of(line.direction),
-        place_of(place),
-      )
+      shapes.line_measures_offset(place_of(line.nearest), place_of(line.direction), place_of(place))
     }
   }
 
