@@ -7,9 +7,8 @@ import ../algebra/vector { Vector }
 import ../theory/geodesics { is_geodesic }
 import ../theory/lowest { is_lowest_number, one_lowest_number }
 import ../theory/meeting { is_same_circle }
-import ../theory/motion { Triple }
-import ../theory/number { Number }
-import ../theory/pair { Pair }
+import ../theory/number
+import ../theory/pair { Pair, Triple }
 import ../theory/sweep { Sweep }
 import ../theory/values { is_within }
 import ./arc_shape { ArcShape, depicts, shape_of }

@@ -1,6 +1,6 @@
 // Why a definition was refused.
 
-import ../theory/motion { Triple }
+import ../theory/pair { Triple }
 import ./point { Point, equal_points, pair_of }
 
 pub type Refusal =

@@ -11,12 +11,12 @@ import ../theory/chains { chain, is_alike, is_joined, repeated, repeats_add }
 import ../theory/divisors { absolute }
 import ../theory/formulas { Coefficients }
 import ../theory/kinds { kind_of }
-import ../theory/linear
 import ../theory/lowest { is_lowest_linear, one_lowest_linear }
 import ../theory/meeting { is_same_circle, is_same_disk }
 import ../theory/motion { Motion }
-import ../theory/pair
+import ../theory/pair { Triple }
 import ../theory/proportion
+import ../theory/sweep
 import ./arc { Arc }
 import ./circle { Circle }
 import ./disk { Disk, equal_disks }
@@ -24,7 +24,6 @@ import ./fixed_points { FixedPoints, describes, fixed_points_of }
 import ./kind { Kind, direct_kind, mirrored_kind }
 import ./point { Point }
 import ./refusal { Refusal, has_repeat, refuse_repeats }
-import ../theory/sweep
 
 // A Möbius transformation, or its mirrored kin. Two are equal exactly when they act alike, and one
 // can be a key.
@@ -115,12 +114,8 @@ pub fn Transform.from_points(sources: [Point; 3], images: [Point; 3]) -> Transfo
   Transform.of_matrix(to_images.mul(to_sources.adjugate()))
 }
 
-internal spec fn pairs(points: [Point; 3]) -> motion.Triple {
-  motion.Triple {
-    p: points[0].vector.value(),
-    q: points[1].vector.value(),
-    r: points[2].vector.value(),
-  }
+internal spec fn pairs(points: [Point; 3]) -> Triple {
+  Triple { p: points[0].vector.value(), q: points[1].vector.value(), r: points[2].vector.value() }
 }
 
 fn basis_to(zero: Point, one: Point, infinity: Point) -> Matrix fails Refusal {

@@ -1,11 +1,11 @@
 // Why an arc's image has the images of its points. A map multiplies every bearing by one positive
 // number, and a mirrored map conjugates it too.
 
-import ./motion { Motion, Triple }
-import ./number { Number, norm_is_positive, zero_product }
-import ./pair { Pair }
-import ./sweep { Sweep }
 import ./linear
+import ./motion { Motion }
+import ./number { Number, norm_is_positive, zero_product }
+import ./pair { Pair, Triple }
+import ./sweep { Sweep }
 
 pub spec fn carried(f: Motion, s: Sweep) -> Sweep {
   Sweep { start: f.apply(s.start), end: f.apply(s.end) }
@@ -37,7 +37,7 @@ proof fn carried_cross(f: Motion, u: Pair, v: Pair) {
   claim f.apply(u).cross(f.apply(v)) == seen(f, u.cross(v)).mul(f.linear.determinant())
 
   (p, q) = if f.is_mirrored { (u.conjugate(), v.conjugate()) } else { (u, v) }
-  prove f.linear.apply(p).cross(f.linear.apply(q)) == p.cross(q).mul(f.linear.determinant())
+  linear.cross_of_images(f.linear, p, q)
 }
 
 pub proof fn carried_bearing(f: Motion, s: Sweep, v: Pair) {
@@ -74,7 +74,7 @@ pub proof fn images_are_distinct(f: Motion, s: Sweep, start: Pair, end: Pair) {
   carried_cross(f, s.end, s.start)
   zero_product(seen(f, s.gap()), f.linear.determinant())
   prove t.is_arc()
-  prove t.start.cross(t.middle()) == t.gap().neg() and t.middle().cross(t.end) == t.gap().neg()
+  sweep.middle_is_not_an_end(t)
   pair.alike_pairs(start, t.start, t.middle(), t.middle())
   pair.alike_pairs(t.middle(), t.middle(), end, t.end)
   pair.alike_pairs(start, t.start, end, t.end)

@@ -2,7 +2,7 @@
 
 import ./hermitian { like_sides }
 import ./meeting { is_same_circle }
-import ./number { Number, norm_is_positive, zero_product }
+import ./number { Number, zero_product }
 import ./pair { Pair, alike_pairs }
 import ./parabola { Blend, Parabola, Signs }
 import ./sweep { Sweep, left_side_value }
@@ -42,7 +42,7 @@ pub proof fn just_one_circle_gives_zero(s: Sweep, t: Sweep) {
   left_side_value(s, s.start)
   left_side_value(s, s.end)
   if circle_values(s, t).is_zero() {
-    prove s.start.cross(s.middle()) == s.gap().neg() and s.middle().cross(s.end) == s.gap().neg()
+    sweep.middle_is_not_an_end(s)
     meeting.three_points_make_one_circle(h, g, s.start, s.middle(), s.end)
     sweep.left_side_is_a_circle(s)
     meeting.same_is_a_multiple(h, g)

@@ -1,8 +1,8 @@
 // Why the way that two forms meet is the one that their distances and radii call for.
 
 import ./euclid { Place, distance_by_pairs }
-import ./hermitian { Hermitian, around }
-import ./meeting { Meeting, meeting, pairing, without }
+import ./hermitian { Hermitian, around, around_discriminant }
+import ./meeting { meeting, pairing, without }
 import ./number { Number }
 import ./pair { Pair }
 import ./ratio { Ratio, sign_of }
@@ -48,11 +48,6 @@ pub spec fn by_height(center: Place, square: Ratio, point: Place, direction: Pla
 // Two lines cross unless they're parallel, and are never apart, since both pass through infinity.
 pub spec fn by_directions(a: Place, b: Place) -> Int {
   if a.cross(b).sign() == 0 { 0 } else { 1 }
-}
-
-proof fn around_discriminant(u: Pair, r: Ratio) {
-  claim around(u, r.above, r.below).discriminant()
-    == u.bottom.norm() * u.bottom.norm() * r.above * r.below
 }
 
 proof fn pairing_of_rounds(u: Pair, r: Ratio, v: Pair, s: Ratio) {
@@ -106,8 +101,8 @@ pub proof fn margin_of_rounds(a: Place, r: Ratio, b: Place, s: Ratio) {
   claim sign_of(crossing_margin(h, g)) == by_centers(a, r, b, s)
 
   (u, v) = (a.pair(), b.pair())
-  around_discriminant(u, r)
-  around_discriminant(v, s)
+  around_discriminant(u, r.above, r.below)
+  around_discriminant(v, s.above, s.below)
   pairing_of_rounds(u, r, v, s)
   distance_by_pairs(a, b)
   excess = a.distance_squared(b).sub(r).sub(s)
@@ -166,7 +161,7 @@ pub proof fn margin_of_round_and_line(center: Place, r: Ratio, point: Place, dir
 
   (u, p, arrow) = (center.pair(), point.pair(), direction.pair())
   base = direction.x.mul(direction.x).add(direction.y.mul(direction.y))
-  around_discriminant(u, r)
+  around_discriminant(u, r.above, r.below)
   line_discriminant(p, arrow.top)
   pairing_with_line(u, r, p, arrow.top)
   area_by_pairs(center, point, direction)

@@ -47,10 +47,6 @@ proof fn four_crosses(a: Pair, b: Pair, c: Pair, d: Pair) {
   claim a.cross(b).mul(c.cross(d)).add(a.cross(c).mul(d.cross(b))) == a.cross(d).mul(c.cross(b))
 }
 
-pub proof fn cross_of_images(m: Linear, u: Pair, v: Pair) {
-  claim m.apply(u).cross(m.apply(v)) == m.determinant().mul(u.cross(v))
-}
-
 proof fn trace_by_crosses(m: Linear, u: Pair, v: Pair) {
   claim u.cross(m.apply(v)).add(m.apply(u).cross(v)) == m.trace().mul(u.cross(v))
 }
@@ -66,7 +62,7 @@ pub proof fn factor_by_invariants(m: Linear, zero: Pair, far: Pair) {
 
   trace_by_crosses(m, zero, far)
   four_crosses(zero, m.apply(far), m.apply(zero), far)
-  cross_of_images(m, zero, far)
+  linear.cross_of_images(m, zero, far)
   prove zero.cross(m.apply(zero)).is_zero()
   prove factor.top.mul(factor.bottom) == gap.mul(m.determinant().mul(gap))
   zero_product(m.determinant(), gap)

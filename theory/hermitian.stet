@@ -2,7 +2,7 @@
 
 import ./linear { Linear, product_applies, product_determinant }
 import ./number { Number, zero_product }
-import ./pair { Pair }
+import ./pair { Pair, Triple }
 
 // The function a|z|² + 2(b·z) + c.
 pub spec data Hermitian { a: Int, b: Number, c: Int }
@@ -182,7 +182,7 @@ pub spec fn through(p: Pair, q: Pair, r: Pair) -> Hermitian {
 pub spec fn upper_half() -> Hermitian { Hermitian { a: 0, b: Number { re: 0, im: -1 }, c: 0 } }
 
 pub proof fn through_has_its_points(p: Pair, q: Pair, r: Pair) {
-  require not p.cross(q).is_zero(), not p.cross(r).is_zero(), not q.cross(r).is_zero()
+  require Triple { p, q, r }.is_distinct()
 
   spec h = through(p, q, r)
   claim h.is_circle() and h.at(p) == 0 and h.at(q) == 0 and h.at(r) == 0
@@ -207,23 +207,15 @@ pub spec fn around(center: Pair, above: Int, below: Int) -> Hermitian {
   }
 }
 
+pub proof fn around_discriminant(center: Pair, above: Int, below: Int) {
+  claim around(center, above, below).discriminant()
+    == center.bottom.norm() * center.bottom.norm() * above * below
+}
+
 pub proof fn around_is_a_circle(center: Pair, above: Int, below: Int) {
   require not center.bottom.is_zero(), above > 0, below > 0
   claim around(center, above, below).is_circle()
 
-  weight = center.bottom.norm()
-  offset = center.top.mul(center.bottom.conjugate())
-  circle_by_numbers(offset, center.top.norm(), weight, above, below)
-}
-
-proof fn circle_by_numbers(offset: Number, length: Int, weight: Int, above: Int, below: Int) {
-  require offset.norm() == length * weight, weight > 0, above > 0, below > 0
-
-  spec h = Hermitian {
-    a: weight * below,
-    b: offset.scale(below).neg(),
-    c: length * below - weight * above,
-  }
-
-  claim h.is_circle()
+  around_discriminant(center, above, below)
+  number.norm_is_positive(center.bottom)
 }

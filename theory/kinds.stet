@@ -93,7 +93,7 @@ proof fn kind_of_multiple(m: Linear, k: Number) {
 
   zero_product(m.a.sub(m.d), k)
   prove m.scale(k).trace() == m.trace().mul(k)
-  prove m.scale(k).determinant() == m.determinant().mul(k.mul(k))
+  linear.scaled_determinant(m, k)
   trace_of_multiple(m.trace(), m.determinant(), k)
 }
 

@@ -1,7 +1,7 @@
 // Maps as claims see them.
 
 import ./number { Number, zero_product }
-import ./pair { Pair, like_by_scales, like_scaled }
+import ./pair { Pair, Triple, like_by_scales, like_scaled }
 
 // The map from z to (az + b)/(cz + d).
 pub spec data Linear { a: Number, b: Number, c: Number, d: Number }
@@ -83,13 +83,20 @@ pub proof fn conjugate_applies(m: Linear, v: Pair) {
   claim m.conjugate().apply(v.conjugate()) == m.apply(v).conjugate()
 }
 
+pub proof fn cross_of_images(m: Linear, u: Pair, v: Pair) {
+  claim m.apply(u).cross(m.apply(v)) == m.determinant().mul(u.cross(v))
+}
+
+pub proof fn adjugate_scales(m: Linear, v: Pair) {
+  claim m.adjugate().apply(m.apply(v)) == v.scale(m.determinant())
+}
+
 pub proof fn adjugate_undoes(m: Linear, v: Pair) {
   require m.is_invertible(), not v.is_zero()
   claim m.adjugate().apply(m.apply(v)).is_like(v)
   claim not m.apply(v).is_zero()
 
-  prove m.adjugate().apply(m.apply(v)) == v.scale(m.determinant())
-
+  adjugate_scales(m, v)
   like_scaled(v, m.determinant())
 }
 
@@ -97,8 +104,7 @@ pub proof fn like_images(m: Linear, u: Pair, v: Pair) {
   require m.is_invertible(), u.is_like(v)
   claim m.apply(u).is_like(m.apply(v))
 
-  prove m.apply(u).cross(m.apply(v)) == m.determinant().mul(u.cross(v))
-
+  cross_of_images(m, u, v)
   adjugate_undoes(m, u)
   adjugate_undoes(m, v)
 }
@@ -107,19 +113,22 @@ pub proof fn unlike_images(m: Linear, u: Pair, v: Pair) {
   require m.is_invertible(), not u.is_zero(), not v.is_zero()
   claim m.apply(u).is_like(m.apply(v)) == u.is_like(v)
 
-  prove m.apply(u).cross(m.apply(v)) == m.determinant().mul(u.cross(v))
-
+  cross_of_images(m, u, v)
   zero_product(m.determinant(), u.cross(v))
   if u.is_like(v) { like_images(m, u, v) }
+}
+
+pub proof fn scaled_determinant(m: Linear, factor: Number) {
+  claim m.scale(factor).determinant() == m.determinant().mul(factor.mul(factor))
 }
 
 pub proof fn scaled_is_invertible(m: Linear, factor: Number) {
   require not factor.is_zero()
   claim m.scale(factor).is_invertible() == m.is_invertible()
 
-  prove m.scale(factor).determinant() == m.determinant().mul(factor).mul(factor)
-
-  zero_product(m.determinant(), factor)
+  scaled_determinant(m, factor)
+  zero_product(factor, factor)
+  zero_product(m.determinant(), factor.mul(factor))
 }
 
 proof fn scaled_acts_alike(m: Linear, j: Number, n: Linear, k: Number, v: Pair) {
@@ -146,7 +155,7 @@ pub proof fn multiples_act_alike(m: Linear, j: Number, n: Linear, k: Number) {
 }
 
 pub proof fn basis_reaches_its_points(p: Pair, q: Pair, r: Pair) {
-  require not p.cross(q).is_zero(), not p.cross(r).is_zero(), not q.cross(r).is_zero()
+  require Triple { p, q, r }.is_distinct()
 
   spec m = basis_to(p, q, r)
   claim m.is_invertible()

@@ -2,7 +2,7 @@
 
 import ./hermitian { Hermitian, discriminant_after, scaled_discriminant, value_after }
 import ./linear { Linear }
-import ./pair { Pair }
+import ./pair { Pair, Triple }
 
 pub spec type Meeting = apart | touching | crossing | same
 
@@ -253,7 +253,7 @@ pub proof fn one_side_decides(h: Hermitian, g: Hermitian, v: Pair) {
 
 // Seen with the three points at 0, 1 and infinity, both circles are the x axis.
 pub proof fn three_points_make_one_circle(h: Hermitian, g: Hermitian, p: Pair, q: Pair, r: Pair) {
-  require not p.cross(q).is_zero(), not p.cross(r).is_zero(), not q.cross(r).is_zero()
+  require Triple { p, q, r }.is_distinct()
   require h.at(p) == 0, h.at(q) == 0, h.at(r) == 0, g.at(p) == 0, g.at(q) == 0, g.at(r) == 0
   claim meeting(h, g) == :same
 

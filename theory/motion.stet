@@ -3,7 +3,7 @@
 import ./hermitian { Hermitian }
 import ./linear { Linear, adjugate_undoes, conjugate_applies, like_images, related_determinants }
 import ./meeting
-import ./pair { Pair, like_chain, like_conjugates }
+import ./pair { Pair, Triple, like_chain, like_conjugates }
 import ./sides { has_same_sides }
 
 pub spec data Motion { linear: Linear, is_mirrored: Bool }
@@ -187,12 +187,6 @@ proof fn by_way_of(from: Linear, to: Linear, basis: Pair, source: Pair, image: P
     basis,
     image,
   )
-}
-
-pub spec data Triple { p: Pair, q: Pair, r: Pair }
-
-pub spec fn Triple.is_distinct(self) -> Bool {
-  not @p.cross(@q).is_zero() and not @p.cross(@r).is_zero() and not @q.cross(@r).is_zero()
 }
 
 // The map that sends three points to three others.

@@ -45,6 +45,13 @@ pub spec fn Pair.is_like(self, other: Pair) -> Bool {
   not @is_zero() and not other.is_zero() and @cross(other).is_zero()
 }
 
+pub spec data Triple { p: Pair, q: Pair, r: Pair }
+
+// Whether the three are different points.
+pub spec fn Triple.is_distinct(self) -> Bool {
+  not @p.cross(@q).is_zero() and not @p.cross(@r).is_zero() and not @q.cross(@r).is_zero()
+}
+
 pub proof fn like_both_ways(u: Pair, v: Pair) { claim u.is_like(v) == v.is_like(u) }
 
 pub proof fn like_chain(u: Pair, v: Pair, w: Pair) {

@@ -32,18 +32,15 @@ pub proof fn times_adjugate(m: Linear, n: Linear) {
   // This takes m one column at a time.
   product_columns(n.adjugate(), m)
   product_columns(n, n.adjugate().mul(m))
-  applies_after_adjugate(n, Pair { top: m.a, bottom: m.c })
-  applies_after_adjugate(n, Pair { top: m.b, bottom: m.d })
+  linear.related_determinants(n)
+  linear.adjugate_scales(n.adjugate(), Pair { top: m.a, bottom: m.c })
+  linear.adjugate_scales(n.adjugate(), Pair { top: m.b, bottom: m.d })
 }
 
 proof fn product_columns(m: Linear, n: Linear) {
   spec p = m.mul(n)
   claim Pair { top: p.a, bottom: p.c } == m.apply(Pair { top: n.a, bottom: n.c })
   claim Pair { top: p.b, bottom: p.d } == m.apply(Pair { top: n.b, bottom: n.d })
-}
-
-proof fn applies_after_adjugate(m: Linear, v: Pair) {
-  claim m.apply(m.adjugate().apply(v)) == v.scale(m.determinant())
 }
 
 pub proof fn times_scalar(n: Linear, scalar: Linear) {

@@ -5,7 +5,7 @@ import ./flow { factor_of, stretch_of }
 import ./kinds { direct_kind_of, mirrored_kind_of, twice, twice_cannot_spiral }
 import ./linear { Linear }
 import ./number { Number, norm_is_positive, norm_of_product }
-import ./pair { Pair, lead, like_both_ways, like_chain }
+import ./pair { Pair, lead, like_chain }
 
 // A mirrored map's image of a point.
 pub spec fn mirrored(m: Linear, v: Pair) -> Pair { m.apply(v.conjugate()) }
@@ -74,7 +74,7 @@ proof fn swapped_points_are_even(m: Linear, v: Pair) {
 
   (factor, gap) = (factor_of(twice(m), v, w), v.cross(w))
   applies_twice(m, v)
-  flow.cross_of_images(m, w.conjugate(), v.conjugate())
+  linear.cross_of_images(m, w.conjugate(), v.conjugate())
   twice_cannot_spiral(m)
   flow.factor_by_invariants(twice(m), v, w)
   equal_norms(factor.top, factor.bottom, m.determinant(), gap)

@@ -3,7 +3,7 @@
 import ./hermitian { Hermitian }
 import ./linear { Linear }
 import ./number { Number, norm_is_positive, zero_product }
-import ./pair { Pair, like_multiples }
+import ./pair { Pair, Triple, like_multiples }
 
 // The points x × end + y × start, for all real x and y that aren't negative.
 pub spec data Sweep { start: Pair, end: Pair }
@@ -81,6 +81,13 @@ pub proof fn has_its_points(s: Sweep) {
 
   bearing_at(s, 1, 1)
   prove s.at(1, 1) == s.middle()
+}
+
+pub proof fn middle_is_not_an_end(s: Sweep) {
+  require s.is_arc()
+  claim Triple { p: s.start, q: s.middle(), r: s.end }.is_distinct()
+
+  prove s.start.cross(s.middle()) == s.gap().neg() and s.middle().cross(s.end) == s.gap().neg()
 }
 
 pub proof fn zero_at_the_ends(s: Sweep, v: Pair) {

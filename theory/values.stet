@@ -3,13 +3,14 @@
 
 import ./carrying { carried, weight }
 import ./hermitian { Hermitian }
+import ./linear
 import ./meeting { is_same_disk, pairing }
 import ./motion { Motion }
 import ./number { Number, norm_is_positive }
 import ./pair { Pair }
 import ./parabola { Blend, Parabola, Signs, peak, scaled_signs }
-import ./sweep { Sweep }
 import ./sides
+import ./sweep { Sweep }
 
 pub spec fn values_of(s: Sweep, h: Hermitian) -> Parabola {
   Parabola { a: h.at(s.end), b: h.at(s.middle()) - h.at(s.end) - h.at(s.start), c: h.at(s.start) }
@@ -120,7 +121,7 @@ proof fn carried_value(f: Motion, h: Hermitian, v: Pair) {
 
   hermitian.conjugate_value(h, v)
   hermitian.value_after(g, m.adjugate(), m.apply(u))
-  prove m.adjugate().apply(m.apply(u)) == u.scale(m.determinant())
+  linear.adjugate_scales(m, u)
   hermitian.value_at_multiple(g, u, m.determinant())
 }
 
