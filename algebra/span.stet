@@ -1,16 +1,15 @@
 // An arc as two vectors, so that lines and infinity need no cases of their own.
 
 import big { Integer }
-import ../theory/sweep { Sweep }
+import ../theory/crossings { between_zeros }
+import ../theory/geodesics
+import ../theory/sweep { Sweep, far_side }
 import ../theory/values { inner, values_of }
 import ./form { Form }
 import ./gaussian { Gaussian }
 import ./matrix { Matrix }
 import ./quadratic { Quadratic }
 import ./vector { Vector }
-import ../theory/crossings { between_zeros }
-import ../theory/geodesics
-import ../theory/overlaps { far_side }
 
 // Stands for the points x × end + y × start, for all real x and y that aren't negative. So x/y runs
 // from 0 at the start to infinity at the end.

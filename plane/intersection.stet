@@ -1,20 +1,17 @@
 // How two arcs meet. Signs of whole numbers decide which points they share, so no root is rounded.
 
 import ../algebra/complex { quotient }
-import ../algebra/gaussian { Gaussian }
 import ../algebra/integers { square_root }
 import ../algebra/quadratic { Quadratic, Slope, blend_of }
 import ../algebra/span { Span }
-import ../theory/crossings {
-  crosses_at, circle_values, is_before, is_on_both_circles, share, slope_at,
-}
+import ../theory/crossings { circle_values, crosses_at, is_before, is_on_both_circles, share }
 import ../theory/number
-import ../theory/overlaps { far_side, overlaps }
+import ../theory/overlaps { overlaps }
 import ../theory/pair { Pair }
 import ../theory/parabola { Signs }
 import ../theory/sweep { Sweep }
 import ../theory/tally { Tally, clues_of, count_crossings }
-import ../theory/values { has_a_blend, signs_along }
+import ../theory/values { has_a_blend }
 import ../theory/zeros { first_slope, has_no_whole_zero, has_slope }
 import ./arc { Arc }
 import ./fixed_points { FixedPoint }

@@ -30,7 +30,7 @@ pub proof fn carried_turn(f: Motion, s: Sweep, turn: Number) {
 
   linear.multiple_applies(f.linear, s.end, turn)
   linear.multiple_applies(f.linear, s.end.conjugate(), turn.conjugate())
-  prove s.end.scale(turn).conjugate() == s.end.conjugate().scale(turn.conjugate())
+  pair.conjugate_of_multiple(s.end, turn)
 }
 
 proof fn carried_cross(f: Motion, u: Pair, v: Pair) {

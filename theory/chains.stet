@@ -1,7 +1,7 @@
 // Maps that are applied one after another, as powers and lists of reflections are.
 
 import ./linear { Linear }
-import ./motion { Motion, acts_like_itself, inverse_undoes, then_applies, then_is_invertible }
+import ./motion { Motion, acts_like_itself, then_applies, then_associates, then_is_invertible }
 import ./number { Number }
 import ./pair { Pair, like_both_ways, like_chain }
 
@@ -30,40 +30,6 @@ pub spec fn is_alike(f: Motion, g: Motion) -> Bool {
 }
 
 pub proof fn identity_moves_nothing(v: Pair) { claim identity().apply(v) == v }
-
-proof fn product_associates(l: Linear, m: Linear, n: Linear) {
-  claim l.mul(m.mul(n)) == l.mul(m).mul(n)
-
-  // A matrix's columns are its images of infinity and 0.
-  applies_in_turn(l, m, n, pair.infinity())
-  applies_in_turn(l, m, n, pair.zero())
-  columns_decide(l.mul(m.mul(n)), l.mul(m).mul(n))
-}
-
-proof fn applies_in_turn(l: Linear, m: Linear, n: Linear, v: Pair) {
-  claim l.mul(m.mul(n)).apply(v) == l.mul(m).mul(n).apply(v)
-
-  linear.product_applies(l, m, n.apply(v))
-}
-
-proof fn columns_decide(m: Linear, n: Linear) {
-  require m.apply(pair.infinity()) == n.apply(pair.infinity())
-  require m.apply(pair.zero()) == n.apply(pair.zero())
-  claim m == n
-}
-
-proof fn conjugate_product(m: Linear, n: Linear) {
-  claim m.mul(n).conjugate() == m.conjugate().mul(n.conjugate())
-}
-
-proof fn then_associates(f: Motion, g: Motion, h: Motion) {
-  claim f.then(g).then(h) == f.then(g.then(h))
-
-  first = if g.is_mirrored { f.linear.conjugate() } else { f.linear }
-  conjugate_product(g.linear, first)
-  product_associates(h.linear, g.linear, first)
-  product_associates(h.linear, g.linear.conjugate(), first.conjugate())
-}
 
 pub proof fn alike_both_ways(f: Motion, g: Motion) {
   require is_alike(f, g)

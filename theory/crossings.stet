@@ -5,6 +5,7 @@ import ./meeting { is_same_circle }
 import ./number { Number, zero_product }
 import ./pair { Pair, alike_pairs }
 import ./parabola { Blend, Parabola, Signs }
+import ./ratio
 import ./sweep { Sweep, left_side_value }
 import ./values { is_at_its_position, position, value_at, values_of }
 import ./zeros {
@@ -110,11 +111,7 @@ proof fn slope_from_one_start(s: Sweep, t: Sweep) {
   left_side_value(t, s.end)
   prove s.middle().cross(t.start) == s.end.cross(t.start)
   prove t.end.cross(s.middle()) == t.end.cross(s.start).add(t.end.cross(s.end))
-  product_of_a_sum(s.end.cross(t.start), t.end.cross(s.start), t.end.cross(s.end))
-}
-
-proof fn product_of_a_sum(a: Number, b: Number, c: Number) {
-  claim a.mul(b.add(c).conjugate()) == a.mul(b.conjugate()).add(a.mul(c.conjugate()))
+  number.product_of_a_sum(s.end.cross(t.start), t.end.cross(s.start), t.end.cross(s.end))
 }
 
 // Where one circle crosses to the right of another, that one crosses to the left of it.
@@ -135,7 +132,7 @@ proof fn slopes_are_opposite(s: Sweep, t: Sweep, v: Pair) {
   prove circle_values(first, second).b == -circle_values(second, first).b
   restarted_values(s, m, t, n)
   restarted_values(t, n, s, m)
-  zeros.signs_of_products(
+  ratio.signs_of_products(
     length(n),
     slant(circle_values(s, t), m),
     length(m),

@@ -3,10 +3,10 @@
 import ./euclid { Place, distance_by_pairs }
 import ./hermitian { Hermitian, around, around_discriminant }
 import ./meeting { meeting, pairing, without }
-import ./number { Number }
+import ./number { Number, quarter_turn }
 import ./pair { Pair }
 import ./ratio { Ratio, sign_of }
-import ./shapes { line_along, quarter_turn }
+import ./shapes { line_along }
 
 // This is positive if two circles cross, negative if they're apart, and otherwise zero.
 pub spec fn crossing_margin(h: Hermitian, g: Hermitian) -> Int {
@@ -54,11 +54,6 @@ proof fn pairing_of_rounds(u: Pair, r: Ratio, v: Pair, s: Ratio) {
   spec weight = u.bottom.norm() * v.bottom.norm()
   claim pairing(around(u, r.above, r.below), around(v, s.above, s.below))
     == weight * (r.above * s.below + s.above * r.below) - u.cross(v).norm() * r.below * s.below
-}
-
-proof fn sign_of_multiple(n: Int, k: Int) {
-  require k > 0
-  claim sign_of(k * n) == sign_of(n)
 }
 
 // Here `product` stands for 4r²s², and `excess` for d² - r² - s².
@@ -148,8 +143,8 @@ proof fn line_by_numbers(
   prove slack.above == (n * n) * core
   prove crossing_margin(h, g) == (4 * r.below * j * j * k * k) * core
   prove slack.below > 0
-  sign_of_multiple(core, n * n)
-  sign_of_multiple(core, 4 * r.below * j * j * k * k)
+  ratio.sign_of_multiple(core, n * n)
+  ratio.sign_of_multiple(core, 4 * r.below * j * j * k * k)
 }
 
 pub proof fn margin_of_round_and_line(center: Place, r: Ratio, point: Place, direction: Place) {

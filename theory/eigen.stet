@@ -41,20 +41,13 @@ pub proof fn rows_have_the_root(m: Linear, root: Number) {
   claim not by_one_row(m, root).is_zero() or has_root(m, by_other_row(m, root), root)
 }
 
-proof fn columns_by_cross(k: Linear, u: Pair, v: Pair) {
-  claim k.apply(u).scale(v.bottom).sub(k.apply(v).scale(u.bottom))
-    == Pair { top: k.a, bottom: k.c }.scale(u.cross(v))
-  claim k.apply(v).scale(u.top).sub(k.apply(u).scale(v.top))
-    == Pair { top: k.b, bottom: k.d }.scale(u.cross(v))
-}
-
 // Just one point has each root.
 pub proof fn root_decides(m: Linear, root: Number, u: Pair, v: Pair) {
   require has_root(m, v, root), not m.is_scalar()
   claim has_root(m, u, root) == u.is_like(v)
 
   k = shifted(m, root)
-  columns_by_cross(k, u, v)
+  linear.columns_by_cross(k, u, v)
   if u.is_like(v) {
     pair.scaled_to_zero(k.apply(u), v.top)
     pair.scaled_to_zero(k.apply(u), v.bottom)

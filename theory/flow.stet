@@ -43,14 +43,6 @@ pub spec fn fixes_both(m: Linear, zero: Pair, far: Pair) -> Bool {
   m.is_invertible() and fixes(m, zero) and fixes(m, far) and not zero.cross(far).is_zero()
 }
 
-proof fn four_crosses(a: Pair, b: Pair, c: Pair, d: Pair) {
-  claim a.cross(b).mul(c.cross(d)).add(a.cross(c).mul(d.cross(b))) == a.cross(d).mul(c.cross(b))
-}
-
-proof fn trace_by_crosses(m: Linear, u: Pair, v: Pair) {
-  claim u.cross(m.apply(v)).add(m.apply(u).cross(v)) == m.trace().mul(u.cross(v))
-}
-
 pub proof fn factor_by_invariants(m: Linear, zero: Pair, far: Pair) {
   require fixes_both(m, zero, far)
 
@@ -60,8 +52,8 @@ pub proof fn factor_by_invariants(m: Linear, zero: Pair, far: Pair) {
   claim factor.top.mul(factor.bottom) == m.determinant().mul(gap.mul(gap))
   claim not factor.top.is_zero() and not factor.bottom.is_zero()
 
-  trace_by_crosses(m, zero, far)
-  four_crosses(zero, m.apply(far), m.apply(zero), far)
+  linear.trace_by_crosses(m, zero, far)
+  pair.four_crosses(zero, m.apply(far), m.apply(zero), far)
   linear.cross_of_images(m, zero, far)
   prove zero.cross(m.apply(zero)).is_zero()
   prove factor.top.mul(factor.bottom) == gap.mul(m.determinant().mul(gap))
@@ -222,8 +214,9 @@ proof fn multiple_of_factor(factor: Pair, k: Number) {
   claim kind_of_factor(factor.scale(k)) == kind_of_factor(factor)
 
   norm_is_positive(k)
-  kinds.shared_factor(factor.top, factor.bottom, k)
+  number.shared_factor(factor.top, factor.bottom, k)
   number.norm_of_product(factor.top, k)
+  number.norm_of_product(factor.bottom, k)
 }
 
 pub proof fn like_factors(u: Pair, v: Pair) {

@@ -1,8 +1,7 @@
 // Why a formula with fractions and a matrix of whole numbers can stand for the same map.
 
 import ./linear { Linear }
-import ./lowest { same_proportion }
-import ./number { Number, zero_product }
+import ./number { Number, same_proportion, zero_product }
 import ./pair { Pair }
 import ./textbook { over, plus, times }
 

@@ -142,6 +142,14 @@ pub proof fn values_on_basis(h: Hermitian) {
   claim h.at(pair.one()) == h.a + 2 * h.b.re + h.c and h.at(pair.i()) == h.a + 2 * h.b.im + h.c
 }
 
+pub proof fn values_decide(h: Hermitian, g: Hermitian) {
+  require every v: Pair { h.at(v) == g.at(v) }
+  claim h == g
+
+  prove h.at(pair.zero()) == g.at(pair.zero()) and h.at(pair.infinity()) == g.at(pair.infinity())
+  prove h.at(pair.one()) == g.at(pair.one()) and h.at(pair.i()) == g.at(pair.i())
+}
+
 pub proof fn conjugate_value(h: Hermitian, v: Pair) {
   claim h.conjugate().at(v.conjugate()) == h.at(v)
 }

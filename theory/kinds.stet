@@ -78,13 +78,9 @@ pub proof fn trace_of_multiple(trace: Number, determinant: Number, k: Number) {
 
   (top, square) = (trace.mul(trace), k.mul(k))
   prove trace.mul(k).mul(trace.mul(k)) == top.mul(square)
-  shared_factor(top, determinant, square)
+  number.shared_factor(top, determinant, square)
+  number.norm_of_product(determinant, square)
   quotient_of_multiples(top.mul(determinant.conjugate()), determinant.norm(), square.norm())
-}
-
-pub proof fn shared_factor(a: Number, b: Number, k: Number) {
-  claim a.mul(k).mul(b.mul(k).conjugate()) == a.mul(b.conjugate()).scale(k.norm())
-  claim b.mul(k).norm() == b.norm() * k.norm()
 }
 
 proof fn kind_of_multiple(m: Linear, k: Number) {

@@ -69,6 +69,38 @@ proof fn scaled_applies(m: Linear, v: Pair, factor: Number) {
   claim m.scale(factor).apply(v) == m.apply(v).scale(factor)
 }
 
+pub proof fn product_associates(l: Linear, m: Linear, n: Linear) {
+  claim l.mul(m.mul(n)) == l.mul(m).mul(n)
+
+  // A matrix's columns are its images of infinity and 0.
+  applies_in_turn(l, m, n, pair.infinity())
+  applies_in_turn(l, m, n, pair.zero())
+  columns_decide(l.mul(m.mul(n)), l.mul(m).mul(n))
+}
+
+proof fn applies_in_turn(l: Linear, m: Linear, n: Linear, v: Pair) {
+  claim l.mul(m.mul(n)).apply(v) == l.mul(m).mul(n).apply(v)
+
+  product_applies(l, m, n.apply(v))
+}
+
+proof fn columns_decide(m: Linear, n: Linear) {
+  require m.apply(pair.infinity()) == n.apply(pair.infinity())
+  require m.apply(pair.zero()) == n.apply(pair.zero())
+  claim m == n
+}
+
+pub proof fn conjugate_product(m: Linear, n: Linear) {
+  claim m.mul(n).conjugate() == m.conjugate().mul(n.conjugate())
+}
+
+pub proof fn product_of_multiples(m: Linear, j: Number, n: Linear, k: Number) {
+  spec product = m.scale(j).mul(n.scale(k))
+  spec scaled = m.mul(n).scale(j.mul(k))
+  claim product.a == scaled.a and product.b == scaled.b
+  claim product.c == scaled.c and product.d == scaled.d
+}
+
 pub proof fn product_determinant(m: Linear, n: Linear) {
   claim m.mul(n).determinant() == m.determinant().mul(n.determinant())
   claim m.mul(n).is_invertible() == (m.is_invertible() and n.is_invertible())
@@ -87,8 +119,42 @@ pub proof fn cross_of_images(m: Linear, u: Pair, v: Pair) {
   claim m.apply(u).cross(m.apply(v)) == m.determinant().mul(u.cross(v))
 }
 
+pub proof fn trace_by_crosses(m: Linear, u: Pair, v: Pair) {
+  claim u.cross(m.apply(v)).add(m.apply(u).cross(v)) == m.trace().mul(u.cross(v))
+}
+
+pub proof fn columns_by_cross(k: Linear, u: Pair, v: Pair) {
+  claim k.apply(u).scale(v.bottom).sub(k.apply(v).scale(u.bottom))
+    == Pair { top: k.a, bottom: k.c }.scale(u.cross(v))
+  claim k.apply(v).scale(u.top).sub(k.apply(u).scale(v.top))
+    == Pair { top: k.b, bottom: k.d }.scale(u.cross(v))
+}
+
 pub proof fn adjugate_scales(m: Linear, v: Pair) {
   claim m.adjugate().apply(m.apply(v)) == v.scale(m.determinant())
+}
+
+pub proof fn times_adjugate(m: Linear, n: Linear) {
+  claim n.mul(n.adjugate().mul(m)) == m.scale(n.determinant())
+
+  // This takes m one column at a time.
+  product_columns(n.adjugate(), m)
+  product_columns(n, n.adjugate().mul(m))
+  related_determinants(n)
+  adjugate_scales(n.adjugate(), Pair { top: m.a, bottom: m.c })
+  adjugate_scales(n.adjugate(), Pair { top: m.b, bottom: m.d })
+}
+
+proof fn product_columns(m: Linear, n: Linear) {
+  spec p = m.mul(n)
+  claim Pair { top: p.a, bottom: p.c } == m.apply(Pair { top: n.a, bottom: n.c })
+  claim Pair { top: p.b, bottom: p.d } == m.apply(Pair { top: n.b, bottom: n.d })
+}
+
+pub proof fn times_scalar(n: Linear, scalar: Linear) {
+  require scalar.is_scalar()
+  claim n.mul(scalar) == n.scale(scalar.a)
+  claim if scalar.is_invertible() { not scalar.a.is_zero() }
 }
 
 pub proof fn adjugate_undoes(m: Linear, v: Pair) {

@@ -4,7 +4,7 @@ import ./divisors { content, lowest_is_unique }
 import ./hermitian { Hermitian }
 import ./linear { Linear }
 import ./meeting { meeting, pairing, same_is_a_multiple }
-import ./number { Number, zero_product }
+import ./number { Number, same_proportion, zero_product }
 import ./pair { Pair }
 
 pub spec fn number_terms(n: Number) -> [Int] { [n.re, n.im] }
@@ -53,16 +53,6 @@ pub spec fn is_upright_linear(m: Linear) -> Bool {
 
 pub spec fn is_lowest_linear(m: Linear) -> Bool {
   is_upright_linear(m) and content(linear_terms(m)) == 1
-}
-
-// If x and p are in the same proportion to y and q, then x is to p as y is to q.
-pub proof fn same_proportion(x: Number, y: Number, j: Number, k: Number, p: Number, q: Number) {
-  require x.mul(j) == y.mul(k), p.mul(j) == q.mul(k), not j.is_zero(), p.im == 0, q.im == 0
-  claim x.re * q.re == y.re * p.re and x.im * q.re == y.im * p.re
-
-  gap = x.mul(q).sub(y.mul(p))
-  prove gap.mul(j) == x.mul(j).sub(y.mul(k)).mul(q).sub(p.mul(j).sub(q.mul(k)).mul(y))
-  zero_product(gap, j)
 }
 
 pub proof fn one_lowest_linear(m: Linear, j: Number, n: Linear, k: Number) {

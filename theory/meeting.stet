@@ -85,14 +85,6 @@ pub proof fn combination_value(h: Hermitian, j: Int, g: Hermitian, k: Int, v: Pa
   claim combination(h, j, g, k).at(v) == j * h.at(v) - k * g.at(v)
 }
 
-proof fn values_decide(h: Hermitian, g: Hermitian) {
-  require every v: Pair { h.at(v) == g.at(v) }
-  claim h == g
-
-  prove h.at(pair.zero()) == g.at(pair.zero()) and h.at(pair.infinity()) == g.at(pair.infinity())
-  prove h.at(pair.one()) == g.at(pair.one()) and h.at(pair.i()) == g.at(pair.i())
-}
-
 proof fn combination_after(h: Hermitian, j: Int, g: Hermitian, k: Int, m: Linear) {
   claim combination(h, j, g, k).after(m) == combination(h.after(m), j, g.after(m), k)
 
@@ -103,7 +95,10 @@ proof fn combination_after(h: Hermitian, j: Int, g: Hermitian, k: Int, m: Linear
     combination_value(h, j, g, k, m.apply(v))
   }
 
-  values_decide(combination(h, j, g, k).after(m), combination(h.after(m), j, g.after(m), k))
+  hermitian.values_decide(
+    combination(h, j, g, k).after(m),
+    combination(h.after(m), j, g.after(m), k),
+  )
 }
 
 proof fn pairing_by_discriminants(h: Hermitian, g: Hermitian) {
@@ -158,7 +153,7 @@ proof fn only_zero_after(h: Hermitian, m: Linear) {
     if not v.is_zero() { value_from_after(h, m, v) }
   }
 
-  values_decide(h, h.after(m))
+  hermitian.values_decide(h, h.after(m))
 }
 
 proof fn difference_after(h: Hermitian, m: Linear, n: Int) {

@@ -33,7 +33,7 @@ proof fn reflector_in(m: Linear) {
   spec square = twice(m).a
   claim form_in(m).reflector().scale(square) == m.scale(square.sub(m.determinant().conjugate()))
 
-  proportion.times_adjugate(m.conjugate(), m.adjugate())
+  linear.times_adjugate(m.conjugate(), m.adjugate())
   read_by_adjugate(m, m.determinant(), square)
 }
 
@@ -109,14 +109,7 @@ pub proof fn reflections_are_known(f: Motion, h: Hermitian) {
 proof fn twice_of_multiple(m: Linear, k: Number) {
   claim twice(m.scale(k)) == twice(m).scale(Number { re: k.norm() })
 
-  product_of_multiples(m, k, m.conjugate(), k.conjugate())
-}
-
-proof fn product_of_multiples(m: Linear, j: Number, n: Linear, k: Number) {
-  spec product = m.scale(j).mul(n.scale(k))
-  spec scaled = m.mul(n).scale(j.mul(k))
-  claim product.a == scaled.a and product.b == scaled.b
-  claim product.c == scaled.c and product.d == scaled.d
+  linear.product_of_multiples(m, k, m.conjugate(), k.conjugate())
 }
 
 proof fn positive_scalars(m: Linear, j: Int, n: Linear, k: Int) {

@@ -53,6 +53,15 @@ pub proof fn then_applies(f: Motion, g: Motion, v: Pair) {
   linear.product_applies(g.linear, f.linear.conjugate(), start.conjugate())
 }
 
+pub proof fn then_associates(f: Motion, g: Motion, h: Motion) {
+  claim f.then(g).then(h) == f.then(g.then(h))
+
+  first = if g.is_mirrored { f.linear.conjugate() } else { f.linear }
+  linear.conjugate_product(g.linear, first)
+  linear.product_associates(h.linear, g.linear, first)
+  linear.product_associates(h.linear, g.linear.conjugate(), first.conjugate())
+}
+
 pub proof fn inverse_is_invertible(f: Motion) {
   require f.is_invertible()
   claim f.inverse().is_invertible() and f.inverse().inverse() == f

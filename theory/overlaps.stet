@@ -1,27 +1,17 @@
 // Why two arcs of one circle either share a stretch, or share no more than their ends.
 
 import ./crossings { circle_values, is_before, just_one_circle_gives_zero }
-import ./hermitian { Hermitian, like_sides }
+import ./hermitian { like_sides }
 import ./meeting { is_same_circle }
-import ./number { Number }
+import ./number
 import ./pair { Pair, alike_pairs }
-import ./parabola { Blend }
-import ./sweep { Sweep, left_side_value }
+import ./sweep { Sweep, far_side, far_side_value, left_side_value }
 import ./values { is_at_its_position, position, signs_along, value_at, values_of }
 import ./zeros
-
-pub spec fn far_side(s: Sweep) -> Hermitian { s.turned(Number { re: 0, im: 1 }).left_side() }
 
 // Whether they're on one circle, and the first has a point that's between the second's ends.
 pub spec fn overlaps(s: Sweep, t: Sweep) -> Bool {
   is_same_circle(s.left_side(), t.left_side()) and any v: Pair { s.has(v) and t.passes(v) }
-}
-
-pub proof fn far_side_value(s: Sweep, v: Pair) {
-  claim far_side(s).at(v) == 2 * s.bearing(v).re
-
-  left_side_value(s.turned(Number { re: 0, im: 1 }), v)
-  sweep.turned_bearing(s, Number { re: 0, im: 1 }, v)
 }
 
 pub proof fn circles_share_each_point(s: Sweep, t: Sweep, v: Pair) {

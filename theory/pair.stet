@@ -52,6 +52,10 @@ pub spec fn Triple.is_distinct(self) -> Bool {
   not @p.cross(@q).is_zero() and not @p.cross(@r).is_zero() and not @q.cross(@r).is_zero()
 }
 
+pub proof fn four_crosses(a: Pair, b: Pair, c: Pair, d: Pair) {
+  claim a.cross(b).mul(c.cross(d)).add(a.cross(c).mul(d.cross(b))) == a.cross(d).mul(c.cross(b))
+}
+
 pub proof fn like_both_ways(u: Pair, v: Pair) { claim u.is_like(v) == v.is_like(u) }
 
 pub proof fn like_chain(u: Pair, v: Pair, w: Pair) {
@@ -73,6 +77,14 @@ pub proof fn alike_pairs(u: Pair, other_u: Pair, v: Pair, other_v: Pair) {
     like_both_ways(v, other_v)
     if u.is_like(v) { like_chain(other_u, u, v) }
   }
+}
+
+pub proof fn alike_to_the_same(u: Pair, v: Pair, w: Pair) {
+  require u.is_like(v)
+  claim u.is_like(w) == v.is_like(w) and w.is_like(u) == w.is_like(v)
+
+  like_both_ways(u, v)
+  if v.is_like(w) { like_chain(u, v, w) }
 }
 
 pub proof fn scaled_to_zero(u: Pair, factor: Number) {
@@ -102,6 +114,10 @@ pub proof fn like_by_scales(u: Pair, j: Number, v: Pair, k: Number) {
 
   like_scaled(v, k)
   like_chain(u, u.scale(j), v)
+}
+
+pub proof fn conjugate_of_multiple(v: Pair, k: Number) {
+  claim v.scale(k).conjugate() == v.conjugate().scale(k.conjugate())
 }
 
 pub proof fn like_conjugates(u: Pair, v: Pair) {

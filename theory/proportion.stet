@@ -26,37 +26,14 @@ proof fn undone_is_scalar(m: Linear, n: Linear) {
     == m.apply(pair.one()).cross(n.apply(pair.one()))
 }
 
-pub proof fn times_adjugate(m: Linear, n: Linear) {
-  claim n.mul(n.adjugate().mul(m)) == m.scale(n.determinant())
-
-  // This takes m one column at a time.
-  product_columns(n.adjugate(), m)
-  product_columns(n, n.adjugate().mul(m))
-  linear.related_determinants(n)
-  linear.adjugate_scales(n.adjugate(), Pair { top: m.a, bottom: m.c })
-  linear.adjugate_scales(n.adjugate(), Pair { top: m.b, bottom: m.d })
-}
-
-proof fn product_columns(m: Linear, n: Linear) {
-  spec p = m.mul(n)
-  claim Pair { top: p.a, bottom: p.c } == m.apply(Pair { top: n.a, bottom: n.c })
-  claim Pair { top: p.b, bottom: p.d } == m.apply(Pair { top: n.b, bottom: n.d })
-}
-
-pub proof fn times_scalar(n: Linear, scalar: Linear) {
-  require scalar.is_scalar()
-  claim n.mul(scalar) == n.scale(scalar.a)
-  claim if scalar.is_invertible() { not scalar.a.is_zero() }
-}
-
 pub proof fn three_points_decide(m: Linear, n: Linear) {
   require m.is_invertible(), n.is_invertible(), agree_on_basis(m, n)
   claim m.scale(n.determinant()) == n.scale(multiple(m, n)) and not multiple(m, n).is_zero()
   claim m.acts_like(n)
 
   undone_is_scalar(m, n)
-  times_adjugate(m, n)
-  times_scalar(n, n.adjugate().mul(m))
+  linear.times_adjugate(m, n)
+  linear.times_scalar(n, n.adjugate().mul(m))
   linear.related_determinants(n)
   linear.product_determinant(n.adjugate(), m)
   multiples_act_alike(m, n.determinant(), n, multiple(m, n))

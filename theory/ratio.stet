@@ -29,6 +29,17 @@ pub spec fn sign_of(n: Int) -> Int {
   if n < 0 { -1 } else if n == 0 { 0 } else { 1 }
 }
 
+pub proof fn sign_of_multiple(n: Int, k: Int) {
+  require k > 0
+  claim sign_of(k * n) == sign_of(n)
+}
+
+pub proof fn signs_of_products(a: Int, x: Int, b: Int, y: Int) {
+  require a * x == b * y
+  claim (a == 0 or x == 0) == (b == 0 or y == 0)
+  claim a == 0 or x == 0 or ((a > 0) == (x > 0)) == ((b > 0) == (y > 0))
+}
+
 pub proof fn like_ratios(a: Ratio, b: Ratio, c: Ratio) {
   require a.is_like(b), b.is_like(c)
   claim a.is_like(c)

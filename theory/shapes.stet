@@ -3,7 +3,7 @@
 import ./euclid { Place, around_like_centers, around_like_radii }
 import ./hermitian { Hermitian, around }
 import ./meeting { is_same_circle, multiples_are_the_same, pairing }
-import ./number { Number, norm_is_positive }
+import ./number { Number, quarter_turn }
 import ./pair { Pair }
 import ./ratio { Ratio }
 
@@ -51,8 +51,6 @@ pub proof fn has_one_center(h: Hermitian, center: Pair, square: Ratio) {
   multiples_share_a_center(h, 2 * g.discriminant(), g, pairing(h, g))
   pair.like_chain(center_of(h), center_of(g), center)
 }
-
-pub spec fn quarter_turn(n: Number) -> Number { Number { re: -n.im, im: n.re } }
 
 // The line through a point in a direction.
 pub spec fn line_along(point: Pair, direction: Number) -> Hermitian {

@@ -100,8 +100,7 @@ proof fn mirrored_multiple(m: Linear, v: Pair, k: Number) {
   claim mirrored(m, v.scale(k)) == mirrored(m, v).scale(k.conjugate())
 
   // The reflection conjugates the factor, and the matrix leaves it alone.
-  prove v.scale(k).conjugate() == v.conjugate().scale(k.conjugate())
-
+  pair.conjugate_of_multiple(v, k)
   linear.multiple_applies(m, v.conjugate(), k.conjugate())
 }
 

@@ -55,6 +55,9 @@ pub spec fn Sweep.left_side(self) -> Hermitian {
   hermitian.upper_half().after(@linear().adjugate())
 }
 
+// The circle at right angles to the arc at both ends, whose outside has the arc.
+pub spec fn far_side(s: Sweep) -> Hermitian { s.turned(Number { re: 0, im: 1 }).left_side() }
+
 pub proof fn left_side_value(s: Sweep, v: Pair) {
   claim s.left_side().at(v) == -2 * s.bearing(v).im
 
@@ -107,6 +110,13 @@ pub proof fn scaled_bearing(s: Sweep, j: Number, k: Number, v: Pair) {
 
 pub proof fn turned_bearing(s: Sweep, turn: Number, v: Pair) {
   claim s.turned(turn).bearing(v) == s.bearing(v).mul(turn.conjugate())
+}
+
+pub proof fn far_side_value(s: Sweep, v: Pair) {
+  claim far_side(s).at(v) == 2 * s.bearing(v).re
+
+  left_side_value(s.turned(Number { re: 0, im: 1 }), v)
+  turned_bearing(s, Number { re: 0, im: 1 }, v)
 }
 
 pub proof fn reversed_bearing(s: Sweep, turn: Number, v: Pair) {

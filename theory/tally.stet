@@ -3,11 +3,9 @@
 import ./carrying { carried, carried_bearing, weight }
 import ./crossings { share }
 import ./motion { Motion }
-import ./number { norm_is_positive }
-import ./overlaps { far_side, far_side_value }
 import ./pair { Pair }
 import ./parabola { Signs }
-import ./sweep { Sweep, left_side_value }
+import ./sweep { Sweep, far_side, far_side_value, left_side_value }
 import ./values { like_sweeps_share_signs, signs_along, signs_by_values }
 
 pub spec type Tally = overlap | points(Int)

@@ -68,7 +68,7 @@ proof fn flipped_is_linear(z: Pair, point: Pair, direction: Number) {
 }
 
 proof fn flip_is_a_reflector(offset: Number, weight: Int, direction: Number, v: Pair) {
-  spec normal = shapes.quarter_turn(direction)
+  spec normal = number.quarter_turn(direction)
   spec h = Hermitian { a: 0, b: normal.scale(weight), c: -2 * normal.dot(offset) }
   claim h.reflector().apply(v)
     == flip(offset, weight, direction).apply(v).scale(Number { re: 0, im: -1 })

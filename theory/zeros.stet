@@ -58,12 +58,6 @@ proof fn place_by_signs(p: Parabola, r: Int, n: Blend) {
   claim has_zero(p.signs(), sign_of(r)) == (n.x * n.y >= 0)
 }
 
-pub proof fn signs_of_products(a: Int, x: Int, b: Int, y: Int) {
-  require a * x == b * y
-  claim (a == 0 or x == 0) == (b == 0 or y == 0)
-  claim a == 0 or x == 0 or ((a > 0) == (x > 0)) == ((b > 0) == (y > 0))
-}
-
 spec fn joint(p: Parabola, m: Blend, n: Blend) -> Int {
   n.x * (2 * p.a * m.x + p.b * m.y) + n.y * (p.b * m.x + 2 * p.c * m.y)
 }
@@ -111,7 +105,7 @@ pub proof fn zeros_in_order(p: Parabola, m: Blend, n: Blend) {
   one_zero_for_each_slope(p, m, n)
   joint_at_a_zero(p, m, n)
   prove both * sum - p.b * (gap * gap) == 2 * n.x * n.y * p.at(m) + 2 * m.x * m.y * p.at(n)
-  signs_of_products(both, sum, p.b, gap * gap)
+  ratio.signs_of_products(both, sum, p.b, gap * gap)
 }
 
 pub proof fn roots_give_zeros(p: Parabola, root: Int, n: Blend) {

@@ -6,7 +6,7 @@ import ../../theory/meeting { without }
 import ../../theory/motion {
   Motion, carry_keeps_meetings, carry_keeps_sides, inverse_undoes, like_through,
 }
-import ../../theory/pair { Pair, like_both_ways, like_chain }
+import ../../theory/pair { alike_to_the_same, like_both_ways, like_chain }
 import ../../theory/touching { no_other_point_is_shared, only_zero, touching_point_is_shared }
 import ../circle { Circle, Contact }
 import ../disk { Disk }
@@ -25,14 +25,6 @@ proof fn image_is(transform: Transform, unreduced: Motion, point: Point, image: 
     transform.motion().apply(pair_of(point)),
     unreduced.apply(pair_of(point)),
   )
-}
-
-proof fn alike_to_the_same(u: Pair, v: Pair, w: Pair) {
-  require u.is_like(v)
-  claim u.is_like(w) == v.is_like(w) and w.is_like(u) == w.is_like(v)
-
-  like_both_ways(u, v)
-  if v.is_like(w) { like_chain(u, v, w) }
 }
 
 pub fn points_reach_their_images(sources: [Point; 3], images: [Point; 3], i: Int) -> Point
