@@ -4,11 +4,11 @@ import ../algebra/form { Form, equal_forms }
 import ../algebra/fraction { Fraction, ratio_of }
 import ../algebra/integers
 import ../theory/euclid
-import ../theory/hermitian
+import ../theory/hermitian { has_same_sides }
 import ../theory/lowest { is_lowest_form, two_lowest_forms }
 import ../theory/meeting { is_same_circle, is_same_disk }
 import ../theory/pair { Pair }
-import ../theory/sides { has_same_sides, sides_decide }
+import ../theory/sides { sides_decide }
 import ./circle { Circle, form_around }
 import ./point { Point, pair_of }
 import ./refusal { Refusal }

@@ -16,6 +16,7 @@ pub spec fn seen(f: Motion, n: Number) -> Number {
   if f.is_mirrored { n.conjugate() } else { n }
 }
 
+// The positive number by which a map multiplies every bearing.
 pub spec fn weight(f: Motion) -> Int { f.linear.determinant().norm() }
 
 pub proof fn carried_middle(f: Motion, s: Sweep) {

@@ -6,6 +6,7 @@ import ./number { Number, norm_is_positive, zero_product }
 import ./pair { Pair }
 import ./ratio { Ratio }
 
+// The twin of the code's `Complex`.
 pub spec data Place { x: Ratio, y: Ratio }
 
 pub spec fn Place.is_valid(self) -> Bool { @x.below > 0 and @y.below > 0 }

@@ -5,7 +5,8 @@ import ./number { Number, same_proportion, zero_product }
 import ./pair { Pair }
 import ./textbook { over, plus, times }
 
-// The four numbers of (az + b)/(cz + d), each with a bottom that's real and positive.
+// The four numbers of (az + b)/(cz + d), each with a bottom that's real and positive. It's the twin
+// of the code's `Formula`.
 pub spec data Coefficients { a: Pair, b: Pair, c: Pair, d: Pair }
 
 spec fn is_plain(v: Pair) -> Bool { v.bottom.re > 0 and v.bottom.im == 0 }

@@ -4,7 +4,8 @@ import ./linear { Linear, product_applies, product_determinant }
 import ./number { Number, zero_product }
 import ./pair { Pair, Triple }
 
-// The function a|z|² + 2(b·z) + c.
+// The function a|z|² + 2(b·z) + c. It's the twin of the code's `Form`, which is what a Circle or a
+// Disk holds.
 pub spec data Hermitian { a: Int, b: Number, c: Int }
 
 // The function's value at top/bottom, times |bottom|².
@@ -16,6 +17,10 @@ pub spec fn Hermitian.at(self, v: Pair) -> Int {
 // This is 0 on the circle, -1 inside it and 1 outside.
 pub spec fn Hermitian.side(self, v: Pair) -> Int {
   if @at(v) < 0 { -1 } else if @at(v) == 0 { 0 } else { 1 }
+}
+
+pub spec fn has_same_sides(h: Hermitian, g: Hermitian) -> Bool {
+  every v: Pair { h.side(v) == g.side(v) }
 }
 
 pub spec fn Hermitian.discriminant(self) -> Int {

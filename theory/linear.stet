@@ -3,7 +3,7 @@
 import ./number { Number, zero_product }
 import ./pair { Pair, Triple, like_by_scales, like_scaled }
 
-// The map from z to (az + b)/(cz + d).
+// The map from z to (az + b)/(cz + d). It's the twin of the code's `Matrix`.
 pub spec data Linear { a: Number, b: Number, c: Number, d: Number }
 
 pub spec fn Linear.apply(self, v: Pair) -> Pair {

@@ -4,6 +4,7 @@ import ./hermitian { Hermitian, discriminant_after, scaled_discriminant, value_a
 import ./linear { Linear }
 import ./pair { Pair, Triple }
 
+// The twin of the code's `Contact`, without its point.
 pub spec type Meeting = apart | touching | crossing | same
 
 // Returns j × h - k × g.
@@ -12,11 +13,13 @@ pub spec fn combination(h: Hermitian, j: Int, g: Hermitian, k: Int) -> Hermitian
   Hermitian { a: h.a * j - g.a * k, b: h.b.scale(j).sub(g.b.scale(k)), c: h.c * j - g.c * k }
 }
 
+// A multiple of the cosine of the angle between two circles.
 pub spec fn pairing(h: Hermitian, g: Hermitian) -> Int {
   opaque
   2 * h.b.dot(g.b) - h.a * g.c - h.c * g.a
 }
 
+// Returns h less its part along g, which is zero wherever both are. See `Form.without`.
 pub spec fn without(h: Hermitian, g: Hermitian) -> Hermitian {
   combination(h, 2 * g.discriminant(), g, pairing(h, g))
 }

@@ -17,6 +17,7 @@ pub proof fn what_a_kind_tells(f: Motion) {
   claim if kinds.kind_of(f) == :reflection { is_reflection(f.linear) }
 }
 
+// Reads a circle's form back from the matrix of the reflection in it.
 pub spec fn form_in(m: Linear) -> Hermitian {
   Hermitian { a: m.c.re * 2, b: m.d.conjugate().sub(m.a), c: m.b.re * -2 }
 }

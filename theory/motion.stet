@@ -1,11 +1,11 @@
 // Maps that may be mirrored, as claims see them.
 
-import ./hermitian { Hermitian }
+import ./hermitian { Hermitian, has_same_sides }
 import ./linear { Linear, adjugate_undoes, conjugate_applies, like_images, related_determinants }
 import ./meeting
 import ./pair { Pair, Triple, like_chain, like_conjugates }
-import ./sides { has_same_sides }
 
+// The twin of the code's `Transform`.
 pub spec data Motion { linear: Linear, is_mirrored: Bool }
 
 pub spec fn Motion.is_invertible(self) -> Bool { @linear.is_invertible() }

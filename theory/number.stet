@@ -1,7 +1,8 @@
-// Complex numbers with whole parts, as claims see them. Nothing in this folder is compiled.
+// Complex numbers with whole parts, as claims see them.
 
 import ./ratio { sign_of }
 
+// The twin of the code's `Gaussian`.
 pub spec data Number { re: Int, im: Int = 0 }
 
 pub spec fn Number.is_zero(self) -> Bool { @re == 0 and @im == 0 }

@@ -2,7 +2,7 @@
 
 import ./number { Number, zero_product }
 
-// The point top/bottom.
+// The point top/bottom. It's the twin of the code's `Vector`, which is what a Point holds.
 pub spec data Pair { top: Number, bottom: Number }
 
 pub spec fn zero() -> Pair { Pair { top: Number { re: 0 }, bottom: Number { re: 1 } } }

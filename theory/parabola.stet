@@ -3,7 +3,7 @@
 
 import ./ratio { sign_of }
 
-// The function ax² + bxy + cy².
+// The function ax² + bxy + cy². It's the twin of the code's `Quadratic`.
 pub spec data Parabola { a: Int, b: Int, c: Int }
 
 // Stands for x/y, which is infinity if y is zero.

@@ -1,6 +1,6 @@
 // Fractions as claims see them, with the arithmetic that's taught in school.
 
-// The number above/below, which needn't be in lowest terms.
+// The number above/below, which needn't be in lowest terms. It's the twin of the code's `Fraction`.
 pub spec data Ratio { above: Int, below: Int = 1 }
 
 pub spec fn Ratio.is_like(self, other: Ratio) -> Bool {

@@ -1,16 +1,12 @@
 // Why two disks that have the same points are the same disk. An edge may have no point whose
 // coordinates are fractions, so the proof closes in on it from both sides.
 
-import ./hermitian { Hermitian, value_after }
+import ./hermitian { Hermitian, has_same_sides, value_after }
 import ./linear { Linear }
 import ./meeting { meeting, meeting_after }
 import ./number { Number }
 import ./pair { Pair }
 import ./ratio { sign_of }
-
-pub spec fn has_same_sides(h: Hermitian, g: Hermitian) -> Bool {
-  every v: Pair { h.side(v) == g.side(v) }
-}
 
 // A form along one line, where it's the function ax² + 2bxy + cy² of two whole numbers.
 spec data Slice { a: Int, b: Int, c: Int }

@@ -5,7 +5,8 @@ import ./linear { Linear }
 import ./number { Number, norm_is_positive, zero_product }
 import ./pair { Pair, Triple, like_multiples }
 
-// The points x × end + y × start, for all real x and y that aren't negative.
+// The points x × end + y × start, for all real x and y that aren't negative. It's the twin of
+// the code's `Span`.
 pub spec data Sweep { start: Pair, end: Pair }
 
 pub spec fn Sweep.at(self, x: Int, y: Int) -> Pair {

@@ -8,6 +8,7 @@ import ./parabola { Signs }
 import ./sweep { Sweep, far_side, far_side_value, left_side_value }
 import ./values { like_sweeps_share_signs, signs_along, signs_by_values }
 
+// The twin of the code's `Intersection`, which only counts its points.
 pub spec type Tally = overlap | points(Int)
 
 // What's said of two arcs depends on just these: the signs of each one's circle along the other,
