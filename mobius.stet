@@ -12,6 +12,7 @@ import ./plane/arc
 import ./plane/arc_shape
 import ./plane/circle
 import ./plane/disk
+import ./plane/exact_point
 import ./plane/fixed_points
 import ./plane/intersection
 import ./plane/kind
@@ -40,7 +41,7 @@ pub type Transform = transform.Transform
 pub type Formula = transform.Formula
 pub type Kind = kind.Kind
 pub type FixedPoints = fixed_points.FixedPoints
-pub type FixedPoint = fixed_points.FixedPoint
+pub type FixedPoint = exact_point.FixedPoint
 pub type Flow = fixed_points.Flow
 pub type Surd = surd.Surd
 pub type Refusal = refusal.Refusal

@@ -8,6 +8,7 @@ import ../algebra/vector { Vector }
 import ../theory/chains { is_alike }
 import ../theory/eigen { discriminant_of, fixes, fixes_just, fixes_surd, has_root }
 import ../theory/flow { a_flow_stretches, factor_of, root_decides_stretch, stretch_of }
+import ../theory/hermitian
 import ../theory/kinds { direct_kind_of, kind_of, twice }
 import ../theory/linear { Linear }
 import ../theory/lowest { is_upright_linear }
@@ -19,11 +20,11 @@ import ../theory/roots { lean }
 import ../theory/squares
 import ../theory/textbook
 import ./circle { Circle }
+import ./exact_point { FixedPoint }
 import ./kind { direct_kind }
 import ./point { Point, pair_of }
 import ./surd { Surd }
 import ./transform { Transform }
-import ../theory/hermitian
 
 pub type FixedPoints =
   | everywhere                      // The identity.
@@ -36,9 +37,6 @@ pub type FixedPoints =
 // Repeating the map carries every other point away from `repelling`, and toward `attracting`.
 pub data Flow { repelling: FixedPoint, attracting: FixedPoint }
 
-// Both cases are exact. A point is only `irrational` if no Point is equal to it.
-pub type FixedPoint = rational(Point) | irrational(Surd)
-
 // Whether a point is one of those that are given.
 internal spec fn FixedPoints.lists(self, v: Pair) -> Bool {
   match self {
@@ -49,10 +47,6 @@ internal spec fn FixedPoints.lists(self, v: Pair) -> Bool {
     :pivots(first, second) => first.is_at(v) or second.is_at(v)
     :flow(flow) => flow.repelling.is_at(v) or flow.attracting.is_at(v)
   }
-}
-
-internal spec fn FixedPoint.is_at(self, v: Pair) -> Bool {
-  self is :rational(point) and v.is_like(pair_of(point))
 }
 
 // Whether these are two different points that a matrix fixes, and it fixes no other Point.
@@ -170,24 +164,6 @@ pub FixedPoints is Shown {
       :pivots(first, second) => "{first} and {second}"
       :flow(flow) => "{flow.repelling}, which repels, and {flow.attracting}, which attracts"
     }
-  }
-}
-
-pub FixedPoint is Shown {
-  fn text(self) -> Text {
-    match self {
-      :rational(point) => "{point}"
-      :irrational(surd) => "{surd}"
-    }
-  }
-}
-
-// Returns the point itself if it's rational, and otherwise one whose x and y are each within
-// 2^-bits of its own.
-pub fn FixedPoint.approximate(self, bits: Size = 64) -> Point {
-  match self {
-    :rational(point) => point
-    :irrational(surd) => surd.approximate(bits)
   }
 }
 

@@ -14,10 +14,11 @@ import ../theory/tally { Tally, clues_of, count_crossings }
 import ../theory/values { has_a_blend }
 import ../theory/zeros { first_slope, has_no_whole_zero, has_slope }
 import ./arc { Arc }
-import ./fixed_points { FixedPoint }
+import ./exact_point { FixedPoint }
 import ./point { Point, pair_of }
 import ./surd { Surd }
 
+// A `FixedPoint` here is just a point that may need a square root. No map is involved.
 pub type Intersection =
   | overlap                   // They share a stretch.
   | points(List<FixedPoint>)  // All that they share, in order along the first. That's at most two.

@@ -1,7 +1,8 @@
 // A map's fixed points are true of it.
 
 import ../../theory/pair
-import ../fixed_points { FixedPoint, FixedPoints, lists_just_the_fixed }
+import ../exact_point { FixedPoint }
+import ../fixed_points { FixedPoints, lists_just_the_fixed }
 import ../kind { Kind }
 import ../point { Point, equal_points, pair_of }
 import ../transform { Transform }
