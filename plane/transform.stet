@@ -13,6 +13,7 @@ import ../theory/formulas { Coefficients }
 import ../theory/kinds { kind_of }
 import ../theory/lowest { is_lowest_linear, one_lowest_linear }
 import ../theory/meeting { is_same_circle, is_same_disk }
+import ../theory/mirrors { what_a_kind_tells }
 import ../theory/motion { Motion }
 import ../theory/pair { Triple }
 import ../theory/proportion
@@ -20,7 +21,9 @@ import ../theory/sweep
 import ./arc { Arc }
 import ./circle { Circle }
 import ./disk { Disk, equal_disks }
-import ./fixed_points { FixedPoints, describes, fixed_points_of }
+import ./fixed_points { FixedPoints }
+import ./fixed_points_solver { direct_fixed_points, mirror_of }
+import ./fixed_points_spec { are_fixed_points_of, the_square_fixes_the_same }
 import ./kind { Kind, direct_kind, mirrored_kind }
 import ./point { Point }
 import ./refusal { Refusal, has_repeat, refuse_repeats }
@@ -410,7 +413,19 @@ pub fn Transform.kind(self) -> Kind {
 
 // Returns all the points that the map leaves in place.
 pub fn Transform.fixed_points(self) -> FixedPoints {
-  claim describes(result, @motion())
+  claim are_fixed_points_of(result, @motion())
 
-  fixed_points_of(self)
+  proof what_a_kind_tells(@motion())
+  match @kind() {
+    :rotary_reflection => :nowhere
+    :reflection => :circle(mirror_of(@matrix))
+    // Applying one of these twice gives a map that isn't mirrored, and that fixes the same points.
+    :glide_reflection | :dilating_reflection => {
+      square = @then(self)
+      found = direct_fixed_points(square.matrix)
+      proof the_square_fixes_the_same(found, @motion(), square.motion())
+      found
+    }
+    :identity | :parabolic | :elliptic | :hyperbolic | :loxodromic => direct_fixed_points(@matrix)
+  }
 }

@@ -2,13 +2,14 @@
 
 import ../../theory/pair
 import ../exact_point { FixedPoint }
-import ../fixed_points { FixedPoints, lists_just_the_fixed }
+import ../fixed_points { FixedPoints }
+import ../fixed_points_spec { is_listed, lists_just_the_fixed }
 import ../kind { Kind }
 import ../point { Point, equal_points, pair_of }
 import ../transform { Transform }
 
 fn has(found: FixedPoints, point: Point) -> Bool {
-  claim result == found.lists(pair_of(point))
+  claim result == is_listed(found, pair_of(point))
 
   match found {
     :everywhere => true

@@ -7,7 +7,8 @@ import ../../theory/mirrors
 import ../../theory/motion { Motion }
 import ../../theory/pair { Pair }
 import ../circle { Circle }
-import ../fixed_points { FixedPoints, are_fixed_by }
+import ../fixed_points { FixedPoints }
+import ../fixed_points_spec { are_fixed_by }
 import ../kind { Kind }
 import ../point { Point, equal_points, pair_of }
 import ../transform { Transform, equal_transforms, reflection_in }
