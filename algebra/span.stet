@@ -7,6 +7,7 @@ import ../theory/sweep { Sweep, far_side }
 import ../theory/values { inner, values_of }
 import ./form { Form }
 import ./gaussian { Gaussian }
+import ./integers { sign }
 import ./matrix { Matrix }
 import ./quadratic { Quadratic }
 import ./vector { Vector }
@@ -35,6 +36,14 @@ pub fn Span.bearing(self, vector: Vector) -> Gaussian {
   claim result.value() == @value().bearing(vector.value())
 
   vector.cross(@start).mul(@end.cross(vector).conjugate())
+}
+
+// Whether a point is on the span, as both of its ends are.
+pub fn Span.has(self, vector: Vector) -> Bool {
+  claim result == @value().has(vector.value())
+
+  bearing = @bearing(vector)
+  sign(bearing.im) == 0 and sign(bearing.re) >= 0 and not vector.is_zero()
 }
 
 // Returns the form of the span's circle. Its inside is on the left of someone who follows the span.

@@ -1,7 +1,6 @@
 // Pieces of circles and lines.
 
 import ../algebra/gaussian { Gaussian, equal_gaussians }
-import ../algebra/integers { sign }
 import ../algebra/span { Span }
 import ../algebra/vector { Vector }
 import ../theory/geodesics { is_geodesic }
@@ -11,10 +10,10 @@ import ../theory/number
 import ../theory/pair { Pair, Triple }
 import ../theory/sweep { Sweep }
 import ../theory/values { is_within }
-import ./arc_shape { ArcShape, depicts, shape_of }
+import ./arc_shape { ArcShape, Ends, Ray, depicts, direction_of, shape_between }
 import ./circle { Circle, is_far }
 import ./disk { Disk }
-import ./intersection { Intersection, intersection_of, tells }
+import ./intersection { Intersection, intersection_of, is_intersection_of }
 import ./point { Point, equal_points, pair_of }
 import ./refusal { Refusal, has_repeat, refuse_repeats }
 
@@ -181,17 +180,23 @@ pub fn Arc.circle(self) -> Circle {
 
 // Says which of five forms the arc has, with what's needed to draw it.
 pub fn Arc.shape(self) -> ArcShape {
-  claim depicts(result, self)
+  claim depicts(result, @plain_sweep(), @turn.value())
 
-  shape_of(self)
+  // A ray's turn is its way of travel, mirrored in the y axis if it starts at infinity.
+  match (@start.coordinates(), @end.coordinates()) {
+    (some(start), some(end)) =>
+      shape_between(Ends { start, end }, @circle(), @turn, proof_only(@plain_sweep()))
+    (some(point), none) => :ray_from(Ray { point, direction: direction_of(@turn) })
+    (none, some(point)) => :ray_to(Ray { point, direction: direction_of(@turn.conjugate().neg()) })
+    (none, none) => never
+  }
 }
 
 // Whether a point is on the arc, as both of its ends are.
 pub fn Arc.has(self, point: Point) -> Bool {
   claim result == @sweep().has(pair_of(point))
 
-  bearing = @span().bearing(point.vector)
-  sign(bearing.im) == 0 and sign(bearing.re) >= 0
+  @span().has(point.vector)
 }
 
 // Whether every real point of the arc is inside a disk or on its edge.
@@ -205,9 +210,10 @@ pub fn Arc.lies_within(self, disk: Disk) -> Bool {
 // Says that two arcs overlap, or else gives every real point that they share, in order along this
 // one. Ends, infinity and points of touching count.
 pub fn Arc.intersection(self, other: Arc) -> Intersection {
-  claim tells(result, @sweep(), other.sweep())
+  claim is_intersection_of(result, @sweep(), other.sweep())
 
-  intersection_of(self, other)
+  proof sweep.turned_is_an_arc(@plain_sweep(), @turn.value())
+  intersection_of(@span(), @start, @end, other.span())
 }
 
 // Returns the arc with the same points that goes from this one's end to its start.

@@ -5,11 +5,10 @@ import ../algebra/gaussian { Gaussian }
 import ../algebra/integers { sign }
 import ../theory/drawing
 import ../theory/meeting { is_same_circle }
+import ../theory/number { Number }
 import ../theory/pair
 import ../theory/sweep { Sweep }
-import ./arc { Arc }
-import ./circle { RoundCircle, Shape, form_of }
-import ./point { pair_of }
+import ./circle { Circle, RoundCircle, Shape, form_of }
 
 pub type ArcShape =
   | round(RoundArc)
@@ -60,11 +59,11 @@ internal spec fn ends_of(shape: ArcShape) -> Sweep {
   }
 }
 
-// Whether a shape has an arc's ends, and is the one that its turn calls for.
-internal spec fn depicts(shape: ArcShape, arc: Arc) -> Bool {
-  (ends, turn) = (ends_of(shape), arc.turn.value())
-  pair_of(arc.start).is_like(ends.start) and pair_of(arc.end).is_like(ends.end) and match shape {
-    :round(round) => is_same_circle(arc.sweep().left_side(), form_of(:round(round.circle)))
+// Whether a shape has the ends of `plain`, and is the one that an arc's turn calls for.
+internal spec fn depicts(shape: ArcShape, plain: Sweep, turn: Number) -> Bool {
+  ends = ends_of(shape)
+  plain.start.is_like(ends.start) and plain.end.is_like(ends.end) and match shape {
+    :round(round) => is_same_circle(plain.turned(turn).left_side(), form_of(:round(round.circle)))
       and turn.im != 0
       and round.is_clockwise == (turn.im > 0)
       and round.is_more_than_half == (turn.re < 0)
@@ -75,46 +74,42 @@ internal spec fn depicts(shape: ArcShape, arc: Arc) -> Bool {
   }
 }
 
-// A ray's turn is its way of travel, mirrored in the y axis if it starts at infinity.
-internal fn shape_of(arc: Arc) -> ArcShape {
-  claim depicts(result, arc)
+// The shape of an arc with finite ends, which is a part of `whole`. Its turn is half of the angle
+// that it sweeps clockwise.
+internal fn shape_between(
+  ends: Ends,
+  whole: Circle,
+  turn: Gaussian,
+  plain: ProofOnly<Sweep>,
+) -> ArcShape {
+  spec s = plain.turned(turn.value())
 
-  match (arc.start.coordinates(), arc.end.coordinates()) {
-    (some(start), some(end)) => shape_between(arc, Ends { start, end })
-    (some(point), none) => :ray_from(Ray { point, direction: direction_of(arc.turn) })
-    (none, some(point)) =>
-      :ray_to(Ray { point, direction: direction_of(arc.turn.conjugate().neg()) })
-    (none, none) => never
-  }
-}
-
-// Between finite ends, an arc's turn is half of the angle that it sweeps clockwise.
-fn shape_between(arc: Arc, ends: Ends) -> ArcShape {
-  proved require pair_of(arc.start).is_like(place_of(ends.start).pair())
-  proved require pair_of(arc.end).is_like(place_of(ends.end).pair())
-  claim depicts(result, arc)
+  proved require plain.start.bottom.is_positive() and plain.end.bottom.is_positive()
+  proved require plain.start.is_like(place_of(ends.start).pair())
+  proved require plain.end.is_like(place_of(ends.end).pair())
+  proved require is_same_circle(whole.form.value(), s.left_side()) and not turn.value().is_zero()
+  claim depicts(result, plain, turn.value())
 
   proof {
-    drawing.infinity_is_outside(arc.plain_sweep(), arc.turn.value())
-    sweep.left_side_value(arc.sweep(), pair.infinity())
+    drawing.infinity_is_outside(plain, turn.value())
+    sweep.left_side_value(s, pair.infinity())
   }
 
-  whole = arc.circle()
-  prove (whole.form.value().at(pair.infinity()) == 0) == (arc.turn.value().im == 0)
+  prove (whole.form.value().at(pair.infinity()) == 0) == (turn.value().im == 0)
   match whole.shape() {
     :round(circle) => :round(RoundArc {
       start: ends.start,
       end: ends.end,
       circle,
-      is_clockwise: sign(arc.turn.im) > 0,
-      is_more_than_half: sign(arc.turn.re) < 0,
+      is_clockwise: sign(turn.im) > 0,
+      is_more_than_half: sign(turn.re) < 0,
     })
-    :line(_) => if sign(arc.turn.re) > 0 { :segment(ends) } else { :through_infinity(ends) }
+    :line(_) => if sign(turn.re) > 0 { :segment(ends) } else { :through_infinity(ends) }
   }
 }
 
 // Scales a way of travel as a line's direction is scaled: its x is ±1, or if that's 0, its y is.
-fn direction_of(travel: Gaussian) -> Complex {
+internal fn direction_of(travel: Gaussian) -> Complex {
   proved require not travel.value().is_zero()
   claim place_of(result).pair().top.is_along(travel.value())
 

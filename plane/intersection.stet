@@ -13,7 +13,6 @@ import ../theory/sweep { Sweep }
 import ../theory/tally { Tally, clues_of, count_crossings }
 import ../theory/values { has_a_blend }
 import ../theory/zeros { first_slope, has_no_whole_zero, has_slope }
-import ./arc { Arc }
 import ./exact_point { FixedPoint }
 import ./point { Point, pair_of }
 import ./surd { Surd }
@@ -40,14 +39,15 @@ internal spec fn Intersection.tally(self) -> Tally {
   }
 }
 
-internal spec fn lists(points: [FixedPoint], v: Pair) -> Bool {
+// Whether a Point is one of the first two that are given.
+internal spec fn is_among(points: [FixedPoint], v: Pair) -> Bool {
   points.size > 0 and points[0].is_at(v) or points.size > 1 and points[1].is_at(v)
 }
 
 // Whether these have every Point that two arcs share and no other, in order along the first.
 internal spec fn are_shared(points: [FixedPoint], s: Sweep, t: Sweep) -> Bool {
   points.size <= 2
-    and (every v: Pair { lists(points, v) == (s.has(v) and t.has(v)) })
+    and (every v: Pair { is_among(points, v) == (s.has(v) and t.has(v)) })
     and if points is [:rational(first), :rational(second)] {
       is_before(s, pair_of(first), pair_of(second))
     } else {
@@ -55,22 +55,31 @@ internal spec fn are_shared(points: [FixedPoint], s: Sweep, t: Sweep) -> Bool {
     }
 }
 
-internal spec fn tells(found: Intersection, s: Sweep, t: Sweep) -> Bool {
+// Whether this is right about two arcs: that they overlap, or else which Points they share, and how
+// many points there are in all.
+internal spec fn is_intersection_of(found: Intersection, s: Sweep, t: Sweep) -> Bool {
   found.tally() == clues_of(s, t).tally() and match found {
     :overlap => overlaps(s, t)
     :points(points) => not overlaps(s, t) and are_shared(points, s, t)
   }
 }
 
-internal fn intersection_of(first: Arc, second: Arc) -> Intersection {
-  spec s = first.sweep()
-  spec t = second.sweep()
-  claim tells(result, s, t)
+spec fn has_ends(s: Sweep, start: Point, end: Point) -> Bool {
+  s.start == pair_of(start) and s.end.is_like(pair_of(end))
+}
 
-  (span, other) = (first.span(), second.span())
+// Returns how the arc along `span` meets the one along `other`. The first one's ends are passed as
+// Points too, so that they needn't be reduced again if they're the answer.
+internal fn intersection_of(span: Span, start: Point, end: Point, other: Span) -> Intersection {
+  spec s = span.value()
+  spec t = other.value()
+
+  proved require s.is_arc() and t.is_arc() and has_ends(s, start, end)
+  claim is_intersection_of(result, s, t)
+
   values = span.values_of(other.left_side())
   proof overlaps.signs_decide_overlap(s, t)
-  if values.is_zero() { return on_one_circle(first, second) }
+  if values.is_zero() { return on_one_circle(span, start, end, other) }
 
   slopes = shared_slopes(values, other.values_of(span.left_side()))
   var points = List<FixedPoint>()
@@ -108,7 +117,7 @@ proof fn crossings_are_shared(points: [FixedPoint], slopes: [Slope], s: Sweep, t
   require every i in 0..points.size { is_crossing(points[i], s, t, slopes[i]) }
   claim are_shared(points, s, t)
 
-  prove every v: Pair { lists(points, v) == (s.has(v) and t.has(v)) } by {
+  prove every v: Pair { is_among(points, v) == (s.has(v) and t.has(v)) } by {
     if is_on_both_circles(s, t, v) { crossings.signs_pick_the_shared_points(s, t, v) }
   }
 
@@ -118,14 +127,15 @@ proof fn crossings_are_shared(points: [FixedPoint], slopes: [Slope], s: Sweep, t
   }
 }
 
-fn on_one_circle(first: Arc, second: Arc) -> Intersection {
-  spec s = first.sweep()
-  spec t = second.sweep()
+fn on_one_circle(span: Span, start: Point, end: Point, other: Span) -> Intersection {
+  spec s = span.value()
+  spec t = other.value()
 
+  proved require s.is_arc() and t.is_arc() and has_ends(s, start, end)
   proved require circle_values(s, t).is_zero()
-  claim tells(result, s, t)
+  claim is_intersection_of(result, s, t)
 
-  far = first.span().values_of(second.span().far_side())
+  far = span.values_of(other.far_side())
   proof {
     overlaps.signs_decide_overlap(s, t)
     prove clues_of(s, t).along_first == circle_values(s, t).signs()
@@ -136,13 +146,12 @@ fn on_one_circle(first: Arc, second: Arc) -> Intersection {
 
   // Any other shared point would have a stretch beside it.
   var points = List<FixedPoint>()
-  if second.has(first.start) { points.push(:rational(first.start)) }
-  if second.has(first.end) { points.push(:rational(first.end)) }
+  if other.has(start.vector) { points.push(:rational(start)) }
+  if other.has(end.vector) { points.push(:rational(end)) }
   proof {
-    (start, end) = (pair_of(first.start), pair_of(first.end))
-    overlaps.ends_in_order(s, t, start, end)
-    prove every v: Pair { lists(points, v) == (s.has(v) and t.has(v)) } by {
-      overlaps.ends_are_all_that_is_shared(s, t, start, end, v)
+    overlaps.ends_in_order(s, t, pair_of(start), pair_of(end))
+    prove every v: Pair { is_among(points, v) == (s.has(v) and t.has(v)) } by {
+      overlaps.ends_are_all_that_is_shared(s, t, pair_of(start), pair_of(end), v)
     }
   }
 

@@ -4,13 +4,11 @@ import ../../algebra/complex { Complex, place_of }
 import ../../algebra/fraction { ratio_of }
 import ../../theory/drawing as theory { bend, points_along, way }
 import ../../theory/euclid { Place }
-import ../../theory/hermitian
 import ../../theory/number { Number }
-import ../../theory/pair { Pair }
-import ../../theory/sweep { Sweep }
+import ../../theory/pair
+import ../../theory/sweep
 import ../arc { Arc }
 import ../arc_shape { ArcShape, RoundArc, depicts, ends_of }
-import ../circle { form_of }
 import ../point { Point, pair_of }
 import ../refusal { Refusal }
 
@@ -59,7 +57,7 @@ pub fn an_arc_has_just_the_points_of_its_shape(arc: Arc, place: Complex) -> (Arc
 }
 
 proof fn shape_has_its_points(arc: Arc, shape: ArcShape, z: Place) {
-  require depicts(shape, arc), z.is_valid()
+  require depicts(shape, arc.plain_sweep(), arc.turn.value()), z.is_valid()
   claim is_on(shape, z) == arc.sweep().has(z.pair()) and knows_its_size(shape, z)
 
   (turn, w) = (arc.turn.value(), ends_of(shape).bearing(z.pair()))
@@ -108,7 +106,7 @@ pub fn just_endless_shapes_have_infinity(arc: Arc) -> (ArcShape, Bool) {
 }
 
 proof fn shape_knows_infinity(arc: Arc, shape: ArcShape) {
-  require depicts(shape, arc)
+  require depicts(shape, arc.plain_sweep(), arc.turn.value())
   claim arc.sweep().has(pair.infinity())
     == (shape is :through_infinity(_) | :ray_from(_) | :ray_to(_))
 
