@@ -18,7 +18,7 @@ import ./circle { Circle }
 import ./exact_point { FixedPoint }
 import ./fixed_points { FixedPoints, Flow }
 import ./fixed_points_spec { are_both_fixed, are_fixed_by, both_fixed_either_way, flows }
-import ./kind { direct_kind }
+import ./kind_solver { direct_kind }
 import ./point { Point, pair_of }
 import ./surd { Surd }
 

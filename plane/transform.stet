@@ -24,7 +24,8 @@ import ./disk { Disk, equal_disks }
 import ./fixed_points { FixedPoints }
 import ./fixed_points_solver { direct_fixed_points, mirror_of }
 import ./fixed_points_spec { are_fixed_points_of, the_square_fixes_the_same }
-import ./kind { Kind, direct_kind, mirrored_kind }
+import ./kind { Kind }
+import ./kind_solver { direct_kind, mirrored_kind }
 import ./point { Point }
 import ./refusal { Refusal, has_repeat, refuse_repeats }
 
