@@ -14,6 +14,7 @@ import ./plane/circle
 import ./plane/disk
 import ./plane/exact_point
 import ./plane/fixed_points
+import ./plane/formula
 import ./plane/intersection
 import ./plane/kind
 import ./plane/point
@@ -38,7 +39,7 @@ pub type Ends = arc_shape.Ends
 pub type Ray = arc_shape.Ray
 pub type Intersection = intersection.Intersection
 pub type Transform = transform.Transform
-pub type Formula = transform.Formula
+pub type Formula = formula.Formula
 pub type Kind = kind.Kind
 pub type FixedPoints = fixed_points.FixedPoints
 pub type FixedPoint = exact_point.FixedPoint

@@ -1,15 +1,11 @@
 // The maps that keep circles round.
 
-import ../algebra/complex {
-  Complex, is_rounded, over_one_denominator, place_of, quotient, round_parts,
-}
 import ../algebra/form { Form }
 import ../algebra/matrix { Matrix, equal_matrices }
 import ../algebra/vector { Vector }
 import ../theory/carrying { carried }
 import ../theory/chains { chain, is_alike, is_joined, repeated, repeats_add }
 import ../theory/divisors { absolute }
-import ../theory/formulas { Coefficients }
 import ../theory/kinds { kind_of }
 import ../theory/lowest { is_lowest_linear, one_lowest_linear }
 import ../theory/meeting { is_same_circle, is_same_disk }
@@ -24,6 +20,7 @@ import ./disk { Disk, equal_disks }
 import ./fixed_points { FixedPoints }
 import ./fixed_points_solver { direct_fixed_points, mirror_of }
 import ./fixed_points_spec { are_fixed_points_of, the_square_fixes_the_same }
+import ./formula { Formula, coefficients_of, motion_of }
 import ./kind { Kind }
 import ./kind_solver { direct_kind, mirrored_kind }
 import ./point { Point }
@@ -41,32 +38,8 @@ pub type Transform {
 
 Transform is Equal
 
-// The map from z to (az + b)/(cz + d). If it's mirrored, z is replaced by its conjugate first.
-pub data Formula { a: Complex, b: Complex, c: Complex, d: Complex, is_mirrored: Bool = false }
-
 pub Transform is Shown {
   fn text(self) -> Text { "{@formula()}" }
-}
-
-pub Formula is Shown {
-  fn text(self) -> Text {
-    Formula { a, b, c, d, is_mirrored } = self
-    z = if is_mirrored { "conj(z)" } else { "z" }
-    "({a} {z} + {b}) / ({c} {z} + {d})"
-  }
-}
-
-internal spec fn coefficients_of(formula: Formula) -> Coefficients {
-  Coefficients {
-    a: place_of(formula.a).pair(),
-    b: place_of(formula.b).pair(),
-    c: place_of(formula.c).pair(),
-    d: place_of(formula.d).pair(),
-  }
-}
-
-internal spec fn motion_of(formula: Formula) -> Motion {
-  Motion { linear: coefficients_of(formula).linear(), is_mirrored: formula.is_mirrored }
 }
 
 internal spec fn Transform.motion(self) -> Motion {
@@ -186,19 +159,7 @@ pub fn Transform.from_formula(formula: Formula) -> Transform fails Refusal {
   claim fails == motion_of(formula).linear.determinant().is_zero()
   claim if succeeds { is_alike(result.motion(), motion_of(formula)) }
 
-  (a, under_a) = over_one_denominator(formula.a)
-  (b, under_b) = over_one_denominator(formula.b)
-  (c, under_c) = over_one_denominator(formula.c)
-  (d, under_d) = over_one_denominator(formula.d)
-  (under_top, under_bottom) = (under_a.mul(under_b), under_c.mul(under_d))
-  matrix = Matrix {
-    a: a.scale(under_b.mul(under_bottom)),
-    b: b.scale(under_a.mul(under_bottom)),
-    c: c.scale(under_d.mul(under_top)),
-    d: d.scale(under_c.mul(under_top)),
-  }
-
-  prove matrix.value() == coefficients_of(formula).linear()
+  matrix = formula.matrix()
   if matrix.determinant().is_zero() { fail :constant_formula }
   Transform.of_matrix(matrix, formula.is_mirrored)
 }
@@ -209,22 +170,7 @@ pub fn Transform.formula(self) -> Formula {
   claim is_alike(motion_of(result), @motion())
   claim coefficients_of(result).is_standard()
 
-  Matrix { a, b, c, d } = @matrix
-  unit = if c.is_zero() { d.re } else { c.re }
-  formula = Formula {
-    a: quotient(a, unit),
-    b: quotient(b, unit),
-    c: quotient(c, unit),
-    d: quotient(d, unit),
-    is_mirrored: @is_mirrored,
-  }
-
-  proof {
-    formulas.quotients_act_alike(coefficients_of(formula), @matrix.value(), unit.value())
-    formulas.quotients_are_standard(coefficients_of(formula), @matrix.value(), unit.value())
-  }
-
-  formula
+  Formula.of_matrix(@matrix, @is_mirrored)
 }
 
 // Returns the map whose `formula` is this one's, with each x and y rounded as `Fraction.round`
@@ -236,20 +182,6 @@ pub fn Transform.round(self, places: Size) -> Transform fails Refusal {
   claim if succeeds { is_alike(result.motion(), rounded) }
 
   Transform.from_formula(@formula().round(places))
-}
-
-internal fn Formula.round(self, places: Size) -> Formula {
-  claim is_rounded(result.a, @a, places) and is_rounded(result.b, @b, places)
-  claim is_rounded(result.c, @c, places) and is_rounded(result.d, @d, places)
-  claim result.is_mirrored == @is_mirrored
-
-  Formula {
-    a: round_parts(@a, places),
-    b: round_parts(@b, places),
-    c: round_parts(@c, places),
-    d: round_parts(@d, places),
-    is_mirrored: @is_mirrored,
-  }
 }
 
 // Returns the map that applies this one, and then `next`.

@@ -5,9 +5,10 @@ import ../../theory/chains { alike_in_turn, is_alike }
 import ../../theory/formulas { linear_evaluates, one_standard_formula }
 import ../../theory/pair { like_chain }
 import ../../theory/proportion { alike_are_multiples, multiple }
+import ../formula { Formula, coefficients_of, motion_of }
 import ../point { Point, pair_of }
 import ../refusal { Refusal }
-import ../transform { Formula, Transform, coefficients_of, equal_transforms, motion_of }
+import ../transform { Transform, equal_transforms }
 
 pub fn a_map_does_what_its_formula_says(formula: Formula, point: Point) -> Point fails Refusal {
   spec z = if formula.is_mirrored { pair_of(point).conjugate() } else { pair_of(point) }

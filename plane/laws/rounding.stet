@@ -5,9 +5,10 @@ import ../../algebra/fraction { Fraction, equal_fractions, ratio_of }
 import ../../theory/chains { alike_in_turn }
 import ../../theory/pair { like_chain }
 import ../../theory/rounding { compare_distances, fits, is_within_half_a_place, rounded, size_of }
+import ../formula { Formula, coefficients_of, motion_of }
 import ../point { Point, equal_points, pair_of }
 import ../refusal { Refusal }
-import ../transform { Formula, Transform, coefficients_of, equal_transforms, motion_of }
+import ../transform { Transform, equal_transforms }
 import ./formulas { equal_formulas }
 
 // Any other fraction with that many places is farther off, or else it's a tie and nearer to zero.
