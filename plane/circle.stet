@@ -134,7 +134,7 @@ pub fn Circle.with_radius_squared(center: Point, radius_squared: Fraction) -> Ci
   if radius_squared.sign() <= 0 { fail :radius_not_positive }
   if center.is_infinity() { fail :center_at_infinity }
   proof hermitian.around_is_a_circle(
-    center.vector.value(),
+    pair_of(center),
     radius_squared.numerator.value(),
     radius_squared.denominator.value(),
   )
@@ -156,11 +156,7 @@ pub fn Circle.through(first: Point, second: Point, third: Point) -> Circle fails
   }
 
   refuse_repeats(first, second, third)
-  proof hermitian.through_has_its_points(
-    first.vector.value(),
-    second.vector.value(),
-    third.vector.value(),
-  )
+  proof hermitian.through_has_its_points(pair_of(first), pair_of(second), pair_of(third))
   Circle.of_form(Form.through(first.vector, second.vector, third.vector))
 }
 
@@ -196,7 +192,7 @@ pub fn Circle.is_line(self) -> Bool {
 }
 
 pub fn Circle.passes_through(self, point: Point) -> Bool {
-  claim result == (@form.value().at(point.vector.value()) == 0)
+  claim result == (@form.value().at(pair_of(point)) == 0)
 
   @form.at(point.vector).is_zero()
 }
@@ -204,8 +200,7 @@ pub fn Circle.passes_through(self, point: Point) -> Bool {
 pub fn Circle.contact(self, other: Circle) -> Contact {
   claim result.meeting() == meeting.meeting(@form.value(), other.form.value())
   claim if result is :touching(point) {
-    point.vector.value()
-      .is_like(touching.only_zero(meeting.without(@form.value(), other.form.value())))
+    pair_of(point).is_like(touching.only_zero(meeting.without(@form.value(), other.form.value())))
   }
 
   difference = @form.without(other.form)

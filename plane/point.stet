@@ -9,7 +9,7 @@ import ../theory/pair { Pair }
 
 // A point with fractional coordinates, or the one point at infinity, which is on every line.
 pub type Point { internal readonly vector: Vector }
-  claim not @vector.value().is_zero() and is_lowest_pair(@vector.value())
+  claim not pair_of(self).is_zero() and is_lowest_pair(pair_of(self))
 
 Point is Equal
 
@@ -33,7 +33,7 @@ internal proof fn equal_points(first: Point, second: Point) {
 // Every Point is made here, and reduced, so that `==` compares points and not ways to write them.
 internal fn Point.of_vector(vector: Vector) -> Point {
   proved require not vector.value().is_zero()
-  claim result.vector.value().is_like(vector.value())
+  claim pair_of(result).is_like(vector.value())
 
   Point { vector: vector.reduced() }
 }
@@ -54,7 +54,7 @@ pub fn Point.origin() -> Point {
 }
 
 pub fn Point.infinity() -> Point {
-  claim result.vector.value().is_like(pair.infinity())
+  claim pair_of(result).is_like(pair.infinity())
 
   Point.of_vector(Vector { top: Gaussian(1), bottom: Gaussian(0) })
 }

@@ -23,7 +23,7 @@ import ./fixed_points_spec { are_fixed_points_of, the_square_fixes_the_same }
 import ./formula { Formula, coefficients_of, motion_of }
 import ./kind { Kind }
 import ./kind_solver { direct_kind, mirrored_kind }
-import ./point { Point }
+import ./point { Point, pair_of }
 import ./refusal { Refusal, has_repeat, refuse_repeats }
 
 // A Möbius transformation, or its mirrored kin. Two are equal exactly when they act alike, and one
@@ -92,7 +92,7 @@ pub fn Transform.from_points(sources: [Point; 3], images: [Point; 3]) -> Transfo
 }
 
 internal spec fn pairs(points: [Point; 3]) -> Triple {
-  Triple { p: points[0].vector.value(), q: points[1].vector.value(), r: points[2].vector.value() }
+  Triple { p: pair_of(points[0]), q: pair_of(points[1]), r: pair_of(points[2]) }
 }
 
 fn basis_to(zero: Point, one: Point, infinity: Point) -> Matrix fails Refusal {
@@ -248,9 +248,9 @@ pub fn Transform.power(self, exponent: Int) -> Transform {
 
 // Returns a point's image.
 pub fn Transform.apply(self, point: Point) -> Point {
-  claim result.vector.value().is_like(@motion().apply(point.vector.value()))
+  claim pair_of(result).is_like(@motion().apply(pair_of(point)))
 
-  proof motion.inverse_undoes(@motion(), point.vector.value())
+  proof motion.inverse_undoes(@motion(), pair_of(point))
   Point.of_vector(@apply_vector(point.vector))
 }
 
@@ -278,23 +278,23 @@ pub fn Transform.apply_disk(self, disk: Disk) -> Disk {
 // Returns an arc's image, which runs from the start's image to the end's.
 pub fn Transform.apply_arc(self, arc: Arc) -> Arc {
   claim result.sweep().is_like(carried(@motion(), arc.sweep()))
-  claim result.start.vector.value().is_like(@motion().apply(arc.start.vector.value()))
-  claim result.end.vector.value().is_like(@motion().apply(arc.end.vector.value()))
+  claim pair_of(result.start).is_like(@motion().apply(pair_of(arc.start)))
+  claim pair_of(result.end).is_like(@motion().apply(pair_of(arc.end)))
 
   spec f = @motion()
   spec s = arc.sweep()
   (start, end) = (@apply(arc.start), @apply(arc.end))
   proof {
     sweep.turned_is_an_arc(arc.plain_sweep(), arc.turn.value())
-    motion.image_of(f, arc.end.vector.value(), s.end, end.vector.value())
-    carrying.images_are_distinct(f, s, start.vector.value(), end.vector.value())
+    motion.image_of(f, pair_of(arc.end), s.end, pair_of(end))
+    carrying.images_are_distinct(f, s, pair_of(start), pair_of(end))
   }
 
   image = Arc.by_way_of(start, @apply_vector(arc.span().middle()), end)
   proof {
     carrying.carried_middle(f, s)
     sweep.turned_is_an_arc(image.plain_sweep(), image.turn.value())
-    pair.like_chain(image.sweep().end, image.end.vector.value(), f.apply(s.end))
+    pair.like_chain(image.sweep().end, pair_of(image.end), f.apply(s.end))
   }
 
   image
@@ -323,15 +323,15 @@ fn Transform.apply_form(self, form: Form) -> Form {
 
 // Returns the point that's sent to infinity, which may be infinity itself.
 pub fn Transform.pole(self) -> Point {
-  claim @motion().apply(result.vector.value()).is_like(pair.infinity())
+  claim @motion().apply(pair_of(result)).is_like(pair.infinity())
 
   (inverse, infinity) = (@inverse(), Point.infinity())
   pole = inverse.apply(infinity)
   proof motion.source_of(
     @motion(),
     inverse.motion(),
-    infinity.vector.value(),
-    pole.vector.value(),
+    pair_of(infinity),
+    pair_of(pole),
     pair.infinity(),
   )
   pole
