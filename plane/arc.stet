@@ -11,10 +11,10 @@ import ../theory/pair { Pair, Triple }
 import ../theory/sweep { Sweep }
 import ../theory/values { is_within }
 import ./arc_shape { ArcShape, Ends, Ray, depicts, direction_of, shape_between }
-import ./circle { Circle, is_far }
+import ./circle { Circle }
 import ./disk { Disk }
 import ./intersection { Intersection, intersection_of, is_intersection_of }
-import ./point { Point, equal_points, pair_of }
+import ./point { Point, equal_points, just_infinity_has_no_bottom, pair_of }
 import ./refusal { Refusal, has_repeat, refuse_repeats }
 
 // The part of a circle or a line from a start to a different end, with both of those. It may start
@@ -135,8 +135,8 @@ pub fn Arc.segment(start: Point, end: Point) -> Arc fails Refusal {
 
   far = Point.infinity()
   proof {
-    is_far(start, far)
-    is_far(end, far)
+    just_infinity_has_no_bottom(start, far)
+    just_infinity_has_no_bottom(end, far)
   }
 
   refuse_repeats(start, end, far)

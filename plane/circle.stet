@@ -14,7 +14,7 @@ import ../theory/pair { Pair }
 import ../theory/ratio { Ratio }
 import ../theory/shapes
 import ../theory/touching
-import ./point { Point, equal_points, pair_of }
+import ./point { Point, just_infinity_has_no_bottom, pair_of }
 import ./refusal { Refusal, has_repeat, refuse_repeats }
 
 // A circle, or a line, which is a circle that passes through infinity. Two are equal exactly when
@@ -169,20 +169,13 @@ pub fn Circle.line(first: Point, second: Point) -> Circle fails Refusal {
 
   far = Point.infinity()
   proof {
-    is_far(first, far)
-    is_far(second, far)
+    just_infinity_has_no_bottom(first, far)
+    just_infinity_has_no_bottom(second, far)
   }
 
   line = Circle.through(first, second, far)
   proof hermitian.like_sides(line.form.value(), pair_of(far), pair.infinity())
   line
-}
-
-internal proof fn is_far(point: Point, far: Point) {
-  require pair_of(far).is_like(pair.infinity())
-  claim (point == far) == pair_of(point).bottom.is_zero()
-
-  equal_points(point, far)
 }
 
 pub fn Circle.is_line(self) -> Bool {

@@ -30,6 +30,14 @@ internal proof fn equal_points(first: Point, second: Point) {
   equal_gaussians(first.vector.bottom, second.vector.bottom)
 }
 
+// Comparing a point with `Point.infinity()` gives the same answer as `is_infinity`.
+internal proof fn just_infinity_has_no_bottom(point: Point, far: Point) {
+  require pair_of(far).is_like(pair.infinity())
+  claim (point == far) == pair_of(point).bottom.is_zero()
+
+  equal_points(point, far)
+}
+
 // Every Point is made here, and reduced, so that `==` compares points and not ways to write them.
 internal fn Point.of_vector(vector: Vector) -> Point {
   proved require not vector.value().is_zero()

@@ -1,5 +1,4 @@
-// What maps do to points, circles and disks. Each law in this folder makes the calls that a user
-// would, and claims what comes of them. They're only here to be proved, and nothing calls them.
+// What maps do to points, circles and disks.
 
 import ../../theory/hermitian { like_sides }
 import ../../theory/meeting { without }
