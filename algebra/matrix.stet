@@ -105,6 +105,11 @@ pub fn Matrix.mul(self, other: Matrix) -> Matrix {
 
 // Of all the matrices for this map, returns the one with no common factor in which c is real and
 // positive, or d is if c is zero.
+//
+// That's only claimed of an invertible matrix, which is the only sort that stands for a map, and
+// the only sort that plane/ passes. The others are let in because a `proved require` on a `pub fn`
+// would have to be proved again by every user's release. The `require` just keeps the common factor
+// from being zero.
 pub fn Matrix.reduced(self) -> Matrix {
   require not (@c.is_zero() and @d.is_zero())
   claim if @value().is_invertible() {

@@ -3,7 +3,7 @@
 import big { Integer }
 import ../theory/parabola { Blend, Parabola }
 import ../theory/ratio { sign_of }
-import ../theory/zeros { first_slope, has_no_whole_zero, has_slope, is_zero_of, slope_of }
+import ../theory/zeros { first_slope, has_no_whole_zero, is_zero_of, slope_of }
 import ./integers { common_factor, divide_exactly, sign }
 
 // Stands for the function ax² + bxy + cy², where x and y are real and aren't negative. So c is its
@@ -68,6 +68,10 @@ pub spec fn blend_of(place: (Integer, Integer)) -> Blend {
 }
 
 // Returns the x and y of the zero that goes with one square root of the discriminant.
+//
+// That's only claimed if `root` really is one, and the quadratic isn't all zeros. For other input
+// the answer means nothing, and a caller that passed it couldn't prove its own claim. It's let in
+// because a `proved require` on a `pub fn` would have to be proved again by every user's release.
 pub fn Quadratic.zero(self, root: Integer) -> (Integer, Integer) {
   spec is_root = root.value() * root.value() == @value().discriminant() and not @value().is_zero()
   claim if is_root { is_zero_of(@value(), blend_of(result)) }
@@ -87,6 +91,10 @@ pub fn Quadratic.zero(self, root: Integer) -> (Integer, Integer) {
 }
 
 // Returns the one with the same signs and zeros that has no common factor.
+//
+// All that's claimed is that two irrational zeros stay irrational, since that's all that its caller
+// needs. Any other quadratic is reduced just as well. It's let in because a `proved require` on a
+// `pub fn` would have to be proved again by every user's release.
 pub fn Quadratic.reduced(self) -> Quadratic {
   require not @is_zero()
   claim if has_no_whole_zero(@value()) { has_no_whole_zero(result.value()) }
