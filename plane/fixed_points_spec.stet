@@ -12,7 +12,6 @@ import ../theory/motion { Motion }
 import ../theory/pair { Pair }
 import ../theory/roots { lean }
 import ../theory/squares
-import ./circle
 import ./exact_point { FixedPoint }
 import ./fixed_points { FixedPoints, Flow }
 import ./point { pair_of }

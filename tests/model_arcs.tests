@@ -2,7 +2,7 @@
 // those points are on both. An arc is given by its start, a point on the way and its end.
 
 import mobius {
-  Circle, Complex, FixedPoint, Fraction, Intersection, Line, Point, RoundCircle, Shape, Surd,
+  Circle, Complex, FixedPoint, Fraction, Intersection, Point, RoundCircle, Shape, Surd,
 }
 import ./model { conjugate, cross_ratio, is_on_arc, length_squared, minus, plus, times }
 

@@ -2,7 +2,7 @@
 
 import ./euclid { Place }
 import ./lowest { is_upright_pair }
-import ./number { Number, multiples_share_signs, norm_is_positive }
+import ./number { Number, multiples_share_signs }
 import ./pair { Pair, lead, like_multiples }
 import ./ratio { sign_of }
 import ./sweep { Sweep, scaled_bearing, turned_bearing }

@@ -1,6 +1,6 @@
 // Why two points of a disk have just one geodesic, and why a map carries it to a geodesic.
 
-import ./carrying { carried, seen, weight }
+import ./carrying { carried, seen }
 import ./hermitian { Hermitian }
 import ./meeting { is_same_disk, pairing }
 import ./motion { Motion }

@@ -1,7 +1,6 @@
 // Which points an arc has, and when two arcs are equal.
 
-import ../../theory/hermitian
-import ../../theory/number { Number }
+import ../../theory/number
 import ../../theory/pair { Pair }
 import ../../theory/sweep
 import ../arc { Arc, equal_arcs, just_the_ends_have_no_bearing }

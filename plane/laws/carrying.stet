@@ -1,15 +1,15 @@
 // What maps do to arcs.
 
 import ../../theory/carrying { carried }
+import ../../theory/pair { Pair }
 import ../../theory/sweep
+import ../../theory/tally
+import ../../theory/values
 import ../arc { Arc }
 import ../disk { Disk }
 import ../intersection { Intersection }
 import ../point { Point, equal_points, pair_of }
 import ../transform { Transform }
-import ../../theory/pair { Pair }
-import ../../theory/values
-import ../../theory/tally
 
 pub fn an_arc_keeps_just_its_points(transform: Transform, arc: Arc, point: Point) -> Bool {
   claim result

@@ -5,7 +5,6 @@ import ../../theory/geodesics as theory
 import ../../theory/hermitian
 import ../../theory/meeting { pairing }
 import ../../theory/motion { carry_keeps_sides }
-import ../../theory/pair
 import ../../theory/sweep
 import ../arc { Arc, equal_arcs }
 import ../disk { Disk }
