@@ -1,6 +1,7 @@
 import mobius { Arc, Circle, Point }
+import ./figures { at, top }
 import ./model
-import ./samples { AnyArc, AnyFraction, AnyPoint, AnyTriple, at, basis_to, top }
+import ./samples { AnyArc, AnyFraction, AnyPoint, AnyTriple }
 
 expect top().start == at(1, 0) and top().end == at(-1, 0) and top().circle() == Circle.unit()
 expect top().has(at(1, 0)) and top().has(at(-1, 0)) and top().has(Point("-3/5", "4/5"))
@@ -44,7 +45,7 @@ test "an arc has the points whose cross ratio isn't negative" (
   t: AnyFraction,
 ) {
   (arc, points) = (a.arc(), a.points())
-  on_circle = basis_to(points).apply(Point(t.fraction(), "0"))
+  on_circle = a.point_on_circle(t)
   for point in [z.point(), on_circle, Point.infinity(), points[0], points[1], points[2]] {
     is_end = point == points[0] or point == points[2]
     is_on = model.is_on_arc(points, point)
@@ -57,7 +58,7 @@ test "an arc has the points whose cross ratio isn't negative" (
 test "arcs are equal just when their ends and points are" (a: AnyArc, z: AnyPoint, t: AnyFraction) {
   (arc, points) = (a.arc(), a.points())
   [start, _, end] = points
-  for via in [z.point(), basis_to(points).apply(Point(t.fraction(), "0"))] {
+  for via in [z.point(), a.point_on_circle(t)] {
     if via == start or via == end { continue }
     other = Arc.through(start, via, end)
     expect (other == arc) == model.is_on_arc(points, via)

@@ -1,14 +1,15 @@
-import mobius { Arc, Circle, Point, Transform }
-import ./samples { AnyArc, AnyFraction, AnyPoint, AnyTransform, at, basis_to, top }
+import mobius { Arc, Point, Transform }
+import ./figures { at, reciprocal, top, x_axis }
+import ./samples { AnyArc, AnyFraction, AnyPoint, AnyTransform }
 
-expect Transform.reflection(Circle.line(at(0, 0), at(1, 0))).apply_arc(top()) == top().complement()
+expect Transform.reflection(x_axis()).apply_arc(top()) == top().complement()
 
 test "1/z carries segments to arcs of other forms" {
-  inverse = basis_to([Point.infinity(), at(1, 0), at(0, 0)])
-  expect "{inverse.apply_arc(Arc.segment(at(-1, 0), at(1, 0)))}"
+  expect "{reciprocal().apply_arc(Arc.segment(at(-1, 0), at(1, 0)))}"
     == "arc from (-1, 0) to (1, 0) through infinity"
-  expect "{inverse.apply_arc(Arc.segment(at(0, 0), at(1, 0)))}" == "ray to (1, 0) along (-1, 0)"
-  expect "{inverse.apply_arc(Arc.segment(at(1, -1), at(1, 1)))}"
+  expect "{reciprocal().apply_arc(Arc.segment(at(0, 0), at(1, 0)))}"
+    == "ray to (1, 0) along (-1, 0)"
+  expect "{reciprocal().apply_arc(Arc.segment(at(1, -1), at(1, 1)))}"
     == "arc from (1/2, 1/2) to (1/2, -1/2), clockwise on the circle around (1/2, 0) with squared radius 1/4"
 }
 
@@ -22,7 +23,7 @@ test "a map keeps just an arc's points on it" (
   image = transform.apply_arc(arc)
   expect image.start == transform.apply(arc.start) and image.end == transform.apply(arc.end)
 
-  on_circle = basis_to(a.points()).apply(Point(t.fraction(), "0"))
+  on_circle = a.point_on_circle(t)
   for point in [z.point(), on_circle, Point.infinity(), transform.pole()] {
     expect image.has(transform.apply(point)) == arc.has(point)
   }

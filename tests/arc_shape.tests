@@ -1,6 +1,7 @@
 import mobius { Arc, Complex, Point }
+import ./figures { at, top }
 import ./model
-import ./samples { AnyArc, AnyFraction, AnyPoint, at, basis_to, top }
+import ./samples { AnyArc, AnyFraction, AnyPoint }
 
 expect "{top()}"
   == "arc from (1, 0) to (-1, 0), counterclockwise on the circle around (0, 0) with squared radius 1"
@@ -23,7 +24,7 @@ test "each straight form prints in words" {
 
 test "an arc has just the points of its shape" (a: AnyArc, z: AnyPoint, t: AnyFraction) {
   points = a.points()
-  on_circle = basis_to(points).apply(Point(t.fraction(), "0"))
+  on_circle = a.point_on_circle(t)
   for point in [z.point(), on_circle, Point.infinity(), points[0], points[1], points[2]] {
     expect model.is_on_shape(a.arc().shape(), point) == model.is_on_arc(points, point)
   }

@@ -1,6 +1,7 @@
 import mobius { Circle, Complex, Fraction, Point, RoundCircle, Transform }
+import ./figures { at, reciprocal }
 import ./model
-import ./samples { AnyCircle, AnyComplex, AnyFraction, AnyPoint, AnyTransform, AnyTriple, at }
+import ./samples { AnyCircle, AnyComplex, AnyFraction, AnyPoint, AnyTransform, AnyTriple }
 
 expect "{Circle(at(1, -2), "1/2")}" == "circle around (1, -2) with squared radius 1/4"
 expect "{Circle.line(at(0, 2), at(2, 0))}" == "line through (1, 1) along (1, -1)"
@@ -63,14 +64,10 @@ test "just the circles through the pole become lines" (a: AnyTransform, c: AnyCi
 }
 
 test "a circle that only just misses the pole stays round" {
-  reciprocal = Transform.from_points(
-    [at(0, 0), at(1, 0), Point.infinity()],
-    [Point.infinity(), at(1, 0), at(0, 0)],
-  )
   almost_one = Fraction.parse("0.{"9".repeat(500)}") else panic("it's a decimal")
-  expect reciprocal.apply_circle(Circle(at(1, 0), "1"))
+  expect reciprocal().apply_circle(Circle(at(1, 0), "1"))
     == Circle.line(Point("1/2", "0"), Point("1/2", "1"))
-  expect not reciprocal.apply_circle(Circle(at(1, 0), almost_one)).is_line()
+  expect not reciprocal().apply_circle(Circle(at(1, 0), almost_one)).is_line()
 }
 
 // No fractions solve x² + y² = 3, or 7.

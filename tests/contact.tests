@@ -1,10 +1,11 @@
 import mobius { Circle, Contact, Fraction, Point }
+import ./figures { at }
 import ./model
-import ./samples { AnyCircle, AnyTransform, at }
+import ./samples { AnyCircle, AnyTransform }
 
 // Pairs of circles that meet in each way.
 fn known_pairs() -> List<(Circle, Circle, Contact)> {
-  (unit, level) = (Circle.unit(), Circle.line(at(0, 1), at(1, 1)))
+  (unit, tangent) = (Circle.unit(), Circle.line(at(0, 1), at(1, 1)))
   hair = Fraction(1, Int.max_value())
 
   // This circle passes through no Point, so it shares none with those that it crosses.
@@ -16,10 +17,10 @@ fn known_pairs() -> List<(Circle, Circle, Contact)> {
     (unit, Circle(at(3, 4), Fraction(4).add(hair)), :crossing),
     (unit, Circle(at(0, 0), "2"), :apart),
     (unit, unit, :same),
-    (unit, level, :touching(at(0, 1))),
-    (level, Circle.line(at(0, 5), at(1, 5)), :touching(Point.infinity())),
-    (level, Circle.line(at(0, 5), at(1, 6)), :crossing),
-    (irrational, level, :crossing),
+    (unit, tangent, :touching(at(0, 1))),
+    (tangent, Circle.line(at(0, 5), at(1, 5)), :touching(Point.infinity())),
+    (tangent, Circle.line(at(0, 5), at(1, 6)), :crossing),
+    (irrational, tangent, :crossing),
     (irrational, Circle(at(2, 0), "1"), :crossing),
     (irrational, Circle(at(3, 0), "1"), :apart),
   ]

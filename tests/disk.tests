@@ -1,6 +1,7 @@
 import mobius { Circle, Disk, Point, Transform }
+import ./figures { at, lens, multiply_by, reciprocal, smith_chart }
 import ./model
-import ./samples { AnyCircle, AnyDisk, AnyPoint, AnyTransform, at, basis_to }
+import ./samples { AnyCircle, AnyDisk, AnyPoint, AnyTransform }
 
 fn half_plane(from: Point, to: Point, inner: Point) -> Disk {
   Disk.bounded_by(Circle.line(from, to), inner)
@@ -45,21 +46,18 @@ test "a map keeps a point on its side of a disk" (a: AnyTransform, d: AnyDisk, z
 }
 
 test "the Smith chart holds the right half-plane" {
-  chart = basis_to([at(-1, 0), at(0, 0), at(1, 0)])
-  expect chart.apply_disk(half_plane(at(0, 0), at(0, 1), at(1, 0))) == Disk.unit()
+  expect smith_chart().apply_disk(half_plane(at(0, 0), at(0, 1), at(1, 0))) == Disk.unit()
 }
 
 test "a disk is preserved only if it's mapped onto itself" (a: AnyTransform) {
-  fisheye =
-    Transform.from_points([at(-1, 0), Point("1/2", "0"), at(1, 0)], [at(-1, 0), at(0, 0), at(1, 0)])
   (transform, is_preserved) = each(
     (Transform.identity(), true),
-    (fisheye, true),
+    (lens("1/2"), true),
     (Transform.reflection(Circle(at(1, 1), "1")), true),
-    (Transform.reflection(Circle.unit()), false),                        // It swaps the sides.
-    (basis_to([Point.infinity(), at(1, 0), at(0, 0)]), false),           // So does 1/z.
-    (basis_to([at(0, 0), Point("1/2", "0"), Point.infinity()]), false),  // It shrinks the disk.
-    (basis_to([at(0, 0), at(2, 0), Point.infinity()]), false),
+    (Transform.reflection(Circle.unit()), false),  // It swaps the sides.
+    (reciprocal(), false),                         // So does 1/z.
+    (multiply_by(Point("1/2", "0")), false),       // It shrinks the disk.
+    (multiply_by(at(2, 0)), false),
   )
 
   expect transform.preserves(Disk.unit()) == is_preserved

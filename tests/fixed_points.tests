@@ -1,10 +1,10 @@
 import mobius { Circle, Complex, FixedPoint, Flow, Formula, Fraction, Point, Surd, Transform }
+import ./figures { at, basis_to, golden, multiply_by, x_axis }
 import ./model
-import ./samples { AnyCircle, AnyComplex, AnySimple, AnyTransform, at, basis_to }
+import ./samples { AnyCircle, AnyComplex, AnySimple, AnyTransform }
 
 test "1 + 1/z flows to the golden ratio" {
-  :flow(flow) =
-    basis_to([Point.infinity(), at(2, 0), at(1, 0)]).fixed_points() else panic("it flows")
+  :flow(flow) = golden().fixed_points() else panic("it flows")
   expect "{flow.attracting}" == "(1/2, 0) + sqrt(5/4, 0)"
   expect "{flow.repelling}" == "(1/2, 0) - sqrt(5/4, 0)"
   expect flow.attracting.approximate().coordinates()?.to_floats() == (1.618033988749895, 0.0)
@@ -13,7 +13,7 @@ test "1 + 1/z flows to the golden ratio" {
 expect FixedPoint.rational(Point("1/3", "0")).approximate(2) == Point("1/3", "0")
 
 test "fixed points print in words" {
-  doubling = basis_to([at(0, 0), at(2, 0), Point.infinity()])
+  doubling = multiply_by(at(2, 0))
   expect "{doubling.fixed_points()}" == "(0, 0), which repels, and infinity, which attracts"
 }
 
@@ -138,10 +138,9 @@ test "any surd is approximated to the bits that were asked for" (
 
 test "a mirrored map doesn't swap fixed points that are irrational" {
   // This is 1 + 1/conj(z), which acts on the x axis as 1 + 1/z does.
-  golden = basis_to([Point.infinity(), at(2, 0), at(1, 0)])
-  mirrored = Transform.reflection(Circle.line(at(0, 0), at(1, 0))).then(golden)
+  mirrored = Transform.reflection(x_axis()).then(golden())
   expect mirrored.kind() == :dilating_reflection
-  expect mirrored.fixed_points() == golden.fixed_points()
+  expect mirrored.fixed_points() == golden().fixed_points()
 }
 
 test "the inverse of (z + i)/z flows the other way" {

@@ -1,8 +1,9 @@
 import mobius { Circle, Complex, Formula, Transform }
+import ./figures { smith_chart }
 import ./model
-import ./samples { AnyComplex, AnyPoint, AnyTransform, at, basis_to }
+import ./samples { AnyComplex, AnyPoint, AnyTransform }
 
-expect "{basis_to([at(-1, 0), at(0, 0), at(1, 0)])}" == "((1, 0) z + (-1, 0)) / ((1, 0) z + (1, 0))"
+expect "{smith_chart()}" == "((1, 0) z + (-1, 0)) / ((1, 0) z + (1, 0))"
 
 expect "{Transform.reflection(Circle.unit())}"
   == "((0, 0) conj(z) + (1, 0)) / ((1, 0) conj(z) + (0, 0))"

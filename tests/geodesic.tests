@@ -1,9 +1,10 @@
-import mobius { Arc, Circle, Disk, Point, Transform }
+import mobius { Arc, Disk, Point, Transform }
+import ./figures { at, x_axis }
 import ./model
-import ./samples { AnyDisk, AnyPoint, AnyTransform, at }
+import ./samples { AnyDisk, AnyPoint, AnyTransform }
 
 test "geodesics in the unit disk, a half-plane and the outside of a circle" {
-  (unit, upper) = (Disk.unit(), Disk.bounded_by(Circle.line(at(0, 0), at(1, 0)), at(0, 1)))
+  (unit, upper) = (Disk.unit(), Disk.bounded_by(x_axis(), at(0, 1)))
   expect "{Arc.geodesic(unit, Point("1/2", "0"), Point("0", "1/2"))}"
     == "arc from (1/2, 0) to (0, 1/2), clockwise on the circle around (5/4, 5/4) with squared radius 17/8"
   expect "{Arc.geodesic(unit, at(1, 0), at(0, 1))}"

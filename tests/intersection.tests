@@ -1,20 +1,17 @@
-import mobius { Arc, Fraction, Intersection, Point }
+import mobius { Arc, Intersection, Point }
+import ./figures { arc_through, at, level, top }
 import ./model_arcs
-import ./samples { AnyArc, AnyFraction, AnyTransform, at, basis_to, top }
-
-fn level(from: Fraction, to: Fraction, y: Fraction) -> Arc {
-  Arc.segment(Point(from, y), Point(to, y))
-}
+import ./samples { AnyArc, AnyFraction, AnyTransform }
 
 fn exactly(points: [Point]) -> Intersection { :points(points.map(point => :rational(point))) }
 
 test "the top meets level segments" {
   (right, left) = ("(0, 1/2) + sqrt(3/4, 0)", "(0, 1/2) - sqrt(3/4, 0)")
-  expect "{top().intersection(level("-2", "2", "1/2"))}" == "{right} and then {left}"
-  expect "{level("-2", "2", "1/2").intersection(top())}" == "{left} and then {right}"
-  expect "{top().intersection(level("-2", "0", "1/2"))}" == left
-  expect top().intersection(level("-1", "1", "1")) == exactly([at(0, 1)])
-  expect "{top().intersection(level("-2", "2", "-1/2"))}" == "no point"
+  expect "{top().intersection(level("1/2"))}" == "{right} and then {left}"
+  expect "{level("1/2").intersection(top())}" == "{left} and then {right}"
+  expect "{top().intersection(level("1/2", from: "-2", to: "0"))}" == left
+  expect top().intersection(level("1", from: "-1", to: "1")) == exactly([at(0, 1)])
+  expect "{top().intersection(level("-1/2"))}" == "no point"
 }
 
 test "ends and infinity count, and a stretch is an overlap" {
@@ -31,24 +28,23 @@ test "ends and infinity count, and a stretch is an overlap" {
 
 test "an arc that stops a hair short of an irrational crossing misses it" {
   // The crossing's x is 0.86602540378443864676372317075293618...
-  expect top().intersection(level("0", "0.8660254037844386467637231707529361", "1/2"))
+  expect top().intersection(level("1/2", from: "0", to: "0.8660254037844386467637231707529361"))
     == exactly([])
-  expect "{top().intersection(level("0", "0.8660254037844386467637231707529362", "1/2"))}"
+  expect "{top().intersection(level("1/2", from: "0", to: "0.8660254037844386467637231707529362"))}"
     == "(0, 1/2) + sqrt(3/4, 0)"
 }
-
-fn through(points: [Point; 3]) -> Arc { Arc.through(points[0], points[1], points[2]) }
 
 fn count_of(found: Intersection) -> Int? {
   if found is :points(points) { points.size } else { none }
 }
 
 fn expect_the_textbook(first: [Point; 3], second: [Point; 3], view: AnyTransform) {
-  found = through(first).intersection(through(second))
+  found = arc_through(first).intersection(arc_through(second))
   expect found == model_arcs.intersection(first, second)
 
   transform = view.transform()
-  images = transform.apply_arc(through(first)).intersection(transform.apply_arc(through(second)))
+  images =
+    transform.apply_arc(arc_through(first)).intersection(transform.apply_arc(arc_through(second)))
   expect count_of(images) == count_of(found)
 }
 
@@ -57,8 +53,7 @@ test "any two arcs meet as the textbook says, in any view" (a: AnyArc, b: AnyArc
 }
 
 test "so do arcs of one circle" (a: AnyArc, places: [AnyFraction; 3], f: AnyTransform) {
-  onto_circle = basis_to(a.points())
-  var points = Set.of(places.map(t => onto_circle.apply(Point(t.fraction(), "0"))))
+  var points = Set.of(places.map(t => a.point_on_circle(t)))
   points.extend(a.points().reversed())
   keys = points.keys()
   expect_the_textbook(a.points(), [keys[0], keys[1], keys[2]], f)
@@ -75,9 +70,9 @@ test "so do all the arcs through a few points, which often touch or share an end
       for end in points {
         if start == via or start == end or via == end { continue }
         second = [start, via, end]
-        expect through(first).intersection(through(second))
+        expect arc_through(first).intersection(arc_through(second))
           == model_arcs.intersection(first, second)
-        expect through(second).intersection(through(first))
+        expect arc_through(second).intersection(arc_through(first))
           == model_arcs.intersection(second, first)
       }
     }

@@ -1,18 +1,17 @@
 import mobius { Circle, Kind, Point, Transform }
-import ./samples { AnyCircle, AnySimple, AnyTransform, at, basis_to }
-
-fn kind_of_times(factor: Point) -> Kind { basis_to([at(0, 0), factor, Point.infinity()]).kind() }
+import ./figures { at, multiply_by, shift }
+import ./samples { AnyCircle, AnySimple, AnyTransform }
 
 expect Transform.identity().kind() == :identity
-expect basis_to([at(1, 0), at(2, 0), Point.infinity()]).kind() == :parabolic
-expect kind_of_times(at(-1, 0)) == :elliptic
-expect kind_of_times(Point("3/5", "4/5")) == :elliptic
-expect kind_of_times(Point("3/5", "0.800000000000000000000000000001")) == :loxodromic
-expect kind_of_times(Point("1.000000000000000000000000000001", "0")) == :hyperbolic
-expect kind_of_times(at(-2, 0)) == :loxodromic
+expect shift().kind() == :parabolic
+expect multiply_by(at(-1, 0)).kind() == :elliptic
+expect multiply_by(Point("3/5", "4/5")).kind() == :elliptic
+expect multiply_by(Point("3/5", "0.800000000000000000000000000001")).kind() == :loxodromic
+expect multiply_by(Point("1.000000000000000000000000000001", "0")).kind() == :hyperbolic
+expect multiply_by(at(-2, 0)).kind() == :loxodromic
 
 test "the map to the opposite point of the sphere undoes itself, but isn't a reflection" {
-  half_turn = basis_to([at(0, 0), at(-1, 0), Point.infinity()])
+  half_turn = multiply_by(at(-1, 0))
   antipode = Transform.reflection(Circle.unit()).then(half_turn)
   expect antipode.power(2) == Transform.identity()
   expect antipode.kind() == :rotary_reflection

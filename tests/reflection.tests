@@ -1,6 +1,7 @@
 import mobius { Circle, Point, Transform }
+import ./figures { at }
 import ./model
-import ./samples { AnyCircle, AnyPoint, AnyTransform, at }
+import ./samples { AnyCircle, AnyPoint, AnyTransform }
 
 expect Transform.reflection(Circle.unit()).apply(at(2, 0)) == Point("1/2", "0")
 expect Transform.reflection(Circle(at(1, 2), "3")).pole() == at(1, 2)

@@ -1,6 +1,7 @@
 import mobius { Circle, Complex, Disk, Formula, Fraction, Point, Transform }
+import ./figures { at, lens, multiply_by }
 import ./model { decimal }
-import ./samples { AnyComplex, AnyFraction, AnyTransform, at, basis_to }
+import ./samples { AnyComplex, AnyFraction, AnyTransform }
 
 // This goes past the places that an Int or a float can hold.
 type Places = Int where 0 <= it <= 40
@@ -43,15 +44,6 @@ test "a point has its x and its y rounded, and then stays put" (place: AnyComple
   expect rounded.round(places + each(0, 1, 50)) == rounded
 }
 
-// Keeps (-1, 0) and (1, 0), and sends (x, 0) to the origin.
-fn lens(x: Fraction) -> Transform {
-  Transform.from_points([at(-1, 0), Point(x, "0"), at(1, 0)], [at(-1, 0), at(0, 0), at(1, 0)])
-}
-
-fn multiply_by(x: Fraction, y: Fraction) -> Transform {
-  basis_to([at(0, 0), Point(x, y), Point.infinity()])
-}
-
 fn complex(x: Fraction, y: Fraction) -> Complex { Complex { x, y } }
 
 test "a lens is rounded through the formula whose c is 1" {
@@ -74,11 +66,11 @@ test "a rounded reflection is still mirrored" {
 }
 
 test "a rounded turn is of another kind, and doesn't preserve its disk" {
-  turn = multiply_by("5/13", "12/13")
+  turn = multiply_by(Point("5/13", "12/13"))
   expect turn.kind() == :elliptic and turn.preserves(Disk.unit())
 
   rounded = turn.round(2)
-  expect rounded == multiply_by("19/50", "23/25")
+  expect rounded == multiply_by(Point("19/50", "23/25"))
   expect rounded.kind() == :loxodromic and not rounded.preserves(Disk.unit())
 }
 
@@ -95,9 +87,9 @@ test "a view that's rounded after each of 1,000 steps stays near the exact one" 
 }
 
 test "a map is refused if its rounded formula has ad = bc" {
-  expect multiply_by("1/1000", "0").round(2) fails :constant_formula
-  expect multiply_by("1/1000", "0").round(3) == multiply_by("1/1000", "0")
-  expect multiply_by("1/200", "0").round(2) == multiply_by("1/100", "0")
+  expect multiply_by(Point("1/1000", "0")).round(2) fails :constant_formula
+  expect multiply_by(Point("1/1000", "0")).round(3) == multiply_by(Point("1/1000", "0"))
+  expect multiply_by(Point("1/200", "0")).round(2) == multiply_by(Point("1/100", "0"))
 
   // Here no number becomes zero, but a and d both become -1.
   far = lens("1/2").power(30)

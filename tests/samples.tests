@@ -1,6 +1,7 @@
 // Plain values that tests can generate, and the geometry that they stand for.
 
 import mobius { Arc, Circle, Complex, Disk, Fraction, Kind, Point, Transform }
+import ./figures { arc_through, at, basis_to, multiply_by, shift, x_axis }
 import ./model
 
 // The ranges are small so that points often coincide, line up or land on a circle.
@@ -31,13 +32,6 @@ pub fn AnyPoint.point(self) -> Point {
     :on_axis(x) => Point(x.fraction(), "0")
     :at(place) => Point.at(place.complex())
   }
-}
-
-pub fn at(x: Int, y: Int) -> Point { Point(Fraction(x), Fraction(y)) }
-
-// The map that sends 0, 1 and infinity to these points.
-pub fn basis_to(images: [Point; 3]) -> Transform {
-  Transform.from_points([at(0, 0), at(1, 0), Point.infinity()], images)
 }
 
 pub data AnyTriple { first: AnyPoint, second: AnyPoint, third: AnyPoint }
@@ -89,17 +83,16 @@ pub fn AnyDisk.disk(self) -> Disk {
   if @is_opposite { disk.opposite() } else { disk }
 }
 
-// The top half of the unit circle, from right to left.
-pub fn top() -> Arc { Arc.through(at(1, 0), at(0, 1), at(-1, 0)) }
-
 pub data AnyArc { triple: AnyTriple }
 
 // The start, a point on the way and the end.
 pub fn AnyArc.points(self) -> [Point; 3] { @triple.different_points() }
 
-pub fn AnyArc.arc(self) -> Arc {
-  [start, via, end] = @points()
-  Arc.through(start, via, end)
+pub fn AnyArc.arc(self) -> Arc { arc_through(@points()) }
+
+// A point of the arc's circle, which is on the arc itself if t isn't negative.
+pub fn AnyArc.point_on_circle(self, t: AnyFraction) -> Point {
+  basis_to(@points()).apply(Point(t.fraction(), "0"))
 }
 
 // Every map is one of these simple ones, seen through some other map.
@@ -112,20 +105,19 @@ pub type AnySimple =
 
 // Returns the map, and the kind that it has by definition.
 pub fn AnySimple.transform_and_kind(self) -> (Transform, Kind) {
-  flip = Transform.reflection(Circle.line(at(0, 0), at(1, 0)))
-  shift = basis_to([at(1, 0), at(2, 0), Point.infinity()])
+  flip = Transform.reflection(x_axis())
   match self {
-    :shift => (shift, :parabolic)
-    :mirror_shift => (flip.then(shift), :glide_reflection)
+    :shift => (shift(), :parabolic)
+    :mirror_shift => (flip.then(shift()), :glide_reflection)
     :times(point) => {
       factor = nonzero(point.point().coordinates() else Complex { x: "3/5", y: "4/5" })
-      (multiply_by(factor), kind_of_factor(factor))
+      (multiply_by(Point.at(factor)), kind_of_factor(factor))
     }
     :mirror_times(number) => {
       factor = nonzero(Complex { x: number.fraction() })
       is_stretched = model.length_squared(factor) != Fraction(1)
       (
-        flip.then(multiply_by(factor)),
+        flip.then(multiply_by(Point.at(factor))),
         if is_stretched { :dilating_reflection } else { :reflection },
       )
     }
@@ -135,7 +127,7 @@ pub fn AnySimple.transform_and_kind(self) -> (Transform, Kind) {
         model.over(half_turn, model.conjugate(half_turn)).coordinates() else panic("it's not zero")
       is_turned = turn != Complex { x: "1" }
       (
-        Transform.reflection(Circle.unit()).then(multiply_by(turn)),
+        Transform.reflection(Circle.unit()).then(multiply_by(Point.at(turn))),
         if is_turned { :rotary_reflection } else { :reflection },
       )
     }
@@ -144,10 +136,6 @@ pub fn AnySimple.transform_and_kind(self) -> (Transform, Kind) {
 
 fn nonzero(number: Complex) -> Complex {
   if Point.at(number) == at(0, 0) { Complex { x: "-1" } } else { number }
-}
-
-fn multiply_by(factor: Complex) -> Transform {
-  basis_to([at(0, 0), Point.at(factor), Point.infinity()])
 }
 
 fn kind_of_factor(factor: Complex) -> Kind {

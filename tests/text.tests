@@ -1,7 +1,7 @@
 // No claim covers text, or which Refusal is given.
 
 import mobius { Arc, Circle, Complex, Disk, Formula, Point, Refusal, Transform }
-import ./samples { at, basis_to }
+import ./figures { at, multiply_by, shift, third_turn }
 
 fn refusal_of(define: fn() fails Refusal) -> Text {
   define() catch refusal { return "{refusal}" }
@@ -45,12 +45,10 @@ expect "{Circle.unit().contact(Circle.unit())}" == "the same"
 
 test "fixed points of each form print in words" {
   inversion = Transform.reflection(Circle.unit())
-  shift = basis_to([at(1, 0), at(2, 0), Point.infinity()])
-  half_turn = basis_to([at(0, 0), at(-1, 0), Point.infinity()])
-  third_turn = basis_to([at(1, 0), Point.infinity(), at(0, 0)])
+  half_turn = multiply_by(at(-1, 0))
   expect "{Transform.identity().fixed_points()}" == "every point"
   expect "{inversion.then(half_turn).fixed_points()}" == "no point"
   expect "{inversion.fixed_points()}" == "the circle around (0, 0) with squared radius 1"
-  expect "{shift.fixed_points()}" == "infinity"
-  expect "{third_turn.fixed_points()}" == "(1/2, 0) - sqrt(-3/4, 0) and (1/2, 0) + sqrt(-3/4, 0)"
+  expect "{shift().fixed_points()}" == "infinity"
+  expect "{third_turn().fixed_points()}" == "(1/2, 0) - sqrt(-3/4, 0) and (1/2, 0) + sqrt(-3/4, 0)"
 }

@@ -1,11 +1,10 @@
 import mobius { Circle, Fraction, Point, Transform }
+import ./figures { at, basis, shift, smith_chart, third_turn }
 import ./model
-import ./samples { AnyPoint, AnyTransform, AnyTriple, at }
-
-fn basis() -> [Point; 3] { [at(0, 0), at(1, 0), Point.infinity()] }
+import ./samples { AnyPoint, AnyTransform, AnyTriple }
 
 test "the Smith chart's map sends impedances to their reflection coefficients" {
-  chart = Transform.from_points(basis(), [at(-1, 0), at(0, 0), at(1, 0)])
+  chart = smith_chart()
   expect chart.apply(at(1, 1)) == Point("1/5", "2/5")
   expect chart.apply(at(0, 1)) == at(0, 1)
   expect chart.pole() == at(-1, 0)
@@ -83,8 +82,6 @@ test "a power repeats its map" (a: AnyTransform, exponent: Exponent) {
 
 test "a shift and a turn take any exponent" {
   exponent = each(Int.min_value(), Int.min_value() + 1, -1, 0, Int.max_value())
-  shift = Transform.from_points(basis(), [at(1, 0), at(2, 0), Point.infinity()])
-  expect shift.power(exponent).apply(at(0, 0)) == Point(Fraction(exponent), "0")
-  turn = Transform.from_points(basis(), [at(1, 0), Point.infinity(), at(0, 0)])
-  expect turn.power(exponent) == turn.power(exponent.floor_mod(3))
+  expect shift().power(exponent).apply(at(0, 0)) == Point(Fraction(exponent), "0")
+  expect third_turn().power(exponent) == third_turn().power(exponent.floor_mod(3))
 }

@@ -1,9 +1,9 @@
 import mobius { Arc, Disk, Fraction, Point }
-import ./samples { AnyArc, AnyDisk, AnyFraction, AnyTransform, at, basis_to, top }
+import ./figures { at, level, smith_chart, top }
+import ./samples { AnyArc, AnyDisk, AnyFraction, AnyTransform }
 
 test "a sweep on a chart lies within a disk only if all of it does" {
-  chart = basis_to([at(-1, 0), at(0, 0), at(1, 0)])
-  sweep = chart.apply_arc(Arc.segment(at(1, -1), at(1, 1)))
+  sweep = smith_chart().apply_arc(Arc.segment(at(1, -1), at(1, 1)))
   expect "{sweep}"
     == "arc from (1/5, -2/5) to (1/5, 2/5), clockwise on the circle around (1/2, 0) with squared radius 1/4"
 
@@ -12,8 +12,6 @@ test "a sweep on a chart lies within a disk only if all of it does" {
   expect sweep.complement().lies_within(Disk.unit()) and not sweep.complement().lies_within(half)
   expect half.has(sweep.start) and half.has(sweep.end)
 }
-
-fn level(y: Fraction) -> Arc { Arc.segment(Point("-2", y), Point("2", y)) }
 
 fn known_answers() -> List<(Arc, Disk, Bool)> {
   (inside, outside) = (Disk.unit(), Disk.unit().opposite())
@@ -44,7 +42,7 @@ test "an arc may reach a disk's edge but not pass it, in any view" (f: AnyTransf
 
 test "a disk has each point of an arc that lies within it" (a: AnyArc, d: AnyDisk, t: AnyFraction) {
   (arc, disk) = (a.arc(), d.disk())
-  on_circle = basis_to(a.points()).apply(Point(t.fraction(), "0"))
+  on_circle = a.point_on_circle(t)
   for point in [arc.start, arc.end, on_circle, Point.infinity()] {
     expect not arc.lies_within(disk) or not arc.has(point) or disk.has(point)
   }
