@@ -1,6 +1,7 @@
 import mobius { Arc, Circle, Point }
 import ./figures { at, top }
 import ./model
+import ./refusals { refusal_of }
 import ./samples { AnyArc, AnyFraction, AnyPoint, AnyTriple }
 
 expect top().start == at(1, 0) and top().end == at(-1, 0) and top().circle() == Circle.unit()
@@ -10,32 +11,22 @@ expect top() == Arc.through(at(1, 0), Point("3/5", "4/5"), at(-1, 0)) and top() 
 
 test "an arc is refused just as its circle would be" (triple: AnyTriple) {
   [p, q, r] = triple.points()
-  circle = Circle.through(p, q, r) catch expected {
-    _ = Arc.through(p, q, r) catch refusal {
-      expect refusal == expected
-      return
-    }
+  refusal = refusal_of(() => Circle.through(p, q, r))
+  expect refusal_of(() => Arc.through(p, q, r)) == refusal
+  if refusal is not none { return }
 
-    panic("the arc wasn't refused")
-  }
-
-  arc = Arc.through(p, q, r)
+  (arc, circle) = (Arc.through(p, q, r), Circle.through(p, q, r))
   expect arc.start == p and arc.has(q) and arc.end == r and arc.circle() == circle
 }
 
 test "a segment is refused just as its line would be" (a: AnyPoint, b: AnyPoint) {
   (start, end) = (a.point(), b.point())
-  line = Circle.line(start, end) catch expected {
-    _ = Arc.segment(start, end) catch refusal {
-      expect refusal == expected
-      return
-    }
-
-    panic("the segment wasn't refused")
-  }
+  refusal = refusal_of(() => Circle.line(start, end))
+  expect refusal_of(() => Arc.segment(start, end)) == refusal
+  if refusal is not none { return }
 
   segment = Arc.segment(start, end)
-  expect segment.circle() == line
+  expect segment.circle() == Circle.line(start, end)
   expect segment == Arc.through(start, Point.infinity(), end).complement()
 }
 

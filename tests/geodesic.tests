@@ -1,6 +1,7 @@
 import mobius { Arc, Disk, Point, Transform }
 import ./figures { at, x_axis }
 import ./model
+import ./refusals { refusal_of }
 import ./samples { AnyDisk, AnyPoint, AnyTransform }
 
 test "geodesics in the unit disk, a half-plane and the outside of a circle" {
@@ -21,7 +22,7 @@ test "a geodesic stays in its disk, at right angles to the edge" (
   b: AnyPoint,
 ) {
   (disk, start, end) = (d.disk(), a.point(), b.point())
-  arc = Arc.geodesic(disk, start, end) catch refusal {
+  if refusal_of(() => Arc.geodesic(disk, start, end)) is some(refusal) {
     if start == end {
       expect refusal == :repeated_point(start)
     } else if not disk.has(start) {
@@ -33,6 +34,7 @@ test "a geodesic stays in its disk, at right angles to the edge" (
     return
   }
 
+  arc = Arc.geodesic(disk, start, end)
   expect arc.start == start and arc.end == end and arc.lies_within(disk)
   expect not arc.complement().lies_within(disk)
   expect model.are_at_right_angles(arc.circle().shape(), disk.edge().shape())

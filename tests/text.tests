@@ -1,41 +1,36 @@
 // No claim covers text, or which Refusal is given.
 
-import mobius { Arc, Circle, Complex, Disk, Formula, Point, Refusal, Transform }
+import mobius { Arc, Circle, Complex, Disk, Formula, Point, Transform }
 import ./figures { at, multiply_by, shift, third_turn }
-
-fn refusal_of(define: fn() fails Refusal) -> Text {
-  define() catch refusal { return "{refusal}" }
-  "nothing"
-}
+import ./refusals { refusal_text }
 
 test "each refusal says what's wrong" {
   one = Complex { x: "1" }
-  expect refusal_of(() => { _ = Disk(at(0, 0), "-1") }) == "a radius has to be positive"
-  expect refusal_of(() => { _ = Disk(Point.infinity(), "1") }) == "a center can't be at infinity"
-  expect refusal_of(() => { _ = Disk.bounded_by(Circle.unit(), at(0, 1)) })
+  expect refusal_text(() => Disk(at(0, 0), "-1")) == "a radius has to be positive"
+  expect refusal_text(() => Disk(Point.infinity(), "1")) == "a center can't be at infinity"
+  expect refusal_text(() => Disk.bounded_by(Circle.unit(), at(0, 1)))
     == "the point (0, 1) is on the edge, so it doesn't choose a side"
-  expect refusal_of(() => {
-    _ = Transform.from_formula(Formula { a: one, b: one, c: one, d: one })
-  }) == "ad equals bc, so the formula can't be undone"
+  expect refusal_text(() => Transform.from_formula(Formula { a: one, b: one, c: one, d: one }))
+    == "ad equals bc, so the formula can't be undone"
 }
 
 test "of two faults, the radius is named before the center, and a source before an image" {
-  expect refusal_of(() => { _ = Circle(Point.infinity(), "-1") }) == "a radius has to be positive"
-  expect refusal_of(() => { _ = Disk(Point.infinity(), "0") }) == "a radius has to be positive"
+  expect refusal_text(() => Circle(Point.infinity(), "-1")) == "a radius has to be positive"
+  expect refusal_text(() => Disk(Point.infinity(), "0")) == "a radius has to be positive"
 
   (sources, images) = ([at(0, 0), at(1, 0), at(1, 0)], [at(2, 0), at(2, 0), at(3, 0)])
-  expect refusal_of(() => { _ = Transform.from_points(sources, images) })
+  expect refusal_text(() => Transform.from_points(sources, images))
     == "the point (1, 0) is repeated"
 }
 
 test "an arc's refusal names the point" {
-  expect refusal_of(() => { _ = Arc.through(at(1, 0), at(0, 1), at(1, 0)) })
+  expect refusal_text(() => Arc.through(at(1, 0), at(0, 1), at(1, 0)))
     == "the point (1, 0) is repeated"
-  expect refusal_of(() => { _ = Arc.segment(at(0, 0), Point.infinity()) })
+  expect refusal_text(() => Arc.segment(at(0, 0), Point.infinity()))
     == "the point infinity is repeated"
-  expect refusal_of(() => { _ = Arc.geodesic(Disk.unit(), at(2, 0), at(3, 0)) })
+  expect refusal_text(() => Arc.geodesic(Disk.unit(), at(2, 0), at(3, 0)))
     == "the point (2, 0) is outside the disk"
-  expect refusal_of(() => { _ = Arc.geodesic(Disk.unit(), at(2, 0), at(2, 0)) })
+  expect refusal_text(() => Arc.geodesic(Disk.unit(), at(2, 0), at(2, 0)))
     == "the point (2, 0) is repeated"
 }
 

@@ -1,6 +1,7 @@
 import mobius { Circle, Fraction, Point, Transform }
 import ./figures { at, basis, shift, smith_chart, third_turn }
 import ./model
+import ./refusals { refusal_text }
 import ./samples { AnyPoint, AnyTransform, AnyTriple }
 
 test "the Smith chart's map sends impedances to their reflection coefficients" {
@@ -24,14 +25,8 @@ test "a refusal names the point, wherever it's repeated and however it's written
   (half, again, other) = (Point("1/2", "0"), Point("0.5", "0/3"), Point.infinity())
   repeats = each([half, again, other], [half, other, again], [other, half, again])
   (sources, images) = each((repeats, basis()), (basis(), repeats))
-  said = {
-    _ = Transform.from_points(sources, images)
-    "nothing"
-  } catch refusal {
-    "{refusal}"
-  }
-
-  expect said == "the point (1/2, 0) is repeated"
+  expect refusal_text(() => Transform.from_points(sources, images))
+    == "the point (1/2, 0) is repeated"
 }
 
 test "a map keeps cross ratios" (from: AnyTriple, to: AnyTriple, z: AnyPoint) {
