@@ -1,7 +1,7 @@
 // The answers are proved, but not that one comes. So these look for a hang or an overflow.
 
 import big { Nat }
-import ../algebra/gcd { greatest_divisor }
+import ../../algebra/gcd { greatest_divisor }
 
 type Limbs = List<u64> where it.size <= 8
 
