@@ -5,6 +5,7 @@ size and infinity is an ordinary point, so nothing is rounded until you ask for 
 
 Add it to your project with `stet add PATH/TO/THIS/FOLDER geometry/mobius`.
 
+<!-- demo/readme/lens.stet -->
 ```stet
 import geometry/mobius { Circle, Disk, Point, Transform }
 
@@ -14,8 +15,10 @@ fn main() {
   lens = Transform.from_points([left, Point("1/2", "0"), right], [left, Point.origin(), right])
   Console.print("{lens.apply(Point.infinity())}")  // (-2, 0)
   Console.print("{lens.kind()}")                   // hyperbolic
-  Console.print("{lens.fixed_points()}")           // (1, 0), which repels, and (-1, 0), which attracts
   Console.print("{lens.preserves(Disk.unit())}")   // true
+
+  // (1, 0), which repels, and (-1, 0), which attracts
+  Console.print("{lens.fixed_points()}")
 
   // The same map, from two reflections.
   bulge = Circle.with_radius_squared(Point("2", "0"), "3")
@@ -31,6 +34,7 @@ fn main() {
 
 An `Arc` is a piece of a circle or a line. To draw one, match on its `shape`.
 
+<!-- demo/readme/sweep.stet -->
 ```stet
 import geometry/mobius { Arc, Complex, Disk, Point, Transform }
 
@@ -45,7 +49,7 @@ fn main() {
   Console.print(svg_path(sweep) else "endless")      // M 0.2 0.4 A 0.5 0.5 0 0 1 0.2 -0.4
 
   level = Arc.segment(Point("-1", "1/4"), Point("1", "1/4"))
-  Console.print("{sweep.intersection(level)}")       // (1/2, 1/4) - sqrt(3/16, 0)
+  Console.print("{sweep.intersection(level)}")  // (1/2, 1/4) - sqrt(3/16, 0)
 }
 
 // Returns none if the arc reaches infinity, or is too large for floats.
@@ -71,6 +75,7 @@ fn svg_point(place: Complex) -> Text? {
 Digits pile up as maps are composed. To keep them short, `round` a fraction, a point or a map to a
 number of decimal places. This view takes under a tenth of a second, and over 20 seconds unrounded.
 
+<!-- demo/readme/view.stet -->
 ```stet
 import geometry/mobius { Complex, Disk, Formula, Fraction, Point, Transform }
 

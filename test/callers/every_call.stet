@@ -1,5 +1,5 @@
 // A user's program that makes every call of the package, and prints every type that has a text.
-// A method is called on the sample that's named for its type, which is how ../release.sh finds it.
+// A method is called on the sample that's named for its type, so that ../every_call.sh finds it.
 
 import big { Integer }
 import mobius { Arc, Circle, Complex, Disk, FixedPoint, Fraction, Point, Refusal, Surd, Transform }

@@ -1,6 +1,7 @@
 #!/bin/sh
 # Releases small programs, README.md's examples and a program that makes every call, each from a
-# project of its own. It takes about six minutes, so run it by hand, from the package's folder.
+# project of its own, and each both with and without a claim of its own. It takes about six minutes,
+# so run it by hand, from the package's folder.
 set -eu
 work=$(mktemp -d)
 trap 'rm -rf "$work"' EXIT
@@ -22,10 +23,7 @@ one_liner image 'Circle, Transform' 'Transform.identity().apply_circle(Circle.un
 one_liner map 'Point, Transform' "Transform.from_points($(on_axis 0 1 2), $(on_axis 1 0 3))" \
   '((3/2, 0) z + (-3/2, 0)) / ((1, 0) z + (-3/2, 0))'
 
-awk -v work="$work" '/^```$/ { file = "" } file { print > file }
-  /^```stet$/ { file = work "/readme_" ++count ".stet" }' README.md
-test -s "$work/readme_3.stet"
-cp test/callers/every_call.stet "$work"
+cp demo/readme/*.stet test/callers/every_call.stet "$work"
 
 # With a claim of its own, however slight, a program has to prove ours for the calls that it makes.
 for program in "$work"/*.stet; do
@@ -35,6 +33,6 @@ done
 
 status=0
 for program in "$work"/*.stet; do
-  test/callers/release "$program" "$work/$(basename "$program" .stet)" || status=1
+  test/callers/ship "$program" "$work/$(basename "$program" .stet)" || status=1
 done
 exit $status

@@ -1,5 +1,6 @@
 #!/bin/sh
-# Checks that a program can be released, whichever of the package's calls it makes.
+# Checks that a program can be released, whichever of the package's calls it makes, if it has no
+# claims of its own. slow/many_callers.sh tries those that have.
 set -eu
 work=$(mktemp -d)
 trap 'rm -rf "$work"' EXIT
@@ -13,7 +14,7 @@ while read -r call; do
   grep -qF -e "{$call(" -e "{$method(" $program || { echo "$program lacks $call"; exit 1; }
 done < "$work/calls.txt"
 
-test/callers/release $program "$work/caller"
+test/callers/ship $program "$work/caller"
 
 # A proof's search goes differently in each program. So it's only because this release had none of
 # our claims to prove that one with fewer of the calls is sure to pass too.

@@ -1,4 +1,4 @@
-// README.md's rounded view, which is here so that it's tested. Change the two together.
+// README.md's rounded view. Change the two together.
 
 import mobius { Complex, Disk, Formula, Fraction, Point, Transform }
 
