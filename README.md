@@ -1,9 +1,31 @@
 # mobius
-Möbius transformations as exact values. These are the maps that bend the plane but keep circles
-round, as in fisheye views, hyperbolic tilings and Smith charts. Coordinates are fractions of any
-size and infinity is an ordinary point, so nothing is rounded until you ask for it.
+This is a Stet package for Möbius transformations, the maps that bend the plane but keep circles
+round. Fisheye views, hyperbolic tilings and Smith charts all rely on them. You define a map, and it
+carries your points, circles, lines, disks and arcs to their images.
 
-Add it to your project with `stet add PATH/TO/THIS/FOLDER geometry/mobius`.
+Every answer is exact. Coordinates are fractions of any size, infinity is an ordinary point, and
+nothing is rounded until you ask. So circles that touch still touch after mapping, and maps that act
+alike compare equal.
+
+Add it to your project with `stet add PATH/TO/THIS/FOLDER geometry/mobius`. To see what it can draw,
+run `stet run demo/main.stet > pictures.svg` in this folder.
+
+## The types
+| Type | To make one | What it does |
+|-|-|-|
+| `Fraction` | `"-3/4"`, `"0.25"`, `Fraction(n, d)`, `parse`, `from_float` | `add`, `sub`, `mul`, `div`, `compare`, `round`, `to_float` |
+| `Point`, which may be infinity | `Point(x, y)`, `origin`, `infinity` | `coordinates`, `is_infinity`, `round` |
+| `Circle`, which may be a line | `Circle(center, radius)`, `with_radius_squared`, `through`, `line`, `unit` | `shape` (for drawing), `is_line`, `passes_through`, `touches`, `contact` |
+| `Disk`, either side of a Circle | `Disk(center, radius)`, `bounded_by`, `unit` | `has`, `side_of`, `edge`, `opposite` |
+| `Arc`, a piece of a Circle | `through`, `segment`, `geodesic` | `start`, `end`, `circle`, `shape` (for drawing), `has`, `reverse`, `complement`, `lies_within`, `intersection` |
+| `Transform`, a map | `from_points`, `reflection`, `from_reflections`, `from_formula`, `identity` | `then`, `inverse`, `power`, `apply`, `apply_circle`, `apply_disk`, `apply_arc`, `pole`, `kind`, `fixed_points`, `preserves`, `formula`, `round` |
+
+All six can be printed, compared with `==` and used as keys. A definition that makes no sense, such
+as one that repeats a point, fails with a `Refusal`. The other types hold these calls' answers, and
+`stet doc geometry/mobius` describes them all.
+
+## Making and using a map
+Define a map by three points and their images, or by reflections in circles, and then apply it.
 
 <!-- demo/readme/lens.stet -->
 ```stet
@@ -32,7 +54,19 @@ fn main() {
 }
 ```
 
-An `Arc` is a piece of a circle or a line. To draw one, match on its `shape`.
+- `f.then(g)` is the map that applies `f` first, and then `g`.
+- A map's kind is identity, parabolic, elliptic, hyperbolic or loxodromic. An odd number of
+  reflections makes a map that `is_mirrored`, which is a reflection, or a glide, rotary or dilating
+  one.
+- A fixed point often needs a square root. So a `FixedPoint` is a Point if it can be, and is otherwise
+  given exactly as a `Surd`. Its `approximate` returns a Point as near to it as you like.
+- A disk includes its edge, and `side_of` tells the edge from the inside.
+- A map `preserves` a disk if the image is the whole of that same disk. It doesn't if it shrinks the
+  disk into itself, or keeps the edge but swaps the two sides.
+
+## Drawing arcs
+An arc runs along a circle or a line, from its start to a different end, and includes both. It may
+start at, end at or pass through infinity. To draw one, match on its `shape`.
 
 <!-- demo/readme/sweep.stet -->
 ```stet
@@ -72,8 +106,34 @@ fn svg_point(place: Complex) -> Text? {
 }
 ```
 
+- To make a ray, give `through` infinity as an end. A ray's `direction` is the way of travel.
+- An arc's `complement` goes from the same start to the same end, the other way round.
+- A `geodesic` is the arc in a disk whose circle meets the edge at right angles.
+- Two arcs' `intersection` is `overlap` if they share a stretch. Otherwise it's their shared `points`,
+  in order along the first. A crossing may need a square root too, so each is a `FixedPoint`, though
+  no map is involved.
+
+## Rounding
 Digits pile up as maps are composed. To keep them short, `round` a fraction, a point or a map to a
-number of decimal places. This view takes under a tenth of a second, and over 20 seconds unrounded.
+number of decimal places, from 0 up. These are its rules.
+
+- A fraction becomes the nearest one with that many places, and a tie goes away from zero.
+- A point has its x and y rounded in that way. Infinity stays infinity, and no other point becomes it.
+- A map has each x and y of its `formula` rounded in that way, and stays mirrored, or not. That formula
+  is (az + b)/(cz + d), where c is 1, or else c is 0 and d is 1.
+- Rounding a map is refused exactly when the rounded formula has ad = bc.
+- A value that needs no more places comes back equal, and isn't refused.
+
+A rounded map is an ordinary exact map, but it's only near the first one. **It may be of another
+kind, or no longer preserve the same disk.** At 2 places, the elliptic turn by (5/13, 12/13) becomes
+loxodromic, and doesn't preserve the unit disk.
+
+The refusal is `constant_formula`. It's what z/1000 gets at 2 places, and a view that's been dragged
+very far can get it too. A map that's close to being refused can send points far from where it did,
+though its numbers hardly moved, so give it more places.
+
+This view of the unit disk is rounded after each drag. It takes under a tenth of a second, and over
+20 seconds unrounded.
 
 <!-- demo/readme/view.stet -->
 ```stet
@@ -103,50 +163,22 @@ fn drag(x: Fraction, y: Fraction) -> Transform {
 }
 ```
 
-A rounded map is an ordinary exact map, but it's only near the first one. **It may be of another
-kind, or no longer preserve the same disk.** At 2 places, the elliptic turn by (5/13, 12/13) becomes
-loxodromic, and doesn't preserve the unit disk.
-
 **The view ignores a drag that would send the origin more than 999/1000 from the origin.** The nearer
 the rim it goes, the more its formula's last places matter. Without the limit, rounding to 12 places
 can freeze it, bring it back to the wrong place or turn the disk inside out, and nothing is refused.
-A view that goes further needs more places. A limited view still drifts a little: 127 drags by
-(3/101, 0) and 127 back leave the origin about 2 × 10^-10 from where it began, and such errors can add up.
+A view that goes further needs more places. The limit is judged before rounding, and it's the
+example's own, since `round` has none. The view also ignores a drag by a point on the rim, which
+makes no map, and one whose rounding is refused.
 
-The demo draws a fisheye view, a tiling and a chart: `stet run demo/main.stet > pictures.svg`.
+**A limited view still drifts a little.** After 127 drags by (3/101, 0) and 127 back, the origin is
+about 2 × 10^-10 from where it began, and such errors can add up.
 
-| Type | To make one | What it does |
-|-|-|-|
-| `Fraction` | `"-3/4"`, `"0.25"`, `Fraction(n, d)`, `parse`, `from_float` | `add`, `sub`, `mul`, `div`, `compare`, `round`, `to_float` |
-| `Point` | `Point(x, y)`, `origin`, `infinity` | `coordinates`, `is_infinity`, `round` |
-| `Circle`, which may be a line | `Circle(center, radius)`, `with_radius_squared`, `through`, `line`, `unit` | `shape` (for drawing), `is_line`, `passes_through`, `touches`, `contact` |
-| `Disk`, either side of a Circle | `Disk(center, radius)`, `bounded_by`, `unit` | `has`, `side_of`, `edge`, `opposite` |
-| `Arc` | `through`, `segment`, `geodesic` | `start`, `end`, `circle`, `shape` (for drawing), `has`, `reverse`, `complement`, `lies_within`, `intersection` |
-| `Transform` | `from_points`, `reflection`, `from_reflections`, `from_formula`, `identity` | `then`, `inverse`, `power`, `apply`, `apply_circle`, `apply_disk`, `apply_arc`, `pole`, `kind`, `fixed_points`, `preserves`, `formula`, `round` |
-
-- All six can be printed, compared with `==` and used as keys. A definition that makes no sense,
-  such as one that repeats a point, fails with a `Refusal`.
-- `f.then(g)` applies `f` first.
-- A map's kind is identity, parabolic, elliptic, hyperbolic or loxodromic. An odd number of
-  reflections makes a map that `is_mirrored`, which is a reflection, or a glide, rotary or dilating
-  one.
-- A fixed point often needs a square root. It's then given exactly, as a `Surd`, and `approximate`
-  returns a Point as near to it as you like.
-- An arc includes its ends, and may start at, end at or pass through infinity. A ray is made by
-  `through`, with infinity as an end. Its `direction` is the way of travel.
-- Two arcs' `intersection` is `overlap` if they share a stretch. Otherwise it's their shared `points`,
-  in order along the first. Each is a `FixedPoint`, so it's a Point if it can be, or else a `Surd`.
-- `round` gives the nearest fraction with that many places, and a tie goes away from zero. A point has
-  its x and y rounded, and infinity stays. A map has each x and y of its `formula` rounded, whose c is
-  1, or else whose c is 0 and d is 1. It stays mirrored, or not.
-- Rounding a map fails with `constant_formula` if the rounded formula has ad = bc. That happens to
-  z/1000 at 2 places, and can happen to a view that's been dragged very far. A map that's close to that
-  can send points far from where it did, though its numbers hardly moved, so give it more places.
-- No size is limited, so limit the digits, places and exponents that you take from outside. With small
-  coordinates a call takes a few microseconds. But most maps' digits grow in step with a power's
-  exponent, and the time with its square: 10,000 takes tenths of a second, and 300,000 about a minute.
-  Later calls on such a map are slow too: its `fixed_points` can take ten times as long as the power,
-  and an irrational crossing of two arcs that it has carried, thirty times.
+## Size and speed
+No size is limited, so limit the digits, places and exponents that you take from outside. With small
+coordinates a call takes a few microseconds. But most maps' digits grow in step with a power's
+exponent, and the time with its square: 10,000 takes tenths of a second, and 300,000 about a minute.
+Later calls on such a map are slow too. Its `fixed_points` can take ten times as long as the power,
+and an irrational crossing of two arcs that it has carried can take thirty times as long.
 
 ## What's proved
 These rules hold for all maps, mirrored or not. Unless it's called irrational, a point here is any
@@ -219,20 +251,16 @@ the functions themselves.
   geodesic between the images of its ends, in the disk's image.
 
 **Rounding**
-- A fraction becomes the nearest one with that many places, and a tie goes away from zero.
-- A point's x and y are rounded in that way. Infinity stays infinity, and no other point becomes it.
-- A map has each x and y of its `formula` rounded in that way, and stays mirrored, or not. It's refused
-  exactly when the rounded formula has ad = bc.
+- Each of the five rules that are listed under [Rounding](#rounding) holds.
 - One rounding moves none of those numbers by more than half of the last place. That doesn't limit how
   far a point's image moves, or how far a view drifts over many roundings.
-- A fraction, point or map that needs no more places comes back equal, and isn't refused.
 
 **Panics.** None of the package's own indexes, sums or conditions can fail, apart from `Fraction(n, 0)`.
 It has two calls of `panic`, both in reading a literal such as "3/4", which your build has checked.
 Passing a negative number of places to `round`, or of bits to `approximate`, panics in your own code.
 
 ## What's only tested
-These are tested, mostly against textbook formulas on generated input.
+These things are tested and not proved, mostly against textbook formulas on generated input.
 - That every call ends. No size is limited, so one can also run out of time or memory.
 - How points move around fixed points that are irrational. Their kind, and which one attracts, are
   proved to follow the same tests as for rational ones.
@@ -243,6 +271,7 @@ These are tested, mostly against textbook formulas on generated input.
 - Which Refusal is given, all text and parsing, the conversions to and from floats, and using values
   as keys.
 - That a line's `direction` is (1, slope) or (0, 1), and that a ray's is that or its negative.
-- The rounded view above: its limit, and that it stays near the exact one.
+- That the examples above print what their comments say, and that the view keeps to its limit and stays
+  near the exact one.
 - That a program which uses any of the calls can be released. If it has claims of its own, its release
   also proves the package's, for the calls that it makes.
