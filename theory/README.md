@@ -42,8 +42,8 @@ one.
 
 ## Words
 - Two values are *like* or *alike* if they stand for the same thing, however each is written.
-- A value is *upright* if its leading number is real and positive, and *lowest* if it's written as
-  the code stores it, with no common factor.
+- A value is *upright* if it's scaled so that a chosen one of its numbers is real and positive. It's
+  *lowest* if it's written as the code stores it, with no common factor.
 - A *direct* map isn't mirrored. A map *applies* to a point, and *carries* a circle or an arc.
 - Circles *meet* by crossing or touching. Only arcs *overlap*, which is to share a stretch.
 - A point's *bearing* says where it is from an arc. It's real on the arc's circle, and positive

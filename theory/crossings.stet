@@ -43,6 +43,7 @@ pub proof fn just_one_circle_gives_zero(s: Sweep, t: Sweep) {
   left_side_value(s, s.start)
   left_side_value(s, s.end)
   if circle_values(s, t).is_zero() {
+    // Both circles then have the start, the middle and the end, which are three different points.
     sweep.middle_is_not_an_end(s)
     meeting.three_points_make_one_circle(h, g, s.start, s.middle(), s.end)
     sweep.left_side_is_a_circle(s)

@@ -216,7 +216,6 @@ proof fn multiple_of_factor(factor: Pair, k: Number) {
   norm_is_positive(k)
   number.shared_factor(factor.top, factor.bottom, k)
   number.norm_of_product(factor.top, k)
-  number.norm_of_product(factor.bottom, k)
 }
 
 pub proof fn like_factors(u: Pair, v: Pair) {

@@ -229,6 +229,7 @@ pub proof fn around_is_a_circle(center: Pair, above: Int, below: Int) {
   require not center.bottom.is_zero(), above > 0, below > 0
   claim around(center, above, below).is_circle()
 
+  // Each of the discriminant's factors is positive.
   around_discriminant(center, above, below)
   number.norm_is_positive(center.bottom)
 }

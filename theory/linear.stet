@@ -140,7 +140,6 @@ pub proof fn times_adjugate(m: Linear, n: Linear) {
   // This takes m one column at a time.
   product_columns(n.adjugate(), m)
   product_columns(n, n.adjugate().mul(m))
-  related_determinants(n)
   adjugate_scales(n.adjugate(), Pair { top: m.a, bottom: m.c })
   adjugate_scales(n.adjugate(), Pair { top: m.b, bottom: m.d })
 }
@@ -192,6 +191,7 @@ pub proof fn scaled_is_invertible(m: Linear, factor: Number) {
   require not factor.is_zero()
   claim m.scale(factor).is_invertible() == m.is_invertible()
 
+  // The determinant is multiplied by the factor's square, which isn't zero.
   scaled_determinant(m, factor)
   zero_product(factor, factor)
   zero_product(m.determinant(), factor.mul(factor))
