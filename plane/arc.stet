@@ -40,6 +40,7 @@ spec fn between(start: Point, end: Point) -> Sweep {
   Sweep { start: pair_of(start), end: pair_of(end) }
 }
 
+// The arc's two ends, before its turn is applied.
 internal spec fn Arc.plain_sweep(self) -> Sweep { between(@start, @end) }
 
 internal spec fn Arc.sweep(self) -> Sweep { @plain_sweep().turned(@turn.value()) }

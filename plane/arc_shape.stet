@@ -59,7 +59,7 @@ internal spec fn ends_of(shape: ArcShape) -> Sweep {
   }
 }
 
-// Whether a shape has the ends of `plain`, and is the one that an arc's turn calls for.
+// Whether a shape has an arc's ends, which `plain` holds, and is the one that its turn calls for.
 internal spec fn depicts(shape: ArcShape, plain: Sweep, turn: Number) -> Bool {
   ends = ends_of(shape)
   plain.start.is_like(ends.start) and plain.end.is_like(ends.end) and match shape {

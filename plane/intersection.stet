@@ -64,6 +64,7 @@ internal spec fn is_intersection_of(found: Intersection, s: Sweep, t: Sweep) -> 
   }
 }
 
+// An arc's turn scales the end of its span, so that one is only like the Point's own pair.
 spec fn has_ends(s: Sweep, start: Point, end: Point) -> Bool {
   s.start == pair_of(start) and s.end.is_like(pair_of(end))
 }
